@@ -1,0 +1,3 @@
+// Joins handwritten SQL fragments with their bound values.
+
+pub module
