@@ -1,3 +1,51 @@
 // Joins handwritten SQL fragments with their bound values.
 
 pub module
+
+import ./core/dialect as dialects
+import ./core/expansion { expand }
+import ./core/refusal
+import ./core/scanner
+import ./core/statement
+import ./core/tree
+
+// The database to write for: `postgres`, `mysql`, `sqlite`, `sql_server` or `oracle`.
+pub type Dialect = dialects.Dialect
+
+// The `text` and the `values` to give to a database driver.
+pub type Statement<T: Owned> = statement.Statement<T>
+
+// A mistake in one fragment's text, such as a string that isn't closed.
+pub type BadSql = scanner.BadSql
+pub type Flaw = scanner.Flaw
+
+// Why the fragments and their bindings don't make a statement.
+pub type Refusal = refusal.Refusal
+
+// Some SQL, with values of your own type T. It can be reused, and rendered for any database.
+pub type Fragment<T: Owned> { node: tree.Node<T> }
+
+// What fills one named blank of one fragment.
+pub type Binding<T: Owned> { inner: tree.Binding<T> }
+
+// Handwritten SQL, with one binding for each `:name` in it. The text has to be written in your
+// source, so that data can't get into it.
+pub fn sql<T: Owned>(text: Literal, take bindings: List<Binding<T>> = []) -> Fragment<T> {
+  var inner = List<tree.Binding<T>>()
+  for binding in take bindings { inner.push(binding.inner) }
+  Fragment { node: :text(text, inner) }
+}
+
+// Fills a blank with a placeholder for one value.
+pub fn value<T: Owned>(name: Literal, take item: T) -> Binding<T> {
+  Binding { inner: tree.Binding { name, filling: :one(item) } }
+}
+
+// Returns the statement's text, and its values in the order that the database expects.
+pub fn Fragment.render<T: Owned + Copy>(self, dialect: Dialect) -> Statement<T>
+    fails BadSql | Refusal {
+  var values = List<T>()
+  pieces = expand(@node, dialect, edit values)
+  if pieces.is_empty() { fail Refusal.empty_statement }
+  statement.assemble(pieces, values, dialect)
+}

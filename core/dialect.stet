@@ -1,9 +1,22 @@
 // What differs between the databases, with each one's default settings. `mysql` covers MariaDB.
 
-pub table Dialect | nests_comments: Bool {
-  postgres        | true
-  mysql           | false
-  sqlite          | false
-  sql_server      | true
-  oracle          | false
+// A blank that's used twice keeps one number where `shares_numbers` is true. Those databases
+// need that to see that an expression in GROUP BY is the one that was selected. Oracle ignores
+// the numbers, and takes one value for each placeholder.
+pub table Dialect | shares_numbers: Bool | nests_comments: Bool {
+  postgres        | true                 | true
+  mysql           | false                | false
+  sqlite          | false                | false
+  sql_server      | true                 | true
+  oracle          | false                | false
+}
+
+// The placeholder for a statement's value, counting from 1.
+pub fn Dialect.placeholder(self, number: Int) -> Text {
+  match self {
+    :postgres => "${number}"
+    :mysql | :sqlite => "?"
+    :sql_server => "@p{number}"
+    :oracle => ":{number}"
+  }
 }

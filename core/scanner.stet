@@ -7,6 +7,10 @@ pub type Kind = space | comment | quoted | word | symbol | blank
 
 pub data Token { kind: Kind, text: Text }
 
+pub fn Token.blank_name(self) -> Text? {
+  if @kind == :blank { @text.trim_prefix(":") } else { none }
+}
+
 // Each of these could change the meaning of the fragments around the one that has it.
 pub table Flaw         | message: Str {
   unclosed_quote       | "a string or quoted name isn't closed"
@@ -73,7 +77,7 @@ fn first_token(rest: [u8], dialect: Dialect, follows_word: Bool) -> (Kind, Int) 
 // Every database here allows characters beyond ASCII in a name.
 fn starts_name(b: u8) -> Bool { b.is_letter() or b == '_' or b >= 0x80 }
 
-pub fn is_word_byte(b: u8) -> Bool { starts_name(b) or b.is_digit() or b == '$' }
+fn is_word_byte(b: u8) -> Bool { starts_name(b) or b.is_digit() or b == '$' }
 
 fn word_size(rest: [u8]) -> Int { rest.find_where(b => not is_word_byte(b)) else rest.size }
 

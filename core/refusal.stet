@@ -1,0 +1,18 @@
+// Why fragments that each scan well don't make a statement. A Text is the name of a blank.
+
+pub type Refusal =
+  | unbound_blank(Text)
+  | unused_binding(Text)
+  | duplicate_binding(Text)
+  | empty_statement
+
+pub Refusal is Shown {
+  fn text(self) -> Text {
+    match self {
+      :unbound_blank(name) => "nothing is bound to :{name}"
+      :unused_binding(name) => "{name} is bound, but its fragment has no :{name}"
+      :duplicate_binding(name) => ":{name} is bound twice in one fragment"
+      :empty_statement => "the statement is empty, or all of it has dropped out"
+    }
+  }
+}
