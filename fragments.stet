@@ -4,6 +4,7 @@ pub module
 
 import ./core/dialect as dialects
 import ./core/expansion { expand }
+import ./core/groups { Joiner }
 import ./core/refusal
 import ./core/scanner
 import ./core/statement
@@ -37,8 +38,42 @@ pub fn sql<T: Owned>(text: Literal, take bindings: List<Binding<T>> = []) -> Fra
 }
 
 // Fills a blank with a placeholder for one value.
-pub fn value<T: Owned>(name: Literal, take item: T) -> Binding<T> {
-  Binding { inner: tree.Binding { name, filling: :one(item) } }
+pub fn value<T: Owned>(name: Literal, take item: T) -> Binding<T> { bind(name, :one(item)) }
+
+// Like `value`, but if there's none, the whole `sql` fragment that has the blank drops out. So
+// give each filter a fragment of its own.
+pub fn optional<T: Owned>(name: Literal, take item: T?) -> Binding<T> {
+  value(name, item else return bind(name, :absent))
+}
+
+fn bind<T: Owned>(name: Literal, take filling: tree.Filling<T>) -> Binding<T> {
+  Binding { inner: tree.Binding { name, filling } }
+}
+
+// Joins conditions with AND, in parentheses. Like every group, it leaves out the members that have
+// dropped out, and drops out itself if none is left.
+pub fn all_of<T: Owned>(take members: List<Fragment<T>>) -> Fragment<T> { group(:all_of, members) }
+
+// Joins conditions with OR, in parentheses.
+pub fn any_of<T: Owned>(take members: List<Fragment<T>>) -> Fragment<T> { group(:any_of, members) }
+
+// Joins columns, assignments or rows with commas.
+pub fn commas<T: Owned>(take members: List<Fragment<T>>) -> Fragment<T> { group(:commas, members) }
+
+// Joins the parts of a statement with spaces.
+pub fn sequence<T: Owned>(take members: List<Fragment<T>>) -> Fragment<T> {
+  group(:sequence, members)
+}
+
+fn group<T: Owned>(joiner: Joiner, take members: List<Fragment<T>>) -> Fragment<T> {
+  var nodes = List<tree.Node<T>>()
+  for member in take members { nodes.push(member.node) }
+  Fragment { node: :group(joiner, nodes) }
+}
+
+// Puts a keyword such as WHERE, ORDER BY or NOT before `body`. If that drops out, so does this.
+pub fn clause<T: Owned>(keyword: Literal, take body: Fragment<T>) -> Fragment<T> {
+  Fragment { node: :clause(keyword, body.node) }
 }
 
 // Returns the statement's text, and its values in the order that the database expects.

@@ -1,6 +1,7 @@
 // Flattens a tree of fragments into pieces.
 
 import ./dialect { Dialect }
+import ./groups { Joiner }
 import ./piece { Piece, space }
 import ./refusal { Refusal }
 import ./scanner { Token, scan }
@@ -14,7 +15,28 @@ pub fn expand<T: Owned + Copy>(
 ) -> List<Piece> {
   match node {
     :text(text, bindings) => expand_text(text, bindings, dialect, edit values)
+    :group(joiner, members) => expand_group(joiner, members, dialect, edit values)
+    :clause(keyword, body) => {
+      keyword_pieces = expand_text(keyword, [], dialect, edit values)
+      groups.with_keyword(keyword_pieces, expand(body, dialect, edit values))
+    }
   }
+}
+
+fn expand_group<T: Owned + Copy>(
+  joiner: Joiner,
+  members: [Node<T>],
+  dialect: Dialect,
+  edit values: List<T>,
+) -> List<Piece> {
+  var expanded = List<List<Piece>>()
+  for member in members {
+    pieces = expand(member, dialect, edit values)
+    expanded.push(if joiner.is_logical() { groups.enclose(pieces) } else { pieces })
+  }
+
+  joined = groups.join(joiner, expanded)
+  if joiner.is_logical() { groups.enclose(joined) } else { joined }
 }
 
 fn expand_text<T: Owned + Copy>(
@@ -45,11 +67,12 @@ fn expand_text<T: Owned + Copy>(
     }
   }
 
-  pieces
+  if bindings.any(binding => binding.filling is :absent) { [] } else { pieces }
 }
 
 fn expand_filling<T: Owned + Copy>(filling: Filling<T>, edit values: List<T>) -> List<Piece> {
   match filling {
+    :absent => []
     :one(value) => [store(value, edit values)]
   }
 }

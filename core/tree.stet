@@ -1,7 +1,12 @@
 // What a caller composes. Nothing is scanned until the dialect is known.
 
-pub type Node<T: Owned> = | text(Literal, List<Binding<T>>)
+import ./groups { Joiner }
+
+pub type Node<T: Owned> =
+  | text(Literal, List<Binding<T>>)
+  | group(Joiner, List<Node<T>>)
+  | clause(Literal, Node<T>)
 
 pub data Binding<T: Owned> { name: Literal, filling: Filling<T> }
 
-pub type Filling<T: Owned> = | one(T)
+pub type Filling<T: Owned> = absent | one(T)

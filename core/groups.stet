@@ -1,0 +1,61 @@
+// Joins the expanded members of a group, leaving out the empty ones.
+
+import ./piece { Piece, is_empty, space, symbol, word }
+import ./refusal { Refusal }
+
+pub type Joiner = all_of | any_of | commas | sequence
+
+pub fn Joiner.is_logical(self) -> Bool { self is :all_of | :any_of }
+
+fn Joiner.separator(self) -> List<Piece> {
+  match self {
+    :all_of => [space(), word("AND"), space()]
+    :any_of => [space(), word("OR"), space()]
+    :commas => [symbol(","), space()]
+    :sequence => [space()]
+  }
+}
+
+pub fn join(joiner: Joiner, take members: List<List<Piece>>) -> List<Piece> {
+  var pieces = List<Piece>(), has_member = false
+  for member in take members {
+    if not is_empty(member) {
+      if has_member { pieces.append(joiner.separator()) }
+      has_member = true
+    }
+
+    pieces.append(member)
+  }
+
+  pieces
+}
+
+// Puts a condition in parentheses, so that no operator outside it can change its meaning.
+pub fn enclose(take condition: List<Piece>) -> List<Piece> {
+  if is_empty(condition) or is_enclosed(condition) { return condition }
+  condition.insert(0, symbol("("))
+  condition.push(symbol(")"))
+  condition
+}
+
+// This is true of `(a OR b)`, and not of `(a) OR (b)`.
+fn is_enclosed(pieces: [Piece]) -> Bool {
+  var depth = 0
+  for at, piece in pieces {
+    if piece.spells("(") { depth += 1 }
+    if piece.spells(")") { depth -= 1 }
+    if depth == 0 { return at > 0 and is_empty(pieces[at + 1..]) }
+  }
+
+  false
+}
+
+pub fn with_keyword(take keyword: List<Piece>, take body: List<Piece>) -> List<Piece> {
+  if is_empty(body) {
+    if keyword is [only] and only.spells("SET") { fail Refusal.nothing_to_set }
+    return body
+  }
+
+  is_operator = keyword.last() is some(last) and last.spells_any(["AND", "OR", "NOT"])
+  join(:sequence, [keyword, if is_operator { enclose(body) } else { body }])
+}
