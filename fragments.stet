@@ -46,6 +46,17 @@ pub fn optional<T: Owned>(name: Literal, take item: T?) -> Binding<T> {
   value(name, item else return bind(name, :absent))
 }
 
+// Fills a blank with another fragment, which has blanks and bindings of its own. A `clause` or a
+// `sequence` may drop out and leave a gap. Anything else that drops out is refused.
+pub fn nested<T: Owned>(name: Literal, take fragment: Fragment<T>) -> Binding<T> {
+  bind(name, :nested(fragment.node))
+}
+
+// Like `nested`, but if `fragment` drops out, so does the one that has the blank.
+pub fn optional_nested<T: Owned>(name: Literal, take fragment: Fragment<T>) -> Binding<T> {
+  bind(name, :optional_nested(fragment.node))
+}
+
 fn bind<T: Owned>(name: Literal, take filling: tree.Filling<T>) -> Binding<T> {
   Binding { inner: tree.Binding { name, filling } }
 }

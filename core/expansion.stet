@@ -2,9 +2,8 @@
 
 import ./dialect { Dialect }
 import ./groups { Joiner }
-import ./piece { Piece, space }
-import ./refusal { Refusal }
-import ./scanner { Token, scan }
+import ./piece { Piece, is_empty }
+import ./template { Fill, Template }
 import ./tree { Binding, Filling, Node }
 
 // Adds the tree's values to `values`, and returns pieces that refer to them by position.
@@ -45,49 +44,41 @@ fn expand_text<T: Owned + Copy>(
   dialect: Dialect,
   edit values: List<T>,
 ) -> List<Piece> {
-  tokens = joinable_tokens(text, dialect)
-  names = Set.of(tokens.filter_map(token => token.blank_name()))
+  scanned = Template.new(text, bindings.map(binding => "{binding.name}"), dialect)
 
   // Each binding is expanded once, so a blank that's used twice refers to the same slots.
-  var fillings = Map<Text, List<Piece>>()
+  var fills = Map<Text, Fill>()
   for binding in bindings {
-    if not names.has(binding.name) { fail Refusal.unused_binding(binding.name) }
-    if fillings.has(binding.name) { fail Refusal.duplicate_binding(binding.name) }
-    fillings[binding.name] = expand_filling(binding.filling, edit values)
+    fills[binding.name] = expand_filling(binding.filling, dialect, edit values)
   }
 
-  var pieces = List<Piece>()
-  for at, token in tokens {
-    if token.blank_name() is some(name) {
-      filling = fillings.get(name) else fail Refusal.unbound_blank(name)
-      if at > 0 and tokens[at - 1].kind is :word | :blank { pieces.push(space()) }
-      pieces.extend(filling)
-    } else {
-      pieces.push(:token(token))
-    }
-  }
-
-  if bindings.any(binding => binding.filling is :absent) { [] } else { pieces }
+  scanned.fill(fills)
 }
 
-fn expand_filling<T: Owned + Copy>(filling: Filling<T>, edit values: List<T>) -> List<Piece> {
+fn expand_filling<T: Owned + Copy>(
+  filling: Filling<T>,
+  dialect: Dialect,
+  edit values: List<T>,
+) -> Fill {
   match filling {
-    :absent => []
-    :one(value) => [store(value, edit values)]
+    :absent => :absent
+    :one(value) => :placeholders([store(value, edit values)])
+    :nested(node) => {
+      pieces = expand(node, dialect, edit values)
+      if is_empty(pieces) and not node.may_leave_gap() {
+        :empty_fragment
+      } else {
+        :fragment(pieces)
+      }
+    }
+    :optional_nested(node) => {
+      pieces = expand(node, dialect, edit values)
+      if is_empty(pieces) { :absent } else { :fragment(pieces) }
+    }
   }
 }
 
 fn store<T: Owned>(take value: T, edit values: List<T>) -> Piece {
   values.push(value)
   :value(values.size - 1)
-}
-
-// Trims the text, and ends a final line comment so that it can't swallow the next fragment.
-fn joinable_tokens(text: Str, dialect: Dialect) -> List<Token> {
-  var tokens = scan(text.trim(), dialect)
-  if tokens.last() is some(last) and last.kind == :comment and not last.text.starts_with("/*") {
-    tokens.push(Token { kind: :space, text: "\n" })
-  }
-
-  tokens
 }

@@ -42,8 +42,7 @@ pub fn enclose(take condition: List<Piece>) -> List<Piece> {
 fn is_enclosed(pieces: [Piece]) -> Bool {
   var depth = 0
   for at, piece in pieces {
-    if piece.spells("(") { depth += 1 }
-    if piece.spells(")") { depth -= 1 }
+    depth += piece.depth_change()
     if depth == 0 { return at > 0 and is_empty(pieces[at + 1..]) }
   }
 

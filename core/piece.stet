@@ -14,11 +14,24 @@ pub fn word(text: Str) -> Piece { :token(Token { kind: :word, text }) }
 
 pub fn symbol(text: Str) -> Piece { :token(Token { kind: :symbol, text }) }
 
-// Whether this is the given keyword or symbol. A quoted one isn't, since it has its quotes.
-pub fn Piece.spells(self, text: Str) -> Bool {
-  self is :token(token) and token.text.equals_no_case_ascii(text)
-}
+pub fn Piece.spells(self, text: Str) -> Bool { self is :token(token) and token.spells(text) }
 
 pub fn Piece.spells_any(self, texts: [Str]) -> Bool { texts.any(text => @spells(text)) }
+
+pub fn Piece.is_space(self) -> Bool { self is :token(token) and token.kind == :space }
+
+pub fn Piece.is_code(self) -> Bool {
+  match self {
+    :token(token) => token.is_code()
+    :value(_) => true
+  }
+}
+
+pub fn Piece.depth_change(self) -> Int {
+  if @spells("(") { 1 } else if @spells(")") { -1 } else { 0 }
+}
+
+// The position of the last piece that isn't a space or a comment.
+pub fn last_code(pieces: [Piece]) -> Int? { pieces.find_last_where(piece => piece.is_code()) }
 
 pub fn is_empty(pieces: [Piece]) -> Bool { pieces.is_empty() }

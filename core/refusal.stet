@@ -4,6 +4,7 @@ pub type Refusal =
   | unbound_blank(Text)
   | unused_binding(Text)
   | duplicate_binding(Text)
+  | empty_blank(Text)
   | nothing_to_set
   | empty_statement
 
@@ -13,6 +14,8 @@ pub Refusal is Shown {
       :unbound_blank(name) => "nothing is bound to :{name}"
       :unused_binding(name) => "{name} is bound, but its fragment has no :{name}"
       :duplicate_binding(name) => ":{name} is bound twice in one fragment"
+      :empty_blank(name) =>
+        ":{name} is empty, so bind it as optional, or to a clause with its keyword"
       :nothing_to_set => "every assignment after SET has dropped out"
       :empty_statement => "the statement is empty, or all of it has dropped out"
     }

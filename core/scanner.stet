@@ -7,6 +7,11 @@ pub type Kind = space | comment | quoted | word | symbol | blank
 
 pub data Token { kind: Kind, text: Text }
 
+pub fn Token.is_code(self) -> Bool { @kind is not :space | :comment }
+
+// Whether this is the given keyword or symbol. A quoted one isn't, since it has its quotes.
+pub fn Token.spells(self, text: Str) -> Bool { @text.equals_no_case_ascii(text) }
+
 pub fn Token.blank_name(self) -> Text? {
   if @kind == :blank { @text.trim_prefix(":") } else { none }
 }

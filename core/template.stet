@@ -1,0 +1,106 @@
+// One fragment's text, and how its blanks are filled.
+
+import ./dialect { Dialect }
+import ./groups
+import ./piece { Piece, is_empty, last_code, space }
+import ./refusal { Refusal }
+import ./scanner { BadSql, Token, scan }
+
+pub type Template { tokens: List<Token> }
+
+// What a binding has expanded to.
+pub type Fill = absent | placeholders(List<Piece>) | fragment(List<Piece>) | empty_fragment
+
+// Scans a text, whose blanks have to be exactly the names that are bound.
+pub fn Template.new(text: Str, bound: [Text], dialect: Dialect) -> Template fails BadSql | Refusal {
+  var tokens = scan(text.trim(), dialect)
+  check_names(Set.of(tokens.filter_map(token => token.blank_name())), bound)
+
+  // A final line comment would swallow whatever is joined on after it.
+  if tokens.last() is some(last) and last.kind == :comment and not last.text.starts_with("/*") {
+    tokens.push(Token { kind: :space, text: "\n" })
+  }
+
+  Template { tokens }
+}
+
+fn check_names(blanks: Set<Text>, bound: [Text]) fails Refusal {
+  var seen = Set<Text>()
+  for name in bound {
+    if not blanks.has(name) { fail :unused_binding(name) }
+    if seen.has(name) { fail :duplicate_binding(name) }
+    seen.add(name)
+  }
+
+  for name in blanks {
+    if not seen.has(name) { fail :unbound_blank(name) }
+  }
+}
+
+// `fills` has an entry for each name that's bound.
+pub fn Template.fill(self, fills: Map<Text, Fill>) -> List<Piece> fails Refusal {
+  if fills.any((_, fill) => fill is :absent) { return [] }
+
+  var pieces = List<Piece>()
+  for at, token in @tokens {
+    name = token.blank_name() else {
+      pieces.push(:token(token))
+      continue
+    }
+
+    match fills.get(name) else panic("every blank is bound") {
+      :absent => panic("a fragment with an absent binding has dropped out")
+      :placeholders(placeholders) => {
+        if at > 0 and @tokens[at - 1].kind is :word | :blank { pieces.push(space()) }
+        pieces.extend(placeholders)
+      }
+      :fragment(inner) => insert_fragment(edit pieces, inner, @tokens[at + 1..])
+
+      // A gap in `a > :x - 1` would leave SQL that's valid and wrong.
+      :empty_fragment => fail :empty_blank(name)
+    }
+  }
+
+  pieces
+}
+
+// The spaces keep tokens from merging, as `-` and `-1` would into a comment.
+fn insert_fragment(edit pieces: List<Piece>, take inner: List<Piece>, after: [Token]) {
+  is_operand = would_be_split(inner, pieces, after)
+  if pieces.last() is some(last) {
+    if is_empty(inner) {
+      if last == space() { _ = pieces.pop() }
+    } else if not (last.is_space() or last.spells("(")) {
+      pieces.push(space())
+    }
+  }
+
+  pieces.append(if is_operand { groups.enclose(inner) } else { inner })
+  if after.first() is some(next) and not (next.kind == :space or next.text is ")" | "," | ";") {
+    pieces.push(space())
+  }
+}
+
+// Whether an AND or a NOT beside a condition would apply to only a part of it.
+fn would_be_split(condition: [Piece], before: [Piece], after: [Token]) -> Bool {
+  if last_code(before) is some(at) {
+    if before[at].spells("NOT") { return has_outer(condition, ["AND", "OR", "XOR"]) }
+    if before[at].spells("AND") { return has_outer(condition, ["OR", "XOR"]) }
+  }
+
+  starts_with(after, "AND") and has_outer(condition, ["OR", "XOR"])
+}
+
+fn has_outer(pieces: [Piece], operators: [Str]) -> Bool {
+  var depth = 0
+  for piece in pieces {
+    depth += piece.depth_change()
+    if depth == 0 and piece.spells_any(operators) { return true }
+  }
+
+  false
+}
+
+fn starts_with(tokens: [Token], text: Str) -> Bool {
+  tokens.first_where(token => token.is_code()) is some(first) and first.spells(text)
+}

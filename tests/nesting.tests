@@ -1,0 +1,49 @@
+import fragments {
+  Fragment, Refusal, all_of, clause, nested, optional, optional_nested, sequence, sql, value,
+}
+import ./helpers { shown }
+
+fn filters(a: Int?) -> Fragment<Int> { all_of([sql("a = :x", [optional("x", a)])]) }
+
+fn around(text: Literal, inner: Fragment<Int>) -> Text {
+  shown(sql(text, [nested("inner", inner)]))
+}
+
+test "a nested fragment has names of its own" {
+  query = sql<Int>(":inner, :x, :inner", [value("x", 1), nested("inner", filters(2))])
+  expect shown(query) == "(a = $1), $2, (a = $1) [2, 1]"
+  expect shown(query, :mysql) == "(a = ?), ?, (a = ?) [2, 1, 2]"
+}
+
+test "a clause that drops out leaves a gap" {
+  gone = each(clause("WHERE", filters(none)), sequence([filters(none)]), sql<Int>(""))
+  expect around("SELECT * FROM t :inner ORDER BY a", gone) == "SELECT * FROM t ORDER BY a []"
+  expect around("SELECT * FROM t :inner", gone) == "SELECT * FROM t []"
+  expect around("1 - :inner-1", gone) == "1 - -1 []"
+  expect around("SELECT (1 -- why\n:inner)", gone) == "SELECT (1 -- why\n) []"
+}
+
+test "an expression that drops out is refused" {
+  expect around("SELECT * FROM t WHERE :inner", filters(none)) fails Refusal.empty_blank("inner")
+}
+
+test "an optional one takes its fragment with it" {
+  (a, expected) =
+    each((some(5), "((b) AND (EXISTS (SELECT 1 WHERE (a = $1)))) [5]"), (none, "(b) []"))
+  exists = sql("EXISTS (SELECT 1 WHERE :inner)", [optional_nested("inner", filters(a))])
+  expect shown(all_of([sql("b"), exists])) == expected
+}
+
+test "tokens don't merge where fragments meet" {
+  expect around("1-:inner*2", sql("-1/")) == "1- -1/ *2 []"
+  expect around("'a':inner'c'", sql("'b'")) == "'a' 'b' 'c' []"
+  expect around("f(:inner)", sql("a -- why")) == "f(a -- why\n) []"
+}
+
+test "an AND or a NOT beside a blank applies to all of it" {
+  expect around("mine AND :inner", sql("a OR b")) == "mine AND (a OR b) []"
+  expect around(":inner and mine", sql("a or b")) == "(a or b) and mine []"
+  expect around("NOT :inner", sql("a AND b")) == "NOT (a AND b) []"
+  expect around(":inner AND c", sql("WHERE (a OR b)")) == "WHERE (a OR b) AND c []"
+  expect around("a NOT :inner 'b'", sql("LIKE")) == "a NOT LIKE 'b' []"
+}
