@@ -46,6 +46,15 @@ pub fn optional<T: Owned>(name: Literal, take item: T?) -> Binding<T> {
   value(name, item else return bind(name, :absent))
 }
 
+// Fills a blank with a placeholder for each item, with commas between them. With no items,
+// `x IN (:name)` matches no rows, `x NOT IN (:name)` matches all, and any other use is refused.
+pub fn list<T: Owned>(name: Literal, take items: List<T>) -> Binding<T> { bind(name, :many(items)) }
+
+// Like `list`, but its fragment drops out if there's no list. An empty one doesn't drop out.
+pub fn optional_list<T: Owned>(name: Literal, take items: List<T>?) -> Binding<T> {
+  list(name, items else return bind(name, :absent))
+}
+
 // Fills a blank with another fragment, which has blanks and bindings of its own. A `clause` or a
 // `sequence` may drop out and leave a gap. Anything else that drops out is refused.
 pub fn nested<T: Owned>(name: Literal, take fragment: Fragment<T>) -> Binding<T> {

@@ -52,7 +52,7 @@ fn expand_text<T: Owned + Copy>(
     fills[binding.name] = expand_filling(binding.filling, dialect, edit values)
   }
 
-  scanned.fill(fills)
+  scanned.fill(fills, dialect)
 }
 
 fn expand_filling<T: Owned + Copy>(
@@ -63,13 +63,12 @@ fn expand_filling<T: Owned + Copy>(
   match filling {
     :absent => :absent
     :one(value) => :placeholders([store(value, edit values)])
+    :many(items) if items.is_empty() => :empty
+    :many(items) =>
+      :placeholders(groups.join(:commas, items.map(item => [store(item, edit values)])))
     :nested(node) => {
       pieces = expand(node, dialect, edit values)
-      if is_empty(pieces) and not node.may_leave_gap() {
-        :empty_fragment
-      } else {
-        :fragment(pieces)
-      }
+      if is_empty(pieces) and not node.may_leave_gap() { :empty } else { :fragment(pieces) }
     }
     :optional_nested(node) => {
       pieces = expand(node, dialect, edit values)

@@ -2,6 +2,7 @@
 
 import ./dialect { Dialect }
 import ./groups
+import ./membership
 import ./piece { Piece, is_empty, last_code, space }
 import ./refusal { Refusal }
 import ./scanner { BadSql, Token, scan }
@@ -9,7 +10,7 @@ import ./scanner { BadSql, Token, scan }
 pub type Template { tokens: List<Token> }
 
 // What a binding has expanded to.
-pub type Fill = absent | placeholders(List<Piece>) | fragment(List<Piece>) | empty_fragment
+pub type Fill = absent | placeholders(List<Piece>) | fragment(List<Piece>) | empty
 
 // Scans a text, whose blanks have to be exactly the names that are bound.
 pub fn Template.new(text: Str, bound: [Text], dialect: Dialect) -> Template fails BadSql | Refusal {
@@ -38,7 +39,7 @@ fn check_names(blanks: Set<Text>, bound: [Text]) fails Refusal {
 }
 
 // `fills` has an entry for each name that's bound.
-pub fn Template.fill(self, fills: Map<Text, Fill>) -> List<Piece> fails Refusal {
+pub fn Template.fill(self, fills: Map<Text, Fill>, dialect: Dialect) -> List<Piece> fails Refusal {
   if fills.any((_, fill) => fill is :absent) { return [] }
 
   var pieces = List<Piece>()
@@ -55,9 +56,13 @@ pub fn Template.fill(self, fills: Map<Text, Fill>) -> List<Piece> fails Refusal 
         pieces.extend(placeholders)
       }
       :fragment(inner) => insert_fragment(edit pieces, inner, @tokens[at + 1..])
-
-      // A gap in `a > :x - 1` would leave SQL that's valid and wrong.
-      :empty_fragment => fail :empty_blank(name)
+      :empty => {
+        // Only a membership list can be empty. A gap in `a > :x - 1` would be valid, and wrong.
+        is_last = starts_with(@tokens[at + 1..], ")")
+        if not (is_last and membership.add_empty_list(edit pieces, dialect)) {
+          fail :empty_blank(name)
+        }
+      }
     }
   }
 

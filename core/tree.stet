@@ -9,7 +9,12 @@ pub type Node<T: Owned> =
 
 pub data Binding<T: Owned> { name: Literal, filling: Filling<T> }
 
-pub type Filling<T: Owned> = absent | one(T) | nested(Node<T>) | optional_nested(Node<T>)
+pub type Filling<T: Owned> =
+  | absent
+  | one(T)
+  | many(List<T>)
+  | nested(Node<T>)
+  | optional_nested(Node<T>)
 
 // Whole clauses can be left out of the text around them, and expressions can't.
 pub fn Node.may_leave_gap(self) -> Bool {

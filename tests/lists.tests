@@ -1,0 +1,59 @@
+import fragments { Dialect, Refusal, commas, list, nested, optional_list, sequence, sql, value }
+import ./helpers { shown }
+
+fn with_no_ids(text: Literal, dialect: Dialect) -> Text {
+  sql<Int>(text, [list("ids", [])]).render(dialect).text
+}
+
+test "a list gets a placeholder for each item" {
+  query = sql<Int>("a IN (:ids) OR b = :b OR c IN (:ids)", [value("b", 9), list("ids", [7, 8])])
+  expect shown(query) == "a IN ($1, $2) OR b = $3 OR c IN ($1, $2) [7, 8, 9]"
+  expect shown(query, :oracle) == "a IN (:1, :2) OR b = :3 OR c IN (:4, :5) [7, 8, 9, 7, 8]"
+}
+
+test "an empty membership list is written as each database needs" {
+  expect with_no_ids("a IN (:ids)", :postgres) == `a = ANY ('{}')`
+  expect with_no_ids("a IN (:ids)", :sqlite) == "a IN ()"
+  expect with_no_ids("a IN (:ids)", :sql_server) == "a IN (SELECT NULL WHERE 1 = 0)"
+  expect with_no_ids("a IN (:ids)", each(:mysql, :oracle))
+    == "a IN (SELECT NULL FROM DUAL WHERE 1 = 0)"
+}
+
+test "NOT IN is found in any case, and past comments" {
+  expect with_no_ids("a not /* b */ in( :ids )", :postgres) == `a <> /* b */ ALL( '{}' )`
+  expect with_no_ids("NOT a IN (:ids)", :postgres) == `NOT a = ANY ('{}')`
+  expect with_no_ids("a NOT IN (:ids)", :sql_server) == "a NOT IN (SELECT NULL WHERE 1 = 0)"
+}
+
+test "an empty list is refused anywhere else" {
+  text: Literal = each(":ids", "VALUES (:ids)", "a IN (1, :ids)", "a IN (:ids, 1)", `"IN" (:ids)`)
+  expect with_no_ids(text, each(Dialect.all)) fails Refusal.empty_blank("ids")
+}
+
+fn by_ids(ids: List<Int>?) -> Text {
+  shown(sequence([sql("SELECT 1"), sql("WHERE a IN (:ids)", [optional_list("ids", ids)])]), :sqlite)
+}
+
+test "an absent list drops out, and an empty one doesn't" {
+  expect by_ids(none) == "SELECT 1 []"
+  expect by_ids([]) == "SELECT 1 WHERE a IN () []"
+  expect by_ids([3]) == "SELECT 1 WHERE a IN (?) [3]"
+}
+
+fn by_rows(rows: [List<Int>]) -> Text {
+  members = commas(rows.map(row => sql("(:row)", [list("row", row)])))
+  shown(sql("(a, f(b, c)) IN (:rows)", [nested("rows", members)]), :mysql)
+}
+
+test "a group of rows is a membership list too" {
+  expect by_rows([[1, 2], [3, 4]]) == "(a, f(b, c)) IN ((?, ?), (?, ?)) [1, 2, 3, 4]"
+  expect by_rows([]) == "(a, f(b, c)) IN (SELECT NULL, NULL FROM DUAL WHERE 1 = 0) []"
+  expect with_no_ids("WHERE (a, b) NOT IN (:ids)", :oracle).contains("(SELECT NULL, NULL FROM")
+  expect with_no_ids("f(a, b) IN (:ids)", :oracle).contains("(SELECT NULL FROM")
+}
+
+test "a long list is expanded in full" {
+  ids = List.filled_by(100_000, i => i)
+  statement = sql("a IN (:ids)", [list("ids", ids)]).render(:postgres)
+  expect statement.values == ids and statement.text.ends_with(", $99999, $100000)")
+}
