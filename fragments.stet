@@ -5,6 +5,8 @@ pub module
 import ./core/dialect as dialects
 import ./core/expansion { expand }
 import ./core/groups { Joiner }
+import ./core/guard { has_unfiltered_write }
+import ./core/outline { outline_of }
 import ./core/refusal
 import ./core/scanner
 import ./core/statement
@@ -96,11 +98,19 @@ pub fn clause<T: Owned>(keyword: Literal, take body: Fragment<T>) -> Fragment<T>
   Fragment { node: :clause(keyword, body.node) }
 }
 
-// Returns the statement's text, and its values in the order that the database expects.
-pub fn Fragment.render<T: Owned + Copy>(self, dialect: Dialect) -> Statement<T>
-    fails BadSql | Refusal {
+// Returns the statement's text, and its values in the order that the database expects. An UPDATE
+// or DELETE with no filter left is refused, unless you pass `allow_unfiltered: true`.
+pub fn Fragment.render<T: Owned + Copy>(
+  self,
+  dialect: Dialect,
+  allow_unfiltered: Bool = false,
+) -> Statement<T> fails BadSql | Refusal {
   var values = List<T>()
   pieces = expand(@node, dialect, edit values)
   if pieces.is_empty() { fail Refusal.empty_statement }
+  if not allow_unfiltered and has_unfiltered_write(outline_of(pieces)) {
+    fail Refusal.unfiltered_write
+  }
+
   statement.assemble(pieces, values, dialect)
 }

@@ -7,6 +7,7 @@ pub type Refusal =
   | empty_blank(Text)
   | nothing_to_set
   | empty_statement
+  | unfiltered_write
 
 pub Refusal is Shown {
   fn text(self) -> Text {
@@ -18,6 +19,7 @@ pub Refusal is Shown {
         ":{name} is empty, so bind it as optional, or to a clause with its keyword"
       :nothing_to_set => "every assignment after SET has dropped out"
       :empty_statement => "the statement is empty, or all of it has dropped out"
+      :unfiltered_write => "an UPDATE or DELETE has no filter left, which needs allow_unfiltered"
     }
   }
 }

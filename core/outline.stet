@@ -1,0 +1,78 @@
+// Reduces a statement to the landmarks that show what it changes, and how that's filtered.
+
+import ./piece { Piece }
+
+pub type Mark =
+  | open
+  | close
+  | semicolon
+  | write   // An UPDATE or a DELETE that begins a statement.
+  | action  // One that's part of a MERGE or an upsert, and so needs no WHERE.
+  | query   // The start of any other statement.
+  | where_clause
+  | other_clause
+  | name  // Anything that may be a column.
+  | value
+
+pub fn outline_of(pieces: [Piece]) -> List<Mark> {
+  var marks = List<Mark>()
+  for at, piece in pieces {
+    mark: Mark? = match piece {
+      :value(_) => :value
+      :token(token) => match token.kind {
+        :space | :comment | :blank => none
+        :quoted => :name
+        :symbol => symbol_mark(token.text)
+        :word if token.text.bytes is ['0'..='9', ..] => none
+        :word => word_mark(
+          spelling(pieces[..at].last_where(other => other.is_code())),
+          token.text.upper_ascii(),
+          spelling(pieces[at + 1..].first_where(other => other.is_code())),
+        )
+      }
+    }
+
+    if mark is some(found) { marks.push(found) }
+  }
+
+  marks
+}
+
+fn spelling(piece: read Piece?) -> Text {
+  if piece is some(:token(token)) { token.text.upper_ascii() } else { "" }
+}
+
+table symbol_mark(symbol: Str) -> Mark? {
+  "("  => :open
+  ")"  => :close
+  ";"  => :semicolon
+  else => none
+}
+
+fn word_mark(before: Str, word: Str, after: Str) -> Mark? {
+  if before is "." | "@" { return :name }
+  match word {
+    "UPDATE" | "DELETE" => verb_mark(before, word, after)
+    "SELECT" | "INSERT" | "MERGE" => :query
+    "WHERE" => :where_clause
+    "GROUP" | "ORDER" if after == "BY" => :other_clause
+    "LIMIT" | "FETCH" | "RETURNING" => :other_clause
+    "AND" | "OR" | "NOT" | "TRUE" => none
+    else => :name
+  }
+}
+
+// UPDATE and DELETE also name locks, privileges and events. A use that isn't known here is taken
+// for a write, since a needless refusal does the lesser harm.
+fn verb_mark(before: Str, verb: Str, after: Str) -> Mark {
+  match (before, verb, after) {
+    ("THEN" | "DO", "UPDATE", "SET") => :action
+    ("THEN", "DELETE", "" | ";" | ")" | "WHEN" | "OUTPUT" | "RETURNING") => :action
+    (_, "DELETE", "WHERE") => :action
+    ("FOR" | "KEY" | "GRANT" | "REVOKE" | "BEFORE" | "AFTER" | "OF" | "OR" | ",", _, _) =>
+      :other_clause
+    ("ON", _, "CASCADE" | "RESTRICT" | "SET" | "NO" | "CURRENT_TIMESTAMP" | "NOW") => :other_clause
+    ("COMMIT", "DELETE", "ROWS") | (_, _, "ON" | "OF") => :other_clause
+    else => :write
+  }
+}
