@@ -7,6 +7,7 @@ import ./core/expansion { expand }
 import ./core/groups { Joiner }
 import ./core/guard { has_unfiltered_write }
 import ./core/outline { outline_of }
+import ./core/piece { is_empty }
 import ./core/refusal
 import ./core/scanner
 import ./core/statement
@@ -107,7 +108,7 @@ pub fn Fragment.render<T: Owned + Copy>(
 ) -> Statement<T> fails BadSql | Refusal {
   var values = List<T>()
   pieces = expand(@node, dialect, edit values)
-  if pieces.is_empty() { fail Refusal.empty_statement }
+  if is_empty(pieces) { fail Refusal.empty_statement }
   if not allow_unfiltered and has_unfiltered_write(outline_of(pieces)) {
     fail Refusal.unfiltered_write
   }

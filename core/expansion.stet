@@ -29,13 +29,12 @@ fn expand_group<T: Owned + Copy>(
   edit values: List<T>,
 ) -> List<Piece> {
   var expanded = List<List<Piece>>()
-  for member in members {
-    pieces = expand(member, dialect, edit values)
-    expanded.push(if joiner.is_logical() { groups.enclose(pieces) } else { pieces })
+  for member in members { expanded.push(expand(member, dialect, edit values)) }
+  if joiner.is_logical() {
+    groups.join_filters(joiner, expanded)
+  } else {
+    groups.join(joiner, expanded)
   }
-
-  joined = groups.join(joiner, expanded)
-  if joiner.is_logical() { groups.enclose(joined) } else { joined }
 }
 
 fn expand_text<T: Owned + Copy>(
@@ -61,7 +60,7 @@ fn expand_filling<T: Owned + Copy>(
   edit values: List<T>,
 ) -> Fill {
   match filling {
-    :absent => :absent
+    :absent => :absent(had_filter: false)
     :one(value) => :placeholders([store(value, edit values)])
     :many(items) if items.is_empty() => :empty
     :many(items) =>
@@ -72,7 +71,11 @@ fn expand_filling<T: Owned + Copy>(
     }
     :optional_nested(node) => {
       pieces = expand(node, dialect, edit values)
-      if is_empty(pieces) { :absent } else { :fragment(pieces) }
+      if is_empty(pieces) {
+        :absent(had_filter: pieces.has(:dropped_filter))
+      } else {
+        :fragment(pieces)
+      }
     }
   }
 }

@@ -1,6 +1,6 @@
 // Joins the expanded members of a group, leaving out the empty ones.
 
-import ./piece { Piece, is_empty, space, symbol, word }
+import ./piece { Piece, is_empty, last_code, space, symbol, word }
 import ./refusal { Refusal }
 
 pub type Joiner = all_of | any_of | commas | sequence
@@ -30,6 +30,20 @@ pub fn join(joiner: Joiner, take members: List<List<Piece>>) -> List<Piece> {
   pieces
 }
 
+// Joins an AND or an OR group, each of whose members is a filter.
+pub fn join_filters(joiner: Joiner, take members: List<List<Piece>>) -> List<Piece> {
+  var filters = List<List<Piece>>()
+  for member in take members { filters.push(enclose(marked_if_whole(member))) }
+  joined = join(joiner, filters)
+  if is_empty(joined) { [:dropped_filter] } else { enclose(joined) }
+}
+
+// One that has lost a filter of its own, as a subquery can, may no longer filter anything.
+fn marked_if_whole(take filter: List<Piece>) -> List<Piece> {
+  if not is_empty(filter) and not filter.has(:dropped_filter) { filter.push(:kept_filter) }
+  filter
+}
+
 // Puts a condition in parentheses, so that no operator outside it can change its meaning.
 pub fn enclose(take condition: List<Piece>) -> List<Piece> {
   if is_empty(condition) or is_enclosed(condition) { return condition }
@@ -42,8 +56,9 @@ pub fn enclose(take condition: List<Piece>) -> List<Piece> {
 fn is_enclosed(pieces: [Piece]) -> Bool {
   var depth = 0
   for at, piece in pieces {
+    if piece is :dropped_filter { continue }
     depth += piece.depth_change()
-    if depth == 0 { return at > 0 and is_empty(pieces[at + 1..]) }
+    if depth == 0 { return piece.spells(")") and last_code(pieces) == at }
   }
 
   false
@@ -52,7 +67,7 @@ fn is_enclosed(pieces: [Piece]) -> Bool {
 pub fn with_keyword(take keyword: List<Piece>, take body: List<Piece>) -> List<Piece> {
   if is_empty(body) {
     if keyword is [only] and only.spells("SET") { fail Refusal.nothing_to_set }
-    return body
+    return if keyword.any(piece => piece.introduces_filter()) { [:dropped_filter] } else { body }
   }
 
   is_operator = keyword.last() is some(last) and last.spells_any(["AND", "OR", "NOT"])

@@ -31,6 +31,8 @@ pub fn add_empty_list(edit pieces: List<Piece>, dialect: Dialect) -> Bool {
     }
   }
 
+  // An empty NOT IN matches every row, so it's no filter at all.
+  pieces.push(if not_at is none { :kept_filter } else { :dropped_filter })
   true
 }
 

@@ -6,19 +6,25 @@ pub type Mark =
   | open
   | close
   | semicolon
-  | write   // An UPDATE or a DELETE that begins a statement.
-  | action  // One that's part of a MERGE or an upsert, and so needs no WHERE.
-  | query   // The start of any other statement.
+  | write        // An UPDATE or a DELETE that begins a statement.
+  | action       // One that's part of a MERGE or an upsert, and so needs no WHERE.
+  | query        // The start of any other statement.
+  | assignments  // SET
   | where_clause
+  | condition  // HAVING, or a MERGE's WHEN MATCHED.
   | other_clause
   | name  // Anything that may be a column.
   | value
+  | kept_filter
+  | dropped_filter
 
 pub fn outline_of(pieces: [Piece]) -> List<Mark> {
   var marks = List<Mark>()
   for at, piece in pieces {
     mark: Mark? = match piece {
       :value(_) => :value
+      :kept_filter => :kept_filter
+      :dropped_filter => :dropped_filter
       :token(token) => match token.kind {
         :space | :comment | :blank => none
         :quoted => :name
@@ -54,7 +60,10 @@ fn word_mark(before: Str, word: Str, after: Str) -> Mark? {
   match word {
     "UPDATE" | "DELETE" => verb_mark(before, word, after)
     "SELECT" | "INSERT" | "MERGE" => :query
+    "SET" => :assignments
     "WHERE" => :where_clause
+    "HAVING" => :condition
+    "MATCHED" if before == "WHEN" => :condition
     "GROUP" | "ORDER" if after == "BY" => :other_clause
     "LIMIT" | "FETCH" | "RETURNING" => :other_clause
     "AND" | "OR" | "NOT" | "TRUE" => none

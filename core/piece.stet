@@ -6,7 +6,8 @@ import ./scanner { Token }
 // so it can't put one in the text.
 pub type Slot = Size
 
-pub type Piece = token(Token) | value(Slot)
+// The last two have no text. They record what became of each filter, for the check on writes.
+pub type Piece = token(Token) | value(Slot) | kept_filter | dropped_filter
 
 pub fn space(text: Str = " ") -> Piece { :token(Token { kind: :space, text }) }
 
@@ -24,6 +25,7 @@ pub fn Piece.is_code(self) -> Bool {
   match self {
     :token(token) => token.is_code()
     :value(_) => true
+    :kept_filter | :dropped_filter => false
   }
 }
 
@@ -34,4 +36,6 @@ pub fn Piece.depth_change(self) -> Int {
 // The position of the last piece that isn't a space or a comment.
 pub fn last_code(pieces: [Piece]) -> Int? { pieces.find_last_where(piece => piece.is_code()) }
 
-pub fn is_empty(pieces: [Piece]) -> Bool { pieces.is_empty() }
+pub fn is_empty(pieces: [Piece]) -> Bool { pieces.all(piece => piece is :dropped_filter) }
+
+pub fn Piece.introduces_filter(self) -> Bool { @spells_any(["WHERE", "HAVING", "AND", "OR"]) }

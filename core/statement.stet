@@ -45,6 +45,7 @@ fn spell(pieces: [Piece], numbers: [Int], dialect: Dialect) -> Text {
         text.add(dialect.placeholder(numbers[written]))
         written += 1
       }
+      :kept_filter | :dropped_filter => {}
     }
   }
 

@@ -10,7 +10,7 @@ import ./scanner { BadSql, Token, scan }
 pub type Template { tokens: List<Token> }
 
 // What a binding has expanded to.
-pub type Fill = absent | placeholders(List<Piece>) | fragment(List<Piece>) | empty
+pub type Fill = absent(had_filter: Bool) | placeholders(List<Piece>) | fragment(List<Piece>) | empty
 
 // Scans a text, whose blanks have to be exactly the names that are bound.
 pub fn Template.new(text: Str, bound: [Text], dialect: Dialect) -> Template fails BadSql | Refusal {
@@ -40,7 +40,9 @@ fn check_names(blanks: Set<Text>, bound: [Text]) fails Refusal {
 
 // `fills` has an entry for each name that's bound.
 pub fn Template.fill(self, fills: Map<Text, Fill>, dialect: Dialect) -> List<Piece> fails Refusal {
-  if fills.any((_, fill) => fill is :absent) { return [] }
+  if fills.any((_, fill) => fill is :absent(_)) {
+    return if @is_filter(fills) { [:dropped_filter] } else { [] }
+  }
 
   var pieces = List<Piece>()
   for at, token in @tokens {
@@ -50,7 +52,7 @@ pub fn Template.fill(self, fills: Map<Text, Fill>, dialect: Dialect) -> List<Pie
     }
 
     match fills.get(name) else panic("every blank is bound") {
-      :absent => panic("a fragment with an absent binding has dropped out")
+      :absent(_) => panic("a fragment with an absent binding has dropped out")
       :placeholders(placeholders) => {
         if at > 0 and @tokens[at - 1].kind is :word | :blank { pieces.push(space()) }
         pieces.extend(placeholders)
@@ -67,6 +69,12 @@ pub fn Template.fill(self, fills: Map<Text, Fill>, dialect: Dialect) -> List<Pie
   }
 
   pieces
+}
+
+fn Template.is_filter(self, fills: Map<Text, Fill>) -> Bool {
+  if fills.any((_, fill) => fill is :absent(true)) { return true }
+  @tokens.first_where(token => token.is_code()) is some(first)
+    and Piece.token(first).introduces_filter()
 }
 
 // The spaces keep tokens from merging, as `-` and `-1` would into a comment.

@@ -1,4 +1,7 @@
-import fragments { Dialect, Fragment, Refusal, all_of, clause, optional, sequence, sql }
+import fragments {
+  Dialect, Fragment, Refusal, all_of, clause, list, nested, optional, optional_nested, value,
+  sequence, sql,
+}
 import ./helpers { shown }
 
 fn by_owner(owner: Int?) -> Fragment<Int> { sql("owner = :owner", [optional("owner", owner)]) }
@@ -61,4 +64,71 @@ test "a write in one fragment drops out whole" {
   expect shown(sql("DELETE FROM t WHERE a = :a", [
     optional("a", none),
   ])) fails Refusal.empty_statement
+}
+
+// Each has a WHERE that outlasts the filters.
+fn indirect_write(owner: Int?, shape: Int) -> Fragment<Int> {
+  where_owner = nested("filters", filters(owner))
+  and_owner = nested("filters", clause("AND", by_owner(owner)))
+  n = value("n", 100)
+  shapes: List<Fragment<Int>> = [
+    sql("DELETE FROM t WHERE 1 = 1 :filters", [and_owner]),
+    sql("DELETE FROM t USING u WHERE t.id = u.id :filters LIMIT :n", [and_owner, n]),
+    sql("DELETE FROM t WHERE id IN (SELECT id FROM t :filters LIMIT :n)", [where_owner, n]),
+    sql("WITH u AS (SELECT id FROM t :filters) UPDATE t SET a = :n FROM u WHERE t.id = u.id", [
+      where_owner,
+      n,
+    ]),
+    sql("WITH u AS (SELECT 1 WHERE :n) DELETE FROM t WHERE id = id :filters", [and_owner, n]),
+    sql("UPDATE t SET a = (SELECT a FROM u WHERE b = :n) WHERE id = id :filters", [and_owner, n]),
+    sql("MERGE INTO t USING u ON t.id = u.id WHEN MATCHED :filters THEN DELETE", [and_owner]),
+    sql("INSERT INTO t VALUES (:n) ON CONFLICT (a) DO UPDATE SET a = :n :filters", [
+      where_owner,
+      n,
+    ]),
+    sequence([sql("DELETE FROM t WHERE id = id"), sql("AND a = :a", [optional("a", owner)])]),
+    sequence([
+      sql("DELETE FROM t WHERE"),
+      all_of([sql("id IN (SELECT id FROM t :filters)", [where_owner])]),
+    ]),
+    sequence([
+      sql("DELETE t FROM t"),
+      sql("JOIN (SELECT id FROM t :filters) u USING (id)", [
+        optional_nested("filters", filters(owner)),
+      ]),
+      sql("WHERE id = id"),
+    ]),
+  ]
+
+  shapes[shape]
+}
+
+test "a WHERE that only joins or holds a subquery doesn't stand in for the filters" {
+  shape = each(0..11)
+  expect shown(indirect_write(none, shape)) fails Refusal.unfiltered_write
+  expect indirect_write(7, shape).render(:postgres).values.has(7)
+}
+
+fn delete_where(conditions: List<Fragment<Int>>) -> Text {
+  shown(sequence([sql("DELETE FROM t"), clause("WHERE", all_of(conditions))]), :sqlite)
+}
+
+test "one filter that's left is enough, even with no value" {
+  expect delete_where([all_of([by_owner(none)]), sql("expired")])
+    == "DELETE FROM t WHERE (expired) []"
+}
+
+test "the filters of an assigned value may all drop out" {
+  recount =
+    sql("UPDATE t SET n = (SELECT count(*) FROM u :f) WHERE stale", [nested("f", filters(none))])
+  expect shown(recount) == "UPDATE t SET n = (SELECT count(*) FROM u) WHERE stale []"
+}
+
+test "an empty IN is a filter, and an empty NOT IN isn't" {
+  none_of = sql<Int>("id NOT IN (:ids)", [list("ids", [])])
+  expect delete_where([sql("id IN (:ids)", [list("ids", [])])])
+    == "DELETE FROM t WHERE (id IN ()) []"
+  expect delete_where([none_of]) fails Refusal.unfiltered_write
+  expect delete_where([none_of, by_owner(7)])
+    == "DELETE FROM t WHERE ((id NOT IN ()) AND (owner = ?)) [7]"
 }
