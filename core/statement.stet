@@ -10,6 +10,21 @@ pub data Statement<T: Owned> { text: Text, values: List<T> }
 data Numbering { numbers: List<Int>, sent: List<Slot> }
 
 pub fn assemble<T: Owned + Copy>(pieces: [Piece], values: [T], dialect: Dialect) -> Statement<T> {
+  spec slots = slots_in(pieces)
+  spec numbers = number(slots_of(pieces), dialect.shares_numbers).numbers
+
+  // The text is the tokens and the placeholders, whatever the values are.
+  claim result.text == spelled(pieces, numbers, dialect)
+
+  // Each placeholder's number leads to its own value.
+  claim numbers.size == slots.size
+  claim every at, slot in slots { identical(result.values[numbers[at] - 1], values[slot]) }
+
+  // These databases go by a placeholder's position, and take exactly one value for each.
+  claim if dialect is :mysql | :sqlite | :oracle {
+    result.values.size == slots.size and every at, n in numbers { n == at + 1 }
+  }
+
   numbering = number(slots_of(pieces), dialect.shares_numbers)
   Statement {
     text: spell(pieces, numbering.numbers, dialect),
@@ -18,12 +33,37 @@ pub fn assemble<T: Owned + Copy>(pieces: [Piece], values: [T], dialect: Dialect)
 }
 
 fn slots_of(pieces: [Piece]) -> List<Slot> {
-  pieces.filter_map(piece => if piece is :value(slot) { some(slot) } else { none })
+  claim result == slots_in(pieces)
+
+  var slots = List<Slot>()
+  for at, piece in pieces {
+    invariant slots == slots_in(pieces[..at])
+
+    if piece is :value(slot) { slots.push(slot) }
+  }
+
+  slots
 }
 
 fn number(slots: [Slot], shares_numbers: Bool) -> Numbering {
+  claim result.numbers.size == slots.size
+  claim every at, n in result.numbers {
+    1 <= n <= result.sent.size and result.sent[n - 1] == slots[at]
+  }
+
+  claim if not shares_numbers {
+    result.sent.size == slots.size and every at, n in result.numbers { n == at + 1 }
+  }
+
   var numbers = List<Int>(), sent = List<Slot>(), known = Map<Slot, Int>()
-  for slot in slots {
+  for done, slot in slots {
+    invariant numbers.size == done
+    invariant every at, n in numbers { 1 <= n <= sent.size and sent[n - 1] == slots[at] }
+    invariant every key, n in known { 1 <= n <= sent.size and sent[n - 1] == key }
+    invariant if not shares_numbers {
+      known.size == 0 and sent.size == done and every at, n in numbers { n == at + 1 }
+    }
+
     if known.get(slot) is some(earlier) {
       numbers.push(earlier)
     } else {
@@ -37,8 +77,13 @@ fn number(slots: [Slot], shares_numbers: Bool) -> Numbering {
 }
 
 fn spell(pieces: [Piece], numbers: [Int], dialect: Dialect) -> Text {
+  claim result == spelled(pieces, numbers, dialect)
+
   var text = "", written = 0
-  for piece in pieces {
+  for at, piece in pieces {
+    invariant written == slots_in(pieces[..at]).size
+    invariant text == spelled(pieces[..at], numbers, dialect)
+
     match piece {
       :token(token) => text.add(token.text)
       :value(_) => {
@@ -50,4 +95,29 @@ fn spell(pieces: [Piece], numbers: [Int], dialect: Dialect) -> Text {
   }
 
   text
+}
+
+spec fn slots_in(pieces: [Piece]) -> [Slot] {
+  last = pieces.last() else return []
+  earlier = slots_in(pieces[..pieces.size - 1])
+  if last is :value(slot) { earlier + [slot] } else { earlier }
+}
+
+spec fn spelled(pieces: [Piece], numbers: [Int], dialect: Dialect) -> [u8] {
+  last = pieces.last() else return []
+  earlier = pieces[..pieces.size - 1]
+  spelled(earlier, numbers, dialect) + match last {
+    :token(token) => token.text.bytes
+    :value(_) => in_style(dialect, numbers.get(slots_in(earlier).size) else 0)
+    :kept_filter | :dropped_filter => []
+  }
+}
+
+spec fn in_style(dialect: Dialect, n: Int) -> [u8] {
+  match dialect {
+    :postgres => "$".bytes + signed_decimal(n)
+    :mysql | :sqlite => "?".bytes
+    :sql_server => "@p".bytes + signed_decimal(n)
+    :oracle => ":".bytes + signed_decimal(n)
+  }
 }
