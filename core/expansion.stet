@@ -12,11 +12,14 @@ pub fn expand<T: Owned + Copy>(
   dialect: Dialect,
   edit values: List<T>,
 ) -> List<Piece> {
+  claim terminates
+
   match node {
+    // allow(deep-input): It goes only as deep as the tree that the caller built.
     :text(text, bindings) => expand_text(text, bindings, dialect, edit values)
     :group(joiner, members) => expand_group(joiner, members, dialect, edit values)
     :clause(keyword, body) => {
-      keyword_pieces = expand_text(keyword, [], dialect, edit values)
+      keyword_pieces = Template.new(keyword, [], dialect).fill(Map(), dialect)
       groups.with_keyword(keyword_pieces, expand(body, dialect, edit values))
     }
   }

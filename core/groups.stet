@@ -17,8 +17,16 @@ fn Joiner.separator(self) -> List<Piece> {
 }
 
 pub fn join(joiner: Joiner, take members: List<List<Piece>>) -> List<Piece> {
+  // A separator goes between the members that are left, and nowhere else.
+  claim visible(result) == separated(old members, joiner.separator())
+  claim is_empty(result) == (old members).all(member => is_empty(member))
+
   var pieces = List<Piece>(), has_member = false
-  for member in take members {
+  for at, member in take members {
+    invariant visible(pieces) == separated((old members)[..at], joiner.separator())
+    invariant has_member == (visible(pieces).size > 0)
+    invariant has_member == not (old members)[..at].all(each => is_empty(each))
+
     if not is_empty(member) {
       if has_member { pieces.append(joiner.separator()) }
       has_member = true
@@ -72,4 +80,13 @@ pub fn with_keyword(take keyword: List<Piece>, take body: List<Piece>) -> List<P
 
   is_operator = keyword.last() is some(last) and last.spells_any(["AND", "OR", "NOT"])
   join(:sequence, [keyword, if is_operator { enclose(body) } else { body }])
+}
+
+spec fn visible(pieces: [Piece]) -> [Piece] { pieces.filter(piece => piece is not :dropped_filter) }
+
+spec fn separated(members: [List<Piece>], separator: [Piece]) -> [Piece] {
+  member = members.last() else return []
+  last = visible(member)
+  earlier = separated(members[..members.size - 1], separator)
+  if earlier.size == 0 or last.size == 0 { earlier + last } else { earlier + separator + last }
 }

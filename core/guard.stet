@@ -3,6 +3,23 @@
 import ./outline { Mark }
 
 pub fn has_unfiltered_write(marks: [Mark]) -> Bool {
+  // Nothing is refused unless it updates or deletes.
+  claim if result { marks.has(:write) or marks.has(:action) }
+
+  // Each write that's let through has a WHERE of its own, which hasn't lost all its filters.
+  claim if not result {
+    every at, mark in marks {
+      if mark == :write { has_own_filters(marks[at + 1..]) }
+    }
+  }
+
+  // A deletion whose filters have all dropped out is refused, wherever in it they were.
+  claim if (marks.has(:write) or marks.has(:action))
+      and not marks.has(:semicolon)
+      and has_only_dropped(marks) {
+    result
+  }
+
   for at, mark in marks {
     if mark == :write and not is_filtered(marks[at + 1..]) { return true }
   }
@@ -18,8 +35,11 @@ pub fn has_unfiltered_write(marks: [Mark]) -> Bool {
 
 // `rest` is all that follows a write's verb.
 fn is_filtered(rest: [Mark]) -> Bool {
+  claim if result { has_own_filters(rest) }
+
   start = find_outer(rest, [:where_clause, :write, :query])
   if rest.get(start) != :where_clause { return false }
+  prove is_outer(rest, start)
   after = rest[start + 1..]
   filters = after[..find_outer(after, [:write, :query])]
   not is_constant(filters) and not has_lost_filters(filters, :in_filter)
@@ -27,8 +47,15 @@ fn is_filtered(rest: [Mark]) -> Bool {
 
 // Finds the first wanted mark that isn't in parentheses, or else where the statement ends.
 fn find_outer(marks: [Mark], wanted: [Mark]) -> Int {
+  claim 0 <= result <= marks.size
+  claim result == marks.size
+    or (is_outer(marks, result) and (is_end(marks, result) or wanted.has(marks[result])))
+
   var depth = 0
   for at, mark in marks {
+    invariant depth == depth_at(marks, at) and depth >= 0
+    invariant every earlier in 0..at { not is_end(marks, earlier) }
+
     if depth == 0 and (mark is :close | :semicolon or wanted.has(mark)) { return at }
     if mark == :open { depth += 1 }
     if mark == :close { depth -= 1 }
@@ -50,7 +77,7 @@ fn Place.after(self, mark: Mark) -> Place {
   match (self, mark) {
     (:in_assigned_value, _) | (:in_assignments, :open) => :in_assigned_value
     (_, :where_clause | :condition) => :in_filter
-    (_, :assignments) => :in_assignments
+    (:elsewhere, :assignments) => :in_assignments
     (_, :write | :action | :query | :other_clause) => :elsewhere
     else => self
   }
@@ -59,8 +86,19 @@ fn Place.after(self, mark: Mark) -> Place {
 // Whether a filter has dropped out and none is left. Handwritten text with no value in it doesn't
 // count as one, since it may only join two tables, or hold the subquery that lost its filters.
 fn has_lost_filters(marks: [Mark], start: Place) -> Bool {
+  require start is :in_filter | :elsewhere
+
+  claim if has_only_dropped(marks) { result }
+  claim if result { marks.has(:dropped_filter) }
+
   var place = start, outer = List<Place>(), has_dropped = false
-  for mark in marks {
+  for at, mark in marks {
+    invariant if has_only_dropped(marks) {
+      has_dropped == marks[..at].has(:dropped_filter)
+        and place is :in_filter | :elsewhere
+        and every each in outer { each is :in_filter | :elsewhere }
+    }
+
     if mark is :value | :kept_filter and place == :in_filter { return false }
     if mark == :dropped_filter and place != :in_assigned_value { has_dropped = true }
     if mark == :open { outer.push(place) }
@@ -72,4 +110,42 @@ fn has_lost_filters(marks: [Mark], start: Place) -> Bool {
   }
 
   has_dropped
+}
+
+// This leaves out text with a SET in it, where a subquery may lose its filters harmlessly.
+spec fn has_only_dropped(marks: [Mark]) -> Bool {
+  marks.has(:dropped_filter) and not marks.any(mark => mark is :kept_filter | :value | :assignments)
+}
+
+// A WHERE in a subquery, in an enclosing statement or in the next one doesn't count.
+spec fn has_own_filters(rest: [Mark]) -> Bool {
+  any at in 0..rest.size {
+    rest[at] == :where_clause and is_outer(rest, at) and keeps_filters(rest[at + 1..])
+  }
+}
+
+spec fn keeps_filters(after: [Mark]) -> Bool {
+  any end in 0..=after.size {
+    (end == after.size
+        or (is_outer(after, end) and after[end] is :close | :semicolon | :write | :query))
+      and not has_only_dropped(after[..end])
+  }
+}
+
+spec fn is_outer(marks: [Mark], at: Int) -> Bool {
+  require 0 <= at <= marks.size
+
+  depth_at(marks, at) == 0 and every earlier in 0..at { not is_end(marks, earlier) }
+}
+
+spec fn is_end(marks: [Mark], at: Int) -> Bool {
+  require 0 <= at < marks.size
+
+  depth_at(marks, at) == 0 and marks[at] is :close | :semicolon
+}
+
+spec fn depth_at(marks: [Mark], at: Int) -> Int {
+  require 0 <= at <= marks.size
+
+  marks[..at].count_of(:open) - marks[..at].count_of(:close)
 }

@@ -33,8 +33,13 @@ pub BadSql is Shown {
 }
 
 pub fn scan(text: Str, dialect: Dialect) -> List<Token> fails BadSql {
+  claim if succeeds { result.flat_map(token => token.text.bytes) == text.bytes }
+
   var tokens = List<Token>(), unpaired = List<Int>(), at = 0
   while at < text.size {
+    invariant 0 <= at <= text.size
+      and tokens.flat_map(token => token.text.bytes) == text.bytes[..at]
+
     (kind, size) = first_token(
       text.bytes[at..],
       dialect,

@@ -23,7 +23,9 @@ type Filter =
   | conjunction(List<Filter>)
   | disjunction(List<Filter>)
 
-fn random_filter(edit rng: Rng, depth: Int) -> Filter {
+fn random_filter(edit rng: Rng, depth: Size) -> Filter {
+  decreases depth
+
   column: Column = if rng.below(2) == 0 { :a } else { :b }
   is_present = rng.below(3) > 0
   item: Int? = if is_present { rng.below(3) } else { none }
@@ -34,6 +36,7 @@ fn random_filter(edit rng: Rng, depth: Int) -> Filter {
     1 => :either_equals(item)
     2 => :among(column, items)
     3 => :not_among(items)
+    // allow(deep-input): main starts `depth` at 3.
     4 => :negated(random_filter(edit rng, depth - 1))
     5 => :in_subquery(random_filter(edit rng, depth - 1))
     6..=8 => :conjunction(List.filled_by(size, _ => random_filter(edit rng, depth - 1)))

@@ -132,3 +132,8 @@ test "an empty IN is a filter, and an empty NOT IN isn't" {
   expect delete_where([none_of, by_owner(7)])
     == "DELETE FROM t WHERE ((id NOT IN ()) AND (owner = ?)) [7]"
 }
+
+test "a column named set doesn't hide a subquery's lost filters" {
+  deletion = sql("DELETE FROM t WHERE set IN (SELECT a FROM u :f)", [nested("f", filters(none))])
+  expect shown(deletion) fails Refusal.unfiltered_write
+}
