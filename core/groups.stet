@@ -1,6 +1,6 @@
 // Joins the expanded members of a group, leaving out the empty ones.
 
-import ./piece { Piece, is_empty, last_code, space, symbol, word }
+import ./piece { Piece, has_outer, is_empty, last_code, space, symbol, word }
 import ./refusal { Refusal }
 
 pub type Joiner = all_of | any_of | commas | sequence
@@ -78,8 +78,14 @@ pub fn with_keyword(take keyword: List<Piece>, take body: List<Piece>) -> List<P
     return if keyword.any(piece => piece.introduces_filter()) { [:dropped_filter] } else { body }
   }
 
-  is_operator = keyword.last() is some(last) and last.spells_any(["AND", "OR", "NOT"])
-  join(:sequence, [keyword, if is_operator { enclose(body) } else { body }])
+  is_operand = keyword.last() is some(last) and needs_parentheses(last, body)
+  join(:sequence, [keyword, if is_operand { enclose(body) } else { body }])
+}
+
+// An OR after WHERE needs them in case the next fragment begins with AND.
+fn needs_parentheses(keyword: Piece, body: [Piece]) -> Bool {
+  keyword.spells_any(["AND", "OR", "NOT"])
+    or (keyword.spells_any(["WHERE", "HAVING", "ON"]) and has_outer(body, ["OR", "XOR"]))
 }
 
 spec fn visible(pieces: [Piece]) -> [Piece] { pieces.filter(piece => piece is not :dropped_filter) }

@@ -33,6 +33,17 @@ pub fn Piece.depth_change(self) -> Int {
   if @spells("(") { 1 } else if @spells(")") { -1 } else { 0 }
 }
 
+// Whether one of the operators stands outside all parentheses.
+pub fn has_outer(pieces: [Piece], operators: [Str]) -> Bool {
+  var depth = 0
+  for piece in pieces {
+    depth += piece.depth_change()
+    if depth == 0 and piece.spells_any(operators) { return true }
+  }
+
+  false
+}
+
 // The position of the last piece that isn't a space or a comment.
 pub fn last_code(pieces: [Piece]) -> Int? { pieces.find_last_where(piece => piece.is_code()) }
 

@@ -3,7 +3,7 @@
 import ./dialect { Dialect }
 import ./groups
 import ./membership
-import ./piece { Piece, is_empty, last_code, space }
+import ./piece { Piece, has_outer, is_empty, last_code, space }
 import ./refusal { Refusal }
 import ./scanner { BadSql, Token, scan }
 
@@ -102,16 +102,6 @@ fn would_be_split(condition: [Piece], before: [Piece], after: [Token]) -> Bool {
   }
 
   starts_with(after, "AND") and has_outer(condition, ["OR", "XOR"])
-}
-
-fn has_outer(pieces: [Piece], operators: [Str]) -> Bool {
-  var depth = 0
-  for piece in pieces {
-    depth += piece.depth_change()
-    if depth == 0 and piece.spells_any(operators) { return true }
-  }
-
-  false
 }
 
 fn starts_with(tokens: [Token], text: Str) -> Bool {

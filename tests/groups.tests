@@ -37,6 +37,12 @@ test "an OR can't escape its member or its group" {
   expect shown(all_of([any_of([sql("(a OR b)")])])) == "(a OR b) []"
 }
 
+test "an AND that follows a WHERE clause applies to all of it" {
+  expect shown(sequence([clause("WHERE", sql("a OR b")), sql("AND c")]))
+    == "WHERE (a OR b) AND c []"
+  expect shown(clause("WHERE", sql("CURRENT OF c"))) == "WHERE CURRENT OF c []"
+}
+
 test "a line comment can't swallow what follows it" {
   expect shown(all_of([sql("a -- why"), sql("b /* so */")])) == "((a -- why\n) AND (b /* so */)) []"
   expect shown(commas([sql("a # why\n"), sql("b")]), :mysql) == "a # why\n, b []"
