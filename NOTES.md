@@ -12,3 +12,17 @@
 4. An absent filter goes, and leaves no stray keyword, comma, AND or OR. The filters that stay mean what they did.
 5. An empty membership list matches no rows.
 6. An update or deletion whose filters have all dropped out is refused, unless I allow it.
+
+## Other rules
+- A write's `WHERE 1 = 1` or `WHERE TRUE` counts as no WHERE.
+- Once a filter has dropped out of a write, another has to be left: a member of an AND or OR group, a bound value in a condition, or an empty `IN`. Other handwritten text may only join tables, so `WHERE expired` followed by a dropped `AND` is refused. Put both in `all_of`.
+- Filters that drop out of a write's subqueries and WITH queries count too, apart from a subquery in SET.
+- A MERGE or an `ON CONFLICT DO UPDATE` needs no WHERE, but is refused if it had filters and has lost them all.
+- A fragment has to close its own strings, comments and parentheses. Its text and its names are checked even while it's absent.
+- Space around a fragment is trimmed, and one with only space drops out. A comment is kept, and a final line comment gets a newline.
+- A nested condition gets parentheses if an AND or a NOT beside its blank would split it. So does a clause's body after AND, OR or NOT, and one with an OR after WHERE, HAVING or ON. A `sequence` adds none.
+- An empty `commas` group that's all of an `IN (…)` is an empty membership list.
+- A blank's name is case-sensitive. `::` is never a blank, and in Postgres nor is a colon straight after a word, as in `xs[low:high]`. Write `xs[: high]` for an open slice.
+- Strings are read by each database's default settings, so a backslash escapes only in MySQL and in Postgres's `E'…'`.
+- MySQL's `/*! … */` comments are refused, since the server's version decides whether they run.
+- A database's limit on the number of values isn't checked.
