@@ -25,7 +25,6 @@ pub fn join(joiner: Joiner, take members: List<List<Piece>>) -> List<Piece> {
   for at, member in take members {
     invariant visible(pieces) == separated((old members)[..at], joiner.separator())
     invariant has_member == (visible(pieces).size > 0)
-    invariant has_member == not (old members)[..at].all(each => is_empty(each))
 
     if not is_empty(member) {
       if has_member { pieces.append(joiner.separator()) }

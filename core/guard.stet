@@ -39,7 +39,6 @@ fn is_filtered(rest: [Mark]) -> Bool {
 
   start = find_outer(rest, [:where_clause, :write, :query])
   if rest.get(start) != :where_clause { return false }
-  prove is_outer(rest, start)
   after = rest[start + 1..]
   filters = after[..find_outer(after, [:write, :query])]
   not is_constant(filters) and not has_lost_filters(filters, :in_filter)

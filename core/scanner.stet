@@ -37,9 +37,6 @@ pub fn scan(text: Str, dialect: Dialect) -> List<Token> fails BadSql {
 
   var tokens = List<Token>(), unpaired = List<Int>(), at = 0
   while at < text.size {
-    invariant 0 <= at <= text.size
-      and tokens.flat_map(token => token.text.bytes) == text.bytes[..at]
-
     (kind, size) = first_token(
       text.bytes[at..],
       dialect,

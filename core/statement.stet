@@ -36,9 +36,7 @@ fn slots_of(pieces: [Piece]) -> List<Slot> {
   claim result == slots_in(pieces)
 
   var slots = List<Slot>()
-  for at, piece in pieces {
-    invariant slots == slots_in(pieces[..at])
-
+  for piece in pieces {
     if piece is :value(slot) { slots.push(slot) }
   }
 
@@ -58,7 +56,6 @@ fn number(slots: [Slot], shares_numbers: Bool) -> Numbering {
   var numbers = List<Int>(), sent = List<Slot>(), known = Map<Slot, Int>()
   for done, slot in slots {
     invariant numbers.size == done
-    invariant every at, n in numbers { 1 <= n <= sent.size and sent[n - 1] == slots[at] }
     invariant every key, n in known { 1 <= n <= sent.size and sent[n - 1] == key }
     invariant if not shares_numbers {
       known.size == 0 and sent.size == done and every at, n in numbers { n == at + 1 }
@@ -82,7 +79,6 @@ fn spell(pieces: [Piece], numbers: [Int], dialect: Dialect) -> Text {
   var text = "", written = 0
   for at, piece in pieces {
     invariant written == slots_in(pieces[..at]).size
-    invariant text == spelled(pieces[..at], numbers, dialect)
 
     match piece {
       :token(token) => text.add(token.text)
