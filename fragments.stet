@@ -41,35 +41,35 @@ pub fn sql<T: Owned>(text: Literal, take bindings: List<Binding<T>> = []) -> Fra
 }
 
 // Fills a blank with a placeholder for one value.
-pub fn value<T: Owned>(name: Literal, take item: T) -> Binding<T> { bind(name, :one(item)) }
+pub fn value<T: Owned>(name: Str, take item: T) -> Binding<T> { bind(name, :one(item)) }
 
 // Like `value`, but if there's none, the whole `sql` fragment that has the blank drops out. So
 // give each filter a fragment of its own.
-pub fn optional<T: Owned>(name: Literal, take item: T?) -> Binding<T> {
+pub fn optional<T: Owned>(name: Str, take item: T?) -> Binding<T> {
   value(name, item else return bind(name, :absent))
 }
 
 // Fills a blank with a placeholder for each item, with commas between them. With no items,
 // `x IN (:name)` matches no rows, `x NOT IN (:name)` matches all, and any other use is refused.
-pub fn list<T: Owned>(name: Literal, take items: List<T>) -> Binding<T> { bind(name, :many(items)) }
+pub fn list<T: Owned>(name: Str, take items: List<T>) -> Binding<T> { bind(name, :many(items)) }
 
 // Like `list`, but its fragment drops out if there's no list. An empty one doesn't drop out.
-pub fn optional_list<T: Owned>(name: Literal, take items: List<T>?) -> Binding<T> {
+pub fn optional_list<T: Owned>(name: Str, take items: List<T>?) -> Binding<T> {
   list(name, items else return bind(name, :absent))
 }
 
 // Fills a blank with another fragment, which has blanks and bindings of its own. A `clause` or a
 // `sequence` may drop out and leave a gap. Anything else that drops out is refused.
-pub fn nested<T: Owned>(name: Literal, take fragment: Fragment<T>) -> Binding<T> {
+pub fn nested<T: Owned>(name: Str, take fragment: Fragment<T>) -> Binding<T> {
   bind(name, :nested(fragment.node))
 }
 
 // Like `nested`, but if `fragment` drops out, so does the one that has the blank.
-pub fn optional_nested<T: Owned>(name: Literal, take fragment: Fragment<T>) -> Binding<T> {
+pub fn optional_nested<T: Owned>(name: Str, take fragment: Fragment<T>) -> Binding<T> {
   bind(name, :optional_nested(fragment.node))
 }
 
-fn bind<T: Owned>(name: Literal, take filling: tree.Filling<T>) -> Binding<T> {
+fn bind<T: Owned>(name: Str, take filling: tree.Filling<T>) -> Binding<T> {
   Binding { inner: tree.Binding { name, filling } }
 }
 

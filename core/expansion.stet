@@ -46,7 +46,7 @@ fn expand_text<T: Owned + Copy>(
   dialect: Dialect,
   edit values: List<T>,
 ) -> List<Piece> {
-  scanned = Template.new(text, bindings.map(binding => "{binding.name}"), dialect)
+  scanned = Template.new(text, bindings.map(binding => binding.name), dialect)
 
   // Each binding is expanded once, so a blank that's used twice refers to the same slots.
   var fills = Map<Text, Fill>()

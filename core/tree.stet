@@ -2,12 +2,13 @@
 
 import ./groups { Joiner }
 
+// The texts arrive as Literals, but a package that stored one would need its users' full trust.
 pub type Node<T: Owned> =
-  | text(Literal, List<Binding<T>>)
+  | text(Text, List<Binding<T>>)
   | group(Joiner, List<Node<T>>)
-  | clause(Literal, Node<T>)
+  | clause(Text, Node<T>)
 
-pub data Binding<T: Owned> { name: Literal, filling: Filling<T> }
+pub data Binding<T: Owned> { name: Text, filling: Filling<T> }
 
 pub type Filling<T: Owned> =
   | absent
