@@ -34,6 +34,7 @@ pub BadSql is Shown {
 
 pub fn scan(text: Str, dialect: Dialect) -> List<Token> fails BadSql {
   claim if succeeds { result.flat_map(token => token.text.bytes) == text.bytes }
+  claim terminates
 
   var tokens = List<Token>(), unpaired = List<Int>(), at = 0
   while at < text.size {
@@ -61,6 +62,8 @@ pub fn scan(text: Str, dialect: Dialect) -> List<Token> fails BadSql {
 // Returns the kind and the size of the token that `rest` starts with.
 fn first_token(rest: [u8], dialect: Dialect, follows_word: Bool) -> (Kind, Int) fails Flaw {
   require rest.size > 0
+
+  claim if succeeds { 0 < result.1 <= rest.size }
 
   if rest[0].is_space() {
     return (:space, rest.find_where(b => not b.is_space()) else rest.size)
