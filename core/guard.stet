@@ -102,7 +102,8 @@ fn has_lost_filters(marks: [Mark], start: Place) -> Bool {
     if mark == :dropped_filter and place != :in_assigned_value { has_dropped = true }
     if mark == :open { outer.push(place) }
     place = if mark == :close {
-      outer.pop() else panic("the scanner has paired every parenthesis")
+      // The second statement of `(a; b)` ends with a parenthesis that it didn't open.
+      outer.pop() else :elsewhere
     } else {
       place.after(mark)
     }

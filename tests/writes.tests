@@ -137,3 +137,9 @@ test "a column named set doesn't hide a subquery's lost filters" {
   deletion = sql("DELETE FROM t WHERE set IN (SELECT a FROM u :f)", [nested("f", filters(none))])
   expect shown(deletion) fails Refusal.unfiltered_write
 }
+
+test "statements in parentheses are each checked" {
+  rule: Literal = "CREATE RULE r AS ON INSERT TO t DO (SELECT 1; DELETE FROM u :f)"
+  expect shown(sql(rule, [nested("f", filters(7))])).ends_with("WHERE (owner = $1)) [7]")
+  expect shown(sql(rule, [nested("f", filters(none))])) fails Refusal.unfiltered_write
+}
