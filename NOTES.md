@@ -1,10 +1,5 @@
 # Notes
 
-## Open questions
-- **Is an UPDATE or DELETE that was written with no WHERE refused too?** The spec speaks of filters that have dropped out. It's refused, since a caller's own `if` can lose a filter just as well.
-- **What does an empty `NOT IN` list match?** Every row, as logic says. So it counts as a filter that has dropped out, and `DELETE … WHERE id NOT IN (:keep)` is refused when there's nothing to keep.
-- **Should an OR group with no members match no rows?** The spec says that empty groups are removed, so it's removed, and the query matches more. Use a membership list for "any of these values".
-
 ## Rules that must always hold
 1. A value that I bind never appears in the statement's text.
 2. Every placeholder gets the value that I bound to its blank, in every database's style.
@@ -14,6 +9,9 @@
 6. An update or deletion whose filters have all dropped out is refused, unless I allow it.
 
 ## Other rules
+- An UPDATE or DELETE that was written with no WHERE is refused too, since a caller's own `if` can lose a filter just as well.
+- An empty `NOT IN` list matches every row, so it counts as a filter that has dropped out. `DELETE … WHERE id NOT IN (:keep)` is refused when there's nothing to keep.
+- An OR group with no members is removed like any other, and the query matches more. Use a membership list for "any of these values".
 - A write's `WHERE 1 = 1` or `WHERE TRUE` counts as no WHERE.
 - Once a filter has dropped out of a write, another has to be left: a member of an AND or OR group, a bound value in a condition, or an empty `IN`. Other handwritten text may only join tables, so `WHERE expired` followed by a dropped `AND` is refused. Put both in `all_of`.
 - Filters that drop out of a write's subqueries and WITH queries count too, apart from a subquery in SET.
