@@ -1,0 +1,89 @@
+import fragments {
+  Fragment, Refusal, all_of, clause, nested, optional, optional_nested, sequence, sql,
+}
+import ./helpers { absent, shown, with_x }
+
+const joined: Literal = "SELECT id FROM t LEFT JOIN u ON uid = id"
+
+fn no_where() -> Fragment<Int> { clause("WHERE", absent("a = :x")) }
+
+fn and_b(x: Int? = 2) -> Fragment<Int> { clause("AND", with_x("b = :x", x)) }
+
+fn in_sequence(parts: List<Fragment<Int>>) -> Text { shown(sequence(parts)) }
+
+test "the first filter that stays gets the WHERE" {
+  first = each(
+    no_where(),
+    clause("WHERE NOT", all_of<Int>([])),
+    absent("WHERE NOT a BETWEEN 1 AND :x"),
+    absent("WHERE u.on IS DISTINCT FROM CASE WHEN c THEN (SELECT 1 WHERE :x) END"),
+    sql(":first", [optional_nested("first", no_where())]),
+    sql<Int>(":first AND a = :x", [nested("first", sql("WHERE c")), optional("x", none)]),
+  )
+
+  expect in_sequence([sql(joined), first, and_b()]) == "{joined} WHERE (b = $1) [2]"
+}
+
+test "an update's second filter doesn't become part of its assignment" {
+  head = with_x("UPDATE t SET price = :x", 950)
+  update = sequence([head, no_where(), and_b()]).render(:sqlite, each(false, true))
+  expect update.text == "UPDATE t SET price = ? WHERE (b = ?)" and update.values == [950, 2]
+
+  unfiltered = sequence([head, no_where(), and_b(none)])
+  expect unfiltered.render(:sqlite) fails Refusal.unfiltered_write
+  expect unfiltered.render(:sqlite, allow_unfiltered: true).text == "UPDATE t SET price = ?"
+}
+
+test "it loses its AND, and keeps its NOT" {
+  not_b = clause("AND NOT", with_x("b = :x", 2))
+  filters = sequence([absent("a = :x"), not_b, clause("AND", with_x("a = :x", 3))])
+  expect in_sequence([sql("SELECT id FROM t"), clause("WHERE", filters)])
+    == "SELECT id FROM t WHERE NOT (b = $1) AND (a = $2) [2, 3]"
+}
+
+test "a keyword may begin a nested fragment's own text" {
+  filters = sequence([absent("HAVING sum(b) > :x"), with_x("or count(*) > :x", 5)])
+  expect shown(sql("SELECT a FROM t GROUP BY a :h ORDER BY a", [nested("h", filters)]))
+    == "SELECT a FROM t GROUP BY a HAVING count(*) > $1 ORDER BY a [5]"
+}
+
+test "comments stay where they were" {
+  expect in_sequence([sql("FROM t -- one"), no_where(), sql("/* two */ AND/* three */b")])
+    == "FROM t -- one\n /* two */ WHERE/* three */b []"
+}
+
+test "a filter stays in its own clause" {
+  no_and = clause("AND", absent("a = :x"))
+  expect in_sequence([sql(joined), no_and, and_b(), no_where()]) == "{joined} AND (b = $1) [2]"
+  expect in_sequence([sql("FROM t"), no_where(), absent("HAVING a = :x"), and_b()])
+    == "FROM t HAVING (b = $1) [2]"
+  expect in_sequence([sql("FROM t"), no_where(), sql("GROUP BY a HAVING c"), and_b()])
+    == "FROM t GROUP BY a HAVING c AND (b = $1) [2]"
+  expect in_sequence([sql("FROM t"), absent("JOIN u ON a = :x"), no_where(), and_b()])
+    == "FROM t WHERE (b = $1) [2]"
+}
+
+test "a filter doesn't move into or out of a subquery" {
+  expect shown(sql("WHERE EXISTS (SELECT 1 :f) AND b", [nested("f", no_where())]))
+    == "WHERE EXISTS (SELECT 1) AND b []"
+  expect shown(sql("WHERE EXISTS (SELECT 1 :f AND b)", [nested("f", no_where())]))
+    == "WHERE EXISTS (SELECT 1 WHERE b) []"
+  expect in_sequence([sql("SELECT 1"), no_where(), sql("UNION (SELECT a AND b)")])
+    == "SELECT 1 UNION (SELECT a AND b) []"
+}
+
+test "the first filter of an operand may drop out too" {
+  filters = sequence([absent("a = :x"), sql<Int>(each("AND b", "OR b"))])
+  expect shown(all_of([sql("c"), filters])) == "((c) AND (b)) []"
+  expect shown(clause("NOT", filters)) == "NOT (b) []"
+  expect shown(sql("c OR :f", [nested("f", filters)])) == "c OR b []"
+  expect shown(sql("CASE WHEN :f THEN 1 END", [nested("f", filters)]))
+    == "CASE WHEN b THEN 1 END []"
+}
+
+test "a WHERE isn't given twice, if one of two alternatives is absent" {
+  expect in_sequence([sql("SELECT 1 WHERE c"), no_where(), and_b()])
+    == "SELECT 1 WHERE c AND (b = $1) [2]"
+  expect in_sequence([sql("SELECT 1 WHERE c UNION SELECT 2"), no_where(), and_b()])
+    == "SELECT 1 WHERE c UNION SELECT 2 WHERE (b = $1) [2]"
+}
