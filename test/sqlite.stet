@@ -22,6 +22,10 @@ type Filter =
   | in_subquery(Filter)
   | conjunction(List<Filter>)
   | disjunction(List<Filter>)
+  | chain(List<Link>)
+
+// A chain is a sequence, in which each filter but the first has an AND or an OR clause.
+data Link { is_or: Bool, filter: Filter }
 
 fn random_filter(edit rng: Rng, depth: Size) -> Filter {
   decreases depth
@@ -31,7 +35,7 @@ fn random_filter(edit rng: Rng, depth: Size) -> Filter {
   item: Int? = if is_present { rng.below(3) } else { none }
   size = rng.below(4)
   items: List<Int>? = if is_present { List.filled_by(size, _ => rng.below(3)) } else { none }
-  match rng.below(if depth == 0 { 4 } else { 12 }) {
+  match rng.below(if depth == 0 { 4 } else { 15 }) {
     0 => :equals(column, item)
     1 => :either_equals(item)
     2 => :among(column, items)
@@ -40,7 +44,10 @@ fn random_filter(edit rng: Rng, depth: Size) -> Filter {
     4 => :negated(random_filter(edit rng, depth - 1))
     5 => :in_subquery(random_filter(edit rng, depth - 1))
     6..=8 => :conjunction(List.filled_by(size, _ => random_filter(edit rng, depth - 1)))
-    else => :disjunction(List.filled_by(size, _ => random_filter(edit rng, depth - 1)))
+    9..=11 => :disjunction(List.filled_by(size, _ => random_filter(edit rng, depth - 1)))
+    else => :chain(List.filled_by(size + 1, _ => {
+      Link { is_or: rng.below(2) == 0, filter: random_filter(edit rng, depth - 1) }
+    }))
   }
 }
 
@@ -57,7 +64,15 @@ fn Filter.fragment(self) -> Fragment<Int> {
       sql("id IN (SELECT id FROM t WHERE id > 0 AND :x)", [optional_nested("x", inner.fragment())])
     :conjunction(members) => all_of(members.map(member => member.fragment()))
     :disjunction(members) => any_of(members.map(member => member.fragment()))
+    :chain(links) => all_of([chained("", links)])
   }
+}
+
+fn chained(keyword: Literal, links: [Link]) -> Fragment<Int> {
+  sequence(List.filled_by(links.size, at => {
+    word: Literal = if at == 0 { keyword } else if links[at].is_or { "OR" } else { "AND" }
+    clause(word, all_of([links[at].filter.fragment()]))
+  }))
 }
 
 // With SQL's three truth values in this order, AND is the least and OR is the greatest.
@@ -76,6 +91,16 @@ fn Filter.truth(self, row: Row) -> Int? {
     :in_subquery(inner) => if (try inner.truth(row)) == yes and row.id > 0 { yes } else { no }
     :conjunction(members) => members.filter_map(member => member.truth(row)).min()
     :disjunction(members) => members.filter_map(member => member.truth(row)).max()
+    :chain(links) => {
+      var alternatives = List<Int>()
+      for link in links {
+        truth = link.filter.truth(row) else continue
+        earlier = if link.is_or { yes } else { alternatives.pop() else yes }
+        alternatives.push(min(earlier, truth))
+      }
+
+      alternatives.max()
+    }
   }
 }
 
@@ -125,7 +150,11 @@ fn commands_for(fragment: Fragment<Int>, dialect: Dialect, allow_unfiltered: Boo
 fn trials_for(filter: Filter, dialect: Dialect) -> List<Trial> {
   rows = all_rows()
   expected = rows.filter(row => (filter.truth(row) else yes) == yes).sum(row => 1 << row.id)
-  filters = clause("WHERE", filter.fragment())
+  filters = match filter {
+    :chain(links) => chained("WHERE", links)
+    else => clause("WHERE", filter.fragment())
+  }
+
   query = sequence<Int>([sql("SELECT coalesce(sum(1 << id), 0) FROM t"), filters])
   deletion = sequence<Int>([sql("DELETE FROM t"), filters])
 
