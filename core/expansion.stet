@@ -14,7 +14,7 @@ pub fn expand<T: Owned + Copy>(
 ) -> List<Piece> {
   claim terminates
 
-  match node {
+  pieces = match node {
     // allow(deep-input): It goes only as deep as the tree that the caller built.
     :text(text, bindings) => expand_text(text, bindings, dialect, edit values)
     :group(joiner, members) => expand_group(joiner, members, dialect, edit values)
@@ -23,6 +23,9 @@ pub fn expand<T: Owned + Copy>(
       groups.with_keyword(keyword_pieces, expand(body, dialect, edit values))
     }
   }
+
+  // A blank text and a group with no members drop out too.
+  if pieces.is_empty() { [:gap([])] } else { pieces }
 }
 
 fn expand_group<T: Owned + Copy>(
@@ -63,7 +66,7 @@ fn expand_filling<T: Owned + Copy>(
   edit values: List<T>,
 ) -> Fill {
   match filling {
-    :absent => :absent(had_filter: false)
+    :absent => :absent([])
     :one(value) => :placeholders([store(value, edit values)])
     :many(items) if items.is_empty() => :empty
     :many(items) =>
@@ -74,11 +77,7 @@ fn expand_filling<T: Owned + Copy>(
     }
     :optional_nested(node) => {
       pieces = expand(node, dialect, edit values)
-      if is_empty(pieces) {
-        :absent(had_filter: pieces.has(:dropped_filter))
-      } else {
-        :fragment(pieces)
-      }
+      if is_empty(pieces) { :absent(pieces) } else { :fragment(pieces) }
     }
   }
 }

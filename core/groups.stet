@@ -1,6 +1,6 @@
 // Joins the expanded members of a group, leaving out the empty ones.
 
-import ./piece { Piece, has_outer, is_empty, last_code, space, symbol, word }
+import ./piece { Piece, ellipsis, gap_of, has_outer, is_empty, last_code, space, symbol, word }
 import ./refusal { Refusal }
 
 pub type Joiner = all_of | any_of | commas | sequence
@@ -40,14 +40,22 @@ pub fn join(joiner: Joiner, take members: List<List<Piece>>) -> List<Piece> {
 // Joins an AND or an OR group, each of whose members is a filter.
 pub fn join_filters(joiner: Joiner, take members: List<List<Piece>>) -> List<Piece> {
   var filters = List<List<Piece>>()
-  for member in take members { filters.push(enclose(marked_if_whole(member))) }
+  for member in take members {
+    if is_empty(member) {
+      // The group writes its own ANDs or ORs, so a member leaves no gap in it.
+      filters.push(member.filter(piece => piece is :dropped_filter))
+    } else {
+      filters.push(enclose(marked_if_whole(member)))
+    }
+  }
+
   joined = join(joiner, filters)
-  if is_empty(joined) { [:dropped_filter] } else { enclose(joined) }
+  if is_empty(joined) { [:gap([ellipsis()]), :dropped_filter] } else { enclose(joined) }
 }
 
 // One that has lost a filter of its own, as a subquery can, may no longer filter anything.
 fn marked_if_whole(take filter: List<Piece>) -> List<Piece> {
-  if not is_empty(filter) and not filter.has(:dropped_filter) { filter.push(:kept_filter) }
+  if not filter.has(:dropped_filter) { filter.push(:kept_filter) }
   filter
 }
 
@@ -63,7 +71,7 @@ pub fn enclose(take condition: List<Piece>) -> List<Piece> {
 fn is_enclosed(pieces: [Piece]) -> Bool {
   var depth = 0
   for at, piece in pieces {
-    if piece is :dropped_filter { continue }
+    if piece is :dropped_filter | :gap(_) { continue }
     depth += piece.depth_change()
     if depth == 0 { return piece.spells(")") and last_code(pieces) == at }
   }
@@ -74,7 +82,10 @@ fn is_enclosed(pieces: [Piece]) -> Bool {
 pub fn with_keyword(take keyword: List<Piece>, take body: List<Piece>) -> List<Piece> {
   if is_empty(body) {
     if keyword is [only] and only.spells("SET") { fail Refusal.nothing_to_set }
-    return if keyword.any(piece => piece.introduces_filter()) { [:dropped_filter] } else { body }
+    was_filter = keyword.any(piece => piece.introduces_filter()) or body.has(:dropped_filter)
+    if not body.any(piece => piece is :gap([_, ..])) { body.push(ellipsis()) }
+    gap = gap_of(keyword + body)
+    return if was_filter { [gap, :dropped_filter] } else { [gap] }
   }
 
   is_operand = keyword.last() is some(last) and needs_parentheses(last, body)
@@ -87,7 +98,9 @@ fn needs_parentheses(keyword: Piece, body: [Piece]) -> Bool {
     or (keyword.spells_any(["WHERE", "HAVING", "ON"]) and has_outer(body, ["OR", "XOR"]))
 }
 
-spec fn visible(pieces: [Piece]) -> [Piece] { pieces.filter(piece => piece is not :dropped_filter) }
+spec fn visible(pieces: [Piece]) -> [Piece] {
+  pieces.filter(piece => piece is not :dropped_filter | :gap(_))
+}
 
 spec fn separated(members: [List<Piece>], separator: [Piece]) -> [Piece] {
   member = members.last() else return []

@@ -6,14 +6,43 @@ import ./scanner { Token }
 // so it can't put one in the text.
 pub type Slot = Size
 
-// The last two have no text. They record what became of each filter, for the check on writes.
-pub type Piece = token(Token) | value(Slot) | kept_filter | dropped_filter
+// Only the first two have any text.
+pub type Piece =
+  | token(Token)
+  | value(Slot)
+  | kept_filter  // This and the next record what became of each filter, for the check on writes.
+  | dropped_filter
+  | gap(List<Piece>)  // A fragment has dropped out here, and this was its outermost code.
 
 pub fn space(text: Str = " ") -> Piece { :token(Token { kind: :space, text }) }
 
 pub fn word(text: Str) -> Piece { :token(Token { kind: :word, text }) }
 
 pub fn symbol(text: Str) -> Piece { :token(Token { kind: :symbol, text }) }
+
+// The gap that `pieces` leave by dropping out. It omits what's in parentheses or after a dot, so
+// any keyword in it is one of the statement around it.
+pub fn gap_of(pieces: [Piece]) -> Piece {
+  var code = List<Piece>(), depth = 0
+  for at, piece in pieces {
+    if depth == 0 {
+      if piece is :gap(inner) { code.extend(inner) }
+      if piece.is_code() and not is_qualified(pieces, at) { code.push(piece) }
+    }
+
+    depth += piece.depth_change()
+  }
+
+  :gap(code)
+}
+
+// Stands in a gap for a value or a body, so that the word before it isn't taken for the last.
+pub fn ellipsis() -> Piece { word("…") }
+
+// The last word of `t.on` or `@on` is a name, and not a keyword.
+pub fn is_qualified(pieces: [Piece], at: Int) -> Bool {
+  at > 0 and pieces[at - 1].spells_any([".", "@"])
+}
 
 pub fn Piece.spells(self, text: Str) -> Bool { self is :token(token) and token.spells(text) }
 
@@ -25,7 +54,7 @@ pub fn Piece.is_code(self) -> Bool {
   match self {
     :token(token) => token.is_code()
     :value(_) => true
-    :kept_filter | :dropped_filter => false
+    :kept_filter | :dropped_filter | :gap(_) => false
   }
 }
 
@@ -47,6 +76,6 @@ pub fn has_outer(pieces: [Piece], operators: [Str]) -> Bool {
 // The position of the last piece that isn't a space or a comment.
 pub fn last_code(pieces: [Piece]) -> Int? { pieces.find_last_where(piece => piece.is_code()) }
 
-pub fn is_empty(pieces: [Piece]) -> Bool { pieces.all(piece => piece is :dropped_filter) }
+pub fn is_empty(pieces: [Piece]) -> Bool { pieces.all(piece => piece is :dropped_filter | :gap(_)) }
 
 pub fn Piece.introduces_filter(self) -> Bool { @spells_any(["WHERE", "HAVING", "AND", "OR"]) }

@@ -3,14 +3,14 @@
 import ./dialect { Dialect }
 import ./groups
 import ./membership
-import ./piece { Piece, has_outer, is_empty, last_code, space }
+import ./piece { Piece, ellipsis, gap_of, has_outer, is_empty, last_code, space }
 import ./refusal { Refusal }
 import ./scanner { BadSql, Token, scan }
 
 pub type Template { tokens: List<Token> }
 
-// What a binding has expanded to.
-pub type Fill = absent(had_filter: Bool) | placeholders(List<Piece>) | fragment(List<Piece>) | empty
+// What a binding has expanded to. `absent` has whatever a nested fragment left as it dropped out.
+pub type Fill = absent(List<Piece>) | placeholders(List<Piece>) | fragment(List<Piece>) | empty
 
 // Scans a text, whose blanks have to be exactly the names that are bound.
 pub fn Template.new(text: Str, bound: [Text], dialect: Dialect) -> Template fails BadSql | Refusal {
@@ -40,9 +40,7 @@ fn check_names(blanks: Set<Text>, bound: [Text]) fails Refusal {
 
 // `fills` has an entry for each name that's bound.
 pub fn Template.fill(self, fills: Map<Text, Fill>, dialect: Dialect) -> List<Piece> fails Refusal {
-  if fills.any((_, fill) => fill is :absent(_)) {
-    return if @is_filter(fills) { [:dropped_filter] } else { [] }
-  }
+  if fills.any((_, fill) => fill is :absent(_)) { return @drop_out(fills) }
 
   var pieces = List<Piece>()
   for at, token in @tokens {
@@ -71,8 +69,31 @@ pub fn Template.fill(self, fills: Map<Text, Fill>, dialect: Dialect) -> List<Pie
   pieces
 }
 
+fn Template.drop_out(self, fills: Map<Text, Fill>) -> List<Piece> {
+  var pieces = List<Piece>()
+  for token in @tokens {
+    name = token.blank_name() else {
+      pieces.push(:token(token))
+      continue
+    }
+
+    match fills.get(name) else panic("every blank is bound") {
+      :fragment(inner) => pieces.extend(inner)
+      :absent(inner) if inner.any(piece => piece is :gap([_, ..])) => pieces.extend(inner)
+      else => pieces.push(ellipsis())
+    }
+  }
+
+  // Gaps at the start are kept apart, since each may begin with a keyword of its own.
+  start = pieces.find_where(piece => piece.is_code()) else pieces.size
+  var gaps = pieces[..start].filter(piece => piece is :gap(_))
+  gaps.push(gap_of(pieces[start..]))
+  if @is_filter(fills) { gaps.push(:dropped_filter) }
+  gaps
+}
+
 fn Template.is_filter(self, fills: Map<Text, Fill>) -> Bool {
-  if fills.any((_, fill) => fill is :absent(true)) { return true }
+  if fills.any((_, fill) => fill is :absent(inner) and inner.has(:dropped_filter)) { return true }
   @tokens.first_where(token => token.is_code()) is some(first)
     and Piece.token(first).introduces_filter()
 }
