@@ -4,7 +4,7 @@
 1. A value that I bind never appears in the statement's text.
 2. Every placeholder gets the value that I bound to its blank, in every database's style.
 3. My strings, quoted names and comments arrive as I wrote them, and nothing in them is taken for a blank.
-4. An absent filter goes, and leaves no stray keyword, comma, AND or OR. The filters that stay mean what they did.
+4. An absent filter goes, and leaves no stray keyword, comma, AND or OR. The filters that stay choose the same rows as if I had never written the absent ones.
 5. An empty membership list matches no rows.
 6. An update or deletion whose filters have all dropped out is refused, unless I allow it.
 
@@ -16,6 +16,9 @@
 - Once a filter has dropped out of a write, another has to be left: a member of an AND or OR group, a bound value in a condition, or an empty `IN`. Other handwritten text may only join tables, so `WHERE expired` followed by a dropped `AND` is refused. Put both in `all_of`.
 - Filters that drop out of a write's subqueries and WITH queries count too, apart from a subquery in SET.
 - A MERGE or an `ON CONFLICT DO UPDATE` needs no WHERE, but is refused if it had filters and has lost them all.
+- The first filter that stays also loses its AND, OR or XOR after an opening parenthesis or a WHEN, and in a nested fragment whose blank follows AND, OR or NOT.
+- If one of two WHEREs or HAVINGs in a row is absent, they're alternatives, and the filters after them join the one that stays.
+- An absent filter with the same AND or OR on both sides leaves one between its neighbors.
 - A fragment has to close its own strings, comments and parentheses. Its text and its names are checked even while it's absent.
 - Space around a fragment is trimmed, and one with only space drops out. A comment is kept, and a final line comment gets a newline.
 - A nested condition gets parentheses if an AND or a NOT beside its blank would split it. So does a clause's body after AND, OR or NOT, and one with an OR after WHERE, HAVING or ON. A `sequence` adds none.

@@ -4,6 +4,7 @@ pub module
 
 import ./core/dialect as dialects
 import ./core/expansion { expand }
+import ./core/gaps { Closed, close_gaps }
 import ./core/groups { Joiner }
 import ./core/guard { has_unfiltered_write }
 import ./core/outline { outline_of }
@@ -107,11 +108,12 @@ pub fn Fragment.render<T: Owned + Copy>(
   allow_unfiltered: Bool = false,
 ) -> Statement<T> fails BadSql | Refusal {
   var values = List<T>()
-  pieces = expand(@node, dialect, edit values)
+  Closed { pieces, refusal: objection } = close_gaps(expand(@node, dialect, edit values))
   if is_empty(pieces) { fail Refusal.empty_statement }
   if not allow_unfiltered and has_unfiltered_write(outline_of(pieces)) {
     fail Refusal.unfiltered_write
   }
 
+  if objection is some(why) { fail why }
   statement.assemble(pieces, values, dialect)
 }

@@ -1,5 +1,6 @@
 // Joins the expanded members of a group, leaving out the empty ones.
 
+import ./gaps { close_gaps }
 import ./piece { Piece, ellipsis, gap_of, has_outer, is_empty, last_code, space, symbol, word }
 import ./refusal { Refusal }
 
@@ -55,15 +56,24 @@ pub fn join_filters(joiner: Joiner, take members: List<List<Piece>>) -> List<Pie
 
 // One that has lost a filter of its own, as a subquery can, may no longer filter anything.
 fn marked_if_whole(take filter: List<Piece>) -> List<Piece> {
-  if not filter.has(:dropped_filter) { filter.push(:kept_filter) }
+  has_lost_one = filter.has(:dropped_filter)
+    or (filter.any(piece => piece is :gap(_)) and close_gaps(filter).pieces.has(:dropped_filter))
+  if not has_lost_one { filter.push(:kept_filter) }
   filter
 }
 
 // Puts a condition in parentheses, so that no operator outside it can change its meaning.
 pub fn enclose(take condition: List<Piece>) -> List<Piece> {
-  if is_empty(condition) or is_enclosed(condition) { return condition }
+  if is_empty(condition) or is_enclosed(condition) { return as_operand(condition) }
   condition.insert(0, symbol("("))
   condition.push(symbol(")"))
+  condition
+}
+
+// Keeps a condition's first gap from being taken for the loss of the whole operand.
+pub fn as_operand(take condition: List<Piece>) -> List<Piece> {
+  start = condition.find_where(piece => piece.is_code()) else return condition
+  if condition[..start].any(piece => piece is :gap(_)) { condition.insert(0, :operand_start) }
   condition
 }
 
@@ -71,7 +81,7 @@ pub fn enclose(take condition: List<Piece>) -> List<Piece> {
 fn is_enclosed(pieces: [Piece]) -> Bool {
   var depth = 0
   for at, piece in pieces {
-    if piece is :dropped_filter | :gap(_) { continue }
+    if piece is :dropped_filter | :gap(_) | :operand_start { continue }
     depth += piece.depth_change()
     if depth == 0 { return piece.spells(")") and last_code(pieces) == at }
   }

@@ -25,7 +25,7 @@ pub fn outline_of(pieces: [Piece]) -> List<Mark> {
       :value(_) => :value
       :kept_filter => :kept_filter
       :dropped_filter => :dropped_filter
-      :gap(_) => none
+      :gap(_) | :operand_start => none
       :token(token) => match token.kind {
         :space | :comment | :blank => none
         :quoted => :name

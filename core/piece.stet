@@ -13,6 +13,7 @@ pub type Piece =
   | kept_filter  // This and the next record what became of each filter, for the check on writes.
   | dropped_filter
   | gap(List<Piece>)  // A fragment has dropped out here, and this was its outermost code.
+  | operand_start     // The gaps that follow are inside one operand with the code after them.
 
 pub fn space(text: Str = " ") -> Piece { :token(Token { kind: :space, text }) }
 
@@ -26,8 +27,10 @@ pub fn gap_of(pieces: [Piece]) -> Piece {
   var code = List<Piece>(), depth = 0
   for at, piece in pieces {
     if depth == 0 {
-      if piece is :gap(inner) { code.extend(inner) }
-      if piece.is_code() and not is_qualified(pieces, at) { code.push(piece) }
+      code.extend(piece.lost_code())
+      if piece.is_code() {
+        code.push(if is_qualified(pieces, at) { ellipsis() } else { piece })
+      }
     }
 
     depth += piece.depth_change()
@@ -36,7 +39,7 @@ pub fn gap_of(pieces: [Piece]) -> Piece {
   :gap(code)
 }
 
-// Stands in a gap for a value or a body, so that the word before it isn't taken for the last.
+// Stands in a gap for what it omits, so that the word before it isn't taken for the last.
 pub fn ellipsis() -> Piece { word("…") }
 
 // The last word of `t.on` or `@on` is a name, and not a keyword.
@@ -48,13 +51,22 @@ pub fn Piece.spells(self, text: Str) -> Bool { self is :token(token) and token.s
 
 pub fn Piece.spells_any(self, texts: [Str]) -> Bool { texts.any(text => @spells(text)) }
 
+// This is empty for anything but a token.
+pub fn Piece.capitals(self) -> Text {
+  if self is :token(token) { token.text.upper_ascii() } else { "" }
+}
+
+pub fn Piece.lost_code(self) -> [Piece] {
+  if self is :gap(code) { code } else { [] }
+}
+
 pub fn Piece.is_space(self) -> Bool { self is :token(token) and token.kind == :space }
 
 pub fn Piece.is_code(self) -> Bool {
   match self {
     :token(token) => token.is_code()
     :value(_) => true
-    :kept_filter | :dropped_filter | :gap(_) => false
+    :kept_filter | :dropped_filter | :gap(_) | :operand_start => false
   }
 }
 
@@ -75,6 +87,15 @@ pub fn has_outer(pieces: [Piece], operators: [Str]) -> Bool {
 
 // The position of the last piece that isn't a space or a comment.
 pub fn last_code(pieces: [Piece]) -> Int? { pieces.find_last_where(piece => piece.is_code()) }
+
+// Whether the first piece of code is one of the keywords or symbols.
+pub fn starts_with(pieces: [Piece], texts: [Str]) -> Bool {
+  pieces.first_where(piece => piece.is_code()) is some(first) and first.spells_any(texts)
+}
+
+pub fn ends_with(pieces: [Piece], texts: [Str]) -> Bool {
+  last_code(pieces) is some(at) and pieces[at].spells_any(texts) and not is_qualified(pieces, at)
+}
 
 pub fn is_empty(pieces: [Piece]) -> Bool { pieces.all(piece => piece is :dropped_filter | :gap(_)) }
 

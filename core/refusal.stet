@@ -8,6 +8,7 @@ pub type Refusal =
   | nothing_to_set
   | empty_statement
   | unfiltered_write
+  | unplaced_filter
 
 pub Refusal is Shown {
   fn text(self) -> Text {
@@ -20,6 +21,7 @@ pub Refusal is Shown {
       :nothing_to_set => "every assignment after SET has dropped out"
       :empty_statement => "the statement is empty, or all of it has dropped out"
       :unfiltered_write => "an UPDATE or DELETE has no filter left, which needs allow_unfiltered"
+      :unplaced_filter => "a filter follows an absent fragment, which leaves its place unclear"
     }
   }
 }

@@ -3,7 +3,7 @@
 import ./dialect { Dialect }
 import ./groups
 import ./membership
-import ./piece { Piece, ellipsis, gap_of, has_outer, is_empty, last_code, space }
+import ./piece { Piece, ellipsis, ends_with, gap_of, has_outer, is_empty, last_code, space }
 import ./refusal { Refusal }
 import ./scanner { BadSql, Token, scan }
 
@@ -100,7 +100,7 @@ fn Template.is_filter(self, fills: Map<Text, Fill>) -> Bool {
 
 // The spaces keep tokens from merging, as `-` and `-1` would into a comment.
 fn insert_fragment(edit pieces: List<Piece>, take inner: List<Piece>, after: [Token]) {
-  is_operand = would_be_split(inner, pieces, after)
+  needs_parentheses = would_be_split(inner, pieces, after)
   if pieces.last() is some(last) {
     if is_empty(inner) {
       if last == space() { _ = pieces.pop() }
@@ -109,7 +109,14 @@ fn insert_fragment(edit pieces: List<Piece>, take inner: List<Piece>, after: [To
     }
   }
 
-  pieces.append(if is_operand { groups.enclose(inner) } else { inner })
+  if needs_parentheses {
+    pieces.append(groups.enclose(inner))
+  } else if ends_with(pieces, ["AND", "OR", "NOT"]) {
+    pieces.append(groups.as_operand(inner))
+  } else {
+    pieces.append(inner)
+  }
+
   if after.first() is some(next) and not (next.kind == :space or next.text is ")" | "," | ";") {
     pieces.push(space())
   }

@@ -87,3 +87,59 @@ test "a WHERE isn't given twice, if one of two alternatives is absent" {
   expect in_sequence([sql("SELECT 1 WHERE c UNION SELECT 2"), no_where(), and_b()])
     == "SELECT 1 WHERE c UNION SELECT 2 WHERE (b = $1) [2]"
 }
+
+test "a filter that begins with NOT needs no AND to lose" {
+  expect in_sequence([sql("FROM t"), no_where(), clause("NOT", sql("b"))])
+    == "FROM t WHERE NOT (b) []"
+}
+
+test "a filter that had an AND on both sides leaves one" {
+  expect in_sequence([sql("WHERE c"), absent("and a = :x AND"), sql("b")]) == "WHERE c and b []"
+}
+
+test "a filter is refused if its place has dropped out with another fragment" {
+  gone = each(
+    absent("JOIN v ON a = :x"),
+    clause("JOIN v ON", absent("a = :x")),
+    sequence([absent("JOIN f(:x) v"), absent("ON a = :x")]),
+    absent("ON a = :x"),
+    absent("GROUP BY a HAVING sum(b) > :x"),
+    absent("WHERE a = :x ORDER BY c"),
+    sequence([no_where(), absent("LIMIT :x")]),
+    sql("UNION SELECT id FROM v :f", [optional_nested("f", no_where())]),
+    sequence([absent("UNION SELECT :x FROM v"), no_where()]),
+  )
+
+  expect in_sequence([sql(joined), gone, and_b()]) fails Refusal.unplaced_filter
+  expect in_sequence([sql(joined), gone, and_b(none)]) == "{joined} []"
+}
+
+test "what may be the rest of an absent filter is refused" {
+  (gone, rest) = each(
+    (absent("WHERE a BETWEEN :x"), with_x("AND :x", 2)),
+    (absent("WHERE a BETWEEN :x AND"), with_x(":x", 2)),
+    (absent("WHERE a = :x AND NOT"), with_x("b = :x", 2)),
+    (absent("WHERE a = :x"), with_x("+ :x", 2)),
+    (absent("WHERE :x ="), with_x("a + :x", 2)),
+    (absent("OR a = :x AND"), with_x("b = :x", 2)),
+  )
+
+  expect in_sequence([sql(joined), gone, rest]) fails Refusal.unplaced_filter
+}
+
+test "the ON of DISTINCT ON has no filters" {
+  expect in_sequence([sql("SELECT DISTINCT"), clause("ON", absent("(:x)")), sql("t.a FROM t")])
+    == "SELECT DISTINCT t.a FROM t []"
+}
+
+test "text that only joins tables doesn't become a write's filter by taking its place" {
+  filters = sequence([absent("u.owner = :x"), sql<Int>("AND t.id = u.id")])
+  rest = each(
+    sequence([no_where(), sql<Int>("AND t.id = u.id")]),
+    clause("WHERE", filters),
+    clause("WHERE", all_of([filters])),
+  )
+
+  head = with_x("WITH u AS (SELECT * FROM v WHERE :x) DELETE FROM t USING u", 1)
+  expect in_sequence([head, rest]) fails Refusal.unfiltered_write
+}

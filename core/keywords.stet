@@ -1,0 +1,82 @@
+// The few keywords that show where a condition begins and ends.
+
+import ./piece { Piece, ends_with, is_qualified }
+
+pub const connectives: [Str] = ["AND", "OR", "XOR"]
+pub const filter_keywords: [Str] = ["WHERE", "HAVING", "ON"]
+
+const operators: [Str] = [
+  "=", "<", ">", "!", "+", "-", "*", "/", "%", "|", "&", "~", ".", "::", "IS", "IN", "LIKE",
+  "ILIKE", "BETWEEN", "COLLATE",
+]
+
+// None of these can be part of a condition, outside its parentheses.
+const clause_words: [Str] = [
+  "WHERE", "HAVING", "ON", "JOIN", "STRAIGHT_JOIN", "USING", "BY", "SELECT", "UPDATE", "DELETE",
+  "RETURNING", ";",
+]
+
+pub fn is_clause_word(piece: Piece) -> Bool { piece.spells_any(clause_words) }
+
+// The keyword of the clause that `pieces` end in, unless it's outside their last open parenthesis.
+pub fn open_clause(pieces: [Piece]) -> Text? {
+  var depth = 0
+  for at, piece in reverse pieces {
+    depth += piece.depth_change()
+    if depth > 0 { break }
+    if depth == 0 and is_clause_word(piece) and not is_qualified(pieces, at) {
+      return piece.capitals()
+    }
+  }
+
+  none
+}
+
+// Some of these are columns' names too, which an operator after one gives away.
+const after_condition: [Str] = [
+  "LIMIT", "OFFSET", "FETCH", "FOR", "WINDOW", "QUALIFY", "OPTION", "WITH", "INTO", "OUTPUT",
+  "UNION", "INTERSECT", "EXCEPT", "MINUS", "JOIN", "STRAIGHT_JOIN", "INNER", "OUTER", "CROSS",
+  "NATURAL", "INSERT", "UPDATE", "DELETE", "SET", "DO", "END",
+]
+
+// Whether `rest` begins with something that follows a condition, and can't be one.
+pub fn ends_condition(rest: [Piece]) -> Bool {
+  words = first_words(rest)
+  match words {
+    [] | [")" | "," | ";", ..] => true
+    ["WHERE" | "HAVING" | "ON" | "SELECT" | "FROM" | "RETURNING", ..] => true
+    ["WHEN" | "THEN" | "ELSE", ..] | ["GROUP" | "ORDER" | "CONNECT", "BY", ..] => true
+    ["LEFT" | "RIGHT" | "FULL", "JOIN" | "OUTER", ..] => true
+    ["LIMIT", "-", ..] | ["START", "WITH", ..] | ["LOCK", "IN", "SHARE"] => true
+    ["INSERT" | "UPDATE", "(", ..] => false  // These are functions.
+    [first, ..] => after_condition.has(first) and not starts_with_operator(words[1..])
+  }
+}
+
+// Whether `rest` is plainly an expression, or the end of one. A lone word may be a clause that
+// isn't known here.
+pub fn is_expression(rest: [Piece]) -> Bool {
+  words = first_words(rest)
+  first = words.first() else return false
+  first is "(" | "" or starts_with_operator(words) or starts_with_operator(words[1..])
+}
+
+fn starts_with_operator(words: [Text]) -> Bool {
+  first = words.first_where(word => word != "NOT") else return false
+  operators.has(first)
+}
+
+// No clause can begin here, so the ON of `DISTINCT ON` isn't a join's.
+pub fn awaits_expression(pieces: [Piece]) -> Bool {
+  ends_with(pieces, operators) or ends_with(pieces, ["DISTINCT"])
+}
+
+fn first_words(pieces: [Piece]) -> List<Text> {
+  var words = List<Text>()
+  for piece in pieces {
+    if piece.is_code() { words.push(piece.capitals()) }
+    if words.size == 3 { break }
+  }
+
+  words
+}
