@@ -1,4 +1,5 @@
-// Why fragments that each scan well don't make a statement. A Text is the name of a blank.
+// Why fragments that each scan well don't make a statement. A Text is the name of a blank, or a
+// keyword in capitals.
 
 pub type Refusal =
   | unbound_blank(Text)
@@ -9,6 +10,7 @@ pub type Refusal =
   | empty_statement
   | unfiltered_write
   | unplaced_filter
+  | stray_keyword(Text)
 
 pub Refusal is Shown {
   fn text(self) -> Text {
@@ -22,6 +24,7 @@ pub Refusal is Shown {
       :empty_statement => "the statement is empty, or all of it has dropped out"
       :unfiltered_write => "an UPDATE or DELETE has no filter left, which needs allow_unfiltered"
       :unplaced_filter => "a filter follows an absent fragment, which leaves its place unclear"
+      :stray_keyword(keyword) => "the condition after {keyword} has dropped out"
     }
   }
 }

@@ -1,0 +1,108 @@
+import fragments { Fragment, Refusal, all_of, clause, nested, sequence, sql }
+import ./helpers { absent, shown, with_x }
+
+fn by_a(x: Int?) -> Fragment<Int> {
+  sequence([sql("SELECT id FROM t WHERE"), all_of([with_x("a = :x", x)]), sql("ORDER BY id")])
+}
+
+fn around(before: Literal, gone: Literal, after: Literal) -> Text {
+  shown(sequence([sql(before), absent(gone), sql(after)]))
+}
+
+test "a handwritten WHERE that's left with no condition is refused by name" {
+  expect shown(by_a(1)) == "SELECT id FROM t WHERE (a = $1) ORDER BY id [1]"
+  expect shown(by_a(none)) fails Refusal.stray_keyword("WHERE")
+  expect "{Refusal.stray_keyword("WHERE")}" == "the condition after WHERE has dropped out"
+}
+
+test "so is any other keyword, whatever follows the gap" {
+  (before, keyword): (Literal, Str) = each(
+    ("SELECT 1 where -- why", "WHERE"),
+    ("SELECT 1 HAVING", "HAVING"),
+    ("SELECT 1 FROM t JOIN u on", "ON"),
+    ("SELECT 1 WHERE c and", "AND"),
+    ("SELECT 1 WHERE c OR", "OR"),
+    ("SELECT 1 WHERE c AND NOT", "NOT"),
+  )
+
+  after: Literal = each(
+    "",
+    "/* why */",
+    ";",
+    ", v",
+    "group by a",
+    "LIMIT 1",
+    "LIMIT -1",
+    "OFFSET (1)",
+    "FOR UPDATE",
+    "UNION SELECT 2",
+    "LEFT JOIN v ON d",
+    "WHERE NOT d",
+    "RETURNING *",
+    "THEN 1",
+    "WINDOW w AS ()",
+  )
+
+  expect (around(before, "a = :x", after) catch Refusal.stray_keyword(named) { named }) == keyword
+}
+
+test "an operator doesn't take the next filter for its own" {
+  expect around("WHERE c AND", "a = :x", each("AND b", "OR b")) fails Refusal.stray_keyword("AND")
+  expect around("WHERE NOT", "a = :x", "AND b") fails Refusal.stray_keyword("NOT")
+  expect around("WHERE NOT", "a = :x AND", "b") fails Refusal.stray_keyword("NOT")
+}
+
+test "an ON doesn't take the filter of a WHERE" {
+  parts: List<Fragment<Int>> = [
+    sql("FROM t JOIN u ON"),
+    absent("a = :x"),
+    absent("WHERE c = :x"),
+    sql("AND b"),
+  ]
+  expect shown(sequence(parts)) fails Refusal.stray_keyword("ON")
+}
+
+test "empty parentheses and comments are no condition" {
+  text: Literal = each("WHERE :f", "WHERE ((:f)) AND b", "a IN (SELECT a WHERE :f) AND b")
+  gone = each(sequence([absent("a = :x")]), sequence<Int>([]), sql<Int>(""))
+  expect shown(sql(text, [nested("f", gone)])) fails Refusal.stray_keyword("WHERE")
+  expect shown(clause("WHERE", sequence([sql("-- why"), gone]))) fails Refusal.stray_keyword(
+    "WHERE"
+  )
+}
+
+test "a keyword that still has a condition is left alone" {
+  after: Literal = each(
+    "b",
+    "NOT b",
+    "(SELECT b)",
+    "left(b, 1) = c",
+    "offset > 1",
+    "end IS NULL",
+    "set NOT IN (1)",
+  )
+  expect around("WHERE", "a = :x AND", after) == "WHERE {after} []"
+
+  filters = sequence([absent("a = :x AND"), sql<Int>("(b)")])
+  expect shown(each(clause("NOT", filters), sql("NOT :f", [nested("f", filters)]))) == "NOT (b) []"
+  expect shown(sql<Int>("WHERE (:f SELECT b)", [nested("f", sql(""))])) == "WHERE ( SELECT b) []"
+}
+
+test "a word that only looks like one of these keywords is left alone" {
+  before: Literal = each("SELECT u.on", `SELECT "where"`, "SELECT 1 /* AND */", "SET NOCOUNT ON")
+  expect around(before, ", :x", "") == "{before} []"
+}
+
+test "SQL isn't checked where nothing has dropped out" {
+  expect around("SELECT 1 WHERE ORDER BY a", "LIMIT :x", "") == "SELECT 1 WHERE ORDER BY a []"
+}
+
+test "a write that has lost all its filters is refused for that first" {
+  head: Literal = each("DELETE FROM t WHERE", "DELETE FROM t USING u WHERE t.id = u.id AND")
+  deletion = sequence<Int>([sql(head), absent("a = :x")])
+  expect deletion.render(:postgres) fails Refusal.unfiltered_write
+  expect deletion.render(:postgres, allow_unfiltered: true) fails Refusal.stray_keyword(_)
+
+  filtered = sequence([with_x("DELETE FROM t WHERE b = :x AND", 2), absent("a = :x")])
+  expect shown(filtered) fails Refusal.stray_keyword("AND")
+}
