@@ -166,3 +166,13 @@ test "the filters that stay read as if the absent ones had never been written" (
   expected = "SELECT a FROM (SELECT * FROM t {clauses[0]}) t LEFT JOIN u {clauses[1..].join("")}"
   expect rendered_words(query_with(chains)) == words_of(expected)
 }
+
+test "a statement is refused just if a keyword loses its condition" (chains: [Chain; 4]) {
+  strays = List.filled_by(4, at => chains[at].stray_keyword(query_keywords[at]))
+  if strays.filter_map(stray => stray).first() is some(expected) {
+    named = rendered_words(query_with(chains)) catch Refusal.stray_keyword(keyword) { keyword }
+    expect named == expected
+  } else {
+    expect query_with(chains).render(:sqlite) succeeds
+  }
+}
