@@ -19,6 +19,8 @@
 - The first filter that stays also loses its AND, OR or XOR after an opening parenthesis or a WHEN, and in a nested fragment whose blank follows AND, OR or NOT.
 - If one of two WHEREs or HAVINGs in a row is absent, they're alternatives, and the filters after them join the one that stays.
 - An absent filter with the same AND or OR on both sides leaves one between its neighbors.
+- A handwritten AND or OR whose filter is absent passes to a next filter that has none, and is refused as stray before one that has its own. A handwritten NOT never passes to the next filter.
+- `unfiltered_write` comes before `stray_keyword` and `unplaced_filter`, unless it's allowed.
 - A fragment has to close its own strings, comments and parentheses. Its text and its names are checked even while it's absent.
 - Space around a fragment is trimmed, and one with only space drops out. A comment is kept, and a final line comment gets a newline.
 - A nested condition gets parentheses if an AND or a NOT beside its blank would split it. So does a clause's body after AND, OR or NOT, and one with an OR after WHERE, HAVING or ON. A `sequence` adds none.

@@ -25,7 +25,12 @@ pub fn close_gaps(take pieces: List<Piece>) -> Closed {
     closed.extend(pieces[done..end])
     done = end
 
-    repair = repair_for(closed, pieces[start..end], pieces[end..])
+    repair = if ends_condition(pieces[end..]) {
+      check_ending(pieces[..start], pieces[end..])
+    } else {
+      repair_for(closed, pieces[start..end], pieces[end..])
+    }
+
     match repair {
       :keep => continue
       :drop_connective => {
@@ -33,6 +38,7 @@ pub fn close_gaps(take pieces: List<Piece>) -> Closed {
         if pieces.get(done) is some(next) and next.is_space() { done += 1 }
       }
       :restore(keyword) => {
+        refusal = refusal else stray_keyword(closed)
         closed.push(keyword)
         if starts_with(pieces[end..], connectives) { done += 1 } else { closed.push(space()) }
       }
@@ -48,10 +54,28 @@ pub fn close_gaps(take pieces: List<Piece>) -> Closed {
   Closed { pieces: closed, refusal }
 }
 
+// No condition follows the gap, so nothing before it may be waiting for one.
+fn check_ending(before: [Piece], after: [Piece]) -> Repair {
+  end = if starts_with(after, [")"]) {
+    1 + (before.find_last_where(piece => piece.is_code() and not piece.spells("(")) else -1)
+  } else {
+    before.size
+  }
+
+  :refuse(stray_keyword(before[..end]) else return :keep)
+}
+
+fn stray_keyword(before: [Piece]) -> Refusal? {
+  if not awaits_condition(before) { return none }
+  at = try last_code(before)
+
+  // An ON that follows no clause is a setting, as in `SET NOCOUNT ON`.
+  if before[at].spells("ON") and open_clause(before[..at]) is none | some(";") { return none }
+  :stray_keyword(before[at].capitals())
+}
+
 // `between` has one or more gaps, and no code.
 fn repair_for(before: [Piece], between: [Piece], after: [Piece]) -> Repair {
-  if ends_condition(after) { return :keep }
-
   lost = between.flat_map(piece => piece.lost_code())
   is_linked = starts_with(after, connectives) or awaits_condition(lost)
   if is_linked and is_half_a_filter(lost) { return :refuse(:unplaced_filter) }
@@ -112,11 +136,17 @@ fn relink(before: [Piece], between: [Piece], lost: [Piece], after: [Piece]) -> R
     or ends_with(before, ["(", "WHEN"])
     or (last_code(before) is none and not starts_with(lost, connectives))
 
-  if starts_with(after, connectives) {
-    return if is_first { :drop_connective } else { :keep }
+  has_connective = starts_with(after, connectives)
+  if is_first {
+    return if has_connective { :drop_connective } else { :keep }
   }
 
-  if is_first or awaits_condition(before) or not starts_with(lost, connectives) { return :keep }
+  // An AND or an OR can pass to a filter that has none, but a NOT would change its meaning.
+  if stray_keyword(before) is some(why) {
+    return if has_connective or ends_with(before, ["NOT"]) { :refuse(why) } else { :keep }
+  }
+
+  if has_connective or not starts_with(lost, connectives) { return :keep }
 
   // What dropped out had the AND or OR on both of its sides.
   if ends_with(lost, [lost[0].capitals()]) { :restore(lost[0]) } else { :refuse(:unplaced_filter) }
