@@ -1,0 +1,84 @@
+import fragments { Fragment, Refusal, clause, nested, sequence, sql, value }
+import ./helpers { absent, shown, with_x }
+
+fn delete_by_owner(owner: Int?) -> Text {
+  shown(sequence([
+    sql("DELETE FROM t USING u WHERE"),
+    with_x("u.owner = :x AND", owner),
+    sql("t.id = u.id"),
+  ]))
+}
+
+test "a filter that ends with AND counts as dropped" {
+  expect delete_by_owner(none) fails Refusal.unfiltered_write
+  expect delete_by_owner(7) == "DELETE FROM t USING u WHERE u.owner = $1 AND t.id = u.id [7]"
+}
+
+test "so does the body of a join's ON" {
+  text: Literal = each(
+    "DELETE t FROM t JOIN u :f WHERE t.id = u.id",
+    "UPDATE t JOIN u :f SET a = 1 WHERE t.id = u.id",
+  )
+  on = each(
+    clause("ON", absent("u.owner = :x")),
+    absent("on u.owner = :x"),
+    absent("ON conflict.owner = :x"),
+    absent("JOIN v ON v.id = t.id AND v.owner = :x"),
+    sequence<Int>([sql("ON"), absent("u.owner = :x")]),
+  )
+
+  expect shown(sql(text, [nested("f", sequence([on]))]), :mysql) fails Refusal.unfiltered_write
+}
+
+test "a subquery in an update's FROM isn't an assigned value" {
+  update = sql("UPDATE t SET a = 1 FROM (SELECT id FROM u :f) u WHERE t.id = u.id", [
+    nested("f", clause("WHERE", absent("owner = :x"))),
+  ])
+
+  expect shown(update) fails Refusal.unfiltered_write
+}
+
+// `text` has a value for :k, and an absent fragment for :f.
+fn without(gone: Literal, text: Literal) -> Text {
+  shown(sql(text, [value("k", 3), nested("f", sequence([absent(gone)]))]))
+}
+
+test "a filter that's left in an ON makes up for one that dropped out of an ON" {
+  (gone, text): (Literal, Literal) = each(
+    ("ON a = :x", "DELETE t FROM t JOIN u :f AND k = :k WHERE t.id = u.id"),
+    ("a = :x AND", "DELETE t FROM t JOIN u ON :f k = f(1, :k) WHERE t.id = u.id"),
+    ("AND a = :x", "DELETE t FROM t JOIN u ON k = :k :f WHERE t.id = u.id"),
+    ("ON a = :x", "DELETE t FROM t JOIN v ON k = :k JOIN u :f WHERE t.id = u.id"),
+    ("ON a = :x", "DELETE t FROM t LEFT JOIN u :f AND k = :k WHERE u.id IS NULL"),
+  )
+
+  expect without(gone, text).ends_with(" [3]")
+}
+
+test "no other value in a join makes up for a filter" {
+  (gone, text): (Literal, Literal) = each(
+    ("AND a = :x", "DELETE t FROM t JOIN u ON k = :k WHERE t.id = u.id :f"),
+    ("WHERE a = :x", "DELETE FROM t WHERE id IN (SELECT id FROM u JOIN v ON k = :k :f)"),
+    ("ON a = :x", "DELETE t FROM t JOIN u :f LEFT JOIN v ON k = :k WHERE t.id = u.id"),
+    ("JOIN u ON a = :x", "DELETE t FROM t LEFT JOIN v ON k = :k :f WHERE old"),
+    ("AND a = :x", "DELETE t FROM t JOIN u ON uid = id :f JOIN g(:k) v WHERE old"),
+    ("AND a = :x", "DELETE t FROM t JOIN u ON uid = id :f, g(:k) v WHERE old"),
+    ("AND a = :x", "DELETE FROM t WHERE id IN (SELECT id FROM u JOIN v ON uid = id :f OFFSET :k)"),
+    ("AND a = :x", "MERGE INTO t USING u ON k = :k WHEN MATCHED :f THEN DELETE"),
+    ("AND a = :x", "MERGE INTO t USING u ON k = :k WHEN NOT MATCHED BY SOURCE :f THEN DELETE"),
+  )
+
+  expect without(gone, text) fails Refusal.unfiltered_write
+}
+
+test "an absent fragment that's no filter doesn't stop a write" {
+  gone: Literal = each(
+    "ON CONFLICT (id) DO UPDATE SET n = :x",
+    "ON CONFLICT (id) WHERE n = :x DO NOTHING",
+    "ON DUPLICATE KEY UPDATE n = :x",
+    "UNION SELECT id FROM u JOIN v ON n = :x",
+    "LIMIT :x",
+  )
+
+  expect without(gone, "WITH d AS (DELETE FROM t WHERE old) INSERT INTO log SELECT :k :f") succeeds
+}
