@@ -31,6 +31,7 @@ type Reach = Int where 1 <= it <= 3
 
 data Filter {
   is_present: Bool,
+  has_value: Bool,  // One that's present without a value stands for text that only joins tables.
   is_or: Bool,
   is_negated: Bool,
   is_clause: Bool,   // Whether the words before it are a clause's keyword, or its own text.
@@ -77,13 +78,15 @@ fn Chain.add_filters(self, edit parts: List<Fragment<Int>>, keyword: Str) {
     first = if at == 0 { keyword } else if @is_trailing { "" } else { filter.connective() }
     last = if @is_trailing and at < @filters.size - 1 { filter.connective() } else { "" }
     head = @in_case("{first} {filter.negation()}")
-    body = @in_case("a = :x {last}")
-    x = optional<Int>("x", if filter.is_present { at } else { none }).inner
+    has_blank = filter.has_value or not filter.is_present
+    body = @in_case(if has_blank { "a = :x {last}" } else { "a = {at} {last}" })
+    x = optional<Int>("x", if filter.is_present { at } else { none })
+    bindings: List<tree.Binding<Int>> = if has_blank { [x.inner] } else { [] }
     parts.push(Fragment {
       node: if filter.is_clause and not head.is_blank() and last.is_empty() {
-        :clause(head, :text(body, [x]))
+        :clause(head, :text(body, bindings))
       } else {
-        :text("{head} {body}", [x])
+        :text("{head} {body}", bindings)
       },
     })
 
@@ -174,5 +177,33 @@ test "a statement is refused just if a keyword loses its condition" (chains: [Ch
     expect named == expected
   } else {
     expect query_with(chains).render(:sqlite) succeeds
+  }
+}
+
+test "a write is refused as unfiltered just if its filters have all dropped out" (chain: Chain) {
+  (text, keyword): (Literal, Str) = each(
+    ("DELETE FROM t USING u :f", "WHERE"),
+    ("UPDATE t SET a = 1 FROM u :f", "WHERE"),
+    ("DELETE t FROM t JOIN u :f WHERE t.id = u.id", "ON"),
+    ("UPDATE t LEFT JOIN u :f SET a = 1 WHERE t.id = u.id", "ON"),
+    ("UPDATE t SET a = 1 FROM (u JOIN v :f) WHERE t.id = u.id", "ON"),
+    ("MERGE INTO t USING u :f WHEN MATCHED THEN DELETE", "ON"),
+    ("DELETE FROM t WHERE id IN (SELECT id FROM u JOIN v :f)", "ON"),
+    ("DELETE FROM t WHERE id IN (SELECT id FROM u GROUP BY id :f)", "HAVING"),
+    ("UPDATE t SET a = 1 FROM (SELECT id FROM u :f) u WHERE t.id = u.id", "WHERE"),
+    ("WITH u AS (SELECT id FROM v :f) DELETE FROM t USING u WHERE t.id = u.id", "WHERE"),
+  )
+
+  var parts = List<Fragment<Int>>()
+  chain.add_to(edit parts, keyword)
+  write = sql(text, [nested("f", sequence(parts))])
+
+  has_lost_all = chain.filters.any(filter => not filter.is_present)
+    and not chain.filters.any(filter => filter.is_present and filter.has_value)
+  if has_lost_all { expect write.render(:sqlite) fails Refusal.unfiltered_write }
+  if chain.stray_keyword(keyword) is none {
+    expect write.render(:sqlite, allow_unfiltered: has_lost_all) succeeds
+  } else {
+    expect write.render(:sqlite, allow_unfiltered: has_lost_all) fails Refusal.stray_keyword(_)
   }
 }
