@@ -6,7 +6,7 @@
 3. My strings, quoted names and comments arrive as I wrote them, and nothing in them is taken for a blank.
 4. An absent filter goes, and leaves no stray keyword, comma, AND or OR. The filters that stay choose the same rows as if I had never written the absent ones.
 5. An empty membership list matches no rows.
-6. An update or deletion whose filters have all dropped out is refused, unless I allow it.
+6. An update or deletion whose filters have all dropped out is refused unless I allow it, on whichever side of them I wrote AND.
 
 ## Other rules
 - An UPDATE or DELETE that was written with no WHERE is refused too, since a caller's own `if` can lose a filter just as well.
@@ -15,6 +15,7 @@
 - A write's `WHERE 1 = 1` or `WHERE TRUE` counts as no WHERE.
 - Once a filter has dropped out of a write, another has to be left: a member of an AND or OR group, a bound value in a condition, or an empty `IN`. Other handwritten text may only join tables, so `WHERE expired` followed by a dropped `AND` is refused. Put both in `all_of`.
 - Filters that drop out of a write's subqueries and WITH queries count too, apart from a subquery in SET.
+- So do those that drop out of a join's ON, with or without the join. A filter that's left in an ON makes up only for those, and one in an outer join's ON only for an outer join's.
 - A MERGE or an `ON CONFLICT DO UPDATE` needs no WHERE, but is refused if it had filters and has lost them all.
 - The first filter that stays also loses its AND, OR or XOR after an opening parenthesis or a WHEN, and in a nested fragment whose blank follows AND, OR or NOT.
 - If one of two WHEREs or HAVINGs in a row is absent, they're alternatives, and the filters after them join the one that stays.

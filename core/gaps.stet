@@ -2,7 +2,7 @@
 
 import ./keywords {
   awaits_expression, connectives, ends_condition, filter_keywords, is_clause_word, is_expression,
-  open_clause,
+  open_clause, verbs,
 }
 import ./piece { Piece, ends_with, last_code, space, starts_with }
 import ./refusal { Refusal }
@@ -117,9 +117,8 @@ fn reopen(clause: [Piece], before: [Piece], earlier: [Piece]) -> Repair? {
   }
 
   is_on = clause[0].spells("ON")
-  has_lost_owner = earlier.any(gap => gap.lost_code().any(piece => {
-    piece.spells_any(["SELECT", "UPDATE", "DELETE"]) or (is_on and piece.spells("JOIN"))
-  }))
+  has_lost_owner = earlier.any(gap => gap.lost_code()
+    .any(piece => { piece.spells_any(verbs) or (is_on and piece.spells("JOIN")) }))
 
   if open_clause(before) != clause[0].capitals() and not has_lost_owner {
     return :restore(clause[0])

@@ -1,6 +1,7 @@
 // Joins the expanded members of a group, leaving out the empty ones.
 
 import ./gaps { close_gaps }
+import ./keywords { was_filter }
 import ./piece { Piece, ellipsis, gap_of, has_outer, is_empty, last_code, space, symbol, word }
 import ./refusal { Refusal }
 
@@ -92,10 +93,12 @@ fn is_enclosed(pieces: [Piece]) -> Bool {
 pub fn with_keyword(take keyword: List<Piece>, take body: List<Piece>) -> List<Piece> {
   if is_empty(body) {
     if keyword is [only] and only.spells("SET") { fail Refusal.nothing_to_set }
-    was_filter = keyword.any(piece => piece.introduces_filter()) or body.has(:dropped_filter)
     if not body.any(piece => piece is :gap([_, ..])) { body.push(ellipsis()) }
     gap = gap_of(keyword + body)
-    return if was_filter { [gap, :dropped_filter] } else { [gap] }
+    had_filter = was_filter(gap.lost_code())
+      or keyword.any(piece => piece.spells_any(["WHERE", "HAVING", "AND", "OR"]))
+      or body.has(:dropped_filter)
+    return if had_filter { [gap, :dropped_filter] } else { [gap] }
   }
 
   is_operand = keyword.last() is some(last) and needs_parentheses(last, body)

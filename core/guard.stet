@@ -65,19 +65,36 @@ fn find_outer(marks: [Mark], wanted: [Mark]) -> Int {
 
 // `WHERE 1 = 1` and `WHERE TRUE` are only places to add filters to.
 fn is_constant(filters: [Mark]) -> Bool {
-  first = filters.first_where(mark => mark is :name | :value | :other_clause) else return true
+  first =
+    filters.first_where(mark => mark is :name | :boundary | :value | :other_clause) else return true
   first == :other_clause
 }
 
-// A subquery in an assignment computes a value, so its filters don't choose the rows to change.
-type Place = in_filter | in_assignments | in_assigned_value | elsewhere
+// A filter that drops out of a place `needs` one to be left in a place that `gives` at least as
+// much. An outer join's ON removes no rows, so it gives the least. A subquery in an assignment
+// computes a value, so its filters don't choose the rows to change.
+table Place          | needs: Int | gives: Int {
+  in_filter          | 3          | 3
+  in_join_condition  | 2          | 2
+  in_outer_condition | 1          | 1
+  in_outer_join      | 3          | 0
+  in_assignments     | 3          | 0
+  in_assigned_value  | 0          | 0
+  elsewhere          | 3          | 0
+}
 
 fn Place.after(self, mark: Mark) -> Place {
   match (self, mark) {
     (:in_assigned_value, _) | (:in_assignments, :open) => :in_assigned_value
     (_, :where_clause | :condition) => :in_filter
-    (:elsewhere, :assignments) => :in_assignments
     (_, :write | :action | :query | :other_clause) => :elsewhere
+    (:in_filter, _) => :in_filter
+    (_, :boundary) => :elsewhere
+    (:in_assignments, _) | (_, :assignments) => :in_assignments
+    (_, :outer_join) => :in_outer_join
+    (:in_outer_join | :in_outer_condition, :join_condition) => :in_outer_condition
+    (_, :join_condition) => :in_join_condition
+    (_, :comma) => :elsewhere
     else => self
   }
 }
@@ -90,16 +107,20 @@ fn has_lost_filters(marks: [Mark], start: Place) -> Bool {
   claim if has_only_dropped(marks) { result }
   claim if result { marks.has(:dropped_filter) }
 
-  var place = start, outer = List<Place>(), has_dropped = false
+  var place = start, outer = List<Place>(), needed = 0, given = 0
   for at, mark in marks {
     invariant if has_only_dropped(marks) {
-      has_dropped == marks[..at].has(:dropped_filter)
-        and place is :in_filter | :elsewhere
-        and every each in outer { each is :in_filter | :elsewhere }
+      (needed > 0) == marks[..at].has(:dropped_filter)
+        and given == 0
+        and place is not :in_assignments | :in_assigned_value
+        and every each in outer { each is not :in_assignments | :in_assigned_value }
     }
 
-    if mark is :value | :kept_filter and place == :in_filter { return false }
-    if mark == :dropped_filter and place != :in_assigned_value { has_dropped = true }
+    if mark is :value | :kept_filter { given = max(given, place.gives) }
+    if mark == :dropped_filter { needed = max(needed, place.needs) }
+
+    // It's inside a condition's parentheses.
+    if mark == :comma and outer.last() == place { continue }
     if mark == :open { outer.push(place) }
     place = if mark == :close {
       // The second statement of `(a; b)` ends with a parenthesis that it didn't open.
@@ -109,7 +130,7 @@ fn has_lost_filters(marks: [Mark], start: Place) -> Bool {
     }
   }
 
-  has_dropped
+  needed > given
 }
 
 // This leaves out text with a SET in it, where a subquery may lose its filters harmlessly.

@@ -1,8 +1,9 @@
 // The few keywords that show where a condition begins and ends.
 
-import ./piece { Piece, ends_with, is_qualified }
+import ./piece { Piece, ends_with, is_qualified, starts_with }
 
 pub const connectives: [Str] = ["AND", "OR", "XOR"]
+pub const verbs: [Str] = ["SELECT", "UPDATE", "DELETE"]
 pub const filter_keywords: [Str] = ["WHERE", "HAVING", "ON"]
 
 const operators: [Str] = [
@@ -17,6 +18,19 @@ const clause_words: [Str] = [
 ]
 
 pub fn is_clause_word(piece: Piece) -> Bool { piece.spells_any(clause_words) }
+
+// Whether a gap's code was a filter of the statement around it.
+pub fn was_filter(lost: [Piece]) -> Bool {
+  if starts_with(lost, ["WHERE", "HAVING"]) { return true }
+  if starts_with(lost, connectives) or ends_with(lost, connectives) { return true }
+
+  // A join's ON is one too, unless it has dropped out with a whole statement.
+  at = lost.find_where(piece => piece.spells("ON")) else return false
+  is_upsert = starts_with(lost[at + 1..], ["CONFLICT"]) and not is_expression(lost[at + 1..])
+  not is_upsert
+    and not awaits_expression(lost[..at])
+    and not lost.any(piece => piece.spells_any(verbs))
+}
 
 // The keyword of the clause that `pieces` end in, unless it's outside their last open parenthesis.
 pub fn open_clause(pieces: [Piece]) -> Text? {

@@ -5,13 +5,17 @@ import ./piece { Piece }
 pub type Mark =
   | open
   | close
+  | comma
   | semicolon
   | write        // An UPDATE or a DELETE that begins a statement.
   | action       // One that's part of a MERGE or an upsert, and so needs no WHERE.
   | query        // The start of any other statement.
   | assignments  // SET
   | where_clause
-  | condition  // HAVING, or a MERGE's WHEN MATCHED.
+  | condition       // HAVING, or a MERGE's WHEN MATCHED.
+  | join_condition  // ON
+  | outer_join
+  | boundary  // FROM, any other JOIN, or another word that ends a SET or an ON.
   | other_clause
   | name  // Anything that may be a column.
   | value
@@ -25,7 +29,11 @@ pub fn outline_of(pieces: [Piece]) -> List<Mark> {
       :value(_) => :value
       :kept_filter => :kept_filter
       :dropped_filter => :dropped_filter
-      :gap(_) | :operand_start => none
+      :operand_start => none
+      :gap(lost) => {
+        marks.append(joins_in(lost))
+        none
+      }
       :token(token) => match token.kind {
         :space | :comment | :blank => none
         :quoted => :name
@@ -45,13 +53,33 @@ pub fn outline_of(pieces: [Piece]) -> List<Mark> {
   marks
 }
 
-fn spelling(piece: read Piece?) -> Text {
-  if piece is some(:token(token)) { token.text.upper_ascii() } else { "" }
+// These show whether a filter has dropped out of an ON, even if the keyword went with it.
+fn joins_in(lost: [Piece]) -> List<Mark> {
+  var marks = List<Mark>(), before = ""
+  for piece in lost {
+    word = piece.capitals()
+    if join_mark(before, word) is some(mark) { marks.push(mark) }
+    before = word
+  }
+
+  marks
 }
+
+table join_mark(before: Str, word: Str) -> Mark? {
+  "DISTINCT"                             | _                                => none
+  _                                      | "ON"                             => :join_condition
+  "LEFT" or "RIGHT" or "FULL" or "OUTER" | "JOIN"                           => :outer_join
+  _                                      | "FROM" or "JOIN" or "STRAIGHT_JOIN" or "APPLY" => :boundary
+  _                                      | "WHERE" or "HAVING" or "MATCHED" => :boundary
+  _                                      | _                                => none
+}
+
+fn spelling(piece: read Piece?) -> Text { piece?.capitals() else "" }
 
 table symbol_mark(symbol: Str) -> Mark? {
   "("  => :open
   ")"  => :close
+  ","  => :comma
   ";"  => :semicolon
   else => none
 }
@@ -68,7 +96,8 @@ fn word_mark(before: Str, word: Str, after: Str) -> Mark? {
     "GROUP" | "ORDER" if after == "BY" => :other_clause
     "LIMIT" | "FETCH" | "RETURNING" => :other_clause
     "AND" | "OR" | "NOT" | "TRUE" => none
-    else => :name
+    "OFFSET" if after == "" => :boundary  // With no value after it, this may be a column.
+    else => join_mark(before, word) else :name
   }
 }
 

@@ -98,5 +98,3 @@ pub fn ends_with(pieces: [Piece], texts: [Str]) -> Bool {
 }
 
 pub fn is_empty(pieces: [Piece]) -> Bool { pieces.all(piece => piece is :dropped_filter | :gap(_)) }
-
-pub fn Piece.introduces_filter(self) -> Bool { @spells_any(["WHERE", "HAVING", "AND", "OR"]) }

@@ -2,6 +2,7 @@
 
 import ./dialect { Dialect }
 import ./groups
+import ./keywords { was_filter }
 import ./membership
 import ./piece { Piece, ellipsis, ends_with, gap_of, has_outer, is_empty, last_code, space }
 import ./refusal { Refusal }
@@ -88,14 +89,11 @@ fn Template.drop_out(self, fills: Map<Text, Fill>) -> List<Piece> {
   start = pieces.find_where(piece => piece.is_code()) else pieces.size
   var gaps = pieces[..start].filter(piece => piece is :gap(_))
   gaps.push(gap_of(pieces[start..]))
-  if @is_filter(fills) { gaps.push(:dropped_filter) }
-  gaps
-}
 
-fn Template.is_filter(self, fills: Map<Text, Fill>) -> Bool {
-  if fills.any((_, fill) => fill is :absent(inner) and inner.has(:dropped_filter)) { return true }
-  @tokens.first_where(token => token.is_code()) is some(first)
-    and Piece.token(first).introduces_filter()
+  had_filter = gaps.any(gap => was_filter(gap.lost_code()))
+    or fills.any((_, fill) => fill is :absent(inner) and inner.has(:dropped_filter))
+  if had_filter { gaps.push(:dropped_filter) }
+  gaps
 }
 
 // The spaces keep tokens from merging, as `-` and `-1` would into a comment.
