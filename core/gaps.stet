@@ -18,20 +18,13 @@ type Repair =
   | refuse(Refusal)
 
 pub fn close_gaps(take pieces: List<Piece>) -> Closed {
+  if not needs_repair(pieces) { return Closed { pieces, refusal: none } }
+
   var closed = List<Piece>(), refusal: Refusal? = none, done = 0
-  while pieces[done..].find_where(piece => piece is :gap(_) | :operand_start) is some(distance) {
-    start = done + distance
-    end = start + (pieces[start..].find_where(piece => piece.is_code()) else (pieces.size - start))
+  for (start, end) in stretches(pieces) {
     closed.extend(pieces[done..end])
     done = end
-
-    repair = if ends_condition(pieces[end..]) {
-      check_ending(pieces[..start], pieces[end..])
-    } else {
-      repair_for(closed, pieces[start..end], pieces[end..])
-    }
-
-    match repair {
+    match repair_for(closed, pieces, start, end) {
       :keep => continue
       :drop_connective => {
         done += 1
@@ -49,9 +42,34 @@ pub fn close_gaps(take pieces: List<Piece>) -> Closed {
     closed.push(:dropped_filter)
   }
 
-  if done == 0 { return Closed { pieces, refusal } }
   closed.append(pieces.split_off(done))
   Closed { pieces: closed, refusal }
+}
+
+pub fn needs_repair(pieces: [Piece]) -> Bool {
+  stretches(pieces)
+    .any(((start, end)) => repair_for(pieces[..start], pieces, start, end) is not :keep)
+}
+
+// Each runs from a gap to the next piece of code, and may have more gaps in it.
+fn stretches(pieces: [Piece]) -> List<(Int, Int)> {
+  var found = List<(Int, Int)>(), end = 0
+  while pieces[end..].find_where(piece => piece is :gap(_) | :operand_start) is some(distance) {
+    start = end + distance
+    end = start + (pieces[start..].find_where(piece => piece.is_code()) else (pieces.size - start))
+    found.push((start, end))
+  }
+
+  found
+}
+
+// `closed` is what's before the stretch, with its own repairs made.
+fn repair_for(closed: [Piece], pieces: [Piece], start: Int, end: Int) -> Repair {
+  if ends_condition(pieces[end..]) {
+    check_ending(pieces[..start], pieces[end..])
+  } else {
+    place_filter(closed, pieces[start..end], pieces[end..])
+  }
 }
 
 // No condition follows the gap, so nothing before it may be waiting for one.
@@ -74,8 +92,8 @@ fn stray_keyword(before: [Piece]) -> Refusal? {
   :stray_keyword(before[at].capitals())
 }
 
-// `between` has one or more gaps, and no code.
-fn repair_for(before: [Piece], between: [Piece], after: [Piece]) -> Repair {
+// Finds the place of what may be a filter, after the gaps in `between`.
+fn place_filter(before: [Piece], between: [Piece], after: [Piece]) -> Repair {
   lost = between.flat_map(piece => piece.lost_code())
   is_linked = starts_with(after, connectives) or awaits_condition(lost)
   if is_linked and is_half_a_filter(lost) { return :refuse(:unplaced_filter) }

@@ -1,8 +1,10 @@
 // Joins the expanded members of a group, leaving out the empty ones.
 
-import ./gaps { close_gaps }
+import ./gaps { needs_repair }
 import ./keywords { was_filter }
-import ./piece { Piece, ellipsis, gap_of, has_outer, is_empty, last_code, space, symbol, word }
+import ./piece {
+  Piece, ellipsis, gap_of, has_gap, has_outer, is_empty, last_code, space, symbol, word,
+}
 import ./refusal { Refusal }
 
 pub type Joiner = all_of | any_of | commas | sequence
@@ -57,9 +59,7 @@ pub fn join_filters(joiner: Joiner, take members: List<List<Piece>>) -> List<Pie
 
 // One that has lost a filter of its own, as a subquery can, may no longer filter anything.
 fn marked_if_whole(take filter: List<Piece>) -> List<Piece> {
-  has_lost_one = filter.has(:dropped_filter)
-    or (filter.any(piece => piece is :gap(_)) and close_gaps(filter).pieces.has(:dropped_filter))
-  if not has_lost_one { filter.push(:kept_filter) }
+  if not filter.has(:dropped_filter) and not needs_repair(filter) { filter.push(:kept_filter) }
   filter
 }
 
@@ -74,7 +74,7 @@ pub fn enclose(take condition: List<Piece>) -> List<Piece> {
 // Keeps a condition's first gap from being taken for the loss of the whole operand.
 pub fn as_operand(take condition: List<Piece>) -> List<Piece> {
   start = condition.find_where(piece => piece.is_code()) else return condition
-  if condition[..start].any(piece => piece is :gap(_)) { condition.insert(0, :operand_start) }
+  if has_gap(condition[..start]) { condition.insert(0, :operand_start) }
   condition
 }
 

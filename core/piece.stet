@@ -97,4 +97,6 @@ pub fn ends_with(pieces: [Piece], texts: [Str]) -> Bool {
   last_code(pieces) is some(at) and pieces[at].spells_any(texts) and not is_qualified(pieces, at)
 }
 
+pub fn has_gap(pieces: [Piece]) -> Bool { pieces.any(piece => piece is :gap(_)) }
+
 pub fn is_empty(pieces: [Piece]) -> Bool { pieces.all(piece => piece is :dropped_filter | :gap(_)) }

@@ -4,7 +4,9 @@ import ./dialect { Dialect }
 import ./groups
 import ./keywords { was_filter }
 import ./membership
-import ./piece { Piece, ellipsis, ends_with, gap_of, has_outer, is_empty, last_code, space }
+import ./piece {
+  Piece, ellipsis, ends_with, gap_of, has_gap, has_outer, is_empty, last_code, space,
+}
 import ./refusal { Refusal }
 import ./scanner { BadSql, Token, scan }
 
@@ -127,7 +129,14 @@ fn would_be_split(condition: [Piece], before: [Piece], after: [Token]) -> Bool {
     if before[at].spells("AND") { return has_outer(condition, ["OR", "XOR"]) }
   }
 
-  starts_with(after, "AND") and has_outer(condition, ["OR", "XOR"])
+  starts_with(after, "AND") and has_outer(past_stranded_or(condition, before), ["OR", "XOR"])
+}
+
+// An OR straight after a gap is about to be removed, or to become a keyword.
+fn past_stranded_or(condition: [Piece], before: [Piece]) -> [Piece] {
+  start = condition.find_where(piece => piece.is_code()) else return condition
+  follows_gap = has_gap(before[(last_code(before) else 0)..]) or has_gap(condition[..start])
+  if follows_gap and condition[start].spells("OR") { condition[start + 1..] } else { condition }
 }
 
 fn starts_with(tokens: [Token], text: Str) -> Bool {

@@ -47,6 +47,13 @@ test "a keyword may begin a nested fragment's own text" {
     == "SELECT a FROM t GROUP BY a HAVING count(*) > $1 ORDER BY a [5]"
 }
 
+test "an OR that becomes the WHERE isn't put in parentheses" {
+  filters = sequence([no_where(), sql<Int>("OR b")])
+  expect shown(sql("FROM t :f AND c", [nested("f", filters)])) == "FROM t WHERE b AND c []"
+  expect shown(sql<Int>("FROM t :f :g AND c", [nested("f", no_where()), nested("g", sql("OR b"))]))
+    == "FROM t WHERE b AND c []"
+}
+
 test "comments stay where they were" {
   expect in_sequence([sql("FROM t -- one"), no_where(), sql("/* two */ AND/* three */b")])
     == "FROM t -- one\n /* two */ WHERE/* three */b []"
