@@ -65,9 +65,11 @@ fn find_outer(marks: [Mark], wanted: [Mark]) -> Int {
 
 // `WHERE 1 = 1` and `WHERE TRUE` are only places to add filters to.
 fn is_constant(filters: [Mark]) -> Bool {
-  first =
-    filters.first_where(mark => mark is :name | :boundary | :value | :other_clause) else return true
-  first == :other_clause
+  first = filters.first_where(mark => {
+    mark is :name | :value | :other_clause | :join_condition | :outer_join | :boundary
+  })
+
+  first is none | some(:other_clause)
 }
 
 // A filter that drops out of a place `needs` one to be left in a place that `gives` at least as
@@ -119,7 +121,7 @@ fn has_lost_filters(marks: [Mark], start: Place) -> Bool {
     if mark is :value | :kept_filter { given = max(given, place.gives) }
     if mark == :dropped_filter { needed = max(needed, place.needs) }
 
-    // It's inside a condition's parentheses.
+    // A comma doesn't end an ON if it's inside the condition's own parentheses.
     if mark == :comma and outer.last() == place { continue }
     if mark == :open { outer.push(place) }
     place = if mark == :close {

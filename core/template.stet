@@ -132,7 +132,7 @@ fn would_be_split(condition: [Piece], before: [Piece], after: [Token]) -> Bool {
   starts_with(after, "AND") and has_outer(past_stranded_or(condition, before), ["OR", "XOR"])
 }
 
-// An OR straight after a gap is about to be removed, or to become a keyword.
+// An OR straight after a gap has no left side here, and may be about to become a keyword.
 fn past_stranded_or(condition: [Piece], before: [Piece]) -> [Piece] {
   start = condition.find_where(piece => piece.is_code()) else return condition
   follows_gap = has_gap(before[(last_code(before) else 0)..]) or has_gap(condition[..start])
