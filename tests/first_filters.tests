@@ -15,6 +15,7 @@ test "the first filter that stays gets the WHERE" {
   first = each(
     no_where(),
     clause("WHERE NOT", all_of<Int>([])),
+    clause("WHERE NOT", sequence<Int>([])),
     absent("WHERE NOT a BETWEEN 1 AND :x"),
     absent("WHERE u.on IS DISTINCT FROM CASE WHEN c THEN (SELECT 1 WHERE :x) END"),
     sql(":first", [optional_nested("first", no_where())]),
@@ -75,12 +76,14 @@ test "a filter doesn't move into or out of a subquery" {
     == "WHERE EXISTS (SELECT 1) AND b []"
   expect shown(sql("WHERE EXISTS (SELECT 1 :f AND b)", [nested("f", no_where())]))
     == "WHERE EXISTS (SELECT 1 WHERE b) []"
+  expect shown(sql("WHERE count(*) FILTER (:f)", [nested("f", sequence([no_where(), and_b()]))]))
+    == "WHERE count(*) FILTER (WHERE (b = $1)) [2]"
   expect in_sequence([sql("SELECT 1"), no_where(), sql("UNION (SELECT a AND b)")])
     == "SELECT 1 UNION (SELECT a AND b) []"
 }
 
 test "the first filter of an operand may drop out too" {
-  filters = sequence([absent("a = :x"), sql<Int>(each("AND b", "OR b"))])
+  filters = sequence([absent("a = :x"), sql<Int>(each("AND b", "OR b", "XOR b"))])
   expect shown(all_of([sql("c"), filters])) == "((c) AND (b)) []"
   expect shown(clause("NOT", filters)) == "NOT (b) []"
   expect shown(sql("c OR :f", [nested("f", filters)])) == "c OR b []"
