@@ -1,11 +1,36 @@
 const phrases: [Str] = [
-  " ", "\n", ",", ";", "-", "/", "*", "e", "1", "é", "(a, b)", "(:x)", ":x ", "'s'", "-- c", " IN ",
-  " NOT ", " OR ", " DELETE ", " SET ", " WHERE ",
+  " ",
+  "\n",
+  ",",
+  ";",
+  "-",
+  "/",
+  "*",
+  "e",
+  "1",
+  "é",
+  "(a, b)",
+  "(:x)",
+  ":x ",
+  "'s'",
+  "-- c",
+  " IN ",
+  " NOT ",
+  " OR ",
+  " DELETE ",
+  " SET ",
+  " WHERE ",
+  "--:x ",
+  "/* :y */",
+  `"n"`,
 ]
 
+fn jumbled_text(picks: [u8]) -> Text {
+  ":x " + picks.map(pick => phrases[Int(pick) % phrases.size]).join("")
+}
+
 fn jumble(picks: [u8], take binding: Binding<Int>) -> Fragment<Int> {
-  text = ":x " + picks.map(pick => phrases[Int(pick) % phrases.size]).join("")
-  Fragment { node: :text(text, [binding.inner]) }
+  Fragment { node: :text(jumbled_text(picks), [binding.inner]) }
 }
 
 test "however fragments meet, no placeholder ends up in a string or a comment" (
@@ -21,6 +46,40 @@ test "however fragments meet, no placeholder ends up in a string or a comment" (
   tokens = scanner.scan(statement.text.replace(":", ":p"), :oracle)
   expect tokens.filter_map(token => token.blank_name())
     == List.filled_by(statement.values.size, at => "p{at + 1}")
+}
+
+// A text's strings, quoted names and comments, with `filling` for each blank.
+fn landmarks(text: Str, filling: [Text], dialect: Dialect) -> List<Text> {
+  var found = List<Text>()
+  for token in scanner.scan(text.trim(), dialect) {
+    if token.kind == :blank { found.extend(filling) }
+    if token.kind is :quoted | :comment { found.push(token.text) }
+  }
+
+  found
+}
+
+type Picks = List<u8> where it.size <= 8
+
+test "each database reads back just the strings, comments and placeholders that were written" (
+  outer: Picks,
+  inner: Picks,
+  is_present: Bool,
+) {
+  (dialect, marker) = each(
+    (Dialect.postgres, "$"),
+    (Dialect.mysql, "?"),
+    (Dialect.sqlite, "?"),
+    (Dialect.sql_server, "@p"),
+    (Dialect.oracle, ":"),
+  )
+
+  part = sequence([jumble(inner, optional<Int>("x", if is_present { 7 } else { none }))])
+  statement = jumble(outer, nested("x", part)).render(dialect, true) catch _ { return }
+  in_part = landmarks(jumbled_text(inner), ["value"], dialect)
+  written = landmarks(jumbled_text(outer), if is_present { in_part } else { [] }, dialect)
+  expect landmarks(statement.text.replace(marker, ":p"), ["value"], dialect)
+    == written.map(text => text.replace(marker, ":p"))
 }
 
 // The tests below draw chains of filters, in every way of writing them, and compare the result with

@@ -101,6 +101,7 @@ fn Template.drop_out(self, fills: Map<Text, Fill>) -> List<Piece> {
 // The spaces keep tokens from merging, as `-` and `-1` would into a comment.
 fn insert_fragment(edit pieces: List<Piece>, take inner: List<Piece>, after: [Token]) {
   needs_parentheses = would_be_split(inner, pieces, after)
+  part_final_minuses(edit pieces)
   if pieces.last() is some(last) {
     if is_empty(inner) {
       if last == space() { _ = pieces.pop() }
@@ -119,6 +120,14 @@ fn insert_fragment(edit pieces: List<Piece>, take inner: List<Piece>, after: [To
 
   if after.first() is some(next) and not (next.kind == :space or next.text is ")" | "," | ";") {
     pieces.push(space())
+  }
+}
+
+// MySQL reads `--` as two signs, but as a comment once there's a space after it.
+fn part_final_minuses(edit pieces: List<Piece>) {
+  for at in reverse 1..pieces.size {
+    if not (pieces[at - 1].spells("-") and pieces[at].spells("-")) { break }
+    pieces.insert(at, space())
   }
 }
 

@@ -40,6 +40,12 @@ test "tokens don't merge where fragments meet" {
   expect around("f(:inner)", sql("a -- why")) == "f(a -- why\n) []"
 }
 
+test "two minus signs before a blank don't become a comment in MySQL" {
+  update = sql<Int>("UPDATE t SET a = a--:f WHERE id = 1", [nested("f", sql("b"))])
+  expect shown(update, :mysql) == "UPDATE t SET a = a- - b WHERE id = 1 []"
+  expect shown(sql<Int>("SELECT 5---:f 1", [nested("f", sql(""))]), :mysql) == "SELECT 5- - - 1 []"
+}
+
 test "an AND or a NOT beside a blank applies to all of it" {
   expect around("mine AND :inner", sql("a OR b")) == "mine AND (a OR b) []"
   expect around(":inner and mine", sql("a or b")) == "(a or b) and mine []"
