@@ -69,6 +69,11 @@ pub fn Template.fill(self, fills: Map<Text, Fill>, dialect: Dialect) -> List<Pie
     }
   }
 
+  // The space between blanks that have all dropped out goes with them.
+  if pieces.all(piece => piece.is_space() or piece is :dropped_filter | :gap(_)) {
+    pieces.retain(piece => not piece.is_space())
+  }
+
   pieces
 }
 

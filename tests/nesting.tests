@@ -1,5 +1,6 @@
 import fragments {
-  Fragment, Refusal, all_of, clause, nested, optional, optional_nested, sequence, sql, value,
+  Fragment, Refusal, all_of, clause, commas, nested, optional, optional_nested, sequence, sql,
+  value,
 }
 import ./helpers { shown }
 
@@ -21,6 +22,15 @@ test "a clause that drops out leaves a gap" {
   expect around("SELECT * FROM t :inner", gone) == "SELECT * FROM t []"
   expect around("1 - :inner-1", gone) == "1 - -1 []"
   expect around("SELECT (1 -- why\n:inner)", gone) == "SELECT (1 -- why\n) []"
+}
+
+test "a fragment drops out if only space is left of it" {
+  text: Literal = each(":f :g", ":f\n:g", ":f  :g", ":f:g")
+  gone = sequence([filters(none)])
+  both = sql(text, [nested("f", gone), nested("g", gone)])
+  expect shown(commas([sql("SELECT a"), both]), :sqlite) == "SELECT a []"
+  expect shown(sequence([sql("SELECT a"), clause("WHERE", all_of([both]))]), :sqlite)
+    == "SELECT a []"
 }
 
 test "an expression that drops out is refused" {
