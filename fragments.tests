@@ -266,3 +266,34 @@ test "a write is refused as unfiltered just if its filters have all dropped out"
     expect write.render(:sqlite, allow_unfiltered: has_lost_all) fails Refusal.stray_keyword(_)
   }
 }
+
+// Each follows `SELECT id FROM u`, and has one filter.
+const subquery_parts: [Str] = [
+  "JOIN v|USING (id)|WHERE|owner = :x|GROUP BY id|ORDER BY id|LIMIT 9|FOR UPDATE",
+  ", v|GROUP BY id|HAVING|count(*) > :x|UNION SELECT 1",
+  "CROSS JOIN w|JOIN v|ON|owner = :x|UNION SELECT 1",
+  "CROSS JOIN w|JOIN (SELECT id FROM v WHERE owner = :x) v USING (id)|GROUP BY id",
+  "CROSS JOIN w|NATURAL JOIN (SELECT id FROM v WHERE owner = :x) v|GROUP BY id",
+  "GROUP BY id|INTERSECT SELECT id FROM v|WHERE owner = :x|LIMIT 9",
+  "GROUP BY id|EXCEPT SELECT id FROM v|WHERE owner = :x",
+  "GROUP BY id|MINUS SELECT id FROM v|WHERE owner = :x",
+]
+
+test "a write's lost filter counts whichever of its neighbors drop out with it" {
+  parts = each(subquery_parts).split('|').list()
+  filter_at = parts.find_where(part => part.contains(":x")) else panic("each has a filter")
+  (start, end) = (each(0..=filter_at), each(filter_at + 1..=parts.size))
+  x: Int? = each(some(7), none)
+  subquery = sequence<Int>([
+    Fragment { node: :text("SELECT id FROM u {parts[..start].join(" ")}", []) },
+    Fragment { node: :text(parts[start..end].join(" "), [optional("x", x).inner]) },
+    Fragment { node: :text(parts[end..].join(" "), []) },
+  ])
+
+  deletion = sql("DELETE FROM t WHERE id IN (:q)", [nested("q", subquery)])
+  if x is none {
+    expect deletion.render(:sqlite) fails Refusal.unfiltered_write
+  } else {
+    expect deletion.render(:sqlite).values == [7]
+  }
+}

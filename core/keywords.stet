@@ -21,15 +21,27 @@ pub fn is_clause_word(piece: Piece) -> Bool { piece.spells_any(clause_words) }
 
 // Whether a gap's code was a filter of the statement around it.
 pub fn was_filter(lost: [Piece]) -> Bool {
-  if starts_with(lost, ["WHERE", "HAVING"]) { return true }
   if starts_with(lost, connectives) or ends_with(lost, connectives) { return true }
 
-  // A join's ON is one too, unless it has dropped out with a whole statement.
-  at = lost.find_where(piece => piece.spells("ON")) else return false
-  is_upsert = starts_with(lost[at + 1..], ["CONFLICT"]) and not is_expression(lost[at + 1..])
-  not is_upsert
-    and not awaits_expression(lost[..at])
-    and not lost.any(piece => piece.spells_any(verbs))
+  // A filter's keyword may be anywhere in the gap, until another statement begins there.
+  for at, piece in lost {
+    if piece.spells_any(verbs) or is_upsert(lost[at..]) { break }
+    if begins_filter(lost[at..]) and not awaits_expression(lost[..at]) { return true }
+  }
+
+  false
+}
+
+// A join's USING or NATURAL stands for an ON, and an INTERSECT or an EXCEPT only removes rows.
+fn begins_filter(lost: [Piece]) -> Bool {
+  starts_with(lost, ["WHERE", "HAVING", "ON", "NATURAL", "INTERSECT", "EXCEPT", "MINUS"])
+    or (starts_with(lost, ["USING"]) and starts_with(lost[1..], ["("]))
+}
+
+fn is_upsert(lost: [Piece]) -> Bool {
+  starts_with(lost, ["ON"])
+    and starts_with(lost[1..], ["CONFLICT", "DUPLICATE"])
+    and not is_expression(lost[1..])
 }
 
 // The keyword of the clause that `pieces` end in, unless it's outside their last open parenthesis.

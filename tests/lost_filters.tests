@@ -77,6 +77,8 @@ test "an absent fragment that's no filter doesn't stop a write" {
     "ON CONFLICT (id) WHERE n = :x DO NOTHING",
     "ON DUPLICATE KEY UPDATE n = :x",
     "UNION SELECT id FROM u JOIN v ON n = :x",
+    "UNION SELECT id FROM u WHERE n = :x",
+    "ORDER BY n + :x USING <",
     "LIMIT :x",
   )
 
