@@ -74,7 +74,10 @@ table join_mark(before: Str, word: Str) -> Mark? {
   _                                      | _                                => none
 }
 
-fn spelling(piece: read Piece?) -> Text { piece?.capitals() else "" }
+// A bound value is spelled as a number, and the end of the statement as nothing.
+fn spelling(piece: read Piece?) -> Text {
+  if piece is some(:value(_)) { "0" } else { piece?.capitals() else "" }
+}
 
 table symbol_mark(symbol: Str) -> Mark? {
   "("  => :open
@@ -96,7 +99,7 @@ fn word_mark(before: Str, word: Str, after: Str) -> Mark? {
     "GROUP" | "ORDER" if after == "BY" => :other_clause
     "LIMIT" | "FETCH" | "RETURNING" => :other_clause
     "AND" | "OR" | "NOT" | "TRUE" => none
-    "OFFSET" if after == "" => :boundary  // With no value after it, this may be a column.
+    "OFFSET" if after.bytes is ['(' | '0'..='9', ..] => :other_clause  // Or else it's a column.
     else => join_mark(before, word) else :name
   }
 }

@@ -84,3 +84,26 @@ test "an absent fragment that's no filter doesn't stop a write" {
 
   expect without(gone, "WITH d AS (DELETE FROM t WHERE old) INSERT INTO log SELECT :k :f") succeeds
 }
+
+test "a value in a clause after the WHERE is no filter" {
+  rest: Literal = each(
+    "OFFSET :x",
+    "OFFSET (:x)",
+    "OFFSET 20 * :x",
+    "LIMIT :x",
+    "FETCH FIRST :x ROWS ONLY",
+    "GROUP BY id + :x",
+    "ORDER BY id + :x",
+    "UNION SELECT :x",
+  )
+
+  after = sequence([absent("AND owner = :x"), with_x(rest, 3)])
+  deletion =
+    sql("DELETE FROM t WHERE id IN (SELECT id FROM u WHERE u.a = t.a :f)", [nested("f", after)])
+  expect shown(deletion) fails Refusal.unfiltered_write
+}
+
+test "a column named offset can be a filter" {
+  expect shown(sql("DELETE FROM t WHERE 5 < offset")) succeeds
+  expect without("AND a = :x", "DELETE FROM t WHERE offset = :k :f") succeeds
+}
