@@ -1,0 +1,88 @@
+// Runs statements, just as they're rendered, on the real Postgres that `stet test` starts.
+
+import fake_net
+import fragments { Statement, list, sql }
+import sql as raw
+import server/db
+import server/test_db
+import /test/filters { Action, random_filters }
+
+with fake_net.Network = test_db.network(),
+  Net = fake_net.FakeNet {},
+  test_db.TestDb = test_db.new([])
+
+const create_table = """
+  CREATE TABLE t AS
+    SELECT id, nullif(id / 4, 3) AS a, nullif(id % 4, 3) AS b, 0 AS mark
+    FROM generate_series(0, 15) id
+  """
+
+// As for a driver, PREPARE works out each placeholder's type. The exception undoes a write.
+const create_trial = """
+  CREATE FUNCTION trial(statement text, arguments text, checking text) RETURNS bigint AS $$
+  DECLARE answer bigint;
+  BEGIN
+    EXECUTE 'PREPARE tried AS ' || statement;
+    IF checking = '' THEN
+      EXECUTE 'EXECUTE tried' || arguments INTO answer;
+    ELSE
+      EXECUTE 'EXECUTE tried' || arguments;
+      EXECUTE checking INTO answer;
+    END IF;
+    RAISE 'undo';
+  EXCEPTION WHEN raise_exception THEN
+    DEALLOCATE tried;
+    RETURN answer;
+  END $$ LANGUAGE plpgsql
+  """
+
+// The number that each statement gives, or else that `check` gives after it.
+fn answers(statements: [Statement<Int>], check: Str = "") -> List<Int> {
+  texts = statements.map(statement => statement.text)
+  arguments = statements.map(statement => {
+    items = statement.values.map(item => "{item}").join(", ")
+    if items.is_empty() { items } else { "({items})" }
+  })
+
+  test_db.connect(connection => with db.Pool = db.new_pool(), db.Db = connection {
+    for step in [create_table, create_trial] { _ = db.execute(db.unchecked(raw.any_sql(step))) }
+    db.execute_all<Int>(db.unchecked("""
+      SELECT trial(statement, arguments, {check})
+      FROM unnest({texts}::text[], {arguments}::text[]) WITH ORDINALITY AS u(statement, arguments, n)
+      ORDER BY n
+      """))
+  })
+}
+
+test "random filters match the model's rows in a query, an update and a deletion" {
+  set_time_limit(120s)
+  action = each(Action.all)
+  filters = random_filters()
+  statements = filters.map(filter => filter.statement(action, :postgres))
+  found = answers(statements, action.check)
+  for at, filter in filters {
+    expect (statements[at], found[at]) == (statements[at], filter.matching_rows())
+  }
+}
+
+fn with_no_items(text: Literal) -> Statement<Int> {
+  sql<Int>(text, [list("x", [])]).render(:postgres)
+}
+
+test "an empty list suits an operand of any type, even a null one" {
+  matching_none: [Literal] = [
+    "SELECT count(*) FROM t WHERE a::text IN (:x)",
+    "SELECT count(*) FROM t WHERE md5(a::text)::uuid IN (:x)",
+    "SELECT count(*) FROM t WHERE date '2000-01-01' + a IN (:x)",
+    "SELECT count(*) FROM t WHERE NULL IN (:x)",
+  ]
+
+  matching_all: [Literal] = [
+    "SELECT count(*) FROM t WHERE a::text NOT IN (:x)",
+    "SELECT count(*) FROM t WHERE (a, b::text) not /* why */ in ( :x )",
+    "SELECT count(*) FROM t WHERE a IN (:x) IS FALSE",
+  ]
+
+  statements = matching_none.map(with_no_items) + matching_all.map(with_no_items)
+  expect answers(statements) == [0, 0, 0, 0, 16, 16, 16]
+}
