@@ -28,6 +28,6 @@
 - A nested condition gets parentheses if an AND or a NOT beside its blank would split it. So does a clause's body after AND, OR or NOT, and one with an OR after WHERE, HAVING or ON. A `sequence` adds none.
 - An empty `commas` group that's all of an `IN (…)` is an empty membership list.
 - A blank's name is case-sensitive. `::` is never a blank, and in Postgres nor is a colon straight after a word, as in `xs[low:high]`. Write `xs[: high]` for an open slice.
-- Strings are read by each database's default settings, so a backslash escapes only in MySQL and in Postgres's `E'…'`.
+- Strings are read by each database's default settings, so a backslash escapes only in MySQL and in Postgres's `E'…'`, with any string on a later line that continues it.
 - MySQL's `/*! … */` comments are refused, since the server's version decides whether they run.
 - A database's limit on the number of values isn't checked.

@@ -144,7 +144,7 @@ fn quoted_size(rest: [u8], dialect: Dialect) -> Int? fails Flaw {
     (:mysql | :sqlite, ['`', ..]) => end_of_quote(rest, 1, '`', :doubling)
     (:sqlite, ['[', ..]) => end_of_quote(rest, 1, ']', :unescaped)
     (:sql_server, ['[', ..]) => end_of_quote(rest, 1, ']', :doubling)
-    (:postgres, ['e' | 'E', '\'', ..]) => end_of_quote(rest, 2, '\'', :backslash)
+    (:postgres, ['e' | 'E', '\'', ..]) => escape_string_size(rest)
     (:postgres, ['$', ..]) => dollar_quote_size(rest)
     (:oracle, ['q' | 'Q', '\'', _, ..]) => 2 + oracle_quote_size(rest[2..])
     (:oracle, ['n' | 'N', 'q' | 'Q', '\'', _, ..]) => 3 + oracle_quote_size(rest[3..])
@@ -164,6 +164,30 @@ fn end_of_quote(rest: [u8], start: Size, quote: u8, escape: Escape) -> Int fails
   }
 
   fail :unclosed_quote
+}
+
+// Measures Postgres's `E'…'`, with the strings on later lines that continue it and share its
+// escapes.
+fn escape_string_size(rest: [u8]) -> Int fails Flaw {
+  var end = end_of_quote(rest, 2, '\'', :backslash)
+  while continuation(rest[end..]) is some(distance) {
+    end = end_of_quote(rest, end + distance + 1, '\'', :backslash)
+  }
+
+  end
+}
+
+// The position of a quote on a later line, if only spaces and line comments come before it.
+fn continuation(rest: [u8]) -> Int? {
+  var is_later_line = false, is_in_comment = false
+  for at, b in rest {
+    if b is '\n' | '\r' { (is_later_line, is_in_comment) = (true, false) }
+    if rest[at..].starts_with("--") { is_in_comment = true }
+    if is_in_comment or b.is_space() { continue }
+    return if b == '\'' and is_later_line { at } else { none }
+  }
+
+  none
 }
 
 // Measures Postgres's `$tag$…$tag$`, whose tag may be empty.

@@ -22,6 +22,12 @@ test "a backslash escapes only in MySQL's strings and Postgres's E strings" {
   expect blanks(`E'\' :a' :b e'''\' :c' LIKE'\' :d`, :postgres) == ":b :d"
 }
 
+test "an E string goes on only after a newline" {
+  expect blanks("E'a'\n'\\' :a' :b", :postgres) == ":b"
+  expect blanks("E'a'{each(" ", "\n|| ", "\n/**/", " -- why\nAS ")}'\\' :a", :postgres) == ":a"
+  expect blanks("E'a' -- ' :a", :postgres) == ""
+}
+
 test "each database has quotes of its own" {
   expect blanks("$$ ' :a $$ :b $x$ $$ :c $1 $x$ cost$$ :d", :postgres) == ":b :d"
   expect blanks("`:a``:b` :c", each(:mysql, :sqlite)) == ":c"

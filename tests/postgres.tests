@@ -1,7 +1,7 @@
 // Runs statements, just as they're rendered, on the real Postgres that `stet test` starts.
 
 import fake_net
-import fragments { Statement, list, sql }
+import fragments { Statement, list, sql, value }
 import sql as raw
 import server/db
 import server/test_db
@@ -85,4 +85,21 @@ test "an empty list suits an operand of any type, even a null one" {
 
   statements = matching_none.map(with_no_items) + matching_all.map(with_no_items)
   expect answers(statements) == [0, 0, 0, 0, 16, 16, 16]
+}
+
+test "strings and comments end where Postgres ends them" {
+  // Each adds :x to the length of a string of four characters.
+  texts: [Literal] = [
+    `SELECT length(':y''\') + :x`,
+    `SELECT length(E'\':y\\') + :x`,
+    `SELECT length($a$$$:y$a$) + :x AS "a"":y'"`,
+    "SELECT length($$':y'$$) /* /* ' */ :y */ + :x",
+    "SELECT length('--/*') -- it's :y\r+ :x",
+    "SELECT length('a'\n':y\\') + :x",
+    "SELECT length(E''\n'\\':y\\'') + :x",
+    "SELECT length(e'a' -- it's\n -- :y\n 'b'\r'\\'c') + :x",
+  ]
+
+  statements = texts.map(text => sql(text, [value("x", 10)]).render(:postgres))
+  expect answers(statements) == List.filled(texts.size, 14)
 }
