@@ -1,6 +1,10 @@
 // Splits a fragment's text into tokens, reading strings and comments as its database would.
 
 import ./dialect { Dialect }
+import ./lexical {
+  comment_opening, in_block, in_delimiters, in_escape_string, in_quotes, next_part, opening,
+  quote_opening, up_to,
+}
 
 // `quoted` is a string or a quoted name, and `word` is a keyword, a plain name or a number.
 pub type Kind = space | comment | quoted | word | symbol | blank
@@ -36,8 +40,16 @@ pub fn scan(text: Str, dialect: Dialect) -> List<Token> fails BadSql {
   claim if succeeds { result.flat_map(token => token.text.bytes) == text.bytes }
   claim terminates
 
+  // Strings and comments begin and end where the database has them do so.
+  claim if succeeds { are_read_rightly(result, text.bytes, text.size, dialect) }
+  claim if fails e and e.flaw is :unclosed_quote | :unclosed_comment {
+    0 <= e.at < text.size and opening(text.bytes[e.at..], dialect) is :unclosed
+  }
+
   var tokens = List<Token>(), unpaired = List<Int>(), at = 0
   while at < text.size {
+    invariant are_read_rightly(tokens, text.bytes, at, dialect)
+
     (kind, size) = first_token(
       text.bytes[at..],
       dialect,
@@ -64,6 +76,10 @@ fn first_token(rest: [u8], dialect: Dialect, follows_word: Bool) -> (Kind, Int) 
   require rest.size > 0
 
   claim if succeeds { 0 < result.1 <= rest.size }
+  claim if succeeds { is_read_rightly(result.0, result.1, rest, dialect) }
+  claim if opening(rest, dialect) is not :unclosed {
+    not fails :unclosed_quote and not fails :unclosed_comment
+  }
 
   if rest[0].is_space() {
     return (:space, rest.find_where(b => not b.is_space()) else rest.size)
@@ -106,6 +122,16 @@ fn is_native_placeholder(rest: [u8], dialect: Dialect) -> Bool {
 }
 
 fn comment_size(rest: [u8], dialect: Dialect) -> Int? fails Flaw {
+  spec expected = comment_opening(rest, dialect)
+
+  claim if fails {
+    fails :executable_comment or expected is :unclosed
+  } else if result is some(size) {
+    expected == :comment(size)
+  } else {
+    expected is :code
+  }
+
   match (dialect, rest) {
     (:mysql, ['-', '-', next, ..]) if next > ' ' and next != 0x7f => none  // As in `5--1`.
     (:postgres, ['-', '-', ..]) => rest.find_where(b => b is '\n' | '\r') else rest.size
@@ -117,8 +143,12 @@ fn comment_size(rest: [u8], dialect: Dialect) -> Int? fails Flaw {
 }
 
 fn block_comment_size(rest: [u8], nests: Bool) -> Int fails Flaw {
+  claim in_block(rest, 2, 1, nests) == if fails { :unclosed } else { :comment(result) }
+
   var depth = 1, at = 2
   while at < rest.size {
+    invariant in_block(rest, at, depth, nests) == in_block(rest, 2, 1, nests)
+
     if rest[at..].starts_with("*/") {
       at += 2
       depth -= 1
@@ -135,28 +165,37 @@ fn block_comment_size(rest: [u8], nests: Bool) -> Int fails Flaw {
 }
 
 // How a closing quote is written inside a string. Where a backslash does it, so does doubling.
-type Escape = unescaped | doubling | backslash
+type Escape = doubling | backslash
 
 fn quoted_size(rest: [u8], dialect: Dialect) -> Int? fails Flaw {
+  claim quote_opening(rest, dialect)
+    == if fails { :unclosed } else if result is some(size) { :quoted(size) } else { :code }
+
   match (dialect, rest) {
     (:mysql, ['\'' | '"', ..]) => end_of_quote(rest, 1, rest[0], :backslash)
     (_, ['\'' | '"', ..]) => end_of_quote(rest, 1, rest[0], :doubling)
     (:mysql | :sqlite, ['`', ..]) => end_of_quote(rest, 1, '`', :doubling)
-    (:sqlite, ['[', ..]) => end_of_quote(rest, 1, ']', :unescaped)
+    (:sqlite, ['[', ..]) => end_of(rest, 1, "]")
     (:sql_server, ['[', ..]) => end_of_quote(rest, 1, ']', :doubling)
     (:postgres, ['e' | 'E', '\'', ..]) => escape_string_size(rest)
     (:postgres, ['$', ..]) => dollar_quote_size(rest)
-    (:oracle, ['q' | 'Q', '\'', _, ..]) => 2 + oracle_quote_size(rest[2..])
-    (:oracle, ['n' | 'N', 'q' | 'Q', '\'', _, ..]) => 3 + oracle_quote_size(rest[3..])
+    (:oracle, ['q' | 'Q', '\'', _, ..]) => end_of_oracle_quote(rest, 2)
+    (:oracle, ['n' | 'N', 'q' | 'Q', '\'', _, ..]) => end_of_oracle_quote(rest, 3)
     else => none
   }
 }
 
 fn end_of_quote(rest: [u8], start: Size, quote: u8, escape: Escape) -> Int fails Flaw {
+  spec expected = in_quotes(rest, start, quote, escape == :backslash)
+
+  claim expected == if fails { :unclosed } else { :quoted(result) }
+
   var at: Int = start
   while at < rest.size {
+    invariant in_quotes(rest, at, quote, escape == :backslash) == expected
+
     if rest[at] == quote {
-      if escape == :unescaped or rest.get(at + 1) != quote { return at + 1 }
+      if rest.get(at + 1) != quote { return at + 1 }
       at += 2
     } else {
       at += if rest[at] == '\\' and escape == :backslash { 2 } else { 1 }
@@ -169,18 +208,28 @@ fn end_of_quote(rest: [u8], start: Size, quote: u8, escape: Escape) -> Int fails
 // Measures Postgres's `E'…'`, with the strings on later lines that continue it and share its
 // escapes.
 fn escape_string_size(rest: [u8]) -> Int fails Flaw {
-  var end = end_of_quote(rest, 2, '\'', :backslash)
-  while continuation(rest[end..]) is some(distance) {
-    end = end_of_quote(rest, end + distance + 1, '\'', :backslash)
-  }
+  claim in_escape_string(rest, 2) == if fails { :unclosed } else { :quoted(result) }
 
-  end
+  var start: Size = 2
+  loop {
+    invariant in_escape_string(rest, start) == in_escape_string(rest, 2)
+    decreases max(rest.size - start, 0)
+
+    end = end_of_quote(rest, start, '\'', :backslash)
+    start = 1 + (continuation(rest, end) else return end)
+  }
 }
 
 // The position of a quote on a later line, if only spaces and line comments come before it.
-fn continuation(rest: [u8]) -> Int? {
+fn continuation(rest: [u8], start: Size) -> Int? {
+  claim result == next_part(rest, start, false, false)
+
   var is_later_line = false, is_in_comment = false
-  for at, b in rest {
+  for at in start..rest.size {
+    invariant next_part(rest, at, is_later_line, is_in_comment)
+      == next_part(rest, start, false, false)
+
+    b = rest[at]
     if b is '\n' | '\r' { (is_later_line, is_in_comment) = (true, false) }
     if rest[at..].starts_with("--") { is_in_comment = true }
     if is_in_comment or b.is_space() { continue }
@@ -199,18 +248,20 @@ fn dollar_quote_size(rest: [u8]) -> Int? fails Flaw {
   end_of(rest, tag_size + 2, rest[..tag_size + 2])
 }
 
-// Measures the `[…]'` of Oracle's `q'[…]'`, where any character can stand for the brackets.
-fn oracle_quote_size(rest: [u8]) -> Int fails Flaw {
-  require rest.size > 0
+// `at` is the `[` of Oracle's `q'[…]'`, where any character can stand for the brackets.
+fn end_of_oracle_quote(rest: [u8], at: Int) -> Int fails Flaw {
+  require 0 <= at < rest.size
 
-  match rest[0] {
-    '[' => end_of(rest, 1, "]'")
-    '(' => end_of(rest, 1, ")'")
-    '{' => end_of(rest, 1, "}'")
-    '<' => end_of(rest, 1, ">'")
+  claim in_delimiters(rest, at) == if fails { :unclosed } else { :quoted(result) }
+
+  match rest[at] {
+    '[' => end_of(rest, at + 1, "]'")
+    '(' => end_of(rest, at + 1, ")'")
+    '{' => end_of(rest, at + 1, "}'")
+    '<' => end_of(rest, at + 1, ">'")
     else => {
-      char_size = 1 + (rest[1..].find_where(b => b is not 0x80..=0xbf) else fail :unclosed_quote)
-      end_of(rest, char_size, concat([rest[..char_size], "'"]))
+      size = 1 + (rest[at + 1..].find_where(b => b is not 0x80..=0xbf) else fail :unclosed_quote)
+      end_of(rest, at + size, concat([rest[at..at + size], "'"]))
     }
   }
 }
@@ -218,6 +269,28 @@ fn oracle_quote_size(rest: [u8]) -> Int fails Flaw {
 fn end_of(rest: [u8], start: Int, closer: [u8]) -> Int fails Flaw {
   require 0 <= start <= rest.size
 
+  claim up_to(rest, start, closer) == if fails { :unclosed } else { :quoted(result) }
+
   distance = rest[start..].find_bytes(closer) else fail :unclosed_quote
   start + distance + closer.size
+}
+
+// The tokens run from the start of `text` to `end`.
+spec fn are_read_rightly(tokens: [Token], text: [u8], end: Int, dialect: Dialect) -> Bool {
+  last = tokens.last() else return end == 0
+  start = end - last.text.size
+  0 <= start <= text.size
+    and is_read_rightly(last.kind, last.text.size, text[start..], dialect)
+    and are_read_rightly(tokens[..tokens.size - 1], text, start, dialect)
+}
+
+// A token of any other kind mustn't run over the start of a string or a comment.
+spec fn is_read_rightly(kind: Kind, size: Int, rest: [u8], dialect: Dialect) -> Bool {
+  match kind {
+    :comment => opening(rest, dialect) == :comment(size)
+    :quoted => opening(rest, dialect) == :quoted(size)
+    :space | :word | :symbol | :blank => opening(rest, dialect) is :code
+      and size <= rest.size
+      and every at in 1..size { rest[at] is not '\'' | '"' | '`' | '[' | '-' | '/' | '#' }
+  }
 }

@@ -60,7 +60,7 @@ test "text that would run into the next fragment is refused" {
 }
 
 expect scan("$a$ $b$", :postgres) fails BadSql { flaw: :unclosed_quote, .. }
-expect scan("q'[a'", :oracle) fails BadSql { flaw: :unclosed_quote, .. }
+expect scan(each("q'[a'", "q'é"), :oracle) fails BadSql { flaw: :unclosed_quote, .. }
 expect scan("/*!80000 AND a = :a */", :mysql) fails BadSql { flaw: :executable_comment, .. }
 
 test "the database's own placeholders are refused" {
