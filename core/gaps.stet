@@ -4,7 +4,7 @@ import ./keywords {
   awaits_expression, connectives, ends_condition, filter_keywords, is_clause_word, is_expression,
   open_clause, verbs,
 }
-import ./piece { Piece, ends_with, last_code, space, starts_with }
+import ./piece { Piece, cargo, ends_with, is_intact, last_code, space, starts_with }
 import ./refusal { Refusal }
 
 // The refusal is returned with the pieces, since the check on writes comes before it.
@@ -18,11 +18,30 @@ type Repair =
   | refuse(Refusal)
 
 pub fn close_gaps(take pieces: List<Piece>) -> Closed {
+  // Every value, string and comment is kept, in order. So is all else but spaces and linking words.
+  claim cargo(result.pieces) == cargo(old pieces)
+  claim fixed(result.pieces) == fixed(old pieces)
+
+  // No record of a dropped filter is lost or moved, and any repair or refusal leaves one.
+  claim keeps_drops(old pieces, result.pieces)
+  claim result.pieces.has(:dropped_filter) or result == Closed { pieces: old pieces, refusal: none }
+
+  // Where nothing has dropped out, nothing is changed or refused.
+  claim if is_intact(old pieces) { result == Closed { pieces: old pieces, refusal: none } }
+  claim result.refusal is none | some(:unplaced_filter | :stray_keyword(_))
+
   if not needs_repair(pieces) { return Closed { pieces, refusal: none } }
 
   var closed = List<Piece>(), refusal: Refusal? = none, done = 0
   for (start, end) in stretches(pieces) {
+    invariant 0 <= done <= pieces.size
+    invariant fixed(closed) == fixed(pieces[..done])
+    invariant closed.has(:dropped_filter) or (closed == pieces[..done] and refusal is none)
+    invariant keeps_drops(pieces[..done], closed)
+
+    proof copying_keeps_drops(pieces[..done], closed, pieces[done..max(done, end)])
     closed.extend(pieces[done..end])
+    spec copied = closed
     done = end
     match repair_for(closed, pieces, start, end) {
       :keep => continue
@@ -40,9 +59,15 @@ pub fn close_gaps(take pieces: List<Piece>) -> Closed {
 
     // Only a filter leaves a gap that needs repair.
     closed.push(:dropped_filter)
+    prove fixed(closed) == fixed(copied) and copied.is_prefix_of(closed)
+    prove every piece in pieces[end..done] { piece.is_space() or is_link(piece) }
+    proof repairing_keeps_drops(pieces[..end], pieces[end..done], copied, closed[copied.size..])
   }
 
+  proof copying_keeps_drops(pieces[..done], closed, pieces[done..])
   closed.append(pieces.split_off(done))
+  proof cargo_is_fixed(closed)
+  proof cargo_is_fixed(old pieces)
   Closed { pieces: closed, refusal }
 }
 
@@ -53,6 +78,13 @@ pub fn needs_repair(pieces: [Piece]) -> Bool {
 
 // Each runs from a gap to the next piece of code, and may have more gaps in it.
 fn stretches(pieces: [Piece]) -> List<(Int, Int)> {
+  claim every (start, end) in result {
+    0 <= start < end <= pieces.size and (end == pieces.size or pieces[end].is_code())
+  }
+
+  claim if is_intact(pieces) { result.is_empty() }
+  claim terminates
+
   var found = List<(Int, Int)>(), end = 0
   while pieces[end..].find_where(piece => piece is :gap(_) | :operand_start) is some(distance) {
     start = end + distance
@@ -65,6 +97,9 @@ fn stretches(pieces: [Piece]) -> List<(Int, Int)> {
 
 // `closed` is what's before the stretch, with its own repairs made.
 fn repair_for(closed: [Piece], pieces: [Piece], start: Int, end: Int) -> Repair {
+  claim if result is :drop_connective { starts_with(pieces[end..], connectives) }
+  claim if result is :restore(keyword) { is_link(keyword) }
+
   if ends_condition(pieces[end..]) {
     check_ending(pieces[..start], pieces[end..])
   } else {
@@ -130,7 +165,7 @@ fn changes_clause(lost: [Piece]) -> Bool {
 // Returns none if an alternative to that clause has already opened it.
 fn reopen(clause: [Piece], before: [Piece], earlier: [Piece]) -> Repair? {
   // A keyword can't be parted from the join or the statement that it belongs to.
-  if not starts_with(clause, filter_keywords) or clause[1..].any(is_clause_word) {
+  if not clause[0].spells_any(filter_keywords) or clause[1..].any(is_clause_word) {
     return :refuse(:unplaced_filter)
   }
 
@@ -163,8 +198,52 @@ fn relink(before: [Piece], between: [Piece], lost: [Piece], after: [Piece]) -> R
     return if has_connective or ends_with(before, ["NOT"]) { :refuse(why) } else { :keep }
   }
 
-  if has_connective or not starts_with(lost, connectives) { return :keep }
+  link = lost.first() else return :keep
+  if has_connective or not link.spells_any(connectives) { return :keep }
 
   // What dropped out had the AND or OR on both of its sides.
-  if ends_with(lost, [lost[0].capitals()]) { :restore(lost[0]) } else { :refuse(:unplaced_filter) }
+  if ends_with(lost, [link.capitals()]) { :restore(link) } else { :refuse(:unplaced_filter) }
+}
+
+spec fn is_link(piece: Piece) -> Bool {
+  piece.spells_any(connectives) or piece.spells_any(filter_keywords)
+}
+
+// What a repair can neither add nor remove.
+spec fn fixed(pieces: [Piece]) -> [Piece] {
+  pieces.filter(piece => not (piece.is_space() or is_link(piece) or piece is :dropped_filter))
+}
+
+spec fn keeps_drops(before: [Piece], after: [Piece]) -> Bool {
+  every place in drop_places(before) { drop_places(after).has(place) }
+}
+
+// For each record of a dropped filter, the number of fixed pieces before it.
+spec fn drop_places(pieces: [Piece]) -> [Int] {
+  last = pieces.last() else return []
+  earlier = pieces[..pieces.size - 1]
+  drop_places(earlier) + if last is :dropped_filter { [fixed(earlier).size] } else { [] }
+}
+
+proof fn cargo_is_fixed(pieces: [Piece]) { claim cargo(fixed(pieces)) == cargo(pieces) }
+
+proof fn copying_keeps_drops(before: [Piece], after: [Piece], more: [Piece]) {
+  require keeps_drops(before, after), fixed(before) == fixed(after)
+
+  claim keeps_drops(before + more, after + more)
+
+  if more.size > 0 { copying_keeps_drops(before, after, more[..more.size - 1]) }
+}
+
+proof fn repairing_keeps_drops(before: [Piece], skipped: [Piece], after: [Piece], added: [Piece]) {
+  require keeps_drops(before, after), not skipped.has(:dropped_filter)
+  decreases skipped.size + added.size
+
+  claim keeps_drops(before + skipped, after + added)
+
+  if skipped.size > 0 {
+    repairing_keeps_drops(before, skipped[..skipped.size - 1], after, added)
+  } else if added.size > 0 {
+    repairing_keeps_drops(before, skipped, after, added[..added.size - 1])
+  }
 }

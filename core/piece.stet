@@ -100,3 +100,15 @@ pub fn ends_with(pieces: [Piece], texts: [Str]) -> Bool {
 pub fn has_gap(pieces: [Piece]) -> Bool { pieces.any(piece => piece is :gap(_)) }
 
 pub fn is_empty(pieces: [Piece]) -> Bool { pieces.all(piece => piece is :dropped_filter | :gap(_)) }
+
+// The values, strings, quoted names and comments, which no stage may lose, add or reorder.
+pub spec fn cargo(pieces: [Piece]) -> [Piece] { pieces.filter(piece => is_cargo(piece)) }
+
+pub spec fn is_cargo(piece: Piece) -> Bool {
+  piece is :value(_) or (piece is :token(token) and token.kind is :quoted | :comment)
+}
+
+// Nothing has dropped out of these.
+pub spec fn is_intact(pieces: [Piece]) -> Bool {
+  every piece in pieces { piece is not :gap(_) | :operand_start }
+}

@@ -13,8 +13,10 @@ pub data Token { kind: Kind, text: Text }
 
 pub fn Token.is_code(self) -> Bool { @kind is not :space | :comment }
 
-// Whether this is the given keyword or symbol. A quoted one isn't, since it has its quotes.
-pub fn Token.spells(self, text: Str) -> Bool { @text.equals_no_case_ascii(text) }
+// Whether this is the given keyword or symbol.
+pub fn Token.spells(self, text: Str) -> Bool {
+  @kind is :word | :symbol and @text.equals_no_case_ascii(text)
+}
 
 pub fn Token.blank_name(self) -> Text? {
   if @kind == :blank { @text.trim_prefix(":") } else { none }
