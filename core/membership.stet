@@ -4,8 +4,7 @@
 // rows either. Each form here is false, even if x is null.
 
 import ./dialect { Dialect }
-import ./piece { Piece, last_code, space, symbol, word }
-import ./scanner { scan }
+import ./piece { Piece, last_code, symbol, word }
 
 // Completes the `IN (` that `pieces` ends with, up to its `)`. Returns false if there's none.
 pub fn add_empty_list(edit pieces: List<Piece>, dialect: Dialect) -> Bool {
@@ -13,10 +12,12 @@ pub fn add_empty_list(edit pieces: List<Piece>, dialect: Dialect) -> Bool {
   in_at = ending(pieces[..open_at], "IN") else return false
   not_at = ending(pieces[..in_at], "NOT")
   nulls = "NULL" + ", NULL".repeat(row_width(pieces[..not_at else in_at]) - 1)
+
+  // Each is one symbol, so that the check on writes doesn't take its WHERE for the caller's.
   match dialect {
     :sqlite => {}
-    :mysql | :oracle => add_sql(edit pieces, "SELECT {nulls} FROM DUAL WHERE 1 = 0", dialect)
-    :sql_server => add_sql(edit pieces, "SELECT {nulls} WHERE 1 = 0", dialect)
+    :mysql | :oracle => pieces.push(symbol("SELECT {nulls} FROM DUAL WHERE 1 = 0"))
+    :sql_server => pieces.push(symbol("SELECT {nulls} WHERE 1 = 0"))
 
     // Postgres would take a subquery's NULL for text, but gives an array the type of x.
     :postgres => {
@@ -24,10 +25,10 @@ pub fn add_empty_list(edit pieces: List<Piece>, dialect: Dialect) -> Bool {
         pieces[at] = symbol("<>")
         pieces[in_at] = word("ALL")
       } else {
-        pieces[in_at] = symbol("= ANY")
+        pieces[in_at] = word("= ANY")
       }
 
-      add_sql(edit pieces, `'{}'`, dialect)
+      pieces.push(symbol(`'{}'`))
     }
   }
 
@@ -60,9 +61,4 @@ fn row_width(pieces: [Piece]) -> Int {
   }
 
   panic("the scanner has paired every parenthesis")
-}
-
-fn add_sql(edit pieces: List<Piece>, text: Str, dialect: Dialect) {
-  tokens = scan(text, dialect) catch _ { panic("this module's SQL is well formed") }
-  for token in take tokens { pieces.push(:token(token)) }
 }

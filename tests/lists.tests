@@ -1,5 +1,5 @@
 import fragments { Dialect, Refusal, commas, list, nested, optional_list, sequence, sql, value }
-import ./helpers { shown }
+import ./helpers { absent, shown }
 
 fn with_no_ids(text: Literal, dialect: Dialect) -> Text {
   sql<Int>(text, [list("ids", [])]).render(dialect).text
@@ -56,4 +56,19 @@ test "a long list is expanded in full" {
   ids = List.filled_by(100_000, i => i)
   statement = sql("a IN (:ids)", [list("ids", ids)]).render(:postgres)
   expect statement.values == ids and statement.text.ends_with(", $99999, $100000)")
+}
+
+fn without_owner(text: Literal, dialect: Dialect) -> Text {
+  shown(sql(text, [list("ids", []), nested("f", sequence([absent("AND owner = :x")]))]), dialect)
+}
+
+test "an empty list makes up for a lost filter only where a value would, in every dialect" {
+  dialect = each(Dialect.all)
+  text: Literal = each(
+    "DELETE t FROM t LEFT JOIN u ON u.id IN (:ids) WHERE old :f",
+    "DELETE FROM t WHERE flag IN (SELECT id IN (:ids) FROM u WHERE old :f)",
+  )
+
+  expect without_owner(text, dialect) fails Refusal.unfiltered_write
+  expect without_owner("DELETE FROM t WHERE id IN (:ids) :f", dialect) succeeds
 }
