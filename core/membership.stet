@@ -8,6 +8,18 @@ import ./piece { Piece, last_code, symbol, word }
 
 // Completes the `IN (` that `pieces` ends with, up to its `)`. Returns false if there's none.
 pub fn add_empty_list(edit pieces: List<Piece>, dialect: Dialect) -> Bool {
+  spec before = code_of(old pieces)
+  spec is_negated = before is [.., keyword, _, _] and keyword.spells("NOT")
+
+  claim result == (before is [.., keyword, open] and keyword.spells("IN") and open.spells("("))
+  claim if not result { pieces == old pieces }
+
+  // The list has no members, and a NOT IN is recorded as no filter at all.
+  claim if result { is_completed(before, code_of(pieces), is_negated, dialect) }
+  claim if result {
+    pieces.last() == if is_negated { Piece.dropped_filter } else { Piece.kept_filter }
+  }
+
   open_at = ending(pieces, "(") else return false
   in_at = ending(pieces[..open_at], "IN") else return false
   not_at = ending(pieces[..in_at], "NOT")
@@ -22,10 +34,17 @@ pub fn add_empty_list(edit pieces: List<Piece>, dialect: Dialect) -> Bool {
     // Postgres would take a subquery's NULL for text, but gives an array the type of x.
     :postgres => {
       if not_at is some(at) {
-        pieces[at] = symbol("<>")
+        proof replaces_code(pieces, in_at, word("ALL"))
         pieces[in_at] = word("ALL")
+        proof replaces_code(pieces, at, symbol("<>"))
+        pieces[at] = symbol("<>")
+        prove code_of(pieces)
+          == before[..before.size - 3] + [symbol("<>"), word("ALL"), before[before.size - 1]]
       } else {
+        proof replaces_code(pieces, in_at, word("= ANY"))
         pieces[in_at] = word("= ANY")
+        prove code_of(pieces)
+          == before[..before.size - 2] + [word("= ANY"), before[before.size - 1]]
       }
 
       pieces.push(symbol(`'{}'`))
@@ -39,6 +58,13 @@ pub fn add_empty_list(edit pieces: List<Piece>, dialect: Dialect) -> Bool {
 
 // The position of `text`, if it's the last of the code.
 fn ending(pieces: [Piece], text: Str) -> Int? {
+  claim (result is not none) == (code_of(pieces).last() is some(last) and last.spells(text))
+  claim if result is some(found) {
+    0 <= found < pieces.size
+      and code_of(pieces) == code_of(pieces[..found]) + [pieces[found]]
+      and code_of(pieces[found + 1..]).size == 0
+  }
+
   at = try last_code(pieces)
   if pieces[at].spells(text) { at } else { none }
 }
@@ -61,4 +87,39 @@ fn row_width(pieces: [Piece]) -> Int {
   }
 
   panic("the scanner has paired every parenthesis")
+}
+
+spec fn code_of(pieces: [Piece]) -> [Piece] { pieces.filter(piece => piece.is_code()) }
+
+// `before` ends with `IN (` or `NOT IN (`.
+spec fn is_completed(before: [Piece], after: [Piece], is_negated: Bool, dialect: Dialect) -> Bool {
+  match dialect {
+    :sqlite => after == before
+    :mysql | :oracle => adds_subquery(before, after, " FROM DUAL WHERE 1 = 0")
+    :sql_server => adds_subquery(before, after, " WHERE 1 = 0")
+    :postgres => {
+      comparison: [Piece] = if is_negated { [symbol("<>"), word("ALL")] } else { [word("= ANY")] }
+      kept = before.size - comparison.size - 1
+      kept >= 0 and after == before[..kept] + comparison + [before[before.size - 1], symbol(`'{}'`)]
+    }
+  }
+}
+
+spec fn adds_subquery(before: [Piece], after: [Piece], end: Str) -> Bool {
+  after is [.., :token(last)]
+    and after[..after.size - 1] == before
+    and last.text.starts_with("SELECT NULL")
+    and last.text.ends_with(end)
+}
+
+proof fn replaces_code(pieces: [Piece], at: Int, piece: Piece) {
+  require 0 <= at < pieces.size, pieces[at].is_code(), piece.is_code()
+
+  claim code_of(pieces[..at]).size < code_of(pieces).size
+  claim code_of(pieces.with_item_at(at, piece))
+    == code_of(pieces).with_item_at(code_of(pieces[..at]).size, piece)
+
+  prove code_of(pieces) == code_of(pieces[..at]) + [pieces[at]] + code_of(pieces[at + 1..])
+  prove code_of(pieces.with_item_at(at, piece))
+    == code_of(pieces[..at]) + [piece] + code_of(pieces[at + 1..])
 }
