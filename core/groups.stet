@@ -3,7 +3,8 @@
 import ./gaps { needs_repair }
 import ./keywords { was_filter }
 import ./piece {
-  Piece, ellipsis, gap_of, has_gap, has_outer, is_empty, last_code, space, symbol, word,
+  Piece, cargo, ellipsis, gap_of, has_gap, has_outer, has_substance, is_empty, last_code, space,
+  symbol, word,
 }
 import ./refusal { Refusal }
 
@@ -24,10 +25,14 @@ pub fn join(joiner: Joiner, take members: List<List<Piece>>) -> List<Piece> {
   // A separator goes between the members that are left, and nowhere else.
   claim visible(result) == separated(old members, joiner.separator())
   claim is_empty(result) == (old members).all(member => is_empty(member))
+  claim if (old members).any(member => has_substance(member)) { has_substance(result) }
+  claim cargo(result) == (old members).flat_map(member => cargo(member))
 
   var pieces = List<Piece>(), has_member = false
   for at, member in take members {
     invariant visible(pieces) == separated((old members)[..at], joiner.separator())
+    invariant cargo(pieces) == (old members)[..at].flat_map(each => cargo(each))
+    invariant if (old members)[..at].any(each => has_substance(each)) { has_substance(pieces) }
     invariant has_member == (visible(pieces).size > 0)
 
     if not is_empty(member) {
@@ -43,8 +48,16 @@ pub fn join(joiner: Joiner, take members: List<List<Piece>>) -> List<Piece> {
 
 // Joins an AND or an OR group, each of whose members is a filter.
 pub fn join_filters(joiner: Joiner, take members: List<List<Piece>>) -> List<Piece> {
+  claim is_empty(result) == (old members).all(member => is_empty(member))
+  claim has_substance(result) == not is_empty(result)
+  claim cargo(result) == (old members).flat_map(member => cargo(member))
+
   var filters = List<List<Piece>>()
-  for member in take members {
+  for at, member in take members {
+    invariant filters.flat_map(each => cargo(each))
+      == (old members)[..at].flat_map(each => cargo(each))
+    invariant filters.all(each => is_empty(each)) == (old members)[..at].all(each => is_empty(each))
+
     if is_empty(member) {
       // The group writes its own ANDs or ORs, so a member leaves no gap in it.
       filters.push(member.filter(piece => piece is :dropped_filter))
@@ -65,6 +78,10 @@ fn marked_if_whole(take filter: List<Piece>) -> List<Piece> {
 
 // Puts a condition in parentheses, so that no operator outside it can change its meaning.
 pub fn enclose(take condition: List<Piece>) -> List<Piece> {
+  claim cargo(result) == cargo(old condition)
+  claim is_empty(result) == is_empty(old condition)
+  claim has_substance(result) == not is_empty(result)
+
   if is_empty(condition) or is_enclosed(condition) { return as_operand(condition) }
   condition.insert(0, symbol("("))
   condition.push(symbol(")"))
@@ -91,6 +108,11 @@ fn is_enclosed(pieces: [Piece]) -> Bool {
 }
 
 pub fn with_keyword(take keyword: List<Piece>, take body: List<Piece>) -> List<Piece> {
+  claim if succeeds { is_empty(result) == is_empty(old body) }
+  claim if succeeds and has_substance(old body) {
+    has_substance(result) and cargo(result) == cargo(old keyword) + cargo(old body)
+  }
+
   if is_empty(body) {
     if keyword is [only] and only.spells("SET") { fail Refusal.nothing_to_set }
     if not body.any(piece => piece is :gap([_, ..])) { body.push(ellipsis()) }

@@ -76,6 +76,8 @@ pub fn Piece.depth_change(self) -> Int {
 
 // Whether one of the operators stands outside all parentheses.
 pub fn has_outer(pieces: [Piece], operators: [Str]) -> Bool {
+  claim if result { has_substance(pieces) }
+
   var depth = 0
   for piece in pieces {
     depth += piece.depth_change()
@@ -111,4 +113,9 @@ pub spec fn is_cargo(piece: Piece) -> Bool {
 // Nothing has dropped out of these.
 pub spec fn is_intact(pieces: [Piece]) -> Bool {
   every piece in pieces { piece is not :gap(_) | :operand_start }
+}
+
+// There's more in these than space and what absent fragments have left.
+pub spec fn has_substance(pieces: [Piece]) -> Bool {
+  pieces.any(piece => not (piece.is_space() or piece is :dropped_filter | :gap(_)))
 }

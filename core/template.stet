@@ -5,12 +5,13 @@ import ./groups
 import ./keywords { was_filter }
 import ./membership
 import ./piece {
-  Piece, ellipsis, ends_with, gap_of, has_gap, has_outer, is_empty, last_code, space,
+  Piece, cargo, ellipsis, ends_with, gap_of, has_gap, has_outer, has_substance, is_empty, last_code,
+  space,
 }
 import ./refusal { Refusal }
 import ./scanner { BadSql, Token, scan }
 
-pub type Template { tokens: List<Token> }
+pub type Template { pub readonly tokens: List<Token> }
 
 // What a binding has expanded to. `absent` has whatever a nested fragment left as it dropped out.
 pub type Fill = absent(List<Piece>) | placeholders(List<Piece>) | fragment(List<Piece>) | empty
@@ -43,10 +44,27 @@ fn check_names(blanks: Set<Text>, bound: [Text]) fails Refusal {
 
 // `fills` has an entry for each name that's bound.
 pub fn Template.fill(self, fills: Map<Text, Fill>, dialect: Dialect) -> List<Piece> fails Refusal {
+  spec is_absent = any _, fill in fills { fill is :absent(_) }
+
+  // Each blank gets what's bound to its name, and the text's own strings and comments stay.
+  claim if succeeds and not is_absent {
+    cargo(result) == @tokens.flat_map(token => cargo_for(token, fills))
+  }
+
+  // It drops out just if a binding is absent, or nothing but space is left.
+  claim if succeeds {
+    has_substance(result) == (not is_absent and @tokens.any(token => stays(token, fills)))
+  }
+
+  claim if succeeds { is_empty(result) == not has_substance(result) }
+
   if fills.any((_, fill) => fill is :absent(_)) { return @drop_out(fills) }
 
   var pieces = List<Piece>()
   for at, token in @tokens {
+    invariant cargo(pieces) == @tokens[..at].flat_map(each => cargo_for(each, fills))
+    invariant has_substance(pieces) == @tokens[..at].any(each => stays(each, fills))
+
     name = token.blank_name() else {
       pieces.push(:token(token))
       continue
@@ -78,6 +96,8 @@ pub fn Template.fill(self, fills: Map<Text, Fill>, dialect: Dialect) -> List<Pie
 }
 
 fn Template.drop_out(self, fills: Map<Text, Fill>) -> List<Piece> {
+  claim is_empty(result)
+
   var pieces = List<Piece>()
   for token in @tokens {
     name = token.blank_name() else {
@@ -105,6 +125,9 @@ fn Template.drop_out(self, fills: Map<Text, Fill>) -> List<Piece> {
 
 // The spaces keep tokens from merging, as `-` and `-1` would into a comment.
 fn insert_fragment(edit pieces: List<Piece>, take inner: List<Piece>, after: [Token]) {
+  claim cargo(pieces) == cargo(old pieces) + cargo(old inner)
+  claim has_substance(pieces) == (has_substance(old pieces) or has_substance(old inner))
+
   needs_parentheses = would_be_split(inner, pieces, after)
   part_final_minuses(edit pieces)
   if pieces.last() is some(last) {
@@ -130,6 +153,9 @@ fn insert_fragment(edit pieces: List<Piece>, take inner: List<Piece>, after: [To
 
 // MySQL reads `--` as two signs, but as a comment once there's a space after it.
 fn part_final_minuses(edit pieces: List<Piece>) {
+  claim cargo(pieces) == cargo(old pieces)
+  claim has_substance(pieces) == has_substance(old pieces)
+
   for at in reverse 1..pieces.size {
     if not (pieces[at - 1].spells("-") and pieces[at].spells("-")) { break }
     pieces.insert(at, space())
@@ -138,6 +164,8 @@ fn part_final_minuses(edit pieces: List<Piece>) {
 
 // Whether an AND or a NOT beside a condition would apply to only a part of it.
 fn would_be_split(condition: [Piece], before: [Piece], after: [Token]) -> Bool {
+  claim if result { has_substance(condition) }
+
   if last_code(before) is some(at) {
     if before[at].spells("NOT") { return has_outer(condition, ["AND", "OR", "XOR"]) }
     if before[at].spells("AND") { return has_outer(condition, ["OR", "XOR"]) }
@@ -155,4 +183,21 @@ fn past_stranded_or(condition: [Piece], before: [Piece]) -> [Piece] {
 
 fn starts_with(tokens: [Token], text: Str) -> Bool {
   tokens.first_where(token => token.is_code()) is some(first) and first.spells(text)
+}
+
+pub spec fn cargo_for(token: Token, fills: Map<Text, Fill>) -> [Piece] {
+  name = token.blank_name() else return cargo([:token(token)])
+  match fills.get(name) {
+    some(:placeholders(pieces) | :fragment(pieces)) => cargo(pieces)
+    some(:absent(_) | :empty) | none => []
+  }
+}
+
+pub spec fn stays(token: Token, fills: Map<Text, Fill>) -> Bool {
+  name = token.blank_name() else return token.kind != :space
+  match fills.get(name) {
+    some(:placeholders(pieces) | :fragment(pieces)) => has_substance(pieces)
+    some(:empty) => true
+    some(:absent(_)) | none => false
+  }
 }
