@@ -2,8 +2,13 @@
 
 import ./dialect { Dialect }
 import ./groups { Joiner }
-import ./piece { Piece, is_empty }
-import ./template { Fill, Template }
+import ./meaning {
+  Item, carries, drops_out, is_absent, is_gone, items_in_filling, items_in_token, items_in_text,
+  items_of, stand_for, tokens_of,
+}
+import ./piece { Piece, cargo, has_substance, is_empty }
+import ./scanner { Token }
+import ./template { Fill, Template, cargo_for, stays }
 import ./tree { Binding, Filling, Node }
 
 // Adds the tree's values to `values`, and returns pieces that refer to them by position.
@@ -12,6 +17,11 @@ pub fn expand<T: Owned + Copy>(
   dialect: Dialect,
   edit values: List<T>,
 ) -> List<Piece> {
+  claim if succeeds {
+    is_expansion(result, values, items_of(node, dialect), drops_out(node, dialect))
+  }
+
+  claim extends(values, old values)
   claim terminates
 
   pieces = match node {
@@ -19,13 +29,30 @@ pub fn expand<T: Owned + Copy>(
     :text(text, bindings) => expand_text(text, bindings, dialect, edit values)
     :group(joiner, members) => expand_group(joiner, members, dialect, edit values)
     :clause(keyword, body) => {
-      keyword_pieces = Template.new(keyword, [], dialect).fill(Map(), dialect)
-      groups.with_keyword(keyword_pieces, expand(body, dialect, edit values))
+      keyword_pieces = expand_keyword(keyword, dialect)
+      body_pieces = expand(body, dialect, edit values)
+      proof tokens_stand_for(tokens_of(keyword, dialect), Map(), [], [], values)
+      proof both_stand_for(
+        cargo(keyword_pieces),
+        cargo(body_pieces),
+        values,
+        items_in_text<T>(keyword, [], [], dialect),
+        items_of(body, dialect),
+      )
+      groups.with_keyword(keyword_pieces, body_pieces)
     }
   }
 
   // A blank text and a group with no members drop out too.
   if pieces.is_empty() { [:gap([])] } else { pieces }
+}
+
+fn expand_keyword(keyword: Str, dialect: Dialect) -> List<Piece> {
+  claim if succeeds {
+    cargo(result) == tokens_of(keyword, dialect).flat_map(token => cargo_for(token, Map()))
+  }
+
+  Template.new(keyword, [], dialect).fill(Map(), dialect)
 }
 
 fn expand_group<T: Owned + Copy>(
@@ -34,8 +61,28 @@ fn expand_group<T: Owned + Copy>(
   dialect: Dialect,
   edit values: List<T>,
 ) -> List<Piece> {
+  claim if succeeds {
+    is_expansion(
+      result,
+      values,
+      members.flat_map(member => items_of(member, dialect)),
+      members.all(member => drops_out(member, dialect)),
+    )
+  }
+
+  claim extends(values, old values)
+
   var expanded = List<List<Piece>>()
-  for member in members { expanded.push(expand(member, dialect, edit values)) }
+  for done, member in members {
+    invariant extends(values, old values) and expanded.size == done
+    invariant every at, pieces in expanded {
+      is_expansion(pieces, values, items_of(members[at], dialect), drops_out(members[at], dialect))
+    }
+
+    expanded.push(expand(member, dialect, edit values))
+  }
+
+  proof members_stand_for(expanded, members, values, dialect)
   if joiner.is_logical() {
     groups.join_filters(joiner, expanded)
   } else {
@@ -49,15 +96,43 @@ fn expand_text<T: Owned + Copy>(
   dialect: Dialect,
   edit values: List<T>,
 ) -> List<Piece> {
+  spec names = bindings.map(binding => binding.name)
+  spec bound = bindings.map(binding => items_in_filling(binding.filling, dialect))
+  spec has_absent = bindings.any(binding => is_absent(binding.filling, dialect))
+  spec is_hollow = tokens_of(text, dialect).all(token => token.kind is :space | :blank)
+    and bindings.all(binding => is_gone(binding.filling, dialect))
+  spec is_dropped = has_absent or is_hollow
+
+  claim if succeeds {
+    is_empty(result) == is_dropped and has_substance(result) == not is_dropped
+  }
+
+  claim if succeeds and not is_dropped {
+    carries(result, values, items_in_text(text, names, bound, dialect))
+  }
+
+  claim extends(values, old values)
+
   scanned = Template.new(text, bindings.map(binding => binding.name), dialect)
 
   // Each binding is expanded once, so a blank that's used twice refers to the same slots.
   var fills = Map<Text, Fill>()
-  for binding in bindings {
+  for done, binding in bindings {
+    invariant extends(values, old values)
+    invariant every name, _ in fills { names[..done].has(name) }
+    invariant every earlier in bindings[..done] {
+      fills.get(earlier.name) is some(fill) and is_fill(fill, values, earlier.filling, dialect)
+    }
+
     fills[binding.name] = expand_filling(binding.filling, dialect, edit values)
   }
 
-  scanned.fill(fills, dialect)
+  prove has_absent == any _, fill in fills { fill is :absent(_) }
+  proof tokens_stand_for(scanned.tokens, fills, names, bound, values)
+  pieces = scanned.fill(fills, dialect)
+  prove if not has_absent and is_hollow { not scanned.tokens.any(token => stays(token, fills)) }
+  prove if not has_absent and not is_hollow { scanned.tokens.any(token => stays(token, fills)) }
+  pieces
 }
 
 fn expand_filling<T: Owned + Copy>(
@@ -65,12 +140,14 @@ fn expand_filling<T: Owned + Copy>(
   dialect: Dialect,
   edit values: List<T>,
 ) -> Fill {
+  claim if succeeds { is_fill(result, values, filling, dialect) }
+  claim extends(values, old values)
+
   match filling {
     :absent => :absent([])
     :one(value) => :placeholders([store(value, edit values)])
     :many(items) if items.is_empty() => :empty
-    :many(items) =>
-      :placeholders(groups.join(:commas, items.map(item => [store(item, edit values)])))
+    :many(items) => :placeholders(store_list(items, edit values))
     :nested(node) => {
       pieces = expand(node, dialect, edit values)
       if is_empty(pieces) and not node.may_leave_gap() { :empty } else { :fragment(pieces) }
@@ -82,7 +159,120 @@ fn expand_filling<T: Owned + Copy>(
   }
 }
 
+fn store_list<T: Owned + Copy>(items: [T], edit values: List<T>) -> List<Piece> {
+  claim is_expansion(result, values, items.map(item => Item<T>.value(item)), items.is_empty())
+  claim extends(values, old values)
+
+  var members = List<List<Piece>>()
+  for done, item in items {
+    invariant identical(values, old values + items[..done]) and members.size == done
+    invariant every member in members { member is [:value(_)] }
+    invariant members.flat_map(member => cargo(member)).size == done
+    invariant every at, piece in members.flat_map(member => cargo(member)) {
+      piece is :value(slot) and slot == (old values).size + at
+    }
+
+    members.push([store(item, edit values)])
+  }
+
+  groups.join(:commas, members)
+}
+
 fn store<T: Owned>(take value: T, edit values: List<T>) -> Piece {
   values.push(value)
   :value(values.size - 1)
+}
+
+spec fn extends<T: Owned>(values: [T], earlier: [T]) -> Bool {
+  earlier.size <= values.size and every at, value in earlier { identical(values[at], value) }
+}
+
+spec fn is_expansion<T: Owned>(
+  pieces: [Piece],
+  values: [T],
+  items: [Item<T>],
+  is_dropped: Bool,
+) -> Bool {
+  carries(pieces, values, items)
+    and is_empty(pieces) == is_dropped
+    and has_substance(pieces) == not is_dropped
+}
+
+spec fn is_fill<T: Owned>(fill: Fill, values: [T], filling: Filling<T>, dialect: Dialect) -> Bool {
+  stand_for(fill.cargo(), values, items_in_filling(filling, dialect))
+    and (fill is :absent(_)) == is_absent(filling, dialect)
+    and (if fill is :placeholders(pieces) | :fragment(pieces) {
+      has_substance(pieces) == not is_gone(filling, dialect)
+    })
+}
+
+proof fn both_stand_for<T: Owned>(
+  a: [Piece],
+  b: [Piece],
+  values: [T],
+  a_items: [Item<T>],
+  b_items: [Item<T>],
+) {
+  require stand_for(a, values, a_items), stand_for(b, values, b_items)
+
+  claim stand_for(a + b, values, a_items + b_items)
+}
+
+proof fn members_stand_for<T: Owned>(
+  expanded: [List<Piece>],
+  members: [Node<T>],
+  values: [T],
+  dialect: Dialect,
+) {
+  require expanded.size == members.size
+  require every at, pieces in expanded { carries(pieces, values, items_of(members[at], dialect)) }
+
+  claim stand_for(
+    expanded.flat_map(pieces => cargo(pieces)),
+    values,
+    members.flat_map(member => items_of(member, dialect)),
+  )
+
+  if members.size > 0 {
+    last = members.size - 1
+    members_stand_for(expanded[..last], members[..last], values, dialect)
+    both_stand_for(
+      expanded[..last].flat_map(pieces => cargo(pieces)),
+      cargo(expanded[last]),
+      values,
+      members[..last].flat_map(member => items_of(member, dialect)),
+      items_of(members[last], dialect),
+    )
+  }
+}
+
+proof fn tokens_stand_for<T: Owned>(
+  tokens: [Token],
+  fills: Map<Text, Fill>,
+  names: [Text],
+  bound: [[Item<T>]],
+  values: [T],
+) {
+  require names.size == bound.size, every name, _ in fills { names.has(name) }
+  require every at, name in names {
+    fills.get(name) is some(fill) and stand_for(fill.cargo(), values, bound[at])
+  }
+
+  claim stand_for(
+    tokens.flat_map(token => cargo_for(token, fills)),
+    values,
+    tokens.flat_map(token => items_in_token(token, names, bound)),
+  )
+
+  if tokens.last() is some(last) {
+    earlier = tokens[..tokens.size - 1]
+    tokens_stand_for(earlier, fills, names, bound, values)
+    both_stand_for(
+      earlier.flat_map(token => cargo_for(token, fills)),
+      cargo_for(last, fills),
+      values,
+      earlier.flat_map(token => items_in_token(token, names, bound)),
+      items_in_token(last, names, bound),
+    )
+  }
 }

@@ -3,6 +3,7 @@
 import ./dialect { Dialect }
 import ./groups
 import ./keywords { was_filter }
+import ./meaning { scanned }
 import ./membership
 import ./piece {
   Piece, cargo, ellipsis, ends_with, gap_of, has_gap, has_outer, has_substance, is_empty, last_code,
@@ -18,6 +19,22 @@ pub type Fill = absent(List<Piece>) | placeholders(List<Piece>) | fragment(List<
 
 // Scans a text, whose blanks have to be exactly the names that are bound.
 pub fn Template.new(text: Str, bound: [Text], dialect: Dialect) -> Template fails BadSql | Refusal {
+  claim if succeeds {
+    scanned(text, dialect) is some(found)
+      and (result.tokens == found or result.tokens == found + [Token { kind: :space, text: "\n" }])
+  }
+
+  claim if succeeds { bound.all_distinct(name => name) }
+  claim if succeeds {
+    every name in bound { result.tokens.any(token => token.blank_name() == name) }
+  }
+
+  claim if succeeds {
+    every token in result.tokens {
+      if token.blank_name() is some(name) { bound.has(name) }
+    }
+  }
+
   var tokens = scan(text.trim(), dialect)
   check_names(Set.of(tokens.filter_map(token => token.blank_name())), bound)
 
@@ -30,8 +47,16 @@ pub fn Template.new(text: Str, bound: [Text], dialect: Dialect) -> Template fail
 }
 
 fn check_names(blanks: Set<Text>, bound: [Text]) fails Refusal {
+  claim succeeds
+    == (bound.all_distinct(name => name)
+      and bound.all(name => blanks.has(name))
+      and every name in blanks { bound.has(name) })
+
   var seen = Set<Text>()
-  for name in bound {
+  for at, name in bound {
+    invariant every each: Text { seen.has(each) == bound[..at].has(each) }
+    invariant bound[..at].all_distinct(each => each) and bound[..at].all(each => blanks.has(each))
+
     if not blanks.has(name) { fail :unused_binding(name) }
     if seen.has(name) { fail :duplicate_binding(name) }
     seen.add(name)
@@ -57,6 +82,13 @@ pub fn Template.fill(self, fills: Map<Text, Fill>, dialect: Dialect) -> List<Pie
   }
 
   claim if succeeds { is_empty(result) == not has_substance(result) }
+
+  // An empty list needs an `IN (…)` around it.
+  claim if succeeds and not is_absent and @tokens.all(token => token.kind is :space | :blank) {
+    every token in @tokens {
+      if token.blank_name() is some(name) { fills.get(name) is not some(:empty) }
+    }
+  }
 
   if fills.any((_, fill) => fill is :absent(_)) { return @drop_out(fills) }
 
@@ -187,10 +219,11 @@ fn starts_with(tokens: [Token], text: Str) -> Bool {
 
 pub spec fn cargo_for(token: Token, fills: Map<Text, Fill>) -> [Piece] {
   name = token.blank_name() else return cargo([:token(token)])
-  match fills.get(name) {
-    some(:placeholders(pieces) | :fragment(pieces)) => cargo(pieces)
-    some(:absent(_) | :empty) | none => []
-  }
+  if fills.get(name) is some(fill) { fill.cargo() } else { [] }
+}
+
+pub spec fn Fill.cargo(self) -> [Piece] {
+  if self is :placeholders(pieces) | :fragment(pieces) { cargo(pieces) } else { [] }
 }
 
 pub spec fn stays(token: Token, fills: Map<Text, Fill>) -> Bool {

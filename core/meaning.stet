@@ -1,0 +1,93 @@
+// What a tree of fragments should come to, with no pieces, slots or gaps. Only claims use this.
+
+import ./dialect { Dialect }
+import ./piece { Piece, cargo }
+import ./scanner { Token, scan }
+import ./tree { Binding, Filling, Node }
+
+// A bound value, or else a string, a quoted name or a comment.
+pub spec type Item<T: Owned> = value(T) | verbatim(Text)
+
+// The items of the fragments that stay, from left to right.
+pub spec fn items_of<T: Owned>(node: Node<T>, dialect: Dialect) -> [Item<T>] {
+  if drops_out(node, dialect) { return [] }
+  match node {
+    :text(text, bindings) => items_in_text(
+      text,
+      bindings.map(binding => binding.name),
+      bindings.map(binding => items_in_filling(binding.filling, dialect)),
+      dialect,
+    )
+    :group(_, members) => members.flat_map(member => items_of(member, dialect))
+    :clause(keyword, body) => items_in_text<T>(keyword, [], [], dialect) + items_of(body, dialect)
+  }
+}
+
+pub spec fn items_in_filling<T: Owned>(filling: Filling<T>, dialect: Dialect) -> [Item<T>] {
+  match filling {
+    :absent => []
+    :one(value) => [:value(value)]
+    :many(values) => values.map(value => Item<T>.value(value))
+    :nested(node) | :optional_nested(node) => items_of(node, dialect)
+  }
+}
+
+// `bound` has the items for each of the `names`.
+pub spec fn items_in_text<T: Owned>(
+  text: Str,
+  names: [Text],
+  bound: [[Item<T>]],
+  dialect: Dialect,
+) -> [Item<T>] {
+  tokens_of(text, dialect).flat_map(token => items_in_token(token, names, bound))
+}
+
+pub spec fn items_in_token<T: Owned>(token: Token, names: [Text], bound: [[Item<T>]]) -> [Item<T>] {
+  if token.kind is :quoted | :comment { return [:verbatim(token.text)] }
+  name = token.blank_name() else return []
+  at = names.find(name) else return []
+  bound.get(at) else []
+}
+
+// A text drops out if a binding is absent, or if it has only blanks whose fragments drop out. A
+// list never makes it drop out, even an empty one.
+pub spec fn drops_out<T: Owned>(node: Node<T>, dialect: Dialect) -> Bool {
+  match node {
+    :text(text, bindings) => bindings.any(binding => is_absent(binding.filling, dialect))
+      or (tokens_of(text, dialect).all(token => token.kind is :space | :blank)
+        and bindings.all(binding => is_gone(binding.filling, dialect)))
+    :group(_, members) => members.all(member => drops_out(member, dialect))
+    :clause(_, body) => drops_out(body, dialect)
+  }
+}
+
+pub spec fn is_absent<T: Owned>(filling: Filling<T>, dialect: Dialect) -> Bool {
+  filling is :absent or (filling is :optional_nested(node) and drops_out(node, dialect))
+}
+
+pub spec fn is_gone<T: Owned>(filling: Filling<T>, dialect: Dialect) -> Bool {
+  filling is :nested(node) and drops_out(node, dialect)
+}
+
+// The scanner has claims of its own.
+pub spec fn tokens_of(text: Str, dialect: Dialect) -> [Token] { scanned(text, dialect) else [] }
+
+pub fn scanned(text: Str, dialect: Dialect) -> List<Token>? {
+  scan(text.trim(), dialect) catch _ { none }
+}
+
+// The pieces have just these items, once their slots are looked up in `values`.
+pub spec fn carries<T: Owned>(pieces: [Piece], values: [T], items: [Item<T>]) -> Bool {
+  stand_for(cargo(pieces), values, items)
+}
+
+pub spec fn stand_for<T: Owned>(pieces: [Piece], values: [T], items: [Item<T>]) -> Bool {
+  pieces.size == items.size and every at, piece in pieces { stands_for(piece, values, items[at]) }
+}
+
+pub spec fn stands_for<T: Owned>(piece: Piece, values: [T], item: Item<T>) -> Bool {
+  match item {
+    :value(value) => piece is :value(slot) and slot < values.size and identical(values[slot], value)
+    :verbatim(text) => piece is :token(token) and token.text == text
+  }
+}
