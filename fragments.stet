@@ -7,12 +7,21 @@ import ./core/expansion { expand }
 import ./core/gaps { Closed, close_gaps }
 import ./core/groups { Joiner }
 import ./core/guard { has_unfiltered_write }
+import ./core/meaning { drops_out, items_of }
 import ./core/outline { outline_of }
 import ./core/piece { is_empty }
 import ./core/refusal
 import ./core/scanner
 import ./core/statement
 import ./core/tree
+
+pub type Kind = scanner.Kind
+
+pub type Token = scanner.Token
+
+pub type Piece = piece.Piece
+
+pub type Item<T> = meaning.Item<T>
 
 // The database to write for: `postgres`, `mysql`, `sqlite`, `sql_server` or `oracle`.
 pub type Dialect = dialects.Dialect
@@ -107,6 +116,16 @@ pub fn Fragment.render<T: Owned + Copy>(
   dialect: Dialect,
   allow_unfiltered: Bool = false,
 ) -> Statement<T> fails BadSql | Refusal {
+  // The statement has the strings, comments and values of the fragments that stay, in order, and
+  // each placeholder leads to the value that was bound to its blank.
+  claim if succeeds { result.has_items(items_of(@node, dialect), dialect) }
+  claim if drops_out(@node, dialect) { fails }
+
+  // Unless that's allowed, nothing is written out that hasn't passed the check on writes.
+  claim before statement.assemble(written, _, _) {
+    allow_unfiltered or not has_unfiltered_write(outline_of(written))
+  }
+
   var values = List<T>()
   Closed { pieces, refusal: objection } = close_gaps(expand(@node, dialect, edit values))
   if is_empty(pieces) { fail Refusal.empty_statement }

@@ -1,6 +1,7 @@
 // Numbers a statement's placeholders, and puts its values in the same order.
 
 import ./dialect { Dialect }
+import ./meaning { Item, carries }
 import ./piece { Piece, Slot }
 
 pub data Statement<T: Owned> { text: Text, values: List<T> }
@@ -24,6 +25,8 @@ pub fn assemble<T: Owned + Copy>(pieces: [Piece], values: [T], dialect: Dialect)
   claim if dialect is :mysql | :sqlite | :oracle {
     result.values.size == slots.size and every at, n in numbers { n == at + 1 }
   }
+
+  claim result.is_assembly(pieces, values, numbers, dialect)
 
   numbering = number(slots_of(pieces), dialect.shares_numbers)
   Statement {
@@ -49,6 +52,7 @@ fn number(slots: [Slot], shares_numbers: Bool) -> Numbering {
     1 <= n <= result.sent.size and result.sent[n - 1] == slots[at]
   }
 
+  claim every n in 1..=result.sent.size { result.numbers.has(n) }
   claim if not shares_numbers {
     result.sent.size == slots.size and every at, n in result.numbers { n == at + 1 }
   }
@@ -56,6 +60,7 @@ fn number(slots: [Slot], shares_numbers: Bool) -> Numbering {
   var numbers = List<Int>(), sent = List<Slot>(), known = Map<Slot, Int>()
   for done, slot in slots {
     invariant numbers.size == done
+    invariant every n in 1..=sent.size { numbers.has(n) }
     invariant every key, n in known { 1 <= n <= sent.size and sent[n - 1] == key }
     invariant if not shares_numbers {
       known.size == 0 and sent.size == done and every at, n in numbers { n == at + 1 }
@@ -91,6 +96,37 @@ fn spell(pieces: [Piece], numbers: [Int], dialect: Dialect) -> Text {
   }
 
   text
+}
+
+// The text has each string and comment among the items, and a placeholder for each value, in order.
+pub spec fn Statement.has_items<T: Owned>(self, items: [Item<T>], dialect: Dialect) -> Bool {
+  any pieces: List<Piece> {
+    any values: List<T> {
+      any numbers: List<Int> {
+        carries(pieces, values, items) and @is_assembly(pieces, values, numbers, dialect)
+      }
+    }
+  }
+}
+
+// Each placeholder leads to the value in its slot, and no value is sent without a placeholder.
+pub spec fn Statement.is_assembly<T: Owned>(
+  self,
+  pieces: [Piece],
+  values: [T],
+  numbers: [Int],
+  dialect: Dialect,
+) -> Bool {
+  slots = slots_in(pieces)
+  goes_by_position = dialect is :mysql | :sqlite | :oracle
+  @text == spelled(pieces, numbers, dialect)
+    and numbers.size == slots.size
+    and (every n in 1..=@values.size { numbers.has(n) })
+    and every at, n in numbers {
+      1 <= n <= @values.size
+        and (n == at + 1 or not goes_by_position)
+        and identical(@values.get(n - 1), values.get(slots[at]))
+    }
 }
 
 spec fn slots_in(pieces: [Piece]) -> [Slot] {
