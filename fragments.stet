@@ -7,7 +7,7 @@ import ./core/expansion { expand }
 import ./core/gaps { Closed, close_gaps }
 import ./core/groups { Joiner }
 import ./core/guard { has_unfiltered_write }
-import ./core/meaning { drops_out, items_of }
+import ./core/meaning { drops_out, is_whole, items_of }
 import ./core/outline { outline_of }
 import ./core/piece { is_empty }
 import ./core/refusal
@@ -120,6 +120,16 @@ pub fn Fragment.render<T: Owned + Copy>(
   // each placeholder leads to the value that was bound to its blank.
   claim if succeeds { result.has_items(items_of(@node, dialect), dialect) }
   claim if drops_out(@node, dialect) { fails }
+
+  // If nothing drops out, the expanded fragments are written as they are. Only a mistake in one of
+  // them, or the check on writes, can stop that.
+  claim before statement.assemble(written, _, _) {
+    not is_whole(@node, dialect) or any close_gaps(expanded) returned _ { written == expanded }
+  }
+
+  claim if is_whole(@node, dialect) and fails {
+    expand failed or (fails Refusal.unfiltered_write and not allow_unfiltered)
+  }
 
   // Unless that's allowed, nothing is written out that hasn't passed the check on writes.
   claim before statement.assemble(written, _, _) {

@@ -3,10 +3,10 @@
 import ./dialect { Dialect }
 import ./groups { Joiner }
 import ./meaning {
-  Item, carries, drops_out, is_absent, is_gone, items_in_filling, items_in_token, items_in_text,
-  items_of, stand_for, tokens_of,
+  Item, carries, drops_out, is_absent, is_gone, is_whole, is_whole_filling, items_in_filling,
+  items_in_token, items_in_text, items_of, stand_for, tokens_of,
 }
-import ./piece { Piece, cargo, has_substance, is_empty }
+import ./piece { Piece, cargo, has_substance, is_empty, is_intact }
 import ./scanner { Token }
 import ./template { Fill, Template, cargo_for, stays }
 import ./tree { Binding, Filling, Node }
@@ -22,6 +22,7 @@ pub fn expand<T: Owned + Copy>(
   }
 
   claim extends(values, old values)
+  claim if succeeds and is_whole(node, dialect) { is_intact(result) }
   claim terminates
 
   pieces = match node {
@@ -52,6 +53,8 @@ fn expand_keyword(keyword: Str, dialect: Dialect) -> List<Piece> {
     cargo(result) == tokens_of(keyword, dialect).flat_map(token => cargo_for(token, Map()))
   }
 
+  claim if succeeds { is_intact(result) }
+
   Template.new(keyword, [], dialect).fill(Map(), dialect)
 }
 
@@ -71,10 +74,17 @@ fn expand_group<T: Owned + Copy>(
   }
 
   claim extends(values, old values)
+  claim if succeeds and members.all(member => is_whole(member, dialect)) {
+    is_intact(result) or is_empty(result)
+  }
 
   var expanded = List<List<Piece>>()
   for done, member in members {
     invariant extends(values, old values) and expanded.size == done
+    invariant every at, pieces in expanded {
+      if is_whole(members[at], dialect) { is_intact(pieces) }
+    }
+
     invariant every at, pieces in expanded {
       is_expansion(pieces, values, items_of(members[at], dialect), drops_out(members[at], dialect))
     }
@@ -112,6 +122,9 @@ fn expand_text<T: Owned + Copy>(
   }
 
   claim extends(values, old values)
+  claim if succeeds and bindings.all(binding => is_whole_filling(binding.filling, dialect)) {
+    is_intact(result)
+  }
 
   scanned = Template.new(text, bindings.map(binding => binding.name), dialect)
 
@@ -162,6 +175,7 @@ fn expand_filling<T: Owned + Copy>(
 fn store_list<T: Owned + Copy>(items: [T], edit values: List<T>) -> List<Piece> {
   claim is_expansion(result, values, items.map(item => Item<T>.value(item)), items.is_empty())
   claim extends(values, old values)
+  claim is_intact(result)
 
   var members = List<List<Piece>>()
   for done, item in items {
@@ -200,6 +214,7 @@ spec fn is_expansion<T: Owned>(
 
 spec fn is_fill<T: Owned>(fill: Fill, values: [T], filling: Filling<T>, dialect: Dialect) -> Bool {
   stand_for(fill.cargo(), values, items_in_filling(filling, dialect))
+    and (fill.is_intact() or not is_whole_filling(filling, dialect))
     and (fill is :absent(_)) == is_absent(filling, dialect)
     and (if fill is :placeholders(pieces) | :fragment(pieces) {
       has_substance(pieces) == not is_gone(filling, dialect)

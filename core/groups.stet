@@ -3,8 +3,8 @@
 import ./gaps { needs_repair }
 import ./keywords { was_filter }
 import ./piece {
-  Piece, cargo, ellipsis, gap_of, has_gap, has_outer, has_substance, is_empty, last_code, space,
-  symbol, word,
+  Piece, cargo, ellipsis, gap_of, has_gap, has_outer, has_substance, is_empty, is_intact, last_code,
+  space, symbol, word,
 }
 import ./refusal { Refusal }
 
@@ -27,12 +27,14 @@ pub fn join(joiner: Joiner, take members: List<List<Piece>>) -> List<Piece> {
   claim is_empty(result) == (old members).all(member => is_empty(member))
   claim if (old members).any(member => has_substance(member)) { has_substance(result) }
   claim cargo(result) == (old members).flat_map(member => cargo(member))
+  claim if (old members).all(member => is_intact(member)) { is_intact(result) }
 
   var pieces = List<Piece>(), has_member = false
   for at, member in take members {
     invariant visible(pieces) == separated((old members)[..at], joiner.separator())
     invariant cargo(pieces) == (old members)[..at].flat_map(each => cargo(each))
     invariant if (old members)[..at].any(each => has_substance(each)) { has_substance(pieces) }
+    invariant if (old members).all(each => is_intact(each)) { is_intact(pieces) }
     invariant has_member == (visible(pieces).size > 0)
 
     if not is_empty(member) {
@@ -51,11 +53,13 @@ pub fn join_filters(joiner: Joiner, take members: List<List<Piece>>) -> List<Pie
   claim is_empty(result) == (old members).all(member => is_empty(member))
   claim has_substance(result) == not is_empty(result)
   claim cargo(result) == (old members).flat_map(member => cargo(member))
+  claim if (old members).all(member => is_intact(member)) { is_intact(result) or is_empty(result) }
 
   var filters = List<List<Piece>>()
   for at, member in take members {
     invariant filters.flat_map(each => cargo(each))
       == (old members)[..at].flat_map(each => cargo(each))
+    invariant if (old members).all(each => is_intact(each)) { filters.all(each => is_intact(each)) }
     invariant filters.all(each => is_empty(each)) == (old members)[..at].all(each => is_empty(each))
 
     if is_empty(member) {
@@ -79,6 +83,7 @@ fn marked_if_whole(take filter: List<Piece>) -> List<Piece> {
 // Puts a condition in parentheses, so that no operator outside it can change its meaning.
 pub fn enclose(take condition: List<Piece>) -> List<Piece> {
   claim cargo(result) == cargo(old condition)
+  claim if is_intact(old condition) { is_intact(result) }
   claim is_empty(result) == is_empty(old condition)
   claim has_substance(result) == not is_empty(result)
 
@@ -111,6 +116,10 @@ pub fn with_keyword(take keyword: List<Piece>, take body: List<Piece>) -> List<P
   claim if succeeds { is_empty(result) == is_empty(old body) }
   claim if succeeds and has_substance(old body) {
     has_substance(result) and cargo(result) == cargo(old keyword) + cargo(old body)
+  }
+
+  claim if is_intact(old keyword) and is_intact(old body) and not is_empty(old body) {
+    succeeds and is_intact(result)
   }
 
   if is_empty(body) {

@@ -69,6 +69,23 @@ pub spec fn is_gone<T: Owned>(filling: Filling<T>, dialect: Dialect) -> Bool {
   filling is :nested(node) and drops_out(node, dialect)
 }
 
+// No fragment drops out, at any depth.
+pub spec fn is_whole<T: Owned>(node: Node<T>, dialect: Dialect) -> Bool {
+  not drops_out(node, dialect) and match node {
+    :text(_, bindings) => bindings.all(binding => is_whole_filling(binding.filling, dialect))
+    :group(_, members) => members.all(member => is_whole(member, dialect))
+    :clause(_, body) => is_whole(body, dialect)
+  }
+}
+
+pub spec fn is_whole_filling<T: Owned>(filling: Filling<T>, dialect: Dialect) -> Bool {
+  match filling {
+    :absent => false
+    :one(_) | :many(_) => true
+    :nested(node) | :optional_nested(node) => is_whole(node, dialect)
+  }
+}
+
 // The scanner has claims of its own.
 pub spec fn tokens_of(text: Str, dialect: Dialect) -> [Token] { scanned(text, dialect) else [] }
 

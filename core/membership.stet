@@ -4,7 +4,7 @@
 // rows either. Each form here is false, even if x is null.
 
 import ./dialect { Dialect }
-import ./piece { Piece, cargo, last_code, symbol, word }
+import ./piece { Piece, cargo, is_intact, last_code, symbol, word }
 
 // Completes the `IN (` that `pieces` ends with, up to its `)`. Returns false if there's none.
 pub fn add_empty_list(edit pieces: List<Piece>, dialect: Dialect) -> Bool {
@@ -14,6 +14,7 @@ pub fn add_empty_list(edit pieces: List<Piece>, dialect: Dialect) -> Bool {
   claim result == (before is [.., keyword, open] and keyword.spells("IN") and open.spells("("))
   claim if not result { pieces == old pieces }
   claim cargo(pieces) == cargo(old pieces)
+  claim if is_intact(old pieces) { is_intact(pieces) }
 
   // The list has no members, and a NOT IN is recorded as no filter at all.
   claim if result { is_completed(before, code_of(pieces), is_negated, dialect) }

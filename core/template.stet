@@ -6,8 +6,8 @@ import ./keywords { was_filter }
 import ./meaning { scanned }
 import ./membership
 import ./piece {
-  Piece, cargo, ellipsis, ends_with, gap_of, has_gap, has_outer, has_substance, is_empty, last_code,
-  space,
+  Piece, cargo, ellipsis, ends_with, gap_of, has_gap, has_outer, has_substance, is_empty, is_intact,
+  last_code, space,
 }
 import ./refusal { Refusal }
 import ./scanner { BadSql, Token, scan }
@@ -83,6 +83,8 @@ pub fn Template.fill(self, fills: Map<Text, Fill>, dialect: Dialect) -> List<Pie
 
   claim if succeeds { is_empty(result) == not has_substance(result) }
 
+  claim if succeeds and are_intact(fills) { is_intact(result) }
+
   // An empty list needs an `IN (…)` around it.
   claim if succeeds and not is_absent and @tokens.all(token => token.kind is :space | :blank) {
     every token in @tokens {
@@ -95,6 +97,7 @@ pub fn Template.fill(self, fills: Map<Text, Fill>, dialect: Dialect) -> List<Pie
   var pieces = List<Piece>()
   for at, token in @tokens {
     invariant cargo(pieces) == @tokens[..at].flat_map(each => cargo_for(each, fills))
+    invariant if are_intact(fills) { is_intact(pieces) }
     invariant has_substance(pieces) == @tokens[..at].any(each => stays(each, fills))
 
     name = token.blank_name() else {
@@ -158,6 +161,7 @@ fn Template.drop_out(self, fills: Map<Text, Fill>) -> List<Piece> {
 // The spaces keep tokens from merging, as `-` and `-1` would into a comment.
 fn insert_fragment(edit pieces: List<Piece>, take inner: List<Piece>, after: [Token]) {
   claim cargo(pieces) == cargo(old pieces) + cargo(old inner)
+  claim if is_intact(old pieces) and is_intact(old inner) { is_intact(pieces) }
   claim has_substance(pieces) == (has_substance(old pieces) or has_substance(old inner))
 
   needs_parentheses = would_be_split(inner, pieces, after)
@@ -186,6 +190,7 @@ fn insert_fragment(edit pieces: List<Piece>, take inner: List<Piece>, after: [To
 // MySQL reads `--` as two signs, but as a comment once there's a space after it.
 fn part_final_minuses(edit pieces: List<Piece>) {
   claim cargo(pieces) == cargo(old pieces)
+  claim if is_intact(old pieces) { is_intact(pieces) }
   claim has_substance(pieces) == has_substance(old pieces)
 
   for at in reverse 1..pieces.size {
@@ -233,4 +238,12 @@ pub spec fn stays(token: Token, fills: Map<Text, Fill>) -> Bool {
     some(:empty) => true
     some(:absent(_)) | none => false
   }
+}
+
+pub spec fn are_intact(fills: Map<Text, Fill>) -> Bool {
+  every _, fill in fills { fill.is_intact() }
+}
+
+pub spec fn Fill.is_intact(self) -> Bool {
+  self is :empty or (self is :placeholders(pieces) | :fragment(pieces) and is_intact(pieces))
 }
