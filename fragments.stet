@@ -7,7 +7,7 @@ import ./core/expansion { expand }
 import ./core/gaps { Closed, close_gaps }
 import ./core/groups { Joiner }
 import ./core/guard { has_unfiltered_write }
-import ./core/meaning { drops_out, is_whole, items_of }
+import ./core/meaning { drops_out, is_whole, items_of, loses_filter }
 import ./core/outline { outline_of }
 import ./core/piece { is_empty }
 import ./core/refusal
@@ -134,6 +134,11 @@ pub fn Fragment.render<T: Owned + Copy>(
   // Unless that's allowed, nothing is written out that hasn't passed the check on writes.
   claim before statement.assemble(written, _, _) {
     allow_unfiltered or not has_unfiltered_write(outline_of(written))
+  }
+
+  // That check is told if a filter has dropped out.
+  claim before outline_of(checked) {
+    checked.has(:dropped_filter) or not loses_filter(@node, dialect)
   }
 
   var values = List<T>()

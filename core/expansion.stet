@@ -1,14 +1,15 @@
 // Flattens a tree of fragments into pieces.
 
 import ./dialect { Dialect }
-import ./groups { Joiner }
+import ./groups { Joiner, has_filter_word }
 import ./meaning {
   Item, carries, drops_out, is_absent, is_gone, is_whole, is_whole_filling, items_in_filling,
-  items_in_token, items_in_text, items_of, stand_for, tokens_of,
+  items_in_token, items_in_text, items_of, loses_filter, filling_loses_filter, is_filter_word,
+  stand_for, tokens_of,
 }
 import ./piece { Piece, cargo, has_substance, is_empty, is_intact }
 import ./scanner { Token }
-import ./template { Fill, Template, cargo_for, stays }
+import ./template { Fill, Template, brings_drop, cargo_for, stays }
 import ./tree { Binding, Filling, Node }
 
 // Adds the tree's values to `values`, and returns pieces that refer to them by position.
@@ -23,6 +24,7 @@ pub fn expand<T: Owned + Copy>(
 
   claim extends(values, old values)
   claim if succeeds and is_whole(node, dialect) { is_intact(result) }
+  claim if succeeds and loses_filter(node, dialect) { result.has(:dropped_filter) }
   claim terminates
 
   pieces = match node {
@@ -55,6 +57,10 @@ fn expand_keyword(keyword: Str, dialect: Dialect) -> List<Piece> {
 
   claim if succeeds { is_intact(result) }
 
+  claim if succeeds and tokens_of(keyword, dialect).any(token => is_filter_word(token)) {
+    has_filter_word(result)
+  }
+
   Template.new(keyword, [], dialect).fill(Map(), dialect)
 }
 
@@ -78,9 +84,19 @@ fn expand_group<T: Owned + Copy>(
     is_intact(result) or is_empty(result)
   }
 
+  claim if succeeds
+      and ((joiner.is_logical() and is_empty(result))
+        or members.any(member => loses_filter(member, dialect))) {
+    result.has(:dropped_filter)
+  }
+
   var expanded = List<List<Piece>>()
   for done, member in members {
     invariant extends(values, old values) and expanded.size == done
+    invariant every at, pieces in expanded {
+      if loses_filter(members[at], dialect) { pieces.has(:dropped_filter) }
+    }
+
     invariant every at, pieces in expanded {
       if is_whole(members[at], dialect) { is_intact(pieces) }
     }
@@ -112,6 +128,10 @@ fn expand_text<T: Owned + Copy>(
   spec is_hollow = tokens_of(text, dialect).all(token => token.kind is :space | :blank)
     and bindings.all(binding => is_gone(binding.filling, dialect))
   spec is_dropped = has_absent or is_hollow
+  spec has_loss = bindings.any(
+    binding => filling_loses_filter(binding.filling, dialect)
+      and is_absent(binding.filling, dialect) == has_absent
+  )
 
   claim if succeeds {
     is_empty(result) == is_dropped and has_substance(result) == not is_dropped
@@ -125,6 +145,15 @@ fn expand_text<T: Owned + Copy>(
   claim if succeeds and bindings.all(binding => is_whole_filling(binding.filling, dialect)) {
     is_intact(result)
   }
+
+  claim if succeeds
+      and has_absent
+      and tokens_of(text, dialect) is [first, ..]
+      and is_filter_word(first) {
+    result.has(:dropped_filter)
+  }
+
+  claim if succeeds and has_loss { result.has(:dropped_filter) }
 
   scanned = Template.new(text, bindings.map(binding => binding.name), dialect)
 
@@ -141,6 +170,8 @@ fn expand_text<T: Owned + Copy>(
   }
 
   prove has_absent == any _, fill in fills { fill is :absent(_) }
+  prove if has_loss and has_absent { scanned.drops_filter(fills) }
+  prove if has_loss and not has_absent { scanned.tokens.any(token => brings_drop(token, fills)) }
   proof tokens_stand_for(scanned.tokens, fills, names, bound, values)
   pieces = scanned.fill(fills, dialect)
   prove if not has_absent and is_hollow { not scanned.tokens.any(token => stays(token, fills)) }
@@ -215,6 +246,7 @@ spec fn is_expansion<T: Owned>(
 spec fn is_fill<T: Owned>(fill: Fill, values: [T], filling: Filling<T>, dialect: Dialect) -> Bool {
   stand_for(fill.cargo(), values, items_in_filling(filling, dialect))
     and (fill.is_intact() or not is_whole_filling(filling, dialect))
+    and (fill.has_drop() or not filling_loses_filter(filling, dialect))
     and (fill is :absent(_)) == is_absent(filling, dialect)
     and (if fill is :placeholders(pieces) | :fragment(pieces) {
       has_substance(pieces) == not is_gone(filling, dialect)

@@ -2,6 +2,7 @@
 
 import ./gaps { needs_repair }
 import ./keywords { was_filter }
+import ./meaning { is_filter_word }
 import ./piece {
   Piece, cargo, ellipsis, gap_of, has_gap, has_outer, has_substance, is_empty, is_intact, last_code,
   space, symbol, word,
@@ -28,6 +29,7 @@ pub fn join(joiner: Joiner, take members: List<List<Piece>>) -> List<Piece> {
   claim if (old members).any(member => has_substance(member)) { has_substance(result) }
   claim cargo(result) == (old members).flat_map(member => cargo(member))
   claim if (old members).all(member => is_intact(member)) { is_intact(result) }
+  claim if (old members).any(member => member.has(:dropped_filter)) { result.has(:dropped_filter) }
 
   var pieces = List<Piece>(), has_member = false
   for at, member in take members {
@@ -35,6 +37,10 @@ pub fn join(joiner: Joiner, take members: List<List<Piece>>) -> List<Piece> {
     invariant cargo(pieces) == (old members)[..at].flat_map(each => cargo(each))
     invariant if (old members)[..at].any(each => has_substance(each)) { has_substance(pieces) }
     invariant if (old members).all(each => is_intact(each)) { is_intact(pieces) }
+    invariant if (old members)[..at].any(each => each.has(:dropped_filter)) {
+      pieces.has(:dropped_filter)
+    }
+
     invariant has_member == (visible(pieces).size > 0)
 
     if not is_empty(member) {
@@ -54,12 +60,18 @@ pub fn join_filters(joiner: Joiner, take members: List<List<Piece>>) -> List<Pie
   claim has_substance(result) == not is_empty(result)
   claim cargo(result) == (old members).flat_map(member => cargo(member))
   claim if (old members).all(member => is_intact(member)) { is_intact(result) or is_empty(result) }
+  claim if (old members).any(member => member.has(:dropped_filter)) { result.has(:dropped_filter) }
+  claim if is_empty(result) { result.has(:dropped_filter) }
 
   var filters = List<List<Piece>>()
   for at, member in take members {
     invariant filters.flat_map(each => cargo(each))
       == (old members)[..at].flat_map(each => cargo(each))
     invariant if (old members).all(each => is_intact(each)) { filters.all(each => is_intact(each)) }
+    invariant if (old members)[..at].any(each => each.has(:dropped_filter)) {
+      filters.any(each => each.has(:dropped_filter))
+    }
+
     invariant filters.all(each => is_empty(each)) == (old members)[..at].all(each => is_empty(each))
 
     if is_empty(member) {
@@ -76,6 +88,8 @@ pub fn join_filters(joiner: Joiner, take members: List<List<Piece>>) -> List<Pie
 
 // One that has lost a filter of its own, as a subquery can, may no longer filter anything.
 fn marked_if_whole(take filter: List<Piece>) -> List<Piece> {
+  claim if (old filter).has(:dropped_filter) { result == old filter }
+
   if not filter.has(:dropped_filter) and not needs_repair(filter) { filter.push(:kept_filter) }
   filter
 }
@@ -83,6 +97,7 @@ fn marked_if_whole(take filter: List<Piece>) -> List<Piece> {
 // Puts a condition in parentheses, so that no operator outside it can change its meaning.
 pub fn enclose(take condition: List<Piece>) -> List<Piece> {
   claim cargo(result) == cargo(old condition)
+  claim if (old condition).has(:dropped_filter) { result.has(:dropped_filter) }
   claim if is_intact(old condition) { is_intact(result) }
   claim is_empty(result) == is_empty(old condition)
   claim has_substance(result) == not is_empty(result)
@@ -122,6 +137,12 @@ pub fn with_keyword(take keyword: List<Piece>, take body: List<Piece>) -> List<P
     succeeds and is_intact(result)
   }
 
+  claim if succeeds
+      and ((old body).has(:dropped_filter)
+        or (is_empty(old body) and has_filter_word(old keyword))) {
+    result.has(:dropped_filter)
+  }
+
   if is_empty(body) {
     if keyword is [only] and only.spells("SET") { fail Refusal.nothing_to_set }
     if not body.any(piece => piece is :gap([_, ..])) { body.push(ellipsis()) }
@@ -151,4 +172,8 @@ spec fn separated(members: [List<Piece>], separator: [Piece]) -> [Piece] {
   last = visible(member)
   earlier = separated(members[..members.size - 1], separator)
   if earlier.size == 0 or last.size == 0 { earlier + last } else { earlier + separator + last }
+}
+
+pub spec fn has_filter_word(pieces: [Piece]) -> Bool {
+  pieces.any(piece => piece is :token(token) and is_filter_word(token))
 }

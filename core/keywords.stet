@@ -1,5 +1,6 @@
 // The few keywords that show where a condition begins and ends.
 
+import ./meaning { is_filter_word }
 import ./piece { Piece, ends_with, is_qualified, starts_with }
 
 pub const connectives: [Str] = ["AND", "OR", "XOR"]
@@ -21,6 +22,8 @@ pub fn is_clause_word(piece: Piece) -> Bool { piece.spells_any(clause_words) }
 
 // Whether a gap's code was a filter of the statement around it.
 pub fn was_filter(lost: [Piece]) -> Bool {
+  claim if lost is [:token(first), ..] and is_filter_word(first) { result }
+
   if starts_with(lost, connectives) or ends_with(lost, connectives) { return true }
 
   // A filter's keyword may be anywhere in the gap, until another statement begins there.

@@ -86,6 +86,40 @@ pub spec fn is_whole_filling<T: Owned>(filling: Filling<T>, dialect: Dialect) ->
   }
 }
 
+// A filter plainly drops out: a whole AND or OR group, or a clause or a text that has its keyword.
+// This leaves out one inside a text that drops out for some other binding.
+pub spec fn loses_filter<T: Owned>(node: Node<T>, dialect: Dialect) -> Bool {
+  match node {
+    :text(text, bindings) => {
+      has_absent = bindings.any(binding => is_absent(binding.filling, dialect))
+      (has_absent and tokens_of(text, dialect) is [first, ..] and is_filter_word(first))
+        or bindings.any(
+          binding => filling_loses_filter(binding.filling, dialect)
+            and is_absent(binding.filling, dialect) == has_absent
+        )
+    }
+    :group(joiner, members) => (joiner is :all_of | :any_of and drops_out(node, dialect))
+      or members.any(member => loses_filter(member, dialect))
+    :clause(keyword, body) => loses_filter(body, dialect)
+      or (drops_out(body, dialect)
+        and tokens_of(keyword, dialect).any(token => is_filter_word(token)))
+  }
+}
+
+// A nested expression that drops out is either refused or an empty list.
+pub spec fn filling_loses_filter<T: Owned>(filling: Filling<T>, dialect: Dialect) -> Bool {
+  match filling {
+    :absent | :one(_) | :many(_) => false
+    :nested(node) => loses_filter(node, dialect)
+      and (node is :clause(_, _) | :group(:sequence, _) or not drops_out(node, dialect))
+    :optional_nested(node) => loses_filter(node, dialect)
+  }
+}
+
+pub spec fn is_filter_word(token: Token) -> Bool {
+  token.spells("WHERE") or token.spells("HAVING") or token.spells("AND") or token.spells("OR")
+}
+
 // The scanner has claims of its own.
 pub spec fn tokens_of(text: Str, dialect: Dialect) -> [Token] { scanned(text, dialect) else [] }
 

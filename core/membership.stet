@@ -14,6 +14,7 @@ pub fn add_empty_list(edit pieces: List<Piece>, dialect: Dialect) -> Bool {
   claim result == (before is [.., keyword, open] and keyword.spells("IN") and open.spells("("))
   claim if not result { pieces == old pieces }
   claim cargo(pieces) == cargo(old pieces)
+  claim if (old pieces).has(:dropped_filter) { pieces.has(:dropped_filter) }
   claim if is_intact(old pieces) { is_intact(pieces) }
 
   // The list has no members, and a NOT IN is recorded as no filter at all.

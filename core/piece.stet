@@ -24,8 +24,17 @@ pub fn symbol(text: Str) -> Piece { :token(Token { kind: :symbol, text }) }
 // The gap that `pieces` leave by dropping out. It omits what's in parentheses or after a dot, so
 // any keyword in it is one of the statement around it.
 pub fn gap_of(pieces: [Piece]) -> Piece {
+  claim result is :gap(_)
+  claim if pieces is [first, ..] and first.is_code() { result.lost_code().first() == first }
+
   var code = List<Piece>(), depth = 0
   for at, piece in pieces {
+    invariant if at == 0 {
+      depth == 0 and code.is_empty()
+    } else if pieces[0].is_code() {
+      code.first() == pieces[0]
+    }
+
     if depth == 0 {
       code.extend(piece.lost_code())
       if piece.is_code() {

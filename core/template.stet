@@ -3,7 +3,7 @@
 import ./dialect { Dialect }
 import ./groups
 import ./keywords { was_filter }
-import ./meaning { scanned }
+import ./meaning { is_filter_word, scanned }
 import ./membership
 import ./piece {
   Piece, cargo, ellipsis, ends_with, gap_of, has_gap, has_outer, has_substance, is_empty, is_intact,
@@ -85,6 +85,16 @@ pub fn Template.fill(self, fills: Map<Text, Fill>, dialect: Dialect) -> List<Pie
 
   claim if succeeds and are_intact(fills) { is_intact(result) }
 
+  // A filter that has dropped out stays on record.
+  claim if succeeds and is_absent and @drops_filter(fills) { result.has(:dropped_filter) }
+  claim if succeeds and not is_absent and @tokens.any(token => brings_drop(token, fills)) {
+    result.has(:dropped_filter)
+  }
+
+  claim if succeeds and fills.is_empty() and @tokens.any(token => is_filter_word(token)) {
+    groups.has_filter_word(result)
+  }
+
   // An empty list needs an `IN (…)` around it.
   claim if succeeds and not is_absent and @tokens.all(token => token.kind is :space | :blank) {
     every token in @tokens {
@@ -98,6 +108,11 @@ pub fn Template.fill(self, fills: Map<Text, Fill>, dialect: Dialect) -> List<Pie
   for at, token in @tokens {
     invariant cargo(pieces) == @tokens[..at].flat_map(each => cargo_for(each, fills))
     invariant if are_intact(fills) { is_intact(pieces) }
+    invariant if @tokens[..at].any(each => brings_drop(each, fills)) { pieces.has(:dropped_filter) }
+    invariant if fills.is_empty() and @tokens[..at].any(each => is_filter_word(each)) {
+      groups.has_filter_word(pieces)
+    }
+
     invariant has_substance(pieces) == @tokens[..at].any(each => stays(each, fills))
 
     name = token.blank_name() else {
@@ -132,9 +147,16 @@ pub fn Template.fill(self, fills: Map<Text, Fill>, dialect: Dialect) -> List<Pie
 
 fn Template.drop_out(self, fills: Map<Text, Fill>) -> List<Piece> {
   claim is_empty(result)
+  claim if @drops_filter(fills) { result.has(:dropped_filter) }
 
   var pieces = List<Piece>()
-  for token in @tokens {
+  for at, token in @tokens {
+    invariant if at == 0 {
+      pieces.is_empty()
+    } else if is_filter_word(@tokens[0]) {
+      pieces.first() == Piece.token(@tokens[0])
+    }
+
     name = token.blank_name() else {
       pieces.push(:token(token))
       continue
@@ -161,6 +183,10 @@ fn Template.drop_out(self, fills: Map<Text, Fill>) -> List<Piece> {
 // The spaces keep tokens from merging, as `-` and `-1` would into a comment.
 fn insert_fragment(edit pieces: List<Piece>, take inner: List<Piece>, after: [Token]) {
   claim cargo(pieces) == cargo(old pieces) + cargo(old inner)
+  claim if (old pieces).has(:dropped_filter) or (old inner).has(:dropped_filter) {
+    pieces.has(:dropped_filter)
+  }
+
   claim if is_intact(old pieces) and is_intact(old inner) { is_intact(pieces) }
   claim has_substance(pieces) == (has_substance(old pieces) or has_substance(old inner))
 
@@ -190,6 +216,7 @@ fn insert_fragment(edit pieces: List<Piece>, take inner: List<Piece>, after: [To
 // MySQL reads `--` as two signs, but as a comment once there's a space after it.
 fn part_final_minuses(edit pieces: List<Piece>) {
   claim cargo(pieces) == cargo(old pieces)
+  claim if (old pieces).has(:dropped_filter) { pieces.has(:dropped_filter) }
   claim if is_intact(old pieces) { is_intact(pieces) }
   claim has_substance(pieces) == has_substance(old pieces)
 
@@ -246,4 +273,17 @@ pub spec fn are_intact(fills: Map<Text, Fill>) -> Bool {
 
 pub spec fn Fill.is_intact(self) -> Bool {
   self is :empty or (self is :placeholders(pieces) | :fragment(pieces) and is_intact(pieces))
+}
+
+pub spec fn Template.drops_filter(self, fills: Map<Text, Fill>) -> Bool {
+  (@tokens is [first, ..] and is_filter_word(first))
+    or any _, fill in fills { fill is :absent(_) and fill.has_drop() }
+}
+
+pub spec fn brings_drop(token: Token, fills: Map<Text, Fill>) -> Bool {
+  token.blank_name() is some(name) and fills.get(name) is some(fill) and fill.has_drop()
+}
+
+pub spec fn Fill.has_drop(self) -> Bool {
+  self is :absent(pieces) | :fragment(pieces) and pieces.has(:dropped_filter)
 }
