@@ -1,6 +1,10 @@
 // Decides whether an update or a deletion has been left with no filter.
 
 import ./outline { Mark }
+import ./weights {
+  follows, has_left, has_lost, has_unmet_loss, is_in_assigned_value, is_in_assignments,
+  is_in_filter, is_in_on, outside, path_of, weight_if_left, weight_if_lost,
+}
 
 pub fn has_unfiltered_write(marks: [Mark]) -> Bool {
   // Nothing is refused unless it updates or deletes.
@@ -18,6 +22,14 @@ pub fn has_unfiltered_write(marks: [Mark]) -> Bool {
       and not marks.has(:semicolon)
       and has_only_dropped(marks) {
     result
+  }
+
+  // So is any write, among any statements, that has lost a filter and has none left to make up for
+  // it.
+  claim every statement in marks.split_where(mark => mark == :semicolon) {
+    if (statement.has(:write) or statement.has(:action)) and has_unmet_loss([], statement) {
+      result
+    }
   }
 
   for at, mark in marks {
@@ -106,11 +118,17 @@ fn Place.after(self, mark: Mark) -> Place {
 fn has_lost_filters(marks: [Mark], start: Place) -> Bool {
   require start is :in_filter | :elsewhere
 
+  spec before = path_to(start)
+
+  claim if has_unmet_loss(before, marks) { result }
+  claim if has_left(before, marks, 3) { not result }
   claim if has_only_dropped(marks) { result }
   claim if result { marks.has(:dropped_filter) }
 
   var place = start, outer = List<Place>(), needed = 0, given = 0
   for at, mark in marks {
+    spec path = path_of(before, marks[..at])
+
     invariant if has_only_dropped(marks) {
       (needed > 0) == marks[..at].has(:dropped_filter)
         and given == 0
@@ -118,6 +136,19 @@ fn has_lost_filters(marks: [Mark], start: Place) -> Bool {
         and every each in outer { each is not :in_assignments | :in_assigned_value }
     }
 
+    invariant place.suits(path) and all_suit(outer, path)
+    invariant every weight in 1..=3 {
+      if has_lost(before, marks[..at], weight) { needed >= weight }
+    }
+
+    invariant every weight in 1..=3 {
+      if given >= weight { has_left(before, marks[..at], weight) }
+    }
+
+    invariant needed <= 3 and (given >= 3 or not has_left(before, marks[..at], 3))
+
+    proof weighs_rightly(place, path)
+    proof follows_mark(place, outer, path, mark)
     if mark is :value | :kept_filter { given = max(given, place.gives) }
     if mark == :dropped_filter { needed = max(needed, place.needs) }
 
@@ -136,6 +167,7 @@ fn has_lost_filters(marks: [Mark], start: Place) -> Bool {
 }
 
 // This leaves out text with a SET in it, where a subquery may lose its filters harmlessly.
+// `has_unmet_loss` covers that.
 spec fn has_only_dropped(marks: [Mark]) -> Bool {
   marks.has(:dropped_filter) and not marks.any(mark => mark is :kept_filter | :value | :assignments)
 }
@@ -152,6 +184,7 @@ spec fn keeps_filters(after: [Mark]) -> Bool {
     (end == after.size
         or (is_outer(after, end) and after[end] is :close | :semicolon | :write | :query))
       and not has_only_dropped(after[..end])
+      and not has_unmet_loss([:where_clause], after[..end])
   }
 }
 
@@ -171,4 +204,45 @@ spec fn depth_at(marks: [Mark], at: Int) -> Int {
   require 0 <= at <= marks.size
 
   marks[..at].count_of(:open) - marks[..at].count_of(:close)
+}
+
+spec fn path_to(start: Place) -> [Mark] {
+  if start == :in_filter { [:where_clause] } else { [] }
+}
+
+spec fn Place.suits(self, path: [Mark]) -> Bool {
+  if is_in_assigned_value(path) { return self == :in_assigned_value }
+  if is_in_filter(path) { return self == :in_filter }
+  if is_in_assignments(path) { return self == :in_assignments }
+
+  may_be_outer = follows(path, :outer_join, [:boundary])
+  may_be_inner = not follows(path, :outer_join, [:boundary, :comma])
+  match self {
+    :in_join_condition => is_in_on(path) and may_be_inner
+    :in_outer_condition => is_in_on(path) and may_be_outer
+    :in_outer_join => may_be_outer
+    :elsewhere => may_be_inner
+    :in_assigned_value | :in_filter | :in_assignments => false
+  }
+}
+
+// `outer` has the place of each parenthesis that's open.
+spec fn all_suit(outer: [Place], path: [Mark]) -> Bool {
+  last = outer.last() else return outside(path).size == 0
+  last.suits(outside(path)) and all_suit(outer[..outer.size - 1], outside(path))
+}
+
+proof fn weighs_rightly(place: Place, path: [Mark]) {
+  require place.suits(path)
+
+  claim place.needs >= weight_if_lost(path) and place.gives <= weight_if_left(path)
+  claim if weight_if_left(path) >= 3 { place.gives == 3 }
+}
+
+proof fn follows_mark(place: Place, outer: [Place], path: [Mark], mark: Mark) {
+  require place.suits(path), all_suit(outer, path)
+
+  claim place.after(mark).suits(path + [mark])
+  claim place.suits(path + [:comma])
+  claim all_suit(if mark == :open { outer + [place] } else { outer }, path + [mark])
 }

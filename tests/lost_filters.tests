@@ -1,4 +1,4 @@
-import fragments { Fragment, Refusal, clause, nested, sequence, sql, value }
+import fragments { Dialect, Fragment, Refusal, all_of, clause, list, nested, sequence, sql, value }
 import ./helpers { absent, shown, with_x }
 
 fn delete_by_owner(owner: Int?) -> Text {
@@ -106,4 +106,47 @@ test "a value in a clause after the WHERE is no filter" {
 test "a column named offset can be a filter" {
   expect shown(sql("DELETE FROM t WHERE 5 < offset")) succeeds
   expect without("AND a = :x", "DELETE FROM t WHERE offset = :k :f") succeeds
+}
+
+// A filter that's lost at one spot is made up for by one that weighs at least as much. Nothing
+// outside the write's own WHERE makes up for one that's lost there.
+table Spot | weight: Int {
+  assigned | 0
+  outer_on | 1
+  inner_on | 2
+  having   | 3
+  own      | 4
+}
+
+const update_with_spots: Literal = """
+  UPDATE t SET n = (SELECT count(*) FROM c WHERE c.id = t.id :assigned)
+  FROM (SELECT id FROM u GROUP BY id HAVING id = id :having) u
+    left /* WHERE */ join v on v.id = u.id :outer_on
+    JOIN w ON w.where = 'WHERE' :inner_on
+  WHERE t.id = u.id :own
+  """
+
+test "in every dialect, a write needs a filter that weighs as much as the one that it lost" {
+  (lost_at, left_at) = (each(Spot.all), each(Spot.all))
+  lost = each(absent("AND a = :x"), sql<Int>("AND a NOT IN (:x)", [list("x", [])]))
+  left = each(
+    with_x("AND b = :x", 1),
+    sql<Int>("AND b IN (:x)", [list("x", [])]),
+    clause("AND", all_of<Int>([sql("b")])),
+  )
+
+  update = sql(update_with_spots, Spot.all.map(spot => {
+    var filters = List<Fragment<Int>>()
+    if spot == lost_at { filters.push(lost) }
+    if spot == left_at { filters.push(left) }
+    nested(spot.name, sequence(filters))
+  }))
+
+  for dialect in Dialect.all {
+    if left_at.weight >= lost_at.weight {
+      expect update.render(dialect) succeeds
+    } else {
+      expect update.render(dialect) fails Refusal.unfiltered_write
+    }
+  }
 }
