@@ -23,38 +23,60 @@ pub type Mark =
   | dropped_filter
 
 pub fn outline_of(pieces: [Piece]) -> List<Mark> {
+  // Each piece has its mark, in order. This leaves out the marks of joins, which a gap can add to.
+  claim result.filter(mark => not is_join(mark))
+    == range_list(0, pieces.size).flat_map(at => unless_join(mark_at(pieces, at)))
+
   var marks = List<Mark>()
   for at, piece in pieces {
-    mark: Mark? = match piece {
-      :value(_) => :value
-      :kept_filter => :kept_filter
-      :dropped_filter => :dropped_filter
-      :operand_start => none
-      :gap(lost) => {
-        marks.append(joins_in(lost))
-        none
-      }
-      :token(token) => match token.kind {
-        :space | :comment | :blank => none
-        :quoted => :name
-        :symbol => symbol_mark(token.text)
-        :word if token.text.bytes is ['0'..='9', ..] => none
-        :word => word_mark(
-          spelling(pieces[..at].last_where(other => other.is_code())),
-          token.text.upper_ascii(),
-          spelling(pieces[at + 1..].first_where(other => other.is_code())),
-        )
-      }
-    }
+    invariant marks.filter(mark => not is_join(mark))
+      == range_list(0, at).flat_map(each => unless_join(mark_at(pieces, each)))
 
-    if mark is some(found) { marks.push(found) }
+    if piece is :gap(lost) { marks.append(joins_in(lost)) }
+    if mark_at(pieces, at) is some(mark) { marks.push(mark) }
   }
 
   marks
 }
 
+fn mark_at(pieces: [Piece], at: Int) -> Mark? {
+  spec piece = pieces[at]
+
+  claim (result == :value) == (piece is :value(_))
+  claim (result == :kept_filter) == (piece is :kept_filter)
+  claim (result == :dropped_filter) == (piece is :dropped_filter)
+
+  // A keyword counts in any case, and never in a string, a quoted name or a comment.
+  claim (result == :open) == is_symbol(piece, "(") and (result == :close) == is_symbol(piece, ")")
+  claim (result == :semicolon) == is_symbol(piece, ";")
+  claim (result == :where_clause) == is_keyword(pieces, at, "WHERE")
+  claim (result == :assignments) == is_keyword(pieces, at, "SET")
+  claim if result is some(:write | :action) { is_verb(pieces, at) }
+  claim if is_verb(pieces, at) and begins_statement(pieces, at) { result == :write }
+
+  match pieces[at] {
+    :value(_) => :value
+    :kept_filter => :kept_filter
+    :dropped_filter => :dropped_filter
+    :operand_start | :gap(_) => none
+    :token(token) => match token.kind {
+      :space | :comment | :blank => none
+      :quoted => :name
+      :symbol => symbol_mark(token.text)
+      :word if token.text.bytes is ['0'..='9', ..] => none
+      :word => word_mark(
+        spelling(pieces[..at].last_where(other => other.is_code())),
+        token.text.upper_ascii(),
+        spelling(pieces[at + 1..].first_where(other => other.is_code())),
+      )
+    }
+  }
+}
+
 // These show whether a filter has dropped out of an ON, even if the keyword went with it.
 fn joins_in(lost: [Piece]) -> List<Mark> {
+  claim result.all(mark => is_join(mark))
+
   var marks = List<Mark>(), before = ""
   for piece in lost {
     word = piece.capitals()
@@ -117,4 +139,41 @@ fn verb_mark(before: Str, verb: Str, after: Str) -> Mark {
     ("COMMIT", "DELETE", "ROWS") | (_, _, "ON" | "OF") => :other_clause
     else => :write
   }
+}
+
+spec fn is_join(mark: Mark) -> Bool { mark is :join_condition | :outer_join | :boundary }
+
+spec fn unless_join(mark: Mark?) -> [Mark] {
+  if mark is some(found) and not is_join(found) { [found] } else { [] }
+}
+
+spec fn is_symbol(piece: Piece, text: Str) -> Bool {
+  piece is :token(token) and token.kind == :symbol and token.text == text
+}
+
+spec fn is_keyword(pieces: [Piece], at: Int, capitals: Str) -> Bool {
+  require 0 <= at < pieces.size
+
+  pieces[at] is :token(token)
+    and token.kind == :word
+    and token.text.upper_ascii() == capitals
+    and not (pieces[..at].last_where(other => other.is_code()) is some(:token(before))
+      and before.text is "." | "@")
+}
+
+spec fn is_verb(pieces: [Piece], at: Int) -> Bool {
+  require 0 <= at < pieces.size
+
+  is_keyword(pieces, at, "UPDATE") or is_keyword(pieces, at, "DELETE")
+}
+
+// It comes first, after another statement, or in or after a WITH query. `UPDATE ON` and `UPDATE OF`
+// are events or privileges, and `DELETE WHERE` is part of Oracle's MERGE.
+spec fn begins_statement(pieces: [Piece], at: Int) -> Bool {
+  require 0 <= at < pieces.size
+
+  before = pieces[..at].last_where(other => other.is_code())
+  after = pieces[at + 1..].first_where(other => other.is_code())
+  (before is none or (before is some(:token(last)) and last.text is ";" | "(" | ")"))
+    and not (after is some(:token(next)) and next.text.upper_ascii() is "ON" | "OF" | "WHERE")
 }
