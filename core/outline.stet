@@ -133,6 +133,7 @@ fn verb_mark(before: Str, verb: Str, after: Str) -> Mark {
     ("THEN" | "DO", "UPDATE", "SET") => :action
     ("THEN", "DELETE", "" | ";" | ")" | "WHEN" | "OUTPUT" | "RETURNING") => :action
     (_, "DELETE", "WHERE") => :action
+    ("" | ";" | "(" | ")", _, "OF") => :write  // A table may have that name.
     ("FOR" | "KEY" | "GRANT" | "REVOKE" | "BEFORE" | "AFTER" | "OF" | "OR" | ",", _, _) =>
       :other_clause
     ("ON", _, "CASCADE" | "RESTRICT" | "SET" | "NO" | "CURRENT_TIMESTAMP" | "NOW") => :other_clause
@@ -167,13 +168,13 @@ spec fn is_verb(pieces: [Piece], at: Int) -> Bool {
   is_keyword(pieces, at, "UPDATE") or is_keyword(pieces, at, "DELETE")
 }
 
-// It comes first, after another statement, or in or after a WITH query. `UPDATE ON` and `UPDATE OF`
-// are events or privileges, and `DELETE WHERE` is part of Oracle's MERGE.
+// It comes first, after another statement, or in or after a WITH query. `UPDATE ON` is an event or
+// a privilege, and `DELETE WHERE` is part of Oracle's MERGE.
 spec fn begins_statement(pieces: [Piece], at: Int) -> Bool {
   require 0 <= at < pieces.size
 
   before = pieces[..at].last_where(other => other.is_code())
   after = pieces[at + 1..].first_where(other => other.is_code())
   (before is none or (before is some(:token(last)) and last.text is ";" | "(" | ")"))
-    and not (after is some(:token(next)) and next.text.upper_ascii() is "ON" | "OF" | "WHERE")
+    and not (after is some(:token(next)) and next.text.upper_ascii() is "ON" | "WHERE")
 }

@@ -30,6 +30,7 @@ test "a write whose filters have all dropped out is refused, unless that's allow
 test "a write needs a WHERE of its own, which names something" {
   text: Literal = each(
     "DELETE FROM t",
+    "UPDATE of SET a = 1",
     "DELETE FROM t; SELECT 1 WHERE a",
     "DELETE FROM t SELECT 1 WHERE a",
     "DELETE FROM t DELETE FROM u WHERE a",
@@ -54,6 +55,9 @@ test "other uses of UPDATE and DELETE are left alone" {
     "MERGE INTO t USING u ON a = b WHEN MATCHED AND c THEN DELETE WHEN MATCHED THEN UPDATE SET a = 1",
     "CREATE TABLE t (a int REFERENCES u ON DELETE CASCADE ON UPDATE SET NULL)",
     "CREATE TRIGGER g AFTER UPDATE OR DELETE ON t EXECUTE FUNCTION f()",
+    "CREATE TRIGGER g UPDATE OF a ON t BEGIN SELECT 1; END",
+    "CREATE TRIGGER g DELETE ON t BEGIN SELECT 1; END",
+    "CREATE TEMPORARY TABLE t (a int) ON COMMIT DELETE ROWS",
     "GRANT UPDATE, DELETE ON t TO clerk",
   )
 
