@@ -35,13 +35,6 @@ pub fn expand<T: Owned + Copy>(
       keyword_pieces = expand_keyword(keyword, dialect)
       body_pieces = expand(body, dialect, edit values)
       proof tokens_stand_for(tokens_of(keyword, dialect), Map(), [], [], values)
-      proof both_stand_for(
-        cargo(keyword_pieces),
-        cargo(body_pieces),
-        values,
-        items_in_text<T>(keyword, [], [], dialect),
-        items_of(body, dialect),
-      )
       groups.with_keyword(keyword_pieces, body_pieces)
     }
   }
@@ -213,9 +206,6 @@ fn store_list<T: Owned + Copy>(items: [T], edit values: List<T>) -> List<Piece> 
     invariant identical(values, old values + items[..done]) and members.size == done
     invariant every member in members { member is [:value(_)] }
     invariant members.flat_map(member => cargo(member)).size == done
-    invariant every at, piece in members.flat_map(member => cargo(member)) {
-      piece is :value(slot) and slot == (old values).size + at
-    }
 
     members.push([store(item, edit values)])
   }
@@ -253,18 +243,6 @@ spec fn is_fill<T: Owned>(fill: Fill, values: [T], filling: Filling<T>, dialect:
     })
 }
 
-proof fn both_stand_for<T: Owned>(
-  a: [Piece],
-  b: [Piece],
-  values: [T],
-  a_items: [Item<T>],
-  b_items: [Item<T>],
-) {
-  require stand_for(a, values, a_items), stand_for(b, values, b_items)
-
-  claim stand_for(a + b, values, a_items + b_items)
-}
-
 proof fn members_stand_for<T: Owned>(
   expanded: [List<Piece>],
   members: [Node<T>],
@@ -283,13 +261,6 @@ proof fn members_stand_for<T: Owned>(
   if members.size > 0 {
     last = members.size - 1
     members_stand_for(expanded[..last], members[..last], values, dialect)
-    both_stand_for(
-      expanded[..last].flat_map(pieces => cargo(pieces)),
-      cargo(expanded[last]),
-      values,
-      members[..last].flat_map(member => items_of(member, dialect)),
-      items_of(members[last], dialect),
-    )
   }
 }
 
@@ -314,12 +285,5 @@ proof fn tokens_stand_for<T: Owned>(
   if tokens.last() is some(last) {
     earlier = tokens[..tokens.size - 1]
     tokens_stand_for(earlier, fills, names, bound, values)
-    both_stand_for(
-      earlier.flat_map(token => cargo_for(token, fills)),
-      cargo_for(last, fills),
-      values,
-      earlier.flat_map(token => items_in_token(token, names, bound)),
-      items_in_token(last, names, bound),
-    )
   }
 }

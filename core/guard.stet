@@ -147,6 +147,7 @@ fn has_lost_filters(marks: [Mark], start: Place) -> Bool {
 
     invariant needed <= 3 and (given >= 3 or not has_left(before, marks[..at], 3))
 
+    // A place that suits its path is never more lenient than the weights are.
     proof weighs_rightly(place, path)
     proof follows_mark(place, outer, path, mark)
     if mark is :value | :kept_filter { given = max(given, place.gives) }

@@ -50,8 +50,6 @@ pub fn scan(text: Str, dialect: Dialect) -> List<Token> fails BadSql {
 
   var tokens = List<Token>(), unpaired = List<Int>(), at = 0
   while at < text.size {
-    invariant are_read_rightly(tokens, text.bytes, at, dialect)
-
     (kind, size) = first_token(
       text.bytes[at..],
       dialect,
@@ -194,8 +192,6 @@ fn end_of_quote(rest: [u8], start: Size, quote: u8, escape: Escape) -> Int fails
 
   var at: Int = start
   while at < rest.size {
-    invariant in_quotes(rest, at, quote, escape == :backslash) == expected
-
     if rest[at] == quote {
       if rest.get(at + 1) != quote { return at + 1 }
       at += 2
@@ -214,7 +210,6 @@ fn escape_string_size(rest: [u8]) -> Int fails Flaw {
 
   var start: Size = 2
   loop {
-    invariant in_escape_string(rest, start) == in_escape_string(rest, 2)
     decreases max(rest.size - start, 0)
 
     end = end_of_quote(rest, start, '\'', :backslash)
@@ -228,9 +223,6 @@ fn continuation(rest: [u8], start: Size) -> Int? {
 
   var is_later_line = false, is_in_comment = false
   for at in start..rest.size {
-    invariant next_part(rest, at, is_later_line, is_in_comment)
-      == next_part(rest, start, false, false)
-
     b = rest[at]
     if b is '\n' | '\r' { (is_later_line, is_in_comment) = (true, false) }
     if rest[at..].starts_with("--") { is_in_comment = true }

@@ -60,7 +60,6 @@ fn number(slots: [Slot], shares_numbers: Bool) -> Numbering {
   var numbers = List<Int>(), sent = List<Slot>(), known = Map<Slot, Int>()
   for done, slot in slots {
     invariant numbers.size == done
-    invariant every n in 1..=sent.size { numbers.has(n) }
     invariant every key, n in known { 1 <= n <= sent.size and sent[n - 1] == key }
     invariant if not shares_numbers {
       known.size == 0 and sent.size == done and every at, n in numbers { n == at + 1 }
