@@ -1,0 +1,167 @@
+// No proof says which words SQL has, so these tests try the ones that the package knows.
+
+import fragments { Fragment, Refusal, clause, list, nested, sequence, sql }
+import ./helpers { absent, shown, with_x }
+
+fn in_sequence(parts: List<Fragment<Int>>) -> Text { shown(sequence(parts), :mysql) }
+
+test "each word that follows a condition shows that a WHERE has none" {
+  rest: [Literal] = [
+    "FETCH FIRST 1 ROW ONLY",
+    "QUALIFY b",
+    "OPTION (RECOMPILE)",
+    "WITH CHECK OPTION",
+    "INTO v",
+    "OUTPUT b",
+    "INTERSECT SELECT 2",
+    "EXCEPT SELECT 2",
+    "MINUS SELECT 2",
+    "JOIN v",
+    "STRAIGHT_JOIN v",
+    "INNER JOIN v",
+    "OUTER APPLY v",
+    "CROSS JOIN v",
+    "NATURAL JOIN v",
+    "RIGHT JOIN v",
+    "FULL OUTER JOIN v",
+    "INSERT INTO v",
+    "UPDATE v SET a = 1 WHERE b",
+    "DELETE FROM v WHERE b",
+    "DO NOTHING",
+    "END",
+    "ELSE 1",
+    "ON CONFLICT DO NOTHING",
+    "SELECT 2",
+    "FROM v",
+    "CONNECT BY b",
+    "START WITH b",
+    "LOCK IN SHARE MODE",
+  ]
+
+  query = sequence<Int>([sql("SELECT 1 WHERE"), absent("a = :x"), sql(each(rest))])
+  expect query.render(:postgres, allow_unfiltered: true) fails Refusal.stray_keyword("WHERE")
+}
+
+test "such a word may also be a column or a function" {
+  condition: Literal = each(
+    "end LIKE b",
+    "end ILIKE b",
+    "end BETWEEN b AND c",
+    "end COLLATE c = b",
+    "INSERT(a, 1, 1, b) = c",
+    "UPDATE(a)",
+  )
+
+  query = sequence<Int>([sql("WHERE"), absent("a = :x AND"), sql(condition)])
+  expect query.render(:mysql, allow_unfiltered: true).text == "WHERE {condition}"
+}
+
+test "a filter doesn't cross another clause that dropped out" {
+  gone: Literal = each(
+    "WHERE a = :x HAVING c",
+    "ON a = :x STRAIGHT_JOIN v",
+    "WHERE a = :x RETURNING c",
+    "WHERE a = :x UPDATE v SET c = d",
+    "WHERE a = :x DELETE v",
+    "WHERE :x BETWEEN",
+  )
+
+  expect in_sequence([sql("FROM t"), absent(gone), sql("AND b")]) fails Refusal.unplaced_filter
+}
+
+test "nor does it take a keyword whose statement or join dropped out" {
+  (owner, filter): (Literal, Literal) = each(
+    ("UPDATE v SET c = :x", "WHERE a = :x"),
+    ("DELETE TOP (:x) FROM v", "WHERE a = :x"),
+    ("JOIN f(:x) v", "ON a = :x"),
+  )
+
+  query = sequence<Int>([sql("FROM t"), absent(owner), absent(filter), sql("AND b")])
+  expect shown(query) fails Refusal.unplaced_filter
+}
+
+fn after_lost_join_filter(rest: Literal) -> Text {
+  in_sequence([
+    sql("DELETE t FROM t JOIN u ON uid = id"),
+    absent("AND a = :x"),
+    with_x(rest, 1),
+    sql("WHERE old"),
+  ])
+}
+
+test "no outer join or table's argument makes up for an inner join's filter" {
+  rest: Literal = each(
+    "RIGHT JOIN v ON k = :x",
+    "FULL JOIN v ON k = :x",
+    "LEFT OUTER JOIN v ON k = :x",
+    "STRAIGHT_JOIN f(:x) v",
+    "CROSS APPLY f(:x) v",
+  )
+
+  expect after_lost_join_filter(rest) fails Refusal.unfiltered_write
+  expect after_lost_join_filter(
+    ", (SELECT DISTINCT ON (k + :x) k FROM v) v"
+  ) fails Refusal.unfiltered_write
+  expect after_lost_join_filter("INNER JOIN v ON k = :x") succeeds
+}
+
+test "a MERGE's conditions are filters, and the values that it inserts aren't" {
+  head = sequence<Int>([sql("MERGE INTO t USING u ON uid = id WHEN MATCHED"), absent("AND a = :x")])
+  insertion = with_x("THEN DELETE WHEN NOT MATCHED THEN INSERT VALUES (:x)", 1)
+  expect in_sequence([head, with_x("AND b = :x THEN DELETE", 1)]) succeeds
+  expect in_sequence([head, insertion]) fails Refusal.unfiltered_write
+}
+
+test "a write doesn't get the WHERE of a next statement that has no semicolon" {
+  next: Literal = each(
+    "INSERT INTO v VALUES (1) ON CONFLICT (a) WHERE b DO NOTHING",
+    "MERGE INTO v USING u ON a = b WHEN MATCHED THEN UPDATE SET a = 1 WHERE c",
+  )
+
+  expect in_sequence([sql("DELETE FROM t"), sql(next)]) fails Refusal.unfiltered_write
+}
+
+test "actions, events and privileges need no WHERE" {
+  text: Literal = each(
+    "MERGE INTO t USING u ON a = b WHEN MATCHED THEN DELETE OUTPUT a",
+    "MERGE INTO t USING u ON a = b WHEN MATCHED THEN DELETE RETURNING a",
+    "MERGE INTO t USING u ON (a = b) WHEN MATCHED THEN UPDATE SET a = 1 DELETE WHERE 1 = 1",
+    "REVOKE UPDATE, SELECT ON t FROM clerk",
+    "CREATE TRIGGER g BEFORE UPDATE OR DELETE OR INSERT ON t EXECUTE FUNCTION f()",
+    "CREATE TRIGGER g INSTEAD OF UPDATE OR INSERT ON t EXECUTE FUNCTION f()",
+    "CREATE TABLE t (a int REFERENCES u ON DELETE RESTRICT ON UPDATE NO ACTION)",
+    "CREATE TABLE t (a timestamp ON UPDATE CURRENT_TIMESTAMP, b timestamp ON UPDATE now())",
+  )
+
+  expect shown(sql(text)) == "{text} []"
+}
+
+test "an empty list of rows has their width, wherever a condition can begin" {
+  text: Literal = each(
+    "SELECT (a, b) IN (:x)",
+    "HAVING (a, b) IN (:x)",
+    "ON (a, b) IN (:x)",
+    "WHEN (a, b) IN (:x)",
+    "c AND (a, b) IN (:x)",
+    "c OR (a, b) IN (:x)",
+    "NOT (a, b) IN (:x)",
+    "c, (a, b) IN (:x)",
+    "((a, b) IN (:x))",
+  )
+
+  expect shown(sql<Int>(text, [list("x", [])]), :mysql).contains("(SELECT NULL, NULL FROM")
+}
+
+test "no keyword's neighbor splits the condition after it" {
+  (keyword, body): (Literal, Literal) = (each("OR", "HAVING", "ON"), each("a OR b", "a XOR b"))
+  expect shown(clause(keyword, sql(body))) == "{keyword} ({body}) []"
+
+  around: Literal = each("NOT :f", "c AND :f", ":f AND c")
+  expect shown(sql<Int>(around, [nested("f", sql(body))]))
+    == "{around.replace(":f", "({body})")} []"
+}
+
+test "a nested fragment after an AND may lose its first filter" {
+  filters = sequence([absent("a = :x"), sql<Int>("AND b")])
+  expect shown(sql("c AND :f", [nested("f", filters)])) == "c AND b []"
+}
