@@ -45,6 +45,10 @@ pub type Binding<T: Owned> { inner: tree.Binding<T> }
 // Handwritten SQL, with one binding for each `:name` in it. The text has to be written in your
 // source, so that data can't get into it.
 pub fn sql<T: Owned>(text: Literal, take bindings: List<Binding<T>> = []) -> Fragment<T> {
+  claim result.node is :text(written, bound)
+    and written == text
+    and identical(bound, (old bindings).map(binding => binding.inner))
+
   var inner = List<tree.Binding<T>>()
   for binding in take bindings { inner.push(binding.inner) }
   Fragment { node: :text(text, inner) }
@@ -99,6 +103,10 @@ pub fn sequence<T: Owned>(take members: List<Fragment<T>>) -> Fragment<T> {
 }
 
 fn group<T: Owned>(joiner: Joiner, take members: List<Fragment<T>>) -> Fragment<T> {
+  claim result.node is :group(used, joined)
+    and used == joiner
+    and identical(joined, (old members).map(member => member.node))
+
   var nodes = List<tree.Node<T>>()
   for member in take members { nodes.push(member.node) }
   Fragment { node: :group(joiner, nodes) }

@@ -3,8 +3,8 @@
 import ./dialect { Dialect }
 import ./groups { Joiner, has_filter_word }
 import ./meaning {
-  Item, carries, drops_out, is_absent, is_gone, is_whole, is_whole_filling, items_in_filling,
-  items_in_token, items_in_text, items_of, loses_filter, filling_loses_filter, is_filter_word,
+  Item, carries, drops_out, filling_loses_filter, is_absent, is_filter_word, is_gone, is_whole,
+  is_whole_filling, items_in_filling, items_in_text, items_in_token, items_of, loses_filter,
   stand_for, tokens_of,
 }
 import ./piece { Piece, cargo, has_substance, is_empty, is_intact }
@@ -18,6 +18,8 @@ pub fn expand<T: Owned + Copy>(
   dialect: Dialect,
   edit values: List<T>,
 ) -> List<Piece> {
+  // The pieces come to what core/meaning.stet says of the tree. The helpers below each claim their
+  // own case of this, since they're part of the recursion.
   claim if succeeds {
     is_expansion(result, values, items_of(node, dialect), drops_out(node, dialect))
   }

@@ -123,6 +123,7 @@ pub spec fn is_filter_word(token: Token) -> Bool {
 // The scanner has claims of its own.
 pub spec fn tokens_of(text: Str, dialect: Dialect) -> [Token] { scanned(text, dialect) else [] }
 
+// The result is optional so that a recursive spec can use it (`stet doc PROVE-MORE.grows`).
 pub fn scanned(text: Str, dialect: Dialect) -> List<Token>? {
   scan(text.trim(), dialect) catch _ { none }
 }

@@ -19,6 +19,9 @@ pub fn Token.spells(self, text: Str) -> Bool {
 }
 
 pub fn Token.blank_name(self) -> Text? {
+  claim (result is not none) == (@kind == :blank)
+  claim if result is some(name) and @text.starts_with(":") { name.bytes == @text.bytes[1..] }
+
   if @kind == :blank { @text.trim_prefix(":") } else { none }
 }
 
@@ -76,6 +79,7 @@ fn first_token(rest: [u8], dialect: Dialect, follows_word: Bool) -> (Kind, Int) 
   require rest.size > 0
 
   claim if succeeds { 0 < result.1 <= rest.size }
+  claim if succeeds and result.0 == :blank { rest[0] == ':' and result.1 > 1 }
   claim if succeeds { is_read_rightly(result.0, result.1, rest, dialect) }
   claim if opening(rest, dialect) is not :unclosed {
     not fails :unclosed_quote and not fails :unclosed_comment

@@ -24,6 +24,12 @@ pub fn Template.new(text: Str, bound: [Text], dialect: Dialect) -> Template fail
       and (result.tokens == found or result.tokens == found + [Token { kind: :space, text: "\n" }])
   }
 
+  // It never ends inside a line comment.
+  claim if succeeds and result.tokens is [.., final] and final.kind == :comment {
+    final.text.starts_with("/*")
+  }
+
+  // Each blank has exactly one binding, and each binding has a blank.
   claim if succeeds { bound.all_distinct(name => name) }
   claim if succeeds {
     every name in bound { result.tokens.any(token => token.blank_name() == name) }
@@ -91,11 +97,12 @@ pub fn Template.fill(self, fills: Map<Text, Fill>, dialect: Dialect) -> List<Pie
     result.has(:dropped_filter)
   }
 
+  // A clause's keyword, which has no blanks, keeps the word that makes it a filter's.
   claim if succeeds and fills.is_empty() and @tokens.any(token => is_filter_word(token)) {
     groups.has_filter_word(result)
   }
 
-  // An empty list needs an `IN (…)` around it.
+  // A text of nothing but blanks can't take an empty list.
   claim if succeeds and not is_absent and @tokens.all(token => token.kind is :space | :blank) {
     every token in @tokens {
       if token.blank_name() is some(name) { fills.get(name) is not some(:empty) }
