@@ -59,6 +59,7 @@ test "no other value in a join makes up for a filter" {
   (gone, text): (Literal, Literal) = each(
     ("AND a = :x", "DELETE t FROM t JOIN u ON k = :k WHERE t.id = u.id :f"),
     ("WHERE a = :x", "DELETE FROM t WHERE id IN (SELECT id FROM u JOIN v ON k = :k :f)"),
+    ("HAVING a = :x", "DELETE FROM t WHERE id IN (SELECT id FROM u JOIN v ON k = :k :f)"),
     ("ON a = :x", "DELETE t FROM t JOIN u :f LEFT JOIN v ON k = :k WHERE t.id = u.id"),
     ("JOIN u ON a = :x", "DELETE t FROM t LEFT JOIN v ON k = :k :f WHERE old"),
     ("AND a = :x", "DELETE t FROM t JOIN u ON uid = id :f JOIN g(:k) v WHERE old"),

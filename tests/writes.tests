@@ -38,6 +38,7 @@ test "a write needs a WHERE of its own, which names something" {
     "IF a THEN DELETE FROM t; END IF",
     "DELETE FROM t WHERE 1 = 1 RETURNING id",
     "UPDATE t SET a = 1 WHERE (true) AND 1",
+    "UPDATE t SET a = 1 WHERE 0 OR NOT 0",
   )
 
   expect shown(sql(text)) fails Refusal.unfiltered_write
