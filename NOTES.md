@@ -1,5 +1,9 @@
 # Notes
 
+## Open questions
+- Should a write be refused if an empty `IN (:ids)` begins its fragment? A NOT in the fragment before it isn't seen, so `id NOT` and then `IN (:keep)` deletes every row when there's nothing to keep, and is a syntax error in Postgres. Refusing would also stop `id` and then `IN (:ids)`, which is harmless. Today both pass.
+- Should a fragment drop out if only a comment is left of it? Today the comment is kept, so in `commas` it leaves a comma that the database rejects.
+
 ## Rules that must always hold
 1. A value that I bind never appears in the statement's text.
 2. Every placeholder gets the value that I bound to its blank, in every database's style.
@@ -14,6 +18,7 @@
 - An OR group with no members is removed like any other, and the query matches more. Use a membership list for "any of these values".
 - A write's `WHERE 1 = 1` or `WHERE TRUE` counts as no WHERE.
 - Once a filter has dropped out of a write, another has to be left: a member of an AND or OR group, a bound value in a condition, or an empty `IN`. Other handwritten text may only join tables, so `WHERE expired` followed by a dropped `AND` is refused. Put both in `all_of`.
+- A value in a LIMIT, OFFSET, FETCH, GROUP BY, ORDER BY or RETURNING is no filter. One in a clause that the package doesn't know is taken for part of the WHERE before it.
 - Filters that drop out of a write's subqueries and WITH queries count too, apart from a subquery in SET.
 - So do those that drop out of a join's ON, with or without the join. A filter that's left in an ON makes up only for those, and one in an outer join's ON only for an outer join's.
 - A filter counts wherever it was in the fragment that dropped out, as in `GROUP BY a HAVING n > :n`. A whole absent `JOIN … USING`, NATURAL JOIN, INTERSECT or EXCEPT counts as one too, and a whole UNION or `ON CONFLICT` doesn't.
@@ -24,10 +29,11 @@
 - A handwritten AND or OR whose filter is absent passes to a next filter that has none, and is refused as stray before one that has its own. A handwritten NOT never passes to the next filter.
 - `unfiltered_write` comes before `stray_keyword` and `unplaced_filter`, unless it's allowed.
 - A fragment has to close its own strings, comments and parentheses. Its text and its names are checked even while it's absent.
-- Space around a fragment is trimmed, and one with only space drops out. A comment is kept, and a final line comment gets a newline.
+- Space around a fragment is trimmed, and one with only space left drops out. A comment is kept, and a final line comment gets a newline.
 - A nested condition gets parentheses if an AND or a NOT beside its blank would split it. So does a clause's body after AND, OR or NOT, and one with an OR after WHERE, HAVING or ON. A `sequence` adds none.
 - An empty `commas` group that's all of an `IN (…)` is an empty membership list.
 - A blank's name is case-sensitive. `::` is never a blank, and in Postgres nor is a colon straight after a word, as in `xs[low:high]`. Write `xs[: high]` for an open slice.
 - Strings are read by each database's default settings, so a backslash escapes only in MySQL and in Postgres's `E'…'`, with any string on a later line that continues it.
+- In MySQL, `--` straight before a nested fragment is written `- -`, so that it doesn't become a comment.
 - MySQL's `/*! … */` comments are refused, since the server's version decides whether they run.
 - A database's limit on the number of values isn't checked.
