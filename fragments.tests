@@ -51,7 +51,7 @@ test "however fragments meet, no placeholder ends up in a string or a comment" (
 // A text's strings, quoted names and comments, with `filling` for each blank.
 fn landmarks(text: Str, filling: [Text], dialect: Dialect) -> List<Text> {
   var found = List<Text>()
-  for token in scanner.scan(text.trim(), dialect) {
+  for token in scanner.scan(text, dialect) {
     if token.kind == :blank { found.extend(filling) }
     if token.kind is :quoted | :comment { found.push(token.text) }
   }
@@ -76,8 +76,8 @@ test "each database reads back just the strings, comments and placeholders that 
 
   part = sequence([jumble(inner, optional<Int>("x", if is_present { 7 } else { none }))])
   statement = jumble(outer, nested("x", part)).render(dialect, true) catch _ { return }
-  in_part = landmarks(jumbled_text(inner), ["value"], dialect)
-  written = landmarks(jumbled_text(outer), if is_present { in_part } else { [] }, dialect)
+  in_part = landmarks(jumbled_text(inner).trim(), ["value"], dialect)
+  written = landmarks(jumbled_text(outer).trim(), if is_present { in_part } else { [] }, dialect)
   expect landmarks(statement.text.replace(marker, ":p"), ["value"], dialect)
     == written.map(text => text.replace(marker, ":p"))
 }

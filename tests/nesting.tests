@@ -20,6 +20,7 @@ test "a clause that drops out leaves a gap" {
   gone = each(clause("WHERE", filters(none)), sequence([filters(none)]), sql<Int>(""))
   expect around("SELECT * FROM t :inner ORDER BY a", gone) == "SELECT * FROM t ORDER BY a []"
   expect around("SELECT * FROM t :inner", gone) == "SELECT * FROM t []"
+  expect around("SELECT 1 -- why \n:inner", gone) == "SELECT 1 -- why \n []"
   expect around("1 - :inner-1", gone) == "1 - -1 []"
   expect around("SELECT (1 -- why\n:inner)", gone) == "SELECT (1 -- why\n) []"
 }
