@@ -29,6 +29,7 @@
 - A handwritten AND or OR whose filter is absent passes to a next filter that has none, and is refused as stray before one that has its own. A handwritten NOT never passes to the next filter.
 - `unfiltered_write` comes before `stray_keyword` and `unplaced_filter`, unless it's allowed.
 - A fragment has to close its own strings, comments and parentheses. Its text and its names are checked even while it's absent.
+- So in Postgres, an `E'…'` that another fragment's string would continue on a later line is refused as unclosed.
 - Space around a fragment is trimmed, and one with only space left drops out. A comment is kept, and a final line comment gets a newline.
 - A nested condition gets parentheses if an AND or a NOT beside its blank would split it. So does a clause's body after AND, OR or NOT, and one with an OR after WHERE, HAVING or ON. A `sequence` adds none.
 - An empty `commas` group that's all of an `IN (…)` is an empty membership list.

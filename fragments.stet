@@ -129,14 +129,16 @@ pub fn Fragment.render<T: Owned + Copy>(
   claim if succeeds { result.has_items(items_of(@node, dialect), dialect) }
   claim if drops_out(@node, dialect) { fails }
 
-  // If nothing drops out, the expanded fragments are written as they are. Only a mistake in one of
+  // If nothing drops out, the expanded fragments are written as they are. Only a mistake in
   // them, or the check on writes, can stop that.
   claim before statement.assemble(written, _, _) {
     not is_whole(@node, dialect) or any close_gaps(expanded) returned _ { written == expanded }
   }
 
   claim if is_whole(@node, dialect) and fails {
-    expand failed or (fails Refusal.unfiltered_write and not allow_unfiltered)
+    expand failed
+      or statement.check_string_ends failed
+      or (fails Refusal.unfiltered_write and not allow_unfiltered)
   }
 
   // Unless that's allowed, nothing is written out that hasn't passed the check on writes.
@@ -157,5 +159,6 @@ pub fn Fragment.render<T: Owned + Copy>(
   }
 
   if objection is some(why) { fail why }
+  statement.check_string_ends(pieces)
   statement.assemble(pieces, values, dialect)
 }

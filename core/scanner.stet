@@ -222,7 +222,7 @@ fn escape_string_size(rest: [u8]) -> Int fails Flaw {
 }
 
 // The position of a quote on a later line, if only spaces and line comments come before it.
-fn continuation(rest: [u8], start: Size) -> Int? {
+pub fn continuation(rest: [u8], start: Size) -> Int? {
   claim result == next_part(rest, start, false, false)
 
   var is_later_line = false, is_in_comment = false

@@ -3,6 +3,7 @@
 import ./dialect { Dialect }
 import ./meaning { Item, carries }
 import ./piece { Piece, Slot }
+import ./scanner { BadSql, Token, continuation }
 
 pub data Statement<T: Owned> { text: Text, values: List<T> }
 
@@ -33,6 +34,27 @@ pub fn assemble<T: Owned + Copy>(pieces: [Piece], values: [T], dialect: Dialect)
     text: spell(pieces, numbering.numbers, dialect),
     values: numbering.sent.map(slot => values[slot]),
   }
+}
+
+// In Postgres, another fragment's string could continue an `E'…'`, and would get its escapes.
+pub fn check_string_ends(pieces: [Piece]) fails BadSql {
+  for at, piece in pieces {
+    :token(Token { kind: :quoted, text }) = piece else continue
+    if text.bytes is ['e' | 'E', ..] and continuation(up_to_code(pieces[at + 1..]), 0) is not none {
+      fail BadSql { flaw: :unclosed_quote, text, at: 0 }
+    }
+  }
+}
+
+// The text of the tokens up to the end of the first code.
+fn up_to_code(pieces: [Piece]) -> Text {
+  var text = ""
+  for piece in pieces {
+    if piece is :token(token) { text.add(token.text) }
+    if piece.is_code() { break }
+  }
+
+  text
 }
 
 fn slots_of(pieces: [Piece]) -> List<Slot> {

@@ -1,6 +1,6 @@
 import fragments {
-  Fragment, Refusal, all_of, clause, commas, nested, optional, optional_nested, sequence, sql,
-  value,
+  BadSql, Fragment, Refusal, all_of, clause, commas, nested, optional, optional_nested, sequence,
+  sql, value,
 }
 import ./helpers { shown }
 
@@ -49,6 +49,18 @@ test "tokens don't merge where fragments meet" {
   expect around("1-:inner*2", sql("-1/")) == "1- -1/ *2 []"
   expect around("'a':inner'c'", sql("'b'")) == "'a' 'b' 'c' []"
   expect around("f(:inner)", sql("a -- why")) == "f(a -- why\n) []"
+}
+
+test "one fragment's string can't continue another's E string in Postgres" {
+  (outer, inner): (Literal, Literal) = each(
+    (":inner \n's'", "e's'"),
+    (":inner -- why\n'\\'", "E's'"),
+    ("E's'\n:inner", `'\'`),
+    ("E's' :inner\n'\\'", ""),
+  )
+
+  expect around(outer, sql(inner)) fails BadSql { flaw: :unclosed_quote, .. }
+  expect around(":inner\n|| '\\'", sql("E's'")) == "E's'\n|| '\\' []"
 }
 
 test "two minus signs before a blank don't become a comment in MySQL" {
