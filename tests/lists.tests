@@ -1,4 +1,6 @@
-import fragments { Dialect, Refusal, commas, list, nested, optional_list, sequence, sql, value }
+import fragments {
+  Dialect, Refusal, all_of, clause, commas, list, nested, optional_list, sequence, sql, value,
+}
 import ./helpers { absent, shown }
 
 fn with_no_ids(text: Literal, dialect: Dialect) -> Text {
@@ -71,4 +73,19 @@ test "an empty list makes up for a lost filter only where a value would, in ever
 
   expect without_owner(text, dialect) fails Refusal.unfiltered_write
   expect without_owner("DELETE FROM t WHERE id IN (:ids) :f", dialect) succeeds
+}
+
+test "an empty NOT IN is one even if its NOT is in another fragment" {
+  in_keep = sql<Int>("IN (:keep)", [list("keep", [])])
+  filter = each(sequence([sql<Int>("id NOT"), in_keep]), sql("id NOT :f", [nested("f", in_keep)]))
+  deletion = sequence<Int>([sql("DELETE FROM t WHERE"), each(filter, all_of([filter]))])
+  expect shown(deletion, :sqlite) fails Refusal.unfiltered_write
+  expect shown(filter) == `id <> ALL ('{}') []`
+}
+
+test "an IN is empty too if all that it held was a clause or a sequence that dropped out" {
+  rows = nested("rows", each(clause("VALUES", commas<Int>([])), sequence([absent("SELECT :x")])))
+  deletion = sql("DELETE FROM t WHERE id NOT IN (:rows)", [rows])
+  expect shown(deletion, :sqlite) fails Refusal.unfiltered_write
+  expect shown(sql("id IN (:rows)", [rows])) == `id = ANY ('{}') []`
 }
