@@ -297,3 +297,50 @@ test "a write's lost filter counts whichever of its neighbors drop out with it" 
     expect deletion.render(:sqlite).values == [7]
   }
 }
+
+// Each may be cut into fragments at any of its bars.
+const membership_parts: [Str] = [
+  "id|IN (:x)",
+  "id|NOT|IN (:x)",
+  "(a, b)|not|/* why */|in (:x)|AND|c",
+  "c|OR|coalesce|(a, b)|IN (:x)",
+]
+
+fn outcome_of(fragment: Fragment<Int>, dialect: Dialect) -> Text {
+  (fragment.render(dialect).text) catch Refusal(why) { "{why}" }
+}
+
+test "an empty list is treated the same however it's made, and wherever its filter is cut" (
+  cuts: [Bool; 6],
+  is_nested: Bool,
+  dialect: Dialect,
+) {
+  parts = each(membership_parts).split('|').list()
+  no_items = each(
+    list<Int>("x", []),
+    nested("x", commas<Int>([])),
+    nested("x", sequence<Int>([])),
+    nested("x", clause("VALUES", commas<Int>([]))),
+  )
+
+  var cut = sequence<Int>([]), start = 0
+  for at in 0..parts.size {
+    if not cuts[at] and at < parts.size - 1 { continue }
+    text = parts[start..at + 1].join(" ")
+    bindings: List<tree.Binding<Int>> = if text.contains(":x") { [no_items.inner] } else { [] }
+    next = Fragment { node: :text(text, bindings) }
+    cut = if is_nested and start > 0 {
+      sql(":f :g", [nested("f", cut), nested("g", next)])
+    } else {
+      sequence([cut, next])
+    }
+
+    start = at + 1
+  }
+
+  whole = Fragment { node: :text(parts.join(" "), [list<Int>("x", []).inner]) }
+  for head in [sql<Int>("SELECT 1 WHERE"), sql<Int>("DELETE FROM t WHERE")] {
+    expect outcome_of(sequence([head, all_of([cut])]), dialect)
+      == outcome_of(sequence([head, all_of([whole])]), dialect)
+  }
+}
