@@ -1,7 +1,6 @@
 # Notes
 
 ## Open questions
-- Should a write be refused if an empty `IN (:ids)` begins its fragment? A NOT in the fragment before it isn't seen, so `id NOT` and then `IN (:keep)` deletes every row when there's nothing to keep, and is a syntax error in Postgres. Refusing would also stop `id` and then `IN (:ids)`, which is harmless. Today both pass.
 - Should a fragment drop out if only a comment is left of it? Today the comment is kept, so in `commas` it leaves a comma that the database rejects.
 
 ## Rules that must always hold
@@ -31,8 +30,8 @@
 - A fragment has to close its own strings, comments and parentheses. Its text and its names are checked even while it's absent.
 - So in Postgres, an `E'…'` that another fragment's string would continue on a later line is refused as unclosed.
 - Space around a fragment is trimmed, and one with only space left drops out. A comment is kept, and a final line comment gets a newline.
-- A nested condition gets parentheses if an AND or a NOT beside its blank would split it. So does a clause's body after AND, OR or NOT, and one with an OR after WHERE, HAVING or ON. A `sequence` adds none.
-- An empty `commas` group that's all of an `IN (…)` is an empty membership list.
+- A nested condition gets parentheses if an AND or a NOT beside its blank would split it. So does a clause's body after AND, OR or NOT, and one with an OR after WHERE, HAVING or ON. A `sequence` adds none, and none go inside NOT IN, NOT LIKE or NOT BETWEEN.
+- Any `IN (…)` that has nothing in it is an empty membership list, even if it was written that way or held a nested fragment that dropped out.
 - A blank's name is case-sensitive. `::` is never a blank, and in Postgres nor is a colon straight after a word, as in `xs[low:high]`. Write `xs[: high]` for an open slice.
 - Strings are read by each database's default settings, so a backslash escapes only in MySQL and in Postgres's `E'…'`, with any string on a later line that continues it.
 - In MySQL, `--` straight before a nested fragment is written `- -`, so that it doesn't become a comment.

@@ -8,6 +8,7 @@ import ./core/gaps { Closed, close_gaps }
 import ./core/groups { Joiner }
 import ./core/guard { has_unfiltered_write }
 import ./core/meaning { drops_out, is_whole, items_of, loses_filter }
+import ./core/membership { write_empty_lists }
 import ./core/outline { outline_of }
 import ./core/piece { is_empty }
 import ./core/refusal
@@ -129,10 +130,12 @@ pub fn Fragment.render<T: Owned + Copy>(
   claim if succeeds { result.has_items(items_of(@node, dialect), dialect) }
   claim if drops_out(@node, dialect) { fails }
 
-  // If nothing drops out, the expanded fragments are written as they are. Only a mistake in
-  // them, or the check on writes, can stop that.
+  // If nothing drops out, the expanded fragments are written as they are, but for empty lists. Only
+  // a mistake in them, or the check on writes, can stop that.
   claim before statement.assemble(written, _, _) {
-    not is_whole(@node, dialect) or any close_gaps(expanded) returned _ { written == expanded }
+    not is_whole(@node, dialect) or any close_gaps(expanded) returned _ {
+      write_empty_lists(expanded, dialect) returned written
+    }
   }
 
   claim if is_whole(@node, dialect) and fails {
@@ -152,8 +155,10 @@ pub fn Fragment.render<T: Owned + Copy>(
   }
 
   var values = List<T>()
-  Closed { pieces, refusal: objection } = close_gaps(expand(@node, dialect, edit values))
-  if is_empty(pieces) { fail Refusal.empty_statement }
+  flat = expand(@node, dialect, edit values)
+  if is_empty(flat) { fail Refusal.empty_statement }
+  Closed { pieces: closed, refusal: objection } = close_gaps(flat)
+  pieces = write_empty_lists(closed, dialect)
   if not allow_unfiltered and has_unfiltered_write(outline_of(pieces)) {
     fail Refusal.unfiltered_write
   }

@@ -56,7 +56,7 @@ fn expand_keyword(keyword: Str, dialect: Dialect) -> List<Piece> {
     has_filter_word(result)
   }
 
-  Template.new(keyword, [], dialect).fill(Map(), dialect)
+  Template.new(keyword, [], dialect).fill(Map())
 }
 
 fn expand_group<T: Owned + Copy>(
@@ -168,7 +168,7 @@ fn expand_text<T: Owned + Copy>(
   prove if has_loss and has_absent { scanned.drops_filter(fills) }
   prove if has_loss and not has_absent { scanned.tokens.any(token => brings_drop(token, fills)) }
   proof tokens_stand_for(scanned.tokens, fills, names, bound, values)
-  pieces = scanned.fill(fills, dialect)
+  pieces = scanned.fill(fills)
   prove if not has_absent and is_hollow { not scanned.tokens.any(token => stays(token, fills)) }
   prove if not has_absent and not is_hollow { scanned.tokens.any(token => stays(token, fills)) }
   pieces

@@ -1,8 +1,9 @@
 // Joins the expanded members of a group, leaving out the empty ones.
 
 import ./gaps { needs_repair }
-import ./keywords { was_filter }
+import ./keywords { completes_not, was_filter }
 import ./meaning { is_filter_word }
+import ./membership { has_empty_list }
 import ./piece {
   Piece, cargo, ellipsis, gap_of, has_gap, has_outer, has_substance, is_empty, is_intact, last_code,
   space, symbol, word,
@@ -86,11 +87,13 @@ pub fn join_filters(joiner: Joiner, take members: List<List<Piece>>) -> List<Pie
   if is_empty(joined) { [:gap([ellipsis()]), :dropped_filter] } else { enclose(joined) }
 }
 
-// One that has lost a filter of its own, as a subquery can, may no longer filter anything.
+// One that has lost a filter of its own, as a subquery can, may no longer filter anything. An
+// empty list gets its own record later.
 fn marked_if_whole(take filter: List<Piece>) -> List<Piece> {
   claim if (old filter).has(:dropped_filter) { result == old filter }
 
-  if not filter.has(:dropped_filter) and not needs_repair(filter) { filter.push(:kept_filter) }
+  is_in_doubt = filter.has(:dropped_filter) or needs_repair(filter) or has_empty_list(filter)
+  if not is_in_doubt { filter.push(:kept_filter) }
   filter
 }
 
@@ -159,7 +162,7 @@ pub fn with_keyword(take keyword: List<Piece>, take body: List<Piece>) -> List<P
 
 // An OR after WHERE needs them in case the next fragment begins with AND.
 fn needs_parentheses(keyword: Piece, body: [Piece]) -> Bool {
-  keyword.spells_any(["AND", "OR", "NOT"])
+  (keyword.spells_any(["AND", "OR", "NOT"]) and not completes_not(body))
     or (keyword.spells_any(["WHERE", "HAVING", "ON"]) and has_outer(body, ["OR", "XOR"]))
 }
 

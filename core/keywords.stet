@@ -95,6 +95,15 @@ fn starts_with_operator(words: [Text]) -> Bool {
   operators.has(first)
 }
 
+// A NOT before these is part of their operator, and a parenthesis can't come between.
+pub fn completes_not(rest: [Piece]) -> Bool {
+  match first_words(rest) {
+    ["LIKE", "(", ..] => false  // This may be SQLite's function.
+    ["IN" | "LIKE" | "BETWEEN", ..] => true
+    else => false
+  }
+}
+
 // No clause can begin here, so the ON of `DISTINCT ON` isn't a join's.
 pub fn awaits_expression(pieces: [Piece]) -> Bool {
   ends_with(pieces, operators) or ends_with(pieces, ["DISTINCT"])

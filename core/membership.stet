@@ -4,18 +4,60 @@
 // rows either. Each form here is false, even if x is null.
 
 import ./dialect { Dialect }
-import ./piece { Piece, cargo, is_intact, last_code, symbol, word }
+import ./piece { Piece, cargo, has_substance, last_code, symbol, word }
+
+// This takes a whole statement, since a list's NOT or its operand may be in another fragment.
+pub fn write_empty_lists(take pieces: List<Piece>, dialect: Dialect) -> List<Piece> {
+  claim cargo(result) == cargo(old pieces)
+  claim if (old pieces).has(:dropped_filter) { result.has(:dropped_filter) }
+  claim result == old pieces or has_bare_list(code_of(old pieces))
+
+  // No list is missed, however it came to be empty.
+  claim dialect == :sqlite or not has_bare_list(code_of(result))
+
+  if not has_empty_list(pieces) { return pieces }
+
+  var written = List<Piece>()
+  for at, piece in take pieces {
+    invariant cargo(written) == cargo((old pieces)[..at])
+    invariant if (old pieces)[..at].has(:dropped_filter) { written.has(:dropped_filter) }
+    invariant dialect == :sqlite or not has_bare_list(code_of(written))
+
+    if piece.spells(")") { _ = add_empty_list(edit written, dialect) }
+    written.push(piece)
+  }
+
+  written
+}
+
+pub fn has_empty_list(pieces: [Piece]) -> Bool {
+  claim result == has_bare_list(code_of(pieces))
+
+  for at, piece in pieces {
+    invariant not has_bare_list(code_of(pieces[..at]))
+
+    if piece.spells(")") and awaits_list(pieces[..at]) { return true }
+  }
+
+  false
+}
+
+pub fn awaits_list(pieces: [Piece]) -> Bool {
+  claim result == opens_list(code_of(pieces))
+  claim if result { has_substance(pieces) }
+
+  ending(pieces, "(") is some(open_at) and ending(pieces[..open_at], "IN") is not none
+}
 
 // Completes the `IN (` that `pieces` ends with, up to its `)`. Returns false if there's none.
-pub fn add_empty_list(edit pieces: List<Piece>, dialect: Dialect) -> Bool {
+fn add_empty_list(edit pieces: List<Piece>, dialect: Dialect) -> Bool {
   spec before = code_of(old pieces)
   spec is_negated = before is [.., keyword, _, _] and keyword.spells("NOT")
 
-  claim result == (before is [.., keyword, open] and keyword.spells("IN") and open.spells("("))
+  claim result == opens_list(before)
   claim if not result { pieces == old pieces }
   claim cargo(pieces) == cargo(old pieces)
   claim if (old pieces).has(:dropped_filter) { pieces.has(:dropped_filter) }
-  claim if is_intact(old pieces) { is_intact(pieces) }
 
   // The list has no members, and a NOT IN is recorded as no filter at all.
   claim if result { is_completed(before, code_of(pieces), is_negated, dialect) }
@@ -93,6 +135,16 @@ fn row_width(pieces: [Piece]) -> Int {
 }
 
 spec fn code_of(pieces: [Piece]) -> [Piece] { pieces.filter(piece => piece.is_code()) }
+
+spec fn opens_list(code: [Piece]) -> Bool {
+  code is [.., keyword, open] and keyword.spells("IN") and open.spells("(")
+}
+
+spec fn has_bare_list(code: [Piece]) -> Bool {
+  any at in 2..code.size {
+    code[at - 2].spells("IN") and code[at - 1].spells("(") and code[at].spells(")")
+  }
+}
 
 // `before` ends with `IN (` or `NOT IN (`.
 spec fn is_completed(before: [Piece], after: [Piece], is_negated: Bool, dialect: Dialect) -> Bool {

@@ -2,7 +2,7 @@
 
 import ./dialect { Dialect }
 import ./groups
-import ./keywords { was_filter }
+import ./keywords { completes_not, was_filter }
 import ./meaning { is_filter_word, scanned }
 import ./membership
 import ./piece {
@@ -74,7 +74,7 @@ fn check_names(blanks: Set<Text>, bound: [Text]) fails Refusal {
 }
 
 // `fills` has an entry for each name that's bound.
-pub fn Template.fill(self, fills: Map<Text, Fill>, dialect: Dialect) -> List<Piece> fails Refusal {
+pub fn Template.fill(self, fills: Map<Text, Fill>) -> List<Piece> fails Refusal {
   spec is_absent = any _, fill in fills { fill is :absent(_) }
 
   // Each blank gets what's bound to its name, and the text's own strings and comments stay.
@@ -137,9 +137,7 @@ pub fn Template.fill(self, fills: Map<Text, Fill>, dialect: Dialect) -> List<Pie
       :empty => {
         // Only a membership list can be empty. A gap in `a > :x - 1` would be valid, and wrong.
         is_last = starts_with(@tokens[at + 1..], ")")
-        if not (is_last and membership.add_empty_list(edit pieces, dialect)) {
-          fail :empty_blank(name)
-        }
+        if not (is_last and membership.awaits_list(pieces)) { fail :empty_blank(name) }
       }
     }
   }
@@ -237,6 +235,7 @@ fn part_final_minuses(edit pieces: List<Piece>) {
 fn would_be_split(condition: [Piece], before: [Piece], after: [Token]) -> Bool {
   claim if result { has_substance(condition) }
 
+  if completes_not(condition) { return false }
   if last_code(before) is some(at) {
     if before[at].spells("NOT") { return has_outer(condition, ["AND", "OR", "XOR"]) }
     if before[at].spells("AND") { return has_outer(condition, ["OR", "XOR"]) }

@@ -22,7 +22,7 @@ test "an empty membership list is written as each database needs" {
 }
 
 test "NOT IN is found in any case, and past comments" {
-  expect with_no_ids("a not /* b */ in( :ids )", :postgres) == `a <> /* b */ ALL( '{}' )`
+  expect with_no_ids("a not /* b */ in( :ids )", :postgres) == `a <> /* b */ ALL(  '{}')`
   expect with_no_ids("NOT a IN (:ids)", :postgres) == `NOT a = ANY ('{}')`
   expect with_no_ids("a NOT IN (:ids)", :sql_server) == "a NOT IN (SELECT NULL WHERE 1 = 0)"
 }
@@ -77,7 +77,11 @@ test "an empty list makes up for a lost filter only where a value would, in ever
 
 test "an empty NOT IN is one even if its NOT is in another fragment" {
   in_keep = sql<Int>("IN (:keep)", [list("keep", [])])
-  filter = each(sequence([sql<Int>("id NOT"), in_keep]), sql("id NOT :f", [nested("f", in_keep)]))
+  filter = each(
+    sequence([sql<Int>("id NOT"), in_keep]),
+    sql("id NOT :f", [nested("f", in_keep)]),
+    sequence([sql<Int>("id"), clause("NOT", in_keep)]),
+  )
   deletion = sequence<Int>([sql("DELETE FROM t WHERE"), each(filter, all_of([filter]))])
   expect shown(deletion, :sqlite) fails Refusal.unfiltered_write
   expect shown(filter) == `id <> ALL ('{}') []`

@@ -75,4 +75,6 @@ test "an AND or a NOT beside a blank applies to all of it" {
   expect around("NOT :inner", sql("a AND b")) == "NOT (a AND b) []"
   expect around(":inner AND c", sql("WHERE (a OR b)")) == "WHERE (a OR b) AND c []"
   expect around("a NOT :inner 'b'", sql("LIKE")) == "a NOT LIKE 'b' []"
+  expect around("a NOT :inner", sql("BETWEEN 1 AND 2")) == "a NOT BETWEEN 1 AND 2 []"
+  expect around("NOT :inner", sql("like(a, b) OR c")) == "NOT (like(a, b) OR c) []"
 }
