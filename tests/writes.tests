@@ -138,6 +138,31 @@ test "an empty IN is a filter, and an empty NOT IN isn't" {
     == "DELETE FROM t WHERE ((id NOT IN ()) AND (owner = ?)) [7]"
 }
 
+test "nor is an empty IN a filter under any other NOT" {
+  no_ids = list<Int>("ids", [])
+  negated = each(
+    clause("NOT", sql("id IN (:ids)", [no_ids])),
+    clause("NOT", all_of([sql("id IN (:ids)", [no_ids])])),
+    sql("NOT id IN (:ids)", [no_ids]),
+    sql("NOT EXISTS (SELECT 1 FROM u WHERE u.id = t.id AND u.kind IN (:ids))", [no_ids]),
+    sql("id NOT IN (SELECT id FROM u WHERE kind IN (:ids))", [no_ids]),
+  )
+
+  expect delete_where([negated]) fails Refusal.unfiltered_write
+  expect delete_where([negated, by_owner(7)]) succeeds
+}
+
+test "a NOT that has ended doesn't stop an empty IN from being a filter" {
+  text: Literal = each(
+    "DELETE FROM t WHERE NOT (a OR b) AND id IN (:ids)",
+    "DELETE FROM t WHERE a IS NOT NULL OR (id IN (:ids))",
+    "UPDATE t SET a = NOT a WHERE id IN (:ids)",
+    "WITH u AS NOT MATERIALIZED (SELECT 1 WHERE a IN (:ids)) DELETE FROM t USING u WHERE b",
+  )
+
+  expect shown(sql(text, [list("ids", [])])) succeeds
+}
+
 test "a column named set doesn't hide a subquery's lost filters" {
   deletion = sql("DELETE FROM t WHERE set IN (SELECT a FROM u :f)", [nested("f", filters(none))])
   expect shown(deletion) fails Refusal.unfiltered_write
