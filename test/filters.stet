@@ -115,6 +115,21 @@ fn Filter.truth(self, row: Row) -> Int? {
   }
 }
 
+// Whether any of it is left for a write. An empty list counts only if no NOT applies to it.
+fn Filter.is_left(self, is_negated: Bool) -> Bool {
+  match self {
+    :equals(_, item) | :either_equals(item) => item is not none
+    :among(_, items) => items is some(given) and not (given.is_empty() and is_negated)
+    :not_among(items) => items is some([_, ..])
+    :among_pairs(pairs) => not (pairs.is_empty() and is_negated)
+    :negated(inner) => inner.is_left(is_negated: true)
+    :in_subquery(inner) => inner.is_left(is_negated)
+    :conjunction(members) | :disjunction(members) =>
+      members.any(member => member.is_left(is_negated))
+    :chain(links) => links.any(link => link.filter.is_left(is_negated))
+  }
+}
+
 fn Row.at(self, column: Column) -> Int? {
   if column == :a { @a } else { @b }
 }
@@ -164,10 +179,8 @@ pub fn Filter.statement(self, action: Action, dialect: Dialect) -> Statement<Int
 
   whole = sequence<Int>([action.head(), filters])
 
-  // An empty NOT IN counts as dropped, and tests/writes.tests covers that.
   is_refused = ((whole.render(dialect).text) catch Refusal.unfiltered_write { "" }).is_empty()
-  has_empty_not_in = whole.render(:sqlite, allow_unfiltered: true).text.contains("NOT IN ()")
-  if not has_empty_not_in and is_refused != (action != :query and @truth(all_rows()[0]) is none) {
+  if is_refused != (action != :query and not @is_left(is_negated: false)) {
     panic("wrongly refused or allowed: {self}")
   }
 
