@@ -4,7 +4,8 @@
 // rows either. Each form here is false, even if x is null.
 
 import ./dialect { Dialect }
-import ./piece { Piece, cargo, has_substance, last_code, symbol, word }
+import ./keywords { connectives, is_clause_word }
+import ./piece { Piece, cargo, has_substance, is_qualified, last_code, symbol, word }
 
 // This takes a whole statement, since a list's NOT or its operand may be in another fragment.
 pub fn write_empty_lists(take pieces: List<Piece>, dialect: Dialect) -> List<Piece> {
@@ -17,17 +18,34 @@ pub fn write_empty_lists(take pieces: List<Piece>, dialect: Dialect) -> List<Pie
 
   if not has_empty_list(pieces) { return pieces }
 
-  var written = List<Piece>()
+  var written = List<Piece>(), negation = Negation {}
   for at, piece in take pieces {
     invariant cargo(written) == cargo((old pieces)[..at])
     invariant if (old pieces)[..at].has(:dropped_filter) { written.has(:dropped_filter) }
     invariant dialect == :sqlite or not has_bare_list(code_of(written))
 
-    if piece.spells(")") { _ = add_empty_list(edit written, dialect) }
+    if piece.spells(")") { _ = add_empty_list(edit written, dialect, negation.applies) }
+    negation.step_past(piece, is_name: is_qualified(written, written.size))
     written.push(piece)
   }
 
   written
+}
+
+// Whether a NOT applies here, and at each parenthesis that's open.
+type Negation { applies: Bool = false, outer: List<Bool> = [] }
+
+fn Negation.step_past(edit self, piece: Piece, is_name: Bool) {
+  if piece.spells("(") { @outer.push(@applies) }
+  if piece.spells(")") {
+    @applies = @outer.pop() else panic("the scanner has paired every parenthesis")
+  }
+
+  if is_name { return }
+  if piece.spells("NOT") { @applies = true }
+  if piece.spells_any(connectives) or is_clause_word(piece) or piece.spells("MATERIALIZED") {
+    @applies = @outer.last() == true
+  }
 }
 
 pub fn has_empty_list(pieces: [Piece]) -> Bool {
@@ -50,7 +68,7 @@ pub fn awaits_list(pieces: [Piece]) -> Bool {
 }
 
 // Completes the `IN (` that `pieces` ends with, up to its `)`. Returns false if there's none.
-fn add_empty_list(edit pieces: List<Piece>, dialect: Dialect) -> Bool {
+fn add_empty_list(edit pieces: List<Piece>, dialect: Dialect, is_under_not: Bool) -> Bool {
   spec before = code_of(old pieces)
   spec is_negated = before is [.., keyword, _, _] and keyword.spells("NOT")
 
@@ -62,7 +80,8 @@ fn add_empty_list(edit pieces: List<Piece>, dialect: Dialect) -> Bool {
   // The list has no members, and a NOT IN is recorded as no filter at all.
   claim if result { is_completed(before, code_of(pieces), is_negated, dialect) }
   claim if result {
-    pieces.last() == if is_negated { Piece.dropped_filter } else { Piece.kept_filter }
+    pieces.last()
+      == if is_negated or is_under_not { Piece.dropped_filter } else { Piece.kept_filter }
   }
 
   open_at = ending(pieces, "(") else return false
@@ -96,8 +115,8 @@ fn add_empty_list(edit pieces: List<Piece>, dialect: Dialect) -> Bool {
     }
   }
 
-  // An empty NOT IN matches every row, so it's no filter at all.
-  pieces.push(if not_at is none { :kept_filter } else { :dropped_filter })
+  // An empty NOT IN matches every row, so it's no filter at all. Any other NOT may do the same.
+  pieces.push(if not_at is none and not is_under_not { :kept_filter } else { :dropped_filter })
   true
 }
 
