@@ -93,3 +93,8 @@ test "an IN is empty too if all that it held was a clause or a sequence that dro
   expect shown(deletion, :sqlite) fails Refusal.unfiltered_write
   expect shown(sql("id IN (:rows)", [rows])) == `id = ANY ('{}') []`
 }
+
+test "only a subquery's columns count toward an empty list's width" {
+  latest = with_no_ids("WHERE (SELECT a FROM u ORDER BY b, c LIMIT 1) IN (:ids)", :mysql)
+  expect latest.ends_with("IN (SELECT NULL FROM DUAL WHERE 1 = 0)")
+}
