@@ -5,7 +5,7 @@
 
 import ./dialect { Dialect }
 import ./keywords { connectives, is_clause_word }
-import ./piece { Piece, cargo, has_substance, is_qualified, last_code, symbol, word }
+import ./piece { Piece, cargo, ends_with, has_substance, is_qualified, last_code, symbol, word }
 
 // This takes a whole statement, since a list's NOT or its operand may be in another fragment.
 pub fn write_empty_lists(take pieces: List<Piece>, dialect: Dialect) -> List<Piece> {
@@ -134,23 +134,51 @@ fn ending(pieces: [Piece], text: Str) -> Int? {
 }
 
 // After any other word, a parenthesis holds a function's arguments.
-const before_row: [Str] = ["(", ",", "SELECT", "WHERE", "HAVING", "ON", "WHEN", "AND", "OR", "NOT"]
+const before_row: [Str] = [
+  "(", ",", "=", "ROW", "SELECT", "DISTINCT", "WHERE", "HAVING", "ON", "BY", "WHEN", "THEN", "ELSE",
+  "AND", "OR", "XOR", "NOT",
+]
 
 // The number of columns in the operand that `pieces` ends with: 2 for `(a, b)`, and 1 for
 // `f(a, b)`.
 fn row_width(pieces: [Piece]) -> Int {
-  close_at = ending(pieces, ")") else return 1
-  var depth = 0, width = 1
+  (open_at, close_at) = final_parentheses(pieces) else return 1
+  if last_code(pieces[..open_at]) is some(at) and not pieces[at].spells_any(before_row) { return 1 }
+
+  var inside = pieces[open_at + 1..close_at]
+  while final_parentheses(inside) is some((start, end)) and last_code(inside[..start]) is none {
+    decreases inside.size
+
+    inside = inside[start + 1..end]
+  }
+
+  column_count(inside)
+}
+
+// The positions of the pair that the code ends with.
+fn final_parentheses(pieces: [Piece]) -> (Int, Int)? {
+  close_at = try ending(pieces, ")")
+  var depth = 0
   for at in reverse 0..close_at {
     depth += pieces[at].depth_change()
-    if depth == 0 and pieces[at].spells(",") { width += 1 }
-    if depth == 1 {
-      before = last_code(pieces[..at]) else return width
-      return if pieces[before].spells_any(before_row) { width } else { 1 }
-    }
+    if depth == 1 { return (at, close_at) }
   }
 
   panic("the scanner has paired every parenthesis")
+}
+
+// In a subquery, only the commas between the columns that it selects count.
+fn column_count(row: [Piece]) -> Int {
+  var depth = 0, count = 1
+  for at, piece in row {
+    depth += piece.depth_change()
+    if depth == 0 and piece.spells(",") { count += 1 }
+    if depth > 0 or is_qualified(row, at) { continue }
+    if piece.spells("SELECT") { count = 1 }
+    if piece.spells_any(["FROM", "BY"]) and not ends_with(row[..at], ["DISTINCT"]) { break }
+  }
+
+  count
 }
 
 spec fn code_of(pieces: [Piece]) -> [Piece] { pieces.filter(piece => piece.is_code()) }
