@@ -48,6 +48,17 @@ test "a line comment can't swallow what follows it" {
   expect shown(commas([sql("a # why\n"), sql("b")]), :mysql) == "a # why\n, b []"
 }
 
+test "a comment after a keyword doesn't let an OR escape it" {
+  expect shown(sequence([sql("WHERE mine"), clause("AND /* why */", sql("a OR b"))]))
+    == "WHERE mine AND /* why */ (a OR b) []"
+}
+
+test "a member with only a comment left gets no comma" {
+  remark = sequence<Int>([sql("/* why */"), sql(":x", [optional("x", none)])])
+  expect shown(commas([remark, sql("a"), remark, sql("b"), remark]))
+    == "/* why */ a /* why */, b /* why */ []"
+}
+
 test "a mistake is reported even while its fragment is absent" {
   typo = sql<Int>("a = :a + :b", [optional("a", none)])
   expect shown(sequence([sql("SELECT 1"), typo])) fails Refusal.unbound_blank("b")
