@@ -229,6 +229,33 @@ test "the filters that stay read as if the absent ones had never been written" (
   expect rendered_words(query_with(chains)) == words_of(expected)
 }
 
+// Puts the comment around each word, apart from a text that could drop out without it.
+fn commented(node: tree.Node<Int>, comment: Str) -> tree.Node<Int> {
+  match node {
+    :text(":f", _) => node
+    :text(text, bindings) => :text(" {text} ".replace(" ", comment), bindings)
+    :clause(keyword, body) => :clause(" {keyword} ".replace(" ", comment), commented(body, comment))
+    :group(joiner, members) => :group(joiner, members.map(member => commented(member, comment)))
+  }
+}
+
+fn code_of(fragment: Fragment<Int>) -> List<Text> {
+  statement = fragment.render(:sqlite) catch Refusal(why) { return ["{why}"] }
+  tokens = scanner.scan(statement.text.replace("?", "0"), :sqlite)
+  tokens.filter(token => token.is_code()).map(token => token.text)
+}
+
+test "comments change no code and no refusal" (chains: [Chain; 4], is_set: [Bool; 3]) {
+  comment: Literal = each(" /* OR */ ", " -- OR\n")
+  changes = is_set.map(is_on => sql<Int>("a = :x", [optional("x", if is_on { 1 } else { none })]))
+  plain = each(query_with(chains), clause("SET", commas(changes)))
+  expect code_of(Fragment { node: commented(plain.node, comment) }) == code_of(plain)
+
+  remarked = changes.map(change => sequence([sql<Int>(comment), change]))
+  expect code_of(sequence([sql("SET"), commas(remarked)]))
+    == code_of(sequence([sql("SET"), commas(changes)]))
+}
+
 test "a statement is refused just if a keyword loses its condition" (chains: [Chain; 4]) {
   strays = List.filled_by(4, at => chains[at].stray_keyword(query_keywords[at]))
   if strays.filter_map(stray => stray).first() is some(expected) {
