@@ -1,7 +1,7 @@
 # Notes
 
 ## Open questions
-- Should a fragment drop out if only a comment is left of it? Today the comment is kept, so in `commas` it leaves a comma that the database rejects.
+- Should a fragment drop out if only a comment is left of it? Today the comment is kept, since it may be a hint. It gets no comma, but its clause stays, so a WHERE is refused as stray, and an ORDER BY is left for the database to reject.
 
 ## Rules that must always hold
 1. A value that I bind never appears in the statement's text.

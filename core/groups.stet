@@ -24,7 +24,7 @@ fn Joiner.separator(self) -> List<Piece> {
 }
 
 pub fn join(joiner: Joiner, take members: List<List<Piece>>) -> List<Piece> {
-  // A separator goes between the members that are left, and nowhere else.
+  // A separator goes between the members that have code left, and nowhere else.
   claim visible(result) == separated(old members, joiner.separator())
   claim is_empty(result) == (old members).all(member => is_empty(member))
   claim if (old members).any(member => has_substance(member)) { has_substance(result) }
@@ -32,7 +32,7 @@ pub fn join(joiner: Joiner, take members: List<List<Piece>>) -> List<Piece> {
   claim if (old members).all(member => is_intact(member)) { is_intact(result) }
   claim if (old members).any(member => member.has(:dropped_filter)) { result.has(:dropped_filter) }
 
-  var pieces = List<Piece>(), has_member = false
+  var pieces = List<Piece>(), has_member = false, follows_code = false
   for at, member in take members {
     invariant visible(pieces) == separated((old members)[..at], joiner.separator())
     invariant cargo(pieces) == (old members)[..at].flat_map(each => cargo(each))
@@ -43,12 +43,18 @@ pub fn join(joiner: Joiner, take members: List<List<Piece>>) -> List<Piece> {
     }
 
     invariant has_member == (visible(pieces).size > 0)
+    invariant follows_code == has_code(visible(pieces))
 
     if not is_empty(member) {
-      if has_member { pieces.append(joiner.separator()) }
+      is_code = member.any(piece => piece.is_code())
+      link: Joiner = if follows_code and is_code { joiner } else { :sequence }
+      prove cargo(link.separator()).size == 0
+      if has_member { pieces.append(link.separator()) }
       has_member = true
+      follows_code = follows_code or is_code
     }
 
+    prove cargo(pieces) == (old members)[..at].flat_map(each => cargo(each))
     pieces.append(member)
   }
 
@@ -147,7 +153,10 @@ pub fn with_keyword(take keyword: List<Piece>, take body: List<Piece>) -> List<P
   }
 
   if is_empty(body) {
-    if keyword is [only] and only.spells("SET") { fail Refusal.nothing_to_set }
+    if keyword.filter(piece => piece.is_code()) is [only] and only.spells("SET") {
+      fail Refusal.nothing_to_set
+    }
+
     if not body.any(piece => piece is :gap([_, ..])) { body.push(ellipsis()) }
     gap = gap_of(keyword + body)
     had_filter = was_filter(gap.lost_code())
@@ -156,7 +165,7 @@ pub fn with_keyword(take keyword: List<Piece>, take body: List<Piece>) -> List<P
     return if had_filter { [gap, :dropped_filter] } else { [gap] }
   }
 
-  is_operand = keyword.last() is some(last) and needs_parentheses(last, body)
+  is_operand = last_code(keyword) is some(at) and needs_parentheses(keyword[at], body)
   join(:sequence, [keyword, if is_operand { enclose(body) } else { body }])
 }
 
@@ -174,8 +183,11 @@ spec fn separated(members: [List<Piece>], separator: [Piece]) -> [Piece] {
   member = members.last() else return []
   last = visible(member)
   earlier = separated(members[..members.size - 1], separator)
-  if earlier.size == 0 or last.size == 0 { earlier + last } else { earlier + separator + last }
+  if earlier.size == 0 or last.size == 0 { return earlier + last }
+  earlier + (if has_code(earlier) and has_code(last) { separator } else { [space()] }) + last
 }
+
+spec fn has_code(pieces: [Piece]) -> Bool { pieces.any(piece => piece.is_code()) }
 
 pub spec fn has_filter_word(pieces: [Piece]) -> Bool {
   pieces.any(piece => piece is :token(token) and is_filter_word(token))

@@ -5,7 +5,9 @@
 
 import ./dialect { Dialect }
 import ./keywords { connectives, is_clause_word }
-import ./piece { Piece, cargo, ends_with, has_substance, is_qualified, last_code, symbol, word }
+import ./piece {
+  Piece, cargo, ends_with, has_substance, is_cargo, is_qualified, last_code, symbol, word,
+}
 
 // This takes a whole statement, since a list's NOT or its operand may be in another fragment.
 pub fn write_empty_lists(take pieces: List<Piece>, dialect: Dialect) -> List<Piece> {
@@ -112,11 +114,14 @@ fn add_empty_list(edit pieces: List<Piece>, dialect: Dialect, is_under_not: Bool
       }
 
       pieces.push(symbol(`'{}'`))
+      prove is_completed(before, code_of(pieces), is_negated, dialect)
     }
   }
 
   // An empty NOT IN matches every row, so it's no filter at all. Any other NOT may do the same.
+  spec completed = pieces
   pieces.push(if not_at is none and not is_under_not { :kept_filter } else { :dropped_filter })
+  prove code_of(pieces) == code_of(completed)
   true
 }
 
@@ -142,6 +147,8 @@ const before_row: [Str] = [
 // The number of columns in the operand that `pieces` ends with: 2 for `(a, b)`, and 1 for
 // `f(a, b)`.
 fn row_width(pieces: [Piece]) -> Int {
+  claim result >= 1
+
   (open_at, close_at) = final_parentheses(pieces) else return 1
   if last_code(pieces[..open_at]) is some(at) and not pieces[at].spells_any(before_row) { return 1 }
 
@@ -216,6 +223,10 @@ spec fn adds_subquery(before: [Piece], after: [Piece], end: Str) -> Bool {
 
 proof fn replaces_code(pieces: [Piece], at: Int, piece: Piece) {
   require 0 <= at < pieces.size, pieces[at].is_code(), piece.is_code()
+
+  claim if not is_cargo(pieces[at]) and not is_cargo(piece) {
+    cargo(pieces.with_item_at(at, piece)) == cargo(pieces)
+  }
 
   claim code_of(pieces[..at]).size < code_of(pieces).size
   claim code_of(pieces.with_item_at(at, piece))
