@@ -2,7 +2,7 @@ import fragments {
   BadSql, Fragment, Refusal, all_of, clause, commas, nested, optional, optional_nested, sequence,
   sql, value,
 }
-import ./helpers { shown }
+import ./helpers { absent, shown }
 
 fn filters(a: Int?) -> Fragment<Int> { all_of([sql("a = :x", [optional("x", a)])]) }
 
@@ -77,4 +77,15 @@ test "an AND or a NOT beside a blank applies to all of it" {
   expect around("a NOT :inner 'b'", sql("LIKE")) == "a NOT LIKE 'b' []"
   expect around("a NOT :inner", sql("BETWEEN 1 AND 2")) == "a NOT BETWEEN 1 AND 2 []"
   expect around("NOT :inner", sql("like(a, b) OR c")) == "NOT (like(a, b) OR c) []"
+}
+
+test "so does an AND that the next blank brings" {
+  mine = nested("mine", clause("AND", filters(7)))
+  deletion = sql("DELETE FROM t WHERE :chosen :mine", [nested("chosen", sql<Int>("b OR c")), mine])
+  expect shown(deletion) == "DELETE FROM t WHERE (b OR c) AND (a = $1) [7]"
+}
+
+test "a nested fragment's own keyword stays outside those parentheses" {
+  expect around("FROM t :inner AND c", sql("WHERE a OR b")) == "FROM t WHERE (a OR b) AND c []"
+  expect around("WHERE a :inner AND c", sql("OR b")) == "WHERE a OR b AND c []"
 }
