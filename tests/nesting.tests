@@ -89,3 +89,34 @@ test "a nested fragment's own keyword stays outside those parentheses" {
   expect around("FROM t :inner AND c", sql("WHERE a OR b")) == "FROM t WHERE (a OR b) AND c []"
   expect around("WHERE a :inner AND c", sql("OR b")) == "WHERE a OR b AND c []"
 }
+
+test "just a nested fragment's last condition is enclosed, however its AND arrives" {
+  start = each(
+    sql<Int>(""),
+    sql<Int>("WHERE"),
+    sql<Int>("or"),
+    sql<Int>("SELECT a OR b FROM t JOIN u ON"),
+    sql<Int>("WHERE a OR b GROUP BY a HAVING"),
+    sequence([absent("WHERE :x"), sql<Int>("OR")]),
+    sequence([sql<Int>("ON a OR b"), absent("WHERE :x OR")]),
+  )
+
+  condition: Literal = each("t.on OR d", "c XOR (SELECT d WHERE e)", "NOT c OR d AND e")
+  inner = nested("f", sequence([start, sql<Int>(condition)]))
+  and_z = sql<Int>("AND z")
+  whole = each(
+    sql(":f AND z", [inner]),
+    sql(":f :g", [inner, nested("g", and_z)]),
+    sql(":f :g", [inner, optional_nested("g", sequence([absent("OR :x"), and_z]))]),
+    sql(":f :g AND z", [inner, nested("g", sequence<Int>([]))]),
+    sql(":f :g z", [inner, nested("g", sql<Int>("AND"))]),
+    sql(":f :g z", [inner, nested("g", sequence([absent("AND :x AND")]))]),
+  )
+
+  expect shown(whole) == shown(sequence([start, all_of([sql(condition)]), and_z]))
+}
+
+test "an OR that has lost its last condition is still refused before an AND" {
+  unfinished = sequence([sql<Int>("a OR b OR"), absent("c = :x")])
+  expect around(":inner AND d", unfinished) fails Refusal.stray_keyword("OR")
+}
