@@ -30,7 +30,8 @@
 - A fragment has to close its own strings, comments and parentheses. Its text and its names are checked even while it's absent.
 - So in Postgres, an `E'…'` that another fragment's string would continue on a later line is refused as unclosed.
 - Space around a fragment is trimmed, and one with only space left drops out. A comment is kept, and a final line comment gets a newline.
-- A nested condition gets parentheses if an AND or a NOT beside its blank would split it. So does a clause's body after AND, OR or NOT, and one with an OR after WHERE, HAVING or ON. A `sequence` adds none, and none go inside NOT IN, NOT LIKE or NOT BETWEEN.
+- A nested condition gets parentheses if an AND or a NOT beside its blank would split it, even one that another blank brings. So does a clause's body after AND, OR or NOT, and one with an OR after WHERE, HAVING or ON. A `sequence` adds none, and none go inside NOT IN, NOT LIKE or NOT BETWEEN.
+- Before an AND, those parentheses leave out the nested fragment's own WHERE, HAVING or ON, and an AND or OR that begins it.
 - Any `IN (…)` that has nothing in it is an empty membership list, even if it was written that way or held a nested fragment that dropped out.
 - A blank's name is case-sensitive. `::` is never a blank, and in Postgres nor is a colon straight after a word, as in `xs[low:high]`. Write `xs[: high]` for an open slice.
 - Strings are read by each database's default settings, so a backslash escapes only in MySQL and in Postgres's `E'…'`, with any string on a later line that continues it.

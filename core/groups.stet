@@ -1,12 +1,12 @@
 // Joins the expanded members of a group, leaving out the empty ones.
 
 import ./gaps { needs_repair }
-import ./keywords { completes_not, was_filter }
+import ./keywords { completes_not, connectives, final_condition, was_filter }
 import ./meaning { is_filter_word }
 import ./membership { has_empty_list }
 import ./piece {
-  Piece, cargo, ellipsis, gap_of, has_gap, has_outer, has_substance, is_empty, is_intact, last_code,
-  space, symbol, word,
+  Piece, cargo, ellipsis, ends_with, gap_of, has_gap, has_outer, has_substance, is_empty, is_intact,
+  last_code, space, symbol, word,
 }
 import ./refusal { Refusal }
 
@@ -117,6 +117,25 @@ pub fn enclose(take condition: List<Piece>) -> List<Piece> {
   condition
 }
 
+// Lets an AND that follows apply to all of the last condition, as in `WHERE (a OR b)`.
+pub fn enclose_final_alternatives(take pieces: List<Piece>) -> List<Piece> {
+  claim cargo(result) == cargo(old pieces)
+  claim if (old pieces).has(:dropped_filter) { result.has(:dropped_filter) }
+  claim if is_intact(old pieces) { is_intact(result) }
+  claim has_substance(result) == has_substance(old pieces)
+
+  (start, end) = final_condition(pieces) else return pieces
+  condition = pieces[start..end]
+  is_partial = completes_not(condition) or ends_with(condition, connectives)
+  if is_partial or not has_outer(condition, ["OR", "XOR"]) { return pieces }
+  proof cargo_splits(pieces, end)
+  pieces.insert(end, symbol(")"))
+  prove cargo(pieces) == cargo(old pieces)
+  proof cargo_splits(pieces, start)
+  pieces.insert(start, symbol("("))
+  pieces
+}
+
 // Keeps a condition's first gap from being taken for the loss of the whole operand.
 pub fn as_operand(take condition: List<Piece>) -> List<Piece> {
   start = condition.find_where(piece => piece.is_code()) else return condition
@@ -191,4 +210,10 @@ spec fn has_code(pieces: [Piece]) -> Bool { pieces.any(piece => piece.is_code())
 
 pub spec fn has_filter_word(pieces: [Piece]) -> Bool {
   pieces.any(piece => piece is :token(token) and is_filter_word(token))
+}
+
+proof fn cargo_splits(pieces: [Piece], at: Int) {
+  require 0 <= at <= pieces.size
+
+  claim cargo(pieces) == cargo(pieces[..at]) + cargo(pieces[at..])
 }

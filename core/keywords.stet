@@ -1,7 +1,7 @@
 // The few keywords that show where a condition begins and ends.
 
 import ./meaning { is_filter_word }
-import ./piece { Piece, ends_with, is_qualified, starts_with }
+import ./piece { Piece, ends_with, is_qualified, last_code, starts_with }
 
 pub const connectives: [Str] = ["AND", "OR", "XOR"]
 pub const verbs: [Str] = ["SELECT", "UPDATE", "DELETE"]
@@ -59,6 +59,26 @@ pub fn open_clause(pieces: [Piece]) -> Text? {
   }
 
   none
+}
+
+// The range of the code after the last WHERE, HAVING or ON, even one that has dropped out. It
+// leaves out an AND or an OR that it would begin with.
+pub fn final_condition(pieces: [Piece]) -> (Int, Int)? {
+  end = 1 + try last_code(pieces)
+  var start: Int? = none, depth = 0
+  for at, piece in pieces[..end] {
+    is_keyword = (piece.spells_any(filter_keywords) and not is_qualified(pieces, at))
+      or piece.lost_code().any(lost => lost.spells_any(filter_keywords))
+    if depth == 0 and is_keyword {
+      start = none
+    } else if start is none and piece.is_code() and not piece.spells_any(connectives) {
+      start = at
+    }
+
+    depth += piece.depth_change()
+  }
+
+  (try start, end)
 }
 
 // Some of these are columns' names too, which an operator after one gives away.

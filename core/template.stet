@@ -6,7 +6,7 @@ import ./keywords { completes_not, was_filter }
 import ./meaning { is_filter_word, scanned }
 import ./membership
 import ./piece {
-  Piece, cargo, ellipsis, ends_with, gap_of, has_gap, has_outer, has_substance, is_empty, is_intact,
+  Piece, cargo, ellipsis, ends_with, gap_of, has_outer, has_substance, is_empty, is_intact,
   last_code, space,
 }
 import ./refusal { Refusal }
@@ -133,7 +133,7 @@ pub fn Template.fill(self, fills: Map<Text, Fill>) -> List<Piece> fails Refusal 
         if at > 0 and @tokens[at - 1].kind is :word | :blank { pieces.push(space()) }
         pieces.extend(placeholders)
       }
-      :fragment(inner) => insert_fragment(edit pieces, inner, @tokens[at + 1..])
+      :fragment(inner) => insert_fragment(edit pieces, inner, @tokens[at + 1..], fills)
       :empty => {
         // Only a membership list can be empty. A gap in `a > :x - 1` would be valid, and wrong.
         is_last = starts_with(@tokens[at + 1..], ")")
@@ -186,7 +186,12 @@ fn Template.drop_out(self, fills: Map<Text, Fill>) -> List<Piece> {
 }
 
 // The spaces keep tokens from merging, as `-` and `-1` would into a comment.
-fn insert_fragment(edit pieces: List<Piece>, take inner: List<Piece>, after: [Token]) {
+fn insert_fragment(
+  edit pieces: List<Piece>,
+  take inner: List<Piece>,
+  after: [Token],
+  fills: Map<Text, Fill>,
+) {
   claim cargo(pieces) == cargo(old pieces) + cargo(old inner)
   claim if (old pieces).has(:dropped_filter) or (old inner).has(:dropped_filter) {
     pieces.has(:dropped_filter)
@@ -195,7 +200,11 @@ fn insert_fragment(edit pieces: List<Piece>, take inner: List<Piece>, after: [To
   claim if is_intact(old pieces) and is_intact(old inner) { is_intact(pieces) }
   claim has_substance(pieces) == (has_substance(old pieces) or has_substance(old inner))
 
-  needs_parentheses = would_be_split(inner, pieces, after)
+  needs_parentheses = would_be_split(inner, pieces)
+  if not needs_parentheses and begins_with_and(after, fills) {
+    inner = groups.enclose_final_alternatives(inner)
+  }
+
   part_final_minuses(edit pieces)
   if pieces.last() is some(last) {
     if is_empty(inner) {
@@ -231,24 +240,30 @@ fn part_final_minuses(edit pieces: List<Piece>) {
   }
 }
 
-// Whether an AND or a NOT beside a condition would apply to only a part of it.
-fn would_be_split(condition: [Piece], before: [Piece], after: [Token]) -> Bool {
+// Whether an AND or a NOT before a condition would apply to only a part of it.
+fn would_be_split(condition: [Piece], before: [Piece]) -> Bool {
   claim if result { has_substance(condition) }
 
   if completes_not(condition) { return false }
-  if last_code(before) is some(at) {
-    if before[at].spells("NOT") { return has_outer(condition, ["AND", "OR", "XOR"]) }
-    if before[at].spells("AND") { return has_outer(condition, ["OR", "XOR"]) }
-  }
-
-  starts_with(after, "AND") and has_outer(past_stranded_or(condition, before), ["OR", "XOR"])
+  at = last_code(before) else return false
+  if before[at].spells("NOT") { return has_outer(condition, ["AND", "OR", "XOR"]) }
+  before[at].spells("AND") and has_outer(condition, ["OR", "XOR"])
 }
 
-// An OR straight after a gap has no left side here, and may be about to become a keyword.
-fn past_stranded_or(condition: [Piece], before: [Piece]) -> [Piece] {
-  start = condition.find_where(piece => piece.is_code()) else return condition
-  follows_gap = has_gap(before[(last_code(before) else 0)..]) or has_gap(condition[..start])
-  if follows_gap and condition[start].spells("OR") { condition[start + 1..] } else { condition }
+// The AND may come from a blank. One that has dropped out counts, since a later filter may get it.
+fn begins_with_and(tokens: [Token], fills: Map<Text, Fill>) -> Bool {
+  for token in tokens {
+    if token.blank_name() is some(name) and fills.get(name) is some(:fragment(inner)) {
+      for piece in inner {
+        if piece.lost_code() is [first, ..] and first.spells("AND") { return true }
+        if piece.is_code() { return piece.spells("AND") }
+      }
+    } else if token.is_code() {
+      return token.spells("AND")
+    }
+  }
+
+  false
 }
 
 fn starts_with(tokens: [Token], text: Str) -> Bool {
