@@ -151,3 +151,21 @@ test "in every dialect, a write needs a filter that weighs as much as the one th
     }
   }
 }
+
+test "a query's filter doesn't make up for those of a deletion in its WITH" {
+  text: Literal = """
+    WITH u AS (SELECT id FROM t :f), d AS (DELETE FROM t USING u WHERE t.id = u.id RETURNING a)
+    SELECT * FROM d WHERE a = :k
+    """
+
+  expect without("WHERE owner = :x", text) fails Refusal.unfiltered_write
+}
+
+test "one WHEN of a MERGE doesn't make up for another's filters" {
+  text: Literal = """
+    MERGE INTO t USING u ON t.id = u.id WHEN MATCHED AND a = :k THEN UPDATE SET a = 1
+    WHEN NOT MATCHED BY SOURCE :f THEN DELETE
+    """
+
+  expect without("AND owner = :x", text) fails Refusal.unfiltered_write
+}
