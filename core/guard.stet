@@ -32,6 +32,11 @@ pub fn has_unfiltered_write(marks: [Mark]) -> Bool {
     }
   }
 
+  // No filter that comes after a write makes up for one that's lost before its end.
+  claim every statement in marks.split_where(mark => mark == :semicolon) {
+    if has_loss_by_end_of_write(statement) { result }
+  }
+
   for at, mark in marks {
     if mark == :write and not is_filtered(marks[at + 1..]) { return true }
   }
@@ -187,6 +192,22 @@ spec fn keeps_filters(after: [Mark]) -> Bool {
       and not has_only_dropped(after[..end])
       and not has_unmet_loss([:where_clause], after[..end])
   }
+}
+
+spec fn has_loss_by_end_of_write(statement: [Mark]) -> Bool {
+  any at, mark in statement {
+    mark is :write | :action and any size in 0..statement.size - at - 1 {
+      ends_write(statement[at + 1..], size)
+        and (every earlier in 0..size { not ends_write(statement[at + 1..], earlier) })
+        and has_unmet_loss([], statement[..at + 1 + size])
+    }
+  }
+}
+
+spec fn ends_write(rest: [Mark], at: Int) -> Bool {
+  require 0 <= at < rest.size
+
+  is_outer(rest, at) and rest[at] is :close | :semicolon | :write | :action | :query | :condition | :other_clause
 }
 
 spec fn is_outer(marks: [Mark], at: Int) -> Bool {

@@ -169,3 +169,50 @@ test "one WHEN of a MERGE doesn't make up for another's filters" {
 
   expect without("AND owner = :x", text) fails Refusal.unfiltered_write
 }
+
+data Arm { is_by_source: Bool, is_deletion: Bool, has_lost: Bool, has_left: Bool }
+
+fn Arm.fragment(self) -> Fragment<Int> {
+  var parts: List<Fragment<Int>> = [
+    sql(if @is_by_source { "WHEN NOT MATCHED BY SOURCE" } else { "WHEN MATCHED" }),
+  ]
+  if @has_lost { parts.push(absent("AND a = :x")) }
+  if @has_left { parts.push(with_x("AND b = :x", 1)) }
+  parts.push(if @is_deletion { sql("THEN DELETE") } else { with_x("THEN UPDATE SET c = :x", 2) })
+  sequence(parts)
+}
+
+test "a MERGE with a filtered source is refused just if a WHEN has lost all its own filters" (
+  arms: [Arm; 3],
+) {
+  head = with_x("MERGE INTO t USING (SELECT id FROM u WHERE k = :x) u ON t.id = u.id", 3)
+  merge = sequence([head, sequence(arms.map(arm => arm.fragment()))])
+  if arms.any(arm => arm.has_lost and not arm.has_left) {
+    expect shown(merge) fails Refusal.unfiltered_write
+  } else {
+    expect shown(merge) succeeds
+  }
+}
+
+test "a write in a WITH is filtered only by what comes before its end" {
+  write: Literal = each(
+    "DELETE FROM t WHERE id IN (SELECT id FROM u)",
+    "UPDATE t SET a = 1 FROM u WHERE t.id = u.id",
+    "INSERT INTO t SELECT * FROM u ON CONFLICT (id) DO UPDATE SET a = 1 WHERE t.id = id",
+  )
+
+  text: Literal = each(
+    "WITH u AS (:u), d AS (:w) SELECT 1 WHERE a = :k",
+    "WITH u AS (:u), d AS (:w) DELETE FROM v WHERE a = :k",
+    "WITH u AS (:u) :w RETURNING (SELECT 1 WHERE a = :k)",
+  )
+
+  source = nested("u", sequence([sql<Int>("SELECT id FROM t"), absent("WHERE owner = :x")]))
+  filtered = sequence([sql<Int>(write), with_x("AND b = :x", 1)])
+  expect shown(sql(text, [source, value("k", 3), nested("w", filtered)])) succeeds
+  expect shown(sql(text, [
+    source,
+    value("k", 3),
+    nested("w", sql(write)),
+  ])) fails Refusal.unfiltered_write
+}
