@@ -46,8 +46,37 @@ pub fn has_unfiltered_write(marks: [Mark]) -> Bool {
     .split_where(mark => mark == :semicolon)
     .any(
       statement => (statement.has(:write) or statement.has(:action))
-        and has_lost_filters(statement, :elsewhere)
+        and statement.has(:dropped_filter)
+        and (has_lost_filters(statement, :elsewhere)
+          or ends_write_unfiltered(statement)
+          or has_unfiltered_when(statement))
     )
+}
+
+// A later write, or a query that reads this one's results, doesn't choose its rows.
+fn ends_write_unfiltered(statement: [Mark]) -> Bool {
+  claim if has_loss_by_end_of_write(statement) { result }
+  claim if result { statement.has(:dropped_filter) }
+
+  for at, mark in statement {
+    if mark is not :write | :action { continue }
+    size = find_outer(statement[at + 1..], [:write, :action, :query, :condition, :other_clause])
+    if has_lost_filters(statement[..at + 1 + size], :elsewhere) { return true }
+  }
+
+  false
+}
+
+// A MERGE's action has its own filters, after MATCHED. Like a WHERE's, no others make up for them.
+fn has_unfiltered_when(statement: [Mark]) -> Bool {
+  for at, mark in statement {
+    if mark is not :condition | :boundary { continue }
+    rest = statement[at + 1..]
+    size = find_outer(rest, [:action, :condition, :boundary, :join_condition])
+    if rest.get(size) == :action and has_lost_filters(rest[..size], :in_filter) { return true }
+  }
+
+  false
 }
 
 // `rest` is all that follows a write's verb.
@@ -66,6 +95,9 @@ fn find_outer(marks: [Mark], wanted: [Mark]) -> Int {
   claim 0 <= result <= marks.size
   claim result == marks.size
     or (is_outer(marks, result) and (is_end(marks, result) or wanted.has(marks[result])))
+  claim every at in 0..result {
+    not is_end(marks, at) and not (depth_at(marks, at) == 0 and wanted.has(marks[at]))
+  }
 
   var depth = 0
   for at, mark in marks {
@@ -207,7 +239,8 @@ spec fn has_loss_by_end_of_write(statement: [Mark]) -> Bool {
 spec fn ends_write(rest: [Mark], at: Int) -> Bool {
   require 0 <= at < rest.size
 
-  is_outer(rest, at) and rest[at] is :close | :semicolon | :write | :action | :query | :condition | :other_clause
+  is_outer(rest, at)
+    and rest[at] is :close | :semicolon | :write | :action | :query | :condition | :other_clause
 }
 
 spec fn is_outer(marks: [Mark], at: Int) -> Bool {
