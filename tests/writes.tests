@@ -173,3 +173,9 @@ test "statements in parentheses are each checked" {
   expect shown(sql(rule, [nested("f", filters(7))])).ends_with("WHERE (owner = $1)) [7]")
   expect shown(sql(rule, [nested("f", filters(none))])) fails Refusal.unfiltered_write
 }
+
+test "a 1 = 1 in a group doesn't stand in for the filters" {
+  conditions = nested("f", all_of([sql<Int>("1 = 1"), by_owner(none)]))
+  deletion = sql("DELETE FROM t WHERE id IN (SELECT id FROM u WHERE :f)", [conditions])
+  expect shown(deletion) fails Refusal.unfiltered_write
+}
