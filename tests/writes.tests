@@ -1,6 +1,6 @@
 import fragments {
-  Dialect, Fragment, Refusal, all_of, clause, list, nested, optional, optional_nested, value,
-  sequence, sql,
+  Dialect, Fragment, Refusal, all_of, any_of, clause, list, nested, optional, optional_nested,
+  value, sequence, sql,
 }
 import ./helpers { shown }
 
@@ -178,4 +178,30 @@ test "a 1 = 1 in a group doesn't stand in for the filters" {
   conditions = nested("f", all_of([sql<Int>("1 = 1"), by_owner(none)]))
   deletion = sql("DELETE FROM t WHERE id IN (SELECT id FROM u WHERE :f)", [conditions])
   expect shown(deletion) fails Refusal.unfiltered_write
+}
+
+test "no constant changes whether a write is refused" {
+  text: Literal = each(
+    "DELETE FROM t WHERE :f",
+    "DELETE FROM t WHERE :f OPTION (RECOMPILE)",
+    "DELETE FROM t USING u WHERE t.id = u.id AND :f",
+    "DELETE t FROM t JOIN u ON :f WHERE t.id = u.id",
+    "WITH u AS (SELECT id FROM t WHERE :f) UPDATE t SET a = 1 FROM u WHERE t.id = u.id",
+  )
+
+  constant = sql<Int>(each("1 = 1", "true", "(1) /* why */", "NOT 0", "'a' = 'a'"))
+  owner: Int? = each(some(7), none)
+  conditions = each(
+    all_of([constant, by_owner(owner)]),
+    all_of([by_owner(owner), all_of([constant, constant])]),
+    all_of([constant, any_of([by_owner(owner)])]),
+    sequence([all_of([constant]), clause("AND", by_owner(owner))]),
+  )
+
+  write = sql(text, [nested("f", conditions)])
+  if owner is none {
+    expect shown(write) fails Refusal.unfiltered_write
+  } else {
+    expect shown(write) succeeds
+  }
 }
