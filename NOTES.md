@@ -15,7 +15,7 @@
 - An UPDATE or DELETE that was written with no WHERE is refused too, since a caller's own `if` can lose a filter just as well.
 - An empty `NOT IN` list matches every row, so it counts as a filter that has dropped out. `DELETE … WHERE id NOT IN (:keep)` is refused when there's nothing to keep. An empty list under any other NOT counts as dropped too, as in `NOT (id IN (:keep))` or a `NOT EXISTS`.
 - An OR group with no members is removed like any other, and the query matches more. Use a membership list for "any of these values".
-- A write's `WHERE 1 = 1` or `WHERE TRUE` counts as no WHERE.
+- A write's `WHERE 1 = 1`, `WHERE 'a' = 'a'` or `WHERE TRUE` counts as no WHERE, and such a member of a group is no filter. A constant with any other word, such as `NOT FALSE`, is taken for a condition.
 - Once a filter has dropped out of a write, another has to be left: a member of an AND or OR group, a bound value in a condition, or an empty `IN`. Other handwritten text may only join tables, so `WHERE expired` followed by a dropped `AND` is refused. Put both in `all_of`.
 - A value in a LIMIT, OFFSET, FETCH, GROUP BY, ORDER BY or RETURNING is no filter. One in a clause that the package doesn't know is taken for part of the WHERE before it.
 - Filters that drop out of a write's subqueries and WITH queries count too, apart from a subquery in SET.

@@ -4,6 +4,7 @@ import ./gaps { needs_repair }
 import ./keywords { completes_not, connectives, final_condition, was_filter }
 import ./meaning { is_filter_word }
 import ./membership { has_empty_list }
+import ./outline { is_constant }
 import ./piece {
   Piece, cargo, ellipsis, ends_with, gap_of, has_gap, has_outer, has_substance, is_empty, is_intact,
   last_code, space, symbol, word,
@@ -61,7 +62,7 @@ pub fn join(joiner: Joiner, take members: List<List<Piece>>) -> List<Piece> {
   pieces
 }
 
-// Joins an AND or an OR group, each of whose members is a filter.
+// Joins an AND or an OR group, each of whose members is a filter unless it's a constant.
 pub fn join_filters(joiner: Joiner, take members: List<List<Piece>>) -> List<Piece> {
   claim is_empty(result) == (old members).all(member => is_empty(member))
   claim has_substance(result) == not is_empty(result)
@@ -70,6 +71,8 @@ pub fn join_filters(joiner: Joiner, take members: List<List<Piece>>) -> List<Pie
   claim if (old members).any(member => member.has(:dropped_filter)) { result.has(:dropped_filter) }
   claim if is_empty(result) { result.has(:dropped_filter) }
 
+  has_lost_all =
+    members.any(member => is_empty(member)) and members.all(member => is_constant(member))
   var filters = List<List<Piece>>()
   for at, member in take members {
     invariant filters.flat_map(each => cargo(each))
@@ -89,8 +92,10 @@ pub fn join_filters(joiner: Joiner, take members: List<List<Piece>>) -> List<Pie
     }
   }
 
-  joined = join(joiner, filters)
-  if is_empty(joined) { [:gap([ellipsis()]), :dropped_filter] } else { enclose(joined) }
+  var joined = join(joiner, filters)
+  if is_empty(joined) { return [:gap([ellipsis()]), :dropped_filter] }
+  if has_lost_all { joined.push(:dropped_filter) }
+  enclose(joined)
 }
 
 // One that has lost a filter of its own, as a subquery can, may no longer filter anything. An
@@ -99,7 +104,7 @@ fn marked_if_whole(take filter: List<Piece>) -> List<Piece> {
   claim if (old filter).has(:dropped_filter) { result == old filter }
 
   is_in_doubt = filter.has(:dropped_filter) or needs_repair(filter) or has_empty_list(filter)
-  if not is_in_doubt { filter.push(:kept_filter) }
+  if not is_in_doubt and not is_constant(filter) { filter.push(:kept_filter) }
   filter
 }
 

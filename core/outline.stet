@@ -39,6 +39,15 @@ pub fn outline_of(pieces: [Piece]) -> List<Mark> {
   marks
 }
 
+// Whether it has no column and no value, like `1 = 1`.
+pub fn is_constant(condition: [Piece]) -> Bool {
+  for at in 0..condition.size {
+    if mark_at(condition, at) is some(:name | :value | :assignments) { return false }
+  }
+
+  true
+}
+
 fn mark_at(pieces: [Piece], at: Int) -> Mark? {
   spec piece = pieces[at]
 
@@ -61,7 +70,7 @@ fn mark_at(pieces: [Piece], at: Int) -> Mark? {
     :operand_start | :gap(_) => none
     :token(token) => match token.kind {
       :space | :comment | :blank => none
-      :quoted => :name
+      :quoted => if token.text.starts_with("'") { none } else { :name }
       :symbol => symbol_mark(token.text)
       :word if token.text.bytes is ['0'..='9', ..] => none
       :word => word_mark(
@@ -119,6 +128,7 @@ fn word_mark(before: Str, word: Str, after: Str) -> Mark? {
     "HAVING" => :condition
     "MATCHED" if before == "WHEN" => :condition
     "GROUP" | "ORDER" if after == "BY" => :other_clause
+    "OPTION" if after == "(" => :other_clause
     "LIMIT" | "FETCH" | "RETURNING" => :other_clause
     "AND" | "OR" | "NOT" | "TRUE" => none
     "OFFSET" if after.bytes is ['(' | '0'..='9', ..] => :other_clause  // Or else it's a column.
