@@ -216,3 +216,16 @@ test "a write in a WITH is filtered only by what comes before its end" {
     nested("w", sql(write)),
   ])) fails Refusal.unfiltered_write
 }
+
+test "a filter may drop out with no WHERE or ON of its own" {
+  gone: Literal = each(
+    "CROSS APPLY (SELECT 1 n FROM v WHERE v.id = u.id AND owner = :x) v",
+    ", LATERAL (SELECT 1 FROM v WHERE v.id = u.id AND owner = :x) v",
+    "START WITH id = :x CONNECT BY PRIOR id = parent",
+  )
+
+  expect without(
+    gone,
+    "UPDATE t SET a = :k WHERE id IN (SELECT id FROM u :f)",
+  ) fails Refusal.unfiltered_write
+}
