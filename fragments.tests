@@ -301,6 +301,9 @@ const subquery_parts: [Str] = [
   "CROSS JOIN w|JOIN v|ON|owner = :x|UNION SELECT 1",
   "CROSS JOIN w|JOIN (SELECT id FROM v WHERE owner = :x) v USING (id)|GROUP BY id",
   "CROSS JOIN w|NATURAL JOIN (SELECT id FROM v WHERE owner = :x) v|GROUP BY id",
+  "CROSS JOIN w|CROSS APPLY (SELECT 1 n FROM v WHERE v.id = u.id AND owner = :x) v|GROUP BY id",
+  "CROSS JOIN w|CROSS JOIN|LATERAL owned(u.id, :x) v|GROUP BY id|UNION SELECT 1",
+  ", v|START WITH id = :x|CONNECT BY PRIOR id = parent|GROUP BY id",
   "GROUP BY id|INTERSECT SELECT id FROM v|WHERE owner = :x|LIMIT 9",
   "GROUP BY id|EXCEPT SELECT id FROM v|WHERE owner = :x",
   "GROUP BY id|MINUS SELECT id FROM v|WHERE owner = :x",

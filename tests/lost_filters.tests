@@ -80,6 +80,8 @@ test "an absent fragment that's no filter doesn't stop a write" {
     "UNION SELECT id FROM u JOIN v ON n = :x",
     "UNION SELECT id FROM u WHERE n = :x",
     "ORDER BY n + :x USING <",
+    "OUTER APPLY f(:x) v",
+    ", start + :x",
     "LIMIT :x",
   )
 
