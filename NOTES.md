@@ -20,7 +20,7 @@
 - A value in a LIMIT, OFFSET, FETCH, GROUP BY, ORDER BY or RETURNING is no filter. One in a clause that the package doesn't know is taken for part of the WHERE before it.
 - Filters that drop out of a write's subqueries and WITH queries count too, apart from a subquery in SET.
 - So do those that drop out of a join's ON, with or without the join. A filter that's left in an ON makes up only for those, and one in an outer join's ON only for an outer join's.
-- A filter counts wherever it was in the fragment that dropped out, as in `GROUP BY a HAVING n > :n`. A whole absent `JOIN … USING`, NATURAL JOIN, INTERSECT or EXCEPT counts as one too, and a whole UNION or `ON CONFLICT` doesn't.
+- A filter counts wherever it was in the fragment that dropped out, as in `GROUP BY a HAVING n > :n`. A whole absent `JOIN … USING`, NATURAL JOIN, CROSS APPLY, LATERAL, START WITH, INTERSECT or EXCEPT counts as one too, and a whole UNION or `ON CONFLICT` doesn't.
 - A MERGE or an `ON CONFLICT DO UPDATE` needs no WHERE, but is refused if it had filters and has lost them all. So is one with a WHEN that has lost all its own.
 - Nothing outside a write's own WHERE makes up for a filter that's lost there. Nothing after its end makes up for one that's lost before, even in a WITH query that it doesn't use.
 - The first filter that stays also loses its AND, OR or XOR after an opening parenthesis or a WHEN, and in a nested fragment whose blank follows AND, OR or NOT.

@@ -35,10 +35,12 @@ pub fn was_filter(lost: [Piece]) -> Bool {
   false
 }
 
-// A join's USING or NATURAL stands for an ON, and an INTERSECT or an EXCEPT only removes rows.
+// Some joins have a condition without an ON, and an INTERSECT or an EXCEPT only removes rows.
 fn begins_filter(lost: [Piece]) -> Bool {
-  starts_with(lost, ["WHERE", "HAVING", "ON", "NATURAL", "INTERSECT", "EXCEPT", "MINUS"])
+  starts_with(lost, ["WHERE", "HAVING", "ON", "NATURAL", "LATERAL", "INTERSECT", "EXCEPT", "MINUS"])
     or (starts_with(lost, ["USING"]) and starts_with(lost[1..], ["("]))
+    or (starts_with(lost, ["CROSS"]) and starts_with(lost[1..], ["APPLY"]))
+    or (starts_with(lost, ["START"]) and starts_with(lost[1..], ["WITH"]))
 }
 
 fn is_upsert(lost: [Piece]) -> Bool {
