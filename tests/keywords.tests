@@ -56,6 +56,15 @@ test "such a word may also be a column or a function" {
   expect query.render(:mysql, allow_unfiltered: true).text == "WHERE {condition}"
 }
 
+test "a column named output can be a whole filter" {
+  expect in_sequence([sql("SELECT id FROM t"), absent("WHERE a = :x AND"), sql("output")])
+    == "SELECT id FROM t WHERE output []"
+}
+
+test "an update may call MySQL's INSERT function" {
+  expect shown(with_x("UPDATE t SET a = INSERT(a, 1, 1, 'b') WHERE id = :x", 1), :mysql) succeeds
+}
+
 test "a filter doesn't cross another clause that dropped out" {
   gone: Literal = each(
     "WHERE a = :x HAVING c",
