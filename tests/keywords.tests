@@ -65,6 +65,23 @@ test "an update may call MySQL's INSERT function" {
   expect shown(with_x("UPDATE t SET a = INSERT(a, 1, 1, 'b') WHERE id = :x", 1), :mysql) succeeds
 }
 
+test "a name that a database doesn't reserve is treated like any other" {
+  name: Literal = each("output", "option", "offset", "limit", "window", "qualify", "minus", "merge")
+  text: Literal = each(
+    "SELECT 1 FROM t :f :c",
+    "SELECT (SELECT 1 FROM t :f :c);",
+    "SELECT 1 FROM t :f :c OR b",
+    "SELECT 1 FROM t :f :c ORDER BY b",
+    "SELECT 1 FROM t :f :c LIMIT 1",
+    "UPDATE t SET :c = 1, :c = :c :f id IN ()",
+    "DELETE FROM t :f :c AND :c OR :c OR NOT :c AND id IN ()",
+  )
+
+  first = nested("f", sequence([absent("WHERE a = :x AND")]))
+  plain = shown(sql(text, [first, nested("c", sql<Int>("plain"))]))
+  expect shown(sql(text, [first, nested("c", sql<Int>(name))])) == plain.replace("plain", name)
+}
+
 test "a filter doesn't cross another clause that dropped out" {
   gone: Literal = each(
     "WHERE a = :x HAVING c",
