@@ -100,8 +100,18 @@ pub fn ends_condition(rest: [Piece]) -> Bool {
     ["LEFT" | "RIGHT" | "FULL", "JOIN" | "OUTER", ..] => true
     ["LIMIT", "-", ..] | ["START", "WITH", ..] | ["LOCK", "IN", "SHARE"] => true
     ["INSERT" | "UPDATE", "(", ..] => false  // These are functions.
+    ["LIMIT" | "OFFSET" | "WINDOW" | "QUALIFY" | "OPTION" | "OUTPUT" | "MINUS", ..]
+      if lacks_operand(words[1..]) => false
     [first, ..] => after_condition.has(first) and not starts_with_operator(words[1..])
   }
+}
+
+// A keyword before these has to be a column, as in `WHERE output ORDER BY id`.
+fn lacks_operand(words: [Text]) -> Bool {
+  first = words.first() else return true
+  first is ")" | "," | ";" | "WHERE" | "GROUP" | "HAVING" | "ORDER" | "RETURNING" | "THEN"
+    or connectives.has(first)
+    or after_condition.has(first)
 }
 
 // Whether `rest` is plainly an expression, or the end of one. A lone word may be a clause that

@@ -122,6 +122,7 @@ fn word_mark(before: Str, word: Str, after: Str) -> Mark? {
   if before is "." | "@" { return :name }
   match word {
     "UPDATE" | "DELETE" => verb_mark(before, word, after)
+    "INSERT" | "MERGE" if before is "=" | "," | "SET" | "WHERE" | "AND" | "OR" | "NOT" => :name
     "SELECT" | "INSERT" | "MERGE" => :query
     "SET" => :assignments
     "WHERE" => :where_clause
@@ -129,6 +130,7 @@ fn word_mark(before: Str, word: Str, after: Str) -> Mark? {
     "MATCHED" if before == "WHEN" => :condition
     "GROUP" | "ORDER" if after == "BY" => :other_clause
     "OPTION" if after == "(" => :other_clause
+    "LIMIT" if after is "=" | "<" | ">" | "!" | "IS" | "IN" | "AND" | "OR" => :name
     "LIMIT" | "FETCH" | "RETURNING" => :other_clause
     "AND" | "OR" | "NOT" | "TRUE" => none
     "OFFSET" if after.bytes is ['(' | '0'..='9', ..] => :other_clause  // Or else it's a column.
