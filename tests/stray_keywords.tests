@@ -106,3 +106,7 @@ test "a write that has lost all its filters is refused for that first" {
   filtered = sequence([with_x("DELETE FROM t WHERE b = :x AND", 2), absent("a = :x")])
   expect shown(filtered) fails Refusal.stray_keyword("AND")
 }
+
+test "a statement is refused as empty if it loses its only word to a gap" {
+  expect around("", "a = :x", "AND") fails Refusal.empty_statement
+}
