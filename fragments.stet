@@ -129,6 +129,7 @@ pub fn Fragment.render<T: Owned + Copy>(
   // each placeholder leads to the value that was bound to its blank.
   claim if succeeds { result.has_items(items_of(@node, dialect), dialect) }
   claim if drops_out(@node, dialect) { fails }
+  claim before write_empty_lists(repaired, _) { not is_empty(repaired) }
 
   // If nothing drops out, the expanded fragments are written as they are, but for empty lists. Only
   // a mistake in them, or the check on writes, can stop that.
