@@ -159,6 +159,7 @@ pub fn Fragment.render<T: Owned + Copy>(
   flat = expand(@node, dialect, edit values)
   if is_empty(flat) { fail Refusal.empty_statement }
   Closed { pieces: closed, refusal: objection } = close_gaps(flat)
+  if is_empty(closed) { fail Refusal.empty_statement }  // It may have lost a lone AND.
   pieces = write_empty_lists(closed, dialect)
   if not allow_unfiltered and has_unfiltered_write(outline_of(pieces)) {
     fail Refusal.unfiltered_write
