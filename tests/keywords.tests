@@ -71,6 +71,9 @@ test "a name that a database doesn't reserve is treated like any other" {
     "SELECT 1 FROM t :f :c",
     "SELECT (SELECT 1 FROM t :f :c);",
     "SELECT 1 FROM t :f :c OR b",
+    "SELECT 1 FROM t :f :c @> b",
+    "SELECT 1 FROM t :f :c #>> b = c",
+    "SELECT 1 FROM t :f :c ? b",
     "SELECT 1 FROM t :f :c ORDER BY b",
     "SELECT 1 FROM t :f :c LIMIT 1",
     "UPDATE t SET :c = 1, :c = :c :f id IN ()",
