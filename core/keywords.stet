@@ -110,6 +110,7 @@ pub fn ends_condition(rest: [Piece]) -> Bool {
 fn lacks_operand(words: [Text]) -> Bool {
   first = words.first() else return true
   first is ")" | "," | ";" | "WHERE" | "GROUP" | "HAVING" | "ORDER" | "RETURNING" | "THEN"
+    or words is ["@" | "#", ">", ..] | ["?", ..]  // These are Postgres's JSON operators.
     or connectives.has(first)
     or after_condition.has(first)
 }
