@@ -184,6 +184,12 @@ fn has_lost_filters(marks: [Mark], start: Place) -> Bool {
 
     invariant needed <= 3 and (given >= 3 or not has_left(before, marks[..at], 3))
 
+    // Nothing can outweigh this. Stopping here keeps a statement with many writes quick.
+    if given == 3 {
+      proof stays_left(before, marks, at)
+      return false
+    }
+
     // A place that suits its path is never more lenient than the weights are.
     proof weighs_rightly(place, path)
     proof follows_mark(place, outer, path, mark)
@@ -300,4 +306,14 @@ proof fn follows_mark(place: Place, outer: [Place], path: [Mark], mark: Mark) {
   claim place.after(mark).suits(path + [mark])
   claim place.suits(path + [:comma])
   claim all_suit(if mark == :open { outer + [place] } else { outer }, path + [mark])
+}
+
+proof fn stays_left(start: [Mark], marks: [Mark], at: Int) {
+  require 0 <= at <= marks.size
+
+  claim every weight in 1..=3 {
+    if has_left(start, marks[..at], weight) { has_left(start, marks, weight) }
+  }
+
+  if at < marks.size { stays_left(start, marks[..marks.size - 1], at) }
 }
