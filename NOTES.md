@@ -1,6 +1,14 @@
 # Notes
 
 ## Open questions
+- Should a write be refused whenever one of its subqueries or WITH queries loses all its own filters? That would also stop some harmless writes. Today a value in a WHERE can make up for the loss, even one that chooses no rows, so these pass and can change every row:
+  - The value is in the same condition as the loss, as in `id + :n IN (SELECT id FROM u :filters)`, or `id % :n NOT IN (:keep)` with nothing to keep.
+  - It's in a subquery that's only outer-joined or sorted by, or in an earlier WITH query that the write doesn't use.
+- Should a member of a group need a value to count as a write's filter? Today `t.id = u.id` in an `all_of` counts, just as `expired` does, so a deletion passes with only that left.
+- Should a `sequence` put parentheses around an OR before a member that begins with AND? Today `WHERE :f` and then `AND mine` gives `WHERE a OR b AND mine`, which matches other people's rows. Parentheses would change the meaning of a chain that's written a filter at a time. Nor are there any beside XOR or `IS NULL`, or for MySQL's `||`.
+- Should more be refused where a gap leaves handwritten text unfinished? Today `a BETWEEN 1`, an absent `AND :high` and `AND b = 2` give `a BETWEEN 1 AND b = 2`, since the last may be another upper bound. A handwritten comma, SET or ORDER BY with nothing after it is left for the database to reject.
+- Should an absent subquery in `x IN (:query)` be refused? Today it's an empty list, so the filter matches no rows. With `optional_nested` it drops out.
+- Does Postgres need another form of empty list? It rejects `= ANY ('{}')` after an array, and in `flag = a IN (:ids)` without parentheses. Replacing the whole condition would take a parser.
 - Should a fragment drop out if only a comment is left of it? Today the comment is kept, since it may be a hint. It gets no comma, but its clause stays, so a WHERE is refused as stray, and an ORDER BY is left for the database to reject.
 
 ## Rules that must always hold
@@ -32,7 +40,7 @@
 - So in Postgres, an `E'…'` that another fragment's string would continue on a later line is refused as unclosed.
 - Space around a fragment is trimmed, and one with only space left drops out. A comment is kept, and a final line comment gets a newline.
 - A nested condition gets parentheses if an AND or a NOT beside its blank would split it, even one that another blank brings. So does a clause's body after AND, OR or NOT, and one with an OR after WHERE, HAVING or ON. A `sequence` adds none, and none go inside NOT IN, NOT LIKE or NOT BETWEEN.
-- Before an AND, those parentheses leave out the nested fragment's own WHERE, HAVING or ON, and an AND or OR that begins it.
+- Before an AND, those parentheses leave out the nested fragment's own WHERE, HAVING or ON, and an AND or OR that begins it. Otherwise they take in all of it, so give an ORDER BY a fragment of its own.
 - Any `IN (…)` that has nothing in it is an empty membership list, even if it was written that way or held a nested fragment that dropped out.
 - A blank's name is case-sensitive. `::` is never a blank, and in Postgres nor is a colon straight after a word, as in `xs[low:high]`. Write `xs[: high]` for an open slice.
 - Strings are read by each database's default settings, so a backslash escapes only in MySQL and in Postgres's `E'…'`, with any string on a later line that continues it.

@@ -74,7 +74,8 @@ pub fn optional_list<T: Owned>(name: Str, take items: List<T>?) -> Binding<T> {
 }
 
 // Fills a blank with another fragment, which has blanks and bindings of its own. A `clause` or a
-// `sequence` may drop out and leave a gap. Anything else that drops out is refused.
+// `sequence` may drop out and leave a gap. Anything else that drops out is refused, unless it's all
+// of an `IN (…)`, which is then an empty list.
 pub fn nested<T: Owned>(name: Str, take fragment: Fragment<T>) -> Binding<T> {
   bind(name, :nested(fragment.node))
 }
