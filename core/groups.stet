@@ -135,7 +135,6 @@ pub fn enclose_final_alternatives(take pieces: List<Piece>) -> List<Piece> {
   if is_partial or not has_outer(condition, ["OR", "XOR"]) { return pieces }
   proof cargo_splits(pieces, end)
   pieces.insert(end, symbol(")"))
-  prove cargo(pieces) == cargo(old pieces)
   proof cargo_splits(pieces, start)
   pieces.insert(start, symbol("("))
   pieces

@@ -192,6 +192,8 @@ fn has_lost_filters(marks: [Mark], start: Place) -> Bool {
 
     // A place that suits its path is never more lenient than the weights are.
     proof weighs_rightly(place, path)
+
+    // The next place suits the next path.
     proof follows_mark(place, outer, path, mark)
     if mark is :value | :kept_filter { given = max(given, place.gives) }
     if mark == :dropped_filter { needed = max(needed, place.needs) }

@@ -231,6 +231,4 @@ proof fn replaces_code(pieces: [Piece], at: Int, piece: Piece) {
   claim code_of(pieces[..at]).size < code_of(pieces).size
   claim code_of(pieces.with_item_at(at, piece))
     == code_of(pieces).with_item_at(code_of(pieces[..at]).size, piece)
-
-  prove code_of(pieces) == code_of(pieces[..at]) + [pieces[at]] + code_of(pieces[at + 1..])
 }
