@@ -78,7 +78,10 @@ test "each database reads back just the strings, comments and placeholders that 
   statement = jumble(outer, nested("x", part)).render(dialect, true) catch _ { return }
   in_part = landmarks(jumbled_text(inner).trim(), ["value"], dialect)
   written = landmarks(jumbled_text(outer).trim(), if is_present { in_part } else { [] }, dialect)
-  expect landmarks(statement.text.replace(marker, ":p"), ["value"], dialect)
+
+  // The package writes one string of its own, for an empty list in Postgres.
+  read_back = statement.text.replace(`('{}')`, "()")
+  expect landmarks(read_back.replace(marker, ":p"), ["value"], dialect)
     == written.map(text => text.replace(marker, ":p"))
 }
 
