@@ -1,10 +1,9 @@
 # Notes
 
 ## Open questions
-- Should a write be refused whenever one of its subqueries or WITH queries loses all its own filters? That would also stop some harmless writes. Today a value in a WHERE can make up for the loss, even one that chooses no rows, so these pass and can change every row:
-  - The value is in the same condition as the loss, as in `id + :n IN (SELECT id FROM u :filters)`, or `id % :n NOT IN (:keep)` with nothing to keep.
-  - It's in a subquery that's only outer-joined or sorted by, or in an earlier WITH query that the write doesn't use.
-- Should a member of a group need a value to count as a write's filter? Today `t.id = u.id` in an `all_of` counts, just as `expired` does, so a deletion passes with only that left.
+- Should a condition that makes up for a lost filter have to narrow the write too? These have a separate condition with a value, so they pass, and can change every row:
+  - It's joined by OR, as in `a = :a OR id NOT IN (:keep)` with nothing to keep.
+  - It only reads the WITH query that lost its filters, as in `id + :n IN (SELECT id FROM h)`. The package doesn't follow names.
 - Should a `sequence` put parentheses around an OR before a member that begins with AND? Today `WHERE :f` and then `AND mine` gives `WHERE a OR b AND mine`, which matches other people's rows. Parentheses would change the meaning of a chain that's written a filter at a time. Nor are there any beside XOR or `IS NULL`, or for MySQL's `||`.
 - Should more be refused where a gap leaves handwritten text unfinished? Today `a BETWEEN 1`, an absent `AND :high` and `AND b = 2` give `a BETWEEN 1 AND b = 2`, since the last may be another upper bound. A handwritten comma, SET or ORDER BY with nothing after it is left for the database to reject.
 - Should an absent subquery in `x IN (:query)` be refused? Today it's an empty list, so the filter matches no rows. With `optional_nested` it drops out.
@@ -17,7 +16,7 @@
 3. My strings, quoted names and comments arrive as I wrote them, and nothing in them is taken for a blank.
 4. An absent filter goes, and leaves no stray keyword, comma, AND or OR. The filters that stay choose the same rows as if I had never written the absent ones.
 5. An empty membership list matches no rows.
-6. An update or deletion whose filters have all dropped out is refused unless I allow it, on whichever side of them I wrote AND.
+6. An update or deletion whose filters have all dropped out is refused unless I allow it, on whichever side of them I wrote AND, and whatever values are left in the condition that lost them.
 
 ## Other rules
 - An UPDATE or DELETE that was written with no WHERE is refused too, since a caller's own `if` can lose a filter just as well.
@@ -25,11 +24,16 @@
 - An OR group with no members is removed like any other, and the query matches more. Use a membership list for "any of these values".
 - A write's `WHERE 1 = 1`, `WHERE 'a' = 'a'` or `WHERE TRUE` counts as no WHERE, and such a member of a group is no filter. A constant with any other word, such as `NOT FALSE`, is taken for a condition.
 - Once a filter has dropped out of a write, another has to be left: a member of an AND or OR group, a bound value in a condition, or an empty `IN`. Other handwritten text may only join tables, so `WHERE expired` followed by a dropped `AND` is refused. Put both in `all_of`.
+- A member of a group needs no value to count, so `t.id = u.id` in an `all_of` is a filter.
+- A condition that has lost a filter, with none inside it to make up for that, doesn't make up for any other.
+- BETWEEN's AND separates no conditions, and nor do MySQL's `&&` and `||`. Those in one argument of a function, or one part of a CASE, are separate only from each other.
+- A condition gets the filters of the subqueries in its own conditions and FROMs. It gets none from one that's outer-joined, selected, sorted by or in a WITH.
+- A write in a WITH is around the WITH queries before it, and an upsert is around its SELECT. Neither makes up for a filter that's lost in the query that reads its results.
 - A value in a LIMIT, OFFSET, FETCH, GROUP BY, ORDER BY or RETURNING is no filter. One in a clause that the package doesn't know is taken for part of the WHERE before it.
 - Filters that drop out of a write's subqueries and WITH queries count too, apart from a subquery in SET.
 - So do those that drop out of a join's ON, with or without the join. A filter that's left in an ON makes up only for those, and one in an outer join's ON only for an outer join's.
 - A filter counts wherever it was in the fragment that dropped out, as in `GROUP BY a HAVING n > :n`. A whole absent `JOIN … USING`, NATURAL JOIN, CROSS APPLY, LATERAL, START WITH, INTERSECT or EXCEPT counts as one too, and a whole UNION or `ON CONFLICT` doesn't.
-- A MERGE or an `ON CONFLICT DO UPDATE` needs no WHERE, but is refused if it had filters and has lost them all. So is one with a WHEN that has lost all its own.
+- A MERGE or an `ON CONFLICT DO UPDATE` needs no WHERE, but is refused if it had filters and has lost them all. So is one with a WHEN that has lost all its own. The condition of a WHEN that only inserts is no filter.
 - Nothing outside a write's own WHERE makes up for a filter that's lost there. Nothing after its end makes up for one that's lost before, even in a WITH query that it doesn't use.
 - The first filter that stays also loses its AND, OR or XOR after an opening parenthesis or a WHEN, and in a nested fragment whose blank follows AND, OR or NOT.
 - If one of two WHEREs or HAVINGs in a row is absent, they're alternatives, and the filters after them join the one that stays.

@@ -94,8 +94,16 @@ pub fn join_filters(joiner: Joiner, take members: List<List<Piece>>) -> List<Pie
 
   var joined = join(joiner, filters)
   if is_empty(joined) { return [:gap([ellipsis()]), :dropped_filter] }
-  if has_lost_all { joined.push(:dropped_filter) }
-  enclose(joined)
+  joined = enclose(joined)
+
+  // Inside the parentheses, the record is part of whatever condition holds the group.
+  if has_lost_all {
+    end = last_code(joined) else panic("the group is in parentheses")
+    proof cargo_splits(joined, end)
+    joined.insert(end, :dropped_filter)
+  }
+
+  joined
 }
 
 // One that has lost a filter of its own, as a subquery can, may no longer filter anything. An

@@ -1,5 +1,6 @@
 // Decides whether an update or a deletion has been left with no filter.
 
+import ./ledger { Ledger }
 import ./outline { Mark }
 import ./weights {
   follows, has_left, has_lost, has_unmet_loss, is_in_assigned_value, is_in_assignments,
@@ -47,24 +48,25 @@ pub fn has_unfiltered_write(marks: [Mark]) -> Bool {
     .any(
       statement => (statement.has(:write) or statement.has(:action))
         and statement.has(:dropped_filter)
-        and (has_lost_filters(statement, :elsewhere)
-          or ends_write_unfiltered(statement)
+        and (has_lost_filters(statement, :elsewhere, ends_of_writes(statement))
           or has_unfiltered_when(statement))
     )
 }
 
 // A later write, or a query that reads this one's results, doesn't choose its rows.
-fn ends_write_unfiltered(statement: [Mark]) -> Bool {
-  claim if has_loss_by_end_of_write(statement) { result }
-  claim if result { statement.has(:dropped_filter) }
+fn ends_of_writes(statement: [Mark]) -> Set<Int> {
+  claim if has_loss_by_end_of_write(statement) {
+    any end in 0..statement.size { result.has(end) and has_unmet_loss([], statement[..end]) }
+  }
 
+  var ends = Set<Int>()
   for at, mark in statement {
     if mark is not :write | :action { continue }
     size = find_outer(statement[at + 1..], [:write, :action, :query, :condition, :other_clause])
-    if has_lost_filters(statement[..at + 1 + size], :elsewhere) { return true }
+    ends.add(at + 1 + size)
   }
 
-  false
+  ends
 }
 
 // A MERGE's action has its own filters, after MATCHED. Like a WHERE's, no others make up for them.
@@ -150,53 +152,35 @@ fn Place.after(self, mark: Mark) -> Place {
   }
 }
 
-// Whether a filter has dropped out and none is left. Handwritten text with no value in it doesn't
-// count as one, since it may only join two tables, or hold the subquery that lost its filters.
-fn has_lost_filters(marks: [Mark], start: Place) -> Bool {
+// Whether a filter has dropped out and none makes up for it, at the end or at one of the `stops`.
+// Handwritten text with no value in it doesn't count as one, since it may only join two tables.
+fn has_lost_filters(marks: [Mark], start: Place, stops: Set<Int> = Set()) -> Bool {
   require start is :in_filter | :elsewhere
 
   spec before = path_to(start)
 
   claim if has_unmet_loss(before, marks) { result }
-  claim if has_left(before, marks, 3) { not result }
+  claim every stop in 0..marks.size {
+    if stops.has(stop) and has_unmet_loss(before, marks[..stop]) { result }
+  }
+
   claim if has_only_dropped(marks) { result }
   claim if result { marks.has(:dropped_filter) }
 
-  var place = start, outer = List<Place>(), needed = 0, given = 0
+  var place = start, outer = List<Place>(), ledger = Ledger()
   for at, mark in marks {
     spec path = path_of(before, marks[..at])
 
-    invariant if has_only_dropped(marks) {
-      (needed > 0) == marks[..at].has(:dropped_filter)
-        and given == 0
-        and place is not :in_assignments | :in_assigned_value
-        and every each in outer { each is not :in_assignments | :in_assigned_value }
-    }
-
     invariant place.suits(path) and all_suit(outer, path)
-    invariant every weight in 1..=3 {
-      if has_lost(before, marks[..at], weight) { needed >= weight }
-    }
 
-    invariant every weight in 1..=3 {
-      if given >= weight { has_left(before, marks[..at], weight) }
-    }
-
-    invariant needed <= 3 and (given >= 3 or not has_left(before, marks[..at], 3))
-
-    // Nothing can outweigh this. Stopping here keeps a statement with many writes quick.
-    if given == 3 {
-      proof stays_left(before, marks, at)
-      return false
-    }
+    if stops.has(at) and ledger.has_unmet_loss() { return true }
 
     // A place that suits its path is never more lenient than the weights are.
     proof weighs_rightly(place, path)
 
     // The next place suits the next path.
     proof follows_mark(place, outer, path, mark)
-    if mark is :value | :kept_filter { given = max(given, place.gives) }
-    if mark == :dropped_filter { needed = max(needed, place.needs) }
+    ledger.record(mark, place.needs, place.gives)
 
     // A comma doesn't end an ON if it's inside the condition's own parentheses.
     if mark == :comma and outer.last() == place { continue }
@@ -209,7 +193,7 @@ fn has_lost_filters(marks: [Mark], start: Place) -> Bool {
     }
   }
 
-  needed > given
+  ledger.has_unmet_loss()
 }
 
 // This leaves out text with a SET in it, where a subquery may lose its filters harmlessly.
@@ -299,7 +283,6 @@ proof fn weighs_rightly(place: Place, path: [Mark]) {
   require place.suits(path)
 
   claim place.needs >= weight_if_lost(path) and place.gives <= weight_if_left(path)
-  claim if weight_if_left(path) >= 3 { place.gives == 3 }
 }
 
 proof fn follows_mark(place: Place, outer: [Place], path: [Mark], mark: Mark) {
@@ -308,14 +291,4 @@ proof fn follows_mark(place: Place, outer: [Place], path: [Mark], mark: Mark) {
   claim place.after(mark).suits(path + [mark])
   claim place.suits(path + [:comma])
   claim all_suit(if mark == :open { outer + [place] } else { outer }, path + [mark])
-}
-
-proof fn stays_left(start: [Mark], marks: [Mark], at: Int) {
-  require 0 <= at <= marks.size
-
-  claim every weight in 1..=3 {
-    if has_left(start, marks[..at], weight) { has_left(start, marks, weight) }
-  }
-
-  if at < marks.size { stays_left(start, marks[..marks.size - 1], at) }
 }

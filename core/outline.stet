@@ -1,6 +1,6 @@
 // Reduces a statement to the landmarks that show what it changes, and how that's filtered.
 
-import ./piece { Piece }
+import ./piece { Piece, is_qualified, starts_with }
 
 pub type Mark =
   | open
@@ -12,7 +12,7 @@ pub type Mark =
   | query        // The start of any other statement.
   | assignments  // SET
   | where_clause
-  | condition       // HAVING, or a MERGE's WHEN MATCHED.
+  | condition       // HAVING, or a MERGE's WHEN MATCHED or BY SOURCE.
   | join_condition  // ON
   | outer_join
   | boundary  // FROM, any other JOIN, or another word that ends a SET or an ON.
@@ -22,17 +22,28 @@ pub type Mark =
   | kept_filter
   | dropped_filter
 
+  // These show where one condition ends and the next begins.
+  | connective  // AND, OR or XOR
+  | between
+  | bracket  // CASE, or a square bracket.
+  | bracket_end
+  | branch        // WHEN, THEN or ELSE
+  | set_operator  // UNION or the like.
+  | right_join    // One that makes the tables before it optional.
+
 pub fn outline_of(pieces: [Piece]) -> List<Mark> {
-  // Each piece has its mark, in order. This leaves out the marks of joins, which a gap can add to.
-  claim result.filter(mark => not is_join(mark))
-    == range_list(0, pieces.size).flat_map(at => unless_join(mark_at(pieces, at)))
+  // Each piece has its mark, in order. This leaves out the seams between tables and between
+  // conditions, which come on top of those.
+  claim result.filter(mark => not is_seam(mark))
+    == range_list(0, pieces.size).flat_map(at => unless_seam(mark_at(pieces, at)))
 
   var marks = List<Mark>()
   for at, piece in pieces {
-    invariant marks.filter(mark => not is_join(mark))
-      == range_list(0, at).flat_map(each => unless_join(mark_at(pieces, each)))
+    invariant marks.filter(mark => not is_seam(mark))
+      == range_list(0, at).flat_map(each => unless_seam(mark_at(pieces, each)))
 
     if piece is :gap(lost) { marks.append(joins_in(lost)) }
+    if seam_at(pieces, at) is some(seam) { marks.push(seam) }
     if mark_at(pieces, at) is some(mark) { marks.push(mark) }
   }
 
@@ -82,9 +93,28 @@ fn mark_at(pieces: [Piece], at: Int) -> Mark? {
   }
 }
 
+// Most of these words are taken for names too, since a column may be called `end` or `minus`.
+fn seam_at(pieces: [Piece], at: Int) -> Mark? {
+  claim if result is some(mark) { is_seam(mark) }
+
+  if not pieces[at].is_code() or is_qualified(pieces, at) { return none }
+  after = pieces[at + 1..]
+  match pieces[at].capitals() {
+    "AND" | "OR" | "XOR" => :connective
+    "BETWEEN" => :between
+    "CASE" | "[" => :bracket
+    "END" | "]" => :bracket_end
+    "WHEN" | "THEN" | "ELSE" => :branch
+    "UNION" | "INTERSECT" | "EXCEPT" => :set_operator
+    "MINUS" if starts_with(after, ["SELECT", "ALL", "("]) => :set_operator
+    "RIGHT" | "FULL" if starts_with(after, ["JOIN", "OUTER"]) => :right_join
+    else => none
+  }
+}
+
 // These show whether a filter has dropped out of an ON, even if the keyword went with it.
 fn joins_in(lost: [Piece]) -> List<Mark> {
-  claim result.all(mark => is_join(mark))
+  claim result.all(mark => is_seam(mark))
 
   var marks = List<Mark>(), before = ""
   for piece in lost {
@@ -100,6 +130,7 @@ table join_mark(before: Str, word: Str) -> Mark? {
   "DISTINCT"                             | _                                => none
   _                                      | "ON"                             => :join_condition
   "LEFT" or "RIGHT" or "FULL" or "OUTER" | "JOIN"                           => :outer_join
+  "OUTER"                                | "APPLY"                          => :outer_join
   _                                      | "FROM" or "JOIN" or "STRAIGHT_JOIN" or "APPLY" => :boundary
   _                                      | "WHERE" or "HAVING" or "MATCHED" => :boundary
   _                                      | _                                => none
@@ -123,11 +154,15 @@ fn word_mark(before: Str, word: Str, after: Str) -> Mark? {
   match word {
     "UPDATE" | "DELETE" => verb_mark(before, word, after)
     "INSERT" | "MERGE" if before is "=" | "," | "SET" | "WHERE" | "AND" | "OR" | "NOT" => :name
+    "INSERT" if before == "THEN" => :other_clause  // It's part of a MERGE.
     "SELECT" | "INSERT" | "MERGE" => :query
+    "WITH" if before == "(" => :query
+    "DO" if after == "UPDATE" => :query  // An upsert isn't part of the SELECT that feeds it.
     "SET" => :assignments
     "WHERE" => :where_clause
     "HAVING" => :condition
     "MATCHED" if before == "WHEN" => :condition
+    "SOURCE" if before == "BY" and after == "AND" => :condition
     "GROUP" | "ORDER" if after == "BY" => :other_clause
     "OPTION" if after == "(" => :other_clause
     "LIMIT" if after is "=" | "<" | ">" | "!" | "IS" | "IN" | "AND" | "OR" => :name
@@ -154,10 +189,13 @@ fn verb_mark(before: Str, verb: Str, after: Str) -> Mark {
   }
 }
 
-spec fn is_join(mark: Mark) -> Bool { mark is :join_condition | :outer_join | :boundary }
+spec fn is_seam(mark: Mark) -> Bool {
+  mark is :join_condition | :outer_join | :boundary | :right_join | :set_operator
+    or mark is :connective | :between | :bracket | :bracket_end | :branch
+}
 
-spec fn unless_join(mark: Mark?) -> [Mark] {
-  if mark is some(found) and not is_join(found) { [found] } else { [] }
+spec fn unless_seam(mark: Mark?) -> [Mark] {
+  if mark is some(found) and not is_seam(found) { [found] } else { [] }
 }
 
 spec fn is_symbol(piece: Piece, text: Str) -> Bool {

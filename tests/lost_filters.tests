@@ -112,7 +112,8 @@ test "a column named offset can be a filter" {
 }
 
 // A filter that's lost at one spot is made up for by one that weighs at least as much. Nothing
-// outside the write's own WHERE makes up for one that's lost there.
+// outside the write's own WHERE makes up for one that's lost there. The HAVING is in a subquery,
+// so it makes up for none in the joins around it.
 table Spot | weight: Int {
   assigned | 0
   outer_on | 1
@@ -146,7 +147,8 @@ test "in every dialect, a write needs a filter that weighs as much as the one th
   }))
 
   for dialect in Dialect.all {
-    if left_at.weight >= lost_at.weight {
+    is_inside = left_at == :having and lost_at is :outer_on | :inner_on
+    if left_at.weight >= lost_at.weight and not is_inside {
       expect update.render(dialect) succeeds
     } else {
       expect update.render(dialect) fails Refusal.unfiltered_write
