@@ -120,3 +120,18 @@ test "an OR that has lost its last condition is still refused before an AND" {
   unfinished = sequence([sql<Int>("a OR b OR"), absent("c = :x")])
   expect around(":inner AND d", unfinished) fails Refusal.stray_keyword("OR")
 }
+
+test "a nested condition gets its parentheses if the AND or NOT is in another fragment" {
+  either = nested("f", sql<Int>("a = 1 OR b = 2"))
+  mine = sql("AND owner = :o", [value("o", 7)])
+  expect shown(sequence([sql("SELECT id FROM t WHERE :f", [either]), mine]))
+    == "SELECT id FROM t WHERE (a = 1 OR b = 2) AND owner = $1 [7]"
+  expect shown(sequence([sql("SELECT id FROM t WHERE NOT"), sql(":f", [either])]))
+    == "SELECT id FROM t WHERE NOT (a = 1 OR b = 2) []"
+}
+
+test "an OR that's written in a sequence's member gets none" {
+  mine = sql("AND owner = :o", [value("o", 7)])
+  expect shown(sequence([sql("SELECT id FROM t WHERE a = 1"), sql("OR b = 2"), mine]))
+    == "SELECT id FROM t WHERE a = 1 OR b = 2 AND owner = $1 [7]"
+}
