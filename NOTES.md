@@ -4,7 +4,6 @@
 - Should a condition that makes up for a lost filter have to narrow the write too? These have a separate condition with a value, so they pass, and can change every row:
   - It's joined by OR, as in `a = :a OR id NOT IN (:keep)` with nothing to keep.
   - It only reads the WITH query that lost its filters, as in `id + :n IN (SELECT id FROM h)`. The package doesn't follow names.
-- Should a `sequence` put parentheses around an OR before a member that begins with AND? Today `WHERE :f` and then `AND mine` gives `WHERE a OR b AND mine`, which matches other people's rows. Parentheses would change the meaning of a chain that's written a filter at a time. Nor are there any beside XOR or `IS NULL`, or for MySQL's `||`.
 - Should more be refused where a gap leaves handwritten text unfinished? Today `a BETWEEN 1`, an absent `AND :high` and `AND b = 2` give `a BETWEEN 1 AND b = 2`, since the last may be another upper bound. A handwritten comma, SET or ORDER BY with nothing after it is left for the database to reject.
 - Should an absent subquery in `x IN (:query)` be refused? Today it's an empty list, so the filter matches no rows. With `optional_nested` it drops out.
 - Does Postgres need another form of empty list? It rejects `= ANY ('{}')` after an array, and in `flag = a IN (:ids)` without parentheses. Replacing the whole condition would take a parser.
@@ -17,6 +16,7 @@
 4. An absent filter goes, and leaves no stray keyword, comma, AND or OR. The filters that stay choose the same rows as if I had never written the absent ones.
 5. An empty membership list matches no rows.
 6. An update or deletion whose filters have all dropped out is refused unless I allow it, on whichever side of them I wrote AND, and whatever values are left in the condition that lost them.
+7. A nested condition means the same however I cut the text around its blank into fragments.
 
 ## Other rules
 - An UPDATE or DELETE that was written with no WHERE is refused too, since a caller's own `if` can lose a filter just as well.
@@ -35,7 +35,7 @@
 - A filter counts wherever it was in the fragment that dropped out, as in `GROUP BY a HAVING n > :n`. A whole absent `JOIN … USING`, NATURAL JOIN, CROSS APPLY, LATERAL, START WITH, INTERSECT or EXCEPT counts as one too, and a whole UNION or `ON CONFLICT` doesn't.
 - A MERGE or an `ON CONFLICT DO UPDATE` needs no WHERE, but is refused if it had filters and has lost them all. So is one with a WHEN that has lost all its own. The condition of a WHEN that only inserts is no filter.
 - Nothing outside a write's own WHERE makes up for a filter that's lost there. Nothing after its end makes up for one that's lost before, even in a WITH query that it doesn't use.
-- The first filter that stays also loses its AND, OR or XOR after an opening parenthesis or a WHEN, and in a nested fragment whose blank follows AND, OR or NOT.
+- The first filter that stays also loses its AND, OR or XOR after an opening parenthesis or a WHEN, and in a nested fragment whose blank follows AND, OR or NOT in any fragment.
 - If one of two WHEREs or HAVINGs in a row is absent, they're alternatives, and the filters after them join the one that stays.
 - An absent filter with the same AND or OR on both sides leaves one between its neighbors.
 - A handwritten AND or OR whose filter is absent passes to a next filter that has none, and is refused as stray before one that has its own. A handwritten NOT never passes to the next filter.
@@ -43,8 +43,8 @@
 - A fragment has to close its own strings, comments and parentheses. Its text and its names are checked even while it's absent.
 - So in Postgres, an `E'…'` that another fragment's string would continue on a later line is refused as unclosed.
 - Space around a fragment is trimmed, and one with only space left drops out. A comment is kept, and a final line comment gets a newline.
-- A nested condition gets parentheses if an AND or a NOT beside its blank would split it, even one that another blank brings. So does a clause's body after AND, OR or NOT, and one with an OR after WHERE, HAVING or ON. A `sequence` adds none, and none go inside NOT IN, NOT LIKE or NOT BETWEEN.
-- Before an AND, those parentheses leave out the nested fragment's own WHERE, HAVING or ON, and an AND or OR that begins it. Otherwise they take in all of it, so give an ORDER BY a fragment of its own.
+- A nested condition gets parentheses if an AND or a NOT beside its blank would split it, whichever fragment has that word, and even if it's an absent filter's AND. So does a clause's body after AND, OR or NOT, and one with an OR after WHERE, HAVING or ON. None go inside NOT IN, NOT LIKE or NOT BETWEEN, and none are added beside XOR or `IS NULL`, or for MySQL's `||`.
+- A nested fragment's parentheses go around the condition that's next to that word. They stop at its own WHERE, HAVING or ON, and leave out an AND, OR or NOT that links it to the next fragment. Otherwise they take in all of it, so give an ORDER BY a fragment of its own.
 - Any `IN (…)` that has nothing in it is an empty membership list, even if it was written that way or held a nested fragment that dropped out.
 - A blank's name is case-sensitive. `::` is never a blank, and in Postgres nor is a colon straight after a word, as in `xs[low:high]`. Write `xs[: high]` for an open slice.
 - Strings are read by each database's default settings, so a backslash escapes only in MySQL and in Postgres's `E'…'`, with any string on a later line that continues it.

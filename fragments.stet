@@ -9,6 +9,7 @@ import ./core/groups { Joiner }
 import ./core/guard { has_unfiltered_write }
 import ./core/meaning { drops_out, is_whole, items_of, loses_filter }
 import ./core/membership { write_empty_lists }
+import ./core/nesting { enclose_nested }
 import ./core/outline { outline_of }
 import ./core/piece { is_empty }
 import ./core/refusal
@@ -157,7 +158,7 @@ pub fn Fragment.render<T: Owned + Copy>(
   }
 
   var values = List<T>()
-  flat = expand(@node, dialect, edit values)
+  flat = enclose_nested(expand(@node, dialect, edit values))
   if is_empty(flat) { fail Refusal.empty_statement }
   Closed { pieces: closed, refusal: objection } = close_gaps(flat)
   if is_empty(closed) { fail Refusal.empty_statement }  // It may have lost a lone AND.

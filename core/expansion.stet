@@ -7,6 +7,7 @@ import ./meaning {
   is_whole_filling, items_in_filling, items_in_text, items_in_token, items_of, loses_filter,
   stand_for, tokens_of,
 }
+import ./nesting { enclose_nested }
 import ./piece { Piece, cargo, has_substance, is_empty, is_intact }
 import ./scanner { Token }
 import ./template { Fill, Template, brings_drop, cargo_for, stays }
@@ -188,11 +189,11 @@ fn expand_filling<T: Owned + Copy>(
     :many(items) if items.is_empty() => :empty
     :many(items) => :placeholders(store_list(items, edit values))
     :nested(node) => {
-      pieces = expand(node, dialect, edit values)
+      pieces = enclose_nested(expand(node, dialect, edit values))
       if is_empty(pieces) and not node.may_leave_gap() { :empty } else { :fragment(pieces) }
     }
     :optional_nested(node) => {
-      pieces = expand(node, dialect, edit values)
+      pieces = enclose_nested(expand(node, dialect, edit values))
       if is_empty(pieces) { :absent(pieces) } else { :fragment(pieces) }
     }
   }

@@ -1,8 +1,8 @@
 // Joins the filters that stay, across the gaps that absent ones have left.
 
 import ./keywords {
-  awaits_expression, connectives, ends_condition, filter_keywords, is_clause_word, is_expression,
-  open_clause, verbs,
+  awaits_expression, changes_clause, connectives, ends_condition, filter_keywords, is_clause_word,
+  is_expression, open_clause, verbs,
 }
 import ./piece { Piece, cargo, ends_with, is_intact, last_code, space, starts_with }
 import ./refusal { Refusal }
@@ -155,10 +155,6 @@ fn is_half_a_filter(lost: [Piece]) -> Bool {
   if ends_with(lost, ["NOT", "BETWEEN"]) { return true }
   at = lost.find_last_where(piece => piece.spells("BETWEEN")) else return false
   not lost[at..lost.size - 1].any(piece => piece.spells("AND"))
-}
-
-fn changes_clause(lost: [Piece]) -> Bool {
-  not lost.is_empty() and (ends_condition(lost) or lost.any(is_clause_word))
 }
 
 // Gives a filter the keyword of its `clause`, which has dropped out after the `earlier` gaps.

@@ -1,13 +1,14 @@
 // Joins the expanded members of a group, leaving out the empty ones.
 
 import ./gaps { needs_repair }
-import ./keywords { completes_not, connectives, final_condition, was_filter }
+import ./keywords { completes_not, was_filter }
 import ./meaning { is_filter_word }
 import ./membership { has_empty_list }
+import ./nesting { enclose_nested }
 import ./outline { is_constant }
 import ./piece {
-  Piece, cargo, ellipsis, ends_with, gap_of, has_gap, has_outer, has_substance, is_empty, is_intact,
-  last_code, space, symbol, word,
+  Piece, as_operand, cargo, cargo_splits, ellipsis, gap_of, has_code, has_outer, has_substance,
+  is_empty, is_intact, last_code, space, symbol, word,
 }
 import ./refusal { Refusal }
 
@@ -130,36 +131,11 @@ pub fn enclose(take condition: List<Piece>) -> List<Piece> {
   condition
 }
 
-// Lets an AND that follows apply to all of the last condition, as in `WHERE (a OR b)`.
-pub fn enclose_final_alternatives(take pieces: List<Piece>) -> List<Piece> {
-  claim cargo(result) == cargo(old pieces)
-  claim if (old pieces).has(:dropped_filter) { result.has(:dropped_filter) }
-  claim if is_intact(old pieces) { is_intact(result) }
-  claim has_substance(result) == has_substance(old pieces)
-
-  (start, end) = final_condition(pieces) else return pieces
-  condition = pieces[start..end]
-  is_partial = completes_not(condition) or ends_with(condition, connectives)
-  if is_partial or not has_outer(condition, ["OR", "XOR"]) { return pieces }
-  proof cargo_splits(pieces, end)
-  pieces.insert(end, symbol(")"))
-  proof cargo_splits(pieces, start)
-  pieces.insert(start, symbol("("))
-  pieces
-}
-
-// Keeps a condition's first gap from being taken for the loss of the whole operand.
-pub fn as_operand(take condition: List<Piece>) -> List<Piece> {
-  start = condition.find_where(piece => piece.is_code()) else return condition
-  if has_gap(condition[..start]) { condition.insert(0, :operand_start) }
-  condition
-}
-
 // This is true of `(a OR b)`, and not of `(a) OR (b)`.
 fn is_enclosed(pieces: [Piece]) -> Bool {
   var depth = 0
   for at, piece in pieces {
-    if piece is :dropped_filter | :gap(_) | :operand_start { continue }
+    if piece is :dropped_filter | :gap(_) | :operand_start | :blank_start { continue }
     depth += piece.depth_change()
     if depth == 0 { return piece.spells(")") and last_code(pieces) == at }
   }
@@ -203,7 +179,8 @@ pub fn with_keyword(take keyword: List<Piece>, take body: List<Piece>) -> List<P
 // An OR after WHERE needs them in case the next fragment begins with AND.
 fn needs_parentheses(keyword: Piece, body: [Piece]) -> Bool {
   (keyword.spells_any(["AND", "OR", "NOT"]) and not completes_not(body))
-    or (keyword.spells_any(["WHERE", "HAVING", "ON"]) and has_outer(body, ["OR", "XOR"]))
+    or (keyword.spells_any(["WHERE", "HAVING", "ON"])
+      and has_outer(enclose_nested(body), ["OR", "XOR"]))
 }
 
 spec fn visible(pieces: [Piece]) -> [Piece] {
@@ -218,14 +195,6 @@ spec fn separated(members: [List<Piece>], separator: [Piece]) -> [Piece] {
   earlier + (if has_code(earlier) and has_code(last) { separator } else { [space()] }) + last
 }
 
-spec fn has_code(pieces: [Piece]) -> Bool { pieces.any(piece => piece.is_code()) }
-
 pub spec fn has_filter_word(pieces: [Piece]) -> Bool {
   pieces.any(piece => piece is :token(token) and is_filter_word(token))
-}
-
-proof fn cargo_splits(pieces: [Piece], at: Int) {
-  require 0 <= at <= pieces.size
-
-  claim cargo(pieces) == cargo(pieces[..at]) + cargo(pieces[at..])
 }

@@ -20,6 +20,10 @@ const clause_words: [Str] = [
 
 pub fn is_clause_word(piece: Piece) -> Bool { piece.spells_any(clause_words) }
 
+pub fn changes_clause(lost: [Piece]) -> Bool {
+  not lost.is_empty() and (ends_condition(lost) or lost.any(is_clause_word))
+}
+
 // Whether a gap's code was a filter of the statement around it.
 pub fn was_filter(lost: [Piece]) -> Bool {
   claim if lost is [:token(first), ..] and is_filter_word(first) { result }
@@ -63,15 +67,48 @@ pub fn open_clause(pieces: [Piece]) -> Text? {
   none
 }
 
+// Whether that clause is a WHERE, a HAVING or an ON, even one that has dropped out. Returns none if
+// no clause has begun.
+pub fn is_in_filter(pieces: [Piece]) -> Bool? {
+  var depth = 0
+  for at, piece in reverse pieces {
+    depth += piece.depth_change()
+    if depth > 0 { break }
+    if depth < 0 { continue }
+    if begins_condition(pieces, at) { return true }
+    if is_clause_word(piece) and not is_qualified(pieces, at) { return false }
+  }
+
+  none
+}
+
+// Whether there's a WHERE, a HAVING or an ON here, even one that has dropped out.
+fn begins_condition(pieces: [Piece], at: Int) -> Bool {
+  (pieces[at].spells_any(filter_keywords) and not is_qualified(pieces, at))
+    or pieces[at].lost_code().any(lost => lost.spells_any(filter_keywords))
+}
+
+// The end of the code before any such keyword. It leaves out an AND, OR or NOT that it would end
+// with.
+pub fn first_condition_end(pieces: [Piece]) -> Int {
+  var end = 0, depth = 0
+  for at, piece in pieces {
+    if depth == 0 and begins_condition(pieces, at) { break }
+    is_link = piece.spells_any(connectives) or piece.spells("NOT")
+    if piece.is_code() and (not is_link or is_qualified(pieces, at)) { end = at + 1 }
+    depth += piece.depth_change()
+  }
+
+  end
+}
+
 // The range of the code after the last WHERE, HAVING or ON, even one that has dropped out. It
 // leaves out an AND or an OR that it would begin with.
 pub fn final_condition(pieces: [Piece]) -> (Int, Int)? {
   end = 1 + try last_code(pieces)
   var start: Int? = none, depth = 0
   for at, piece in pieces[..end] {
-    is_keyword = (piece.spells_any(filter_keywords) and not is_qualified(pieces, at))
-      or piece.lost_code().any(lost => lost.spells_any(filter_keywords))
-    if depth == 0 and is_keyword {
+    if depth == 0 and begins_condition(pieces, at) {
       start = none
     } else if start is none and piece.is_code() and not piece.spells_any(connectives) {
       start = at
@@ -140,6 +177,33 @@ pub fn completes_not(rest: [Piece]) -> Bool {
 // No clause can begin here, so the ON of `DISTINCT ON` isn't a join's.
 pub fn awaits_expression(pieces: [Piece]) -> Bool {
   ends_with(pieces, operators) or ends_with(pieces, ["DISTINCT"])
+}
+
+// A word that follows these is a name, even one such as `end` or `set`.
+pub fn awaits_operand(pieces: [Piece]) -> Bool {
+  awaits_expression(pieces)
+    or ends_with(pieces, connectives)
+    or ends_with(pieces, filter_keywords)
+    or ends_with(pieces, [
+      "(", "[", ",", "NOT", "SELECT", "BY", "AS", "CASE", "WHEN", "THEN", "ELSE",
+    ])
+}
+
+// Whether `pieces` end inside a BETWEEN, before its own AND.
+pub fn awaits_and(pieces: [Piece]) -> Bool {
+  var depth = 0, cases = 0
+  for at, piece in reverse pieces {
+    depth += piece.depth_change()
+    if depth > 0 { break }
+    if depth < 0 or is_qualified(pieces, at) { continue }
+    if piece.spells("END") and not awaits_operand(pieces[..at]) { cases += 1 }
+    if piece.spells("CASE") { cases -= 1 }
+    if cases > 0 { continue }
+    if piece.spells("BETWEEN") { return true }
+    if cases < 0 or piece.spells_any(connectives) or is_clause_word(piece) { break }
+  }
+
+  false
 }
 
 fn first_words(pieces: [Piece]) -> List<Text> {

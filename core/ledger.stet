@@ -31,15 +31,18 @@ data Scope {
 }
 
 // A condition that has lost a filter may match every row, whatever values it has.
+fn Scope.conditions(self) -> Tally {
+  var all = @others
+  all.add(if @condition.lost > 0 { Tally { lost: @condition.lost } } else { @condition })
+  all
+}
+
 fn Scope.end_condition(edit self) {
-  @others.add(if @condition.lost > 0 { Tally { lost: @condition.lost } } else { @condition })
+  @others = @conditions()
   @condition = Tally {}
 }
 
-fn Scope.outcome(take self) -> Tally {
-  @end_condition()
-  @others.settled()
-}
+fn Scope.outcome(self) -> Tally { @conditions().settled() }
 
 fn Scope.take_in(edit self, inner: Scope) {
   Tally { lost, left } = inner.outcome()

@@ -1,5 +1,6 @@
 // Reduces a statement to the landmarks that show what it changes, and how that's filtered.
 
+import ./keywords { awaits_operand }
 import ./piece { Piece, is_qualified, starts_with }
 
 pub type Mark =
@@ -78,7 +79,7 @@ fn mark_at(pieces: [Piece], at: Int) -> Mark? {
     :value(_) => :value
     :kept_filter => :kept_filter
     :dropped_filter => :dropped_filter
-    :operand_start | :gap(_) => none
+    :gap(_) | :operand_start | :blank_start | :blank_end => none
     :token(token) => match token.kind {
       :space | :comment | :blank => none
       :quoted => if token.text.starts_with("'") { none } else { :name }
@@ -103,6 +104,7 @@ fn seam_at(pieces: [Piece], at: Int) -> Mark? {
     "AND" | "OR" | "XOR" => :connective
     "BETWEEN" => :between
     "CASE" | "[" => :bracket
+    "END" if awaits_operand(pieces[..at]) => none
     "END" | "]" => :bracket_end
     "WHEN" | "THEN" | "ELSE" => :branch
     "UNION" | "INTERSECT" | "EXCEPT" => :set_operator

@@ -13,7 +13,9 @@ pub type Piece =
   | kept_filter  // This and the next record what became of each filter, for the check on writes.
   | dropped_filter
   | gap(List<Piece>)  // A fragment has dropped out here, and this was its outermost code.
-  | operand_start     // The gaps that follow are inside one operand with the code after them.
+  | operand_start  // The gaps that follow are inside one operand with the code after them.
+  | blank_start  // A nested fragment lies between this and the next, and may yet need parentheses.
+  | blank_end
 
 pub fn space(text: Str = " ") -> Piece { :token(Token { kind: :space, text }) }
 
@@ -75,7 +77,7 @@ pub fn Piece.is_code(self) -> Bool {
   match self {
     :token(token) => token.is_code()
     :value(_) => true
-    :kept_filter | :dropped_filter | :gap(_) | :operand_start => false
+    :kept_filter | :dropped_filter | :gap(_) | :operand_start | :blank_start | :blank_end => false
   }
 }
 
@@ -110,7 +112,16 @@ pub fn ends_with(pieces: [Piece], texts: [Str]) -> Bool {
 
 pub fn has_gap(pieces: [Piece]) -> Bool { pieces.any(piece => piece is :gap(_)) }
 
+pub fn has_code(pieces: [Piece]) -> Bool { pieces.any(piece => piece.is_code()) }
+
 pub fn is_empty(pieces: [Piece]) -> Bool { pieces.all(piece => piece is :dropped_filter | :gap(_)) }
+
+// Keeps a condition's first gap from being taken for the loss of the whole operand.
+pub fn as_operand(take condition: List<Piece>) -> List<Piece> {
+  start = condition.find_where(piece => piece.is_code()) else return condition
+  if has_gap(condition[..start]) { condition.insert(0, :operand_start) }
+  condition
+}
 
 // The values, strings, quoted names and comments, which no stage may lose, add or reorder.
 pub spec fn cargo(pieces: [Piece]) -> [Piece] { pieces.filter(piece => is_cargo(piece)) }
@@ -127,4 +138,10 @@ pub spec fn is_intact(pieces: [Piece]) -> Bool {
 // There's more in these than space and what absent fragments have left.
 pub spec fn has_substance(pieces: [Piece]) -> Bool {
   pieces.any(piece => not (piece.is_space() or piece is :dropped_filter | :gap(_)))
+}
+
+pub proof fn cargo_splits(pieces: [Piece], at: Int) {
+  require 0 <= at <= pieces.size
+
+  claim cargo(pieces) == cargo(pieces[..at]) + cargo(pieces[at..])
 }

@@ -112,7 +112,7 @@ fn spell(pieces: [Piece], numbers: [Int], dialect: Dialect) -> Text {
         text.add(dialect.placeholder(numbers[written]))
         written += 1
       }
-      :kept_filter | :dropped_filter | :gap(_) | :operand_start => {}
+      :kept_filter | :dropped_filter | :gap(_) | :operand_start | :blank_start | :blank_end => {}
     }
   }
 
@@ -162,7 +162,7 @@ spec fn spelled(pieces: [Piece], numbers: [Int], dialect: Dialect) -> [u8] {
   spelled(earlier, numbers, dialect) + match last {
     :token(token) => token.text.bytes
     :value(_) => in_style(dialect, numbers.get(slots_in(earlier).size) else 0)
-    :kept_filter | :dropped_filter | :gap(_) | :operand_start => []
+    :kept_filter | :dropped_filter | :gap(_) | :operand_start | :blank_start | :blank_end => []
   }
 }
 

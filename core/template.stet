@@ -2,12 +2,11 @@
 
 import ./dialect { Dialect }
 import ./groups
-import ./keywords { completes_not, was_filter }
+import ./keywords { was_filter }
 import ./meaning { is_filter_word, scanned }
 import ./membership
 import ./piece {
-  Piece, cargo, ellipsis, ends_with, gap_of, has_outer, has_substance, is_empty, is_intact,
-  last_code, space,
+  Piece, cargo, ellipsis, gap_of, has_code, has_substance, is_empty, is_intact, space,
 }
 import ./refusal { Refusal }
 import ./scanner { BadSql, Token, scan }
@@ -133,7 +132,7 @@ pub fn Template.fill(self, fills: Map<Text, Fill>) -> List<Piece> fails Refusal 
         if at > 0 and @tokens[at - 1].kind is :word | :blank { pieces.push(space()) }
         pieces.extend(placeholders)
       }
-      :fragment(inner) => insert_fragment(edit pieces, inner, @tokens[at + 1..], fills)
+      :fragment(inner) => insert_fragment(edit pieces, inner, @tokens[at + 1..])
       :empty => {
         // Only a membership list can be empty. A gap in `a > :x - 1` would be valid, and wrong.
         is_last = starts_with(@tokens[at + 1..], ")")
@@ -186,12 +185,7 @@ fn Template.drop_out(self, fills: Map<Text, Fill>) -> List<Piece> {
 }
 
 // The spaces keep tokens from merging, as `-` and `-1` would into a comment.
-fn insert_fragment(
-  edit pieces: List<Piece>,
-  take inner: List<Piece>,
-  after: [Token],
-  fills: Map<Text, Fill>,
-) {
+fn insert_fragment(edit pieces: List<Piece>, take inner: List<Piece>, after: [Token]) {
   claim cargo(pieces) == cargo(old pieces) + cargo(old inner)
   claim if (old pieces).has(:dropped_filter) or (old inner).has(:dropped_filter) {
     pieces.has(:dropped_filter)
@@ -199,11 +193,6 @@ fn insert_fragment(
 
   claim if is_intact(old pieces) and is_intact(old inner) { is_intact(pieces) }
   claim has_substance(pieces) == (has_substance(old pieces) or has_substance(old inner))
-
-  needs_parentheses = would_be_split(inner, pieces)
-  if not needs_parentheses and begins_with_and(after, fills) {
-    inner = groups.enclose_final_alternatives(inner)
-  }
 
   part_final_minuses(edit pieces)
   if pieces.last() is some(last) {
@@ -214,13 +203,10 @@ fn insert_fragment(
     }
   }
 
-  if needs_parentheses {
-    pieces.append(groups.enclose(inner))
-  } else if ends_with(pieces, ["AND", "OR", "NOT"]) {
-    pieces.append(groups.as_operand(inner))
-  } else {
-    pieces.append(inner)
-  }
+  is_code = has_code(inner)
+  if is_code { pieces.push(:blank_start) }
+  pieces.append(inner)
+  if is_code { pieces.push(:blank_end) }
 
   if after.first() is some(next) and not (next.kind == :space or next.text is ")" | "," | ";") {
     pieces.push(space())
@@ -238,32 +224,6 @@ fn part_final_minuses(edit pieces: List<Piece>) {
     if not (pieces[at - 1].spells("-") and pieces[at].spells("-")) { break }
     pieces.insert(at, space())
   }
-}
-
-// Whether an AND or a NOT before a condition would apply to only a part of it.
-fn would_be_split(condition: [Piece], before: [Piece]) -> Bool {
-  claim if result { has_substance(condition) }
-
-  if completes_not(condition) { return false }
-  at = last_code(before) else return false
-  if before[at].spells("NOT") { return has_outer(condition, ["AND", "OR", "XOR"]) }
-  before[at].spells("AND") and has_outer(condition, ["OR", "XOR"])
-}
-
-// The AND may come from a blank. One that has dropped out counts, since a later filter may get it.
-fn begins_with_and(tokens: [Token], fills: Map<Text, Fill>) -> Bool {
-  for token in tokens {
-    if token.blank_name() is some(name) and fills.get(name) is some(:fragment(inner)) {
-      for piece in inner {
-        if piece.lost_code() is [first, ..] and first.spells("AND") { return true }
-        if piece.is_code() { return piece.spells("AND") }
-      }
-    } else if token.is_code() {
-      return token.spells("AND")
-    }
-  }
-
-  false
 }
 
 fn starts_with(tokens: [Token], text: Str) -> Bool {

@@ -135,3 +135,32 @@ test "an OR that's written in a sequence's member gets none" {
   expect shown(sequence([sql("SELECT id FROM t WHERE a = 1"), sql("OR b = 2"), mine]))
     == "SELECT id FROM t WHERE a = 1 OR b = 2 AND owner = $1 [7]"
 }
+
+fn in_blank(inner: Fragment<Int>) -> Fragment<Int> { sql(":f", [nested("f", inner)]) }
+
+test "those parentheses hold nothing but a condition" {
+  (before, inner, after): (Literal, Literal, Literal) = each(
+    ("WHERE c AND", "a OR", "b"),
+    ("ON c AND", "d WHERE a OR b", ""),
+    ("WHERE", "c OR a BETWEEN 1", "AND 2"),
+  )
+
+  expect shown(sequence([sql(before), in_blank(sql(inner)), sql(after)]))
+    == "{before} {inner} {after}".trim() + " []"
+}
+
+test "an AND that becomes the WHERE doesn't put the clause before it in parentheses" {
+  (before, inner): (Literal, Literal) = each(
+    ("UPDATE t SET", "a = b OR c"),
+    ("SELECT", "a OR b FROM t"),
+    ("DELETE t FROM t JOIN u", "ON a OR b JOIN v"),
+  )
+
+  parts: List<Fragment<Int>> = [
+    sql(before),
+    in_blank(sql(inner)),
+    absent("WHERE a = :x"),
+    sql("AND d IN ()"),
+  ]
+  expect shown(sequence(parts), :sqlite) == "{before} {inner} WHERE d IN () []"
+}
