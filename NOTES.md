@@ -4,7 +4,7 @@
 - Should a condition that makes up for a lost filter have to narrow the write too? These have a separate condition with a value, so they pass, and can change every row:
   - It's joined by OR, as in `a = :a OR id NOT IN (:keep)` with nothing to keep.
   - It only reads the WITH query that lost its filters, as in `id + :n IN (SELECT id FROM h)`. The package doesn't follow names.
-- Should more be refused where a gap leaves handwritten text unfinished? Today `a BETWEEN 1`, an absent `AND :high` and `AND b = 2` give `a BETWEEN 1 AND b = 2`, since the last may be another upper bound. A handwritten comma, SET or ORDER BY with nothing after it is left for the database to reject.
+- Should more be refused where a gap leaves handwritten text unfinished? Today a handwritten comma, SET or ORDER BY with nothing after it is left for the database to reject.
 - Should an absent subquery in `x IN (:query)` be refused? Today it's an empty list, so the filter matches no rows. With `optional_nested` it drops out.
 - Does Postgres need another form of empty list? It rejects `= ANY ('{}')` after an array, and in `flag = a IN (:ids)` without parentheses. Replacing the whole condition would take a parser.
 - Should a fragment drop out if only a comment is left of it? Today the comment is kept, since it may be a hint. It gets no comma, but its clause stays, so a WHERE is refused as stray, and an ORDER BY is left for the database to reject.
@@ -13,7 +13,7 @@
 1. A value that I bind never appears in the statement's text.
 2. Every placeholder gets the value that I bound to its blank, in every database's style.
 3. My strings, quoted names and comments arrive as I wrote them, and nothing in them is taken for a blank.
-4. An absent filter goes, and leaves no stray keyword, comma, AND or OR. The filters that stay choose the same rows as if I had never written the absent ones.
+4. An absent filter goes, and leaves no stray keyword, comma, AND or OR. The filters that stay keep their meaning, and choose the same rows as if I had never written the absent ones.
 5. An empty membership list matches no rows.
 6. An update or deletion whose filters have all dropped out is refused unless I allow it, on whichever side of them I wrote AND, and whatever values are left in the condition that lost them.
 7. A nested condition means the same however I cut the text around its blank into fragments.
@@ -38,7 +38,7 @@
 - The first filter that stays also loses its AND, OR or XOR after an opening parenthesis or a WHEN, and in a nested fragment whose blank follows AND, OR or NOT in any fragment.
 - If one of two WHEREs or HAVINGs in a row is absent, they're alternatives, and the filters after them join the one that stays.
 - An absent filter with the same AND or OR on both sides leaves one between its neighbors.
-- A handwritten AND or OR whose filter is absent passes to a next filter that has none, and is refused as stray before one that has its own. A handwritten NOT never passes to the next filter.
+- A handwritten AND or OR whose filter is absent passes to a next filter that has none, and is refused as stray before one that has its own. A handwritten NOT never passes to the next filter, and nor does a BETWEEN's AND.
 - `unfiltered_write` comes before `stray_keyword` and `unplaced_filter`, unless it's allowed.
 - A fragment has to close its own strings, comments and parentheses. Its text and its names are checked even while it's absent.
 - So in Postgres, an `E'…'` that another fragment's string would continue on a later line is refused as unclosed.

@@ -1,10 +1,10 @@
 // Joins the filters that stay, across the gaps that absent ones have left.
 
 import ./keywords {
-  awaits_expression, changes_clause, connectives, ends_condition, filter_keywords, is_clause_word,
-  is_expression, open_clause, verbs,
+  awaits_and, awaits_expression, changes_clause, connectives, ends_condition, filter_keywords,
+  is_clause_word, is_expression, open_clause, verbs,
 }
-import ./piece { Piece, cargo, ends_with, is_intact, last_code, space, starts_with }
+import ./piece { Piece, cargo, ends_with, is_intact, last_code, space, starts_with, word }
 import ./refusal { Refusal }
 
 // The refusal is returned with the pieces, since the check on writes comes before it.
@@ -100,11 +100,37 @@ fn repair_for(closed: [Piece], pieces: [Piece], start: Int, end: Int) -> Repair 
   claim if result is :drop_connective { starts_with(pieces[end..], connectives) }
   claim if result is :restore(keyword) { is_link(keyword) }
 
+  lost = pieces[start..end].flat_map(piece => piece.lost_code())
+  if broken_between(pieces[..start], lost, pieces[end..]) is some(why) { return :refuse(why) }
   if ends_condition(pieces[end..]) {
     check_ending(pieces[..start], pieces[end..])
   } else {
-    place_filter(closed, pieces[start..end], pieces[end..])
+    place_filter(closed, pieces[start..end], lost, pieces[end..])
   }
+}
+
+// A BETWEEN that has lost a bound would take the next filter for it.
+fn broken_between(before: [Piece], lost: [Piece], after: [Piece]) -> Refusal? {
+  claim result is none | some(:stray_keyword(_))
+
+  is_linked = starts_with(after, connectives) or ends_with(lost, connectives)
+  lacks_low = ends_with(before, ["BETWEEN"]) and (is_linked or ends_condition(after))
+  if lacks_low or (ends_lower_bound(lost) and awaits_and(before)) {
+    return :stray_keyword("BETWEEN")
+  }
+
+  at = try last_code(before)
+  lacks_high = is_linked and before[at].spells("AND") and awaits_and(before[..at])
+  if lacks_high { :stray_keyword("AND") } else { none }
+}
+
+// Whether it has an AND that a BETWEEN before it would take for its own.
+fn ends_lower_bound(lost: [Piece]) -> Bool {
+  for at, piece in lost {
+    if piece.spells("AND") and awaits_and([word("BETWEEN")] + lost[..at]) { return true }
+  }
+
+  false
 }
 
 // No condition follows the gap, so nothing before it may be waiting for one.
@@ -128,8 +154,7 @@ fn stray_keyword(before: [Piece]) -> Refusal? {
 }
 
 // Finds the place of what may be a filter, after the gaps in `between`.
-fn place_filter(before: [Piece], between: [Piece], after: [Piece]) -> Repair {
-  lost = between.flat_map(piece => piece.lost_code())
+fn place_filter(before: [Piece], between: [Piece], lost: [Piece], after: [Piece]) -> Repair {
   is_linked = starts_with(after, connectives) or awaits_condition(lost)
   if is_linked and is_half_a_filter(lost) { return :refuse(:unplaced_filter) }
 

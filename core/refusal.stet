@@ -24,6 +24,7 @@ pub Refusal is Shown {
       :empty_statement => "the statement is empty, or all of it has dropped out"
       :unfiltered_write => "an UPDATE or DELETE has no filter left, which needs allow_unfiltered"
       :unplaced_filter => "a filter follows an absent fragment, which leaves its place unclear"
+      :stray_keyword("BETWEEN") => "a bound of a BETWEEN has dropped out"
       :stray_keyword(keyword) => "the condition after {keyword} has dropped out"
     }
   }
