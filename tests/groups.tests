@@ -1,7 +1,7 @@
 import fragments {
   Fragment, Refusal, all_of, any_of, clause, commas, optional, sequence, sql, value,
 }
-import ./helpers { shown }
+import ./helpers { absent, shown, with_x }
 
 fn search(a: Int?, b: Int?, limit: Int?) -> Fragment<Int> {
   sequence([
@@ -68,4 +68,15 @@ test "an update with no assignments left is refused" {
   changes = commas<Int>([sql("a = :a", [optional("a", none)])])
   update = sequence<Int>([sql("UPDATE t"), clause("SET", changes), sql("WHERE id = 1")])
   expect shown(update) fails Refusal.nothing_to_set
+}
+
+fn by_owner_and_b(head: Literal, b: Int?) -> Text {
+  by_owner = sequence<Int>([sql("/* by owner */"), absent("owner = :x")])
+  shown(sequence([sql(head), clause("WHERE", all_of([by_owner, with_x("b = :x", b)]))]))
+}
+
+test "a comment doesn't keep an absent filter's place" {
+  expect by_owner_and_b("SELECT id FROM t", 2) == "SELECT id FROM t WHERE /* by owner */ (b = $1) [2]"
+  expect by_owner_and_b("SELECT id FROM t", none) == "SELECT id FROM t /* by owner */ []"
+  expect by_owner_and_b("DELETE FROM t", none) fails Refusal.unfiltered_write
 }
