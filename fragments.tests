@@ -423,3 +423,71 @@ test "a nested condition stays whole, however the text around its blank is cut" 
   enclosed = sequence(parts.map(part => part_with(part, sql("(:f)", [nested("f", condition)]))))
   expect code_of(sequence(cut)) == code_of(enclosed)
 }
+
+// The test below draws groups and clauses, and puts comments among their members.
+
+type Remark = no_remark | before | after | in_text
+
+type Shape =
+  | filter(Bool, Remark)
+  | conjunction(List<Shape>, Remark)
+  | disjunction(List<Shape>, Remark)
+  | negation(Shape, Remark)
+  | and_clause(Shape, Remark)
+  | subquery(Shape, Remark)
+
+// Adds the comment as the shape's remarks say, and counts how often.
+fn Shape.fragment(self, comment: Literal?, edit count: Int) -> Fragment<Int> {
+  (plain, remark): (Fragment<Int>, Remark) = match self {
+    :filter(is_present, remark) =>
+      (sql("a = :x", [optional("x", if is_present { 1 } else { none })]), remark)
+    :conjunction(shapes, remark) => (all_of(members_of(shapes, comment, edit count)), remark)
+    :disjunction(shapes, remark) => (any_of(members_of(shapes, comment, edit count)), remark)
+    :negation(inner, remark) => (clause("NOT", inner.fragment(comment, edit count)), remark)
+    :and_clause(inner, remark) =>
+      (sequence([sql("b"), clause("AND", inner.fragment(comment, edit count))]), remark)
+    :subquery(inner, remark) => {
+      filters = optional_nested("f", clause("WHERE", inner.fragment(comment, edit count)))
+      (sql("id IN (SELECT id FROM u :f)", [filters]), remark)
+    }
+  }
+
+  text = comment else return plain
+  if remark != :no_remark { count += 1 }
+  match remark {
+    :no_remark => plain
+    :before => sequence([sql(text), plain])
+    :after => sequence([plain, sql(text)])
+    :in_text => Fragment { node: :text("{text}\n:f", [nested("f", sequence([plain])).inner]) }
+  }
+}
+
+// A comment may also be a member by itself.
+fn members_of(shapes: [Shape], comment: Literal?, edit count: Int) -> List<Fragment<Int>> {
+  var members = List<Fragment<Int>>()
+  for shape in shapes { members.push(shape.fragment(comment, edit count)) }
+  if comment is some(text) and shapes.size % 3 != 1 {
+    members.insert(shapes.size / 2, sql(text))
+    count += 1
+  }
+
+  members
+}
+
+test "a comment stays, and keeps nothing else in place" (shape: Shape) {
+  comment: Literal = each("/* why */", "-- why")
+  (head, keyword): (Literal, Literal) = each(
+    ("SELECT id FROM t", "WHERE"),
+    ("SELECT id FROM t", "ORDER BY"),
+    ("DELETE FROM t", "WHERE"),
+    ("UPDATE t", "SET"),
+  )
+
+  var count = 0
+  plain = sequence<Int>([sql(head), clause(keyword, shape.fragment(none, edit count))])
+  remarked = sequence<Int>([sql(head), clause(keyword, shape.fragment(comment, edit count))])
+  expect code_of(remarked) == code_of(plain)
+
+  statement = remarked.render(:sqlite) catch Refusal(_) { return }
+  expect landmarks(statement.text.replace("?", "0"), [], :sqlite) == List.filled(count, "{comment}")
+}
