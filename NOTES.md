@@ -7,7 +7,6 @@
 - Should more be refused where a gap leaves handwritten text unfinished? Today a handwritten comma, SET or ORDER BY with nothing after it is left for the database to reject.
 - Should an absent subquery in `x IN (:query)` be refused? Today it's an empty list, so the filter matches no rows. With `optional_nested` it drops out.
 - Does Postgres need another form of empty list? It rejects `= ANY ('{}')` after an array, and in `flag = a IN (:ids)` without parentheses. Replacing the whole condition would take a parser.
-- Should a fragment drop out if only a comment is left of it? Today the comment is kept, since it may be a hint. It gets no comma, but its clause stays, so a WHERE is refused as stray, and an ORDER BY is left for the database to reject.
 
 ## Rules that must always hold
 1. A value that I bind never appears in the statement's text.
@@ -43,6 +42,8 @@
 - A fragment has to close its own strings, comments and parentheses. Its text and its names are checked even while it's absent.
 - So in Postgres, an `E'…'` that another fragment's string would continue on a later line is refused as unclosed.
 - Space around a fragment is trimmed, and one with only space left drops out. A comment is kept, and a final line comment gets a newline.
+- A fragment that has lost all but its comments has dropped out for `optional_nested` too, and those comments stay. For `nested` they stay in the blank, which isn't refused as empty. The comments in an absent text, or in a keyword that goes, go with it.
+- A text or a `sequence` that was written with only comments doesn't drop out, so its clause keeps its keyword.
 - A nested condition gets parentheses if an AND or a NOT beside its blank would split it, whichever fragment has that word, and even if it's an absent filter's AND. So does a clause's body after AND, OR or NOT, and one with an OR after WHERE, HAVING or ON. None go inside NOT IN, NOT LIKE or NOT BETWEEN, and none are added beside XOR or `IS NULL`, or for MySQL's `||`.
 - A nested fragment's parentheses go around the condition that's next to that word. They stop at its own WHERE, HAVING or ON, and leave out an AND, OR or NOT that links it to the next fragment. Otherwise they take in all of it, so give an ORDER BY a fragment of its own.
 - Any `IN (…)` that has nothing in it is an empty membership list, even if it was written that way or held a nested fragment that dropped out.

@@ -3,14 +3,15 @@
 import ./dialect { Dialect }
 import ./groups { Joiner, has_filter_word }
 import ./meaning {
-  Item, carries, drops_out, filling_loses_filter, is_absent, is_filter_word, is_gone, is_whole,
-  is_whole_filling, items_in_filling, items_in_text, items_in_token, items_of, loses_filter,
-  stand_for, tokens_of,
+  Item, carries, filling_keeps_code, filling_loses_filter, has_own_code, is_absent, is_filter_word,
+  is_whole, is_whole_filling, items_in_blank, items_in_filling, items_in_text, items_in_token,
+  items_left_by_filling, items_left_by_text, items_of, keeps_code, loses_filter, stand_for,
+  tokens_of,
 }
 import ./nesting { enclose_nested }
-import ./piece { Piece, cargo, has_substance, is_empty, is_intact }
+import ./piece { Piece, cargo, has_code, has_dropped_out, has_gap, is_intact, leaves_nothing }
 import ./scanner { Token }
-import ./template { Fill, Template, brings_drop, cargo_for, stays }
+import ./template { Fill, Template, brings_code, brings_drop, brings_gap, cargo_for, left_for }
 import ./tree { Binding, Filling, Node }
 
 // Adds the tree's values to `values`, and returns pieces that refer to them by position.
@@ -22,15 +23,20 @@ pub fn expand<T: Owned + Copy>(
   // The pieces come to what core/meaning.stet says of the tree. The helpers below each claim their
   // own case of this, since they're part of the recursion.
   claim if succeeds {
-    is_expansion(result, values, items_of(node, dialect), drops_out(node, dialect))
+    is_expansion(
+      result,
+      values,
+      items_of(node, dialect),
+      keeps_code(node, dialect),
+      is_whole(node, dialect),
+    )
   }
 
   claim extends(values, old values)
-  claim if succeeds and is_whole(node, dialect) { is_intact(result) }
   claim if succeeds and loses_filter(node, dialect) { result.has(:dropped_filter) }
   claim terminates
 
-  pieces = match node {
+  match node {
     // allow(deep-input): It goes only as deep as the tree that the caller built.
     :text(text, bindings) => expand_text(text, bindings, dialect, edit values)
     :group(joiner, members) => expand_group(joiner, members, dialect, edit values)
@@ -41,9 +47,6 @@ pub fn expand<T: Owned + Copy>(
       groups.with_keyword(keyword_pieces, body_pieces)
     }
   }
-
-  // A blank text and a group with no members drop out too.
-  if pieces.is_empty() { [:gap([])] } else { pieces }
 }
 
 fn expand_keyword(keyword: Str, dialect: Dialect) -> List<Piece> {
@@ -51,7 +54,9 @@ fn expand_keyword(keyword: Str, dialect: Dialect) -> List<Piece> {
     cargo(result) == tokens_of(keyword, dialect).flat_map(token => cargo_for(token, Map()))
   }
 
-  claim if succeeds { is_intact(result) }
+  claim if succeeds {
+    is_intact(result) and has_code(result) == has_own_code(tokens_of(keyword, dialect))
+  }
 
   claim if succeeds and tokens_of(keyword, dialect).any(token => is_filter_word(token)) {
     has_filter_word(result)
@@ -66,22 +71,23 @@ fn expand_group<T: Owned + Copy>(
   dialect: Dialect,
   edit values: List<T>,
 ) -> List<Piece> {
+  spec has_members = members.any(member => keeps_code(member, dialect))
+
   claim if succeeds {
     is_expansion(
       result,
       values,
       members.flat_map(member => items_of(member, dialect)),
-      members.all(member => drops_out(member, dialect)),
+      has_members,
+      members.size > 0
+        and members.all(member => is_whole(member, dialect))
+        and (joiner == :sequence or has_members),
     )
   }
 
   claim extends(values, old values)
-  claim if succeeds and members.all(member => is_whole(member, dialect)) {
-    is_intact(result) or is_empty(result)
-  }
-
   claim if succeeds
-      and ((joiner.is_logical() and is_empty(result))
+      and ((joiner.is_logical() and not has_members)
         or members.any(member => loses_filter(member, dialect))) {
     result.has(:dropped_filter)
   }
@@ -94,22 +100,25 @@ fn expand_group<T: Owned + Copy>(
     }
 
     invariant every at, pieces in expanded {
-      if is_whole(members[at], dialect) { is_intact(pieces) }
-    }
-
-    invariant every at, pieces in expanded {
-      is_expansion(pieces, values, items_of(members[at], dialect), drops_out(members[at], dialect))
+      is_expansion(
+        pieces,
+        values,
+        items_of(members[at], dialect),
+        keeps_code(members[at], dialect),
+        is_whole(members[at], dialect),
+      )
     }
 
     expanded.push(expand(member, dialect, edit values))
   }
 
   proof members_stand_for(expanded, members, values, dialect)
-  if joiner.is_logical() {
-    groups.join_filters(joiner, expanded)
-  } else {
-    groups.join(joiner, expanded)
-  }
+  if joiner.is_logical() { return groups.join_filters(joiner, expanded) }
+
+  // A group with no members drops out, and a comment is no member.
+  var joined = groups.join(joiner, expanded)
+  if members.is_empty() or (joiner == :commas and not has_code(joined)) { joined.push(:gap([])) }
+  joined
 }
 
 fn expand_text<T: Owned + Copy>(
@@ -120,28 +129,32 @@ fn expand_text<T: Owned + Copy>(
 ) -> List<Piece> {
   spec names = bindings.map(binding => binding.name)
   spec bound = bindings.map(binding => items_in_filling(binding.filling, dialect))
+  spec left = bindings.map(binding => items_left_by_filling(binding.filling, dialect))
   spec has_absent = bindings.any(binding => is_absent(binding.filling, dialect))
-  spec is_hollow = tokens_of(text, dialect).all(token => token.kind is :space | :blank)
-    and bindings.all(binding => is_gone(binding.filling, dialect))
-  spec is_dropped = has_absent or is_hollow
+  spec is_code = has_own_code(tokens_of(text, dialect))
+    or bindings.any(binding => filling_keeps_code(binding.filling, dialect))
+  spec is_all_there = tokens_of(text, dialect).any(token => token.kind != :space)
+    and bindings.all(binding => is_whole_filling(binding.filling, dialect))
   spec has_loss = bindings.any(
     binding => filling_loses_filter(binding.filling, dialect)
       and is_absent(binding.filling, dialect) == has_absent
   )
 
-  claim if succeeds {
-    is_empty(result) == is_dropped and has_substance(result) == not is_dropped
+  claim if succeeds and has_absent {
+    is_expansion(
+      result,
+      values,
+      items_left_by_text(text, names, left, dialect),
+      false,
+      is_all_there,
+    )
   }
 
-  claim if succeeds and not is_dropped {
-    carries(result, values, items_in_text(text, names, bound, dialect))
+  claim if succeeds and not has_absent {
+    is_expansion(result, values, items_in_text(text, names, bound, dialect), is_code, is_all_there)
   }
 
   claim extends(values, old values)
-  claim if succeeds and bindings.all(binding => is_whole_filling(binding.filling, dialect)) {
-    is_intact(result)
-  }
-
   claim if succeeds
       and has_absent
       and tokens_of(text, dialect) is [first, ..]
@@ -152,6 +165,7 @@ fn expand_text<T: Owned + Copy>(
   claim if succeeds and has_loss { result.has(:dropped_filter) }
 
   scanned = Template.new(text, bindings.map(binding => binding.name), dialect)
+  if scanned.tokens.all(token => token.kind == :space) { return [:gap([])] }
 
   // Each binding is expanded once, so a blank that's used twice refers to the same slots.
   var fills = Map<Text, Fill>()
@@ -169,10 +183,16 @@ fn expand_text<T: Owned + Copy>(
   prove if has_loss and has_absent { scanned.drops_filter(fills) }
   prove if has_loss and not has_absent { scanned.tokens.any(token => brings_drop(token, fills)) }
   proof tokens_stand_for(scanned.tokens, fills, names, bound, values)
-  pieces = scanned.fill(fills)
-  prove if not has_absent and is_hollow { not scanned.tokens.any(token => stays(token, fills)) }
-  prove if not has_absent and not is_hollow { scanned.tokens.any(token => stays(token, fills)) }
-  pieces
+  proof blanks_stand_for(scanned.tokens, fills, names, left, values)
+  prove if not has_absent {
+    is_code == scanned.tokens.any(token => brings_code(token, fills))
+  }
+
+  prove if not has_absent and not is_code and not is_all_there {
+    scanned.tokens.any(token => brings_gap(token, fills))
+  }
+
+  scanned.fill(fills)
 }
 
 fn expand_filling<T: Owned + Copy>(
@@ -190,19 +210,18 @@ fn expand_filling<T: Owned + Copy>(
     :many(items) => :placeholders(store_list(items, edit values))
     :nested(node) => {
       pieces = enclose_nested(expand(node, dialect, edit values))
-      if is_empty(pieces) and not node.may_leave_gap() { :empty } else { :fragment(pieces) }
+      if leaves_nothing(pieces) and not node.may_leave_gap() { :empty } else { :fragment(pieces) }
     }
     :optional_nested(node) => {
       pieces = enclose_nested(expand(node, dialect, edit values))
-      if is_empty(pieces) { :absent(pieces) } else { :fragment(pieces) }
+      if has_dropped_out(pieces) { :absent(pieces) } else { :fragment(pieces) }
     }
   }
 }
 
 fn store_list<T: Owned + Copy>(items: [T], edit values: List<T>) -> List<Piece> {
-  claim is_expansion(result, values, items.map(item => Item<T>.value(item)), items.is_empty())
+  claim is_expansion(result, values, items.map(item => Item<T>.value(item)), items.size > 0, true)
   claim extends(values, old values)
-  claim is_intact(result)
 
   var members = List<List<Piece>>()
   for done, item in items {
@@ -229,21 +248,24 @@ spec fn is_expansion<T: Owned>(
   pieces: [Piece],
   values: [T],
   items: [Item<T>],
-  is_dropped: Bool,
+  is_code: Bool,
+  is_all_there: Bool,
 ) -> Bool {
   carries(pieces, values, items)
-    and is_empty(pieces) == is_dropped
-    and has_substance(pieces) == not is_dropped
+    and has_code(pieces) == is_code
+    and if is_all_there { is_intact(pieces) } else { is_code or has_gap(pieces) }
 }
 
 spec fn is_fill<T: Owned>(fill: Fill, values: [T], filling: Filling<T>, dialect: Dialect) -> Bool {
   stand_for(fill.cargo(), values, items_in_filling(filling, dialect))
-    and (fill.is_intact() or not is_whole_filling(filling, dialect))
+    and has_code(fill.pieces()) == filling_keeps_code(filling, dialect)
+    and (if is_whole_filling(filling, dialect) {
+      fill.is_intact()
+    } else {
+      fill is :absent(_) or fill.has_gap() or has_code(fill.pieces())
+    })
     and (fill.has_drop() or not filling_loses_filter(filling, dialect))
     and (fill is :absent(_)) == is_absent(filling, dialect)
-    and (if fill is :placeholders(pieces) | :fragment(pieces) {
-      has_substance(pieces) == not is_gone(filling, dialect)
-    })
 }
 
 proof fn members_stand_for<T: Owned>(
@@ -288,5 +310,29 @@ proof fn tokens_stand_for<T: Owned>(
   if tokens.last() is some(last) {
     earlier = tokens[..tokens.size - 1]
     tokens_stand_for(earlier, fills, names, bound, values)
+  }
+}
+
+proof fn blanks_stand_for<T: Owned>(
+  tokens: [Token],
+  fills: Map<Text, Fill>,
+  names: [Text],
+  left: [[Item<T>]],
+  values: [T],
+) {
+  require names.size == left.size, every name, _ in fills { names.has(name) }
+  require every at, name in names {
+    fills.get(name) is some(fill)
+      and stand_for(if fill is :absent(_) { fill.cargo() } else { [] }, values, left[at])
+  }
+
+  claim stand_for(
+    tokens.flat_map(token => left_for(token, fills)),
+    values,
+    tokens.flat_map(token => items_in_blank(token, names, left)),
+  )
+
+  if tokens.size > 0 {
+    blanks_stand_for(tokens[..tokens.size - 1], fills, names, left, values)
   }
 }

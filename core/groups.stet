@@ -7,8 +7,8 @@ import ./membership { has_empty_list }
 import ./nesting { enclose_nested }
 import ./outline { is_constant }
 import ./piece {
-  Piece, as_operand, cargo, cargo_splits, ellipsis, gap_of, has_code, has_outer, has_substance,
-  is_empty, is_intact, last_code, space, symbol, word,
+  Piece, as_operand, cargo, cargo_splits, comments_of, ellipsis, gap_of, has_code, has_dropped_out,
+  has_gap, has_outer, is_empty, is_intact, last_code, space, symbol, word,
 }
 import ./refusal { Refusal }
 
@@ -28,8 +28,8 @@ fn Joiner.separator(self) -> List<Piece> {
 pub fn join(joiner: Joiner, take members: List<List<Piece>>) -> List<Piece> {
   // A separator goes between the members that have code left, and nowhere else.
   claim visible(result) == separated(old members, joiner.separator())
-  claim is_empty(result) == (old members).all(member => is_empty(member))
-  claim if (old members).any(member => has_substance(member)) { has_substance(result) }
+  claim has_code(result) == (old members).any(member => has_code(member))
+  claim if (old members).any(member => has_gap(member)) { has_gap(result) }
   claim cargo(result) == (old members).flat_map(member => cargo(member))
   claim if (old members).all(member => is_intact(member)) { is_intact(result) }
   claim if (old members).any(member => member.has(:dropped_filter)) { result.has(:dropped_filter) }
@@ -38,7 +38,8 @@ pub fn join(joiner: Joiner, take members: List<List<Piece>>) -> List<Piece> {
   for at, member in take members {
     invariant visible(pieces) == separated((old members)[..at], joiner.separator())
     invariant cargo(pieces) == (old members)[..at].flat_map(each => cargo(each))
-    invariant if (old members)[..at].any(each => has_substance(each)) { has_substance(pieces) }
+    invariant has_code(pieces) == (old members)[..at].any(each => has_code(each))
+    invariant if (old members)[..at].any(each => has_gap(each)) { has_gap(pieces) }
     invariant if (old members).all(each => is_intact(each)) { is_intact(pieces) }
     invariant if (old members)[..at].any(each => each.has(:dropped_filter)) {
       pieces.has(:dropped_filter)
@@ -48,7 +49,7 @@ pub fn join(joiner: Joiner, take members: List<List<Piece>>) -> List<Piece> {
     invariant follows_code == has_code(visible(pieces))
 
     if not is_empty(member) {
-      is_code = member.any(piece => piece.is_code())
+      is_code = has_code(member)
       link: Joiner = if follows_code and is_code { joiner } else { :sequence }
       prove cargo(link.separator()).size == 0
       if has_member { pieces.append(link.separator()) }
@@ -65,15 +66,17 @@ pub fn join(joiner: Joiner, take members: List<List<Piece>>) -> List<Piece> {
 
 // Joins an AND or an OR group, each of whose members is a filter unless it's a constant.
 pub fn join_filters(joiner: Joiner, take members: List<List<Piece>>) -> List<Piece> {
-  claim is_empty(result) == (old members).all(member => is_empty(member))
-  claim has_substance(result) == not is_empty(result)
+  claim has_code(result) == (old members).any(member => has_code(member))
   claim cargo(result) == (old members).flat_map(member => cargo(member))
-  claim if (old members).all(member => is_intact(member)) { is_intact(result) or is_empty(result) }
+  claim if (old members).all(member => is_intact(member)) {
+    is_intact(result) or not has_code(result)
+  }
+
   claim if (old members).any(member => member.has(:dropped_filter)) { result.has(:dropped_filter) }
-  claim if is_empty(result) { result.has(:dropped_filter) }
+  claim if not has_code(result) { has_gap(result) and result.has(:dropped_filter) }
 
   has_lost_all =
-    members.any(member => is_empty(member)) and members.all(member => is_constant(member))
+    members.any(member => has_dropped_out(member)) and members.all(member => is_constant(member))
   var filters = List<List<Piece>>()
   for at, member in take members {
     invariant filters.flat_map(each => cargo(each))
@@ -83,18 +86,18 @@ pub fn join_filters(joiner: Joiner, take members: List<List<Piece>>) -> List<Pie
       filters.any(each => each.has(:dropped_filter))
     }
 
-    invariant filters.all(each => is_empty(each)) == (old members)[..at].all(each => is_empty(each))
+    invariant filters.any(each => has_code(each)) == (old members)[..at].any(each => has_code(each))
 
-    if is_empty(member) {
-      // The group writes its own ANDs or ORs, so a member leaves no gap in it.
-      filters.push(member.filter(piece => piece is :dropped_filter))
-    } else {
+    if has_code(member) {
       filters.push(enclose(marked_if_whole(member)))
+    } else {
+      // The group writes its own ANDs or ORs, so a member leaves no gap in it.
+      filters.push(member.filter(piece => piece is not :gap(_)))
     }
   }
 
   var joined = join(joiner, filters)
-  if is_empty(joined) { return [:gap([ellipsis()]), :dropped_filter] }
+  if not has_code(joined) { return joined + [Piece.gap([ellipsis()]), :dropped_filter] }
   joined = enclose(joined)
 
   // Inside the parentheses, the record is part of whatever condition holds the group.
@@ -118,14 +121,13 @@ fn marked_if_whole(take filter: List<Piece>) -> List<Piece> {
 }
 
 // Puts a condition in parentheses, so that no operator outside it can change its meaning.
-pub fn enclose(take condition: List<Piece>) -> List<Piece> {
+fn enclose(take condition: List<Piece>) -> List<Piece> {
   claim cargo(result) == cargo(old condition)
   claim if (old condition).has(:dropped_filter) { result.has(:dropped_filter) }
   claim if is_intact(old condition) { is_intact(result) }
-  claim is_empty(result) == is_empty(old condition)
-  claim has_substance(result) == not is_empty(result)
+  claim has_code(result) == has_code(old condition)
 
-  if is_empty(condition) or is_enclosed(condition) { return as_operand(condition) }
+  if not has_code(condition) or is_enclosed(condition) { return as_operand(condition) }
   condition.insert(0, symbol("("))
   condition.push(symbol(")"))
   condition
@@ -135,7 +137,7 @@ pub fn enclose(take condition: List<Piece>) -> List<Piece> {
 fn is_enclosed(pieces: [Piece]) -> Bool {
   var depth = 0
   for at, piece in pieces {
-    if piece is :dropped_filter | :gap(_) | :operand_start | :blank_start { continue }
+    if not piece.is_code() { continue }
     depth += piece.depth_change()
     if depth == 0 { return piece.spells(")") and last_code(pieces) == at }
   }
@@ -144,32 +146,36 @@ fn is_enclosed(pieces: [Piece]) -> Bool {
 }
 
 pub fn with_keyword(take keyword: List<Piece>, take body: List<Piece>) -> List<Piece> {
-  claim if succeeds { is_empty(result) == is_empty(old body) }
-  claim if succeeds and has_substance(old body) {
-    has_substance(result) and cargo(result) == cargo(old keyword) + cargo(old body)
+  spec drops_out = has_dropped_out(old body)
+
+  // The keyword goes just if the body has dropped out, and the body's comments stay either way.
+  claim if succeeds and drops_out { has_dropped_out(result) and cargo(result) == cargo(old body) }
+  claim if not drops_out {
+    succeeds
+      and has_code(result) == (has_code(old keyword) or has_code(old body))
+      and cargo(result) == cargo(old keyword) + cargo(old body)
   }
 
-  claim if is_intact(old keyword) and is_intact(old body) and not is_empty(old body) {
-    succeeds and is_intact(result)
-  }
-
+  claim if is_intact(old keyword) and is_intact(old body) { succeeds and is_intact(result) }
   claim if succeeds
-      and ((old body).has(:dropped_filter)
-        or (is_empty(old body) and has_filter_word(old keyword))) {
+      and ((old body).has(:dropped_filter) or (drops_out and has_filter_word(old keyword))) {
     result.has(:dropped_filter)
   }
 
-  if is_empty(body) {
+  if has_dropped_out(body) {
     if keyword.filter(piece => piece.is_code()) is [only] and only.spells("SET") {
       fail Refusal.nothing_to_set
     }
 
+    var left = comments_of(body)
     if not body.any(piece => piece is :gap([_, ..])) { body.push(ellipsis()) }
     gap = gap_of(keyword + body)
     had_filter = was_filter(gap.lost_code())
       or keyword.any(piece => piece.spells_any(["WHERE", "HAVING", "AND", "OR"]))
       or body.has(:dropped_filter)
-    return if had_filter { [gap, :dropped_filter] } else { [gap] }
+    left.push(gap)
+    if had_filter { left.push(:dropped_filter) }
+    return left
   }
 
   is_operand = last_code(keyword) is some(at) and needs_parentheses(keyword[at], body)

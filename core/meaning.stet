@@ -8,10 +8,17 @@ import ./tree { Binding, Filling, Node }
 // A bound value, or else a string, a quoted name or a comment.
 pub spec type Item<T: Owned> = value(T) | verbatim(Text)
 
-// The items of the fragments that stay, from left to right.
+// The items of the fragments that stay, from left to right. A fragment that drops out because of
+// what it holds leaves that one's comments.
 pub spec fn items_of<T: Owned>(node: Node<T>, dialect: Dialect) -> [Item<T>] {
-  if drops_out(node, dialect) { return [] }
   match node {
+    :text(text, bindings) if bindings.any(binding => is_absent(binding.filling, dialect)) =>
+      items_left_by_text(
+        text,
+        bindings.map(binding => binding.name),
+        bindings.map(binding => items_left_by_filling(binding.filling, dialect)),
+        dialect,
+      )
     :text(text, bindings) => items_in_text(
       text,
       bindings.map(binding => binding.name),
@@ -19,7 +26,16 @@ pub spec fn items_of<T: Owned>(node: Node<T>, dialect: Dialect) -> [Item<T>] {
       dialect,
     )
     :group(_, members) => members.flat_map(member => items_of(member, dialect))
+    :clause(_, body) if drops_out(body, dialect) => items_of(body, dialect)
     :clause(keyword, body) => items_in_text<T>(keyword, [], [], dialect) + items_of(body, dialect)
+  }
+}
+
+pub spec fn items_left_by_filling<T: Owned>(filling: Filling<T>, dialect: Dialect) -> [Item<T>] {
+  if filling is :optional_nested(node) and drops_out(node, dialect) {
+    items_of(node, dialect)
+  } else {
+    []
   }
 }
 
@@ -42,22 +58,57 @@ pub spec fn items_in_text<T: Owned>(
   tokens_of(text, dialect).flat_map(token => items_in_token(token, names, bound))
 }
 
+pub spec fn items_left_by_text<T: Owned>(
+  text: Str,
+  names: [Text],
+  bound: [[Item<T>]],
+  dialect: Dialect,
+) -> [Item<T>] {
+  tokens_of(text, dialect).flat_map(token => items_in_blank(token, names, bound))
+}
+
 pub spec fn items_in_token<T: Owned>(token: Token, names: [Text], bound: [[Item<T>]]) -> [Item<T>] {
-  if token.kind is :quoted | :comment { return [:verbatim(token.text)] }
+  if token.kind is :quoted | :comment {
+    [:verbatim(token.text)]
+  } else {
+    items_in_blank(token, names, bound)
+  }
+}
+
+pub spec fn items_in_blank<T: Owned>(token: Token, names: [Text], bound: [[Item<T>]]) -> [Item<T>] {
   name = token.blank_name() else return []
   at = names.find(name) else return []
   bound.get(at) else []
 }
 
-// A text drops out if a binding is absent, or if it has only blanks whose fragments drop out. A
-// list never makes it drop out, even an empty one.
+// Something in it has gone, and nothing but comments is left. A list never makes it drop out, even
+// an empty one.
 pub spec fn drops_out<T: Owned>(node: Node<T>, dialect: Dialect) -> Bool {
+  not keeps_code(node, dialect) and not is_whole(node, dialect)
+}
+
+// A text keeps none if a binding is absent, and a clause keeps none if its body drops out.
+pub spec fn keeps_code<T: Owned>(node: Node<T>, dialect: Dialect) -> Bool {
   match node {
-    :text(text, bindings) => bindings.any(binding => is_absent(binding.filling, dialect))
-      or (tokens_of(text, dialect).all(token => token.kind is :space | :blank)
-        and bindings.all(binding => is_gone(binding.filling, dialect)))
-    :group(_, members) => members.all(member => drops_out(member, dialect))
-    :clause(_, body) => drops_out(body, dialect)
+    :text(text, bindings) => not bindings.any(binding => is_absent(binding.filling, dialect))
+      and (has_own_code(tokens_of(text, dialect))
+        or bindings.any(binding => filling_keeps_code(binding.filling, dialect)))
+    :group(_, members) => members.any(member => keeps_code(member, dialect))
+    :clause(keyword, body) => keeps_code(body, dialect)
+      or (is_whole(body, dialect) and has_own_code(tokens_of(keyword, dialect)))
+  }
+}
+
+pub spec fn has_own_code(tokens: [Token]) -> Bool {
+  tokens.any(token => token.kind is :quoted | :word | :symbol)
+}
+
+pub spec fn filling_keeps_code<T: Owned>(filling: Filling<T>, dialect: Dialect) -> Bool {
+  match filling {
+    :absent => false
+    :one(_) => true
+    :many(values) => values.size > 0
+    :nested(node) | :optional_nested(node) => keeps_code(node, dialect)
   }
 }
 
@@ -65,15 +116,15 @@ pub spec fn is_absent<T: Owned>(filling: Filling<T>, dialect: Dialect) -> Bool {
   filling is :absent or (filling is :optional_nested(node) and drops_out(node, dialect))
 }
 
-pub spec fn is_gone<T: Owned>(filling: Filling<T>, dialect: Dialect) -> Bool {
-  filling is :nested(node) and drops_out(node, dialect)
-}
-
-// No fragment drops out, at any depth.
+// No fragment drops out, at any depth. A blank text does, and so does a group with no members.
+// Only a sequence can be made of comments alone.
 pub spec fn is_whole<T: Owned>(node: Node<T>, dialect: Dialect) -> Bool {
-  not drops_out(node, dialect) and match node {
-    :text(_, bindings) => bindings.all(binding => is_whole_filling(binding.filling, dialect))
-    :group(_, members) => members.all(member => is_whole(member, dialect))
+  match node {
+    :text(text, bindings) => tokens_of(text, dialect).any(token => token.kind != :space)
+      and bindings.all(binding => is_whole_filling(binding.filling, dialect))
+    :group(joiner, members) => members.size > 0
+      and members.all(member => is_whole(member, dialect))
+      and (joiner == :sequence or members.any(member => keeps_code(member, dialect)))
     :clause(_, body) => is_whole(body, dialect)
   }
 }

@@ -6,7 +6,7 @@
 import ./dialect { Dialect }
 import ./keywords { connectives, is_clause_word }
 import ./piece {
-  Piece, cargo, ends_with, has_substance, is_cargo, is_qualified, last_code, symbol, word,
+  Piece, cargo, ends_with, has_code, is_cargo, is_qualified, last_code, symbol, word,
 }
 
 // This takes a whole statement, since a list's NOT or its operand may be in another fragment.
@@ -64,7 +64,7 @@ pub fn has_empty_list(pieces: [Piece]) -> Bool {
 
 pub fn awaits_list(pieces: [Piece]) -> Bool {
   claim result == opens_list(code_of(pieces))
-  claim if result { has_substance(pieces) }
+  claim if result { has_code(pieces) }
 
   ending(pieces, "(") is some(open_at) and ending(pieces[..open_at], "IN") is not none
 }

@@ -87,8 +87,6 @@ pub fn Piece.depth_change(self) -> Int {
 
 // Whether one of the operators stands outside all parentheses.
 pub fn has_outer(pieces: [Piece], operators: [Str]) -> Bool {
-  claim if result { has_substance(pieces) }
-
   var depth = 0
   for piece in pieces {
     depth += piece.depth_change()
@@ -114,6 +112,22 @@ pub fn has_gap(pieces: [Piece]) -> Bool { pieces.any(piece => piece is :gap(_)) 
 
 pub fn has_code(pieces: [Piece]) -> Bool { pieces.any(piece => piece.is_code()) }
 
+// All that can be left of it is comments.
+pub fn has_dropped_out(pieces: [Piece]) -> Bool { not has_code(pieces) and has_gap(pieces) }
+
+pub fn leaves_nothing(pieces: [Piece]) -> Bool {
+  has_dropped_out(pieces)
+    and not pieces.any(piece => piece is :token(token) and token.kind == :comment)
+}
+
+// With the space between them, which ends a line comment.
+pub fn comments_of(pieces: [Piece]) -> List<Piece> {
+  claim not has_code(result)
+  claim if not has_code(pieces) { cargo(result) == cargo(pieces) }
+
+  pieces.filter(piece => piece is :token(token) and not token.is_code())
+}
+
 pub fn is_empty(pieces: [Piece]) -> Bool { pieces.all(piece => piece is :dropped_filter | :gap(_)) }
 
 // Keeps a condition's first gap from being taken for the loss of the whole operand.
@@ -133,11 +147,6 @@ pub spec fn is_cargo(piece: Piece) -> Bool {
 // Nothing has dropped out of these.
 pub spec fn is_intact(pieces: [Piece]) -> Bool {
   every piece in pieces { piece is not :gap(_) | :operand_start }
-}
-
-// There's more in these than space and what absent fragments have left.
-pub spec fn has_substance(pieces: [Piece]) -> Bool {
-  pieces.any(piece => not (piece.is_space() or piece is :dropped_filter | :gap(_)))
 }
 
 pub proof fn cargo_splits(pieces: [Piece], at: Int) {

@@ -6,7 +6,8 @@ import ./keywords { was_filter }
 import ./meaning { is_filter_word, scanned }
 import ./membership
 import ./piece {
-  Piece, cargo, ellipsis, gap_of, has_code, has_substance, is_empty, is_intact, space,
+  Piece, cargo, comments_of, ellipsis, gap_of, has_code, has_dropped_out, has_gap, is_empty,
+  is_intact, space,
 }
 import ./refusal { Refusal }
 import ./scanner { BadSql, Token, scan }
@@ -74,6 +75,8 @@ fn check_names(blanks: Set<Text>, bound: [Text]) fails Refusal {
 
 // `fills` has an entry for each name that's bound.
 pub fn Template.fill(self, fills: Map<Text, Fill>) -> List<Piece> fails Refusal {
+  proved require are_absent_without_code(fills)
+
   spec is_absent = any _, fill in fills { fill is :absent(_) }
 
   // Each blank gets what's bound to its name, and the text's own strings and comments stay.
@@ -81,12 +84,21 @@ pub fn Template.fill(self, fills: Map<Text, Fill>) -> List<Piece> fails Refusal 
     cargo(result) == @tokens.flat_map(token => cargo_for(token, fills))
   }
 
-  // It drops out just if a binding is absent, or nothing but space is left.
-  claim if succeeds {
-    has_substance(result) == (not is_absent and @tokens.any(token => stays(token, fills)))
+  // It drops out if a binding is absent, and leaves only the comments that those have left.
+  claim if is_absent {
+    succeeds
+      and has_dropped_out(result)
+      and cargo(result) == @tokens.flat_map(token => left_for(token, fills))
   }
 
-  claim if succeeds { is_empty(result) == not has_substance(result) }
+  // Otherwise it has the code and the gaps of its blanks.
+  claim if succeeds and not is_absent {
+    has_code(result) == @tokens.any(token => brings_code(token, fills))
+  }
+
+  claim if succeeds and not is_absent and @tokens.any(token => brings_gap(token, fills)) {
+    has_gap(result) or has_code(result)
+  }
 
   claim if succeeds and are_intact(fills) { is_intact(result) }
 
@@ -101,13 +113,6 @@ pub fn Template.fill(self, fills: Map<Text, Fill>) -> List<Piece> fails Refusal 
     groups.has_filter_word(result)
   }
 
-  // A text of nothing but blanks can't take an empty list.
-  claim if succeeds and not is_absent and @tokens.all(token => token.kind is :space | :blank) {
-    every token in @tokens {
-      if token.blank_name() is some(name) { fills.get(name) is not some(:empty) }
-    }
-  }
-
   if fills.any((_, fill) => fill is :absent(_)) { return @drop_out(fills) }
 
   var pieces = List<Piece>()
@@ -119,7 +124,10 @@ pub fn Template.fill(self, fills: Map<Text, Fill>) -> List<Piece> fails Refusal 
       groups.has_filter_word(pieces)
     }
 
-    invariant has_substance(pieces) == @tokens[..at].any(each => stays(each, fills))
+    invariant has_code(pieces) == @tokens[..at].any(each => brings_code(each, fills))
+    invariant if @tokens[..at].any(each => brings_gap(each, fills)) {
+      has_gap(pieces) or has_code(pieces)
+    }
 
     name = token.blank_name() else {
       pieces.push(:token(token))
@@ -150,11 +158,16 @@ pub fn Template.fill(self, fills: Map<Text, Fill>) -> List<Piece> fails Refusal 
 }
 
 fn Template.drop_out(self, fills: Map<Text, Fill>) -> List<Piece> {
-  claim is_empty(result)
+  proved require are_absent_without_code(fills)
+
+  claim has_dropped_out(result)
+  claim cargo(result) == @tokens.flat_map(token => left_for(token, fills))
   claim if @drops_filter(fills) { result.has(:dropped_filter) }
 
-  var pieces = List<Piece>()
+  var pieces = List<Piece>(), comments = List<Piece>()
   for at, token in @tokens {
+    invariant not has_code(comments)
+    invariant cargo(comments) == @tokens[..at].flat_map(each => left_for(each, fills))
     invariant if at == 0 {
       pieces.is_empty()
     } else if is_filter_word(@tokens[0]) {
@@ -166,7 +179,9 @@ fn Template.drop_out(self, fills: Map<Text, Fill>) -> List<Piece> {
       continue
     }
 
-    match fills.get(name) else panic("every blank is bound") {
+    filling = fills.get(name) else panic("every blank is bound")
+    if filling is :absent(inner) { comments.append(comments_of(inner)) }
+    match filling {
       :fragment(inner) => pieces.extend(inner)
       :absent(inner) if inner.any(piece => piece is :gap([_, ..])) => pieces.extend(inner)
       else => pieces.push(ellipsis())
@@ -181,7 +196,7 @@ fn Template.drop_out(self, fills: Map<Text, Fill>) -> List<Piece> {
   had_filter = gaps.any(gap => was_filter(gap.lost_code()))
     or fills.any((_, fill) => fill is :absent(inner) and inner.has(:dropped_filter))
   if had_filter { gaps.push(:dropped_filter) }
-  gaps
+  comments + gaps
 }
 
 // The spaces keep tokens from merging, as `-` and `-1` would into a comment.
@@ -192,7 +207,8 @@ fn insert_fragment(edit pieces: List<Piece>, take inner: List<Piece>, after: [To
   }
 
   claim if is_intact(old pieces) and is_intact(old inner) { is_intact(pieces) }
-  claim has_substance(pieces) == (has_substance(old pieces) or has_substance(old inner))
+  claim has_code(pieces) == (has_code(old pieces) or has_code(old inner))
+  claim if has_gap(old pieces) or has_gap(old inner) { has_gap(pieces) }
 
   part_final_minuses(edit pieces)
   if pieces.last() is some(last) {
@@ -218,7 +234,7 @@ fn part_final_minuses(edit pieces: List<Piece>) {
   claim cargo(pieces) == cargo(old pieces)
   claim if (old pieces).has(:dropped_filter) { pieces.has(:dropped_filter) }
   claim if is_intact(old pieces) { is_intact(pieces) }
-  claim has_substance(pieces) == has_substance(old pieces)
+  claim has_code(pieces) == has_code(old pieces) and has_gap(pieces) == has_gap(old pieces)
 
   for at in reverse 1..pieces.size {
     if not (pieces[at - 1].spells("-") and pieces[at].spells("-")) { break }
@@ -235,18 +251,32 @@ pub spec fn cargo_for(token: Token, fills: Map<Text, Fill>) -> [Piece] {
   if fills.get(name) is some(fill) { fill.cargo() } else { [] }
 }
 
-pub spec fn Fill.cargo(self) -> [Piece] {
-  if self is :placeholders(pieces) | :fragment(pieces) { cargo(pieces) } else { [] }
+pub spec fn left_for(token: Token, fills: Map<Text, Fill>) -> [Piece] {
+  name = token.blank_name() else return []
+  if fills.get(name) is some(:absent(pieces)) { cargo(pieces) } else { [] }
 }
 
-pub spec fn stays(token: Token, fills: Map<Text, Fill>) -> Bool {
-  name = token.blank_name() else return token.kind != :space
-  match fills.get(name) {
-    some(:placeholders(pieces) | :fragment(pieces)) => has_substance(pieces)
-    some(:empty) => true
-    some(:absent(_)) | none => false
-  }
+pub spec fn Fill.cargo(self) -> [Piece] { cargo(@pieces()) }
+
+pub spec fn Fill.pieces(self) -> [Piece] {
+  if self is :absent(pieces) | :placeholders(pieces) | :fragment(pieces) { pieces } else { [] }
 }
+
+pub spec fn are_absent_without_code(fills: Map<Text, Fill>) -> Bool {
+  every _, fill in fills { fill is not :absent(_) or not has_code(fill.pieces()) }
+}
+
+pub spec fn brings_code(token: Token, fills: Map<Text, Fill>) -> Bool {
+  name = token.blank_name() else return token.is_code()
+  fills.get(name) is some(fill) and has_code(fill.pieces())
+}
+
+pub spec fn brings_gap(token: Token, fills: Map<Text, Fill>) -> Bool {
+  token.blank_name() is some(name) and fills.get(name) is some(fill) and fill.has_gap()
+}
+
+// An empty one stands for a gap, since it's only accepted after code.
+pub spec fn Fill.has_gap(self) -> Bool { self is :empty or has_gap(@pieces()) }
 
 pub spec fn are_intact(fills: Map<Text, Fill>) -> Bool {
   every _, fill in fills { fill.is_intact() }

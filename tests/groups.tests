@@ -76,7 +76,18 @@ fn by_owner_and_b(head: Literal, b: Int?) -> Text {
 }
 
 test "a comment doesn't keep an absent filter's place" {
-  expect by_owner_and_b("SELECT id FROM t", 2) == "SELECT id FROM t WHERE /* by owner */ (b = $1) [2]"
+  expect by_owner_and_b("SELECT id FROM t", 2)
+    == "SELECT id FROM t WHERE /* by owner */ (b = $1) [2]"
   expect by_owner_and_b("SELECT id FROM t", none) == "SELECT id FROM t /* by owner */ []"
   expect by_owner_and_b("DELETE FROM t", none) fails Refusal.unfiltered_write
+}
+
+test "a comment is left alone where nothing drops out" {
+  hint = each(sql<Int>("/*+ hint */"), sequence([sql<Int>("/*+ hint */")]))
+  expect shown(sequence([clause("SELECT", hint), sql("a")])) == "SELECT /*+ hint */ a []"
+}
+
+test "a text's own comments, and a keyword's, go with it" {
+  gone = each(absent("/* why */ WHERE a = :x"), clause("WHERE /* why */", absent("a = :x")))
+  expect shown(sequence([sql("SELECT 1"), gone])) == "SELECT 1 []"
 }

@@ -66,9 +66,9 @@ test "empty parentheses and comments are no condition" {
   text: Literal = each("WHERE :f", "WHERE ((:f)) AND b", "a IN (SELECT a WHERE :f) AND b")
   gone = each(sequence([absent("a = :x")]), sequence<Int>([]), sql<Int>(""))
   expect shown(sql(text, [nested("f", gone)])) fails Refusal.stray_keyword("WHERE")
-  expect shown(clause("WHERE", sequence([sql("-- why"), gone]))) fails Refusal.stray_keyword(
-    "WHERE"
-  )
+  remarked = sequence([sql<Int>("-- why"), gone])
+  expect shown(sql(text, [nested("f", remarked)])) fails Refusal.stray_keyword("WHERE")
+  expect shown(clause("WHERE", remarked)) == "-- why\n []"
 }
 
 test "a keyword that still has a condition is left alone" {
