@@ -4,9 +4,7 @@
 - Should a condition that makes up for a lost filter have to narrow the write too? These have a separate condition with a value, so they pass, and can change every row:
   - It's joined by OR, as in `a = :a OR id NOT IN (:keep)` with nothing to keep.
   - It only reads the WITH query that lost its filters, as in `id + :n IN (SELECT id FROM h)`. The package doesn't follow names.
-- Should more be refused where a gap leaves handwritten text unfinished? Today a handwritten comma, SET or ORDER BY with nothing after it is left for the database to reject.
-- Should an absent subquery in `x IN (:query)` be refused? Today it's an empty list, so the filter matches no rows. With `optional_nested` it drops out.
-- Does Postgres need another form of empty list? It rejects `= ANY ('{}')` after an array, and in `flag = a IN (:ids)` without parentheses. Replacing the whole condition would take a parser.
+- Should a `clause("SET", …)` with nothing to set wait for the check on writes, as a handwritten SET does? Today it's refused as `nothing_to_set` at once, even if the write is unfiltered too.
 
 ## Rules that must always hold
 1. A value that I bind never appears in the statement's text.
@@ -38,7 +36,9 @@
 - If one of two WHEREs or HAVINGs in a row is absent, they're alternatives, and the filters after them join the one that stays.
 - An absent filter with the same AND or OR on both sides leaves one between its neighbors.
 - A handwritten AND or OR whose filter is absent passes to a next filter that has none, and is refused as stray before one that has its own. A handwritten NOT never passes to the next filter, and nor does a BETWEEN's AND.
-- `unfiltered_write` comes before `stray_keyword` and `unplaced_filter`, unless it's allowed.
+- `unfiltered_write` comes before `stray_keyword` and `unplaced_filter`, unless it's allowed. What's wrong with a filter comes before what's wrong with a handwritten list.
+- A `commas` group that drops out of a `nested` blank is refused as `empty_blank`, even after a handwritten SET or ORDER BY.
+- A comma is stray too if its list's keyword has dropped out, as after an absent `ORDER BY :a`, unless an alternative to that clause stays.
 - A fragment has to close its own strings, comments and parentheses. Its text and its names are checked even while it's absent.
 - So in Postgres, an `E'…'` that another fragment's string would continue on a later line is refused as unclosed.
 - Space around a fragment is trimmed, and one with only space left drops out. A comment is kept, and a final line comment gets a newline.

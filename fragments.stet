@@ -7,6 +7,7 @@ import ./core/expansion { expand }
 import ./core/gaps { Closed, close_gaps }
 import ./core/groups { Joiner }
 import ./core/guard { has_unfiltered_write }
+import ./core/lists { stray_in_lists }
 import ./core/meaning { drops_out, is_whole, items_of, loses_filter }
 import ./core/membership { write_empty_lists }
 import ./core/nesting { enclose_nested }
@@ -162,12 +163,13 @@ pub fn Fragment.render<T: Owned + Copy>(
   if leaves_nothing(flat) { fail Refusal.empty_statement }
   Closed { pieces: closed, refusal: objection } = close_gaps(flat)
   if leaves_nothing(closed) { fail Refusal.empty_statement }  // It may have lost a lone AND.
+  stray = objection else stray_in_lists(closed)
   pieces = write_empty_lists(closed, dialect)
   if not allow_unfiltered and has_unfiltered_write(outline_of(pieces)) {
     fail Refusal.unfiltered_write
   }
 
-  if objection is some(why) { fail why }
+  if stray is some(why) { fail why }
   statement.check_string_ends(pieces)
   statement.assemble(pieces, values, dialect)
 }

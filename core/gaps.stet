@@ -77,7 +77,7 @@ pub fn needs_repair(pieces: [Piece]) -> Bool {
 }
 
 // Each runs from a gap to the next piece of code, and may have more gaps in it.
-fn stretches(pieces: [Piece]) -> List<(Int, Int)> {
+pub fn stretches(pieces: [Piece]) -> List<(Int, Int)> {
   claim every (start, end) in result {
     0 <= start < end <= pieces.size and (end == pieces.size or pieces[end].is_code())
   }

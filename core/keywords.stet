@@ -143,6 +143,17 @@ pub fn ends_condition(rest: [Piece]) -> Bool {
   }
 }
 
+// Whether `rest` begins with something that follows a list, and can't be an item of it.
+pub fn ends_list(rest: [Piece]) -> Bool {
+  match first_words(rest) {
+    [")" | "]" | "," | ";", ..] | ["DELETE", "FROM", ..] => true
+    ["ROWS" | "RANGE" | "GROUPS", "BETWEEN" | "UNBOUNDED" | "CURRENT", ..] => true
+    // These follow a name.
+    [_, "," | "=" | "FROM" | "AS" | "ON" | "ASC" | "DESC" | "NULLS", ..] => false
+    else => ends_condition(rest)
+  }
+}
+
 // A keyword before these has to be a column, as in `WHERE output ORDER BY id`.
 fn lacks_operand(words: [Text]) -> Bool {
   first = words.first() else return true
@@ -158,6 +169,12 @@ pub fn is_expression(rest: [Piece]) -> Bool {
   words = first_words(rest)
   first = words.first() else return false
   first is "(" | "" or starts_with_operator(words) or starts_with_operator(words[1..])
+}
+
+// Whether an operator follows the first word, which then isn't a keyword.
+pub fn is_name_in_expression(rest: [Piece]) -> Bool {
+  words = first_words(rest)
+  not words.is_empty() and starts_with_operator(words[1..])
 }
 
 fn starts_with_operator(words: [Text]) -> Bool {

@@ -1,5 +1,5 @@
-// Why fragments that each scan well don't make a statement. A Text is the name of a blank, or a
-// keyword in capitals.
+// Why fragments that each scan well don't make a statement. A Text is the name of a blank, a
+// keyword in capitals or a comma.
 
 pub type Refusal =
   | unbound_blank(Text)
@@ -25,6 +25,9 @@ pub Refusal is Shown {
       :unfiltered_write => "an UPDATE or DELETE has no filter left, which needs allow_unfiltered"
       :unplaced_filter => "a filter follows an absent fragment, which leaves its place unclear"
       :stray_keyword("BETWEEN") => "a bound of a BETWEEN has dropped out"
+      :stray_keyword(",") => "what was on one side of a comma has dropped out"
+      :stray_keyword(keyword) if keyword.ends_with(" BY") =>
+        "everything after {keyword} has dropped out"
       :stray_keyword(keyword) => "the condition after {keyword} has dropped out"
     }
   }
