@@ -1,14 +1,14 @@
 // Joins the expanded members of a group, leaving out the empty ones.
 
 import ./gaps { needs_repair }
-import ./keywords { completes_not, was_filter }
+import ./keywords { alternations, completes_not, was_filter }
 import ./meaning { is_filter_word }
 import ./membership { has_empty_list }
 import ./nesting { enclose_nested }
 import ./outline { is_constant }
 import ./piece {
-  Piece, as_operand, cargo, cargo_splits, comments_of, ellipsis, gap_of, has_code, has_dropped_out,
-  has_gap, has_outer, is_empty, is_intact, last_code, space, symbol, word,
+  Piece, cargo, cargo_splits, comments_of, ellipsis, gap_of, has_code, has_dropped_out, has_gap,
+  has_outer, is_empty, is_intact, last_code, space, starts_with_gap, symbol, word,
 }
 import ./refusal { Refusal }
 
@@ -127,7 +127,12 @@ fn enclose(take condition: List<Piece>) -> List<Piece> {
   claim if is_intact(old condition) { is_intact(result) }
   claim has_code(result) == has_code(old condition)
 
-  if not has_code(condition) or is_enclosed(condition) { return as_operand(condition) }
+  if not has_code(condition) or is_enclosed(condition) {
+    // Its first gap isn't to be taken for the loss of the whole operand.
+    if starts_with_gap(condition) { condition.insert(0, :operand_start) }
+    return condition
+  }
+
   condition.insert(0, symbol("("))
   condition.push(symbol(")"))
   condition
@@ -186,7 +191,8 @@ pub fn with_keyword(take keyword: List<Piece>, take body: List<Piece>) -> List<P
 fn needs_parentheses(keyword: Piece, body: [Piece]) -> Bool {
   (keyword.spells_any(["AND", "OR", "NOT"]) and not completes_not(body))
     or (keyword.spells_any(["WHERE", "HAVING", "ON"])
-      and has_outer(enclose_nested(body), ["OR", "XOR"]))
+      and has_outer(body, alternations)
+      and has_outer(enclose_nested(body), alternations))
 }
 
 spec fn visible(pieces: [Piece]) -> [Piece] {

@@ -4,6 +4,7 @@ import ./meaning { is_filter_word }
 import ./piece { Piece, ends_with, is_qualified, last_code, starts_with }
 
 pub const connectives: [Str] = ["AND", "OR", "XOR"]
+pub const alternations: [Str] = ["OR", "XOR"]
 pub const verbs: [Str] = ["SELECT", "UPDATE", "DELETE"]
 pub const filter_keywords: [Str] = ["WHERE", "HAVING", "ON"]
 
@@ -67,9 +68,9 @@ pub fn open_clause(pieces: [Piece]) -> Text? {
   none
 }
 
-// Whether that clause is a WHERE, a HAVING or an ON, even one that has dropped out. Returns none if
-// no clause has begun.
-pub fn is_in_filter(pieces: [Piece]) -> Bool? {
+// Whether that clause is a WHERE, a HAVING or an ON, even one that has dropped out, or else no
+// clause has begun.
+pub fn may_be_in_filter(pieces: [Piece]) -> Bool {
   var depth = 0
   for at, piece in reverse pieces {
     depth += piece.depth_change()
@@ -79,7 +80,7 @@ pub fn is_in_filter(pieces: [Piece]) -> Bool? {
     if is_clause_word(piece) and not is_qualified(pieces, at) { return false }
   }
 
-  none
+  true
 }
 
 // Whether there's a WHERE, a HAVING or an ON here, even one that has dropped out.
@@ -91,6 +92,8 @@ fn begins_condition(pieces: [Piece], at: Int) -> Bool {
 // The end of the code before any such keyword. It leaves out an AND, OR or NOT that it would end
 // with.
 pub fn first_condition_end(pieces: [Piece]) -> Int {
+  claim 0 <= result <= pieces.size
+
   var end = 0, depth = 0
   for at, piece in pieces {
     if depth == 0 and begins_condition(pieces, at) { break }

@@ -1,80 +1,117 @@
 // Keeps each nested condition whole beside an AND or a NOT, whichever fragment has that word.
 
 import ./keywords {
-  awaits_and, changes_clause, completes_not, connectives, final_condition, first_condition_end,
-  is_in_filter,
+  alternations, awaits_and, changes_clause, completes_not, connectives, final_condition,
+  first_condition_end, may_be_in_filter,
 }
 import ./piece {
-  Piece, as_operand, cargo, cargo_splits, ends_with, has_code, has_gap, has_outer, last_code,
-  starts_with, symbol,
+  Piece, cargo, cargo_splits, ends_with, has_code, has_gap, has_outer, is_cargo, is_intact,
+  last_code, starts_with, starts_with_gap, symbol,
 }
 
 // Removes the edges of the blanks, once the text around them is complete. That's when it fills
 // another blank, or is the whole statement, so no blank here is inside another.
 pub fn enclose_nested(take pieces: List<Piece>) -> List<Piece> {
+  claim is_alike(result, old pieces)
+
   if not pieces.has(:blank_start) { return pieces }
 
   var done = List<Piece>(), start = 0
-  for at, piece in pieces {
-    match piece {
+  for at in 0..pieces.size {
+    invariant pieces.size == (old pieces).size and pieces[at..] == (old pieces)[at..]
+    invariant is_alike(done, (old pieces)[..at])
+
+    match replace(edit pieces[at], :blank_end) {
       :blank_start => start = done.size
       :blank_end => {
-        inner = enclose_first(done.split_off(start), done)
-        done.append(enclose_final(inner, done, pieces[at + 1..]))
+        enclose_first(edit done, start)
+        enclose_final(edit done, start, pieces[at + 1..])
       }
-      else => done.push(piece)
+      piece => done.push(piece)
     }
   }
 
   done
 }
 
-// Lets an AND or a NOT that's `before` apply to all of the first condition.
-fn enclose_first(take inner: List<Piece>, before: [Piece]) -> List<Piece> {
-  end = first_condition_end(inner)
-  if would_be_split(inner[..end], before) { return enclose_range(inner, 0, end) }
-  if ends_with(before, ["AND", "OR", "NOT"]) { as_operand(inner) } else { inner }
+// Lets an AND or a NOT apply to all of the first condition of the blank that begins at `start`.
+fn enclose_first(edit pieces: List<Piece>, start: Int) {
+  require 0 <= start <= pieces.size
+
+  claim is_alike(pieces, old pieces) and pieces.size >= (old pieces).size
+
+  if operators_split_by(pieces[..start]) is some(operators) {
+    end = start + first_condition_end(pieces[start..])
+    if has_outer(pieces[start..end], operators) and not completes_not(pieces[start..end]) {
+      enclose(edit pieces, start, end)
+      return
+    }
+  }
+
+  if ends_with(pieces[..start], ["AND", "OR", "NOT"]) and starts_with_gap(pieces[start..]) {
+    insert(edit pieces, start, :operand_start)
+  }
 }
 
-fn would_be_split(condition: [Piece], before: [Piece]) -> Bool {
-  if completes_not(condition) { return false }
-  if ends_with(before, ["NOT"]) { return has_outer(condition, connectives) }
-  has_outer(condition, ["OR", "XOR"]) and ends_with_and(before)
-}
-
-// One that has dropped out counts, since it may be put back.
-fn ends_with_and(before: [Piece]) -> Bool {
+// An AND that has dropped out counts, since it may be put back.
+fn operators_split_by(before: [Piece]) -> [Str]? {
+  if ends_with(before, ["NOT"]) { return connectives }
   gaps = before[last_code(before) else 0..]
-  ends_with(before, ["AND"]) or gaps.any(gap => ends_with(gap.lost_code(), ["AND"]))
+  has_and = ends_with(before, ["AND"]) or gaps.any(gap => ends_with(gap.lost_code(), ["AND"]))
+  if has_and { alternations } else { none }
 }
 
-// Lets an AND that comes `after` apply to all of the last condition, as in `WHERE (a OR b)`.
-fn enclose_final(take inner: List<Piece>, before: [Piece], after: [Piece]) -> List<Piece> {
-  (start, end) = final_condition(inner) else return inner
-  condition = inner[start..end]
-  if not has_outer(condition, ["OR", "XOR"]) { return inner }
+// Lets an AND that comes `after` apply to all of the blank's last condition, as in
+// `WHERE (a OR b)`.
+fn enclose_final(edit pieces: List<Piece>, start: Int, after: [Piece]) {
+  require 0 <= start <= pieces.size
 
-  is_partial =
-    completes_not(condition) or ends_with(condition, connectives) or awaits_and(condition)
-  if is_partial or not meets_and(inner, before, after) { return inner }
-  enclose_range(inner, start, end)
+  claim is_alike(pieces, old pieces) and pieces.size >= (old pieces).size
+
+  if not meets_and(pieces, after) { return }
+  (from, to) = final_condition(pieces[start..]) else return
+  condition = pieces[start + from..start + to]
+  is_partial = completes_not(condition) or ends_with(condition, connectives)
+  if has_outer(condition, alternations) and not is_partial and not awaits_and(condition) {
+    enclose(edit pieces, start + from, start + to)
+  }
 }
 
 // One that has dropped out counts, since a later filter may get it.
-fn meets_and(inner: [Piece], before: [Piece], after: [Piece]) -> Bool {
+fn meets_and(before: [Piece], after: [Piece]) -> Bool {
   next = after.find_where(piece => piece.is_code() or starts_with(piece.lost_code(), ["AND"]))
   at = next else return false
   if after[at].is_code() and not after[at].spells("AND") { return false }
 
   // After an absent WHERE, it becomes that keyword, unless this is in an alternative to it.
-  not after[..at].any(gap => changes_clause(gap.lost_code()))
-    or (is_in_filter(inner) else is_in_filter(before) else true)
+  not after[..at].any(gap => changes_clause(gap.lost_code())) or may_be_in_filter(before)
 }
 
-fn enclose_range(take pieces: List<Piece>, start: Int, end: Int) -> List<Piece> {
-  proof cargo_splits(pieces, end)
-  pieces.insert(end, symbol(")"))
-  proof cargo_splits(pieces, start)
-  pieces.insert(start, symbol("("))
-  pieces
+fn enclose(edit pieces: List<Piece>, start: Int, end: Int) {
+  proved require 0 <= start <= end <= pieces.size and has_code(pieces)
+
+  claim is_alike(pieces, old pieces) and pieces.size >= (old pieces).size
+
+  insert(edit pieces, end, symbol(")"))
+  insert(edit pieces, start, symbol("("))
+}
+
+fn insert(edit pieces: List<Piece>, at: Int, take piece: Piece) {
+  proved require 0 <= at <= pieces.size and not is_cargo(piece)
+  proved require (piece is :token(_) and has_code(pieces))
+    or (piece == :operand_start and has_gap(pieces))
+
+  claim is_alike(pieces, old pieces) and pieces.size > (old pieces).size
+
+  proof cargo_splits(pieces, at)
+  pieces.insert(at, piece)
+}
+
+// They differ in nothing that other claims speak of.
+pub spec fn is_alike(new: [Piece], pieces: [Piece]) -> Bool {
+  cargo(new) == cargo(pieces)
+    and has_code(new) == has_code(pieces)
+    and has_gap(new) == has_gap(pieces)
+    and (is_intact(new) or not is_intact(pieces))
+    and (new.has(:dropped_filter) or not pieces.has(:dropped_filter))
 }

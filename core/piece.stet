@@ -87,6 +87,8 @@ pub fn Piece.depth_change(self) -> Int {
 
 // Whether one of the operators stands outside all parentheses.
 pub fn has_outer(pieces: [Piece], operators: [Str]) -> Bool {
+  claim if result { has_code(pieces) }
+
   var depth = 0
   for piece in pieces {
     depth += piece.depth_change()
@@ -130,11 +132,11 @@ pub fn comments_of(pieces: [Piece]) -> List<Piece> {
 
 pub fn is_empty(pieces: [Piece]) -> Bool { pieces.all(piece => piece is :dropped_filter | :gap(_)) }
 
-// Keeps a condition's first gap from being taken for the loss of the whole operand.
-pub fn as_operand(take condition: List<Piece>) -> List<Piece> {
-  start = condition.find_where(piece => piece.is_code()) else return condition
-  if has_gap(condition[..start]) { condition.insert(0, :operand_start) }
-  condition
+// Whether a gap comes before the first piece of code.
+pub fn starts_with_gap(pieces: [Piece]) -> Bool {
+  claim if result { has_gap(pieces) }
+
+  pieces.find_where(piece => piece.is_code()) is some(start) and has_gap(pieces[..start])
 }
 
 // The values, strings, quoted names and comments, which no stage may lose, add or reorder.
