@@ -164,3 +164,16 @@ test "an AND that becomes the WHERE doesn't put the clause before it in parenthe
   ]
   expect shown(sequence(parts), :sqlite) == "{before} {inner} WHERE d IN () []"
 }
+
+test "parentheses don't hide what a gap has left unfinished in a nested fragment" {
+  (kept, gone, keyword): (Literal, Literal, Str) = each(
+    ("a OR b AND NOT", "c = :x", "NOT"),
+    ("a OR b BETWEEN 1", "AND :x", "BETWEEN"),
+    ("a OR b BETWEEN", ":x AND 2", "BETWEEN"),
+    ("a OR b BETWEEN 1 AND", ":x", "AND"),
+  )
+
+  text: Literal = each(":inner AND d", "d AND :inner", "NOT :inner AND d")
+  unfinished = sequence([sql<Int>(kept), absent(gone)])
+  expect (around(text, unfinished) catch Refusal.stray_keyword(named) { named }) == keyword
+}
