@@ -1,8 +1,8 @@
 // Joins the filters that stay, across the gaps that absent ones have left.
 
 import ./keywords {
-  awaits_and, awaits_expression, changes_clause, connectives, ends_condition, filter_keywords,
-  is_clause_word, is_expression, open_clause, verbs,
+  awaits_and, awaits_condition, awaits_expression, changes_clause, connectives, ends_condition,
+  filter_keywords, is_clause_word, is_expression, open_clause, verbs,
 }
 import ./piece { Piece, cargo, ends_with, is_intact, last_code, space, starts_with, word }
 import ./refusal { Refusal }
@@ -169,10 +169,6 @@ fn place_filter(before: [Piece], between: [Piece], lost: [Piece], after: [Piece]
   }
 
   if is_linked { relink(before, between, lost, after) } else { :keep }
-}
-
-fn awaits_condition(pieces: [Piece]) -> Bool {
-  ends_with(pieces, connectives) or ends_with(pieces, filter_keywords) or ends_with(pieces, ["NOT"])
 }
 
 // A final NOT belongs to what follows it, and a BETWEEN's AND doesn't join two filters.

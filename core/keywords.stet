@@ -199,14 +199,15 @@ pub fn awaits_expression(pieces: [Piece]) -> Bool {
   ends_with(pieces, operators) or ends_with(pieces, ["DISTINCT"])
 }
 
+pub fn awaits_condition(pieces: [Piece]) -> Bool {
+  ends_with(pieces, connectives) or ends_with(pieces, filter_keywords) or ends_with(pieces, ["NOT"])
+}
+
 // A word that follows these is a name, even one such as `end` or `set`.
 pub fn awaits_operand(pieces: [Piece]) -> Bool {
   awaits_expression(pieces)
-    or ends_with(pieces, connectives)
-    or ends_with(pieces, filter_keywords)
-    or ends_with(pieces, [
-      "(", "[", ",", "NOT", "SELECT", "BY", "AS", "CASE", "WHEN", "THEN", "ELSE",
-    ])
+    or awaits_condition(pieces)
+    or ends_with(pieces, ["(", "[", ",", "SELECT", "BY", "AS", "CASE", "WHEN", "THEN", "ELSE"])
 }
 
 // Whether `pieces` end inside a BETWEEN, before its own AND.

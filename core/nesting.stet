@@ -1,8 +1,8 @@
 // Keeps each nested condition whole beside an AND or a NOT, whichever fragment has that word.
 
 import ./keywords {
-  alternations, awaits_and, changes_clause, completes_not, connectives, final_condition,
-  first_condition_end, may_be_in_filter,
+  alternations, awaits_and, awaits_condition, changes_clause, completes_not, connectives,
+  final_condition, first_condition_end, may_be_in_filter,
 }
 import ./piece {
   Piece, cargo, cargo_splits, ends_with, has_code, has_gap, has_outer, is_cargo, is_intact,
@@ -43,7 +43,8 @@ fn enclose_first(edit pieces: List<Piece>, start: Int) {
   if operators_split_by(pieces[..start]) is some(operators) {
     end = start + first_condition_end(pieces[start..])
     if has_outer(pieces[start..end], operators) and not completes_not(pieces[start..end]) {
-      enclose(edit pieces, start, end)
+      // A BETWEEN that has lost its AND has to stay beside the gap, so that it's refused.
+      enclose(edit pieces, start, if awaits_and(pieces[start..end]) { pieces.size } else { end })
       return
     }
   }
@@ -71,7 +72,7 @@ fn enclose_final(edit pieces: List<Piece>, start: Int, after: [Piece]) {
   if not meets_and(pieces, after) { return }
   (from, to) = final_condition(pieces[start..]) else return
   condition = pieces[start + from..start + to]
-  is_partial = completes_not(condition) or ends_with(condition, connectives)
+  is_partial = completes_not(condition) or awaits_condition(condition)
   if has_outer(condition, alternations) and not is_partial and not awaits_and(condition) {
     enclose(edit pieces, start + from, start + to)
   }
