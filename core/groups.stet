@@ -46,7 +46,7 @@ pub fn join(joiner: Joiner, take members: List<List<Piece>>) -> List<Piece> {
     }
 
     invariant has_member == (visible(pieces).size > 0)
-    invariant follows_code == has_code(visible(pieces))
+    invariant follows_code == any_code(visible(pieces))
 
     if not is_empty(member) {
       is_code = has_code(member)
@@ -92,7 +92,7 @@ pub fn join_filters(joiner: Joiner, take members: List<List<Piece>>) -> List<Pie
       filters.push(enclose(marked_if_whole(member)))
     } else {
       // The group writes its own ANDs or ORs, so a member leaves no gap in it.
-      filters.push(member.filter(piece => piece is not :gap(_)))
+      filters.push(without_gaps(member))
     }
   }
 
@@ -108,6 +108,14 @@ pub fn join_filters(joiner: Joiner, take members: List<List<Piece>>) -> List<Pie
   }
 
   joined
+}
+
+fn without_gaps(member: [Piece]) -> List<Piece> {
+  claim cargo(result) == cargo(member) and has_code(result) == has_code(member)
+  claim result.has(:dropped_filter) == member.has(:dropped_filter)
+  claim if is_intact(member) { is_intact(result) }
+
+  member.filter(piece => piece is not :gap(_))
 }
 
 // One that has lost a filter of its own, as a subquery can, may no longer filter anything. An
@@ -204,8 +212,10 @@ spec fn separated(members: [List<Piece>], separator: [Piece]) -> [Piece] {
   last = visible(member)
   earlier = separated(members[..members.size - 1], separator)
   if earlier.size == 0 or last.size == 0 { return earlier + last }
-  earlier + (if has_code(earlier) and has_code(last) { separator } else { [space()] }) + last
+  earlier + (if any_code(earlier) and any_code(last) { separator } else { [space()] }) + last
 }
+
+spec fn any_code(pieces: [Piece]) -> Bool { pieces.any(piece => piece.is_code()) }
 
 pub spec fn has_filter_word(pieces: [Piece]) -> Bool {
   pieces.any(piece => piece is :token(token) and is_filter_word(token))

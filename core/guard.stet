@@ -48,25 +48,33 @@ pub fn has_unfiltered_write(marks: [Mark]) -> Bool {
     .any(
       statement => (statement.has(:write) or statement.has(:action))
         and statement.has(:dropped_filter)
-        and (has_lost_filters(statement, :elsewhere, ends_of_writes(statement))
-          or has_unfiltered_when(statement))
+        and (has_lost_filters_by_an_end(statement) or has_unfiltered_when(statement))
     )
 }
 
-// A later write, or a query that reads this one's results, doesn't choose its rows.
-fn ends_of_writes(statement: [Mark]) -> Set<Int> {
-  claim if has_loss_by_end_of_write(statement) {
-    any end in 0..statement.size { result.has(end) and has_unmet_loss([], statement[..end]) }
-  }
+// Checks the whole statement, and each write as it ends. A later write, or a query that reads this
+// one's results, doesn't choose its rows.
+fn has_lost_filters_by_an_end(statement: [Mark]) -> Bool {
+  claim if has_unmet_loss([], statement) or has_loss_by_end_of_write(statement) { result }
+  claim if has_only_dropped(statement) { result }
+  claim if result { statement.has(:dropped_filter) }
 
   var ends = Set<Int>()
   for at, mark in statement {
+    invariant every earlier in 0..at {
+      if statement[earlier] is :write | :action {
+        every size in 0..statement.size - earlier - 1 {
+          if is_first_end(statement[earlier + 1..], size) { ends.has(earlier + 1 + size) }
+        }
+      }
+    }
+
     if mark is not :write | :action { continue }
     size = find_outer(statement[at + 1..], [:write, :action, :query, :condition, :other_clause])
     ends.add(at + 1 + size)
   }
 
-  ends
+  has_lost_filters(statement, :elsewhere, ends)
 }
 
 // A MERGE's action has its own filters, after MATCHED. Like a WHERE's, no others make up for them.
@@ -171,7 +179,24 @@ fn has_lost_filters(marks: [Mark], start: Place, stops: Set<Int> = Set()) -> Boo
   for at, mark in marks {
     spec path = path_of(before, marks[..at])
 
+    invariant if has_only_dropped(marks) {
+      (ledger.has_lost(1) or not marks[..at].has(:dropped_filter))
+        and not ledger.has_left(1)
+        and place is not :in_assignments | :in_assigned_value
+        and every each in outer { each is not :in_assignments | :in_assigned_value }
+    }
+
     invariant place.suits(path) and all_suit(outer, path)
+    invariant ledger.is_clear() or marks[..at].has(:dropped_filter)
+    invariant every weight in 1..=3 {
+      has_left(before, marks[..at], weight)
+        or (not ledger.has_left(weight)
+          and (ledger.has_lost(weight) or not has_lost(before, marks[..at], weight)))
+    }
+
+    invariant every stop in 0..at {
+      not (stops.has(stop) and has_unmet_loss(before, marks[..stop]))
+    }
 
     if stops.has(at) and ledger.has_unmet_loss() { return true }
 
@@ -221,11 +246,15 @@ spec fn keeps_filters(after: [Mark]) -> Bool {
 spec fn has_loss_by_end_of_write(statement: [Mark]) -> Bool {
   any at, mark in statement {
     mark is :write | :action and any size in 0..statement.size - at - 1 {
-      ends_write(statement[at + 1..], size)
-        and (every earlier in 0..size { not ends_write(statement[at + 1..], earlier) })
-        and has_unmet_loss([], statement[..at + 1 + size])
+      is_first_end(statement[at + 1..], size) and has_unmet_loss([], statement[..at + 1 + size])
     }
   }
+}
+
+spec fn is_first_end(rest: [Mark], at: Int) -> Bool {
+  require 0 <= at < rest.size
+
+  ends_write(rest, at) and every earlier in 0..at { not ends_write(rest, earlier) }
 }
 
 spec fn ends_write(rest: [Mark], at: Int) -> Bool {

@@ -108,6 +108,8 @@ pub fn first_condition_end(pieces: [Piece]) -> Int {
 // The range of the code after the last WHERE, HAVING or ON, even one that has dropped out. It
 // leaves out an AND or an OR that it would begin with.
 pub fn final_condition(pieces: [Piece]) -> (Int, Int)? {
+  claim if result is some((from, to)) { 0 <= from <= to <= pieces.size }
+
   end = 1 + try last_code(pieces)
   var start: Int? = none, depth = 0
   for at, piece in pieces[..end] {

@@ -76,6 +76,18 @@ pub fn Ledger.new() -> Ledger { Ledger {} }
 
 // `needs` is the weight of a filter that's lost where the mark is, and `gives` of one that's left.
 pub fn Ledger.record(edit self, mark: Mark, needs: Int, gives: Int) {
+  // A loss stays on the books until a filter that weighs as much is left.
+  claim every weight in 1..=3 {
+    if not (old self).has_left(weight) and not (mark is :value | :kept_filter and gives >= weight) {
+      not @has_left(weight)
+        and if (old self).has_lost(weight) or (mark == :dropped_filter and needs >= weight) {
+          @has_lost(weight)
+        }
+    }
+  }
+
+  claim if (old self).is_clear() and mark != :dropped_filter { @is_clear() }
+
   match mark {
     :value | :kept_filter => @scope.condition.add(Tally { left: gives })
 
@@ -102,16 +114,26 @@ pub fn Ledger.record(edit self, mark: Mark, needs: Int, gives: Int) {
 
 // Whether a filter that's lost so far has none to make up for it.
 pub fn Ledger.has_unmet_loss(self) -> Bool {
+  claim every weight in 1..=3 {
+    if @has_lost(weight) and not @has_left(weight) { result }
+  }
+
+  claim if @is_clear() { not result }
+
   @scope.outcome().lost > 0 or @outer.any(scope => scope.outcome().lost > 0)
 }
 
 fn Ledger.enter(edit self, gives: Int, is_bracket: Bool) {
+  claim @carries_on(old self)
+
   @outer.push(@scope)
   @scope = Scope { gives, is_bracket, is_among_tables: @scope.is_among_tables }
 }
 
 // Nothing is open around a statement's own UNION, or the second statement of `(a; b)`.
 fn Ledger.leave(edit self) {
+  claim @carries_on(old self)
+
   inner = @scope
   @scope = @outer.pop() else Scope { is_query: true }
   @scope.take_in(inner)
@@ -119,12 +141,16 @@ fn Ledger.leave(edit self) {
 
 // The sides of a UNION don't make up for each other, and nor do arguments or the parts of a CASE.
 fn Ledger.begin_part(edit self) {
+  claim @carries_on(old self)
+
   Scope { gives, is_bracket, .. } = @scope
   @leave()
   @enter(gives, is_bracket)
 }
 
 fn Ledger.begin_clause(edit self, keyword: Mark) {
+  claim @carries_on(old self)
+
   @scope.end_condition()
   @scope.is_among_tables = keyword is :boundary | :write
   if keyword is :query | :write { @scope.begin_query() }
@@ -137,3 +163,26 @@ fn Ledger.begin_clause(edit self, keyword: Mark) {
     @scope.others.add(Tally { lost: @lost_in_with })
   }
 }
+
+// There's a filter on the books that weighs at least this much.
+pub spec fn Ledger.has_lost(self, weight: Int) -> Bool {
+  @scope.lost() >= weight or @outer.any(scope => scope.lost() >= weight)
+}
+
+pub spec fn Ledger.has_left(self, weight: Int) -> Bool {
+  @scope.left() >= weight or @outer.any(scope => scope.left() >= weight)
+}
+
+pub spec fn Ledger.is_clear(self) -> Bool { not @has_lost(1) and @lost_in_with < 1 }
+
+// No filter is made up, and a loss is only written off against one that weighs as much.
+spec fn Ledger.carries_on(self, earlier: Ledger) -> Bool {
+  (@is_clear() or not earlier.is_clear()) and every weight in 1..=3 {
+    earlier.has_left(weight)
+      or (not @has_left(weight) and (@has_lost(weight) or not earlier.has_lost(weight)))
+  }
+}
+
+spec fn Scope.lost(self) -> Int { max(@condition.lost, @others.lost) }
+
+spec fn Scope.left(self) -> Int { max(max(@condition.left, @others.left), @left_in_tables) }

@@ -118,6 +118,8 @@ pub fn has_code(pieces: [Piece]) -> Bool { pieces.any(piece => piece.is_code()) 
 pub fn has_dropped_out(pieces: [Piece]) -> Bool { not has_code(pieces) and has_gap(pieces) }
 
 pub fn leaves_nothing(pieces: [Piece]) -> Bool {
+  claim result == (has_dropped_out(pieces) and cargo(pieces).size == 0)
+
   has_dropped_out(pieces)
     and not pieces.any(piece => piece is :token(token) and token.kind == :comment)
 }
