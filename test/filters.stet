@@ -16,10 +16,12 @@ pub type Filter =
   | equals(Column, Int?)
   | either_equals(Int?)
   | among(Column, List<Int>?)
-  | not_among(List<Int>?)
+  | not_among(Column, List<Int>?)
   | among_pairs(List<List<Int>>)
   | negated(Filter)
   | in_subquery(Filter)
+  | remarked(Filter)
+  | across_fragments(Filter, Filter)
   | conjunction(List<Filter>)
   | disjunction(List<Filter>)
   | chain(List<Link>)
@@ -40,17 +42,19 @@ fn random_filter(edit rng: Rng, depth: Size) -> Filter {
   item: Int? = if is_present { rng.below(3) } else { none }
   size = rng.below(4)
   items: List<Int>? = if is_present { List.filled_by(size, _ => rng.below(3)) } else { none }
-  match rng.below(if depth == 0 { 5 } else { 16 }) {
+  match rng.below(if depth == 0 { 5 } else { 18 }) {
     0 => :equals(column, item)
     1 => :either_equals(item)
     2 => :among(column, items)
-    3 => :not_among(items)
+    3 => :not_among(column, items)
     4 => :among_pairs(List.filled_by(size, _ => List.filled_by(2, _ => rng.below(3))))
     // allow(deep-input): random_filters starts `depth` at 3.
     5 => :negated(random_filter(edit rng, depth - 1))
     6 => :in_subquery(random_filter(edit rng, depth - 1))
     7..=9 => :conjunction(List.filled_by(size, _ => random_filter(edit rng, depth - 1)))
     10..=12 => :disjunction(List.filled_by(size, _ => random_filter(edit rng, depth - 1)))
+    13 => :remarked(random_filter(edit rng, depth - 1))
+    14 => :across_fragments(random_filter(edit rng, depth - 1), random_filter(edit rng, depth - 1))
     else => :chain(List.filled_by(size + 1, _ => {
       Link { is_or: rng.below(2) == 0, filter: random_filter(edit rng, depth - 1) }
     }))
@@ -64,13 +68,21 @@ fn Filter.fragment(self) -> Fragment<Int> {
     :either_equals(item) => sql("(a = :x) OR (b = :x)", [optional("x", item)])
     :among(:a, items) => sql("a IN (:x)", [optional_list("x", items)])
     :among(:b, items) => sql("b in(:x)", [optional_list("x", items)])
-    :not_among(items) => sql("a NOT IN (:x)", [optional_list("x", items)])
+    :not_among(:a, items) => sql("a NOT IN (:x)", [optional_list("x", items)])
+    :not_among(:b, items) => sql("b + :n NOT IN (:x)", [value("n", 0), optional_list("x", items)])
     :among_pairs(pairs) => sql("(a, b) IN (:x)", [
       nested("x", commas(pairs.map(pair => sql("(:pair)", [list("pair", pair)])))),
     ])
     :negated(inner) => clause("NOT", inner.fragment())
     :in_subquery(inner) =>
       sql("id IN (SELECT id FROM t WHERE id > 0 AND :x)", [optional_nested("x", inner.fragment())])
+    :remarked(inner) => sequence([sql("-- why"), inner.fragment()])
+    :across_fragments(first, second) => all_of([
+      sequence([
+        sql(":x", [optional_nested("x", first.fragment())]),
+        clause("AND", second.fragment()),
+      ]),
+    ])
     :conjunction(members) => all_of(members.map(member => member.fragment()))
     :disjunction(members) => any_of(members.map(member => member.fragment()))
     :chain(links) => all_of([chained("", links)])
@@ -95,11 +107,13 @@ fn Filter.truth(self, row: Row) -> Int? {
     :equals(column, item) => is_among(row.at(column), [try item])
     :either_equals(item) => max(is_among(row.a, [try item]), is_among(row.b, [try item]))
     :among(column, items) => is_among(row.at(column), try items)
-    :not_among(items) => -is_among(row.a, try items)
+    :not_among(column, items) => -is_among(row.at(column), try items)
     :among_pairs(pairs) =>
       pairs.map(pair => min(is_among(row.a, pair[..1]), is_among(row.b, pair[1..]))).max() else no
     :negated(inner) => -(try inner.truth(row))
     :in_subquery(inner) => if (try inner.truth(row)) == yes and row.id > 0 { yes } else { no }
+    :remarked(inner) => inner.truth(row)
+    :across_fragments(first, second) => [first, second].filter_map(side => side.truth(row)).min()
     :conjunction(members) => members.filter_map(member => member.truth(row)).min()
     :disjunction(members) => members.filter_map(member => member.truth(row)).max()
     :chain(links) => {
@@ -120,10 +134,11 @@ fn Filter.is_left(self, is_negated: Bool) -> Bool {
   match self {
     :equals(_, item) | :either_equals(item) => item is not none
     :among(_, items) => items is some(given) and not (given.is_empty() and is_negated)
-    :not_among(items) => items is some([_, ..])
+    :not_among(_, items) => items is some([_, ..])
     :among_pairs(pairs) => not (pairs.is_empty() and is_negated)
     :negated(inner) => inner.is_left(is_negated: true)
-    :in_subquery(inner) => inner.is_left(is_negated)
+    :in_subquery(inner) | :remarked(inner) => inner.is_left(is_negated)
+    :across_fragments(first, second) => first.is_left(is_negated) or second.is_left(is_negated)
     :conjunction(members) | :disjunction(members) =>
       members.any(member => member.is_left(is_negated))
     :chain(links) => links.any(link => link.filter.is_left(is_negated))
