@@ -92,7 +92,7 @@ fn bind<T: Owned>(name: Str, take filling: tree.Filling<T>) -> Binding<T> {
 }
 
 // Joins conditions with AND, in parentheses. Like every group, it leaves out the members that have
-// dropped out, and drops out itself if none is left.
+// dropped out, and drops out itself if none is left. A comment stays, but alone it's no member.
 pub fn all_of<T: Owned>(take members: List<Fragment<T>>) -> Fragment<T> { group(:all_of, members) }
 
 // Joins conditions with OR, in parentheses.

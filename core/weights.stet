@@ -1,4 +1,5 @@
-// Which of a write's filters make up for which, as NOTES.md has it. Only claims use this.
+// How much each of a write's filters weighs, as NOTES.md has it. Only claims use this. It leaves
+// out that one also has to be in a separate condition to make up for another.
 //
 // It looks back from each mark for the clause that it's in, and shares none of the check's code.
 
