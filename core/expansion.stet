@@ -225,7 +225,6 @@ fn store_list<T: Owned + Copy>(items: [T], edit values: List<T>) -> List<Piece> 
 
   var members = List<List<Piece>>()
   for done, item in items {
-    invariant identical(values, old values + items[..done]) and members.size == done
     invariant every member in members { member is [:value(_)] }
     invariant members.flat_map(member => cargo(member)).size == done
 

@@ -7,8 +7,8 @@ import ./membership { has_empty_list }
 import ./nesting { enclose_nested }
 import ./outline { is_constant }
 import ./piece {
-  Piece, cargo, cargo_splits, comments_of, ellipsis, gap_of, has_code, has_dropped_out, has_gap,
-  has_outer, is_empty, is_intact, last_code, space, starts_with_gap, symbol, word,
+  Piece, cargo, comments_of, ellipsis, gap_of, has_code, has_dropped_out, has_gap, has_outer,
+  is_empty, is_intact, last_code, space, starts_with_gap, symbol, word,
 }
 import ./refusal { Refusal }
 
@@ -219,4 +219,10 @@ spec fn any_code(pieces: [Piece]) -> Bool { pieces.any(piece => piece.is_code())
 
 pub spec fn has_filter_word(pieces: [Piece]) -> Bool {
   pieces.any(piece => piece is :token(token) and is_filter_word(token))
+}
+
+proof fn cargo_splits(pieces: [Piece], at: Int) {
+  require 0 <= at <= pieces.size
+
+  claim cargo(pieces) == cargo(pieces[..at]) + cargo(pieces[at..])
 }

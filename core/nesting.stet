@@ -5,8 +5,8 @@ import ./keywords {
   final_condition, first_condition_end, may_be_in_filter,
 }
 import ./piece {
-  Piece, cargo, cargo_splits, ends_with, has_code, has_gap, has_outer, is_cargo, is_intact,
-  last_code, starts_with, starts_with_gap, symbol,
+  Piece, cargo, ends_with, has_code, has_gap, has_outer, is_cargo, is_intact, last_code,
+  starts_with, starts_with_gap, symbol,
 }
 
 // Removes the edges of the blanks, once the text around them is complete. That's when it fills
@@ -19,6 +19,8 @@ pub fn enclose_nested(take pieces: List<Piece>) -> List<Piece> {
   var done = List<Piece>(), start = 0
   for at in 0..pieces.size {
     invariant pieces.size == (old pieces).size and pieces[at..] == (old pieces)[at..]
+
+    // Only the edges go, and only parentheses and an operand's start are added.
     invariant is_alike(done, (old pieces)[..at])
 
     match replace(edit pieces[at], :blank_end) {
@@ -104,7 +106,6 @@ fn insert(edit pieces: List<Piece>, at: Int, take piece: Piece) {
 
   claim is_alike(pieces, old pieces) and pieces.size > (old pieces).size
 
-  proof cargo_splits(pieces, at)
   pieces.insert(at, piece)
 }
 

@@ -152,9 +152,3 @@ pub spec fn is_cargo(piece: Piece) -> Bool {
 pub spec fn is_intact(pieces: [Piece]) -> Bool {
   every piece in pieces { piece is not :gap(_) | :operand_start }
 }
-
-pub proof fn cargo_splits(pieces: [Piece], at: Int) {
-  require 0 <= at <= pieces.size
-
-  claim cargo(pieces) == cargo(pieces[..at]) + cargo(pieces[at..])
-}
