@@ -1,6 +1,8 @@
 // Which of the filters that are left in a write make up for one that it has lost.
 
-import fragments { Binding, Fragment, Refusal, all_of, clause, list, nested, sequence, sql, value }
+import fragments {
+  Binding, Fragment, Refusal, all_of, clause, list, nested, optional_nested, sequence, sql, value,
+}
 import ./helpers { absent, shown, with_x }
 
 fn delete_all_but(keep: List<Int>, owner: Int?) -> Text {
@@ -212,4 +214,23 @@ test "a filter makes up only for those lost in its own query, or in one inside i
   } else {
     expect shown(write) fails Refusal.unfiltered_write
   }
+}
+
+test "a value is no filter if the part of its condition that had the subquery has dropped out" {
+  (text, half): (Literal, Literal) = each(
+    ("id + :n :half", "IN (SELECT id FROM u :f)"),
+    ("id + :n :half", "NOT IN (SELECT id FROM u :f)"),
+    (":half :n", "(SELECT count(*) FROM u :f) >"),
+  )
+
+  gone = sql(half, [optional_nested("f", clause("WHERE", absent("owner = :x")))])
+  condition = sql(text, [value("n", 1), nested("half", sequence([gone]))])
+  deletion = sequence<Int>([sql("DELETE FROM t WHERE"), condition])
+  expect shown(deletion) fails Refusal.unfiltered_write
+  expect shown(sequence([deletion, with_x("AND b = :x", 2)])) succeeds
+}
+
+test "a filter that has lost only a term still counts" {
+  parts = [with_x("DELETE FROM t WHERE a = :x", 1), absent("+ :x"), absent("AND :x RETURNING *")]
+  expect shown(sequence(parts)) == "DELETE FROM t WHERE a = $1 [1]"
 }
