@@ -176,6 +176,11 @@ pub fn is_expression(rest: [Piece]) -> Bool {
   first is "(" | "" or starts_with_operator(words) or starts_with_operator(words[1..])
 }
 
+// Whether a gap's code had an operator whose other operand is outside it.
+pub fn is_half_a_comparison(lost: [Piece]) -> Bool {
+  starts_with_operator(first_words(lost)) or (awaits_expression(lost) and not changes_clause(lost))
+}
+
 // Whether an operator follows the first word, which then isn't a keyword.
 pub fn is_name_in_expression(rest: [Piece]) -> Bool {
   words = first_words(rest)

@@ -28,18 +28,21 @@ data Scope {
   is_bracket: Bool = false,
   is_among_tables: Bool = false,
   is_in_between: Bool = false,
+  has_lost_half: Bool = false,
 }
 
 // A condition that has lost a filter may match every row, whatever values it has.
 fn Scope.conditions(self) -> Tally {
+  is_spoiled = @condition.lost > 0 or @has_lost_half
   var all = @others
-  all.add(if @condition.lost > 0 { Tally { lost: @condition.lost } } else { @condition })
+  all.add(if is_spoiled { Tally { lost: @condition.lost } } else { @condition })
   all
 }
 
 fn Scope.end_condition(edit self) {
   @others = @conditions()
   @condition = Tally {}
+  @has_lost_half = false
 }
 
 fn Scope.outcome(self) -> Tally { @conditions().settled() }
@@ -61,7 +64,6 @@ fn Scope.take_in(edit self, inner: Scope) {
 // What came before a verb is the statement's WITH queries, or an upsert's source. It's around them.
 fn Scope.begin_query(edit self) {
   @others = Tally { lost: @outcome().lost }
-  @condition = Tally {}
   @left_in_tables = 0
   @is_query = true
 }
@@ -91,7 +93,8 @@ pub fn Ledger.record(edit self, mark: Mark, needs: Int, gives: Int) {
   match mark {
     :value | :kept_filter => @scope.condition.add(Tally { left: gives })
 
-    // What dropped out was a condition of its own.
+    // What dropped out was a condition of its own, unless it was half of this one.
+    :lost_half => @scope.has_lost_half = true
     :dropped_filter => @scope.others.add(Tally { lost: needs })
     :open | :bracket => @enter(gives, is_bracket: mark == :bracket)
     :close => @leave()

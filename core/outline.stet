@@ -1,6 +1,6 @@
 // Reduces a statement to the landmarks that show what it changes, and how that's filtered.
 
-import ./keywords { awaits_operand }
+import ./keywords { awaits_operand, is_half_a_comparison }
 import ./piece { Piece, is_qualified, starts_with }
 
 pub type Mark =
@@ -31,6 +31,7 @@ pub type Mark =
   | branch        // WHEN, THEN or ELSE
   | set_operator  // UNION or the like.
   | right_join    // One that makes the tables before it optional.
+  | lost_half     // The filter that's recorded next was part of the condition that it's in.
 
 pub fn outline_of(pieces: [Piece]) -> List<Mark> {
   // Each piece has its mark, in order. This leaves out the seams between tables and between
@@ -97,6 +98,10 @@ fn mark_at(pieces: [Piece], at: Int) -> Mark? {
 // Most of these words are taken for names too, since a column may be called `end` or `minus`.
 fn seam_at(pieces: [Piece], at: Int) -> Mark? {
   claim if result is some(mark) { is_seam(mark) }
+
+  if pieces[at] is :dropped_filter and at > 0 and is_half_a_comparison(pieces[at - 1].lost_code()) {
+    return :lost_half
+  }
 
   if not pieces[at].is_code() or is_qualified(pieces, at) { return none }
   after = pieces[at + 1..]
@@ -193,7 +198,7 @@ fn verb_mark(before: Str, verb: Str, after: Str) -> Mark {
 
 spec fn is_seam(mark: Mark) -> Bool {
   mark is :join_condition | :outer_join | :boundary | :right_join | :set_operator
-    or mark is :connective | :between | :bracket | :bracket_end | :branch
+    or mark is :connective | :between | :bracket | :bracket_end | :branch | :lost_half
 }
 
 spec fn unless_seam(mark: Mark?) -> [Mark] {
