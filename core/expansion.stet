@@ -192,7 +192,15 @@ fn expand_text<T: Owned + Copy>(
     scanned.tokens.any(token => brings_gap(token, fills))
   }
 
-  scanned.fill(fills)
+  pieces = scanned.fill(fills)
+
+  // The parts of `is_expansion`, which are quicker to prove one at a time.
+  prove if not has_absent {
+    carries(pieces, values, items_in_text(text, names, bound, dialect))
+  }
+
+  prove if is_all_there { is_intact(pieces) }
+  pieces
 }
 
 fn expand_filling<T: Owned + Copy>(

@@ -44,8 +44,12 @@ pub fn outline_of(pieces: [Piece]) -> List<Mark> {
     invariant marks.filter(mark => not is_seam(mark))
       == range_list(0, at).flat_map(each => unless_seam(mark_at(pieces, each)))
 
+    spec landmarks = marks.filter(mark => not is_seam(mark))
     if piece is :gap(lost) { marks.append(joins_in(lost)) }
     if seam_at(pieces, at) is some(seam) { marks.push(seam) }
+
+    // Those only add seams.
+    prove marks.filter(mark => not is_seam(mark)) == landmarks
     if mark_at(pieces, at) is some(mark) { marks.push(mark) }
   }
 
