@@ -177,3 +177,10 @@ test "parentheses don't hide what a gap has left unfinished in a nested fragment
   unfinished = sequence([sql<Int>(kept), absent(gone)])
   expect (around(text, unfinished) catch Refusal.stray_keyword(named) { named }) == keyword
 }
+
+test "an AND in an earlier filter or clause isn't beside a blank" {
+  or_b = in_blank(each(sql<Int>("OR b"), sequence([absent("OR :x"), sql<Int>("OR b")])))
+  rest = sequence([absent("c = :x"), absent("HAVING :x"), or_b])
+  expect shown(sequence([sql("FROM t"), absent("WHERE :x AND"), rest])) == "FROM t HAVING b []"
+  expect shown(sequence([sql("WHERE a AND"), rest])) fails Refusal.stray_keyword("AND")
+}
