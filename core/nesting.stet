@@ -2,7 +2,7 @@
 
 import ./keywords {
   alternations, awaits_and, awaits_condition, changes_clause, completes_not, connectives,
-  final_condition, first_condition_end, may_be_in_filter,
+  final_condition, first_condition_end, is_clause_word, may_be_in_filter,
 }
 import ./piece {
   Piece, cargo, ends_with, has_code, has_gap, has_outer, is_cargo, is_intact, last_code,
@@ -56,12 +56,14 @@ fn enclose_first(edit pieces: List<Piece>, start: Int) {
   }
 }
 
-// An AND that has dropped out counts, since it may be put back.
+// An AND that has dropped out counts, since it may be put back. One before an absent clause
+// doesn't.
 fn operators_split_by(before: [Piece]) -> [Str]? {
+  lost = before[last_code(before) else 0..].flat_map(piece => piece.lost_code())
+  if ends_with(lost, ["AND"]) { return alternations }
+  if lost.any(is_clause_word) { return none }
   if ends_with(before, ["NOT"]) { return connectives }
-  gaps = before[last_code(before) else 0..]
-  has_and = ends_with(before, ["AND"]) or gaps.any(gap => ends_with(gap.lost_code(), ["AND"]))
-  if has_and { alternations } else { none }
+  if ends_with(before, ["AND"]) { alternations } else { none }
 }
 
 // Lets an AND that comes `after` apply to all of the blank's last condition, as in
