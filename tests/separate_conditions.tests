@@ -51,7 +51,7 @@ test "an outer-joined subquery's filter doesn't make up for its query's" {
 
 // The tests below draw conditions, with values in every kind of place around them.
 
-// A `joining` condition has no value and has lost nothing.
+// A `joining` condition has no value that counts, and no loss that isn't made up for.
 type Standing = filtering | lost | joining
 
 // Each is one condition, which holds another in :c.
@@ -81,7 +81,7 @@ const value_idle: [Literal] = [
   "id IN (SELECT id FROM (SELECT id FROM v WHERE k = :n) v RIGHT JOIN u USING (id) WHERE :c)",
   "id IN (SELECT id FROM u OUTER APPLY (SELECT 1 n WHERE k = :n) v WHERE :c)",
   "id IN (SELECT id FROM u LEFT JOIN v ON v.id IN (SELECT 1 WHERE k = :n) WHERE :c)",
-  "id IN (WITH g AS (SELECT 1 WHERE k = :n), h AS (SELECT id FROM u WHERE :c) SELECT id FROM h)",
+  "id IN (WITH g AS (SELECT 1 WHERE k = :n) SELECT id FROM u WHERE :c)",
   "id IN (SELECT id FROM u WHERE :c ORDER BY (SELECT 1 WHERE k = :n))",
   "EXISTS (SELECT (SELECT 1 WHERE k = :n) FROM u WHERE :c)",
   "EXISTS (SELECT count(*) FILTER (WHERE k = :n) FROM u WHERE :c)",
@@ -97,6 +97,11 @@ const value_separate: [Literal] = [
   "id IN (WITH h AS (SELECT id FROM u WHERE :c), g AS (SELECT 1) SELECT id FROM h WHERE k = :n)",
 ]
 
+// The package doesn't follow names, so no filter in a WITH query counts outside it.
+const value_in_with: [Literal] = [
+  "id IN (WITH g AS (SELECT 1 WHERE k = :n), h AS (SELECT id FROM u WHERE :c) SELECT id FROM h)",
+]
+
 type Link = conjunction | disjunction | exclusion | group
 
 type Condition =
@@ -109,6 +114,7 @@ type Condition =
   | beside_value(u8, Condition)
   | near_idle_value(u8, Condition)
   | separate_from_value(u8, Condition)
+  | in_with_query(Condition)
 
 fn around(texts: [Literal], pick: u8, inner: Condition) -> Fragment<Int> {
   sql(texts[Int(pick) % texts.size], [value("n", 1), nested("c", inner.fragment())])
@@ -135,6 +141,7 @@ fn Condition.fragment(self) -> Fragment<Int> {
     :beside_value(pick, inner) => around(value_beside, pick, inner)
     :near_idle_value(pick, inner) => around(value_idle, pick, inner)
     :separate_from_value(pick, inner) => around(value_separate, pick, inner)
+    :in_with_query(inner) => around(value_in_with, 0, inner)
   }
 }
 
@@ -146,11 +153,25 @@ fn Condition.standing(self) -> Standing {
     :with_empty_not_in | :with_absent_filter | :with_constant_left => :lost
     :pair(first, link, second) => {
       both = [first.standing(), second.standing()]
-      if both.has(:filtering) or (link == :group and both.has(:joining)) { return :filtering }
+      has_whole_member = link == :group and not (first.has_loss() and second.has_loss())
+      if both.has(:filtering) or has_whole_member { return :filtering }
       if both.has(:lost) { :lost } else { :joining }
     }
     :beside_value(_, inner) => if inner.standing() == :lost { :lost } else { :filtering }
     :near_idle_value(_, inner) => inner.standing()
+    :in_with_query(inner) => if inner.standing() == :lost { :lost } else { :joining }
+  }
+}
+
+fn Condition.has_loss(self) -> Bool {
+  match self {
+    :with_value | :with_no_value => false
+    :with_empty_not_in | :with_absent_filter | :with_constant_left => true
+    :pair(first, _, second) => first.has_loss() or second.has_loss()
+    :beside_value(_, inner)
+      | :near_idle_value(_, inner)
+      | :separate_from_value(_, inner)
+      | :in_with_query(inner) => inner.has_loss()
   }
 }
 
@@ -178,6 +199,7 @@ test "that holds for a value in each place, with another condition on either sid
     Condition.beside_value(u8(each(0..value_beside.size)), inner),
     Condition.near_idle_value(u8(each(0..value_idle.size)), inner),
     Condition.separate_from_value(u8(each(0..value_separate.size)), inner),
+    Condition.in_with_query(inner),
   )
 
   neighbor = [Condition.with_value, :with_absent_filter, placed][other]
