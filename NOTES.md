@@ -1,10 +1,8 @@
 # Notes
 
 ## Open questions
-- Should a condition that makes up for a lost filter have to narrow the write too? These have a separate condition with a value, so they pass, and can change every row:
-  - It's joined by OR, as in `a = :a OR id NOT IN (:keep)` with nothing to keep.
-  - It only reads the WITH query that lost its filters, as in `id + :n IN (SELECT id FROM h)`. The package doesn't follow names.
-- Should a `clause("SET", …)` with nothing to set wait for the check on writes, as a handwritten SET does? Today it's refused as `nothing_to_set` at once, even if the write is unfiltered too.
+- Should batches take `INSERT … SELECT … WHERE id IN (:ids)`, `REPLACE INTO … VALUES :rows` or a MERGE? The ticket names none of them, so they're refused as unsplittable.
+- Is a statement with a write in a WITH query a lone statement? It's refused as unsplittable, since every batch would repeat that write, against rule 9.
 
 ## Rules that must always hold
 1. A value that I bind never appears in the statement's text.
@@ -14,6 +12,8 @@
 5. An empty membership list matches no rows.
 6. An update or deletion whose filters have all dropped out is refused unless I allow it, on whichever side of them I wrote AND, and whatever values are left in the condition that lost them.
 7. A nested condition means the same however I cut the text around its blank into fragments.
+8. Every item is in exactly one batch, in order, with no row cut, and no batch is over the limit.
+9. Within README.md's limits, the batches together insert, change or return the same rows as the one large statement would.
 
 ## Other rules
 - An UPDATE or DELETE that was written with no WHERE is refused too, since a caller's own `if` can lose a filter just as well.
@@ -37,13 +37,14 @@
 - An absent filter with the same AND or OR on both sides leaves one between its neighbors.
 - A handwritten AND or OR whose filter is absent passes to a next filter that has none, and is refused as stray before one that has its own. A handwritten NOT never passes to the next filter, and nor does a BETWEEN's AND.
 - `unfiltered_write` comes before `stray_keyword` and `unplaced_filter`, unless it's allowed. What's wrong with a filter comes before what's wrong with a handwritten list.
+- A `clause("SET", …)` with nothing to set is refused as `nothing_to_set` at once, even if the write is unfiltered too.
 - A `commas` group that drops out of a `nested` blank is refused as `empty_blank`, even after a handwritten SET or ORDER BY.
 - A comma is stray too if its list's keyword has dropped out, as after an absent `ORDER BY :a`, unless an alternative to that clause stays.
 - A fragment has to close its own strings, comments and parentheses. Its text and its names are checked even while it's absent.
 - So in Postgres, an `E'…'` that another fragment's string would continue on a later line is refused as unclosed.
 - Space around a fragment is trimmed, and one with only space left drops out. A comment is kept, and a final line comment gets a newline.
 - A fragment that has lost all but its comments has dropped out for `optional_nested` too, and those comments stay. For `nested` they stay in the blank, which isn't refused as empty. The comments in an absent text, or in a keyword that goes, go with it.
-- A text or a `sequence` that was written with only comments doesn't drop out, so its clause keeps its keyword.
+- A text or a `sequence` that was written with only comments doesn't drop out, so its clause keeps its keyword. A statement of only comments is refused as empty just if something has dropped out of it.
 - A nested condition gets parentheses if an AND or a NOT beside its blank would split it, whichever fragment has that word, and even if it's an absent filter's AND. So does a clause's body after AND, OR or NOT, and one with an OR after WHERE, HAVING or ON. None go inside NOT IN, NOT LIKE or NOT BETWEEN, and none are added beside XOR or `IS NULL`, or for MySQL's `||`.
 - A nested fragment's parentheses go around the condition that's next to that word. They stop at its own WHERE, HAVING or ON, and leave out an AND, OR or NOT that links it to the next fragment. Otherwise they take in all of it, so give an ORDER BY a fragment of its own.
 - Any `IN (…)` that has nothing in it is an empty membership list, even if it was written that way or held a nested fragment that dropped out.
@@ -51,4 +52,10 @@
 - Strings are read by each database's default settings, so a backslash escapes only in MySQL and in Postgres's `E'…'`, with any string on a later line that continues it.
 - In MySQL, `--` straight before a nested fragment is written `- -`, so that it doesn't become a comment.
 - MySQL's `/*! … */` comments are refused, since the server's version decides whether they run.
-- A database's limit on the number of values isn't checked.
+- Rows are checked even while their fragment is absent. In batches, a bad row's number counts from the start of the whole list.
+- The 1,000 items of SQL Server and Oracle limit a share whatever limit I give on values. Ordinary rendering doesn't check them.
+- If several splittable blanks stay, the refusal names the first in the statement.
+- An INSERT with no rows gives no batches only if it could be split with some. Otherwise it's refused for its other mistake, or else as `empty_blank`. Its values aren't counted, since none are sent.
+- A lone statement may have WITH queries that only read, and semicolons before or after it. In SQL Server, a second statement needs no semicolon to be seen.
+- TOP, FETCH and any use of Oracle's ROWNUM count as a limit on rows. DISTINCTROW and `SELECT UNIQUE` count as DISTINCT, and QUALIFY as HAVING.
+- An IN can't be split beside XOR or MySQL's `||` and `&&`, or after a comparison with no parentheses, as in `flag = id IN (:ids)`.
