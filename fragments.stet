@@ -12,7 +12,7 @@ import ./core/meaning { drops_out, is_whole, items_of, loses_filter }
 import ./core/membership { write_empty_lists }
 import ./core/nesting { enclose_nested }
 import ./core/outline { outline_of }
-import ./core/piece { leaves_nothing }
+import ./core/piece { has_dropped_out }
 import ./core/refusal
 import ./core/scanner
 import ./core/statement
@@ -131,8 +131,8 @@ pub fn Fragment.render<T: Owned + Copy>(
   // The statement has the strings, comments and values of the fragments that stay, in order, and
   // each placeholder leads to the value that was bound to its blank.
   claim if succeeds { result.has_items(items_of(@node, dialect), dialect) }
-  claim if drops_out(@node, dialect) and items_of(@node, dialect).size == 0 { fails }
-  claim before write_empty_lists(repaired, _) { not leaves_nothing(repaired) }
+  claim if drops_out(@node, dialect) { fails }
+  claim before write_empty_lists(repaired, _) { not has_dropped_out(repaired) }
 
   // If nothing drops out, the expanded fragments are written as they are, but for empty lists. Only
   // a mistake in them, or the check on writes, can stop that.
@@ -160,9 +160,9 @@ pub fn Fragment.render<T: Owned + Copy>(
 
   var values = List<T>()
   flat = enclose_nested(expand(@node, dialect, edit values))
-  if leaves_nothing(flat) { fail Refusal.empty_statement }
+  if has_dropped_out(flat) { fail Refusal.empty_statement }
   Closed { pieces: closed, refusal: objection } = close_gaps(flat)
-  if leaves_nothing(closed) { fail Refusal.empty_statement }  // It may have lost a lone AND.
+  if has_dropped_out(closed) { fail Refusal.empty_statement }  // It may have lost a lone AND.
   stray = objection else stray_in_lists(closed)
   pieces = write_empty_lists(closed, dialect)
   if not allow_unfiltered and has_unfiltered_write(outline_of(pieces)) {

@@ -68,7 +68,8 @@ test "empty parentheses and comments are no condition" {
   expect shown(sql(text, [nested("f", gone)])) fails Refusal.stray_keyword("WHERE")
   remarked = sequence([sql<Int>("-- why"), gone])
   expect shown(sql(text, [nested("f", remarked)])) fails Refusal.stray_keyword("WHERE")
-  expect shown(clause("WHERE", remarked)) == "-- why\n []"
+  expect shown(sequence([sql("SELECT 1"), clause("WHERE", remarked)])) == "SELECT 1 -- why\n []"
+  expect shown(clause("WHERE", remarked)) fails Refusal.empty_statement
 }
 
 test "a keyword that still has a condition is left alone" {
