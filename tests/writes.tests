@@ -222,3 +222,15 @@ test "no constant changes whether a write is refused" {
     expect shown(write) succeeds
   }
 }
+
+test "README.md's two writes pass, though they can change every row" {
+  either =
+    sql<Int>("DELETE FROM t WHERE a = :a OR id NOT IN (:keep)", [value("a", 1), list("keep", [])])
+  expect shown(either, :sqlite) == "DELETE FROM t WHERE a = ? OR id NOT IN () [1]"
+
+  text: Literal =
+    "WITH h AS (SELECT id FROM t :f) DELETE FROM t WHERE id + :n IN (SELECT id FROM h)"
+  named = sql(text, [value("n", 0), nested("f", clause("WHERE", by_owner(none)))])
+  expect shown(named)
+    == "WITH h AS (SELECT id FROM t) DELETE FROM t WHERE id + $1 IN (SELECT id FROM h) [0]"
+}
