@@ -75,6 +75,18 @@ pub fn optional_list<T: Owned>(name: Str, take items: List<T>?) -> Binding<T> {
   list(name, items else return bind(name, :absent))
 }
 
+// Fills a blank with rows of placeholders, as in `(?, ?), (?, ?)`. They need to have one width, and
+// none may be empty. Having no rows is the same as an empty `list`.
+pub fn rows<T: Owned>(name: Str, take items: List<List<T>>) -> Binding<T> {
+  bind(name, :rows(items))
+}
+
+// Like `rows`, but its fragment drops out if there's no list of them. An empty one doesn't drop
+// out.
+pub fn optional_rows<T: Owned>(name: Str, take items: List<List<T>>?) -> Binding<T> {
+  rows(name, items else return bind(name, :absent))
+}
+
 // Fills a blank with another fragment, which has blanks and bindings of its own. A `clause` or a
 // `sequence` may drop out and leave a gap. Anything else that drops out is refused, unless it's all
 // of an `IN (…)`, which is then an empty list.

@@ -4,12 +4,14 @@ import ./dialect { Dialect }
 import ./groups { Joiner, has_filter_word }
 import ./meaning {
   Item, carries, filling_keeps_code, filling_loses_filter, has_own_code, is_absent, is_filter_word,
-  is_whole, is_whole_filling, items_in_blank, items_in_filling, items_in_text, items_in_token,
-  items_left_by_filling, items_left_by_text, items_of, keeps_code, loses_filter, stand_for,
-  tokens_of,
+  is_whole, is_whole_filling, items_in_blank, items_in_filling, items_in_list, items_in_text,
+  items_in_token, items_left_by_filling, items_left_by_text, items_of, keeps_code, loses_filter,
+  stand_for, tokens_of,
 }
 import ./nesting { enclose_nested }
-import ./piece { Piece, cargo, has_code, has_dropped_out, has_gap, is_intact, leaves_nothing }
+import ./piece {
+  Piece, cargo, has_code, has_dropped_out, has_gap, is_intact, leaves_nothing, symbol,
+}
 import ./scanner { Token }
 import ./template { Fill, Template, brings_code, brings_drop, brings_gap, cargo_for, left_for }
 import ./tree { Binding, Filling, Node }
@@ -176,6 +178,7 @@ fn expand_text<T: Owned + Copy>(
       fills.get(earlier.name) is some(fill) and is_fill(fill, values, earlier.filling, dialect)
     }
 
+    binding.check_rows()
     fills[binding.name] = expand_filling(binding.filling, dialect, edit values)
   }
 
@@ -216,6 +219,8 @@ fn expand_filling<T: Owned + Copy>(
     :one(value) => :placeholders([store(value, edit values)])
     :many(items) if items.is_empty() => :empty
     :many(items) => :placeholders(store_list(items, edit values))
+    :rows(rows) if rows.is_empty() => :empty
+    :rows(rows) => :placeholders(store_rows(rows, edit values))
     :nested(node) => {
       pieces = enclose_nested(expand(node, dialect, edit values))
       if leaves_nothing(pieces) and not node.may_leave_gap() { :empty } else { :fragment(pieces) }
@@ -227,8 +232,20 @@ fn expand_filling<T: Owned + Copy>(
   }
 }
 
+fn store_rows<T: Owned + Copy>(rows: [List<T>], edit values: List<T>) -> List<Piece> {
+  claim is_expansion(result, values, rows.flat_map(row => items_in_list(row)), rows.size > 0, true)
+  claim extends(values, old values)
+
+  var members = List<List<Piece>>()
+  for row in rows {
+    members.push([symbol("(")] + store_list(row, edit values) + [symbol(")")])
+  }
+
+  groups.join(:commas, members)
+}
+
 fn store_list<T: Owned + Copy>(items: [T], edit values: List<T>) -> List<Piece> {
-  claim is_expansion(result, values, items.map(item => Item<T>.value(item)), items.size > 0, true)
+  claim is_expansion(result, values, items_in_list(items), items.size > 0, true)
   claim extends(values, old values)
 
   var members = List<List<Piece>>()

@@ -43,9 +43,14 @@ pub spec fn items_in_filling<T: Owned>(filling: Filling<T>, dialect: Dialect) ->
   match filling {
     :absent => []
     :one(value) => [:value(value)]
-    :many(values) => values.map(value => Item<T>.value(value))
+    :many(values) => items_in_list(values)
+    :rows(rows) => rows.flat_map(row => items_in_list(row))
     :nested(node) | :optional_nested(node) => items_of(node, dialect)
   }
+}
+
+pub spec fn items_in_list<T: Owned>(values: [T]) -> [Item<T>] {
+  values.map(value => Item<T>.value(value))
 }
 
 // `bound` has the items for each of the `names`.
@@ -108,6 +113,7 @@ pub spec fn filling_keeps_code<T: Owned>(filling: Filling<T>, dialect: Dialect) 
     :absent => false
     :one(_) => true
     :many(values) => values.size > 0
+    :rows(rows) => rows.size > 0
     :nested(node) | :optional_nested(node) => keeps_code(node, dialect)
   }
 }
@@ -132,7 +138,7 @@ pub spec fn is_whole<T: Owned>(node: Node<T>, dialect: Dialect) -> Bool {
 pub spec fn is_whole_filling<T: Owned>(filling: Filling<T>, dialect: Dialect) -> Bool {
   match filling {
     :absent => false
-    :one(_) | :many(_) => true
+    :one(_) | :many(_) | :rows(_) => true
     :nested(node) | :optional_nested(node) => is_whole(node, dialect)
   }
 }
@@ -160,7 +166,7 @@ pub spec fn loses_filter<T: Owned>(node: Node<T>, dialect: Dialect) -> Bool {
 // A nested expression that drops out is either refused or an empty list.
 pub spec fn filling_loses_filter<T: Owned>(filling: Filling<T>, dialect: Dialect) -> Bool {
   match filling {
-    :absent | :one(_) | :many(_) => false
+    :absent | :one(_) | :many(_) | :rows(_) => false
     :nested(node) => loses_filter(node, dialect)
       and (node is :clause(_, _) | :group(:sequence, _) or not drops_out(node, dialect))
     :optional_nested(node) => loses_filter(node, dialect)

@@ -6,6 +6,7 @@ pub type Refusal =
   | unused_binding(Text)
   | duplicate_binding(Text)
   | empty_blank(Text)
+  | bad_row(Text, Int)  // The row's number counts from 1.
   | nothing_to_set
   | empty_statement
   | unfiltered_write
@@ -20,6 +21,7 @@ pub Refusal is Shown {
       :duplicate_binding(name) => ":{name} is bound twice in one fragment"
       :empty_blank(name) =>
         ":{name} is empty, so bind it as optional, or to a clause with its keyword"
+      :bad_row(name, row) => "row {row} of :{name} is empty, or differs in width from the first"
       :nothing_to_set => "every assignment after SET has dropped out"
       :empty_statement => "the statement is empty, or all of it has dropped out"
       :unfiltered_write => "an UPDATE or DELETE has no filter left, which needs allow_unfiltered"

@@ -1,9 +1,14 @@
-import fragments { Dialect, Fragment, optional, sql }
+import fragments { Dialect, Fragment, Refusal, optional, sql }
 
 // A statement and its values on one line.
 pub fn shown(fragment: Fragment<Int>, dialect: Dialect = :postgres) -> Text {
   statement = fragment.render(dialect)
   "{statement.text} {statement.values}"
+}
+
+// The same, or else the refusal's message.
+pub fn outcome(fragment: Fragment<Int>, dialect: Dialect = :postgres) -> Text {
+  shown(fragment, dialect) catch Refusal(why) { "{why}" }
 }
 
 // A fragment whose one blank is `:x`.
