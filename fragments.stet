@@ -134,11 +134,13 @@ pub fn clause<T: Owned>(keyword: Literal, take body: Fragment<T>) -> Fragment<T>
 }
 
 // Returns the statement's text, and its values in the order that the database expects. An UPDATE
-// or DELETE with no filter left is refused, unless you pass `allow_unfiltered: true`.
+// or DELETE with no filter left is refused, unless you pass `allow_unfiltered: true`. So is a
+// statement with more values than `max_values`, which by default is the database's own limit.
 pub fn Fragment.render<T: Owned + Copy>(
   self,
   dialect: Dialect,
   allow_unfiltered: Bool = false,
+  max_values: Int? = none,
 ) -> Statement<T> fails BadSql | Refusal {
   // The statement has the strings, comments and values of the fragments that stay, in order, and
   // each placeholder leads to the value that was bound to its blank.
@@ -147,7 +149,7 @@ pub fn Fragment.render<T: Owned + Copy>(
   claim before write_empty_lists(repaired, _) { not has_dropped_out(repaired) }
 
   // If nothing drops out, the expanded fragments are written as they are, but for empty lists. Only
-  // a mistake in them, or the check on writes, can stop that.
+  // a mistake in them, the check on writes or the limit can stop that.
   claim before statement.assemble(written, _, _) {
     not is_whole(@node, dialect) or any close_gaps(expanded) returned _ {
       write_empty_lists(expanded, dialect) returned written
@@ -158,6 +160,16 @@ pub fn Fragment.render<T: Owned + Copy>(
     expand failed
       or statement.check_string_ends failed
       or (fails Refusal.unfiltered_write and not allow_unfiltered)
+      or fails Refusal.too_many_values(_, _)
+  }
+
+  // The limit is checked last, on the values that would be sent.
+  spec most = max_values else dialect.max_values
+  claim if succeeds { result.values.size <= most }
+  claim if fails Refusal.too_many_values(count, given) {
+    given == most
+      and count > most
+      and any statement.assemble<T> returned made { made.values.size == count }
   }
 
   // Unless that's allowed, nothing is written out that hasn't passed the check on writes.
@@ -183,5 +195,8 @@ pub fn Fragment.render<T: Owned + Copy>(
 
   if stray is some(why) { fail why }
   statement.check_string_ends(pieces)
-  statement.assemble(pieces, values, dialect)
+  assembled = statement.assemble(pieces, values, dialect)
+  limit = max_values else dialect.max_values
+  if assembled.values.size > limit { fail Refusal.too_many_values(assembled.values.size, limit) }
+  assembled
 }

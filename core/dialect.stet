@@ -3,12 +3,12 @@
 // A blank that's used twice keeps one number where `shares_numbers` is true. Those databases
 // need that to see that an expression in GROUP BY is the one that was selected. Oracle ignores
 // the numbers, and takes one value for each placeholder.
-pub table Dialect | shares_numbers: Bool | nests_comments: Bool {
-  postgres        | true                 | true
-  mysql           | false                | false
-  sqlite          | false                | false
-  sql_server      | true                 | true
-  oracle          | false                | false
+pub table Dialect | shares_numbers: Bool | nests_comments: Bool | max_values: Int {
+  postgres        | true                 | true                 | 65_535
+  mysql           | false                | false                | 65_535
+  sqlite          | false                | false                | 32_766
+  sql_server      | true                 | true                 | 2_098
+  oracle          | false                | false                | 65_535
 }
 
 // The placeholder for a statement's value, counting from 1.

@@ -12,6 +12,7 @@ pub type Refusal =
   | unfiltered_write
   | unplaced_filter
   | stray_keyword(Text)
+  | too_many_values(Int, Int)  // The count, and then the limit.
 
 pub Refusal is Shown {
   fn text(self) -> Text {
@@ -31,6 +32,7 @@ pub Refusal is Shown {
       :stray_keyword(keyword) if keyword.ends_with(" BY") =>
         "everything after {keyword} has dropped out"
       :stray_keyword(keyword) => "the condition after {keyword} has dropped out"
+      :too_many_values(count, limit) => "the statement has {count} values, and the limit is {limit}"
     }
   }
 }

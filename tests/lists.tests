@@ -56,7 +56,7 @@ test "a group of rows is a membership list too" {
 
 test "a long list is expanded in full" {
   ids = List.filled_by(100_000, i => i)
-  statement = sql("a IN (:ids)", [list("ids", ids)]).render(:postgres)
+  statement = sql("a IN (:ids)", [list("ids", ids)]).render(:postgres, max_values: 100_000)
   expect statement.values == ids and statement.text.ends_with(", $99999, $100000)")
 }
 

@@ -1,0 +1,54 @@
+import fragments { BadSql, Dialect, Fragment, Refusal, list, optional, rows, sequence, sql }
+import ./helpers { absent, outcome, with_x }
+
+fn with_ids(text: Literal, count: Size) -> Fragment<Int> {
+  sql(text, [list("ids", List.filled_by(count, at => at + 1))])
+}
+
+fn in_either(count: Size) -> Fragment<Int> {
+  with_ids("SELECT id FROM t WHERE a IN (:ids) OR b IN (:ids)", count)
+}
+
+test "the limit counts the values that would be sent" {
+  expect in_either(2).render(:postgres, max_values: 3).values == [1, 2]
+  expect in_either(2).render(:sqlite, max_values: 3) fails Refusal.too_many_values(4, 3)
+
+  gone = sql<Int>("AND :x IN (:ids)", [optional("x", none), list("ids", [1, 2])])
+  expect sequence([with_x("a = :x", 7), gone]).render(:sqlite, max_values: 1).values == [7]
+}
+
+test "a caller's limit can be higher than the database's" {
+  expect in_either(16_383).render(:sqlite).values.size == 32_766
+  expect outcome(in_either(16_384), :sqlite)
+    == "the statement has 32768 values, and the limit is 32766"
+  expect in_either(16_384).render(:sqlite, max_values: 250_000).values.size == 32_768
+}
+
+test "each database has its own limit" {
+  (dialect, limit): (Dialect, Int) = each(
+    (:postgres, 65_535),
+    (:mysql, 65_535),
+    (:sqlite, 32_766),
+    (:sql_server, 2_098),
+    (:oracle, 65_535),
+  )
+
+  expect with_ids("a IN (:ids)", limit).render(dialect).values.size == limit
+  expect outcome(with_ids("a IN (:ids)", limit + 1), dialect)
+    == "{Refusal.too_many_values(limit + 1, limit)}"
+}
+
+test "every other refusal comes before the limit" {
+  update = with_x("UPDATE t SET a = :x", 1)
+  expect update.render(:postgres, max_values: 0) fails Refusal.unfiltered_write
+  expect update.render(:postgres, true, 0) fails Refusal.too_many_values(1, 0)
+
+  stray = sequence([with_x("WHERE a = :x AND", 1), absent("b = :x")])
+  expect stray.render(:postgres, max_values: 0) fails Refusal.stray_keyword("AND")
+
+  uneven = sql<Int>("VALUES :rows", [rows("rows", [[1], [2, 3]])])
+  expect uneven.render(:postgres, max_values: 0) fails Refusal.bad_row("rows", 2)
+
+  continued = sequence<Int>([with_x("SELECT :x, E'a' -- why", 1), sql("'b'")])
+  expect continued.render(:postgres, max_values: 0) fails BadSql { flaw: :unclosed_quote, .. }
+}
