@@ -4,17 +4,16 @@ pub module
 
 import ./core/dialect as dialects
 import ./core/expansion { expand }
-import ./core/gaps { Closed, close_gaps }
+import ./core/gaps { close_gaps }
 import ./core/groups { Joiner }
 import ./core/guard { has_unfiltered_write }
-import ./core/lists { stray_in_lists }
 import ./core/meaning { drops_out, is_whole, items_of, loses_filter }
 import ./core/membership { write_empty_lists }
-import ./core/nesting { enclose_nested }
 import ./core/outline { outline_of }
 import ./core/piece { has_dropped_out }
 import ./core/refusal
 import ./core/scanner
+import ./core/stages { checked_pieces }
 import ./core/statement
 import ./core/tree
 
@@ -182,19 +181,7 @@ pub fn Fragment.render<T: Owned + Copy>(
     checked.has(:dropped_filter) or not loses_filter(@node, dialect)
   }
 
-  var values = List<T>()
-  flat = enclose_nested(expand(@node, dialect, edit values))
-  if has_dropped_out(flat) { fail Refusal.empty_statement }
-  Closed { pieces: closed, refusal: objection } = close_gaps(flat)
-  if has_dropped_out(closed) { fail Refusal.empty_statement }  // It may have lost a lone AND.
-  stray = objection else stray_in_lists(closed)
-  pieces = write_empty_lists(closed, dialect)
-  if not allow_unfiltered and has_unfiltered_write(outline_of(pieces)) {
-    fail Refusal.unfiltered_write
-  }
-
-  if stray is some(why) { fail why }
-  statement.check_string_ends(pieces)
+  (pieces, values) = checked_pieces(@node, dialect, allow_unfiltered)
   assembled = statement.assemble(pieces, values, dialect)
   limit = max_values else dialect.max_values
   if assembled.values.size > limit { fail Refusal.too_many_values(assembled.values.size, limit) }
