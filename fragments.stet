@@ -13,9 +13,11 @@ import ./core/outline { outline_of }
 import ./core/piece { has_dropped_out }
 import ./core/refusal
 import ./core/scanner
+import ./core/shares { share_size, shares_of, with_share }
 import ./core/stages { checked_pieces }
 import ./core/statement
 import ./core/tree
+import ./core/trial { find_split }
 
 pub type Kind = scanner.Kind
 
@@ -67,23 +69,38 @@ pub fn optional<T: Owned>(name: Str, take item: T?) -> Binding<T> {
 
 // Fills a blank with a placeholder for each item, with commas between them. With no items,
 // `x IN (:name)` matches no rows, `x NOT IN (:name)` matches all, and any other use is refused.
-pub fn list<T: Owned>(name: Str, take items: List<T>) -> Binding<T> { bind(name, :many(items)) }
+// If it's `splittable`, `render_batches` may share its items among several statements.
+pub fn list<T: Owned>(name: Str, take items: List<T>, splittable: Bool = false) -> Binding<T> {
+  bind(name, :many(items), splittable)
+}
 
 // Like `list`, but its fragment drops out if there's no list. An empty one doesn't drop out.
-pub fn optional_list<T: Owned>(name: Str, take items: List<T>?) -> Binding<T> {
-  list(name, items else return bind(name, :absent))
+pub fn optional_list<T: Owned>(
+  name: Str,
+  take items: List<T>?,
+  splittable: Bool = false,
+) -> Binding<T> {
+  list(name, items else return bind(name, :absent), splittable)
 }
 
 // Fills a blank with rows of placeholders, as in `(?, ?), (?, ?)`. They need to have one width, and
 // none may be empty. Having no rows is the same as an empty `list`.
-pub fn rows<T: Owned>(name: Str, take items: List<List<T>>) -> Binding<T> {
-  bind(name, :rows(items))
+pub fn rows<T: Owned>(
+  name: Str,
+  take items: List<List<T>>,
+  splittable: Bool = false,
+) -> Binding<T> {
+  bind(name, :rows(items), splittable)
 }
 
 // Like `rows`, but its fragment drops out if there's no list of them. An empty one doesn't drop
 // out.
-pub fn optional_rows<T: Owned>(name: Str, take items: List<List<T>>?) -> Binding<T> {
-  rows(name, items else return bind(name, :absent))
+pub fn optional_rows<T: Owned>(
+  name: Str,
+  take items: List<List<T>>?,
+  splittable: Bool = false,
+) -> Binding<T> {
+  rows(name, items else return bind(name, :absent), splittable)
 }
 
 // Fills a blank with another fragment, which has blanks and bindings of its own. A `clause` or a
@@ -98,8 +115,12 @@ pub fn optional_nested<T: Owned>(name: Str, take fragment: Fragment<T>) -> Bindi
   bind(name, :optional_nested(fragment.node))
 }
 
-fn bind<T: Owned>(name: Str, take filling: tree.Filling<T>) -> Binding<T> {
-  Binding { inner: tree.Binding { name, filling } }
+fn bind<T: Owned>(
+  name: Str,
+  take filling: tree.Filling<T>,
+  is_splittable: Bool = false,
+) -> Binding<T> {
+  Binding { inner: tree.Binding { name, filling, is_splittable } }
 }
 
 // Joins conditions with AND, in parentheses. Like every group, it leaves out the members that have
@@ -186,4 +207,29 @@ pub fn Fragment.render<T: Owned + Copy>(
   limit = max_values else dialect.max_values
   if assembled.values.size > limit { fail Refusal.too_many_values(assembled.values.size, limit) }
   assembled
+}
+
+// Like `render`, but shares the items of a `splittable` binding among as few statements as the
+// limit allows. Its blank has to be all of an INSERT's VALUES, or of an `IN (…)` that every row
+// must meet. README.md has the rules. The transaction around the batches is yours to make.
+pub fn Fragment.render_batches<T: Owned + Copy>(
+  self,
+  dialect: Dialect,
+  allow_unfiltered: Bool = false,
+  max_values: Int? = none,
+) -> List<Statement<T>> fails BadSql | Refusal {
+  split = find_split(@node, dialect, allow_unfiltered)
+    else return [@render(dialect, allow_unfiltered, max_values)]
+
+  if split.filling is :many([]) | :rows([]) { return [] }
+
+  limit = max_values else dialect.max_values
+  size = share_size(split.filling.item_width(), split.other_values, limit, dialect)
+  var batches = List<Statement<T>>()
+  for share in shares_of(split.filling, size) {
+    batch = Fragment { node: with_share(@node, share) }
+    batches.push(batch.render(dialect, allow_unfiltered, max_values))
+  }
+
+  batches
 }

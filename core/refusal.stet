@@ -12,6 +12,7 @@ pub type Refusal =
   | unfiltered_write
   | unplaced_filter
   | stray_keyword(Text)
+  | unsplittable(Text)
   | too_many_values(Int, Int)  // The count, and then the limit.
 
 pub Refusal is Shown {
@@ -32,6 +33,7 @@ pub Refusal is Shown {
       :stray_keyword(keyword) if keyword.ends_with(" BY") =>
         "everything after {keyword} has dropped out"
       :stray_keyword(keyword) => "the condition after {keyword} has dropped out"
+      :unsplittable(name) => ":{name} can't be split into batches in this statement"
       :too_many_values(count, limit) => "the statement has {count} values, and the limit is {limit}"
     }
   }

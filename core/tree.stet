@@ -9,7 +9,7 @@ pub type Node<T: Owned> =
   | group(Joiner, List<Node<T>>)
   | clause(Text, Node<T>)
 
-pub data Binding<T: Owned> { name: Text, filling: Filling<T> }
+pub data Binding<T: Owned> { name: Text, filling: Filling<T>, is_splittable: Bool = false }
 
 pub type Filling<T: Owned> =
   | absent
@@ -26,6 +26,11 @@ pub fn Node.may_leave_gap(self) -> Bool {
     :group(joiner, _) => joiner == :sequence
     :clause(_, _) => true
   }
+}
+
+// The number of values in each item of a list or of rows. With no rows, it's taken to be 1.
+pub fn Filling.item_width(self) -> Size {
+  if self is :rows([first, ..]) { first.size } else { 1 }
 }
 
 pub fn Binding.check_rows(self) fails Refusal {

@@ -1,0 +1,75 @@
+// Decides from a statement's text whether a blank's items can be shared among several statements.
+
+import ./dialect { Dialect }
+import ./levels { any_in_context, blank, bracket, outermost }
+
+pub type Place = insert_values
+
+// `words` is a whole statement, with the blank in it once.
+pub fn place_of(words: [Text], is_rows: Bool, dialect: Dialect) -> Place? {
+  level = try outermost(words)
+  own = try lone_statement(level.words, dialect)
+  if has_inner_write(words) or any_in_context(level.words, is_set_operator) { return none }
+  if own is ["INSERT", ..] and is_rows and is_all_of_values(own) { :insert_values } else { none }
+}
+
+// The words from the statement's verb on, unless there's a second statement.
+fn lone_statement(words: [Text], dialect: Dialect) -> [Text]? {
+  start = try words.find_where(word => word != ";")
+  end = 1 + try words.find_last_where(word => word != ";")
+  verb_at = try words.find_where(
+    word => word is "SELECT" | "INSERT" | "UPDATE" | "DELETE" | "MERGE" | "REPLACE"
+  )
+  if words[start..end].has(";") or not (verb_at == start or words[start] == "WITH") { return none }
+
+  rest = words[verb_at + 1..end]
+  has_another = any_in_context(rest, is_verb)
+    or (dialect == :sql_server and rest.any(word => sql_server_verbs.has(word)))
+    or (dialect == :sql_server
+      and rest.count(word => word == "SET") > Int(words[verb_at] == "UPDATE"))
+  if has_another { none } else { words[verb_at..end] }
+}
+
+table is_verb(before: Str, word: Str, after: Str) -> Bool {
+  "FOR" or "KEY" or "DO" | "UPDATE"                         | _ => false
+  _                      | "INSERT"                         | _ => after != bracket  // MySQL has a function of that name.
+  _                      | "SELECT" or "UPDATE" or "DELETE" | _ => true
+  _                      | _                                | _ => false
+}
+
+// SQL Server needs no semicolon before these, and reserves them.
+const sql_server_verbs: [Str] = [
+  "ALTER", "BACKUP", "BEGIN", "CHECKPOINT", "CLOSE", "COMMIT", "CREATE", "DBCC", "DEALLOCATE",
+  "DECLARE", "DENY", "DROP", "EXEC", "EXECUTE", "GOTO", "GRANT", "IF", "KILL", "OPEN", "PRINT",
+  "RAISERROR", "RESTORE", "RETURN", "REVERT", "REVOKE", "ROLLBACK", "SAVE", "TRUNCATE", "USE",
+  "WAITFOR", "WHILE",
+]
+
+// Every batch would repeat a write that's in a WITH query.
+fn has_inner_write(words: [Text]) -> Bool {
+  var depth = 0
+  for at, word in words {
+    if word == "(" { depth += 1 } else if word == ")" { depth -= 1 } else { continue }
+    if depth > 0
+        and words[at + 1..] is ["UPDATE" | "DELETE", ..] | ["INSERT" | "MERGE", "INTO", ..] {
+      return true
+    }
+  }
+
+  false
+}
+
+table is_set_operator(_before: Str, word: Str, after: Str) -> Bool {
+  _ | "UNION" or "INTERSECT" or "EXCEPT" | _ => true
+  _ | "MINUS"                            | _ => after is "SELECT" | "ALL" or after == bracket
+  _ | _                                  | _ => false
+}
+
+fn is_all_of_values(insert: [Text]) -> Bool {
+  at = insert.find(blank) else return false
+  insert[..at].last() == "VALUES" and match insert[at + 1..] {
+    [] | ["ON", "CONFLICT" | "DUPLICATE", ..] | ["LOG", "ERRORS", ..] => true
+    ["AS" | "OPTION" | "RETURN" | "RETURNING", ..] => true
+    else => false
+  }
+}
