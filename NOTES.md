@@ -58,4 +58,4 @@
 - An INSERT with no rows gives no batches only if it could be split with some. Otherwise it's refused for its other mistake, or else as `empty_blank`. Its values aren't counted, since none are sent.
 - A lone statement may have WITH queries that only read, and semicolons before or after it. In SQL Server, a second statement needs no semicolon to be seen.
 - TOP, FETCH and any use of Oracle's ROWNUM count as a limit on rows. DISTINCTROW and `SELECT UNIQUE` count as DISTINCT, and QUALIFY as HAVING.
-- An IN can't be split beside XOR or MySQL's `||` and `&&`, or after a comparison with no parentheses, as in `flag = id IN (:ids)`.
+- An IN can't be split beside XOR or MySQL's `||`, or after a comparison with no parentheses, as in `flag = id IN (:ids)`. MySQL's `&&` counts as AND for this.

@@ -221,7 +221,12 @@ pub fn Fragment.render_batches<T: Owned + Copy>(
   split = find_split(@node, dialect, allow_unfiltered)
     else return [@render(dialect, allow_unfiltered, max_values)]
 
-  if split.filling is :many([]) | :rows([]) { return [] }
+  if split.filling is :many([]) | :rows([]) {
+    return match split.place {
+      :insert_values => []
+      :membership => [@render(dialect, allow_unfiltered, max_values)]
+    }
+  }
 
   limit = max_values else dialect.max_values
   size = share_size(split.filling.item_width(), split.other_values, limit, dialect)

@@ -5,6 +5,7 @@ import ./piece { Piece, ends_with, is_qualified, last_code }
 
 // No piece is spelled as any of these, since they have small letters.
 pub const blank: Str = "blank"
+pub const value: Str = "value"
 pub const name: Str = "name"        // A word that's no keyword here, however it's spelled.
 pub const holder: Str = "(blank)"   // Parentheses with the blank somewhere in them.
 pub const bracket: Str = "(other)"  // Any other parentheses, square brackets or CASE.
@@ -18,10 +19,29 @@ pub fn words_around(pieces: [Piece], start: Int, end: Int) -> List<Text> {
   for at, piece in pieces {
     if at == start { words.push(blank) }
     if start <= at < end or not piece.is_code() { continue }
-    words.push(if is_name(pieces, at) { name } else { piece.capitals() })
+    word: Text = if piece is :value(_) {
+      value
+    } else if is_name(pieces, at) {
+      name
+    } else {
+      piece.capitals()
+    }
+
+    if words.last() is some(last) and make_one_operator(last, word) {
+      words[words.size - 1].add(word)
+    } else {
+      words.push(word)
+    }
   }
 
   words
+}
+
+// The scanner gives each character of an operator as a token, and these mean something else alone.
+table make_one_operator(first: Str, second: Str) -> Bool {
+  "-" or "->" or "#" or "#>" or ">" | ">" => true
+  "<" or "|" or "&"                 | _   => second == first
+  _                                 | _   => false
 }
 
 fn is_name(pieces: [Piece], at: Int) -> Bool {

@@ -1,16 +1,29 @@
 // Decides from a statement's text whether a blank's items can be shared among several statements.
 
+import ./conjuncts { is_required_membership }
 import ./dialect { Dialect }
-import ./levels { any_in_context, blank, bracket, outermost }
+import ./levels { Level, any_in_context, blank, bracket, outermost, value }
 
-pub type Place = insert_values
+pub type Place = insert_values | membership
 
 // `words` is a whole statement, with the blank in it once.
 pub fn place_of(words: [Text], is_rows: Bool, dialect: Dialect) -> Place? {
   level = try outermost(words)
   own = try lone_statement(level.words, dialect)
   if has_inner_write(words) or any_in_context(level.words, is_set_operator) { return none }
-  if own is ["INSERT", ..] and is_rows and is_all_of_values(own) { :insert_values } else { none }
+  match own {
+    ["INSERT", ..] if is_rows and is_all_of_values(own) => :insert_values
+    ["SELECT" | "UPDATE" | "DELETE", ..] => {
+      where_at = try own.find("WHERE")
+      rest = own[where_at + 1..]
+      spans_rows = any_in_context(own[..where_at], is_distinct_or_top)
+        or any_in_context(rest, groups_sorts_or_limits)
+        or (dialect == :oracle and has_own_rownum(words))
+      condition = Level { words: copy rest[..condition_size(rest)], inside: level.inside }
+      if not spans_rows and is_required_membership(condition, dialect) { :membership } else { none }
+    }
+    else => none
+  }
 }
 
 // The words from the statement's verb on, unless there's a second statement.
@@ -72,4 +85,52 @@ fn is_all_of_values(insert: [Text]) -> Bool {
     ["AS" | "OPTION" | "RETURN" | "RETURNING", ..] => true
     else => false
   }
+}
+
+table is_distinct_or_top(before: Str, word: Str, after: Str) -> Bool {
+  "IS" or "NOT" | "DISTINCT"                              | _ => false
+  _             | "DISTINCT" or "DISTINCTROW" or "UNIQUE" | _ => true
+
+  // Without a count after it, TOP is a name.
+  _             | "TOP"                                   | _ => after == bracket or after == value or after.bytes is ['0'..='9', ..]
+  _             | _                                       | _ => false
+}
+
+table groups_sorts_or_limits(_before: Str, word: Str, after: Str) -> Bool {
+  _ | "GROUP" or "ORDER" | "BY" or "SIBLINGS"                     => true
+  _ | "HAVING" or "QUALIFY" or "LIMIT" or "OFFSET" or "FETCH" | _ => true
+  _ | _                  | _                                      => false
+}
+
+// Oracle's ROWNUM limits a query from inside any parentheses but a subquery's.
+fn has_own_rownum(words: [Text]) -> Bool {
+  var is_own = true, outer = List<Bool>()
+  for word in words {
+    match word {
+      "(" => outer.push(is_own)
+      ")" => is_own = outer.pop() else panic("the scanner has paired every parenthesis")
+      "SELECT" => is_own = outer.is_empty()
+      "ROWNUM" if is_own => return true
+      else => {}
+    }
+  }
+
+  false
+}
+
+// Ending a condition too soon would hide an OR, so a word that may be a name isn't enough.
+fn condition_size(words: [Text]) -> Int {
+  for at in 0..words.size {
+    match words[at..] {
+      ["RETURNING" | "RETURN" | "INTO", ..] | ["WINDOW", _, "AS", ..] => return at
+      ["FOR", "UPDATE" | "SHARE" | "NO" | "KEY" | "READ" | "XML" | "JSON" | "BROWSE", ..] =>
+        return at
+      ["LOCK", "IN", "SHARE", ..] | ["LOG", "ERRORS", ..] => return at
+      ["START", "WITH", ..] | ["CONNECT", "BY", ..] => return at
+      ["OPTION", hints, ..] if hints == bracket => return at
+      else => {}
+    }
+  }
+
+  words.size
 }

@@ -1,0 +1,192 @@
+import fragments {
+  Dialect, Fragment, Refusal, all_of, any_of, clause, list, nested, optional_list, optional_rows,
+  sequence, sql,
+}
+import ./helpers { absent, shown, shown_batches, with_x }
+
+fn with_ids(text: Literal, ids: List<Int>? = [1]) -> Fragment<Int> {
+  sql(text, [optional_list("ids", ids, splittable: true)])
+}
+
+fn deletions(owner: Int?, ids: List<Int>?) -> List<Text> {
+  filters = all_of([with_x("owner = :x", owner), with_ids("id IN (:ids)", ids)])
+  shown_batches(sequence([sql("DELETE FROM t"), clause("WHERE", filters)]), 3)
+}
+
+test "each batch has the other filters" {
+  expect deletions(7, [1, 2, 3, 4, 5]) == [
+    "DELETE FROM t WHERE ((owner = $1) AND (id IN ($2, $3))) [7, 1, 2]",
+    "DELETE FROM t WHERE ((owner = $1) AND (id IN ($2, $3))) [7, 3, 4]",
+    "DELETE FROM t WHERE ((owner = $1) AND (id IN ($2))) [7, 5]",
+  ]
+}
+
+test "an empty or absent list gives the one ordinary statement" {
+  expect deletions(7, []) == [`DELETE FROM t WHERE ((owner = $1) AND (id = ANY ('{}'))) [7]`]
+  expect deletions(7, none) == ["DELETE FROM t WHERE (owner = $1) [7]"]
+  expect deletions(none, none) fails Refusal.unfiltered_write
+}
+
+test "Oracle gets at most 1,000 ids in a batch" {
+  deletion = with_ids("DELETE FROM t WHERE id IN (:ids)", List.filled(2_500, 0))
+  expect deletion.render_batches(:oracle).map(batch => batch.values.size) == [1_000, 1_000, 500]
+}
+
+test "an IN's rows stay whole, and need its own parentheses" {
+  keys = optional_rows<Int>("keys", [[1, 2], [3, 4]], splittable: true)
+  expect shown_batches(sql("DELETE FROM t WHERE (a, b) IN (:keys)", [keys]), 3) == [
+    "DELETE FROM t WHERE (a, b) IN (($1, $2)) [1, 2]",
+    "DELETE FROM t WHERE (a, b) IN (($1, $2)) [3, 4]",
+  ]
+  expect shown_batches(sql("DELETE FROM t WHERE a IN :keys", [keys])) fails Refusal.unsplittable(
+    "keys"
+  )
+}
+
+fn expect_split(text: Literal, dialect: Dialect = :postgres) {
+  expect with_ids(text, [1, 2]).render_batches(dialect, max_values: 1)
+    == [with_ids(text, [1]).render(dialect), with_ids(text, [2]).render(dialect)]
+  expect with_ids(text).render_batches(dialect).size == 1
+}
+
+fn expect_unsplittable(text: Literal, dialect: Dialect = :postgres) {
+  for allow_unfiltered in [false, true] {
+    expect with_ids(text).render_batches(dialect, allow_unfiltered) fails Refusal.unsplittable(
+      "ids"
+    )
+  }
+
+  expect with_ids(text).render(dialect) succeeds
+}
+
+test "an IN can be split if every row has to meet it" {
+  expect_split(
+    each(
+      "SELECT id FROM t WHERE (a = 1 OR b = 2) AND id IN (:ids)",
+      "select id from t where ((a and (id in /* or */ ( :ids ))) and not b); -- limit 1",
+      "SELECT id FROM t WHERE a BETWEEN 1 AND 2 AND id IN (:ids) AND b NOT BETWEEN 1 AND 2",
+      "SELECT id FROM t WHERE CASE WHEN a OR b THEN 1. END = 1 AND id IN (:ids) AND c = ARRAY[1, 2]",
+      "SELECT id FROM t WHERE CASE WHEN a = 1 THEN b ELSE end END IN (:ids)",
+      "SELECT id FROM t WHERE lower(doc->'a'->>'b') || (n >> 1)::text IN (:ids)",
+      "SELECT count(DISTINCT a) FILTER (WHERE b OR c) FROM t WHERE id IN (:ids)",
+      "SELECT a IS DISTINCT FROM b FROM t JOIN u ON c OR d WHERE id IN (:ids) FOR NO KEY UPDATE",
+      "SELECT top, minus FROM t WHERE match IN (:ids) AND offset > 1 AND t.limit AND 'OR' = rownum",
+      "SELECT id FROM (SELECT DISTINCT id FROM u UNION SELECT 1 LIMIT 9) u WHERE id IN (:ids)",
+      "WITH h AS (SELECT a FROM u GROUP BY a) DELETE FROM t WHERE id IN (:ids) AND a IN (TABLE h)",
+      "UPDATE t SET offset = a OR b, end = 1 WHERE id IN (:ids) RETURNING offset, a OR b",
+    )
+  )
+}
+
+test "an IN can't be split if it's negated, or only part of its condition" {
+  expect_unsplittable(
+    each(
+      "DELETE FROM t WHERE id NOT IN (:ids)",
+      "DELETE FROM t WHERE NOT id IN (:ids)",
+      "DELETE FROM t WHERE NOT (a = 1 AND id IN (:ids))",
+      "UPDATE t SET n = n + 1 WHERE a = 1 OR b = 2 AND id IN (:ids)",
+      "SELECT id FROM t WHERE (id IN (:ids)) AND a IS DISTINCT FROM output OR b",
+      "SELECT id FROM t WHERE id IN (:ids) AND a = 1.OR b",
+      "SELECT id FROM t WHERE id IN (:ids) AND return XOR b",
+      "SELECT id FROM t WHERE id IN (:ids) IS NOT TRUE",
+      "SELECT id FROM t WHERE (id IN (:ids)) = FALSE",
+      "SELECT id FROM t WHERE flag <> id IN (:ids)",
+      "SELECT id FROM t WHERE flag IS DISTINCT FROM id IN (:ids)",
+      "SELECT id FROM t WHERE flag BETWEEN a AND (id IN (:ids))",
+      "SELECT id FROM t WHERE CASE WHEN a AND id IN (:ids) AND b THEN FALSE ELSE TRUE END",
+      "SELECT id FROM t WHERE flags = ARRAY[a AND id IN (:ids) AND b]",
+      "SELECT id FROM t WHERE negate(id IN (:ids))",
+      "SELECT id FROM t WHERE id IN (0, :ids)",
+      "SELECT id FROM t WHERE (a, b) IN ((:ids))",
+      "SELECT id FROM t WHERE s.in(:ids)",
+    )
+  )
+}
+
+test "an IN can't be split outside a lone query's outermost WHERE" {
+  expect_unsplittable(
+    each(
+      "SELECT id FROM t WHERE a IN (SELECT a FROM u WHERE id IN (:ids))",
+      "SELECT id FROM t WHERE (SELECT count(*) = 0 FROM u WHERE a AND id IN (:ids))",
+      "SELECT id IN (:ids) FROM t WHERE a IN (1)",
+      "SELECT id FROM t LEFT JOIN u ON u.id IN (:ids) WHERE (a)",
+      "SELECT id FROM t WHERE a = 1 CONNECT BY PRIOR id = parent AND id IN (:ids)",
+      "DELETE FROM t WHERE a = 1 RETURNING b AND id IN (:ids)",
+      "INSERT INTO u SELECT id FROM t WHERE id IN (:ids)",
+      "INSERT INTO t VALUES (1) ON CONFLICT (a) DO UPDATE SET b = 1 WHERE id IN (:ids)",
+      "CREATE TABLE u AS SELECT id FROM t WHERE id IN (:ids)",
+      "UPDATE c SET n = n + 1 WHERE k = 1; DELETE FROM t WHERE id IN (:ids)",
+      "WITH u AS (UPDATE c SET n = n + 1 WHERE k = 1) DELETE FROM t WHERE id IN (:ids)",
+      "WHERE id IN (:ids)",
+    )
+  )
+}
+
+test "a query can't be split if it compares, sorts or limits its rows" {
+  expect_unsplittable(
+    each(
+      "SELECT DISTINCT a FROM t WHERE id IN (:ids)",
+      "SELECT a FROM t WHERE id IN (:ids) AND b GROUP BY a",
+      "SELECT 1 FROM t WHERE id IN (:ids) AND b HAVING count(*) > 1",
+      "SELECT id FROM t WHERE id IN (:ids) WINDOW w AS () ORDER BY a",
+      "SELECT id FROM t WHERE id IN (:ids) LIMIT 10",
+      "SELECT id FROM t WHERE id IN (:ids) AND b OFFSET +1",
+      "SELECT id FROM t WHERE id IN (:ids) FOR UPDATE FETCH FIRST ROW ONLY",
+      "DELETE FROM t WHERE id IN (:ids) RETURNING * LIMIT 1",
+      "SELECT id FROM t WHERE id IN (:ids) AND b UNION VALUES (1)",
+      "SELECT id FROM u EXCEPT SELECT id FROM t WHERE id IN (:ids)",
+      "SELECT id FROM t WHERE id IN (:ids) AND a = 1 MINUS (SELECT id FROM u)",
+    )
+  )
+}
+
+test "each database's own words are known" {
+  expect_unsplittable("DELETE FROM t WHERE a = 1 || b = 2 AND id IN (:ids)", :mysql)
+  expect_split("DELETE FROM t WHERE a = 1 | b && id IN (:ids)", :mysql)
+  expect_unsplittable("SELECT SQL_NO_CACHE DISTINCTROW a FROM t WHERE id IN (:ids)", :mysql)
+  expect_unsplittable("SELECT TOP 5 id FROM t WHERE id IN (:ids)", :sql_server)
+  expect_unsplittable("DELETE TOP (5) FROM t WHERE id IN (:ids)", :sql_server)
+  expect_unsplittable("DELETE FROM t WHERE id IN (:ids) AND a = 1 SELECT 1", :sql_server)
+  expect_split("UPDATE t SET a = @limit WHERE id IN (:ids) OPTION (RECOMPILE)", :sql_server)
+  expect_unsplittable("SELECT UNIQUE a FROM t WHERE id IN (:ids)", :oracle)
+  expect_unsplittable("SELECT a FROM t WHERE ((rownum <= 5) AND (id IN (:ids)))", :oracle)
+  expect_split("SELECT a FROM (SELECT * FROM t WHERE (rownum <= 5)) WHERE id IN (:ids)", :oracle)
+}
+
+test "only one splittable blank may stay, and be used once" {
+  filter = with_ids("id IN (:ids)")
+  condition = each<Fragment<Int>>(
+    with_ids("a IN (:ids) AND b IN (:ids)", each([1], [])),
+    all_of([filter, filter]),
+    sql(":f AND :f", [nested("f", filter)]),
+    all_of([filter, sql("b IN (:more)", [list("more", [], splittable: true)])]),
+  )
+
+  query = sequence<Int>([sql("SELECT id FROM t WHERE"), condition])
+  expect shown_batches(query) fails Refusal.unsplittable("ids")
+  expect shown(query) succeeds
+}
+
+fn either(a: Int?) -> List<Text> {
+  filters = any_of([with_x("a = :x", a), with_ids("id IN (:ids)")])
+  shown_batches(sequence([sql("SELECT id FROM t WHERE"), filters, absent("LIMIT :x")]))
+}
+
+test "what has dropped out doesn't stop a split" {
+  expect either(none) == ["SELECT id FROM t WHERE (id IN ($1)) [1]"]
+  expect either(7) fails Refusal.unsplittable("ids")
+}
+
+test "unsplittable comes after the other refusals, and before the limit" {
+  keeping_none = with_ids("DELETE FROM t WHERE id NOT IN (:ids)", [])
+  expect shown_batches(keeping_none) fails Refusal.unfiltered_write
+  expect keeping_none.render_batches(:postgres, true) fails Refusal.unsplittable("ids")
+  expect shown_batches(with_ids("SELECT 1 WHERE id IN (0, :ids)", [])) fails Refusal.empty_blank(
+    "ids"
+  )
+
+  stray = sequence<Int>([keeping_none, sql("AND"), absent("a = :x")])
+  expect shown_batches(stray) fails Refusal.unfiltered_write
+  expect stray.render_batches(:postgres, true) fails Refusal.stray_keyword("AND")
+  expect shown_batches(with_ids("SELECT :ids"), 0) fails Refusal.unsplittable("ids")
+}
