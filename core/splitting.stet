@@ -35,12 +35,10 @@ fn lone_statement(words: [Text], dialect: Dialect) -> [Text]? {
   )
   if words[start..end].has(";") or not (verb_at == start or words[start] == "WITH") { return none }
 
-  rest = words[verb_at + 1..end]
-  has_another = any_in_context(rest, is_verb)
-    or (dialect == :sql_server and rest.any(word => sql_server_verbs.has(word)))
-    or (dialect == :sql_server
-      and rest.count(word => word == "SET") > Int(words[verb_at] == "UPDATE"))
-  if has_another { none } else { words[verb_at..end] }
+  own = words[verb_at..end]
+  has_another =
+    any_in_context(own[1..], is_verb) or (dialect == :sql_server and has_sql_server_verb(own))
+  if has_another { none } else { own }
 }
 
 table is_verb(before: Str, word: Str, after: Str) -> Bool {
@@ -57,6 +55,11 @@ const sql_server_verbs: [Str] = [
   "RAISERROR", "RESTORE", "RETURN", "REVERT", "REVOKE", "ROLLBACK", "SAVE", "TRUNCATE", "USE",
   "WAITFOR", "WHILE",
 ]
+
+fn has_sql_server_verb(words: [Text]) -> Bool {
+  words.any(word => sql_server_verbs.has(word))
+    or words.count(word => word == "SET") > words.count(word => word == "UPDATE")
+}
 
 // Every batch would repeat a write that's in a WITH query.
 fn has_inner_write(words: [Text]) -> Bool {
