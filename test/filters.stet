@@ -201,3 +201,10 @@ pub fn Filter.statement(self, action: Action, dialect: Dialect) -> Statement<Int
 
   whole.render(dialect, allow_unfiltered: true)
 }
+
+// The same, with a list of every id that's shared among several batches.
+pub fn Filter.batches(self, action: Action, dialect: Dialect) -> List<Statement<Int>> {
+  by_id = sql("id IN (:ids)", [list("ids", all_rows().map(row => row.id), splittable: true)])
+  whole = sequence<Int>([action.head(), clause("WHERE", all_of([@fragment(), by_id]))])
+  whole.render_batches(dialect, max_values: whole.render(dialect).values.size - 10)
+}

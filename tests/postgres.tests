@@ -1,7 +1,7 @@
 // Runs statements, just as they're rendered, on the real Postgres that `stet test` starts.
 
 import fake_net
-import fragments { Statement, list, sql, value }
+import fragments { Statement, list, rows, sql, value }
 import sql as raw
 import server/db
 import server/test_db
@@ -63,6 +63,30 @@ test "random filters match the model's rows in a query, an update and a deletion
   for at, filter in filters {
     expect (statements[at], found[at]) == (statements[at], filter.matching_rows())
   }
+}
+
+test "between them, a random filter's batches match each of the model's rows once" {
+  set_time_limit(120s)
+  action = each(Action.all)
+  filters = copy random_filters()[..300]
+  found = answers(filters.flat_map(filter => filter.batches(action, :postgres)), action.check)
+  expect found.chunks(3).map(masks => masks.sum()) == filters.map(filter => filter.matching_rows())
+}
+
+fn batches_of_pairs(text: Literal) -> List<Statement<Int>> {
+  pairs = rows<Int>("x", [[0, 1], [1, 2], [2, 0]], splittable: true)
+  sql(text, [pairs]).render_batches(:postgres, max_values: 5)
+}
+
+test "each batch inserts its share of the rows" {
+  inserts = batches_of_pairs("INSERT INTO t (a, b) VALUES :x")
+  check = "SELECT sum(10 * a + b) FROM t WHERE id IS NULL"
+  expect answers(inserts, check) == [13, 20]
+}
+
+test "each batch matches its share of the rows" {
+  queries = batches_of_pairs("SELECT sum(id) FROM t WHERE (a, b) IN (:x)")
+  expect answers(queries) == [1 + 6, 8]
 }
 
 fn with_no_items(text: Literal) -> Statement<Int> {
