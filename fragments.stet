@@ -13,7 +13,7 @@ import ./core/outline { outline_of }
 import ./core/piece { has_dropped_out }
 import ./core/refusal
 import ./core/scanner
-import ./core/shares { share_size, shares_of, with_share }
+import ./core/shares { are_shares, is_most_that_fit, share_size, shares_of, with_share }
 import ./core/stages { checked_pieces }
 import ./core/statement
 import ./core/tree
@@ -186,10 +186,12 @@ pub fn Fragment.render<T: Owned + Copy>(
   // The limit is checked last, on the values that would be sent.
   spec most = max_values else dialect.max_values
   claim if succeeds { result.values.size <= most }
-  claim if fails Refusal.too_many_values(count, given) {
-    given == most
-      and count > most
-      and any statement.assemble<T> returned made { made.values.size == count }
+  claim every statement.assemble<T> returned made {
+    if made.values.size <= most {
+      succeeds
+    } else {
+      fails Refusal.too_many_values(count, given) and count == made.values.size and given == most
+    }
   }
 
   // Unless that's allowed, nothing is written out that hasn't passed the check on writes.
@@ -218,6 +220,35 @@ pub fn Fragment.render_batches<T: Owned + Copy>(
   allow_unfiltered: Bool = false,
   max_values: Int? = none,
 ) -> List<Statement<T>> fails BadSql | Refusal {
+  spec most = max_values else dialect.max_values
+
+  claim if succeeds { result.all(batch => batch.values.size <= most) }
+
+  // The shares have the items of the blank that was found, in order, and as many of them as fit.
+  claim after find_split<T> returned found {
+    if succeeds and found is some(chosen) and chosen.filling is not :many([]) | :rows([]) {
+      any shares_of<T>(_, count) returned made {
+        are_shares(made, chosen.filling, count)
+          and is_most_that_fit(
+            count,
+            chosen.filling.item_width(),
+            chosen.other_values,
+            most,
+            dialect,
+          )
+      }
+    }
+  }
+
+  // Each share has one batch, with the strings, comments and values that `render` would give it.
+  claim every shares_of<T> returned made {
+    if succeeds {
+      result.size == made.size and every at, batch in result {
+        batch.has_items(items_of(with_share(@node, made[at]), dialect), dialect)
+      }
+    }
+  }
+
   split = find_split(@node, dialect, allow_unfiltered)
     else return [@render(dialect, allow_unfiltered, max_values)]
 
@@ -230,8 +261,13 @@ pub fn Fragment.render_batches<T: Owned + Copy>(
 
   limit = max_values else dialect.max_values
   size = share_size(split.filling.item_width(), split.other_values, limit, dialect)
+  shares = shares_of(split.filling, size)
   var batches = List<Statement<T>>()
-  for share in shares_of(split.filling, size) {
+  for done, share in shares {
+    invariant batches.size == done and every at, earlier in batches {
+      earlier.has_items(items_of(with_share(@node, shares[at]), dialect), dialect)
+    }
+
     batch = Fragment { node: with_share(@node, share) }
     batches.push(batch.render(dialect, allow_unfiltered, max_values))
   }

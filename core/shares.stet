@@ -10,9 +10,7 @@ pub fn share_size(width: Size, other_values: Size, limit: Int, dialect: Dialect)
   require width > 0
 
   claim if succeeds {
-    result > 0
-      and fits(result, width, other_values, limit, dialect)
-      and not fits(result + 1, width, other_values, limit, dialect)
+    result > 0 and is_most_that_fit(result, width, other_values, limit, dialect)
   }
 
   claim if fails why {
@@ -30,6 +28,8 @@ pub fn share_size(width: Size, other_values: Size, limit: Int, dialect: Dialect)
 pub fn shares_of<T: Owned + Copy>(filling: Filling<T>, size: Int) -> List<Filling<T>> {
   require size > 0
 
+  claim are_shares(result, filling, size)
+
   match filling {
     :many(items) => cut(items, size).map(share => Filling<T>.many(share))
     :rows(rows) => cut(rows, size).map(share => Filling<T>.rows(share))
@@ -39,6 +39,10 @@ pub fn shares_of<T: Owned + Copy>(filling: Filling<T>, size: Int) -> List<Fillin
 }
 
 fn cut<Item: Owned + Copy>(items: [Item], size: Int) -> List<List<Item>> {
+  require size > 0
+
+  claim is_cut(result, items, size)
+
   items.chunks(size).map(share => copy share)
 }
 
@@ -62,6 +66,36 @@ fn filling_with_share<T: Owned + Copy>(binding: Binding<T>, share: Filling<T>) -
     :nested(node) => :nested(with_share(node, share))
     :optional_nested(node) => :optional_nested(with_share(node, share))
   }
+}
+
+// In order, they have just the filling's items, with each row whole.
+pub spec fn are_shares<T: Owned>(shares: [Filling<T>], filling: Filling<T>, size: Int) -> Bool {
+  match filling {
+    :many(items) => any parts: List<List<T>> {
+      is_cut(parts, items, size) and identical(shares, parts.map(part => Filling<T>.many(part)))
+    }
+    :rows(rows) => any parts: List<List<List<T>>> {
+      is_cut(parts, rows, size) and identical(shares, parts.map(part => Filling<T>.rows(part)))
+    }
+    :absent | :one(_) | :nested(_) | :optional_nested(_) => false
+  }
+}
+
+// Each part but the last is full, and none is empty.
+spec fn is_cut<Item: Owned>(parts: [List<Item>], items: [Item], size: Int) -> Bool {
+  identical(parts.flat_map(part => part), items) and every at, part in parts {
+    0 < part.size <= size and (part.size == size or at == parts.size - 1)
+  }
+}
+
+pub spec fn is_most_that_fit(
+  count: Int,
+  width: Int,
+  others: Int,
+  limit: Int,
+  dialect: Dialect,
+) -> Bool {
+  fits(count, width, others, limit, dialect) and not fits(count + 1, width, others, limit, dialect)
 }
 
 spec fn fits(count: Int, width: Int, other_values: Int, limit: Int, dialect: Dialect) -> Bool {
