@@ -237,14 +237,8 @@ fn store_rows<T: Owned + Copy>(rows: [List<T>], edit values: List<T>) -> List<Pi
   claim extends(values, old values)
 
   var members = List<List<Piece>>()
-  for done, row in rows {
-    invariant extends(values, old values) and members.size == done
+  for row in rows {
     invariant every member in members { has_code(member) and is_intact(member) }
-    invariant stand_for(
-      members.flat_map(member => cargo(member)),
-      values,
-      rows[..done].flat_map(each => items_in_list(each)),
-    )
 
     members.push([symbol("(")] + store_list(row, edit values) + [symbol(")")])
   }

@@ -18,6 +18,7 @@ pub fn enclose_nested(take pieces: List<Piece>) -> List<Piece> {
 
   var done = List<Piece>(), start = 0
   for at in 0..pieces.size {
+    // Pieces are moved out as the loop passes them, so only those ahead are as they were.
     invariant pieces.size == (old pieces).size and pieces[at..] == (old pieces)[at..]
 
     // Only the edges go, and only parentheses and an operand's start are added.
