@@ -1,7 +1,7 @@
 // Reads a statement as words, one level of brackets at a time, to show where one blank is in it.
 
 import ./keywords { awaits_operand, ends_condition }
-import ./piece { Piece, ends_with, is_qualified, last_code }
+import ./piece { Piece, ends_with, is_qualified, last_code, starts_with }
 
 // No piece is spelled as any of these, since they have small letters.
 pub const blank: Str = "blank"
@@ -51,7 +51,10 @@ fn is_name(pieces: [Piece], at: Int) -> Bool {
   if ends_in_decimal_point(before) { return false }
   if is_qualified(pieces, at) or ends_with(before, ["AS"]) { return true }
   match token.text.upper_ascii() {
-    "END" | "RETURN" | "RETURNING" => awaits_operand(before)
+    "END" => awaits_operand(before)
+    "RETURN" | "RETURNING" => awaits_operand(before)
+      or ends_with(before, ["FROM"])
+      or starts_with(pieces[at + 1..], ["AND", "OR", "XOR", "IS", "IN", "=", "<", ">", "|"])
 
     // What's before these doesn't settle it, as in `RETURNING * LIMIT 1`.
     "LIMIT" | "OFFSET" | "FETCH" | "QUALIFY" => (awaits_operand(before)

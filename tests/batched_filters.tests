@@ -88,6 +88,8 @@ test "an IN can't be split if it's negated, or only part of its condition" {
       "SELECT id FROM t WHERE (id IN (:ids)) AND a IS DISTINCT FROM output OR b",
       "SELECT id FROM t WHERE id IN (:ids) AND a = 1.OR b",
       "SELECT id FROM t WHERE id IN (:ids) AND return XOR b",
+      "SELECT id FROM t WHERE id IN (:ids) AND a IS DISTINCT FROM return + 1 OR b",
+      "SELECT id FROM t WHERE id IN (:ids) AND 2 ^ return > 1 OR b",
       "SELECT id FROM t WHERE id IN (:ids) IS NOT TRUE",
       "SELECT id FROM t WHERE (id IN (:ids)) = FALSE",
       "SELECT id FROM t WHERE flag <> id IN (:ids)",
