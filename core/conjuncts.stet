@@ -50,11 +50,12 @@ fn conjunct_with_blank(words: [Text], dialect: Dialect) -> [Text] {
 // Whether an IN after these words takes all of them for its left side.
 fn is_operand(words: [Text]) -> Bool { not any_in_context(words, is_comparison) }
 
-table is_comparison(before: Str, word: Str, after: Str) -> Bool {
-  _ | "=" or "<" or ">" or "!" | _                                         => true
-  _ | "NOT" or "IS" or "IN" or "LIKE" or "BETWEEN" | _                     => true
+fn is_comparison(before: Str, word: Str, after: Str) -> Bool {
+  match word {
+    "=" | "<" | ">" | "!" | "NOT" | "IS" | "IN" | "LIKE" | "BETWEEN" => true
 
-  // The rest can be columns' names too.
-  _ | "ILIKE" or "SIMILAR" or "REGEXP" or "RLIKE" or "GLOB" or "MATCH" | _ => before != "" and after != ""
-  _ | _                        | _                                         => false
+    // These can be columns' names too.
+    "ILIKE" | "SIMILAR" | "REGEXP" | "RLIKE" | "GLOB" | "MATCH" => before != "" and after != ""
+    else => false
+  }
 }

@@ -41,11 +41,13 @@ fn lone_statement(words: [Text], dialect: Dialect) -> [Text]? {
   if has_another { none } else { own }
 }
 
-table is_verb(before: Str, word: Str, after: Str) -> Bool {
-  "FOR" or "KEY" or "DO" | "UPDATE"                         | _ => false
-  _                      | "INSERT"                         | _ => after != bracket  // MySQL has a function of that name.
-  _                      | "SELECT" or "UPDATE" or "DELETE" | _ => true
-  _                      | _                                | _ => false
+fn is_verb(before: Str, word: Str, after: Str) -> Bool {
+  match word {
+    "SELECT" | "DELETE" => true
+    "UPDATE" => before is not "FOR" | "KEY" | "DO"
+    "INSERT" => after != bracket  // MySQL has a function of that name.
+    else => false
+  }
 }
 
 // SQL Server needs no semicolon before these, and reserves them.
@@ -75,10 +77,9 @@ fn has_inner_write(words: [Text]) -> Bool {
   false
 }
 
-table is_set_operator(_before: Str, word: Str, after: Str) -> Bool {
-  _ | "UNION" or "INTERSECT" or "EXCEPT" | _ => true
-  _ | "MINUS"                            | _ => after is "SELECT" | "ALL" or after == bracket
-  _ | _                                  | _ => false
+fn is_set_operator(_before: Str, word: Str, after: Str) -> Bool {
+  word is "UNION" | "INTERSECT" | "EXCEPT"
+    or (word == "MINUS" and (after is "SELECT" | "ALL" or after == bracket))
 }
 
 fn is_all_of_values(insert: [Text]) -> Bool {
@@ -90,19 +91,20 @@ fn is_all_of_values(insert: [Text]) -> Bool {
   }
 }
 
-table is_distinct_or_top(before: Str, word: Str, after: Str) -> Bool {
-  "IS" or "NOT" | "DISTINCT"                              | _ => false
-  _             | "DISTINCT" or "DISTINCTROW" or "UNIQUE" | _ => true
+fn is_distinct_or_top(before: Str, word: Str, after: Str) -> Bool {
+  match word {
+    "DISTINCT" => before is not "IS" | "NOT"
+    "DISTINCTROW" | "UNIQUE" => true
 
-  // Without a count after it, TOP is a name.
-  _             | "TOP"                                   | _ => after == bracket or after == value or after.bytes is ['0'..='9', ..]
-  _             | _                                       | _ => false
+    // Without a count after it, TOP is a name.
+    "TOP" => after == bracket or after == value or after.bytes is ['0'..='9', ..]
+    else => false
+  }
 }
 
-table groups_sorts_or_limits(_before: Str, word: Str, after: Str) -> Bool {
-  _ | "GROUP" or "ORDER" | "BY" or "SIBLINGS"                     => true
-  _ | "HAVING" or "QUALIFY" or "LIMIT" or "OFFSET" or "FETCH" | _ => true
-  _ | _                  | _                                      => false
+fn groups_sorts_or_limits(_before: Str, word: Str, after: Str) -> Bool {
+  word is "HAVING" | "QUALIFY" | "LIMIT" | "OFFSET" | "FETCH"
+    or (word is "GROUP" | "ORDER" and after is "BY" | "SIBLINGS")
 }
 
 // Oracle's ROWNUM limits a query from inside any parentheses but a subquery's.
