@@ -1,8 +1,7 @@
 # Notes
 
 ## Open questions
-- Should batches take `INSERT … SELECT … WHERE id IN (:ids)`, `REPLACE INTO … VALUES :rows` or a MERGE? The ticket names none of them, so they're refused as unsplittable.
-- Is a statement with a write in a WITH query a lone statement? It's refused as unsplittable, since every batch would repeat that write, against rule 9.
+- Should `one_line` give one line even where that means changing a string, a quoted name or a comment? The ticket turns every run of space into one space, but rule 3 outranks it. So space inside those stays as written, and so does a line break that ends a line comment or continues a Postgres string. Such a statement still takes several lines of a log. It isn't refused, by rule 10.
 
 ## Rules that must always hold
 1. A value that I bind never appears in the statement's text.
@@ -14,6 +13,7 @@
 7. A nested condition means the same however I cut the text around its blank into fragments.
 8. Every item is in exactly one batch, in order, with no row cut, and no batch is over the limit.
 9. Within README.md's limits, the batches together insert, change or return the same rows as the one large statement would.
+10. On one line, I get the same values in the same order, the same shares and the same refusals.
 
 ## Other rules
 - An UPDATE or DELETE that was written with no WHERE is refused too, since a caller's own `if` can lose a filter just as well.
@@ -42,7 +42,7 @@
 - A comma is stray too if its list's keyword has dropped out, as after an absent `ORDER BY :a`, unless an alternative to that clause stays.
 - A fragment has to close its own strings, comments and parentheses. Its text and its names are checked even while it's absent.
 - So in Postgres, an `E'…'` that another fragment's string would continue on a later line is refused as unclosed.
-- Space around a fragment is trimmed, and one with only space left drops out. A comment is kept, and a final line comment gets a newline.
+- Space around a fragment is trimmed, and one with only space left drops out. A comment is kept, and a final line comment gets a newline, unless it ends a statement that's on one line.
 - A fragment that has lost all but its comments has dropped out for `optional_nested` too, and those comments stay. For `nested` they stay in the blank, which isn't refused as empty. The comments in an absent text, or in a keyword that goes, go with it.
 - A text or a `sequence` that was written with only comments doesn't drop out, so its clause keeps its keyword. A statement of only comments is refused as empty just if something has dropped out of it.
 - A nested condition gets parentheses if an AND or a NOT beside its blank would split it, whichever fragment has that word, and even if it's an absent filter's AND. So does a clause's body after AND, OR or NOT, and one with an OR after WHERE, HAVING or ON. None go inside NOT IN, NOT LIKE or NOT BETWEEN, and none are added beside XOR or `IS NULL`, or for MySQL's `||`.
@@ -57,5 +57,8 @@
 - If several splittable blanks stay, the refusal names the first in the statement.
 - An INSERT with no rows gives no batches only if it could be split with some. Otherwise it's refused for its other mistake, or else as `empty_blank`. Its values aren't counted, since none are sent.
 - A lone statement may have WITH queries that only read, and semicolons before or after it. In SQL Server, a second statement needs no semicolon to be seen.
+- `INSERT … SELECT … WHERE id IN (:ids)`, `REPLACE INTO … VALUES :rows` and MERGE are refused as unsplittable. So is a statement with a write in a WITH query, since every batch would repeat that write.
 - TOP, FETCH and any use of Oracle's ROWNUM count as a limit on rows. DISTINCTROW and `SELECT UNIQUE` count as DISTINCT, and QUALIFY as HAVING.
 - An IN can't be split beside XOR or MySQL's `||`, or after a comparison with no parentheses, as in `flag = id IN (:ids)`. MySQL's `&&` counts as AND for this.
+- On one line, a form feed counts as a line break. A vertical tab or a space beyond ASCII stays as it is.
+- On one line, a run of space whose line break has to stay becomes one newline, with no indent. Outside Postgres, a carriage return before a line comment's newline is part of the comment, so it stays too.
