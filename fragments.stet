@@ -14,6 +14,7 @@ import ./core/piece { has_dropped_out }
 import ./core/refusal
 import ./core/scanner
 import ./core/shares { are_shares, is_most_that_fit, share_size, shares_of, with_share }
+import ./core/spacing { on_one_line }
 import ./core/stages { checked_pieces }
 import ./core/statement
 import ./core/tree
@@ -156,11 +157,14 @@ pub fn clause<T: Owned>(keyword: Literal, take body: Fragment<T>) -> Fragment<T>
 // Returns the statement's text, and its values in the order that the database expects. An UPDATE
 // or DELETE with no filter left is refused, unless you pass `allow_unfiltered: true`. So is a
 // statement with more values than `max_values`, which by default is the database's own limit.
+// With `one_line`, each run of space becomes one space. Strings, quoted names and comments stay as
+// they are, with any line break that ends a line comment or continues a string.
 pub fn Fragment.render<T: Owned + Copy>(
   self,
   dialect: Dialect,
   allow_unfiltered: Bool = false,
   max_values: Int? = none,
+  one_line: Bool = false,
 ) -> Statement<T> fails BadSql | Refusal {
   // The statement has the strings, comments and values of the fragments that stay, in order, and
   // each placeholder leads to the value that was bound to its blank.
@@ -205,7 +209,8 @@ pub fn Fragment.render<T: Owned + Copy>(
   }
 
   (pieces, values) = checked_pieces(@node, dialect, allow_unfiltered)
-  assembled = statement.assemble(pieces, values, dialect)
+  laid_out = if one_line { on_one_line(pieces, dialect) } else { pieces }
+  assembled = statement.assemble(laid_out, values, dialect)
   limit = max_values else dialect.max_values
   if assembled.values.size > limit { fail Refusal.too_many_values(assembled.values.size, limit) }
   assembled
