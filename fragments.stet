@@ -224,6 +224,7 @@ pub fn Fragment.render_batches<T: Owned + Copy>(
   dialect: Dialect,
   allow_unfiltered: Bool = false,
   max_values: Int? = none,
+  one_line: Bool = false,
 ) -> List<Statement<T>> fails BadSql | Refusal {
   spec most = max_values else dialect.max_values
 
@@ -255,12 +256,12 @@ pub fn Fragment.render_batches<T: Owned + Copy>(
   }
 
   split = find_split(@node, dialect, allow_unfiltered)
-    else return [@render(dialect, allow_unfiltered, max_values)]
+    else return [@render(dialect, allow_unfiltered, max_values, one_line)]
 
   if split.filling is :many([]) | :rows([]) {
     return match split.place {
       :insert_values => []
-      :membership => [@render(dialect, allow_unfiltered, max_values)]
+      :membership => [@render(dialect, allow_unfiltered, max_values, one_line)]
     }
   }
 
@@ -274,7 +275,7 @@ pub fn Fragment.render_batches<T: Owned + Copy>(
     }
 
     batch = Fragment { node: with_share(@node, share) }
-    batches.push(batch.render(dialect, allow_unfiltered, max_values))
+    batches.push(batch.render(dialect, allow_unfiltered, max_values, one_line))
   }
 
   batches

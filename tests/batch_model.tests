@@ -126,3 +126,22 @@ test "each batch is the ordinary statement for as many items as fit" (
   expect batches.flat_map(batch => batch.values.filter(sent => sent >= 0))
     == items.flat_map(item => shape.values_of(item))
 }
+
+test "on one line, the batches have the same shares, or the same refusal" (
+  shape: Shape,
+  count: Count,
+  dialect: Dialect,
+) {
+  limit = each(0, 5, 13)
+  whole = shape.fragment(List.filled_by(count, at => at), splittable: true)
+  expect shares_or_refusal(whole, dialect, limit, one_line: true)
+    == shares_or_refusal(whole, dialect, limit, one_line: false)
+}
+
+fn shares_or_refusal(whole: Fragment<Int>, dialect: Dialect, limit: Int, one_line: Bool) -> Text {
+  batches = whole.render_batches(dialect, false, limit, one_line) catch Refusal(why) {
+    return "{why}"
+  }
+
+  "{batches.map(batch => batch.values)}"
+}

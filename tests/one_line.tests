@@ -1,5 +1,5 @@
 import fragments {
-  Dialect, Fragment, Refusal, clause, list, nested, optional, sequence, sql, value,
+  Dialect, Fragment, Refusal, clause, list, nested, optional, rows, sequence, sql, value,
 }
 import ./helpers { absent, with_x }
 
@@ -101,4 +101,27 @@ test "no other line break between strings stays" {
   expect compact_text("'a' \t\u{c} 'b'", :postgres) == "'a' 'b'"
   expect compact_text("\"date\"\n'a'\n\"b\"", :postgres) == "\"date\" 'a' \"b\""
   expect compact_text("$$a$$\n'b'\nE'c' /* d */\n'e'", :postgres) == "$$a$$ 'b' E'c' /* d */ 'e'"
+}
+
+fn compact_batches(fragment: Fragment<Int>) -> List<Text> {
+  batches = fragment.render_batches(:postgres, max_values: 4, one_line: true)
+  batches.map(batch => "{batch.text} {batch.values}")
+}
+
+test "each batch is on one line" {
+  insert = sql<Int>("INSERT INTO t (a, b)\n  VALUES :rows\n  RETURNING a", [
+    rows("rows", [[1, 2], [3, 4], [5, 6]], splittable: true),
+  ])
+
+  expect compact_batches(insert) == [
+    "INSERT INTO t (a, b) VALUES ($1, $2), ($3, $4) RETURNING a [1, 2, 3, 4]",
+    "INSERT INTO t (a, b) VALUES ($1, $2) RETURNING a [5, 6]",
+  ]
+}
+
+test "so is the one batch of a statement with nothing to split" {
+  no_ids = list<Int>("ids", [], splittable: true)
+  expect compact_batches(sql("SELECT a\n  FROM t\n  WHERE id IN (:ids)", [no_ids]))
+    == [`SELECT a FROM t WHERE id = ANY ('{}') []`]
+  expect compact_batches(with_x("SELECT\n  :x", 7)) == ["SELECT $1 [7]"]
 }
