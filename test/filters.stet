@@ -186,7 +186,12 @@ fn Action.head(self) -> Fragment<Int> {
 }
 
 // A write may match every row. This first checks that it's refused just if it has no filter.
-pub fn Filter.statement(self, action: Action, dialect: Dialect) -> Statement<Int> {
+pub fn Filter.statement(
+  self,
+  action: Action,
+  dialect: Dialect,
+  one_line: Bool = false,
+) -> Statement<Int> {
   filters = match self {
     :chain(links) => chained("WHERE", links)
     else => clause("WHERE", @fragment())
@@ -199,7 +204,7 @@ pub fn Filter.statement(self, action: Action, dialect: Dialect) -> Statement<Int
     panic("wrongly refused or allowed: {self}")
   }
 
-  whole.render(dialect, allow_unfiltered: true)
+  whole.render(dialect, allow_unfiltered: true, one_line: one_line)
 }
 
 // The same, with a list of every id that's shared among several batches.

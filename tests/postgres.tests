@@ -65,6 +65,13 @@ test "random filters match the model's rows in a query, an update and a deletion
   }
 }
 
+test "on one line, random filters and their line comments still delete the model's rows" {
+  set_time_limit(120s)
+  filters = copy random_filters()[..300]
+  deletions = filters.map(filter => filter.statement(:deletion, :postgres, one_line: true))
+  expect answers(deletions, Action.deletion.check) == filters.map(filter => filter.matching_rows())
+}
+
 test "between them, a random filter's batches match each of the model's rows once" {
   set_time_limit(120s)
   action = each(Action.all)
@@ -120,10 +127,12 @@ test "strings and comments end where Postgres ends them" {
     "SELECT length($$':y'$$) /* /* ' */ :y */ + :x",
     "SELECT length('--/*') -- it's :y\r+ :x",
     "SELECT length('a'\n':y\\') + :x",
+    "SELECT length(' \n' -- it's\n  '\t'  \r  ' ')\n  + :x",
     "SELECT length(E''\n'\\':y\\'') + :x",
     "SELECT length(e'a' -- it's\n -- :y\n 'b'\r'\\'c') + :x",
   ]
 
-  statements = texts.map(text => sql(text, [value("x", 10)]).render(:postgres))
+  one_line = each(false, true)
+  statements = texts.map(text => sql(text, [value("x", 10)]).render(:postgres, one_line: one_line))
   expect answers(statements) == List.filled(texts.size, 14)
 }
