@@ -172,11 +172,13 @@ pub fn Fragment.render<T: Owned + Copy>(
   claim if drops_out(@node, dialect) { fails }
   claim before write_empty_lists(repaired, _) { not has_dropped_out(repaired) }
 
-  // If nothing drops out, the expanded fragments are written as they are, but for empty lists. Only
-  // a mistake in them, the check on writes or the limit can stop that.
+  // If nothing drops out, the expanded fragments are written as they are, but for empty lists and
+  // `one_line`. Only a mistake in them, the check on writes or the limit can stop that.
   claim before statement.assemble(written, _, _) {
     not is_whole(@node, dialect) or any close_gaps(expanded) returned _ {
-      write_empty_lists(expanded, dialect) returned written
+      any write_empty_lists(given, used) returned listed {
+        given == expanded and used == dialect and is_laid_out(written, listed, dialect, one_line)
+      }
     }
   }
 
@@ -200,7 +202,10 @@ pub fn Fragment.render<T: Owned + Copy>(
 
   // Unless that's allowed, nothing is written out that hasn't passed the check on writes.
   claim before statement.assemble(written, _, _) {
-    allow_unfiltered or not has_unfiltered_write(outline_of(written))
+    allow_unfiltered or any outline_of(checked) returned _ {
+      not has_unfiltered_write(outline_of(checked))
+        and is_laid_out(written, checked, dialect, one_line)
+    }
   }
 
   // That check is told if a filter has dropped out.
@@ -214,6 +219,10 @@ pub fn Fragment.render<T: Owned + Copy>(
   limit = max_values else dialect.max_values
   if assembled.values.size > limit { fail Refusal.too_many_values(assembled.values.size, limit) }
   assembled
+}
+
+spec fn is_laid_out(written: [Piece], pieces: [Piece], dialect: Dialect, one_line: Bool) -> Bool {
+  if one_line { on_one_line(pieces, dialect) returned written } else { written == pieces }
 }
 
 // Like `render`, but shares the items of a `splittable` binding among as few statements as the
