@@ -2,6 +2,8 @@
 
 pub module
 
+part proved
+
 import ./core/dialect as dialects
 import ./core/expansion { expand }
 import ./core/gaps { close_gaps }

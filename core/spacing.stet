@@ -3,12 +3,14 @@
 import ./dialect { Dialect }
 import ./piece { Piece, cargo, space }
 import ./scanner { Token }
+import ./statement { slots_in }
 
 // Shortens each run of space between tokens to one character, and removes those at the ends.
 // It leaves out the pieces that have no text, so it has to come after every check.
 pub fn on_one_line(take pieces: List<Piece>, dialect: Dialect) -> List<Piece> {
   // Only space changes, and two neighbors have some between them just if they did before.
   claim solid(result) == solid(old pieces) and cargo(result) == cargo(old pieces)
+  claim slots_in(result) == slots_in(old pieces)
   claim partings(result) == partings(old pieces)
   claim every at in 0..result.size { is_solid(result[at]) or is_single_space(result, at, dialect) }
 
@@ -19,6 +21,7 @@ pub fn on_one_line(take pieces: List<Piece>, dialect: Dialect) -> List<Piece> {
   for done, piece in take pieces {
     invariant solid(written) == solid((old pieces)[..done])
     invariant cargo(written) == cargo((old pieces)[..done])
+    invariant slots_in(written) == slots_in((old pieces)[..done])
     invariant partings(written) == partings((old pieces)[..done])
     invariant ends_in_space((old pieces)[..done]) == (run.size > 0)
     invariant written.size == 0 or is_solid(written[written.size - 1])

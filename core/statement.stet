@@ -29,6 +29,12 @@ pub fn assemble<T: Owned + Copy>(pieces: [Piece], values: [T], dialect: Dialect)
 
   claim result.is_assembly(pieces, values, numbers, dialect)
 
+  // Of the pieces, only their slots decide which values are sent.
+  claim identical(
+    result.values,
+    number(slots_of(pieces), dialect.shares_numbers).sent.map(slot => values[slot]),
+  )
+
   numbering = number(slots_of(pieces), dialect.shares_numbers)
   Statement {
     text: spell(pieces, numbering.numbers, dialect),
@@ -150,7 +156,7 @@ pub spec fn Statement.is_assembly<T: Owned>(
     }
 }
 
-spec fn slots_in(pieces: [Piece]) -> [Slot] {
+pub spec fn slots_in(pieces: [Piece]) -> [Slot] {
   last = pieces.last() else return []
   earlier = slots_in(pieces[..pieces.size - 1])
   if last is :value(slot) { earlier + [slot] } else { earlier }
