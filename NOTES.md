@@ -1,12 +1,12 @@
 # Notes
 
 ## Open questions
-- Should `one_line` give one line even where that means changing a string, a quoted name or a comment? The ticket turns every run of space into one space, but rule 3 outranks it. So space inside those stays as written, and so does a line break that ends a line comment or continues a Postgres string. Such a statement still takes several lines of a log. It isn't refused, by rule 10.
+None.
 
 ## Rules that must always hold
 1. A value that I bind never appears in the statement's text.
 2. Every placeholder gets the value that I bound to its blank, in every database's style.
-3. My strings, quoted names and comments arrive as I wrote them, and nothing in them is taken for a blank.
+3. My strings, quoted names and comments arrive as I wrote them, even on one line, and nothing in them is taken for a blank.
 4. An absent filter goes, and leaves no stray keyword, comma, AND or OR. The filters that stay keep their meaning, and choose the same rows as if I had never written the absent ones.
 5. An empty membership list matches no rows.
 6. An update or deletion whose filters have all dropped out is refused unless I allow it, on whichever side of them I wrote AND, and whatever values are left in the condition that lost them.
