@@ -184,3 +184,20 @@ test "an AND in an earlier filter or clause isn't beside a blank" {
   expect shown(sequence([sql("FROM t"), absent("WHERE :x AND"), rest])) == "FROM t HAVING b []"
   expect shown(sequence([sql("WHERE a AND"), rest])) fails Refusal.stray_keyword("AND")
 }
+
+test "a nested condition stays whole if its AND or OR was written in an absent filter" {
+  either = sequence<Int>([sql("a = 1"), absent("OR b = :x OR"), sql("c = 2")])
+  bindings = [value("o", 7), nested("either", either)]
+  expect shown(sql("DELETE FROM t WHERE owner = :o AND :either", bindings))
+    == "DELETE FROM t WHERE owner = $1 AND (a = 1 OR c = 2) [7]"
+  expect shown(sql("SELECT id FROM t WHERE :either AND owner = :o", bindings))
+    == "SELECT id FROM t WHERE (a = 1 OR c = 2) AND owner = $1 [7]"
+
+  mine = sql("AND owner = :o", [value("o", 7)])
+  expect shown(sequence([sql("DELETE FROM t"), clause("WHERE", either), mine]))
+    == "DELETE FROM t WHERE (a = 1 OR c = 2) AND owner = $1 [7]"
+
+  both = sequence<Int>([sql("a = 1"), absent("AND b = :x AND"), sql("c = 2")])
+  expect around("SELECT id FROM t WHERE NOT :inner", both)
+    == "SELECT id FROM t WHERE NOT (a = 1 AND c = 2) []"
+}
