@@ -34,7 +34,7 @@ None.
 - Nothing outside a write's own WHERE makes up for a filter that's lost there. Nothing after its end makes up for one that's lost before, even in a WITH query that it doesn't use.
 - The first filter that stays also loses its AND, OR or XOR after an opening parenthesis or a WHEN, and in a nested fragment whose blank follows AND, OR or NOT in any fragment.
 - If one of two WHEREs or HAVINGs in a row is absent, they're alternatives, and the filters after them join the one that stays.
-- An absent filter with the same AND or OR on both sides leaves one between its neighbors.
+- An absent filter with the same AND or OR on both sides leaves one between its neighbors, which get parentheses just as if it were written there.
 - A handwritten AND or OR whose filter is absent passes to a next filter that has none, and is refused as stray before one that has its own. A handwritten NOT never passes to the next filter, and nor does a BETWEEN's AND.
 - `unfiltered_write` comes before `stray_keyword` and `unplaced_filter`, unless it's allowed. What's wrong with a filter comes before what's wrong with a handwritten list.
 - A `clause("SET", …)` with nothing to set is refused as `nothing_to_set` at once, even if the write is unfiltered too.

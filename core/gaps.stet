@@ -4,7 +4,9 @@ import ./keywords {
   awaits_and, awaits_condition, awaits_expression, changes_clause, connectives, ends_condition,
   filter_keywords, is_clause_word, is_expression, open_clause, verbs,
 }
-import ./piece { Piece, cargo, ends_with, is_intact, last_code, space, starts_with, word }
+import ./piece {
+  Piece, cargo, ends_with, has_code, has_outer, is_intact, last_code, space, starts_with, word,
+}
 import ./refusal { Refusal }
 
 // The refusal is returned with the pieces, since the check on writes comes before it.
@@ -74,6 +76,25 @@ pub fn close_gaps(take pieces: List<Piece>) -> Closed {
 pub fn needs_repair(pieces: [Piece]) -> Bool {
   stretches(pieces)
     .any(((start, end)) => repair_for(pieces[..start], pieces, start, end) is not :keep)
+}
+
+// Whether one of the `links` stands outside all parentheses, or will once the gaps are closed.
+pub fn is_joined_by(condition: [Piece], links: [Str]) -> Bool {
+  claim if result { has_code(condition) }
+
+  if has_outer(condition, links) { return true }
+
+  var depth = 0, counted = 0
+  for (start, end) in stretches(condition) {
+    for piece in condition[counted..start] { depth += piece.depth_change() }
+    counted = start
+    had_link = condition[start..end].any(gap => ends_with(gap.lost_code(), links))
+    if depth > 0 or not had_link or not has_code(condition[..start]) { continue }
+    repair = repair_for(condition[..start], condition, start, end)
+    if repair is :restore(link) and link.spells_any(links) { return true }
+  }
+
+  false
 }
 
 // Each runs from a gap to the next piece of code, and may have more gaps in it.

@@ -1,14 +1,14 @@
 // Joins the expanded members of a group, leaving out the empty ones.
 
-import ./gaps { needs_repair }
+import ./gaps { is_joined_by, needs_repair }
 import ./keywords { alternations, completes_not, was_filter }
 import ./meaning { is_filter_word }
 import ./membership { has_empty_list }
 import ./nesting { enclose_nested }
 import ./outline { is_constant }
 import ./piece {
-  Piece, cargo, comments_of, ellipsis, gap_of, has_code, has_dropped_out, has_gap, has_outer,
-  is_empty, is_intact, last_code, space, starts_with_gap, symbol, word,
+  Piece, cargo, comments_of, ellipsis, gap_of, has_code, has_dropped_out, has_gap, is_empty,
+  is_intact, last_code, space, starts_with_gap, symbol, word,
 }
 import ./refusal { Refusal }
 
@@ -199,8 +199,8 @@ pub fn with_keyword(take keyword: List<Piece>, take body: List<Piece>) -> List<P
 fn needs_parentheses(keyword: Piece, body: [Piece]) -> Bool {
   (keyword.spells_any(["AND", "OR", "NOT"]) and not completes_not(body))
     or (keyword.spells_any(["WHERE", "HAVING", "ON"])
-      and has_outer(body, alternations)
-      and has_outer(enclose_nested(body), alternations))
+      and is_joined_by(body, alternations)
+      and is_joined_by(enclose_nested(body), alternations))
 }
 
 spec fn visible(pieces: [Piece]) -> [Piece] {

@@ -1,12 +1,13 @@
 // Keeps each nested condition whole beside an AND or a NOT, whichever fragment has that word.
 
+import ./gaps { is_joined_by }
 import ./keywords {
   alternations, awaits_and, awaits_condition, changes_clause, completes_not, connectives,
   final_condition, first_condition_end, is_clause_word, may_be_in_filter,
 }
 import ./piece {
-  Piece, cargo, ends_with, has_code, has_gap, has_outer, is_cargo, is_intact, last_code,
-  starts_with, starts_with_gap, symbol,
+  Piece, cargo, ends_with, has_code, has_gap, is_cargo, is_intact, last_code, starts_with,
+  starts_with_gap, symbol,
 }
 
 // Removes the edges of the blanks, once the text around them is complete. That's when it fills
@@ -45,7 +46,7 @@ fn enclose_first(edit pieces: List<Piece>, start: Int) {
 
   if operators_split_by(pieces[..start]) is some(operators) {
     end = start + first_condition_end(pieces[start..])
-    if has_outer(pieces[start..end], operators) and not completes_not(pieces[start..end]) {
+    if is_joined_by(pieces[start..end], operators) and not completes_not(pieces[start..end]) {
       // A BETWEEN that has lost its AND has to stay beside the gap, so that it's refused.
       enclose(edit pieces, start, if awaits_and(pieces[start..end]) { pieces.size } else { end })
       return
@@ -78,7 +79,7 @@ fn enclose_final(edit pieces: List<Piece>, start: Int, after: [Piece]) {
   (from, to) = final_condition(pieces[start..]) else return
   condition = pieces[start + from..start + to]
   is_partial = completes_not(condition) or awaits_condition(condition)
-  if has_outer(condition, alternations) and not is_partial and not awaits_and(condition) {
+  if is_joined_by(condition, alternations) and not is_partial and not awaits_and(condition) {
     enclose(edit pieces, start + from, start + to)
   }
 }
