@@ -30,6 +30,7 @@ None.
 - Filters that drop out of a write's subqueries and WITH queries count too, apart from a subquery in SET.
 - So do those that drop out of a join's ON, with or without the join. A filter that's left in an ON makes up only for those, and one in an outer join's ON only for an outer join's.
 - A filter counts wherever it was in the fragment that dropped out, as in `GROUP BY a HAVING n > :n`. A whole absent `JOIN … USING`, NATURAL JOIN, CROSS APPLY, LATERAL, START WITH, INTERSECT or EXCEPT counts as one too, and a whole UNION or `ON CONFLICT` doesn't.
+- A filter that goes with a whole WITH query or subquery counts as a WHERE's does, unless it goes with a join's ON. It doesn't count if that subquery was only assigned, selected, returned, sorted by or a limit, or was part of a whole absent statement, UNION or WHEN.
 - A MERGE or an `ON CONFLICT DO UPDATE` needs no WHERE, but is refused if it had filters and has lost them all. So is one with a WHEN that has lost all its own. The condition of a WHEN that only inserts is no filter.
 - Nothing outside a write's own WHERE makes up for a filter that's lost there. Nothing after its end makes up for one that's lost before, even in a WITH query that it doesn't use.
 - The first filter that stays also loses its AND, OR or XOR after an opening parenthesis or a WHEN, and in a nested fragment whose blank follows AND, OR or NOT in any fragment.

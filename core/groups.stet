@@ -2,6 +2,7 @@
 
 import ./gaps { is_joined_by, needs_repair }
 import ./keywords { alternations, completes_not, was_filter }
+import ./losses { may_have_loss }
 import ./meaning { is_filter_word }
 import ./membership { has_empty_list }
 import ./nesting { enclose_nested }
@@ -123,7 +124,10 @@ fn without_gaps(member: [Piece]) -> List<Piece> {
 fn marked_if_whole(take filter: List<Piece>) -> List<Piece> {
   claim if (old filter).has(:dropped_filter) { result == old filter }
 
-  is_in_doubt = filter.has(:dropped_filter) or needs_repair(filter) or has_empty_list(filter)
+  is_in_doubt = filter.has(:dropped_filter)
+    or may_have_loss(filter)
+    or needs_repair(filter)
+    or has_empty_list(filter)
   if not is_in_doubt and not is_constant(filter) { filter.push(:kept_filter) }
   filter
 }

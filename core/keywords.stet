@@ -40,6 +40,21 @@ pub fn was_filter(lost: [Piece]) -> Bool {
   false
 }
 
+// Whether there's a filter at any depth, even one that has dropped out.
+pub fn has_filter(pieces: [Piece]) -> Bool {
+  has_own_filter(pieces) or pieces.any(piece => has_own_filter(piece.lost_code()))
+}
+
+fn has_own_filter(pieces: [Piece]) -> Bool {
+  for at, piece in pieces {
+    if piece is :dropped_filter { return true }
+    if not piece.is_code() or is_qualified(pieces, at) { continue }
+    if begins_filter(pieces[at..]) and not awaits_expression(pieces[..at]) { return true }
+  }
+
+  false
+}
+
 // Some joins have a condition without an ON, and an INTERSECT or an EXCEPT only removes rows.
 fn begins_filter(lost: [Piece]) -> Bool {
   starts_with(lost, ["WHERE", "HAVING", "ON", "NATURAL", "LATERAL", "INTERSECT", "EXCEPT", "MINUS"])
@@ -179,6 +194,14 @@ pub fn is_expression(rest: [Piece]) -> Bool {
 // Whether a gap's code had an operator whose other operand is outside it.
 pub fn is_half_a_comparison(lost: [Piece]) -> Bool {
   starts_with_operator(first_words(lost)) or (awaits_expression(lost) and not changes_clause(lost))
+}
+
+// Whether a gap's code was a filtered subquery that came next in a list of tables, with no JOIN.
+pub fn was_listed_table(before: [Piece], lost: [Piece]) -> Bool {
+  starts_with(lost, [",", "("])
+    and lost.has(:dropped_filter)
+    and not was_filter(lost)
+    and not awaits_operand(before)
 }
 
 // Whether an operator follows the first word, which then isn't a keyword.

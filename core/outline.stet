@@ -1,6 +1,6 @@
 // Reduces a statement to the landmarks that show what it changes, and how that's filtered.
 
-import ./keywords { awaits_operand, is_half_a_comparison }
+import ./keywords { awaits_operand, is_half_a_comparison, was_listed_table }
 import ./piece { Piece, is_qualified, starts_with }
 
 pub type Mark =
@@ -103,8 +103,12 @@ fn mark_at(pieces: [Piece], at: Int) -> Mark? {
 fn seam_at(pieces: [Piece], at: Int) -> Mark? {
   claim if result is some(mark) { is_seam(mark) }
 
-  if pieces[at] is :dropped_filter and at > 0 and is_half_a_comparison(pieces[at - 1].lost_code()) {
-    return :lost_half
+  if pieces[at] is :dropped_filter and at > 0 {
+    lost = pieces[at - 1].lost_code()
+    if is_half_a_comparison(lost) { return :lost_half }
+
+    // Its comma would have ended an ON.
+    if was_listed_table(pieces[..at], lost) { return :boundary }
   }
 
   if not pieces[at].is_code() or is_qualified(pieces, at) { return none }

@@ -1,5 +1,6 @@
 // A statement as a flat list of pieces, before its placeholders have numbers.
 
+import ./keywords { has_filter }
 import ./scanner { Token }
 
 // A position in a list of values that's kept apart. Code that handles pieces never has a value,
@@ -24,12 +25,13 @@ pub fn word(text: Str) -> Piece { :token(Token { kind: :word, text }) }
 pub fn symbol(text: Str) -> Piece { :token(Token { kind: :symbol, text }) }
 
 // The gap that `pieces` leave by dropping out. It omits what's in parentheses or after a dot, so
-// any keyword in it is one of the statement around it.
+// any keyword in it is one of the statement around it. Parentheses that had a filter in them leave
+// a `dropped_filter` after their `(`.
 pub fn gap_of(pieces: [Piece]) -> Piece {
   claim result is :gap(_)
   claim if pieces is [first, ..] and first.is_code() { result.lost_code().first() == first }
 
-  var code = List<Piece>(), depth = 0
+  var code = List<Piece>(), depth = 0, open_at = 0
   for at, piece in pieces {
     invariant if at == 0 {
       depth == 0 and code.is_empty()
@@ -38,6 +40,7 @@ pub fn gap_of(pieces: [Piece]) -> Piece {
     }
 
     if depth == 0 {
+      open_at = at
       code.extend(piece.lost_code())
       if piece.is_code() {
         code.push(if is_qualified(pieces, at) { ellipsis() } else { piece })
@@ -45,6 +48,7 @@ pub fn gap_of(pieces: [Piece]) -> Piece {
     }
 
     depth += piece.depth_change()
+    if depth == 0 and has_filter(pieces[open_at..at]) { code.push(:dropped_filter) }
   }
 
   :gap(code)

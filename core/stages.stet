@@ -5,6 +5,7 @@ import ./expansion { expand }
 import ./gaps { Closed, close_gaps }
 import ./guard { has_unfiltered_write }
 import ./lists { stray_in_lists }
+import ./losses { record_losses }
 import ./membership { write_empty_lists }
 import ./nesting { enclose_nested }
 import ./outline { outline_of }
@@ -20,7 +21,7 @@ pub fn checked_pieces<T: Owned + Copy>(
   allow_unfiltered: Bool,
 ) -> (List<Piece>, List<T>) {
   var values = List<T>()
-  flat = enclose_nested(expand(node, dialect, edit values))
+  flat = record_losses(enclose_nested(expand(node, dialect, edit values)))
   if has_dropped_out(flat) { fail Refusal.empty_statement }
   Closed { pieces: closed, refusal: objection } = close_gaps(flat)
   if has_dropped_out(closed) { fail Refusal.empty_statement }  // It may have lost a lone AND.

@@ -66,6 +66,7 @@ const places_that_choose_rows: [Place] = [
   ("DELETE FROM t WHERE id IN (SELECT id FROM w :f)", "CROSS JOIN (:q) v UNION SELECT 1"),
   ("DELETE FROM t WHERE id IN (SELECT id FROM w :f)", "CROSS JOIN unnest(ARRAY(:q)) v FOR UPDATE"),
   ("DELETE FROM t WHERE id IN (SELECT id FROM :f w)", "(:q) v,"),
+  ("DELETE FROM t WHERE id IN (SELECT DISTINCT (id) FROM w :f)", ", (:q) v"),
   ("DELETE FROM t WHERE id :f", "IN (:q)"),
 ]
 

@@ -1,0 +1,76 @@
+// Records the lost filters that a fragment couldn't tell by itself, as it dropped out. They only
+// show from the code around its gap.
+
+import ./keywords { verbs }
+import ./nesting { is_alike }
+import ./piece { Piece, is_qualified, starts_with }
+
+pub fn record_losses(take pieces: List<Piece>) -> List<Piece> {
+  claim is_alike(result, old pieces)
+
+  losses = Set.of(lost_subqueries(pieces))
+  if losses.is_empty() { return pieces }
+
+  var recorded = List<Piece>()
+  for at, piece in take pieces {
+    invariant is_alike(recorded, (old pieces)[..at])
+
+    recorded.push(piece)
+    if losses.has(at) { recorded.push(:dropped_filter) }
+  }
+
+  recorded
+}
+
+// Whether there may be one to record, once the rest of the statement is known.
+pub fn may_have_loss(pieces: [Piece]) -> Bool {
+  pieces.any(piece => piece.lost_code().has(:dropped_filter))
+}
+
+// The positions of the gaps that had a filter in a subquery that chose rows.
+fn lost_subqueries(pieces: [Piece]) -> List<Int> {
+  if not may_have_loss(pieces) { return [] }
+
+  // The clauses are read as they were written, with nothing left out.
+  var found = List<Int>(), chooses_rows = false, outer = List<Bool>(), before = ""
+  for at, piece in pieces {
+    if piece.spells("(") { outer.push(chooses_rows) }
+    if piece.spells(")") {
+      chooses_rows = outer.pop() else panic("the scanner has paired every parenthesis")
+    }
+
+    written = if piece.is_code() { pieces[at..at + 1] } else { piece.lost_code() }
+    own = own_size(written)
+    for position, part in written {
+      if part is :dropped_filter and position < own and chooses_rows { found.push(at) }
+      word: Text = if is_qualified(pieces, at) { "" } else { part.capitals() }
+      chooses_rows = chooses_rows_after(before, word) else chooses_rows
+      before = word
+    }
+  }
+
+  found
+}
+
+// How much of a gap's code was part of the query around it. A whole other query has filters of its
+// own, and so does a whole WHEN of a MERGE.
+fn own_size(lost: [Piece]) -> Int {
+  end = lost.find_where(
+    piece => piece.spells_any(verbs) or piece.spells_any(["INSERT", "MERGE", "UNION", "WHEN"])
+  ) else return lost.size
+
+  if starts_with(lost, ["WITH", "(", ";"]) { 0 } else { end }
+}
+
+// A subquery chooses rows as a WITH query, as a table or in a condition. Elsewhere it only computes
+// a value. Returns none if the word begins no clause.
+fn chooses_rows_after(before: Str, word: Str) -> Bool? {
+  match word {
+    "FROM" | "ON" if before == "DISTINCT" => none
+    "WITH" | "WHERE" | "HAVING" | "ON" => true
+    "UPDATE" | "FROM" | "USING" | "JOIN" | "STRAIGHT_JOIN" | "APPLY" => true
+    "SELECT" | "SET" | "VALUES" | "RETURNING" | "OUTPUT" | ";" => false
+    "BY" | "LIMIT" | "OFFSET" | "FETCH" => false
+    else => none
+  }
+}
