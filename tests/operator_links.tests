@@ -1,7 +1,7 @@
 // MySQL has `&&` for AND, and `||` for OR.
 
-import fragments { Refusal, sequence, sql }
-import ./helpers { absent, shown, with_x }
+import fragments { Dialect, Fragment, Refusal, all_of, nested, optional_nested, sequence, sql }
+import ./helpers { absent, outcome, shown, with_x }
 
 test "a filter that's written with && counts as lost" {
   joined = sequence<Int>([sql("DELETE t FROM t, u WHERE t.id = u.id"), absent("&& u.k = :x")])
@@ -12,4 +12,91 @@ test "a filter that's written with && counts as lost" {
   trailing =
     sequence<Int>([sql("DELETE t FROM t, u WHERE"), absent("u.k = :x &&"), sql("t.id = u.id")])
   expect shown(trailing, :mysql) fails Refusal.unfiltered_write
+}
+
+test "other databases have other uses for && and ||" {
+  dialect = each(Dialect.postgres, :sqlite, :sql_server, :oracle)
+  parts: List<Fragment<Int>> = [
+    sql("UPDATE t SET a = b"),
+    absent("|| :x"),
+    sql("WHERE tags && wanted"),
+    absent("&& :x"),
+  ]
+
+  expect shown(sequence(parts), dialect) == "UPDATE t SET a = b WHERE tags && wanted []"
+}
+
+test "an empty list under a NOT isn't made up for across a &&" {
+  deletion = with_x("DELETE FROM t WHERE NOT (a = :x && id IN ())", 1)
+  expect shown(deletion, :mysql) fails Refusal.unfiltered_write
+}
+
+// The test below draws chains of filters, with their links written in every way.
+
+table Link  | alone: Literal | after: Literal | before: Literal {
+  and_word  | "AND"          | ":f AND"       | "AND :f"
+  or_word   | "OR"           | ":f OR"        | "OR :f"
+  and_signs | "&&"           | ":f &&"        | "&& :f"
+  or_signs  | "||"           | ":f ||"        | "|| :f"
+}
+
+type Filter = with_value | only_joining | gone | subquery_with_loss
+
+// Whether the link to the next filter is in this one's fragment, in the next one's or in neither.
+type Side = with_this | with_next | between
+
+data Entry { filter: Filter, link: Link, side: Side }
+type Entries = List<Entry> where 2 <= it.size <= 4
+
+fn Filter.fragment(self, link: Link) -> Fragment<Int> {
+  match self {
+    :with_value => with_x("t.owner = :x", 7)
+    :only_joining => sql("t.id = u.id")
+    :gone => absent("u.k = :x")
+    :subquery_with_loss => sql("id IN (SELECT id FROM v WHERE v.a = t.a :f)", [
+      nested("f", sequence([around(link.before, absent("k = :x"))])),
+    ])
+  }
+}
+
+fn around(text: Literal, filter: Fragment<Int>) -> Fragment<Int> {
+  sql(text, [optional_nested("f", filter)])
+}
+
+fn chain_of(entries: [Entry]) -> Fragment<Int> {
+  var parts = List<Fragment<Int>>()
+  for at, entry in entries {
+    var part = entry.filter.fragment(entry.link)
+    if at > 0 and entries[at - 1].side == :with_next {
+      part = around(entries[at - 1].link.before, part)
+    }
+
+    has_next = at < entries.size - 1
+    if has_next and entry.side == :with_this { part = around(entry.link.after, part) }
+    parts.push(part)
+    if has_next and entry.side == :between { parts.push(sql(entry.link.alone)) }
+  }
+
+  sequence(parts)
+}
+
+test "a write is refused as unfiltered just if it has lost all its filters, however they're linked" (
+  entries: Entries,
+) {
+  text: Literal = each(
+    "DELETE t FROM t, u WHERE :f",
+    "UPDATE t JOIN u ON :f SET a = 1 WHERE old",
+    "DELETE FROM t WHERE id IN (SELECT id FROM u WHERE :f) LIMIT 5",
+  )
+
+  write = sql(text, [nested("f", chain_of(entries))])
+  is_unfiltered = outcome(write, :mysql) == "{Refusal.unfiltered_write}"
+  has_lost = entries.any(entry => entry.filter is :gone | :subquery_with_loss)
+  expect is_unfiltered == (has_lost and not entries.any(entry => entry.filter == :with_value))
+}
+
+test "a member of a group is no filter once it has lost the one beside its &&" {
+  member = sequence<Int>([absent("u.k = :x"), sql("&& t.id = u.id")])
+  deletion = sequence<Int>([sql("DELETE t FROM t, u WHERE"), all_of([member])])
+  expect shown(deletion, :mysql) fails Refusal.unfiltered_write
 }
