@@ -23,7 +23,8 @@ None.
 - Once a filter has dropped out of a write, another has to be left: a member of an AND or OR group, a bound value in a condition, or an empty `IN`. Other handwritten text may only join tables, so `WHERE expired` followed by a dropped `AND` is refused. Put both in `all_of`.
 - A member of a group needs no value to count, so `t.id = u.id` in an `all_of` is a filter.
 - A condition that has lost a filter, with none inside it to make up for that, doesn't make up for any other.
-- BETWEEN's AND separates no conditions, and nor do MySQL's `&&` and `||`. Those in one argument of a function, or one part of a CASE, are separate only from each other.
+- BETWEEN's AND separates no conditions. Those in one argument of a function, or one part of a CASE, are separate only from each other.
+- A filter that drops out beside MySQL's `&&` or `||` counts as lost, as it does beside AND or OR. Those signs separate conditions only in a statement where one of them has dropped out with its filter.
 - A condition gets the filters of the subqueries in its own conditions and FROMs. It gets none from one that's outer-joined, selected, sorted by or in a WITH.
 - A write in a WITH is around the WITH queries before it, and an upsert is around its SELECT. Neither makes up for a filter that's lost in the query that reads its results.
 - A value in a LIMIT, OFFSET, FETCH, GROUP BY, ORDER BY or RETURNING is no filter. One in a clause that the package doesn't know is taken for part of the WHERE before it.

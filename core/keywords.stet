@@ -1,16 +1,19 @@
 // The few keywords that show where a condition begins and ends.
 
 import ./meaning { is_filter_word }
-import ./piece { Piece, ends_with, is_qualified, last_code, starts_with }
+import ./piece { Piece, begins_or_ends_with, ends_with, is_qualified, last_code, starts_with }
 
 pub const connectives: [Str] = ["AND", "OR", "XOR"]
 pub const alternations: [Str] = ["OR", "XOR"]
 pub const verbs: [Str] = ["SELECT", "UPDATE", "DELETE"]
 pub const filter_keywords: [Str] = ["WHERE", "HAVING", "ON"]
 
+// MySQL's AND and OR. They show that a filter is lost, but are never removed or put back.
+pub const link_signs: [Str] = ["&&", "||"]
+
 const operators: [Str] = [
-  "=", "<", ">", "!", "+", "-", "*", "/", "%", "|", "&", "~", ".", "::", "IS", "IN", "LIKE",
-  "ILIKE", "BETWEEN", "COLLATE",
+  "=", "<", ">", "!", "+", "-", "*", "/", "%", "|", "&", "||", "&&", "~", ".", "::", "IS", "IN",
+  "LIKE", "ILIKE", "BETWEEN", "COLLATE",
 ]
 
 // None of these can be part of a condition, outside its parentheses.
@@ -29,7 +32,7 @@ pub fn changes_clause(lost: [Piece]) -> Bool {
 pub fn was_filter(lost: [Piece]) -> Bool {
   claim if lost is [:token(first), ..] and is_filter_word(first) { result }
 
-  if starts_with(lost, connectives) or ends_with(lost, connectives) { return true }
+  if begins_or_ends_with(lost, connectives) or begins_or_ends_with(lost, link_signs) { return true }
 
   // A filter's keyword may be anywhere in the gap, until another statement begins there.
   for at, piece in lost {
@@ -193,7 +196,8 @@ pub fn is_expression(rest: [Piece]) -> Bool {
 
 // Whether a gap's code had an operator whose other operand is outside it.
 pub fn is_half_a_comparison(lost: [Piece]) -> Bool {
-  starts_with_operator(first_words(lost)) or (awaits_expression(lost) and not changes_clause(lost))
+  (starts_with_operator(first_words(lost)) and not starts_with(lost, link_signs))
+    or (awaits_expression(lost) and not ends_with(lost, link_signs) and not changes_clause(lost))
 }
 
 // Whether a gap's code was a filtered subquery that came next in a list of tables, with no JOIN.

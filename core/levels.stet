@@ -54,7 +54,7 @@ fn is_name(pieces: [Piece], at: Int) -> Bool {
     "END" => awaits_operand(before)
     "RETURN" | "RETURNING" => awaits_operand(before)
       or ends_with(before, ["FROM"])
-      or starts_with(pieces[at + 1..], ["AND", "OR", "XOR", "IS", "IN", "=", "<", ">", "|"])
+      or starts_with(pieces[at + 1..], ["AND", "OR", "XOR", "IS", "IN", "=", "<", ">", "|", "||"])
 
     // What's before these doesn't settle it, as in `RETURNING * LIMIT 1`.
     "LIMIT" | "OFFSET" | "FETCH" | "QUALIFY" => (awaits_operand(before)

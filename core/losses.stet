@@ -1,14 +1,15 @@
 // Records the lost filters that a fragment couldn't tell by itself, as it dropped out. They only
 // show from the code around its gap.
 
-import ./keywords { verbs }
+import ./gaps { stretches }
+import ./keywords { awaits_condition, connectives, ends_condition, link_signs, verbs }
 import ./nesting { is_alike }
-import ./piece { Piece, is_qualified, starts_with }
+import ./piece { Piece, ends_with, has_code, is_qualified, starts_with }
 
 pub fn record_losses(take pieces: List<Piece>) -> List<Piece> {
   claim is_alike(result, old pieces)
 
-  losses = Set.of(lost_subqueries(pieces))
+  losses = Set.of(lost_operands(pieces) + lost_subqueries(pieces))
   if losses.is_empty() { return pieces }
 
   var recorded = List<Piece>()
@@ -24,12 +25,33 @@ pub fn record_losses(take pieces: List<Piece>) -> List<Piece> {
 
 // Whether there may be one to record, once the rest of the statement is known.
 pub fn may_have_loss(pieces: [Piece]) -> Bool {
+  has_filtered_gap(pieces) or not lost_operands(pieces).is_empty()
+}
+
+// The ends of the gaps that leave a handwritten `&&` or `||` with no condition on one side.
+fn lost_operands(pieces: [Piece]) -> List<Int> {
+  var found = List<Int>()
+  for (start, end) in stretches(pieces) {
+    (before, after) = (pieces[..start], pieces[end..])
+    lacks_left = starts_with(after, link_signs)
+      and (awaits_condition(before) or ends_with(before, ["(", "WHEN"]) or not has_code(before))
+    lacks_right = ends_with(before, link_signs)
+      and (ends_condition(after)
+        or starts_with(after, connectives)
+        or starts_with(after, link_signs))
+    if lacks_left or lacks_right { found.push(end - 1) }
+  }
+
+  found
+}
+
+fn has_filtered_gap(pieces: [Piece]) -> Bool {
   pieces.any(piece => piece.lost_code().has(:dropped_filter))
 }
 
 // The positions of the gaps that had a filter in a subquery that chose rows.
 fn lost_subqueries(pieces: [Piece]) -> List<Int> {
-  if not may_have_loss(pieces) { return [] }
+  if not has_filtered_gap(pieces) { return [] }
 
   // The clauses are read as they were written, with nothing left out.
   var found = List<Int>(), chooses_rows = false, outer = List<Bool>(), before = ""

@@ -1,7 +1,7 @@
 // Reduces a statement to the landmarks that show what it changes, and how that's filtered.
 
-import ./keywords { awaits_operand, is_half_a_comparison, was_listed_table }
-import ./piece { Piece, is_qualified, starts_with }
+import ./keywords { awaits_operand, is_half_a_comparison, link_signs, was_listed_table }
+import ./piece { Piece, begins_or_ends_with, is_qualified, starts_with }
 
 pub type Mark =
   | open
@@ -39,6 +39,10 @@ pub fn outline_of(pieces: [Piece]) -> List<Mark> {
   claim result.filter(mark => not is_seam(mark))
     == range_list(0, pieces.size).flat_map(at => unless_seam(mark_at(pieces, at)))
 
+  // A write that has lost a filter with its `&&` is judged as it would be with AND. Any other gets
+  // the stricter reading, in which `NOT (a = :a && id IN ())` has no separate filter.
+  are_signs_links = pieces.any(piece => begins_or_ends_with(piece.lost_code(), link_signs))
+
   var marks = List<Mark>()
   for at, piece in pieces {
     invariant marks.filter(mark => not is_seam(mark))
@@ -47,6 +51,7 @@ pub fn outline_of(pieces: [Piece]) -> List<Mark> {
     spec landmarks = marks.filter(mark => not is_seam(mark))
     if piece is :gap(lost) { marks.append(joins_in(lost)) }
     if seam_at(pieces, at) is some(seam) { marks.push(seam) }
+    if are_signs_links and piece.spells_any(link_signs) { marks.push(:connective) }
 
     // Those only add seams.
     prove marks.filter(mark => not is_seam(mark)) == landmarks

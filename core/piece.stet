@@ -114,6 +114,10 @@ pub fn ends_with(pieces: [Piece], texts: [Str]) -> Bool {
   last_code(pieces) is some(at) and pieces[at].spells_any(texts) and not is_qualified(pieces, at)
 }
 
+pub fn begins_or_ends_with(pieces: [Piece], texts: [Str]) -> Bool {
+  starts_with(pieces, texts) or ends_with(pieces, texts)
+}
+
 pub fn has_gap(pieces: [Piece]) -> Bool { pieces.any(piece => piece is :gap(_)) }
 
 pub fn has_code(pieces: [Piece]) -> Bool { pieces.any(piece => piece.is_code()) }

@@ -94,6 +94,9 @@ fn first_token(rest: [u8], dialect: Dialect, follows_word: Bool) -> (Kind, Int) 
   if is_native_placeholder(rest, dialect) { fail :native_placeholder }
   if is_word_byte(rest[0]) { return (:word, word_size(rest)) }
 
+  // Only MySQL links conditions with these, so only there is each a token.
+  if dialect == :mysql and rest is ['&', '&', ..] | ['|', '|', ..] { return (:symbol, 2) }
+
   // Neither the cast in `x::int` nor the slice in `xs[low:high]` is a blank.
   if rest.starts_with("::") { return (:symbol, 2) }
   is_slice = follows_word and dialect == :postgres

@@ -1,6 +1,8 @@
 // MySQL has `&&` for AND, and `||` for OR.
 
-import fragments { Dialect, Fragment, Refusal, all_of, nested, optional_nested, sequence, sql }
+import fragments {
+  Dialect, Fragment, Refusal, all_of, nested, optional_nested, sequence, sql, value,
+}
 import ./helpers { absent, outcome, shown, with_x }
 
 test "a filter that's written with && counts as lost" {
@@ -31,6 +33,13 @@ test "an empty list under a NOT isn't made up for across a &&" {
   expect shown(deletion, :mysql) fails Refusal.unfiltered_write
 }
 
+test "a && separates conditions only once a filter has dropped out with one" {
+  text: Literal = "DELETE FROM t WHERE owner = :o && id IN (SELECT id FROM v WHERE old :f)"
+  deletion = sql(text, [value("o", 7), nested("f", sequence([absent("AND k = :x")]))])
+  expect shown(deletion, :mysql) fails Refusal.unfiltered_write
+  expect shown(sequence([deletion, absent("&& j = :x")]), :mysql) succeeds
+}
+
 // The test below draws chains of filters, with their links written in every way.
 
 table Link  | alone: Literal | after: Literal | before: Literal {
@@ -48,13 +57,13 @@ type Side = with_this | with_next | between
 data Entry { filter: Filter, link: Link, side: Side }
 type Entries = List<Entry> where 2 <= it.size <= 4
 
-fn Filter.fragment(self, link: Link) -> Fragment<Int> {
+fn Filter.fragment(self) -> Fragment<Int> {
   match self {
     :with_value => with_x("t.owner = :x", 7)
     :only_joining => sql("t.id = u.id")
     :gone => absent("u.k = :x")
     :subquery_with_loss => sql("id IN (SELECT id FROM v WHERE v.a = t.a :f)", [
-      nested("f", sequence([around(link.before, absent("k = :x"))])),
+      nested("f", sequence([absent("&& k = :x")])),
     ])
   }
 }
@@ -66,7 +75,7 @@ fn around(text: Literal, filter: Fragment<Int>) -> Fragment<Int> {
 fn chain_of(entries: [Entry]) -> Fragment<Int> {
   var parts = List<Fragment<Int>>()
   for at, entry in entries {
-    var part = entry.filter.fragment(entry.link)
+    var part = entry.filter.fragment()
     if at > 0 and entries[at - 1].side == :with_next {
       part = around(entries[at - 1].link.before, part)
     }
@@ -78,6 +87,29 @@ fn chain_of(entries: [Entry]) -> Fragment<Int> {
   }
 
   sequence(parts)
+}
+
+// Whether there's a link between two filters that stay, given the entries from the first up to the
+// second. A word that was on both sides of what's absent is put back, and a sign isn't.
+fn keeps_link(span: [Entry]) -> Bool {
+  (first, last) = (span[0], span[span.size - 1])
+  first.side != :with_next
+    or last.side != :with_this
+    or span.any(entry => entry.side == :between)
+    or (first.link == last.link and first.link is :and_word | :or_word)
+}
+
+// The filters that stay, in their separate conditions.
+fn conditions_of(entries: [Entry]) -> List<List<Filter>> {
+  var conditions = List<List<Filter>>(), previous: Int? = none
+  for at, entry in entries {
+    if entry.filter == :gone { continue }
+    if previous.map(start => keeps_link(entries[start..at])) else true { conditions.push([]) }
+    conditions[conditions.size - 1].push(entry.filter)
+    previous = at
+  }
+
+  conditions
 }
 
 test "a write is refused as unfiltered just if it has lost all its filters, however they're linked" (
@@ -92,7 +124,13 @@ test "a write is refused as unfiltered just if it has lost all its filters, howe
   write = sql(text, [nested("f", chain_of(entries))])
   is_unfiltered = outcome(write, :mysql) == "{Refusal.unfiltered_write}"
   has_lost = entries.any(entry => entry.filter is :gone | :subquery_with_loss)
-  expect is_unfiltered == (has_lost and not entries.any(entry => entry.filter == :with_value))
+  has_lost_in_subquery = entries.any(entry => entry.filter == :subquery_with_loss)
+  has_value = conditions_of(entries)
+    .any(filters => filters.has(:with_value) and not filters.has(:subquery_with_loss))
+
+  // A filter in an ON doesn't make up for one in a subquery's WHERE.
+  is_made_up = has_value and not (has_lost_in_subquery and text.contains(" ON "))
+  expect is_unfiltered == (has_lost and not is_made_up)
 }
 
 test "a member of a group is no filter once it has lost the one beside its &&" {
