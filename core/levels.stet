@@ -1,7 +1,7 @@
 // Reads a statement as words, one level of brackets at a time, to show where one blank is in it.
 
 import ./keywords { awaits_operand, ends_condition }
-import ./piece { Piece, ends_with, is_qualified, last_code, starts_with }
+import ./piece { Piece, ends_with, is_qualified, starts_with }
 
 // No piece is spelled as any of these, since they have small letters.
 pub const blank: Str = "blank"
@@ -48,7 +48,6 @@ fn is_name(pieces: [Piece], at: Int) -> Bool {
   :token(token) = pieces[at] else return false
   if token.kind != :word { return false }
   before = pieces[..at]
-  if ends_in_decimal_point(before) { return false }
   if is_qualified(pieces, at) or ends_with(before, ["AS"]) { return true }
   match token.text.upper_ascii() {
     "END" => awaits_operand(before)
@@ -62,13 +61,6 @@ fn is_name(pieces: [Piece], at: Int) -> Bool {
       and not ends_condition(pieces[at..])
     else => false
   }
-}
-
-fn ends_in_decimal_point(pieces: [Piece]) -> Bool {
-  last = last_code(pieces) else return false
-  pieces[..last + 1] is [.., :token(number), dot]
-    and dot.spells(".")
-    and number.text.bytes.all(b => b.is_digit())
 }
 
 // Returns none if a bracket isn't closed, since that would hide the rest.

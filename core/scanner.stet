@@ -92,7 +92,10 @@ fn first_token(rest: [u8], dialect: Dialect, follows_word: Bool) -> (Kind, Int) 
   if comment_size(rest, dialect) is some(size) { return (:comment, size) }
   if quoted_size(rest, dialect) is some(size) { return (:quoted, size) }
   if is_native_placeholder(rest, dialect) { fail :native_placeholder }
-  if is_word_byte(rest[0]) { return (:word, word_size(rest)) }
+  if is_word_byte(rest[0]) {
+    size = word_size(rest)
+    return (:word, if ends_in_point(rest[..size], rest[size..]) { size + 1 } else { size })
+  }
 
   // Only MySQL links conditions with these, so only there is each a token.
   if dialect == :mysql and rest is ['&', '&', ..] | ['|', '|', ..] { return (:symbol, 2) }
@@ -113,6 +116,15 @@ fn starts_name(b: u8) -> Bool { b.is_letter() or b == '_' or b >= 0x80 }
 fn is_word_byte(b: u8) -> Bool { starts_name(b) or b.is_digit() or b == '$' }
 
 fn word_size(rest: [u8]) -> Int { rest.find_where(b => not is_word_byte(b)) else rest.size }
+
+// The point of `0.` is part of the number, or it would qualify the next word as `t.` does.
+fn ends_in_point(word: [u8], after: [u8]) -> Bool {
+  goes_on = after is [_, '0'..='9', ..] | [_, 'e' | 'E', '0'..='9' | '+' | '-', ..]
+  after is ['.', ..]
+    and not goes_on
+    and word is ['0'..='9', ..]
+    and word.all(b => b.is_digit() or b == '_')
+}
 
 fn is_native_placeholder(rest: [u8], dialect: Dialect) -> Bool {
   match (dialect, rest) {
