@@ -1,7 +1,7 @@
 // OFFSET begins a clause whose values are no filters, but it can be a name too.
 
-import fragments { Refusal, nested, sequence, sql, value }
-import ./helpers { absent, shown, with_x }
+import fragments { Dialect, Refusal, nested, sequence, sql, value }
+import ./helpers { absent, outcome, shown, with_x }
 
 test "a value in an OFFSET is no filter, even in a CAST or a function" {
   (text, offset): (Literal, Str) = each(
@@ -14,4 +14,70 @@ test "a value in an OFFSET is no filter, even in a CAST or a function" {
   expect shown(deletion) fails Refusal.unfiltered_write
   expect shown(sequence([deletion, with_x("AND owner = :x", 7)]))
     == "DELETE FROM t WHERE id IN (SELECT id FROM t WHERE 1 = 1 OFFSET {offset}) AND owner = $2 [0, 7]"
+}
+
+const amounts: [Literal] = [
+  "CAST(:x AS int)",
+  "mod(:x, 10)",
+  "app.skipped(:x)",
+  `"skipped"(:x)`,
+  "page * :x",
+  "'5'::int + :x",
+  "CASE WHEN :x > 0 THEN 1 END",
+  "+:x",
+  "- -:x",
+  "(SELECT n FROM v WHERE k = :x)",
+  "/* why */ abs(:x) ROWS",
+]
+
+// Each is left of a query's filters, before the OFFSET.
+const remains: [Literal] = [
+  "WHERE 1 = 1",
+  "WHERE u.a = t.a",
+  "WHERE a IS NOT NULL",
+  "WHERE a = 'b'",
+  "WHERE a IN (1)",
+  "WHERE a = b[1]",
+  "WHERE a = u.zone",
+  "GROUP BY id HAVING count(*) > 0.",
+  "JOIN v ON u.a = v.a",
+]
+
+fn outcome_with(start: Literal, amount: Literal) -> Text {
+  query = sequence<Int>([sql(start), absent("AND a = :x"), sql("offset"), with_x(amount, 3)])
+  outcome(sql("DELETE FROM t WHERE id IN (SELECT id FROM u :f)", [nested("f", query)]))
+}
+
+test "no value in an OFFSET is a filter, whatever is around it" {
+  expect outcome_with(each(remains), each(amounts)) == "{Refusal.unfiltered_write}"
+}
+
+test "nor is one in a call, after a keyword that's stray or a column that's named like one" {
+  start: Literal = each("WHERE", "WHERE 1 = 1 AND", "WHERE a = zone")
+  expect outcome_with(start, "coalesce(:x, 0)") == "{Refusal.unfiltered_write}"
+}
+
+test "a column or a table named offset is treated like any other" {
+  text: Literal = each(
+    "DELETE FROM t WHERE :c GLOB :k :f",
+    "DELETE FROM t WHERE :c REGEXP (:k) :f",
+    "DELETE FROM t WHERE :c + 1 = :k :f",
+    "DELETE FROM t WHERE :c IN (:k) :f",
+    "DELETE FROM t WHERE :c NOT IN (:k) :f",
+    "DELETE FROM t WHERE :c AND (a = :k) :f",
+    "DELETE FROM t WHERE a DIV :c - 1 = :k :f",
+    "DELETE FROM t WHERE a ^ :c + 1 = :k :f",
+    "DELETE FROM t WHERE a + INTERVAL :c DAY < :k :f",
+    "DELETE FROM t WHERE a AT TIME ZONE :c + b < :k :f",
+    "DELETE FROM t WHERE a IS DISTINCT FROM :c - :k :f",
+    "DELETE FROM t WHERE CASE WHEN a THEN :c ELSE (b) END = :k :f",
+    "DELETE t FROM t JOIN :c o ON a = :k :f WHERE old",
+    "UPDATE t SET a = :c FROM (u JOIN v ON a = :k :f) WHERE old",
+  )
+
+  lost = nested("f", sequence([absent("AND a = :x")]))
+  dialect = each(Dialect.all)
+  plain = shown(sql(text, [lost, value("k", 3), nested("c", sql("plain"))]), dialect)
+  expect shown(sql(text, [lost, value("k", 3), nested("c", sql("offset"))]), dialect)
+    == plain.replace("plain", "offset")
 }
