@@ -28,6 +28,7 @@ None.
 - A condition gets the filters of the subqueries in its own conditions and FROMs. It gets none from one that's outer-joined, selected, sorted by or in a WITH.
 - A write in a WITH is around the WITH queries before it, and an upsert is around its SELECT. Neither makes up for a filter that's lost in the query that reads its results.
 - A value in a LIMIT, OFFSET, FETCH, GROUP BY, ORDER BY or RETURNING is no filter. One in a clause that the package doesn't know is taken for part of the WHERE before it.
+- Where a name could come next, as after an operator or an unqualified column named `zone` or `match`, OFFSET is taken for a column unless a value, a number, a parenthesis or a function's call follows.
 - Filters that drop out of a write's subqueries and WITH queries count too, apart from a subquery in SET.
 - So do those that drop out of a join's ON, with or without the join. A filter that's left in an ON makes up only for those, and one in an outer join's ON only for an outer join's.
 - A filter counts wherever it was in the fragment that dropped out, as in `GROUP BY a HAVING n > :n`. A whole absent `JOIN … USING`, NATURAL JOIN, CROSS APPLY, LATERAL, START WITH, INTERSECT or EXCEPT counts as one too, and a whole UNION or `ON CONFLICT` doesn't.

@@ -244,6 +244,29 @@ pub fn awaits_operand(pieces: [Piece]) -> Bool {
     or ends_with(pieces, ["(", "[", ",", "SELECT", "BY", "AS", "CASE", "WHEN", "THEN", "ELSE"])
 }
 
+// A name can follow these too, though some of them may be names themselves.
+const before_name: [Str] = [
+  "@", "#", "?", "^", "DIV", "MOD", "GLOB", "MATCH", "REGEXP", "RLIKE", "TO", "ESCAPE", "ZONE",
+  "INTERVAL", "BINARY", "PRIOR", "FROM", "INTO", "SET",
+]
+
+pub fn may_await_name(pieces: [Piece]) -> Bool {
+  awaits_operand(pieces) or ends_with(pieces, clause_words) or ends_with(pieces, before_name)
+}
+
+// Whether the OFFSET at `at` begins a clause, and isn't a column or a table.
+pub fn is_offset_clause(pieces: [Piece], at: Int) -> Bool {
+  after = pieces[at + 1..]
+  if not may_await_name(pieces[..at]) {
+    return ends_condition(pieces[at..]) or starts_with(after, ["+", "-", "~"])
+  }
+
+  // No name is followed by a function's call.
+  first_words(after) is [_, "(", ..]
+    and ends_condition(pieces[at..])
+    and not (starts_with(after, before_name) or ends_condition(after))
+}
+
 // Whether `pieces` end inside a BETWEEN, before its own AND.
 pub fn awaits_and(pieces: [Piece]) -> Bool {
   var depth = 0, cases = 0

@@ -1,6 +1,8 @@
 // Reduces a statement to the landmarks that show what it changes, and how that's filtered.
 
-import ./keywords { awaits_operand, is_half_a_comparison, link_signs, was_listed_table }
+import ./keywords {
+  awaits_operand, is_half_a_comparison, is_offset_clause, link_signs, was_listed_table,
+}
 import ./piece { Piece, begins_or_ends_with, is_qualified, starts_with }
 
 pub type Mark =
@@ -95,6 +97,8 @@ fn mark_at(pieces: [Piece], at: Int) -> Mark? {
       :quoted => if token.text.starts_with("'") { none } else { :name }
       :symbol => symbol_mark(token.text)
       :word if token.text.bytes is ['0'..='9', ..] => none
+      :word if token.text.upper_ascii() == "OFFSET" and is_offset_clause(pieces, at) =>
+        :other_clause
       :word => word_mark(
         spelling(pieces[..at].last_where(other => other.is_code())),
         token.text.upper_ascii(),
@@ -188,7 +192,8 @@ fn word_mark(before: Str, word: Str, after: Str) -> Mark? {
     "LIMIT" if after is "=" | "<" | ">" | "!" | "IS" | "IN" | "AND" | "OR" => :name
     "LIMIT" | "FETCH" | "RETURNING" => :other_clause
     "AND" | "OR" | "NOT" | "TRUE" => none
-    "OFFSET" if after.bytes is ['(' | '0'..='9', ..] => :other_clause  // Or else it's a column.
+    // Even where a name could be.
+    "OFFSET" if after.bytes is ['(' | '0'..='9', ..] => :other_clause
     else => join_mark(before, word) else :name
   }
 }
