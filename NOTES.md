@@ -39,7 +39,7 @@ None.
 - If one of two WHEREs or HAVINGs in a row is absent, they're alternatives, and the filters after them join the one that stays.
 - An absent filter with the same AND or OR on both sides leaves one between its neighbors, which get parentheses just as if it were written there.
 - A handwritten AND or OR whose filter is absent passes to a next filter that has none, and is refused as stray before one that has its own. A handwritten NOT never passes to the next filter, and nor does a BETWEEN's AND.
-- `unfiltered_write` comes before `stray_keyword` and `unplaced_filter`, unless it's allowed. What's wrong with a filter comes before what's wrong with a handwritten list.
+- `unfiltered_write` comes before `stray_keyword` and `unplaced_filter`, unless it's allowed. What's wrong with a filter comes before what's wrong with a handwritten list, and both come before the refusal of a statement's remains.
 - A `clause("SET", …)` with nothing to set is refused as `nothing_to_set` at once, even if the write is unfiltered too.
 - A `commas` group that drops out of a `nested` blank is refused as `empty_blank`, even after a handwritten SET or ORDER BY.
 - A comma is stray too if its list's keyword has dropped out, as after an absent `ORDER BY :a`, unless an alternative to that clause stays.

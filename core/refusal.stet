@@ -30,6 +30,9 @@ pub Refusal is Shown {
       :unplaced_filter => "a filter follows an absent fragment, which leaves its place unclear"
       :stray_keyword("BETWEEN") => "a bound of a BETWEEN has dropped out"
       :stray_keyword(",") => "what was on one side of a comma has dropped out"
+      :stray_keyword("INSERT") => "the VALUES of an INSERT have dropped out"
+      :stray_keyword(keyword) if keyword is "RETURNING" | "UNION" | "INTERSECT" | "EXCEPT" =>
+        "the start of the query or write before {keyword} has dropped out"
       :stray_keyword(keyword) if keyword.ends_with(" BY") =>
         "everything after {keyword} has dropped out"
       :stray_keyword(keyword) => "the condition after {keyword} has dropped out"

@@ -11,6 +11,7 @@ import ./nesting { enclose_nested }
 import ./outline { outline_of }
 import ./piece { Piece, has_dropped_out }
 import ./refusal { Refusal }
+import ./remains { stray_in_remains }
 import ./statement { check_string_ends }
 import ./tree { Node }
 
@@ -33,5 +34,6 @@ pub fn checked_pieces<T: Owned + Copy>(
 
   if stray is some(why) { fail why }
   check_string_ends(pieces)
+  if stray_in_remains(closed) is some(why) { fail why }
   (pieces, values)
 }

@@ -27,6 +27,11 @@ test "the remains of a statement are refused, by the word that's stray" {
   expect stray_word([sql("SELECT count(*) FILTER (:f) FROM t", [filter])]) == "FILTER"
 }
 
+expect "{Refusal.stray_keyword("INSERT")}" == "the VALUES of an INSERT have dropped out"
+
+expect "{Refusal.stray_keyword("UNION")}"
+  == "the start of the query or write before UNION has dropped out"
+
 test "a statement that's whole without what's absent isn't" {
   expect shown(sequence([absent("SELECT a FROM t WHERE b = :x"), sql("SELECT a FROM u")]))
     == "SELECT a FROM u []"

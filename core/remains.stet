@@ -1,0 +1,84 @@
+// Finds the remains of a query that has lost its start, of an INSERT that has lost its VALUES, or
+// of a FILTER that has lost its inside.
+
+import ./gaps { stretches }
+import ./keywords { is_clause_word, may_await_name, verbs }
+import ./piece { Piece, ends_with, is_intact, is_qualified, last_code, starts_with }
+import ./refusal { Refusal }
+
+const set_operators: [Str] = ["UNION", "INTERSECT", "EXCEPT"]
+
+pub fn stray_in_remains(pieces: [Piece]) -> Refusal? {
+  claim if is_intact(pieces) { result is none }
+
+  for (start, end) in stretches(pieces) {
+    lost = pieces[start..end].flat_map(piece => piece.lost_code())
+    (before, after) = (pieces[..start], pieces[end..])
+    if has_lost_values(before, lost, after) { return :stray_keyword("INSERT") }
+    if has_lost_start(before, lost, after) { return :stray_keyword(pieces[end].capitals()) }
+    if is_empty_filter(before, after) { return :stray_keyword("FILTER") }
+  }
+
+  none
+}
+
+fn has_lost_values(before: [Piece], lost: [Piece], after: [Piece]) -> Bool {
+  (after.is_empty() or starts_with(after, [";", ")", "RETURNING", "ON"]))
+    and lost.any(piece => piece.spells("VALUES"))
+    and progress_of(before) == :insert_without_source
+}
+
+fn has_lost_start(before: [Piece], lost: [Piece], after: [Piece]) -> Bool {
+  is_operand = starts_with(after, set_operators)
+  if not is_operand and not starts_with(after, ["WHERE", "RETURNING"]) { return false }
+
+  // Each of these has a query of its own after it, whatever came before.
+  if starts_with(lost, verbs)
+      and ends_with(before, ["AS", "MINUS", "BEGIN", "DO", "THEN", "ELSE"]) {
+    return true
+  }
+
+  had_start =
+    lost.any(piece => piece.spells_any(verbs)) or (is_operand and starts_with(lost, ["("]))
+  had_start and progress_of(before) != :begun
+}
+
+// A function may be named `filter` too.
+fn is_empty_filter(before: [Piece], after: [Piece]) -> Bool {
+  if not (starts_with(after, [")"]) and ends_with(before, ["("])) { return false }
+  open_at = last_code(before) else return false
+  at = last_code(before[..open_at]) else return false
+  before[at].spells("FILTER") and not may_await_name(before[..at])
+}
+
+// A query that has begun may be an alternative to the one that's absent. WITH queries and words
+// such as EXPLAIN don't begin one.
+type Progress = not_begun | insert_without_source | begun
+
+// Of the query or the write that `pieces` end in.
+fn progress_of(pieces: [Piece]) -> Progress {
+  var depth = 0, has_named_query = false
+  for at, piece in reverse pieces {
+    depth += piece.depth_change()
+    if depth > 0 { break }
+    if depth < 0 or not piece.is_code() { continue }
+    (before, after) = (pieces[..at], pieces[at + 1..])
+    if is_qualified(pieces, at) or ends_with(before, ["INTO"]) { continue }
+    match piece.capitals() {
+      ";" | "UNION" | "INTERSECT" | "EXCEPT" => break
+      "INSERT" if not starts_with(after, ["("]) or ends_with(before, ["THEN"]) =>
+        return :insert_without_source
+      "(" if starts_with(after, ["SELECT", "WITH", "VALUES", "TABLE", "("]) => {
+        // It's the query itself, as in `CREATE VIEW v AS (…)`, unless a WITH turns up.
+        if not ends_with(before, ["AS", "MATERIALIZED"]) { return :begun }
+        has_named_query = true
+      }
+      "WITH" => has_named_query = false
+      "VALUE" if starts_with(after, ["("]) => return :begun
+      "VALUES" | "TABLE" | "SET" | "EXEC" | "EXECUTE" | "SHOW" | "FROM" | "END" => return :begun
+      else => if is_clause_word(piece) { return :begun }
+    }
+  }
+
+  if has_named_query { :begun } else { :not_begun }
+}
