@@ -45,19 +45,20 @@ pub fn outline_of(pieces: [Piece]) -> List<Mark> {
   // the stricter reading, in which `NOT (a = :a && id IN ())` has no separate filter.
   are_signs_links = pieces.any(piece => begins_or_ends_with(piece.lost_code(), link_signs))
 
-  var marks = List<Mark>()
+  var marks = List<Mark>(), code_end = 0
   for at, piece in pieces {
     invariant marks.filter(mark => not is_seam(mark))
       == range_list(0, at).flat_map(each => unless_seam(mark_at(pieces, each)))
 
     spec landmarks = marks.filter(mark => not is_seam(mark))
     if piece is :gap(lost) { marks.append(joins_in(lost)) }
-    if seam_at(pieces, at) is some(seam) { marks.push(seam) }
+    if seam_at(pieces, at, code_end) is some(seam) { marks.push(seam) }
     if are_signs_links and piece.spells_any(link_signs) { marks.push(:connective) }
 
     // Those only add seams.
     prove marks.filter(mark => not is_seam(mark)) == landmarks
     if mark_at(pieces, at) is some(mark) { marks.push(mark) }
+    if piece.is_code() { code_end = at + 1 }
   }
 
   marks
@@ -109,7 +110,8 @@ fn mark_at(pieces: [Piece], at: Int) -> Mark? {
 }
 
 // Most of these words are taken for names too, since a column may be called `end` or `minus`.
-fn seam_at(pieces: [Piece], at: Int) -> Mark? {
+// `code_end` is where the code before `at` ends, which saves looking back over a run of gaps.
+fn seam_at(pieces: [Piece], at: Int, code_end: Int) -> Mark? {
   claim if result is some(mark) { is_seam(mark) }
 
   if pieces[at] is :dropped_filter and at > 0 {
@@ -117,7 +119,7 @@ fn seam_at(pieces: [Piece], at: Int) -> Mark? {
     if is_half_a_comparison(lost) { return :lost_half }
 
     // Its comma would have ended an ON.
-    if was_listed_table(pieces[..at], lost) { return :boundary }
+    if was_listed_table(pieces[..code_end], lost) { return :boundary }
   }
 
   if not pieces[at].is_code() or is_qualified(pieces, at) { return none }
