@@ -75,10 +75,11 @@ fn lost_subqueries(pieces: [Piece]) -> List<Int> {
 }
 
 // How much of a gap's code was part of the query around it. A whole other query has filters of its
-// own, and so does a whole WHEN of a MERGE.
+// own, and so does a whole WHEN.
 fn own_size(lost: [Piece]) -> Int {
+  if starts_with(lost, ["WHEN"]) { return 0 }
   end = lost.find_where(
-    piece => piece.spells_any(verbs) or piece.spells_any(["INSERT", "MERGE", "UNION", "WHEN"])
+    piece => piece.spells_any(verbs) or piece.spells_any(["INSERT", "MERGE", "UNION"])
   ) else return lost.size
 
   if starts_with(lost, ["WITH", "(", ";"]) { 0 } else { end }

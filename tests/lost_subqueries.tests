@@ -57,6 +57,7 @@ const places_that_choose_rows: [Place] = [
   ("DELETE FROM t WHERE id IN (:f SELECT id FROM u)", "with u as (:q)"),
   ("UPDATE t SET a = 1 :f WHERE old", "FROM (:q) v"),
   ("UPDATE t SET a = 1 :f WHERE old", ", b = 2 FROM w, (:q) v"),
+  ("UPDATE t SET a = 1 :f WHERE old", ", b = CASE WHEN c THEN 2 END FROM (:q) v"),
   ("UPDATE t SET a = (1) FROM w :f WHERE old", ", (:q) AS v"),
   ("UPDATE t :f SET a = 1 WHERE old", ", (:q) v"),
   ("DELETE FROM t :f WHERE old", "USING w, (:q) v"),
@@ -85,6 +86,7 @@ const other_places: [Place] = [
   ("DELETE FROM t WHERE id IN (:f (SELECT id FROM w))", "(:q) UNION"),
   (":f DELETE FROM t WHERE old", "WITH u AS (:q) SELECT id FROM u;"),
   (":f DELETE FROM t WHERE old", "DELETE FROM w USING (:q) v;"),
+  ("MERGE t USING w ON b :f WHEN MATCHED THEN DELETE", "WHEN MATCHED AND EXISTS (:q) THEN DELETE"),
   (
     "MERGE t USING w ON b :f WHEN MATCHED THEN DELETE",
     "WHEN NOT MATCHED THEN INSERT VALUES ((:q))",
