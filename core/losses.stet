@@ -4,11 +4,12 @@
 import ./gaps { stretches }
 import ./keywords { awaits_condition, connectives, ends_condition, link_signs, verbs }
 import ./nesting { is_alike }
-import ./piece { Piece, ends_with, has_code, is_qualified, starts_with }
+import ./piece { Piece, ends_with, has_code, has_gap, is_qualified, starts_with }
 
 pub fn record_losses(take pieces: List<Piece>) -> List<Piece> {
   claim is_alike(result, old pieces)
 
+  if not has_gap(pieces) { return pieces }
   losses = Set.of(lost_operands(pieces) + lost_subqueries(pieces))
   if losses.is_empty() { return pieces }
 

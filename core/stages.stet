@@ -27,6 +27,7 @@ pub fn checked_pieces<T: Owned + Copy>(
   Closed { pieces: closed, refusal: objection } = close_gaps(flat)
   if has_dropped_out(closed) { fail Refusal.empty_statement }  // It may have lost a lone AND.
   stray = objection else stray_in_lists(closed)
+  remains = stray_in_remains(closed)
   pieces = write_empty_lists(closed, dialect)
   if not allow_unfiltered and has_unfiltered_write(outline_of(pieces)) {
     fail Refusal.unfiltered_write
@@ -34,6 +35,6 @@ pub fn checked_pieces<T: Owned + Copy>(
 
   if stray is some(why) { fail why }
   check_string_ends(pieces)
-  if stray_in_remains(closed) is some(why) { fail why }
+  if remains is some(why) { fail why }
   (pieces, values)
 }
