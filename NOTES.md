@@ -1,9 +1,5 @@
 # Notes
 
-## Open questions
-- Should MySQL's `&&` and `||` be AND and OR everywhere? The ticket asks only that a filter lost beside `&&` is noticed, so they aren't removed or put back, and get no parentheses. That falls short of rule 4, as README.md says.
-- Should `stray_keyword("WHERE")` get a wider message? It says that the condition after WHERE has dropped out, even when what dropped out was the UPDATE before it. The refusal holds only the word, and its message was kept for those who match on it.
-
 ## Rules that must always hold
 1. A value that I bind never appears in the statement's text.
 2. Every placeholder gets the value that I bound to its blank, in every database's style.

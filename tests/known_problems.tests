@@ -74,6 +74,15 @@ test "a value in an unknown clause is a filter, but not after a semicolon" {
   ) fails Refusal.unfiltered_write
 }
 
+test "a constant WHERE passes if its semicolon drops out with the next statement" {
+  next = absent("; SELECT id FROM u WHERE k = :x")
+  expect shown(sequence([sql("DELETE FROM t WHERE 1 = 1"), next])) == "DELETE FROM t WHERE 1 = 1 []"
+
+  ended =
+    sequence<Int>([sql("DELETE FROM t WHERE 1 = 1;"), absent("SELECT id FROM u WHERE k = :x")])
+  expect shown(ended) fails Refusal.unfiltered_write
+}
+
 test "MySQL's upsert isn't checked, but can drop out with its filters" {
   filters = clause("WHERE", absent("a = :x"))
   text: Literal = "INSERT INTO t SELECT * FROM u :f ON DUPLICATE KEY UPDATE a = 1"
