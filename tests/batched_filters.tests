@@ -1,6 +1,6 @@
 import fragments {
-  Dialect, Fragment, Refusal, all_of, any_of, clause, list, nested, optional_list, optional_rows,
-  sequence, sql,
+  Binding, Dialect, Fragment, Refusal, all_of, any_of, clause, list, nested, optional_list,
+  optional_rows, sequence, sql, value,
 }
 import ./helpers { absent, shown, shown_batches, with_x }
 
@@ -177,6 +177,61 @@ fn either(a: Int?) -> List<Text> {
 test "what has dropped out doesn't stop a split" {
   expect either(none) == ["SELECT id FROM t WHERE (id IN ($1)) [1]"]
   expect either(7) fails Refusal.unsplittable("ids")
+}
+
+fn three_ids() -> Binding<Int> { list("ids", [1, 2, 3], splittable: true) }
+
+test "a nested OR keeps its parentheses in each batch" {
+  condition = sequence<Int>([sql("a = 1"), absent("OR b = :x OR"), sql("c = 2")])
+  deletion =
+    sql("DELETE FROM t WHERE :either AND id IN (:ids)", [nested("either", condition), three_ids()])
+
+  expect shown_batches(deletion, 2) == [
+    "DELETE FROM t WHERE (a = 1 OR c = 2) AND id IN ($1, $2) [1, 2]",
+    "DELETE FROM t WHERE (a = 1 OR c = 2) AND id IN ($1) [3]",
+  ]
+}
+
+test "the list that's split makes up for a filter that went with a WITH query" {
+  head = sequence<Int>([
+    absent("WITH u AS (SELECT id FROM v WHERE k = :x)"),
+    sql("DELETE FROM t WHERE id IN (SELECT id FROM u)"),
+  ])
+
+  expect shown_batches(sequence([head, with_ids("AND a IN (:ids)", [1, 2, 3])]), 2) == [
+    "DELETE FROM t WHERE id IN (SELECT id FROM u) AND a IN ($1, $2) [1, 2]",
+    "DELETE FROM t WHERE id IN (SELECT id FROM u) AND a IN ($1) [3]",
+  ]
+
+  unfiltered = sequence([head, with_ids("AND a IN (:ids)", none)])
+  expect shown_batches(unfiltered, 2) fails Refusal.unfiltered_write
+}
+
+test "an IN can be split after MySQL's && and an absent filter, but not after its ||" {
+  head = sequence([sql("DELETE FROM t WHERE owner = :o", [value("o", 7)]), absent("&& a = :x")])
+  expect shown_batches(sequence([head, sql("&& id IN (:ids)", [three_ids()])]), 3, :mysql) == [
+    "DELETE FROM t WHERE owner = ? && id IN (?, ?) [7, 1, 2]",
+    "DELETE FROM t WHERE owner = ? && id IN (?) [7, 3]",
+  ]
+
+  after_or = sequence([head, sql("|| id IN (:ids)", [three_ids()])])
+  expect shown_batches(after_or, 3, :mysql) fails Refusal.unsplittable("ids")
+}
+
+test "a column named offset doesn't stop a split, and an OFFSET clause does" {
+  deletion = sequence([
+    sql("DELETE FROM t WHERE offset + 1 > :o", [value("o", 7)]),
+    absent("AND a = :x"),
+    sql("AND id IN (:ids)", [three_ids()]),
+  ])
+
+  expect shown_batches(deletion, 3, :sqlite) == [
+    "DELETE FROM t WHERE offset + 1 > ? AND id IN (?, ?) [7, 1, 2]",
+    "DELETE FROM t WHERE offset + 1 > ? AND id IN (?) [7, 3]",
+  ]
+
+  text: Literal = "SELECT id FROM t WHERE id IN (:ids) OFFSET coalesce(:o, 0)"
+  expect shown_batches(sql(text, [three_ids(), value("o", 7)])) fails Refusal.unsplittable("ids")
 }
 
 test "unsplittable comes after the other refusals, and before the limit" {

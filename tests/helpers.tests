@@ -11,8 +11,12 @@ pub fn outcome(fragment: Fragment<Int>, dialect: Dialect = :postgres) -> Text {
   shown(fragment, dialect) catch Refusal(why) { "{why}" }
 }
 
-pub fn shown_batches(fragment: Fragment<Int>, limit: Int? = none) -> List<Text> {
-  fragment.render_batches(:postgres, max_values: limit).map(batch => "{batch.text} {batch.values}")
+pub fn shown_batches(
+  fragment: Fragment<Int>,
+  limit: Int? = none,
+  dialect: Dialect = :postgres,
+) -> List<Text> {
+  fragment.render_batches(dialect, max_values: limit).map(batch => "{batch.text} {batch.values}")
 }
 
 // A fragment whose one blank is `:x`.

@@ -81,3 +81,16 @@ test "a column or a table named offset is treated like any other" {
   expect shown(sql(text, [lost, value("k", 3), nested("c", sql("offset"))]), dialect)
     == plain.replace("plain", "offset")
 }
+
+test "SQL Server's OFFSET stays when the first filter and the FETCH drop out" {
+  page = sequence<Int>([
+    sql("SELECT id FROM t"),
+    absent("WHERE a = :x"),
+    sql("AND owner = :o", [value("o", 7)]),
+    sql("ORDER BY id OFFSET :n ROWS", [value("n", 20)]),
+    absent("FETCH NEXT :x ROWS ONLY"),
+  ])
+
+  expect shown(page, :sql_server)
+    == "SELECT id FROM t WHERE owner = @p1 ORDER BY id OFFSET @p2 ROWS [7, 20]"
+}

@@ -1,7 +1,8 @@
 // What's left of a statement that has lost its start, its VALUES or the inside of a FILTER.
 
 import fragments {
-  Fragment, Refusal, clause, commas, nested, optional_nested, optional_rows, sequence, sql,
+  Fragment, Refusal, clause, commas, list, nested, optional_nested, optional_rows, sequence, sql,
+  value,
 }
 import ./helpers { absent, shown, with_x }
 
@@ -174,6 +175,15 @@ test "the remains aren't checked where nothing has dropped out of them" {
   expect shown(sequence([sql(text), absent("LIMIT :x")])) == "{text} []"
 }
 
+test "what's left before Oracle's MINUS isn't refused, as it is before EXCEPT" {
+  first = absent("SELECT a FROM t WHERE b = :x")
+  expect shown(sequence([first, sql("MINUS SELECT a FROM u")]), :oracle)
+    == "MINUS SELECT a FROM u []"
+
+  except = sequence([first, sql<Int>("EXCEPT SELECT a FROM u")])
+  expect shown(except, :oracle) fails Refusal.stray_keyword("EXCEPT")
+}
+
 test "every other refusal of the remains comes first" {
   update = clause("UPDATE t SET", commas([absent("a = :x")]))
   expect shown(sequence([update, absent("WHERE a = :x")])) fails Refusal.empty_statement
@@ -194,4 +204,21 @@ test "they're refused in batches too" {
     clause("VALUES", sql(":r", [optional_rows<Int>("r", none, splittable: true)])),
   ])
   expect insert.render_batches(:postgres) fails Refusal.stray_keyword("INSERT")
+}
+
+test "the remains are refused before the limit, and before a blank that can't be split" {
+  upsert = sequence<Int>([
+    sql("INSERT INTO t (a, b)"),
+    clause("VALUES", commas([])),
+    sql("ON CONFLICT (a) DO UPDATE SET b = :o", [value("o", 7)]),
+  ])
+
+  expect upsert.render(:postgres, max_values: 0) fails Refusal.stray_keyword("INSERT")
+
+  union = sequence<Int>([
+    absent("SELECT id FROM t WHERE a = :x"),
+    sql("UNION SELECT id FROM u WHERE id IN (:ids)", [list("ids", [1, 2, 3], splittable: true)]),
+  ])
+
+  expect union.render_batches(:postgres) fails Refusal.stray_keyword("UNION")
 }

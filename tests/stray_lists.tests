@@ -1,4 +1,4 @@
-import fragments { Fragment, Refusal, clause, commas, nested, sequence, sql }
+import fragments { Fragment, Refusal, clause, commas, nested, sequence, sql, value }
 import ./helpers { absent, shown, with_x }
 
 fn update(a: Int?, b: Int?) -> Text {
@@ -126,6 +126,19 @@ test "a write that's also unfiltered is refused as that first" {
   write = sequence<Int>([sql(head), absent("b = :x"), absent("WHERE id = :x")])
   expect refusal_of(write) == :unfiltered_write
   expect (write.render(:postgres, true).text catch Refusal(named) { "{named}" }) == "{why}"
+}
+
+test "how an update's SET is written decides which refusal comes first" {
+  (changes, by_id) = (commas([absent("a = :x")]), absent("WHERE id = :x"))
+  expect shown(sequence([
+    sql("UPDATE t"),
+    clause("SET", changes),
+    by_id,
+  ])) fails Refusal.nothing_to_set
+  expect shown(sequence([sql("UPDATE t SET"), changes, by_id])) fails Refusal.unfiltered_write
+
+  in_text = sql("UPDATE t SET :changes WHERE id = :o", [nested("changes", changes), value("o", 7)])
+  expect shown(in_text) fails Refusal.empty_blank("changes")
 }
 
 test "a name that's like a keyword is still an item of a list" {
