@@ -1,13 +1,13 @@
 // Joins the filters that stay, across the gaps that absent ones have left.
 
-import ./keywords {
-  awaits_and, awaits_condition, awaits_expression, changes_clause, connectives, ends_condition,
-  filter_keywords, is_clause_word, is_expression, open_clause, verbs,
-}
 import ./piece {
-  Piece, cargo, ends_with, has_code, has_outer, is_intact, last_code, space, starts_with, word,
+  Piece, cargo, ends_with, has_code, has_outer, is_intact, last_code, space, starts_with,
 }
 import ./refusal { Refusal }
+import ./words/absent { changes_clause, ends_lower_bound, is_half_a_filter }
+import ./words/clauses { awaits_and, ends_condition, is_expression, open_clause }
+import ./words/keywords { connectives, filter_keywords, is_clause_word, verbs }
+import ./words/names { awaits_condition, awaits_expression }
 
 // The refusal is returned with the pieces, since the check on writes comes before it.
 pub data Closed { pieces: List<Piece>, refusal: Refusal? }
@@ -145,15 +145,6 @@ fn broken_between(before: [Piece], lost: [Piece], after: [Piece]) -> Refusal? {
   if lacks_high { :stray_keyword("AND") } else { none }
 }
 
-// Whether it has an AND that a BETWEEN before it would take for its own.
-fn ends_lower_bound(lost: [Piece]) -> Bool {
-  for at, piece in lost {
-    if piece.spells("AND") and awaits_and([word("BETWEEN")] + lost[..at]) { return true }
-  }
-
-  false
-}
-
 // No condition follows the gap, so nothing before it may be waiting for one.
 fn check_ending(before: [Piece], after: [Piece]) -> Repair {
   end = if starts_with(after, [")"]) {
@@ -190,13 +181,6 @@ fn place_filter(before: [Piece], between: [Piece], lost: [Piece], after: [Piece]
   }
 
   if is_linked { relink(before, between, lost, after) } else { :keep }
-}
-
-// A final NOT belongs to what follows it, and a BETWEEN's AND doesn't join two filters.
-fn is_half_a_filter(lost: [Piece]) -> Bool {
-  if ends_with(lost, ["NOT", "BETWEEN"]) { return true }
-  at = lost.find_last_where(piece => piece.spells("BETWEEN")) else return false
-  not lost[at..lost.size - 1].any(piece => piece.spells("AND"))
 }
 
 // Gives a filter the keyword of its `clause`, which has dropped out after the `earlier` gaps.

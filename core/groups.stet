@@ -1,7 +1,6 @@
 // Joins the expanded members of a group, leaving out the empty ones.
 
 import ./gaps { is_joined_by, needs_repair }
-import ./keywords { alternations, completes_not, was_filter }
 import ./losses { may_have_loss }
 import ./meaning { is_filter_word }
 import ./membership { has_empty_list }
@@ -12,6 +11,9 @@ import ./piece {
   is_intact, last_code, space, starts_with_gap, symbol, word,
 }
 import ./refusal { Refusal }
+import ./words/absent { was_filter }
+import ./words/clauses { completes_not }
+import ./words/keywords { alternations }
 
 pub type Joiner = all_of | any_of | commas | sequence
 

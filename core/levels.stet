@@ -1,7 +1,8 @@
 // Reads a statement as words, one level of brackets at a time, to show where one blank is in it.
 
-import ./keywords { awaits_operand, ends_condition }
 import ./piece { Piece, ends_with, is_qualified, starts_with }
+import ./words/clauses { ends_condition }
+import ./words/names { awaits_operand }
 
 // No piece is spelled as any of these, since they have small letters.
 pub const blank: Str = "blank"

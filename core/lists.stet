@@ -1,9 +1,11 @@
 // Finds a handwritten SET, ORDER BY, GROUP BY or comma that a gap has left stray.
 
 import ./gaps { stretches }
-import ./keywords { awaits_operand, ends_list, is_clause_word, is_name_in_expression, open_clause }
 import ./piece { Piece, ends_with, has_code, is_intact, is_qualified, last_code, starts_with }
 import ./refusal { Refusal }
+import ./words/clauses { ends_list, open_clause }
+import ./words/keywords { is_clause_word }
+import ./words/names { awaits_operand, is_name_in_expression }
 
 // This takes a statement whose gaps are closed, since a WHERE that's put back ends a list too.
 pub fn stray_in_lists(pieces: [Piece]) -> Refusal? {

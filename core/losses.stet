@@ -2,9 +2,11 @@
 // show from the code around its gap.
 
 import ./gaps { stretches }
-import ./keywords { awaits_condition, connectives, ends_condition, link_signs, verbs }
 import ./nesting { is_alike }
 import ./piece { Piece, ends_with, has_code, has_gap, is_qualified, starts_with }
+import ./words/clauses { ends_condition }
+import ./words/keywords { connectives, link_signs, verbs }
+import ./words/names { awaits_condition }
 
 pub fn record_losses(take pieces: List<Piece>) -> List<Piece> {
   claim is_alike(result, old pieces)

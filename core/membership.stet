@@ -4,10 +4,10 @@
 // rows either. Each form here is false, even if x is null.
 
 import ./dialect { Dialect }
-import ./keywords { connectives, is_clause_word }
 import ./piece {
   Piece, cargo, ends_with, has_code, is_cargo, is_qualified, last_code, symbol, word,
 }
+import ./words/keywords { connectives, is_clause_word }
 
 // This takes a whole statement, since a list's NOT or its operand may be in another fragment.
 pub fn write_empty_lists(take pieces: List<Piece>, dialect: Dialect) -> List<Piece> {

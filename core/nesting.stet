@@ -1,14 +1,16 @@
 // Keeps each nested condition whole beside an AND or a NOT, whichever fragment has that word.
 
 import ./gaps { is_joined_by }
-import ./keywords {
-  alternations, awaits_and, awaits_condition, changes_clause, completes_not, connectives,
-  final_condition, first_condition_end, is_clause_word, may_be_in_filter,
-}
 import ./piece {
   Piece, cargo, ends_with, has_code, has_gap, is_cargo, is_intact, last_code, starts_with,
   starts_with_gap, symbol,
 }
+import ./words/absent { changes_clause }
+import ./words/clauses {
+  awaits_and, completes_not, final_condition, first_condition_end, may_be_in_filter,
+}
+import ./words/keywords { alternations, connectives, is_clause_word }
+import ./words/names { awaits_condition }
 
 // Removes the edges of the blanks, once the text around them is complete. That's when it fills
 // another blank, or is the whole statement, so no blank here is inside another.

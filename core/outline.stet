@@ -1,9 +1,9 @@
 // Reduces a statement to the landmarks that show what it changes, and how that's filtered.
 
-import ./keywords {
-  awaits_operand, is_half_a_comparison, is_offset_clause, link_signs, was_listed_table,
-}
 import ./piece { Piece, begins_or_ends_with, is_qualified, starts_with }
+import ./words/absent { is_half_a_comparison, was_listed_table }
+import ./words/keywords { link_signs }
+import ./words/names { awaits_operand, is_offset_clause }
 
 pub type Mark =
   | open

@@ -1,7 +1,7 @@
 // A statement as a flat list of pieces, before its placeholders have numbers.
 
-import ./keywords { has_filter }
 import ./scanner { Token }
+import ./words/absent { has_filter }
 
 // A position in a list of values that's kept apart. Code that handles pieces never has a value,
 // so it can't put one in the text.

@@ -2,9 +2,10 @@
 // of a FILTER that has lost its inside.
 
 import ./gaps { stretches }
-import ./keywords { is_clause_word, may_await_name, verbs }
 import ./piece { Piece, ends_with, is_intact, is_qualified, last_code, starts_with }
 import ./refusal { Refusal }
+import ./words/keywords { is_clause_word, verbs }
+import ./words/names { may_await_name }
 
 const set_operators: [Str] = ["UNION", "INTERSECT", "EXCEPT"]
 

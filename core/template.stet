@@ -2,7 +2,6 @@
 
 import ./dialect { Dialect }
 import ./groups
-import ./keywords { was_filter }
 import ./meaning { is_filter_word, scanned }
 import ./membership
 import ./piece {
@@ -11,6 +10,7 @@ import ./piece {
 }
 import ./refusal { Refusal }
 import ./scanner { BadSql, Token, scan }
+import ./words/absent { was_filter }
 
 pub type Template { pub readonly tokens: List<Token> }
 

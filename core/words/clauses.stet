@@ -1,76 +1,10 @@
-// The few keywords that show where a condition begins and ends.
+// Where a clause, a condition or a list begins and ends.
 
-import ./meaning { is_filter_word }
-import ./piece { Piece, begins_or_ends_with, ends_with, is_qualified, last_code, starts_with }
-
-pub const connectives: [Str] = ["AND", "OR", "XOR"]
-pub const alternations: [Str] = ["OR", "XOR"]
-pub const verbs: [Str] = ["SELECT", "UPDATE", "DELETE"]
-pub const filter_keywords: [Str] = ["WHERE", "HAVING", "ON"]
-
-// MySQL's AND and OR. They show that a filter is lost, but are never removed or put back.
-pub const link_signs: [Str] = ["&&", "||"]
-
-const operators: [Str] = [
-  "=", "<", ">", "!", "+", "-", "*", "/", "%", "|", "&", "||", "&&", "~", ".", "::", "IS", "IN",
-  "LIKE", "ILIKE", "BETWEEN", "COLLATE",
-]
-
-// None of these can be part of a condition, outside its parentheses.
-const clause_words: [Str] = [
-  "WHERE", "HAVING", "ON", "JOIN", "STRAIGHT_JOIN", "USING", "BY", "SELECT", "UPDATE", "DELETE",
-  "RETURNING", ";",
-]
-
-pub fn is_clause_word(piece: Piece) -> Bool { piece.spells_any(clause_words) }
-
-pub fn changes_clause(lost: [Piece]) -> Bool {
-  not lost.is_empty() and (ends_condition(lost) or lost.any(is_clause_word))
+import ../piece { Piece, is_qualified, last_code }
+import ./keywords {
+  connectives, filter_keywords, first_words, is_clause_word, starts_with_operator,
 }
-
-// Whether a gap's code was a filter of the statement around it.
-pub fn was_filter(lost: [Piece]) -> Bool {
-  claim if lost is [:token(first), ..] and is_filter_word(first) { result }
-
-  if begins_or_ends_with(lost, connectives) or begins_or_ends_with(lost, link_signs) { return true }
-
-  // A filter's keyword may be anywhere in the gap, until another statement begins there.
-  for at, piece in lost {
-    if piece.spells_any(verbs) or is_upsert(lost[at..]) { break }
-    if begins_filter(lost[at..]) and not awaits_expression(lost[..at]) { return true }
-  }
-
-  false
-}
-
-// Whether there's a filter at any depth, even one that has dropped out.
-pub fn has_filter(pieces: [Piece]) -> Bool {
-  has_own_filter(pieces) or pieces.any(piece => has_own_filter(piece.lost_code()))
-}
-
-fn has_own_filter(pieces: [Piece]) -> Bool {
-  for at, piece in pieces {
-    if piece is :dropped_filter { return true }
-    if not piece.is_code() or is_qualified(pieces, at) { continue }
-    if begins_filter(pieces[at..]) and not awaits_expression(pieces[..at]) { return true }
-  }
-
-  false
-}
-
-// Some joins have a condition without an ON, and an INTERSECT or an EXCEPT only removes rows.
-fn begins_filter(lost: [Piece]) -> Bool {
-  starts_with(lost, ["WHERE", "HAVING", "ON", "NATURAL", "LATERAL", "INTERSECT", "EXCEPT", "MINUS"])
-    or (starts_with(lost, ["USING"]) and starts_with(lost[1..], ["("]))
-    or (starts_with(lost, ["CROSS"]) and starts_with(lost[1..], ["APPLY"]))
-    or (starts_with(lost, ["START"]) and starts_with(lost[1..], ["WITH"]))
-}
-
-fn is_upsert(lost: [Piece]) -> Bool {
-  starts_with(lost, ["ON"])
-    and starts_with(lost[1..], ["CONFLICT", "DUPLICATE"])
-    and not is_expression(lost[1..])
-}
+import ./names { awaits_operand }
 
 // The keyword of the clause that `pieces` end in, unless it's outside their last open parenthesis.
 pub fn open_clause(pieces: [Piece]) -> Text? {
@@ -194,31 +128,6 @@ pub fn is_expression(rest: [Piece]) -> Bool {
   first is "(" | "" or starts_with_operator(words) or starts_with_operator(words[1..])
 }
 
-// Whether a gap's code had an operator whose other operand is outside it.
-pub fn is_half_a_comparison(lost: [Piece]) -> Bool {
-  (starts_with_operator(first_words(lost)) and not starts_with(lost, link_signs))
-    or (awaits_expression(lost) and not ends_with(lost, link_signs) and not changes_clause(lost))
-}
-
-// Whether a gap's code was a filtered subquery that came next in a list of tables, with no JOIN.
-pub fn was_listed_table(before: [Piece], lost: [Piece]) -> Bool {
-  starts_with(lost, [",", "("])
-    and lost.has(:dropped_filter)
-    and not was_filter(lost)
-    and not awaits_operand(before)
-}
-
-// Whether an operator follows the first word, which then isn't a keyword.
-pub fn is_name_in_expression(rest: [Piece]) -> Bool {
-  words = first_words(rest)
-  not words.is_empty() and starts_with_operator(words[1..])
-}
-
-fn starts_with_operator(words: [Text]) -> Bool {
-  first = words.first_where(word => word != "NOT") else return false
-  operators.has(first)
-}
-
 // A NOT before these is part of their operator, and a parenthesis can't come between.
 pub fn completes_not(rest: [Piece]) -> Bool {
   match first_words(rest) {
@@ -226,45 +135,6 @@ pub fn completes_not(rest: [Piece]) -> Bool {
     ["IN" | "LIKE" | "BETWEEN", ..] => true
     else => false
   }
-}
-
-// No clause can begin here, so the ON of `DISTINCT ON` isn't a join's.
-pub fn awaits_expression(pieces: [Piece]) -> Bool {
-  ends_with(pieces, operators) or ends_with(pieces, ["DISTINCT"])
-}
-
-pub fn awaits_condition(pieces: [Piece]) -> Bool {
-  ends_with(pieces, connectives) or ends_with(pieces, filter_keywords) or ends_with(pieces, ["NOT"])
-}
-
-// A word that follows these is a name, even one such as `end` or `set`.
-pub fn awaits_operand(pieces: [Piece]) -> Bool {
-  awaits_expression(pieces)
-    or awaits_condition(pieces)
-    or ends_with(pieces, ["(", "[", ",", "SELECT", "BY", "AS", "CASE", "WHEN", "THEN", "ELSE"])
-}
-
-// A name can follow these too, though some of them may be names themselves.
-const before_name: [Str] = [
-  "@", "#", "?", "^", "DIV", "MOD", "GLOB", "MATCH", "REGEXP", "RLIKE", "TO", "ESCAPE", "ZONE",
-  "INTERVAL", "BINARY", "PRIOR", "FROM", "INTO", "SET",
-]
-
-pub fn may_await_name(pieces: [Piece]) -> Bool {
-  awaits_operand(pieces) or ends_with(pieces, clause_words) or ends_with(pieces, before_name)
-}
-
-// Whether the OFFSET at `at` begins a clause, and isn't a column or a table.
-pub fn is_offset_clause(pieces: [Piece], at: Int) -> Bool {
-  after = pieces[at + 1..]
-  if not may_await_name(pieces[..at]) {
-    return ends_condition(pieces[at..]) or starts_with(after, ["+", "-", "~"])
-  }
-
-  // No name is followed by a function's call.
-  first_words(after) is [_, "(", ..]
-    and ends_condition(pieces[at..])
-    and not (starts_with(after, before_name) or ends_condition(after))
 }
 
 // Whether `pieces` end inside a BETWEEN, before its own AND.
@@ -282,14 +152,4 @@ pub fn awaits_and(pieces: [Piece]) -> Bool {
   }
 
   false
-}
-
-fn first_words(pieces: [Piece]) -> List<Text> {
-  var words = List<Text>()
-  for piece in pieces {
-    if piece.is_code() { words.push(piece.capitals()) }
-    if words.size == 3 { break }
-  }
-
-  words
 }
