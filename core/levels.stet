@@ -1,8 +1,7 @@
 // Reads a statement as words, one level of brackets at a time, to show where one blank is in it.
 
-import ./piece { Piece, ends_with, is_qualified, starts_with }
-import ./words/clauses { ends_condition }
-import ./words/names { awaits_operand }
+import ./piece { Piece }
+import ./words/names { is_surely_name }
 
 // No piece is spelled as any of these, since they have small letters.
 pub const blank: Str = "blank"
@@ -22,7 +21,7 @@ pub fn words_around(pieces: [Piece], start: Int, end: Int) -> List<Text> {
     if start <= at < end or not piece.is_code() { continue }
     word: Text = if piece is :value(_) {
       value
-    } else if is_name(pieces, at) {
+    } else if is_surely_name(pieces, at) {
       name
     } else {
       piece.capitals()
@@ -43,25 +42,6 @@ table make_one_operator(first: Str, second: Str) -> Bool {
   "-" or "->" or "#" or "#>" or ">" | ">" => true
   "<" or "|" or "&"                 | _   => second == first
   _                                 | _   => false
-}
-
-fn is_name(pieces: [Piece], at: Int) -> Bool {
-  :token(token) = pieces[at] else return false
-  if token.kind != :word { return false }
-  before = pieces[..at]
-  if is_qualified(pieces, at) or ends_with(before, ["AS"]) { return true }
-  match token.text.upper_ascii() {
-    "END" => awaits_operand(before)
-    "RETURN" | "RETURNING" => awaits_operand(before)
-      or ends_with(before, ["FROM"])
-      or starts_with(pieces[at + 1..], ["AND", "OR", "XOR", "IS", "IN", "=", "<", ">", "|", "||"])
-
-    // What's before these doesn't settle it, as in `RETURNING * LIMIT 1`.
-    "LIMIT" | "OFFSET" | "FETCH" | "QUALIFY" => (awaits_operand(before)
-        or ends_with(before, ["FROM", "RETURNING"]))
-      and not ends_condition(pieces[at..])
-    else => false
-  }
 }
 
 // Returns none if a bracket isn't closed, since that would hide the rest.

@@ -194,8 +194,6 @@ fn word_mark(before: Str, word: Str, after: Str) -> Mark? {
     "LIMIT" if after is "=" | "<" | ">" | "!" | "IS" | "IN" | "AND" | "OR" => :name
     "LIMIT" | "FETCH" | "RETURNING" => :other_clause
     "AND" | "OR" | "NOT" | "TRUE" => none
-    // Even where a name could be.
-    "OFFSET" if after.bytes is ['(' | '0'..='9', ..] => :other_clause
     else => join_mark(before, word) else :name
   }
 }

@@ -1,6 +1,6 @@
 // OFFSET begins a clause whose values are no filters, but it can be a name too.
 
-import fragments { Dialect, Refusal, nested, sequence, sql, value }
+import fragments { Dialect, Refusal, list, nested, sequence, sql, value }
 import ./helpers { absent, outcome, shown, with_x }
 
 test "a value in an OFFSET is no filter, even in a CAST or a function" {
@@ -93,4 +93,14 @@ test "SQL Server's OFFSET stays when the first filter and the FETCH drop out" {
 
   expect shown(page, :sql_server)
     == "SELECT id FROM t WHERE owner = @p1 ORDER BY id OFFSET @p2 ROWS [7, 20]"
+}
+
+test "an offset that's only likely to be a column is one for a write's filters, and stops a split" {
+  deletion = sequence([
+    sql("DELETE FROM t WHERE a DIV offset - 1 IN (:ids)", [list("ids", [7], splittable: true)]),
+    absent("AND a = :x"),
+  ])
+
+  expect shown(deletion, :mysql) == "DELETE FROM t WHERE a DIV offset - 1 IN (?) [7]"
+  expect deletion.render_batches(:mysql) fails Refusal.unsplittable("ids")
 }
