@@ -7,6 +7,7 @@ import ./piece { Piece, ends_with, has_code, has_gap, is_qualified, starts_with 
 import ./words/clauses { ends_condition }
 import ./words/keywords { connectives, link_signs, verbs }
 import ./words/names { awaits_condition }
+import ./words/set_operators { widening_set_operators }
 
 pub fn record_losses(take pieces: List<Piece>) -> List<Piece> {
   claim is_alike(result, old pieces)
@@ -77,13 +78,13 @@ fn lost_subqueries(pieces: [Piece]) -> List<Int> {
   found
 }
 
+const other_query_starts: [Str] = verbs + ["INSERT", "MERGE"] + widening_set_operators
+
 // How much of a gap's code was part of the query around it. A whole other query has filters of its
 // own, and so does a whole WHEN.
 fn own_size(lost: [Piece]) -> Int {
   if starts_with(lost, ["WHEN"]) { return 0 }
-  end = lost.find_where(
-    piece => piece.spells_any(verbs) or piece.spells_any(["INSERT", "MERGE", "UNION"])
-  ) else return lost.size
+  end = lost.find_where(piece => piece.spells_any(other_query_starts)) else return lost.size
 
   if starts_with(lost, ["WITH", "(", ";"]) { 0 } else { end }
 }

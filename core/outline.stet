@@ -4,6 +4,7 @@ import ./piece { Piece, begins_or_ends_with, is_qualified, starts_with }
 import ./words/absent { is_half_a_comparison, was_listed_table }
 import ./words/keywords { link_signs }
 import ./words/names { awaits_operand, is_offset_clause }
+import ./words/set_operators { is_set_operator, set_operators }
 
 pub type Mark =
   | open
@@ -103,7 +104,7 @@ fn mark_at(pieces: [Piece], at: Int) -> Mark? {
       :word => word_mark(
         spelling(pieces[..at].last_where(other => other.is_code())),
         token.text.upper_ascii(),
-        spelling(pieces[at + 1..].first_where(other => other.is_code())),
+        next_word(pieces[at + 1..]),
       )
     }
   }
@@ -131,9 +132,8 @@ fn seam_at(pieces: [Piece], at: Int, code_end: Int) -> Mark? {
     "END" if awaits_operand(pieces[..at]) => none
     "END" | "]" => :bracket_end
     "WHEN" | "THEN" | "ELSE" => :branch
-    "UNION" | "INTERSECT" | "EXCEPT" => :set_operator
-    "MINUS" if starts_with(after, ["SELECT", "ALL", "("]) => :set_operator
     "RIGHT" | "FULL" if starts_with(after, ["JOIN", "OUTER"]) => :right_join
+    word if set_operators.has(word) and is_set_operator(word, next_word(after)) => :set_operator
     else => none
   }
 }
@@ -166,6 +166,8 @@ table join_mark(before: Str, word: Str) -> Mark? {
 fn spelling(piece: read Piece?) -> Text {
   if piece is some(:value(_)) { "0" } else { piece?.capitals() else "" }
 }
+
+fn next_word(rest: [Piece]) -> Text { spelling(rest.first_where(piece => piece.is_code())) }
 
 table symbol_mark(symbol: Str) -> Mark? {
   "("  => :open

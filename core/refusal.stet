@@ -1,6 +1,8 @@
 // Why fragments that each scan well don't make a statement. A Text is the name of a blank, a
 // keyword in capitals or a comma.
 
+import ./words/set_operators { reserved_set_operators }
+
 pub type Refusal =
   | unbound_blank(Text)
   | unused_binding(Text)
@@ -31,7 +33,7 @@ pub Refusal is Shown {
       :stray_keyword("BETWEEN") => "a bound of a BETWEEN has dropped out"
       :stray_keyword(",") => "what was on one side of a comma has dropped out"
       :stray_keyword("INSERT") => "the VALUES of an INSERT have dropped out"
-      :stray_keyword(keyword) if keyword is "RETURNING" | "UNION" | "INTERSECT" | "EXCEPT" =>
+      :stray_keyword(keyword) if keyword == "RETURNING" or reserved_set_operators.has(keyword) =>
         "the start of the query or write before {keyword} has dropped out"
       :stray_keyword(keyword) if keyword.ends_with(" BY") =>
         "everything after {keyword} has dropped out"

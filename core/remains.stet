@@ -6,8 +6,7 @@ import ./piece { Piece, ends_with, is_intact, is_qualified, last_code, starts_wi
 import ./refusal { Refusal }
 import ./words/keywords { is_clause_word, verbs }
 import ./words/names { may_await_name }
-
-const set_operators: [Str] = ["UNION", "INTERSECT", "EXCEPT"]
+import ./words/set_operators { reserved_set_operators }
 
 pub fn stray_in_remains(pieces: [Piece]) -> Refusal? {
   claim if is_intact(pieces) { result is none }
@@ -30,10 +29,11 @@ fn has_lost_values(before: [Piece], lost: [Piece], after: [Piece]) -> Bool {
 }
 
 fn has_lost_start(before: [Piece], lost: [Piece], after: [Piece]) -> Bool {
-  is_operand = starts_with(after, set_operators)
+  is_operand = starts_with(after, reserved_set_operators)
   if not is_operand and not starts_with(after, ["WHERE", "RETURNING"]) { return false }
 
-  // Each of these has a query of its own after it, whatever came before.
+  // Each of these has a query of its own after it, whatever came before. The verb that was lost
+  // shows that a MINUS is no name.
   if starts_with(lost, verbs)
       and ends_with(before, ["AS", "MINUS", "BEGIN", "DO", "THEN", "ELSE"]) {
     return true
@@ -66,7 +66,7 @@ fn progress_of(pieces: [Piece]) -> Progress {
     (before, after) = (pieces[..at], pieces[at + 1..])
     if is_qualified(pieces, at) or ends_with(before, ["INTO"]) { continue }
     match piece.capitals() {
-      ";" | "UNION" | "INTERSECT" | "EXCEPT" => break
+      word if word == ";" or reserved_set_operators.has(word) => break
       "INSERT" if not starts_with(after, ["("]) or ends_with(before, ["THEN"]) =>
         return :insert_without_source
       "(" if starts_with(after, ["SELECT", "WITH", "VALUES", "TABLE", "("]) => {

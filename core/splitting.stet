@@ -3,6 +3,7 @@
 import ./conjuncts { is_required_membership }
 import ./dialect { Dialect }
 import ./levels { Level, any_in_context, blank, bracket, outermost, value }
+import ./words/set_operators { is_set_operator }
 
 pub type Place = insert_values | membership
 
@@ -10,7 +11,7 @@ pub type Place = insert_values | membership
 pub fn place_of(words: [Text], is_rows: Bool, dialect: Dialect) -> Place? {
   level = try outermost(words)
   own = try lone_statement(level.words, dialect)
-  if has_inner_write(words) or any_in_context(level.words, is_set_operator) { return none }
+  if has_inner_write(words) or any_in_context(level.words, combines_queries) { return none }
   match own {
     ["INSERT", ..] if is_rows and is_all_of_values(own) => :insert_values
     ["SELECT" | "UPDATE" | "DELETE", ..] => {
@@ -77,9 +78,8 @@ fn has_inner_write(words: [Text]) -> Bool {
   false
 }
 
-fn is_set_operator(_before: Str, word: Str, after: Str) -> Bool {
-  word is "UNION" | "INTERSECT" | "EXCEPT"
-    or (word == "MINUS" and (after is "SELECT" | "ALL" or after == bracket))
+fn combines_queries(_before: Str, word: Str, after: Str) -> Bool {
+  is_set_operator(word, if after == bracket { "(" } else { after })
 }
 
 fn is_all_of_values(insert: [Text]) -> Bool {

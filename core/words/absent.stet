@@ -4,9 +4,11 @@ import ../meaning { is_filter_word }
 import ../piece { Piece, begins_or_ends_with, ends_with, is_qualified, starts_with, word }
 import ./clauses { awaits_and, ends_condition, is_expression }
 import ./keywords {
-  connectives, first_words, is_clause_word, link_signs, starts_with_operator, verbs,
+  connectives, filter_keywords, first_words, is_clause_word, link_signs, starts_with_operator,
+  verbs,
 }
 import ./names { awaits_expression, awaits_operand }
+import ./set_operators { narrowing_set_operators }
 
 pub fn changes_clause(lost: [Piece]) -> Bool {
   not lost.is_empty() and (ends_condition(lost) or lost.any(is_clause_word))
@@ -42,9 +44,11 @@ fn has_own_filter(pieces: [Piece]) -> Bool {
   false
 }
 
-// Some joins have a condition without an ON, and an INTERSECT or an EXCEPT only removes rows.
+const filter_starts: [Str] = filter_keywords + narrowing_set_operators + ["NATURAL", "LATERAL"]
+
+// Some joins have a condition without an ON.
 fn begins_filter(lost: [Piece]) -> Bool {
-  starts_with(lost, ["WHERE", "HAVING", "ON", "NATURAL", "LATERAL", "INTERSECT", "EXCEPT", "MINUS"])
+  starts_with(lost, filter_starts)
     or (starts_with(lost, ["USING"]) and starts_with(lost[1..], ["("]))
     or (starts_with(lost, ["CROSS"]) and starts_with(lost[1..], ["APPLY"]))
     or (starts_with(lost, ["START"]) and starts_with(lost[1..], ["WITH"]))

@@ -5,6 +5,7 @@ import ./keywords {
   connectives, filter_keywords, first_words, is_clause_word, starts_with_operator,
 }
 import ./names { awaits_operand }
+import ./set_operators { set_operators }
 
 // The keyword of the clause that `pieces` end in, unless it's outside their last open parenthesis.
 pub fn open_clause(pieces: [Piece]) -> Text? {
@@ -78,10 +79,10 @@ pub fn final_condition(pieces: [Piece]) -> (Int, Int)? {
 }
 
 // Some of these are columns' names too, which an operator after one gives away.
-const after_condition: [Str] = [
+const after_condition: [Str] = set_operators + [
   "LIMIT", "OFFSET", "FETCH", "FOR", "WINDOW", "QUALIFY", "OPTION", "WITH", "INTO", "OUTPUT",
-  "UNION", "INTERSECT", "EXCEPT", "MINUS", "JOIN", "STRAIGHT_JOIN", "INNER", "OUTER", "CROSS",
-  "NATURAL", "INSERT", "UPDATE", "DELETE", "SET", "DO", "END",
+  "JOIN", "STRAIGHT_JOIN", "INNER", "OUTER", "CROSS", "NATURAL", "INSERT", "UPDATE", "DELETE",
+  "SET", "DO", "END",
 ]
 
 // Whether `rest` begins with something that follows a condition, and can't be one.
