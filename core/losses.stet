@@ -50,7 +50,7 @@ fn lost_operands(pieces: [Piece]) -> List<Int> {
 }
 
 fn has_filtered_gap(pieces: [Piece]) -> Bool {
-  pieces.any(piece => piece.lost_code().has(:dropped_filter))
+  pieces.any(piece => piece.lost_code().has(:inner_filter))
 }
 
 // The positions of the gaps that had a filter in a subquery that chose rows.
@@ -68,7 +68,7 @@ fn lost_subqueries(pieces: [Piece]) -> List<Int> {
     written = if piece.is_code() { pieces[at..at + 1] } else { piece.lost_code() }
     own = own_size(written)
     for position, part in written {
-      if part is :dropped_filter and position < own and chooses_rows { found.push(at) }
+      if part is :inner_filter and position < own and chooses_rows { found.push(at) }
       word: Text = if is_qualified(pieces, at) { "" } else { part.capitals() }
       chooses_rows = chooses_rows_after(before, word) else chooses_rows
       before = word

@@ -93,7 +93,7 @@ fn mark_at(pieces: [Piece], at: Int) -> Mark? {
     :value(_) => :value
     :kept_filter => :kept_filter
     :dropped_filter => :dropped_filter
-    :gap(_) | :operand_start | :blank_start | :blank_end => none
+    :gap(_) | :inner_filter | :operand_start | :blank_start | :blank_end => none
     :token(token) => match token.kind {
       :space | :comment | :blank => none
       :quoted => if token.text.starts_with("'") { none } else { :name }

@@ -14,6 +14,8 @@ pub type Piece =
   | kept_filter  // This and the next record what became of each filter, for the check on writes.
   | dropped_filter
   | gap(List<Piece>)  // A fragment has dropped out here, and this was its outermost code.
+  // Only inside a gap. The parentheses before it held a filter, which may not count.
+  | inner_filter
   | operand_start  // The gaps that follow are inside one operand with the code after them.
   | blank_start  // A nested fragment lies between this and the next, and may yet need parentheses.
   | blank_end
@@ -26,7 +28,7 @@ pub fn symbol(text: Str) -> Piece { :token(Token { kind: :symbol, text }) }
 
 // The gap that `pieces` leave by dropping out. It omits what's in parentheses or after a dot, so
 // any keyword in it is one of the statement around it. Parentheses that had a filter in them leave
-// a `dropped_filter` after their `(`.
+// an `inner_filter` after their `(`.
 pub fn gap_of(pieces: [Piece]) -> Piece {
   claim result is :gap(_)
   claim if pieces is [first, ..] and first.is_code() { result.lost_code().first() == first }
@@ -48,7 +50,7 @@ pub fn gap_of(pieces: [Piece]) -> Piece {
     }
 
     depth += piece.depth_change()
-    if depth == 0 and has_filter(pieces[open_at..at]) { code.push(:dropped_filter) }
+    if depth == 0 and has_filter(pieces[open_at..at]) { code.push(:inner_filter) }
   }
 
   :gap(code)
@@ -81,7 +83,13 @@ pub fn Piece.is_code(self) -> Bool {
   match self {
     :token(token) => token.is_code()
     :value(_) => true
-    :kept_filter | :dropped_filter | :gap(_) | :operand_start | :blank_start | :blank_end => false
+    :kept_filter
+      | :dropped_filter
+      | :gap(_)
+      | :inner_filter
+      | :operand_start
+      | :blank_start
+      | :blank_end => false
   }
 }
 

@@ -43,7 +43,13 @@ pub fn on_one_line(take pieces: List<Piece>, dialect: Dialect) -> List<Piece> {
         written.push(piece)
         run.clear()
       }
-      :kept_filter | :dropped_filter | :gap(_) | :operand_start | :blank_start | :blank_end => {}
+      :kept_filter
+        | :dropped_filter
+        | :gap(_)
+        | :inner_filter
+        | :operand_start
+        | :blank_start
+        | :blank_end => {}
     }
   }
 

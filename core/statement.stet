@@ -118,7 +118,13 @@ fn spell(pieces: [Piece], numbers: [Int], dialect: Dialect) -> Text {
         text.add(dialect.placeholder(numbers[written]))
         written += 1
       }
-      :kept_filter | :dropped_filter | :gap(_) | :operand_start | :blank_start | :blank_end => {}
+      :kept_filter
+        | :dropped_filter
+        | :gap(_)
+        | :inner_filter
+        | :operand_start
+        | :blank_start
+        | :blank_end => {}
     }
   }
 
@@ -168,7 +174,13 @@ spec fn spelled(pieces: [Piece], numbers: [Int], dialect: Dialect) -> [u8] {
   spelled(earlier, numbers, dialect) + match last {
     :token(token) => token.text.bytes
     :value(_) => in_style(dialect, numbers.get(slots_in(earlier).size) else 0)
-    :kept_filter | :dropped_filter | :gap(_) | :operand_start | :blank_start | :blank_end => []
+    :kept_filter
+      | :dropped_filter
+      | :gap(_)
+      | :inner_filter
+      | :operand_start
+      | :blank_start
+      | :blank_end => []
   }
 }
 

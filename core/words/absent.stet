@@ -36,7 +36,7 @@ pub fn has_filter(pieces: [Piece]) -> Bool {
 
 fn has_own_filter(pieces: [Piece]) -> Bool {
   for at, piece in pieces {
-    if piece is :dropped_filter { return true }
+    if piece is :dropped_filter | :inner_filter { return true }
     if not piece.is_code() or is_qualified(pieces, at) { continue }
     if begins_filter(pieces[at..]) and not awaits_expression(pieces[..at]) { return true }
   }
@@ -69,7 +69,7 @@ pub fn is_half_a_comparison(lost: [Piece]) -> Bool {
 // Whether a gap's code was a filtered subquery that came next in a list of tables, with no JOIN.
 pub fn was_listed_table(before: [Piece], lost: [Piece]) -> Bool {
   starts_with(lost, [",", "("])
-    and lost.has(:dropped_filter)
+    and lost.has(:inner_filter)
     and not was_filter(lost)
     and not awaits_operand(before)
 }
