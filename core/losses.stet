@@ -3,10 +3,9 @@
 
 import ./gaps { stretches }
 import ./nesting { is_alike }
-import ./piece { Piece, ends_with, has_code, has_gap, is_qualified, starts_with }
-import ./words/clauses { ends_condition }
-import ./words/keywords { connectives, link_signs, verbs }
-import ./words/names { awaits_condition }
+import ./piece { Piece, has_gap, is_qualified, starts_with }
+import ./words/keywords { verbs }
+import ./words/link_signs { strands_sign }
 import ./words/set_operators { widening_set_operators }
 
 pub fn record_losses(take pieces: List<Piece>) -> List<Piece> {
@@ -32,18 +31,11 @@ pub fn may_have_loss(pieces: [Piece]) -> Bool {
   has_filtered_gap(pieces) or not lost_operands(pieces).is_empty()
 }
 
-// The ends of the gaps that leave a handwritten `&&` or `||` with no condition on one side.
+// The last positions of the stretches that strand one of MySQL's signs.
 fn lost_operands(pieces: [Piece]) -> List<Int> {
   var found = List<Int>()
   for (start, end) in stretches(pieces) {
-    (before, after) = (pieces[..start], pieces[end..])
-    lacks_left = starts_with(after, link_signs)
-      and (awaits_condition(before) or ends_with(before, ["(", "WHEN"]) or not has_code(before))
-    lacks_right = ends_with(before, link_signs)
-      and (ends_condition(after)
-        or starts_with(after, connectives)
-        or starts_with(after, link_signs))
-    if lacks_left or lacks_right { found.push(end - 1) }
+    if strands_sign(pieces[..start], pieces[end..]) { found.push(end - 1) }
   }
 
   found

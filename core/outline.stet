@@ -1,8 +1,8 @@
 // Reduces a statement to the landmarks that show what it changes, and how that's filtered.
 
-import ./piece { Piece, begins_or_ends_with, is_qualified, starts_with }
+import ./piece { Piece, is_qualified, starts_with }
 import ./words/absent { is_half_a_comparison, was_listed_table }
-import ./words/keywords { link_signs }
+import ./words/link_signs { link_signs, signs_separate_conditions }
 import ./words/names { awaits_operand, is_offset_clause }
 import ./words/set_operators { is_set_operator, set_operators }
 
@@ -42,10 +42,7 @@ pub fn outline_of(pieces: [Piece]) -> List<Mark> {
   claim result.filter(mark => not is_seam(mark))
     == range_list(0, pieces.size).flat_map(at => unless_seam(mark_at(pieces, at)))
 
-  // A write that has lost a filter with its `&&` is judged as it would be with AND. Any other gets
-  // the stricter reading, in which `NOT (a = :a && id IN ())` has no separate filter.
-  are_signs_links = pieces.any(piece => begins_or_ends_with(piece.lost_code(), link_signs))
-
+  are_signs_links = signs_separate_conditions(pieces)
   var marks = List<Mark>(), code_end = 0
   for at, piece in pieces {
     invariant marks.filter(mark => not is_seam(mark))

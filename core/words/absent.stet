@@ -4,8 +4,7 @@ import ../meaning { is_filter_word }
 import ../piece { Piece, begins_or_ends_with, ends_with, is_qualified, starts_with, word }
 import ./clauses { awaits_and, ends_condition, is_expression }
 import ./keywords {
-  connectives, filter_keywords, first_words, is_clause_word, link_signs, starts_with_operator,
-  verbs,
+  filter_keywords, first_words, is_clause_word, links, starts_with_operator, verbs,
 }
 import ./names { awaits_expression, awaits_operand }
 import ./set_operators { narrowing_set_operators }
@@ -18,7 +17,7 @@ pub fn changes_clause(lost: [Piece]) -> Bool {
 pub fn was_filter(lost: [Piece]) -> Bool {
   claim if lost is [:token(first), ..] and is_filter_word(first) { result }
 
-  if begins_or_ends_with(lost, connectives) or begins_or_ends_with(lost, link_signs) { return true }
+  if begins_or_ends_with(lost, links) { return true }
 
   // A filter's keyword may be anywhere in the gap, until another statement begins there.
   for at, piece in lost {
@@ -60,10 +59,11 @@ fn is_upsert(lost: [Piece]) -> Bool {
     and not is_expression(lost[1..])
 }
 
-// Whether a gap's code had an operator whose other operand is outside it.
+// Whether a gap's code had an operator whose other operand is outside it. A link doesn't count,
+// since its operands are whole conditions.
 pub fn is_half_a_comparison(lost: [Piece]) -> Bool {
-  (starts_with_operator(first_words(lost)) and not starts_with(lost, link_signs))
-    or (awaits_expression(lost) and not ends_with(lost, link_signs) and not changes_clause(lost))
+  (starts_with_operator(first_words(lost)) and not starts_with(lost, links))
+    or (awaits_expression(lost) and not ends_with(lost, links) and not changes_clause(lost))
 }
 
 // Whether a gap's code was a filtered subquery that came next in a list of tables, with no JOIN.

@@ -3,14 +3,15 @@
 // just one check is listed with that check.
 
 import ../piece { Piece }
+import ./link_signs { link_signs }
 
 pub const connectives: [Str] = ["AND", "OR", "XOR"]
 pub const alternations: [Str] = ["OR", "XOR"]
 pub const verbs: [Str] = ["SELECT", "UPDATE", "DELETE"]
 pub const filter_keywords: [Str] = ["WHERE", "HAVING", "ON"]
 
-// MySQL's AND and OR. They show that a filter is lost, but are never removed or put back.
-pub const link_signs: [Str] = ["&&", "||"]
+// Whatever joins two conditions. Only the connectives are removed or put back beside a gap.
+pub const links: [Str] = connectives + link_signs
 
 pub const operators: [Str] = [
   "=", "<", ">", "!", "+", "-", "*", "/", "%", "|", "&", "||", "&&", "~", ".", "::", "IS", "IN",
