@@ -59,7 +59,7 @@ pub fn close_gaps(take pieces: List<Piece>) -> Closed {
       :refuse(why) => refusal = refusal else why
     }
 
-    // Only a filter leaves a gap that needs repair.
+    // Only a filter leaves a gap that needs repair, so this records its loss.
     closed.push(:dropped_filter)
     prove fixed(closed) == fixed(copied) and copied.is_prefix_of(closed)
     prove every piece in pieces[end..done] { piece.is_space() or is_link(piece) }

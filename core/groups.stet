@@ -1,7 +1,7 @@
 // Joins the expanded members of a group, leaving out the empty ones.
 
 import ./gaps { is_joined_by, needs_repair }
-import ./losses { may_have_loss }
+import ./losses { clause_loses_filter, group_loses_filters, may_have_loss }
 import ./meaning { is_filter_word }
 import ./membership { has_empty_list }
 import ./nesting { enclose_nested }
@@ -11,7 +11,6 @@ import ./piece {
   is_intact, last_code, space, starts_with_gap, symbol, word,
 }
 import ./refusal { Refusal }
-import ./words/absent { was_filter }
 import ./words/clauses { completes_not }
 import ./words/keywords { alternations }
 
@@ -78,8 +77,7 @@ pub fn join_filters(joiner: Joiner, take members: List<List<Piece>>) -> List<Pie
   claim if (old members).any(member => member.has(:dropped_filter)) { result.has(:dropped_filter) }
   claim if not has_code(result) { has_gap(result) and result.has(:dropped_filter) }
 
-  has_lost_all =
-    members.any(member => has_dropped_out(member)) and members.all(member => is_constant(member))
+  has_lost_all = group_loses_filters(members)
   var filters = List<List<Piece>>()
   for at, member in take members {
     invariant filters.flat_map(each => cargo(each))
@@ -189,9 +187,7 @@ pub fn with_keyword(take keyword: List<Piece>, take body: List<Piece>) -> List<P
     var left = comments_of(body)
     if not body.any(piece => piece is :gap([_, ..])) { body.push(ellipsis()) }
     gap = gap_of(keyword + body)
-    had_filter = was_filter(gap.lost_code())
-      or keyword.any(piece => piece.spells_any(["WHERE", "HAVING", "AND", "OR"]))
-      or body.has(:dropped_filter)
+    had_filter = clause_loses_filter(keyword, body, gap)
     left.push(gap)
     if had_filter { left.push(:dropped_filter) }
     return left

@@ -1,13 +1,53 @@
-// Records the lost filters that a fragment couldn't tell by itself, as it dropped out. They only
-// show from the code around its gap.
+// Decides when a statement has lost a filter.
+//
+// A loss is recorded as a `dropped_filter` piece, where the filter was, by the first stage that can
+// see it. A later stage may record it again. In their order:
+//
+//   Recorded by         For                                               Decided by
+//   Template.drop_out   An absent text that was a filter, or had one      text_loses_filter
+//   with_keyword        The same for a clause whose body has dropped out  clause_loses_filter
+//   join_filters        An AND or OR group with no filter left in it      group_loses_filters
+//   record_losses       A filter that went with a whole subquery, or      lost_subqueries,
+//                       from beside MySQL's && or ||                      lost_operands
+//   close_gaps          A gap that needs repair, as only a filter's does  repair_for
+//   add_empty_list      An empty list under a NOT, which matches all      Negation
+//
+// A record refuses nothing by itself. `outline_of` turns it into a mark, and `has_unfiltered_write`
+// weighs it by its clause, and has a Ledger set it against the filters that are left. Those are the
+// values in conditions, and the `kept_filter` pieces of group members and of other empty lists. If
+// none makes up for it, `checked_pieces` refuses the write.
 
 import ./gaps { stretches }
 import ./nesting { is_alike }
-import ./piece { Piece, has_gap, is_qualified, starts_with }
+import ./outline { is_constant }
+import ./piece { Piece, has_dropped_out, has_gap, is_qualified, starts_with }
+import ./template { Fill }
+import ./words/absent { was_filter }
 import ./words/keywords { verbs }
 import ./words/link_signs { strands_sign }
 import ./words/set_operators { widening_set_operators }
 
+// `gaps` are what an absent text leaves. A fragment that took the text with it passes on its loss.
+pub fn text_loses_filter(gaps: [Piece], fills: Map<Text, Fill>) -> Bool {
+  gaps.any(gap => was_filter(gap.lost_code()))
+    or fills.any((_, fill) => fill is :absent(inner) and inner.has(:dropped_filter))
+}
+
+// `gap` is what the keyword and the body leave.
+pub fn clause_loses_filter(keyword: [Piece], body: [Piece], gap: Piece) -> Bool {
+  was_filter(gap.lost_code())
+    or keyword.any(piece => piece.spells_any(["WHERE", "HAVING", "AND", "OR"]))
+    or body.has(:dropped_filter)
+}
+
+// For an AND or OR group that stays, if only as `1 = 1`. One that drops out is always a lost
+// filter.
+pub fn group_loses_filters(members: [List<Piece>]) -> Bool {
+  members.any(member => has_dropped_out(member)) and members.all(member => is_constant(member))
+}
+
+// Records the losses that a fragment couldn't tell by itself, as it dropped out. They only show
+// from the code around its gap.
 pub fn record_losses(take pieces: List<Piece>) -> List<Piece> {
   claim is_alike(result, old pieces)
 

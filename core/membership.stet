@@ -69,7 +69,8 @@ pub fn awaits_list(pieces: [Piece]) -> Bool {
   ending(pieces, "(") is some(open_at) and ending(pieces[..open_at], "IN") is not none
 }
 
-// Completes the `IN (` that `pieces` ends with, up to its `)`. Returns false if there's none.
+// Completes the `IN (` that `pieces` ends with, up to its `)`, and records whether that's a filter.
+// Returns false if there's none.
 fn add_empty_list(edit pieces: List<Piece>, dialect: Dialect, is_under_not: Bool) -> Bool {
   spec before = code_of(old pieces)
   spec is_negated = before is [.., keyword, _, _] and keyword.spells("NOT")

@@ -12,7 +12,7 @@ pub type Piece =
   | token(Token)
   | value(Slot)
   | kept_filter  // This and the next record what became of each filter, for the check on writes.
-  | dropped_filter
+  | dropped_filter  // losses.stet says which stage records each kind of loss.
   | gap(List<Piece>)  // A fragment has dropped out here, and this was its outermost code.
   // Only inside a gap. The parentheses before it held a filter, which may not count.
   | inner_filter

@@ -2,6 +2,7 @@
 
 import ./dialect { Dialect }
 import ./groups
+import ./losses { text_loses_filter }
 import ./meaning { is_filter_word, scanned }
 import ./membership
 import ./piece {
@@ -10,7 +11,6 @@ import ./piece {
 }
 import ./refusal { Refusal }
 import ./scanner { BadSql, Token, scan }
-import ./words/absent { was_filter }
 
 pub type Template { pub readonly tokens: List<Token> }
 
@@ -193,9 +193,7 @@ fn Template.drop_out(self, fills: Map<Text, Fill>) -> List<Piece> {
   var gaps = pieces[..start].filter(piece => piece is :gap(_))
   gaps.push(gap_of(pieces[start..]))
 
-  had_filter = gaps.any(gap => was_filter(gap.lost_code()))
-    or fills.any((_, fill) => fill is :absent(inner) and inner.has(:dropped_filter))
-  if had_filter { gaps.push(:dropped_filter) }
+  if text_loses_filter(gaps, fills) { gaps.push(:dropped_filter) }
   comments + gaps
 }
 
