@@ -1,10 +1,10 @@
 // Finds a handwritten SET, ORDER BY, GROUP BY or comma that a gap has left stray.
 
 import ./gaps { stretches }
+import ./look_back { look_back }
 import ./piece { Piece, ends_with, has_code, is_intact, is_qualified, last_code, starts_with }
 import ./refusal { Refusal }
-import ./words/clauses { ends_list, open_clause }
-import ./words/keywords { is_clause_word }
+import ./words/clauses { begins_clause, ends_list, open_clause }
 import ./words/names { awaits_operand, is_name_in_expression }
 
 // This takes a statement whose gaps are closed, since a WHERE that's put back ends a list too.
@@ -66,16 +66,13 @@ fn list_keyword(pieces: [Piece]) -> Text? {
 
 // The keyword of the clause that `pieces` end in, if it's a list that a statement can do without.
 fn open_list(pieces: [Piece]) -> Text? {
-  var depth = 0
-  for at, piece in reverse pieces {
-    depth += piece.depth_change()
-    if depth > 0 { break }
-    if depth < 0 { continue }
+  for at in look_back(pieces) {
+    piece = pieces[at]
     is_candidate = piece.spells("BY")
       or (piece.spells_any(["SET", "RETURNING", "LIMIT"])
         and not is_name_in_expression(pieces[at..]))
     if is_candidate and list_keyword(pieces[..at + 1]) is some(keyword) { return keyword }
-    if is_clause_word(piece) and not is_qualified(pieces, at) { break }
+    if begins_clause(pieces, at) { break }
   }
 
   none

@@ -2,6 +2,7 @@
 // of a FILTER that has lost its inside.
 
 import ./gaps { stretches }
+import ./look_back { look_back }
 import ./piece { Piece, ends_with, is_intact, is_qualified, last_code, starts_with }
 import ./refusal { Refusal }
 import ./words/keywords { is_clause_word, verbs }
@@ -58,11 +59,10 @@ type Progress = not_begun | insert_without_source | begun
 
 // Of the query or the write that `pieces` end in.
 fn progress_of(pieces: [Piece]) -> Progress {
-  var depth = 0, has_named_query = false
-  for at, piece in reverse pieces {
-    depth += piece.depth_change()
-    if depth > 0 { break }
-    if depth < 0 or not piece.is_code() { continue }
+  var has_named_query = false
+  for at in look_back(pieces) {
+    piece = pieces[at]
+    if not piece.is_code() { continue }
     (before, after) = (pieces[..at], pieces[at + 1..])
     if is_qualified(pieces, at) or ends_with(before, ["INTO"]) { continue }
     match piece.capitals() {

@@ -1,5 +1,6 @@
 // Where a clause, a condition or a list begins and ends.
 
+import ../look_back { look_back }
 import ../piece { Piece, is_qualified, last_code }
 import ./keywords {
   connectives, filter_keywords, first_words, is_clause_word, starts_with_operator,
@@ -9,28 +10,23 @@ import ./set_operators { set_operators }
 
 // The keyword of the clause that `pieces` end in, unless it's outside their last open parenthesis.
 pub fn open_clause(pieces: [Piece]) -> Text? {
-  var depth = 0
-  for at, piece in reverse pieces {
-    depth += piece.depth_change()
-    if depth > 0 { break }
-    if depth == 0 and is_clause_word(piece) and not is_qualified(pieces, at) {
-      return piece.capitals()
-    }
+  for at in look_back(pieces) {
+    if begins_clause(pieces, at) { return pieces[at].capitals() }
   }
 
   none
 }
 
+pub fn begins_clause(pieces: [Piece], at: Int) -> Bool {
+  is_clause_word(pieces[at]) and not is_qualified(pieces, at)
+}
+
 // Whether that clause is a WHERE, a HAVING or an ON, even one that has dropped out, or else no
 // clause has begun.
 pub fn may_be_in_filter(pieces: [Piece]) -> Bool {
-  var depth = 0
-  for at, piece in reverse pieces {
-    depth += piece.depth_change()
-    if depth > 0 { break }
-    if depth < 0 { continue }
+  for at in look_back(pieces) {
     if begins_condition(pieces, at) { return true }
-    if is_clause_word(piece) and not is_qualified(pieces, at) { return false }
+    if begins_clause(pieces, at) { return false }
   }
 
   true
@@ -140,11 +136,10 @@ pub fn completes_not(rest: [Piece]) -> Bool {
 
 // Whether `pieces` end inside a BETWEEN, before its own AND.
 pub fn awaits_and(pieces: [Piece]) -> Bool {
-  var depth = 0, cases = 0
-  for at, piece in reverse pieces {
-    depth += piece.depth_change()
-    if depth > 0 { break }
-    if depth < 0 or is_qualified(pieces, at) { continue }
+  var cases = 0
+  for at in look_back(pieces) {
+    if is_qualified(pieces, at) { continue }
+    piece = pieces[at]
     if piece.spells("END") and not awaits_operand(pieces[..at]) { cases += 1 }
     if piece.spells("CASE") { cases -= 1 }
     if cases > 0 { continue }
