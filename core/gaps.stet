@@ -4,6 +4,7 @@ import ./piece {
   Piece, cargo, ends_with, has_code, has_outer, is_intact, last_code, space, starts_with,
 }
 import ./refusal { Refusal }
+import ./stretches { Stretch, stretches }
 import ./words/absent { changes_clause, ends_lower_bound, is_half_a_filter }
 import ./words/clauses { awaits_and, ends_condition, is_expression, open_clause }
 import ./words/keywords { connectives, filter_keywords, is_clause_word, verbs }
@@ -35,17 +36,18 @@ pub fn close_gaps(take pieces: List<Piece>) -> Closed {
   if not needs_repair(pieces) { return Closed { pieces, refusal: none } }
 
   var closed = List<Piece>(), refusal: Refusal? = none, done = 0
-  for (start, end) in stretches(pieces) {
+  for stretch in stretches(pieces) {
     invariant 0 <= done <= pieces.size
     invariant fixed(closed) == fixed(pieces[..done])
     invariant closed.has(:dropped_filter) or (closed == pieces[..done] and refusal is none)
     invariant keeps_drops(pieces[..done], closed)
 
+    end = stretch.end()
     proof copying_keeps_drops(pieces[..done], closed, pieces[done..max(done, end)])
     closed.extend(pieces[done..end])
     spec copied = closed
     done = end
-    match repair_for(closed, pieces, start, end) {
+    match repair_for(stretch, closed) {
       :keep => continue
       :drop_connective => {
         done += 1
@@ -54,7 +56,7 @@ pub fn close_gaps(take pieces: List<Piece>) -> Closed {
       :restore(keyword) => {
         refusal = refusal else stray_keyword(closed)
         closed.push(keyword)
-        if starts_with(pieces[end..], connectives) { done += 1 } else { closed.push(space()) }
+        if starts_with(stretch.after, connectives) { done += 1 } else { closed.push(space()) }
       }
       :refuse(why) => refusal = refusal else why
     }
@@ -74,8 +76,7 @@ pub fn close_gaps(take pieces: List<Piece>) -> Closed {
 }
 
 pub fn needs_repair(pieces: [Piece]) -> Bool {
-  stretches(pieces)
-    .any(((start, end)) => repair_for(pieces[..start], pieces, start, end) is not :keep)
+  stretches(pieces).any(stretch => repair_for(stretch, stretch.before) is not :keep)
 }
 
 // Whether one of the `links` stands outside all parentheses, or will once the gaps are closed.
@@ -85,48 +86,30 @@ pub fn is_joined_by(condition: [Piece], links: [Str]) -> Bool {
   if has_outer(condition, links) { return true }
 
   var depth = 0, counted = 0
-  for (start, end) in stretches(condition) {
-    for piece in condition[counted..start] { depth += piece.depth_change() }
-    counted = start
-    had_link = condition[start..end].any(gap => ends_with(gap.lost_code(), links))
-    if depth > 0 or not had_link or not has_code(condition[..start]) { continue }
-    repair = repair_for(condition[..start], condition, start, end)
+  for stretch in stretches(condition) {
+    for piece in stretch.before[counted..] { depth += piece.depth_change() }
+    counted = stretch.start()
+    had_link = stretch.inside.any(gap => ends_with(gap.lost_code(), links))
+    if depth > 0 or not had_link or not has_code(stretch.before) { continue }
+    repair = repair_for(stretch, stretch.before)
     if repair is :restore(link) and link.spells_any(links) { return true }
   }
 
   false
 }
 
-// Each runs from a gap to the next piece of code, and may have more gaps in it.
-pub fn stretches(pieces: [Piece]) -> List<(Int, Int)> {
-  claim every (start, end) in result {
-    0 <= start < end <= pieces.size and (end == pieces.size or pieces[end].is_code())
-  }
-
-  claim if is_intact(pieces) { result.is_empty() }
-  claim terminates
-
-  var found = List<(Int, Int)>(), end = 0
-  while pieces[end..].find_where(piece => piece is :gap(_) | :operand_start) is some(distance) {
-    start = end + distance
-    end = start + (pieces[start..].find_where(piece => piece.is_code()) else (pieces.size - start))
-    found.push((start, end))
-  }
-
-  found
-}
-
 // `closed` is what's before the stretch, with its own repairs made.
-fn repair_for(closed: [Piece], pieces: [Piece], start: Int, end: Int) -> Repair {
-  claim if result is :drop_connective { starts_with(pieces[end..], connectives) }
+fn repair_for(stretch: Stretch, closed: [Piece]) -> Repair {
+  claim if result is :drop_connective { starts_with(stretch.after, connectives) }
   claim if result is :restore(keyword) { is_link(keyword) }
 
-  lost = pieces[start..end].flat_map(piece => piece.lost_code())
-  if broken_between(pieces[..start], lost, pieces[end..]) is some(why) { return :refuse(why) }
-  if ends_condition(pieces[end..]) {
-    check_ending(pieces[..start], pieces[end..])
+  Stretch { before, inside, after } = stretch
+  lost = stretch.lost()
+  if broken_between(before, lost, after) is some(why) { return :refuse(why) }
+  if ends_condition(after) {
+    check_ending(before, after)
   } else {
-    place_filter(closed, pieces[start..end], lost, pieces[end..])
+    place_filter(closed, inside, lost, after)
   }
 }
 

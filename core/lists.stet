@@ -1,9 +1,9 @@
 // Finds a handwritten SET, ORDER BY, GROUP BY or comma that a gap has left stray.
 
-import ./gaps { stretches }
 import ./look_back { look_back }
 import ./piece { Piece, ends_with, has_code, is_intact, is_qualified, last_code, starts_with }
 import ./refusal { Refusal }
+import ./stretches { Stretch, stretches }
 import ./words/clauses { begins_clause, ends_list, open_clause }
 import ./words/names { awaits_operand, is_name_in_expression }
 
@@ -11,15 +11,15 @@ import ./words/names { awaits_operand, is_name_in_expression }
 pub fn stray_in_lists(pieces: [Piece]) -> Refusal? {
   claim if is_intact(pieces) { result is none }
 
-  for (start, end) in stretches(pieces) {
-    lost = pieces[start..end].flat_map(piece => piece.lost_code())
-    if stray_beside(pieces[..start], lost, pieces[end..]) is some(why) { return why }
+  for stretch in stretches(pieces) {
+    if stray_beside(stretch) is some(why) { return why }
   }
 
   none
 }
 
-fn stray_beside(before: [Piece], lost: [Piece], after: [Piece]) -> Refusal? {
+fn stray_beside(stretch: Stretch) -> Refusal? {
+  Stretch { before, after, .. } = stretch
   keyword = list_keyword(before)
   if keyword == "SET" {
     first = after.find_where(piece => piece.is_code() and not piece.spells(",")) else after.size
@@ -29,7 +29,7 @@ fn stray_beside(before: [Piece], lost: [Piece], after: [Piece]) -> Refusal? {
   if starts_with(after, [","]) {
     awaits_item =
       keyword is not none or ends_with(before, ["(", "[", ",", ";"]) or not has_code(before)
-    has_lost_list = open_list(lost) is some(gone) and open_list(before) != gone
+    has_lost_list = open_list(stretch.lost()) is some(gone) and open_list(before) != gone
     return if awaits_item or has_lost_list { :stray_keyword(",") } else { none }
   }
 

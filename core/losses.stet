@@ -17,10 +17,10 @@
 // values in conditions, and the `kept_filter` pieces of group members and of other empty lists. If
 // none makes up for it, `checked_pieces` refuses the write.
 
-import ./gaps { stretches }
 import ./nesting { is_alike }
 import ./outline { is_constant }
 import ./piece { Piece, has_dropped_out, has_gap, is_qualified, starts_with }
+import ./stretches { stretches }
 import ./template { Fill }
 import ./words/absent { was_filter }
 import ./words/keywords { verbs }
@@ -73,12 +73,7 @@ pub fn may_have_loss(pieces: [Piece]) -> Bool {
 
 // The last positions of the stretches that strand one of MySQL's signs.
 fn lost_operands(pieces: [Piece]) -> List<Int> {
-  var found = List<Int>()
-  for (start, end) in stretches(pieces) {
-    if strands_sign(pieces[..start], pieces[end..]) { found.push(end - 1) }
-  }
-
-  found
+  stretches(pieces).filter(stretch => strands_sign(stretch)).map(stretch => stretch.end() - 1)
 }
 
 fn has_filtered_gap(pieces: [Piece]) -> Bool {

@@ -1,10 +1,10 @@
 // Finds the remains of a query that has lost its start, of an INSERT that has lost its VALUES, or
 // of a FILTER that has lost its inside.
 
-import ./gaps { stretches }
 import ./look_back { look_back }
 import ./piece { Piece, ends_with, is_intact, is_qualified, last_code, starts_with }
 import ./refusal { Refusal }
+import ./stretches { Stretch, stretches }
 import ./words/keywords { is_clause_word, verbs }
 import ./words/names { may_await_name }
 import ./words/set_operators { reserved_set_operators }
@@ -12,26 +12,26 @@ import ./words/set_operators { reserved_set_operators }
 pub fn stray_in_remains(pieces: [Piece]) -> Refusal? {
   claim if is_intact(pieces) { result is none }
 
-  for (start, end) in stretches(pieces) {
-    lost = pieces[start..end].flat_map(piece => piece.lost_code())
-    (before, after) = (pieces[..start], pieces[end..])
-    if has_lost_values(before, lost, after) { return :stray_keyword("INSERT") }
-    if has_lost_start(before, lost, after) { return :stray_keyword(pieces[end].capitals()) }
-    if is_empty_filter(before, after) { return :stray_keyword("FILTER") }
+  for stretch in stretches(pieces) {
+    if has_lost_values(stretch) { return :stray_keyword("INSERT") }
+    if has_lost_start(stretch) { return :stray_keyword(stretch.after[0].capitals()) }
+    if is_empty_filter(stretch) { return :stray_keyword("FILTER") }
   }
 
   none
 }
 
-fn has_lost_values(before: [Piece], lost: [Piece], after: [Piece]) -> Bool {
-  (after.is_empty() or starts_with(after, [";", ")", "RETURNING", "ON"]))
-    and lost.any(piece => piece.spells("VALUES"))
-    and progress_of(before) == :insert_without_source
+fn has_lost_values(stretch: Stretch) -> Bool {
+  (stretch.after.is_empty() or starts_with(stretch.after, [";", ")", "RETURNING", "ON"]))
+    and stretch.lost().any(piece => piece.spells("VALUES"))
+    and progress_of(stretch.before) == :insert_without_source
 }
 
-fn has_lost_start(before: [Piece], lost: [Piece], after: [Piece]) -> Bool {
+fn has_lost_start(stretch: Stretch) -> Bool {
+  Stretch { before, after, .. } = stretch
   is_operand = starts_with(after, reserved_set_operators)
   if not is_operand and not starts_with(after, ["WHERE", "RETURNING"]) { return false }
+  lost = stretch.lost()
 
   // Each of these has a query of its own after it, whatever came before. The verb that was lost
   // shows that a MINUS is no name.
@@ -46,7 +46,8 @@ fn has_lost_start(before: [Piece], lost: [Piece], after: [Piece]) -> Bool {
 }
 
 // A function may be named `filter` too.
-fn is_empty_filter(before: [Piece], after: [Piece]) -> Bool {
+fn is_empty_filter(stretch: Stretch) -> Bool {
+  Stretch { before, after, .. } = stretch
   if not (starts_with(after, [")"]) and ends_with(before, ["("])) { return false }
   open_at = last_code(before) else return false
   at = last_code(before[..open_at]) else return false

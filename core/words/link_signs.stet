@@ -5,6 +5,7 @@
 // differ from AND and OR in that close_gaps never repairs them, and in the two rules below.
 
 import ../piece { Piece, begins_or_ends_with, ends_with, has_code, starts_with }
+import ../stretches { Stretch }
 import ./clauses { ends_condition }
 import ./keywords { links }
 import ./names { awaits_condition }
@@ -13,7 +14,8 @@ pub const link_signs: [Str] = ["&&", "||"]
 
 // Whether a gap leaves a handwritten sign with no condition on one side, so that a filter is lost.
 // Beside an AND or an OR, close_gaps sees that as it makes its repair.
-pub fn strands_sign(before: [Piece], after: [Piece]) -> Bool {
+pub fn strands_sign(stretch: Stretch) -> Bool {
+  Stretch { before, after, .. } = stretch
   lacks_left = starts_with(after, link_signs)
     and (awaits_condition(before) or ends_with(before, ["(", "WHEN"]) or not has_code(before))
   lacks_right =
