@@ -270,7 +270,7 @@ pub fn Fragment.render_batches<T: Owned + Copy>(
     else return [@render(dialect, allow_unfiltered, max_values, one_line)]
 
   if split.filling is :many([]) | :rows([]) {
-    return match split.place {
+    return match split.role {
       :insert_values => []
       :membership => [@render(dialect, allow_unfiltered, max_values, one_line)]
     }

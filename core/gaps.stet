@@ -5,7 +5,7 @@ import ./piece {
 }
 import ./refusal { Refusal }
 import ./stretches { Stretch, stretches }
-import ./words/absent { changes_clause, ends_lower_bound, is_half_a_filter }
+import ./words/absent { changes_clause, ends_inside_filter, ends_lower_bound }
 import ./words/clauses { awaits_and, ends_condition, is_expression, open_clause }
 import ./words/keywords { connectives, filter_keywords, is_clause_word, verbs }
 import ./words/names { awaits_condition, awaits_expression }
@@ -151,7 +151,7 @@ fn stray_keyword(before: [Piece]) -> Refusal? {
 // Finds the place of what may be a filter, after the gaps in `between`.
 fn place_filter(before: [Piece], between: [Piece], lost: [Piece], after: [Piece]) -> Repair {
   is_linked = starts_with(after, connectives) or awaits_condition(lost)
-  if is_linked and is_half_a_filter(lost) { return :refuse(:unplaced_filter) }
+  if is_linked and ends_inside_filter(lost) { return :refuse(:unplaced_filter) }
 
   if between.find_last_where(piece => changes_clause(piece.lost_code())) is some(at) {
     clause = between[at].lost_code()

@@ -5,7 +5,7 @@ import ./losses { clause_loses_filter, group_loses_filters, may_have_loss }
 import ./meaning { is_filter_word }
 import ./membership { has_empty_list }
 import ./nesting { enclose_nested }
-import ./outline { is_constant }
+import ./outline { is_constant_member }
 import ./piece {
   Piece, cargo, comments_of, ellipsis, gap_of, has_code, has_dropped_out, has_gap, is_empty,
   is_intact, last_code, space, starts_with_gap, symbol, word,
@@ -90,7 +90,7 @@ pub fn join_filters(joiner: Joiner, take members: List<List<Piece>>) -> List<Pie
     invariant filters.any(each => has_code(each)) == (old members)[..at].any(each => has_code(each))
 
     if has_code(member) {
-      filters.push(enclose(marked_if_whole(member)))
+      filters.push(as_operand(marked_if_whole(member)))
     } else {
       // The group writes its own ANDs or ORs, so a member leaves no gap in it.
       filters.push(without_gaps(member))
@@ -99,7 +99,7 @@ pub fn join_filters(joiner: Joiner, take members: List<List<Piece>>) -> List<Pie
 
   var joined = join(joiner, filters)
   if not has_code(joined) { return joined + [Piece.gap([ellipsis()]), :dropped_filter] }
-  joined = enclose(joined)
+  joined = as_operand(joined)
 
   // Inside the parentheses, the record is part of whatever condition holds the group.
   if has_lost_all {
@@ -128,12 +128,12 @@ fn marked_if_whole(take filter: List<Piece>) -> List<Piece> {
     or may_have_loss(filter)
     or needs_repair(filter)
     or has_empty_list(filter)
-  if not is_in_doubt and not is_constant(filter) { filter.push(:kept_filter) }
+  if not is_in_doubt and not is_constant_member(filter) { filter.push(:kept_filter) }
   filter
 }
 
 // Puts a condition in parentheses, so that no operator outside it can change its meaning.
-fn enclose(take condition: List<Piece>) -> List<Piece> {
+fn as_operand(take condition: List<Piece>) -> List<Piece> {
   claim cargo(result) == cargo(old condition)
   claim if (old condition).has(:dropped_filter) { result.has(:dropped_filter) }
   claim if is_intact(old condition) { is_intact(result) }
@@ -194,7 +194,7 @@ pub fn with_keyword(take keyword: List<Piece>, take body: List<Piece>) -> List<P
   }
 
   is_operand = last_code(keyword) is some(at) and needs_parentheses(keyword[at], body)
-  join(:sequence, [keyword, if is_operand { enclose(body) } else { body }])
+  join(:sequence, [keyword, if is_operand { as_operand(body) } else { body }])
 }
 
 // An OR after WHERE needs them in case the next fragment begins with AND.

@@ -1,6 +1,6 @@
 // Decides whether an update or a deletion has been left with no filter.
 
-import ./ledger { Ledger }
+import ./ledger { Ledger, where_weight }
 import ./outline { Mark }
 import ./weights {
   follows, has_left, has_lost, has_unmet_loss, is_in_assigned_value, is_in_assignments,
@@ -97,7 +97,7 @@ fn is_filtered(rest: [Mark]) -> Bool {
   if rest.get(start) != :where_clause { return false }
   after = rest[start + 1..]
   filters = after[..find_outer(after, [:write, :query])]
-  not is_constant(filters) and not has_lost_filters(filters, :in_filter)
+  not is_constant_where(filters) and not has_lost_filters(filters, :in_filter)
 }
 
 // Finds the first wanted mark that isn't in parentheses, or else where the statement ends.
@@ -123,7 +123,7 @@ fn find_outer(marks: [Mark], wanted: [Mark]) -> Int {
 }
 
 // `WHERE 1 = 1` and `WHERE TRUE` are only places to add filters to.
-fn is_constant(filters: [Mark]) -> Bool {
+fn is_constant_where(filters: [Mark]) -> Bool {
   first = filters.first_where(mark => {
     mark is :name | :value | :other_clause | :join_condition | :outer_join | :boundary
   })
@@ -134,14 +134,14 @@ fn is_constant(filters: [Mark]) -> Bool {
 // A filter that drops out of a place `needs` one to be left in a place that `gives` at least as
 // much. An outer join's ON removes no rows, so it gives the least. A subquery in an assignment
 // computes a value, so its filters don't choose the rows to change.
-table Place          | needs: Int | gives: Int {
-  in_filter          | 3          | 3
-  in_join_condition  | 2          | 2
-  in_outer_condition | 1          | 1
-  in_outer_join      | 3          | 0
-  in_assignments     | 3          | 0
-  in_assigned_value  | 0          | 0
-  elsewhere          | 3          | 0
+table Place          | needs: Int   | gives: Int {
+  in_filter          | where_weight | where_weight
+  in_join_condition  | 2            | 2
+  in_outer_condition | 1            | 1
+  in_outer_join      | where_weight | 0
+  in_assignments     | where_weight | 0
+  in_assigned_value  | 0            | 0
+  elsewhere          | where_weight | 0
 }
 
 fn Place.after(self, mark: Mark) -> Place {

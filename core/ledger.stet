@@ -5,6 +5,10 @@
 
 import ./outline { Mark }
 
+// The weight of a filter in a WHERE or a HAVING, which is the heaviest. guard.stet gives the
+// others.
+pub const where_weight = 3
+
 // The weights of the heaviest filter that's lost, and of the heaviest that's left.
 data Tally { lost: Int = 0, left: Int = 0 }
 
@@ -107,7 +111,7 @@ pub fn Ledger.record(edit self, mark: Mark, needs: Int, gives: Int) {
     :right_join => @scope.left_in_tables = 0
 
     // In a WHERE, these words only belong to functions such as `substring(a FROM b)`.
-    :boundary | :join_condition | :outer_join | :assignments if gives == 3 => {}
+    :boundary | :join_condition | :outer_join | :assignments if gives == where_weight => {}
     :join_condition => @scope.end_condition()
     :boundary | :outer_join | :assignments | :where_clause | :condition | :other_clause | :query
       | :write | :action => @begin_clause(mark)

@@ -37,7 +37,8 @@ pub fn words_around(pieces: [Piece], start: Int, end: Int) -> List<Text> {
   words
 }
 
-// The scanner gives each character of an operator as a token, and these mean something else alone.
+// The scanner gives `::` and MySQL's `&&` and `||` as one token each, and other operators a
+// character at a time. These are joined up again, since their characters mean something else alone.
 table make_one_operator(first: Str, second: Str) -> Bool {
   "-" or "->" or "#" or "#>" or ">" | ">" => true
   "<" or "|" or "&"                 | _   => second == first

@@ -18,7 +18,7 @@
 // none makes up for it, `checked_pieces` refuses the write.
 
 import ./nesting { is_alike }
-import ./outline { is_constant }
+import ./outline { is_constant_member }
 import ./piece { Piece, has_dropped_out, has_gap, is_qualified, starts_with }
 import ./stretches { stretches }
 import ./template { Fill }
@@ -43,7 +43,8 @@ pub fn clause_loses_filter(keyword: [Piece], body: [Piece], gap: Piece) -> Bool 
 // For an AND or OR group that stays, if only as `1 = 1`. One that drops out is always a lost
 // filter.
 pub fn group_loses_filters(members: [List<Piece>]) -> Bool {
-  members.any(member => has_dropped_out(member)) and members.all(member => is_constant(member))
+  members.any(member => has_dropped_out(member))
+    and members.all(member => is_constant_member(member))
 }
 
 // Records the losses that a fragment couldn't tell by itself, as it dropped out. They only show

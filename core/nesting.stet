@@ -50,7 +50,11 @@ fn enclose_first(edit pieces: List<Piece>, start: Int) {
     end = start + first_condition_end(pieces[start..])
     if is_joined_by(pieces[start..end], operators) and not completes_not(pieces[start..end]) {
       // A BETWEEN that has lost its AND has to stay beside the gap, so that it's refused.
-      enclose(edit pieces, start, if awaits_and(pieces[start..end]) { pieces.size } else { end })
+      insert_parentheses(
+        edit pieces,
+        start,
+        if awaits_and(pieces[start..end]) { pieces.size } else { end },
+      )
       return
     }
   }
@@ -82,7 +86,7 @@ fn enclose_final(edit pieces: List<Piece>, start: Int, after: [Piece]) {
   condition = pieces[start + from..start + to]
   is_partial = completes_not(condition) or awaits_condition(condition)
   if is_joined_by(condition, alternations) and not is_partial and not awaits_and(condition) {
-    enclose(edit pieces, start + from, start + to)
+    insert_parentheses(edit pieces, start + from, start + to)
   }
 }
 
@@ -96,7 +100,7 @@ fn meets_and(before: [Piece], after: [Piece]) -> Bool {
   not after[..at].any(gap => changes_clause(gap.lost_code())) or may_be_in_filter(before)
 }
 
-fn enclose(edit pieces: List<Piece>, start: Int, end: Int) {
+fn insert_parentheses(edit pieces: List<Piece>, start: Int, end: Int) {
   proved require 0 <= start <= end <= pieces.size and has_code(pieces)
 
   claim is_alike(pieces, old pieces) and pieces.size >= (old pieces).size

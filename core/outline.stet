@@ -1,7 +1,7 @@
 // Reduces a statement to the landmarks that show what it changes, and how that's filtered.
 
 import ./piece { Piece, is_qualified, starts_with }
-import ./words/absent { is_half_a_comparison, was_listed_table }
+import ./words/absent { had_outside_operand, was_listed_table }
 import ./words/link_signs { link_signs, signs_separate_conditions }
 import ./words/names { awaits_operand, is_offset_clause }
 import ./words/set_operators { is_set_operator, set_operators }
@@ -62,8 +62,8 @@ pub fn outline_of(pieces: [Piece]) -> List<Mark> {
   marks
 }
 
-// Whether it has no column and no value, like `1 = 1`.
-pub fn is_constant(condition: [Piece]) -> Bool {
+// Whether a group's member has no column and no value, like `1 = 1`.
+pub fn is_constant_member(condition: [Piece]) -> Bool {
   for at in 0..condition.size {
     if mark_at(condition, at) is some(:name | :value | :assignments) { return false }
   }
@@ -114,7 +114,7 @@ fn seam_at(pieces: [Piece], at: Int, code_end: Int) -> Mark? {
 
   if pieces[at] is :dropped_filter and at > 0 {
     lost = pieces[at - 1].lost_code()
-    if is_half_a_comparison(lost) { return :lost_half }
+    if had_outside_operand(lost) { return :lost_half }
 
     // Its comma would have ended an ON.
     if was_listed_table(pieces[..code_end], lost) { return :boundary }

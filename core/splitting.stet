@@ -5,10 +5,11 @@ import ./dialect { Dialect }
 import ./levels { Level, any_in_context, blank, bracket, outermost, value }
 import ./words/set_operators { is_set_operator }
 
-pub type Place = insert_values | membership
+// What a blank that can be split is in its statement.
+pub type Role = insert_values | membership
 
 // `words` is a whole statement, with the blank in it once.
-pub fn place_of(words: [Text], is_rows: Bool, dialect: Dialect) -> Place? {
+pub fn role_of(words: [Text], is_rows: Bool, dialect: Dialect) -> Role? {
   level = try outermost(words)
   own = try lone_statement(level.words, dialect)
   if has_inner_write(words) or any_in_context(level.words, combines_queries) { return none }
@@ -37,12 +38,12 @@ fn lone_statement(words: [Text], dialect: Dialect) -> [Text]? {
   if words[start..end].has(";") or not (verb_at == start or words[start] == "WITH") { return none }
 
   own = words[verb_at..end]
-  has_another =
-    any_in_context(own[1..], is_verb) or (dialect == :sql_server and has_sql_server_verb(own))
+  has_another = any_in_context(own[1..], is_second_verb)
+    or (dialect == :sql_server and has_sql_server_verb(own))
   if has_another { none } else { own }
 }
 
-fn is_verb(before: Str, word: Str, after: Str) -> Bool {
+fn is_second_verb(before: Str, word: Str, after: Str) -> Bool {
   match word {
     "SELECT" | "DELETE" => true
     "UPDATE" => before is not "FOR" | "KEY" | "DO"

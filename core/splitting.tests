@@ -2,10 +2,10 @@ import ./levels { words_around }
 import ./piece { Piece }
 import ./scanner { scan }
 
-fn place_of_rows(text: Str, dialect: Dialect = :postgres) -> Place? {
+fn role_of_rows(text: Str, dialect: Dialect = :postgres) -> Role? {
   tokens = scan(text, dialect)
   at = tokens.find_where(token => token.kind == :blank) else return none
-  place_of(words_around(tokens.map(token => Piece.token(token)), at, at + 1), true, dialect)
+  role_of(words_around(tokens.map(token => Piece.token(token)), at, at + 1), true, dialect)
 }
 
 test "rows can be split if they're all of an INSERT's VALUES" {
@@ -20,7 +20,7 @@ test "rows can be split if they're all of an INSERT's VALUES" {
     "INSERT INTO t OUTPUT inserted.id VALUES :x OPTION (RECOMPILE)",
   )
 
-  expect place_of_rows(text) == :insert_values
+  expect role_of_rows(text) == :insert_values
 }
 
 test "rows can't be split in any other VALUES" {
@@ -40,7 +40,7 @@ test "rows can't be split in any other VALUES" {
     "EXPLAIN INSERT INTO t VALUES :x",
   )
 
-  expect place_of_rows(text) is none
+  expect role_of_rows(text) is none
 }
 
 test "only a lone statement can be split" {
@@ -52,10 +52,10 @@ test "only a lone statement can be split" {
     "WITH i AS (WITH h AS (SELECT 1) INSERT INTO u TABLE h) INSERT INTO t VALUES :x",
   )
 
-  expect place_of_rows(text) is none
+  expect role_of_rows(text) is none
 }
 
 test "SQL Server's second statement needs no semicolon" {
   second = each("EXEC p", "SET @n = @n + 1")
-  expect place_of_rows("INSERT INTO t VALUES :x OPTION (RECOMPILE) {second}", :sql_server) is none
+  expect role_of_rows("INSERT INTO t VALUES :x OPTION (RECOMPILE) {second}", :sql_server) is none
 }

@@ -143,7 +143,7 @@ pub fn Template.fill(self, fills: Map<Text, Fill>) -> List<Piece> fails Refusal 
       :fragment(inner) => insert_fragment(edit pieces, inner, @tokens[at + 1..])
       :empty => {
         // Only a membership list can be empty. A gap in `a > :x - 1` would be valid, and wrong.
-        is_last = starts_with(@tokens[at + 1..], ")")
+        is_last = is_next(@tokens[at + 1..], ")")
         if not (is_last and membership.awaits_list(pieces)) { fail :empty_blank(name) }
       }
     }
@@ -240,7 +240,7 @@ fn part_final_minuses(edit pieces: List<Piece>) {
   }
 }
 
-fn starts_with(tokens: [Token], text: Str) -> Bool {
+fn is_next(tokens: [Token], text: Str) -> Bool {
   tokens.first_where(token => token.is_code()) is some(first) and first.spells(text)
 }
 

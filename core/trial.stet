@@ -4,13 +4,13 @@
 import ./dialect { Dialect }
 import ./levels { words_around }
 import ./refusal { Refusal }
-import ./splitting { Place, place_of }
+import ./splitting { Role, role_of }
 import ./stages { checked_pieces }
 import ./statement { assemble }
 import ./tree { Binding, Filling, Node }
 
 // Each batch sends `other_values`, as well as its share of the filling.
-pub data Split<T: Owned> { filling: Filling<T>, place: Place, other_values: Size }
+pub data Split<T: Owned> { filling: Filling<T>, role: Role, other_values: Size }
 
 // Returns none if no splittable blank stays.
 pub fn find_split<T: Owned + Copy>(
@@ -56,7 +56,7 @@ fn split_in<T: Owned + Copy>(
   words = words_around(pieces, first - Int(is_rows), last + 1 + Int(is_rows))
   Split {
     filling,
-    place: place_of(words, is_rows, dialect) else fail Refusal.unsplittable(name),
+    role: role_of(words, is_rows, dialect) else fail Refusal.unsplittable(name),
     other_values: assemble(pieces, sources, dialect).values.count(each => each == unmarked),
   }
 }

@@ -61,7 +61,7 @@ fn is_upsert(lost: [Piece]) -> Bool {
 
 // Whether a gap's code had an operator whose other operand is outside it. A link doesn't count,
 // since its operands are whole conditions.
-pub fn is_half_a_comparison(lost: [Piece]) -> Bool {
+pub fn had_outside_operand(lost: [Piece]) -> Bool {
   (starts_with_operator(first_words(lost)) and not starts_with(lost, links))
     or (awaits_expression(lost) and not ends_with(lost, links) and not changes_clause(lost))
 }
@@ -74,8 +74,9 @@ pub fn was_listed_table(before: [Piece], lost: [Piece]) -> Bool {
     and not awaits_operand(before)
 }
 
-// A final NOT belongs to what follows it, and a BETWEEN's AND doesn't join two filters.
-pub fn is_half_a_filter(lost: [Piece]) -> Bool {
+// Whether a gap's code stopped partway through a filter, so that what follows is the rest of it. A
+// final NOT belongs to what follows it, and a BETWEEN's AND doesn't join two filters.
+pub fn ends_inside_filter(lost: [Piece]) -> Bool {
   if ends_with(lost, ["NOT", "BETWEEN"]) { return true }
   at = lost.find_last_where(piece => piece.spells("BETWEEN")) else return false
   not lost[at..lost.size - 1].any(piece => piece.spells("AND"))
