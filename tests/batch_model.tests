@@ -5,7 +5,7 @@ import fragments {
   Binding, Dialect, Fragment, Refusal, Statement, all_of, any_of, clause, list, nested, rows,
   sequence, sql,
 }
-import ./helpers { with_x }
+import ./helpers { outcome, with_x }
 
 // A way to put one condition inside a larger one, which may have another filter too.
 type Layer =
@@ -112,14 +112,10 @@ test "each batch is the ordinary statement for as many items as fit" (
   items = List.filled_by(count, at => at)
   limit = each(0, 2, 5, 8, 13)
   whole = shape.fragment(items, splittable: true)
-  expected = shape.model(items, dialect, limit) catch Refusal(why) {
-    refusal = ("{whole.render_batches(dialect, true, limit)}") catch Refusal(given) { "{given}" }
-    expect refusal == "{why}"
-    return
-  }
+  given = outcome(() => whole.render_batches(dialect, true, limit))
+  expect given == outcome(() => shape.model(items, dialect, limit))
 
-  batches = whole.render_batches(dialect, true, limit)
-  expect batches == expected
+  :rendered(batches) = given else return
   expect batches.all(batch => batch.values.size <= limit)
 
   // The other values are all negative.
@@ -134,14 +130,15 @@ test "on one line, the batches have the same shares, or the same refusal" (
 ) {
   limit = each(0, 5, 13)
   whole = shape.fragment(List.filled_by(count, at => at), splittable: true)
-  expect shares_or_refusal(whole, dialect, limit, one_line: true)
-    == shares_or_refusal(whole, dialect, limit, one_line: false)
+  expect outcome(() => shares_of(whole, dialect, limit, one_line: true))
+    == outcome(() => shares_of(whole, dialect, limit, one_line: false))
 }
 
-fn shares_or_refusal(whole: Fragment<Int>, dialect: Dialect, limit: Int, one_line: Bool) -> Text {
-  batches = whole.render_batches(dialect, false, limit, one_line) catch Refusal(why) {
-    return "{why}"
-  }
-
-  "{batches.map(batch => batch.values)}"
+fn shares_of(
+  whole: Fragment<Int>,
+  dialect: Dialect,
+  limit: Int,
+  one_line: Bool,
+) -> List<List<Int>> {
+  whole.render_batches(dialect, false, limit, one_line).map(batch => batch.values)
 }

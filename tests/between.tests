@@ -1,5 +1,5 @@
 import fragments { Fragment, Refusal, all_of, clause, nested, sequence, sql }
-import ./helpers { absent, shown, with_x }
+import ./helpers { absent, outcome, shown, with_x }
 
 fn in_range(high: Int?, b: Int?) -> Text {
   parts = [
@@ -61,8 +61,8 @@ test "a BETWEEN that has lost a bound is refused, wherever it is and whatever fo
 
   for (range, keyword) in broken_ranges() {
     for filter in [range, all_of([range, sql<Int>("d")])] {
-      named = shown(sql(text, [nested("f", filter)])) catch Refusal.stray_keyword(word) { word }
-      expect named == keyword
+      whole = sql(text, [nested("f", filter)])
+      expect outcome(() => shown(whole)) == :refused(:stray_keyword(keyword))
     }
   }
 }

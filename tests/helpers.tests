@@ -1,22 +1,33 @@
-import fragments { Dialect, Fragment, Refusal, optional, sql }
+// What several files of tests share.
 
-// A statement and its values on one line.
-pub fn shown(fragment: Fragment<Int>, dialect: Dialect = :postgres) -> Text {
-  statement = fragment.render(dialect)
+import fragments { BadSql, Dialect, Fragment, Refusal, optional, sql }
+
+// A statement's text, and then its values.
+pub fn shown(
+  fragment: Fragment<Int>,
+  dialect: Dialect = :postgres,
+  allow_unfiltered: Bool = false,
+  one_line: Bool = false,
+) -> Text {
+  statement = fragment.render(dialect, allow_unfiltered, one_line: one_line)
   "{statement.text} {statement.values}"
-}
-
-// The same, or else the refusal's message.
-pub fn outcome(fragment: Fragment<Int>, dialect: Dialect = :postgres) -> Text {
-  shown(fragment, dialect) catch Refusal(why) { "{why}" }
 }
 
 pub fn shown_batches(
   fragment: Fragment<Int>,
   limit: Int? = none,
   dialect: Dialect = :postgres,
+  one_line: Bool = false,
 ) -> List<Text> {
-  fragment.render_batches(dialect, max_values: limit).map(batch => "{batch.text} {batch.values}")
+  batches = fragment.render_batches(dialect, max_values: limit, one_line: one_line)
+  batches.map(batch => "{batch.text} {batch.values}")
+}
+
+pub type Outcome<T: Owned> = rendered(T) | refused(Refusal)
+
+// For comparing a refusal with one that's worked out. A fixed one only needs `expect … fails`.
+pub fn outcome<T: Owned>(render: fn() -> T fails BadSql | Refusal) -> Outcome<T> {
+  :rendered(render() catch Refusal(why) { return :refused(why) })
 }
 
 // A fragment whose one blank is `:x`.

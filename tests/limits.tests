@@ -1,5 +1,5 @@
 import fragments { BadSql, Dialect, Fragment, Refusal, list, optional, rows, sequence, sql }
-import ./helpers { absent, outcome, with_x }
+import ./helpers { absent, outcome, shown, with_x }
 
 fn with_ids(text: Literal, count: Size) -> Fragment<Int> {
   sql(text, [list("ids", List.filled_by(count, at => at + 1))])
@@ -19,7 +19,8 @@ test "the limit counts the values that would be sent" {
 
 test "a caller's limit can be higher than the database's" {
   expect in_either(16_383).render(:sqlite).values.size == 32_766
-  expect outcome(in_either(16_384), :sqlite)
+  expect in_either(16_384).render(:sqlite) fails Refusal.too_many_values(32_768, 32_766)
+  expect "{Refusal.too_many_values(32_768, 32_766)}"
     == "the statement has 32768 values, and the limit is 32766"
   expect in_either(16_384).render(:sqlite, max_values: 250_000).values.size == 32_768
 }
@@ -34,8 +35,8 @@ test "each database has its own limit" {
   )
 
   expect with_ids("a IN (:ids)", limit).render(dialect).values.size == limit
-  expect outcome(with_ids("a IN (:ids)", limit + 1), dialect)
-    == "{Refusal.too_many_values(limit + 1, limit)}"
+  expect outcome(() => shown(with_ids("a IN (:ids)", limit + 1), dialect))
+    == :refused(:too_many_values(limit + 1, limit))
 }
 
 test "every other refusal comes before the limit" {

@@ -2,7 +2,7 @@ import fragments {
   BadSql, Fragment, Refusal, all_of, clause, commas, nested, optional, optional_nested, sequence,
   sql, value,
 }
-import ./helpers { absent, shown }
+import ./helpers { absent, outcome, shown }
 
 fn filters(a: Int?) -> Fragment<Int> { all_of([sql("a = :x", [optional("x", a)])]) }
 
@@ -175,7 +175,7 @@ test "parentheses don't hide what a gap has left unfinished in a nested fragment
 
   text: Literal = each(":inner AND d", "d AND :inner", "NOT :inner AND d")
   unfinished = sequence([sql<Int>(kept), absent(gone)])
-  expect (around(text, unfinished) catch Refusal.stray_keyword(named) { named }) == keyword
+  expect outcome(() => around(text, unfinished)) == :refused(:stray_keyword(keyword))
 }
 
 test "an AND in an earlier filter or clause isn't beside a blank" {

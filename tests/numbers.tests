@@ -55,9 +55,9 @@ fn with_number(text: Literal, number: Literal) -> Fragment<Int> {
   sql(text, bindings)
 }
 
-fn outcome_with(number: Literal, head: Literal, picks: [u8], dialect: Dialect) -> Text {
+fn shown_with(number: Literal, head: Literal, picks: [u8], dialect: Dialect) -> Text {
   rest = picks.map(pick => with_number(parts[Int(pick) % parts.size], number))
-  outcome(sequence([with_number(head, number), sequence(rest)]), dialect).replace(number, "N")
+  shown(sequence([with_number(head, number), sequence(rest)]), dialect).replace(number, "N")
 }
 
 type Picks = List<u8> where it.size <= 4
@@ -67,10 +67,10 @@ test "how a number is spelled changes no other text, and no refusal" (
   dialect: Dialect,
 ) {
   head = each(heads)
-  expected = outcome_with("55", head, picks, dialect)
+  expected = outcome(() => shown_with("55", head, picks, dialect))
   numbers: [Literal] = ["55.", "5_500.", "55.0", ".55", "55. /* why */"]
   for number in numbers {
-    expect outcome_with(number, head, picks, dialect) == expected
+    expect outcome(() => shown_with(number, head, picks, dialect)) == expected
   }
 }
 

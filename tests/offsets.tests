@@ -1,7 +1,7 @@
 // OFFSET begins a clause whose values are no filters, but it can be a name too.
 
 import fragments { Dialect, Refusal, list, nested, sequence, sql, value }
-import ./helpers { absent, outcome, shown, with_x }
+import ./helpers { absent, shown, with_x }
 
 test "a value in an OFFSET is no filter, even in a CAST or a function" {
   (text, offset): (Literal, Str) = each(
@@ -43,18 +43,18 @@ const remains: [Literal] = [
   "JOIN v ON u.a = v.a",
 ]
 
-fn outcome_with(start: Literal, amount: Literal) -> Text {
+fn delete_with_offset(start: Literal, amount: Literal) -> Text {
   query = sequence<Int>([sql(start), absent("AND a = :x"), sql("offset"), with_x(amount, 3)])
-  outcome(sql("DELETE FROM t WHERE id IN (SELECT id FROM u :f)", [nested("f", query)]))
+  shown(sql("DELETE FROM t WHERE id IN (SELECT id FROM u :f)", [nested("f", query)]))
 }
 
 test "no value in an OFFSET is a filter, whatever is around it" {
-  expect outcome_with(each(remains), each(amounts)) == "{Refusal.unfiltered_write}"
+  expect delete_with_offset(each(remains), each(amounts)) fails Refusal.unfiltered_write
 }
 
 test "nor is one in a call, after a keyword that's stray or a column that's named like one" {
   start: Literal = each("WHERE", "WHERE 1 = 1 AND", "WHERE a = zone")
-  expect outcome_with(start, "coalesce(:x, 0)") == "{Refusal.unfiltered_write}"
+  expect delete_with_offset(start, "coalesce(:x, 0)") fails Refusal.unfiltered_write
 }
 
 test "a column or a table named offset is treated like any other" {

@@ -1,11 +1,10 @@
 import fragments {
   Dialect, Fragment, Refusal, clause, list, nested, optional, rows, sequence, sql, value,
 }
-import ./helpers { absent, with_x }
+import ./helpers { absent, shown, shown_batches, with_x }
 
 fn compact(fragment: Fragment<Int>, dialect: Dialect = :postgres) -> Text {
-  statement = fragment.render(dialect, one_line: true)
-  "{statement.text} {statement.values}"
+  shown(fragment, dialect, one_line: true)
 }
 
 fn compact_text(text: Literal, dialect: Dialect) -> Text {
@@ -104,8 +103,7 @@ test "no other line break between strings stays" {
 }
 
 fn compact_batches(fragment: Fragment<Int>) -> List<Text> {
-  batches = fragment.render_batches(:postgres, max_values: 4, one_line: true)
-  batches.map(batch => "{batch.text} {batch.values}")
+  shown_batches(fragment, 4, one_line: true)
 }
 
 test "each batch is on one line" {

@@ -122,7 +122,7 @@ test "a write is refused as unfiltered just if it has lost all its filters, howe
   )
 
   write = sql(text, [nested("f", chain_of(entries))])
-  is_unfiltered = outcome(write, :mysql) == "{Refusal.unfiltered_write}"
+  is_unfiltered = outcome(() => shown(write, :mysql)) == :refused(:unfiltered_write)
   has_lost = entries.any(entry => entry.filter is :gone | :subquery_with_loss)
   has_lost_in_subquery = entries.any(entry => entry.filter == :subquery_with_loss)
   has_value = conditions_of(entries)

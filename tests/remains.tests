@@ -4,28 +4,30 @@ import fragments {
   Fragment, Refusal, clause, commas, list, nested, optional_nested, optional_rows, sequence, sql,
   value,
 }
-import ./helpers { absent, shown, with_x }
+import ./helpers { absent, outcome, shown, with_x }
 
-// The word that a refusal names, even though an unfiltered write is allowed, or else the text.
-fn stray_word(parts: List<Fragment<Int>>) -> Text {
-  (sequence(parts).render(:postgres, true).text) catch Refusal.stray_keyword(word) { word }
-}
+// Allowing an unfiltered write lifts none of these refusals.
+fn allowed(parts: List<Fragment<Int>>) -> Text { shown(sequence(parts), allow_unfiltered: true) }
 
 fn no_values() -> Fragment<Int> { clause("VALUES", commas([])) }
 
 test "the remains of a statement are refused, by the word that's stray" {
   update = clause("UPDATE t SET", commas([absent("a = :x")]))
-  expect stray_word([update, with_x("WHERE owner = :x", 7)]) == "WHERE"
-  expect stray_word([clause("DELETE FROM t WHERE", absent("a = :x")), sql("RETURNING id")])
-    == "RETURNING"
-  expect stray_word([
+  expect allowed([update, with_x("WHERE owner = :x", 7)]) fails Refusal.stray_keyword("WHERE")
+  expect allowed([
+    clause("DELETE FROM t WHERE", absent("a = :x")),
+    sql("RETURNING id"),
+  ]) fails Refusal.stray_keyword("RETURNING")
+  expect allowed([
     absent("SELECT id FROM t WHERE a = :x"),
     clause("UNION", sql("SELECT id FROM u")),
-  ]) == "UNION"
-  expect stray_word([sql("INSERT INTO t (a, b)"), no_values()]) == "INSERT"
+  ]) fails Refusal.stray_keyword("UNION")
+  expect allowed([sql("INSERT INTO t (a, b)"), no_values()]) fails Refusal.stray_keyword("INSERT")
 
   filter = nested("f", clause("WHERE", absent("a = :x")))
-  expect stray_word([sql("SELECT count(*) FILTER (:f) FROM t", [filter])]) == "FILTER"
+  expect allowed([sql("SELECT count(*) FILTER (:f) FROM t", [filter])]) fails Refusal.stray_keyword(
+    "FILTER"
+  )
 }
 
 expect "{Refusal.stray_keyword("INSERT")}" == "the VALUES of an INSERT have dropped out"
@@ -68,7 +70,7 @@ fn with_alternative(
 
 fn expect_stray(whole: Fragment<Int>, word: Str, side: Alternative) {
   if side == :no_alternative {
-    expect stray_word([whole]) == word
+    expect outcome(() => allowed([whole])) == :refused(:stray_keyword(word))
   } else {
     expect whole.render(:postgres, allow_unfiltered: true) succeeds
   }
@@ -192,10 +194,12 @@ test "every other refusal of the remains comes first" {
     absent("WHERE a = :x"),
     sql("AND b"),
   ])) fails Refusal.unplaced_filter
-  expect stray_word([update, sql("WHERE a AND"), absent("b = :x")]) == "AND"
-  expect stray_word([update, sql("RETURNING a,"), absent(":x")]) == ","
+  expect allowed([update, sql("WHERE a AND"), absent("b = :x")]) fails Refusal.stray_keyword("AND")
+  expect allowed([update, sql("RETURNING a,"), absent(":x")]) fails Refusal.stray_keyword(",")
   expect shown(sequence([update, sql("WHERE a; DELETE FROM u")])) fails Refusal.unfiltered_write
-  expect stray_word([sql("SELECT count(*) FILTER (WHERE :f)", [nested("f", sql(""))])]) == "WHERE"
+  expect allowed([
+    sql("SELECT count(*) FILTER (WHERE :f)", [nested("f", sql(""))]),
+  ]) fails Refusal.stray_keyword("WHERE")
 }
 
 test "they're refused in batches too" {

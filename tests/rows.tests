@@ -18,7 +18,9 @@ test "the first row that's empty or of another width is refused" {
   expect shown(insert([[1, 2], [3], []])) fails Refusal.bad_row("rows", 2)
   expect shown(insert([[1], [2], [3, 4]])) fails Refusal.bad_row("rows", 3)
   expect shown(insert([[], []])) fails Refusal.bad_row("rows", 1)
-  expect outcome(insert([[], [1]])) == "row 1 of :rows is empty, or differs in width from the first"
+  expect shown(insert([[], [1]])) fails Refusal.bad_row("rows", 1)
+  expect "{Refusal.bad_row("rows", 1)}"
+    == "row 1 of :rows is empty, or differs in width from the first"
 }
 
 test "rows are checked even while their fragment is absent" {
@@ -41,7 +43,8 @@ test "no rows match nothing, and are refused anywhere else" {
 test "having no rows is the same as an empty list" {
   text: Literal = each("(a, b) IN (:keys)", "(a, b) NOT IN (:keys)", "a IN ((1), :keys)", ":keys")
   dialect = each(Dialect.all)
-  expect outcome(with_no_rows(text), dialect) == outcome(sql(text, [list("keys", [])]), dialect)
+  expect outcome(() => shown(with_no_rows(text), dialect))
+    == outcome(() => shown(sql(text, [list("keys", [])]), dialect))
 }
 
 fn by_keys(keys: List<List<Int>>?) -> Text {

@@ -3,7 +3,7 @@
 import fragments {
   Binding, Fragment, Refusal, all_of, clause, list, nested, optional_nested, sequence, sql, value,
 }
-import ./helpers { absent, shown, with_x }
+import ./helpers { absent, outcome, shown, with_x }
 
 fn delete_all_but(keep: List<Int>, owner: Int?) -> Text {
   deletion =
@@ -176,8 +176,11 @@ fn Condition.has_loss(self) -> Bool {
 }
 
 fn is_refused(text: Literal, condition: Condition) -> Bool {
-  (shown(sql(text, [nested("c", condition.fragment())])) catch Refusal.unfiltered_write { "" })
-    == ""
+  match outcome(() => shown(sql(text, [nested("c", condition.fragment())]))) {
+    :rendered(_) => false
+    :refused(:unfiltered_write) => true
+    :refused(why) => panic("it was refused because {why}")
+  }
 }
 
 test "a write is refused just if it has lost a filter that no separate one makes up for" (

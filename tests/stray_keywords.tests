@@ -1,5 +1,5 @@
 import fragments { Fragment, Refusal, all_of, clause, nested, sequence, sql }
-import ./helpers { absent, shown, with_x }
+import ./helpers { absent, outcome, shown, with_x }
 
 fn by_a(x: Int?) -> Fragment<Int> {
   sequence([sql("SELECT id FROM t WHERE"), all_of([with_x("a = :x", x)]), sql("ORDER BY id")])
@@ -43,7 +43,7 @@ test "so is any other keyword, whatever follows the gap" {
     "WINDOW w AS ()",
   )
 
-  expect (around(before, "a = :x", after) catch Refusal.stray_keyword(named) { named }) == keyword
+  expect outcome(() => around(before, "a = :x", after)) == :refused(:stray_keyword(keyword))
 }
 
 test "an operator doesn't take the next filter for its own" {

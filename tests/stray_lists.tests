@@ -1,5 +1,5 @@
 import fragments { Fragment, Refusal, clause, commas, nested, sequence, sql, value }
-import ./helpers { absent, shown, with_x }
+import ./helpers { absent, outcome, shown, with_x }
 
 fn update(a: Int?, b: Int?) -> Text {
   shown(sequence([
@@ -60,11 +60,6 @@ fn written(entries: [Entry]) -> (Fragment<Int>, Text) {
   (sequence(parts), left)
 }
 
-fn refusal_of(fragment: Fragment<Int>) -> Refusal? {
-  _ = fragment.render(:postgres) catch Refusal(why) { return why }
-  none
-}
-
 test "a list is refused just if a gap leaves its keyword or a comma stray" (entries: Entries) {
   (text, if_empty): (Literal, Refusal?) = each(
     ("UPDATE t SET :f WHERE old", some(Refusal.nothing_to_set)),
@@ -95,7 +90,12 @@ test "a list is refused just if a gap leaves its keyword or a comma stray" (entr
     none
   }
 
-  expect refusal_of(sql(text, [nested("f", items)])) == expected
+  whole = sql(text, [nested("f", items)])
+  if expected is some(why) {
+    expect outcome(() => shown(whole)) == :refused(why)
+  } else {
+    expect shown(whole) succeeds
+  }
 }
 
 test "a list is checked before a WHERE that a later filter takes" {
@@ -107,13 +107,16 @@ test "a list is checked before a WHERE that a later filter takes" {
     absent("WHERE c = :x"),
     with_x("AND d = :x", 1),
   ]
-  expect refusal_of(sequence(parts)) == why
+  expect outcome(() => shown(sequence(parts))) == :refused(why)
 }
 
 test "a comma is stray if its list has dropped out, unless an alternative stays" {
   sort = each(absent("ORDER BY :x"), clause("ORDER BY", absent(":x")))
-  expect refusal_of(sequence([sql("SELECT a FROM t GROUP BY a"), sort, sql(", b")]))
-    == :stray_keyword(",")
+  expect shown(sequence([
+    sql("SELECT a FROM t GROUP BY a"),
+    sort,
+    sql(", b"),
+  ])) fails Refusal.stray_keyword(",")
   expect shown(sequence([sql("SELECT a ORDER BY a"), sort, sql(", b")]))
     == "SELECT a ORDER BY a , b []"
   expect around("UPDATE t", "SET a = :x", ", b = 1 WHERE old") fails Refusal.stray_keyword(",")
@@ -124,8 +127,8 @@ test "a write that's also unfiltered is refused as that first" {
   (head, why): (Literal, Refusal) =
     each(("UPDATE t SET", Refusal.nothing_to_set), ("UPDATE t SET a = 1,", :stray_keyword(",")))
   write = sequence<Int>([sql(head), absent("b = :x"), absent("WHERE id = :x")])
-  expect refusal_of(write) == :unfiltered_write
-  expect (write.render(:postgres, true).text catch Refusal(named) { "{named}" }) == "{why}"
+  expect shown(write) fails Refusal.unfiltered_write
+  expect outcome(() => shown(write, allow_unfiltered: true)) == :refused(why)
 }
 
 test "how an update's SET is written decides which refusal comes first" {

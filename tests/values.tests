@@ -1,4 +1,4 @@
-import fragments { BadSql, Dialect, Refusal, sql, value }
+import fragments { BadSql, Refusal, sql, value }
 import ./helpers { shown }
 
 test "each database gets its own placeholders, and its values in their order" {
