@@ -28,7 +28,7 @@ type Count = Int where 0 <= it <= 9
 
 data Shape { verb: Verb, steps: Steps, is_list: Bool, width: Width }
 
-fn Step.around(self, inner: Fragment<Int>) -> Fragment<Int> {
+fn Step.wrap(self, inner: Fragment<Int>) -> Fragment<Int> {
   other = with_x("a = :x OR b = :x", if @has_other { -1 } else { none })
   match @layer {
     :in_all_of => all_of([other, inner])
@@ -70,7 +70,7 @@ fn Shape.fragment(self, items: [Int], splittable: Bool) -> Fragment<Int> {
     sql("key IN (:items)", [binding])
   }
 
-  for step in @steps { condition = step.around(condition) }
+  for step in @steps { condition = step.wrap(condition) }
   head: Fragment<Int> = match @verb {
     :select => sql("SELECT id FROM t")
     :update => with_x("UPDATE t SET n = :x", -2)

@@ -1,12 +1,8 @@
 import fragments {
-  Binding, Dialect, Fragment, Refusal, all_of, any_of, clause, list, nested, optional_list,
-  optional_rows, sequence, sql, value,
+  Binding, Dialect, Fragment, Refusal, all_of, any_of, clause, list, nested, optional_rows,
+  sequence, sql, value,
 }
-import ./helpers { absent, shown, shown_batches, with_x }
-
-fn with_ids(text: Literal, ids: List<Int>? = [1]) -> Fragment<Int> {
-  sql(text, [optional_list("ids", ids, splittable: true)])
-}
+import ./helpers { absent, shown, shown_batches, with_ids, with_x }
 
 fn deletions(owner: Int?, ids: List<Int>?) -> List<Text> {
   filters = all_of([with_x("owner = :x", owner), with_ids("id IN (:ids)", ids)])

@@ -3,7 +3,7 @@ import fragments {
 }
 import ./helpers { absent, shown, shown_batches }
 
-fn insert(items: List<List<Int>>) -> Fragment<Int> {
+fn splittable_insert(items: List<List<Int>>) -> Fragment<Int> {
   sql("INSERT INTO t VALUES :rows", [rows("rows", items, splittable: true)])
 }
 
@@ -23,12 +23,13 @@ test "each batch has the other values, and its own numbering" {
 }
 
 test "ordinary rendering ignores the mark" {
-  expect insert([[1], [2]]).render(:postgres, max_values: 1) fails Refusal.too_many_values(2, 1)
-  expect shown(insert([])) fails Refusal.empty_blank("rows")
+  expect splittable_insert([[1], [2]])
+    .render(:postgres, max_values: 1) fails Refusal.too_many_values(2, 1)
+  expect shown(splittable_insert([])) fails Refusal.empty_blank("rows")
 }
 
 fn share_sizes(count: Size, width: Size, dialect: Dialect, limit: Int? = none) -> List<Int> {
-  whole = insert(List.filled(count, List.filled(width, 0)))
+  whole = splittable_insert(List.filled(count, List.filled(width, 0)))
   whole.render_batches(dialect, max_values: limit).map(batch => batch.values.size / width)
 }
 
@@ -40,9 +41,9 @@ test "a share has as many rows as its database takes" {
 }
 
 test "no rows give no statements, unless some would have been refused" {
-  expect shown_batches(insert([])).is_empty()
+  expect shown_batches(splittable_insert([])).is_empty()
 
-  upsert = sequence<Int>([insert([]), sql("ON CONFLICT (a) DO UPDATE")])
+  upsert = sequence<Int>([splittable_insert([]), sql("ON CONFLICT (a) DO UPDATE")])
   expect shown_batches(sequence([
     upsert,
     clause("SET", absent("b = :x")),
@@ -52,16 +53,21 @@ test "no rows give no statements, unless some would have been refused" {
     sql("SET b = 1"),
     absent("WHERE c = :x"),
   ])) fails Refusal.unfiltered_write
-  expect shown_batches(sequence([insert([]), sql(", (0)")])) fails Refusal.empty_blank("rows")
-  expect shown_batches(sequence([insert([[1]]), sql(", (0)")])) fails Refusal.unsplittable("rows")
+  expect shown_batches(sequence([splittable_insert([]), sql(", (0)")])) fails Refusal.empty_blank(
+    "rows"
+  )
+  expect shown_batches(sequence([
+    splittable_insert([[1]]),
+    sql(", (0)"),
+  ])) fails Refusal.unsplittable("rows")
 }
 
 test "a bad row is counted from the first of all, even if its share is even" {
-  expect shown_batches(insert([[1, 2], [3, 4], [5], [6]]), each(1, 4)) fails Refusal.bad_row(
-    "rows",
-    3,
-  )
-  expect shown_batches(insert([[]])) fails Refusal.bad_row("rows", 1)
+  expect shown_batches(
+    splittable_insert([[1, 2], [3, 4], [5], [6]]),
+    each(1, 4),
+  ) fails Refusal.bad_row("rows", 3)
+  expect shown_batches(splittable_insert([[]])) fails Refusal.bad_row("rows", 1)
 }
 
 test "a list is one row of a VALUES, so it can't be split" {
@@ -78,7 +84,7 @@ test "only a splittable blank that stays counts, at any depth" {
     sql<Int>("RETURNING :x IN (:ids)", [optional("x", none), list("ids", [8, 9], splittable: true)])
   whole = sql(":insert :other", [
     nested("other", sequence([other])),
-    nested("insert", insert([[1], [2]])),
+    nested("insert", splittable_insert([[1], [2]])),
   ])
   expect shown_batches(whole, 1)
     == ["INSERT INTO t VALUES ($1) [1]", "INSERT INTO t VALUES ($1) [2]"]

@@ -1,5 +1,5 @@
 import fragments { Fragment, Refusal, all_of, clause, nested, sequence, sql }
-import ./helpers { absent, outcome, shown, with_x }
+import ./helpers { absent, across_gap, outcome, shown, with_x }
 
 fn in_range(high: Int?, b: Int?) -> Text {
   parts = [
@@ -79,5 +79,5 @@ test "a BETWEEN that still has both its bounds is left alone" {
     ("CASE WHEN a BETWEEN 1 AND 2 THEN 1 END", "AND :x", "AND b"),
   )
 
-  expect shown(sequence([sql(before), absent(gone), sql(after)])) == "{before} {after} []"
+  expect across_gap(before, gone, after) == "{before} {after} []"
 }

@@ -9,8 +9,6 @@ fn no_where() -> Fragment<Int> { clause("WHERE", absent("a = :x")) }
 
 fn and_b(x: Int? = 2) -> Fragment<Int> { clause("AND", with_x("b = :x", x)) }
 
-fn in_sequence(parts: List<Fragment<Int>>) -> Text { shown(sequence(parts)) }
-
 test "the first filter that stays gets the WHERE" {
   first = each(
     no_where(),
@@ -22,7 +20,7 @@ test "the first filter that stays gets the WHERE" {
     sql<Int>(":first AND a = :x", [nested("first", sql("WHERE c")), optional("x", none)]),
   )
 
-  expect in_sequence([sql(joined), first, and_b()]) == "{joined} WHERE (b = $1) [2]"
+  expect shown(sequence([sql(joined), first, and_b()])) == "{joined} WHERE (b = $1) [2]"
 }
 
 test "an update's second filter doesn't become part of its assignment" {
@@ -38,7 +36,7 @@ test "an update's second filter doesn't become part of its assignment" {
 test "it loses its AND, and keeps its NOT" {
   not_b = clause("AND NOT", with_x("b = :x", 2))
   filters = sequence([absent("a = :x"), not_b, clause("AND", with_x("a = :x", 3))])
-  expect in_sequence([sql("SELECT id FROM t"), clause("WHERE", filters)])
+  expect shown(sequence([sql("SELECT id FROM t"), clause("WHERE", filters)]))
     == "SELECT id FROM t WHERE NOT (b = $1) AND (a = $2) [2, 3]"
 }
 
@@ -56,18 +54,18 @@ test "an OR that becomes the WHERE isn't put in parentheses" {
 }
 
 test "comments stay where they were" {
-  expect in_sequence([sql("FROM t -- one"), no_where(), sql("/* two */ AND/* three */b")])
+  expect shown(sequence([sql("FROM t -- one"), no_where(), sql("/* two */ AND/* three */b")]))
     == "FROM t -- one\n /* two */ WHERE/* three */b []"
 }
 
 test "a filter stays in its own clause" {
   no_and = clause("AND", absent("a = :x"))
-  expect in_sequence([sql(joined), no_and, and_b(), no_where()]) == "{joined} AND (b = $1) [2]"
-  expect in_sequence([sql("FROM t"), no_where(), absent("HAVING a = :x"), and_b()])
+  expect shown(sequence([sql(joined), no_and, and_b(), no_where()])) == "{joined} AND (b = $1) [2]"
+  expect shown(sequence([sql("FROM t"), no_where(), absent("HAVING a = :x"), and_b()]))
     == "FROM t HAVING (b = $1) [2]"
-  expect in_sequence([sql("FROM t"), no_where(), sql("GROUP BY a HAVING c"), and_b()])
+  expect shown(sequence([sql("FROM t"), no_where(), sql("GROUP BY a HAVING c"), and_b()]))
     == "FROM t GROUP BY a HAVING c AND (b = $1) [2]"
-  expect in_sequence([sql("FROM t"), absent("JOIN u ON a = :x"), no_where(), and_b()])
+  expect shown(sequence([sql("FROM t"), absent("JOIN u ON a = :x"), no_where(), and_b()]))
     == "FROM t WHERE (b = $1) [2]"
 }
 
@@ -78,7 +76,7 @@ test "a filter doesn't move into or out of a subquery" {
     == "WHERE EXISTS (SELECT 1 WHERE b) []"
   expect shown(sql("WHERE count(*) FILTER (:f)", [nested("f", sequence([no_where(), and_b()]))]))
     == "WHERE count(*) FILTER (WHERE (b = $1)) [2]"
-  expect in_sequence([sql("SELECT 1"), no_where(), sql("UNION (SELECT a AND b)")])
+  expect shown(sequence([sql("SELECT 1"), no_where(), sql("UNION (SELECT a AND b)")]))
     == "SELECT 1 UNION (SELECT a AND b) []"
 }
 
@@ -92,19 +90,19 @@ test "the first filter of an operand may drop out too" {
 }
 
 test "a WHERE isn't given twice, if one of two alternatives is absent" {
-  expect in_sequence([sql("SELECT 1 WHERE c"), no_where(), and_b()])
+  expect shown(sequence([sql("SELECT 1 WHERE c"), no_where(), and_b()]))
     == "SELECT 1 WHERE c AND (b = $1) [2]"
-  expect in_sequence([sql("SELECT 1 WHERE c UNION SELECT 2"), no_where(), and_b()])
+  expect shown(sequence([sql("SELECT 1 WHERE c UNION SELECT 2"), no_where(), and_b()]))
     == "SELECT 1 WHERE c UNION SELECT 2 WHERE (b = $1) [2]"
 }
 
 test "a filter that begins with NOT needs no AND to lose" {
-  expect in_sequence([sql("FROM t"), no_where(), clause("NOT", sql("b"))])
+  expect shown(sequence([sql("FROM t"), no_where(), clause("NOT", sql("b"))]))
     == "FROM t WHERE NOT (b) []"
 }
 
 test "a filter that had an AND on both sides leaves one" {
-  expect in_sequence([sql("WHERE c"), absent("and a = :x AND"), sql("b")]) == "WHERE c and b []"
+  expect shown(sequence([sql("WHERE c"), absent("and a = :x AND"), sql("b")])) == "WHERE c and b []"
 }
 
 test "a filter is refused if its place has dropped out with another fragment" {
@@ -120,8 +118,8 @@ test "a filter is refused if its place has dropped out with another fragment" {
     sequence([absent("UNION SELECT :x FROM v"), no_where()]),
   )
 
-  expect in_sequence([sql(joined), gone, and_b()]) fails Refusal.unplaced_filter
-  expect in_sequence([sql(joined), gone, and_b(none)]) == "{joined} []"
+  expect shown(sequence([sql(joined), gone, and_b()])) fails Refusal.unplaced_filter
+  expect shown(sequence([sql(joined), gone, and_b(none)])) == "{joined} []"
 }
 
 test "what may be the rest of an absent filter is refused" {
@@ -134,11 +132,11 @@ test "what may be the rest of an absent filter is refused" {
     (absent("OR a = :x AND"), with_x("b = :x", 2)),
   )
 
-  expect in_sequence([sql(joined), gone, rest]) fails Refusal.unplaced_filter
+  expect shown(sequence([sql(joined), gone, rest])) fails Refusal.unplaced_filter
 }
 
 test "the ON of DISTINCT ON has no filters" {
-  expect in_sequence([sql("SELECT DISTINCT"), clause("ON", absent("(:x)")), sql("t.a FROM t")])
+  expect shown(sequence([sql("SELECT DISTINCT"), clause("ON", absent("(:x)")), sql("t.a FROM t")]))
     == "SELECT DISTINCT t.a FROM t []"
 }
 
@@ -151,5 +149,5 @@ test "text that only joins tables doesn't become a write's filter by taking its 
   )
 
   head = with_x("WITH u AS (SELECT * FROM v WHERE :x) DELETE FROM t USING u", 1)
-  expect in_sequence([head, rest]) fails Refusal.unfiltered_write
+  expect shown(sequence([head, rest])) fails Refusal.unfiltered_write
 }

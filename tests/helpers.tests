@@ -1,6 +1,8 @@
 // What several files of tests share.
 
-import fragments { BadSql, Dialect, Fragment, Refusal, optional, sql }
+import fragments {
+  BadSql, Dialect, Fragment, Refusal, list, nested, optional, optional_list, sequence, sql,
+}
 
 // A statement's text, and then its values.
 pub fn shown(
@@ -34,3 +36,21 @@ pub fn outcome<T: Owned>(render: fn() -> T fails BadSql | Refusal) -> Outcome<T>
 pub fn with_x(text: Literal, x: Int?) -> Fragment<Int> { sql(text, [optional("x", x)]) }
 
 pub fn absent(text: Literal) -> Fragment<Int> { with_x(text, none) }
+
+// Renders two texts with an absent one between them.
+pub fn across_gap(before: Literal, gone: Literal, after: Literal) -> Text {
+  shown(sequence([sql(before), absent(gone), sql(after)]))
+}
+
+// Renders a text whose one blank is `:inner`.
+pub fn with_inner(text: Literal, inner: Fragment<Int>) -> Text {
+  shown(sql(text, [nested("inner", inner)]))
+}
+
+// A fragment whose one blank is `:ids`, which has no items.
+pub fn with_no_ids(text: Literal) -> Fragment<Int> { sql(text, [list("ids", [])]) }
+
+// The same with some, which can be split into batches.
+pub fn with_ids(text: Literal, ids: List<Int>? = [1]) -> Fragment<Int> {
+  sql(text, [optional_list("ids", ids, splittable: true)])
+}

@@ -1,9 +1,7 @@
 // No proof says which words SQL has, so these tests try the ones that the package knows.
 
-import fragments { Fragment, Refusal, clause, list, nested, sequence, sql }
+import fragments { Refusal, clause, list, nested, sequence, sql }
 import ./helpers { absent, shown, with_x }
-
-fn in_sequence(parts: List<Fragment<Int>>) -> Text { shown(sequence(parts), :mysql) }
 
 test "each word that follows a condition shows that a WHERE has none" {
   rest: [Literal] = [
@@ -57,8 +55,10 @@ test "such a word may also be a column or a function" {
 }
 
 test "a column named output can be a whole filter" {
-  expect in_sequence([sql("SELECT id FROM t"), absent("WHERE a = :x AND"), sql("output")])
-    == "SELECT id FROM t WHERE output []"
+  expect shown(
+    sequence([sql("SELECT id FROM t"), absent("WHERE a = :x AND"), sql("output")]),
+    :mysql,
+  ) == "SELECT id FROM t WHERE output []"
 }
 
 test "an update may call MySQL's INSERT function" {
@@ -95,7 +95,10 @@ test "a filter doesn't cross another clause that dropped out" {
     "WHERE :x BETWEEN",
   )
 
-  expect in_sequence([sql("FROM t"), absent(gone), sql("AND b")]) fails Refusal.unplaced_filter
+  expect shown(
+    sequence([sql("FROM t"), absent(gone), sql("AND b")]),
+    :mysql,
+  ) fails Refusal.unplaced_filter
 }
 
 test "nor does it take a keyword whose statement or join dropped out" {
@@ -110,12 +113,15 @@ test "nor does it take a keyword whose statement or join dropped out" {
 }
 
 fn after_lost_join_filter(rest: Literal) -> Text {
-  in_sequence([
-    sql("DELETE t FROM t JOIN u ON uid = id"),
-    absent("AND a = :x"),
-    with_x(rest, 1),
-    sql("WHERE old"),
-  ])
+  shown(
+    sequence([
+      sql("DELETE t FROM t JOIN u ON uid = id"),
+      absent("AND a = :x"),
+      with_x(rest, 1),
+      sql("WHERE old"),
+    ]),
+    :mysql,
+  )
 }
 
 test "no outer join or table's argument makes up for an inner join's filter" {
@@ -137,8 +143,8 @@ test "no outer join or table's argument makes up for an inner join's filter" {
 test "a MERGE's conditions are filters, and the values that it inserts aren't" {
   head = sequence<Int>([sql("MERGE INTO t USING u ON uid = id WHEN MATCHED"), absent("AND a = :x")])
   insertion = with_x("THEN DELETE WHEN NOT MATCHED THEN INSERT VALUES (:x)", 1)
-  expect in_sequence([head, with_x("AND b = :x THEN DELETE", 1)]) succeeds
-  expect in_sequence([head, insertion]) fails Refusal.unfiltered_write
+  expect shown(sequence([head, with_x("AND b = :x THEN DELETE", 1)]), :mysql) succeeds
+  expect shown(sequence([head, insertion]), :mysql) fails Refusal.unfiltered_write
 }
 
 test "a write doesn't get the WHERE of a next statement that has no semicolon" {
@@ -147,7 +153,7 @@ test "a write doesn't get the WHERE of a next statement that has no semicolon" {
     "MERGE INTO v USING u ON a = b WHEN MATCHED THEN UPDATE SET a = 1 WHERE c",
   )
 
-  expect in_sequence([sql("DELETE FROM t"), sql(next)]) fails Refusal.unfiltered_write
+  expect shown(sequence([sql("DELETE FROM t"), sql(next)]), :mysql) fails Refusal.unfiltered_write
 }
 
 test "actions, events and privileges need no WHERE" {
@@ -208,9 +214,8 @@ test "no keyword's neighbor splits the condition after it" {
   (keyword, body): (Literal, Literal) = (each("OR", "HAVING", "ON"), each("a OR b", "a XOR b"))
   expect shown(clause(keyword, sql(body))) == "{keyword} ({body}) []"
 
-  around: Literal = each("NOT :f", "c AND :f", ":f AND c")
-  expect shown(sql<Int>(around, [nested("f", sql(body))]))
-    == "{around.replace(":f", "({body})")} []"
+  text: Literal = each("NOT :f", "c AND :f", ":f AND c")
+  expect shown(sql<Int>(text, [nested("f", sql(body))])) == "{text.replace(":f", "({body})")} []"
 }
 
 test "a nested fragment after an AND may lose its first filter" {

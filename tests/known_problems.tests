@@ -1,40 +1,35 @@
 // What README.md says under "Known problems": each as it works today, and the way around it.
 
 import fragments {
-  Fragment, Refusal, all_of, any_of, clause, list, nested, optional_nested, rows, sequence, sql,
-  value,
+  Refusal, all_of, any_of, clause, list, nested, optional_nested, rows, sequence, sql, value,
 }
-import ./helpers { absent, shown, shown_batches, with_x }
-
-fn keeping_nothing(text: Literal) -> Fragment<Int> { sql(text, [list("keep", [])]) }
+import ./helpers { absent, shown, shown_batches, with_no_ids, with_x }
 
 test "these empty lists let a write change every row, unless they're written as NOT IN" {
   text: Literal = each(
-    "DELETE FROM t WHERE (id IN (:keep)) IS NOT TRUE",
-    "DELETE FROM t WHERE (id IN (:keep)) = FALSE",
-    "DELETE FROM t WHERE !(id IN (:keep))",
-    "DELETE FROM t WHERE id <> ALL (SELECT id FROM t WHERE id IN (:keep))",
-    "DELETE FROM t WHERE NOT CASE WHEN a = 1 AND id IN (:keep) THEN 1 ELSE 0 END",
-    "WITH k AS (SELECT id FROM t WHERE id IN (:keep)) DELETE FROM t WHERE id NOT IN (SELECT id FROM k)",
+    "DELETE FROM t WHERE (id IN (:ids)) IS NOT TRUE",
+    "DELETE FROM t WHERE (id IN (:ids)) = FALSE",
+    "DELETE FROM t WHERE !(id IN (:ids))",
+    "DELETE FROM t WHERE id <> ALL (SELECT id FROM t WHERE id IN (:ids))",
+    "DELETE FROM t WHERE NOT CASE WHEN a = 1 AND id IN (:ids) THEN 1 ELSE 0 END",
+    "WITH k AS (SELECT id FROM t WHERE id IN (:ids)) DELETE FROM t WHERE id NOT IN (SELECT id FROM k)",
   )
 
-  expect shown(keeping_nothing(text), :mysql) succeeds
-  expect shown(sql("DELETE FROM t WHERE NOT (a = :a AND id IN (:keep))", [
+  expect shown(with_no_ids(text), :mysql) succeeds
+  expect shown(sql("DELETE FROM t WHERE NOT (a = :a AND id IN (:ids))", [
     value("a", 1),
-    list("keep", []),
+    list("ids", []),
   ])) succeeds
-  expect shown(
-    keeping_nothing("DELETE FROM t WHERE id NOT IN (:keep)")
-  ) fails Refusal.unfiltered_write
+  expect shown(with_no_ids("DELETE FROM t WHERE id NOT IN (:ids)")) fails Refusal.unfiltered_write
 }
 
 test "an empty list is noticed if it comes first in a CASE, or is in the NOT IN's own subquery" {
   text: Literal = each(
-    "DELETE FROM t WHERE NOT CASE WHEN id IN (:keep) AND a = 1 THEN 1 ELSE 0 END",
-    "DELETE FROM t WHERE id NOT IN (SELECT id FROM t WHERE id IN (:keep))",
+    "DELETE FROM t WHERE NOT CASE WHEN id IN (:ids) AND a = 1 THEN 1 ELSE 0 END",
+    "DELETE FROM t WHERE id NOT IN (SELECT id FROM t WHERE id IN (:ids))",
   )
 
-  expect shown(keeping_nothing(text)) fails Refusal.unfiltered_write
+  expect shown(with_no_ids(text)) fails Refusal.unfiltered_write
 }
 
 test "an absent OFFSET, or a MERGE's whole absent WHEN, isn't a lost filter" {
@@ -139,9 +134,9 @@ test "these aren't SQL, unless they're written another way" {
 test "these are refused needlessly, unless they're written another way" {
   expect shown(sequence([
     sql("SELECT 1 WHERE id IN"),
-    keeping_nothing("(:keep)"),
-  ])) fails Refusal.empty_blank("keep")
-  expect shown(sequence([sql("SELECT 1 WHERE id"), keeping_nothing("IN (:keep)")])) succeeds
+    with_no_ids("(:ids)"),
+  ])) fails Refusal.empty_blank("ids")
+  expect shown(sequence([sql("SELECT 1 WHERE id"), with_no_ids("IN (:ids)")])) succeeds
 
   expect shown(sql("SELECT id FROM #update"), :sql_server) fails Refusal.unfiltered_write
   expect shown(sql("SELECT id FROM [#update]"), :sql_server) succeeds

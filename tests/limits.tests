@@ -1,12 +1,12 @@
 import fragments { BadSql, Dialect, Fragment, Refusal, list, optional, rows, sequence, sql }
 import ./helpers { absent, outcome, shown, with_x }
 
-fn with_ids(text: Literal, count: Size) -> Fragment<Int> {
+fn with_id_count(text: Literal, count: Size) -> Fragment<Int> {
   sql(text, [list("ids", List.filled_by(count, at => at + 1))])
 }
 
 fn in_either(count: Size) -> Fragment<Int> {
-  with_ids("SELECT id FROM t WHERE a IN (:ids) OR b IN (:ids)", count)
+  with_id_count("SELECT id FROM t WHERE a IN (:ids) OR b IN (:ids)", count)
 }
 
 test "the limit counts the values that would be sent" {
@@ -34,8 +34,8 @@ test "each database has its own limit" {
     (:oracle, 65_535),
   )
 
-  expect with_ids("a IN (:ids)", limit).render(dialect).values.size == limit
-  expect outcome(() => shown(with_ids("a IN (:ids)", limit + 1), dialect))
+  expect with_id_count("a IN (:ids)", limit).render(dialect).values.size == limit
+  expect outcome(() => shown(with_id_count("a IN (:ids)", limit + 1), dialect))
     == :refused(:too_many_values(limit + 1, limit))
 }
 

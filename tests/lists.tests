@@ -1,10 +1,10 @@
 import fragments {
   Dialect, Refusal, all_of, clause, commas, list, nested, optional_list, sequence, sql, value,
 }
-import ./helpers { absent, shown }
+import ./helpers { absent, shown, with_no_ids }
 
-fn with_no_ids(text: Literal, dialect: Dialect) -> Text {
-  sql<Int>(text, [list("ids", [])]).render(dialect).text
+fn text_with_no_ids(text: Literal, dialect: Dialect) -> Text {
+  with_no_ids(text).render(dialect).text
 }
 
 test "a list gets a placeholder for each item" {
@@ -14,22 +14,22 @@ test "a list gets a placeholder for each item" {
 }
 
 test "an empty membership list is written as each database needs" {
-  expect with_no_ids("a IN (:ids)", :postgres) == `a = ANY ('{}')`
-  expect with_no_ids("a IN (:ids)", :sqlite) == "a IN ()"
-  expect with_no_ids("a IN (:ids)", :sql_server) == "a IN (SELECT NULL WHERE 1 = 0)"
-  expect with_no_ids("a IN (:ids)", each(:mysql, :oracle))
+  expect text_with_no_ids("a IN (:ids)", :postgres) == `a = ANY ('{}')`
+  expect text_with_no_ids("a IN (:ids)", :sqlite) == "a IN ()"
+  expect text_with_no_ids("a IN (:ids)", :sql_server) == "a IN (SELECT NULL WHERE 1 = 0)"
+  expect text_with_no_ids("a IN (:ids)", each(:mysql, :oracle))
     == "a IN (SELECT NULL FROM DUAL WHERE 1 = 0)"
 }
 
 test "NOT IN is found in any case, and past comments" {
-  expect with_no_ids("a not /* b */ in( :ids )", :postgres) == `a <> /* b */ ALL(  '{}')`
-  expect with_no_ids("NOT a IN (:ids)", :postgres) == `NOT a = ANY ('{}')`
-  expect with_no_ids("a NOT IN (:ids)", :sql_server) == "a NOT IN (SELECT NULL WHERE 1 = 0)"
+  expect text_with_no_ids("a not /* b */ in( :ids )", :postgres) == `a <> /* b */ ALL(  '{}')`
+  expect text_with_no_ids("NOT a IN (:ids)", :postgres) == `NOT a = ANY ('{}')`
+  expect text_with_no_ids("a NOT IN (:ids)", :sql_server) == "a NOT IN (SELECT NULL WHERE 1 = 0)"
 }
 
 test "an empty list is refused anywhere else" {
   text: Literal = each(":ids", "VALUES (:ids)", "a IN (1, :ids)", "a IN (:ids, 1)", `"IN" (:ids)`)
-  expect with_no_ids(text, each(Dialect.all)) fails Refusal.empty_blank("ids")
+  expect text_with_no_ids(text, each(Dialect.all)) fails Refusal.empty_blank("ids")
 }
 
 fn by_ids(ids: List<Int>?) -> Text {
@@ -50,8 +50,8 @@ fn by_rows(rows: [List<Int>]) -> Text {
 test "a group of rows is a membership list too" {
   expect by_rows([[1, 2], [3, 4]]) == "(a, f(b, c)) IN ((?, ?), (?, ?)) [1, 2, 3, 4]"
   expect by_rows([]) == "(a, f(b, c)) IN (SELECT NULL, NULL FROM DUAL WHERE 1 = 0) []"
-  expect with_no_ids("WHERE (a, b) NOT IN (:ids)", :oracle).contains("(SELECT NULL, NULL FROM")
-  expect with_no_ids("f(a, b) IN (:ids)", :oracle).contains("(SELECT NULL FROM")
+  expect text_with_no_ids("WHERE (a, b) NOT IN (:ids)", :oracle).contains("(SELECT NULL, NULL FROM")
+  expect text_with_no_ids("f(a, b) IN (:ids)", :oracle).contains("(SELECT NULL FROM")
 }
 
 test "a long list is expanded in full" {
@@ -95,6 +95,6 @@ test "an IN is empty too if all that it held was a clause or a sequence that dro
 }
 
 test "only a subquery's columns count toward an empty list's width" {
-  latest = with_no_ids("WHERE (SELECT a FROM u ORDER BY b, c LIMIT 1) IN (:ids)", :mysql)
+  latest = text_with_no_ids("WHERE (SELECT a FROM u ORDER BY b, c LIMIT 1) IN (:ids)", :mysql)
   expect latest.ends_with("IN (SELECT NULL FROM DUAL WHERE 1 = 0)")
 }

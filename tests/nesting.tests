@@ -2,32 +2,28 @@ import fragments {
   BadSql, Fragment, Refusal, all_of, clause, commas, nested, optional, optional_nested, sequence,
   sql, value,
 }
-import ./helpers { absent, outcome, shown }
+import ./helpers { absent, outcome, shown, with_inner }
 
-fn filters(a: Int?) -> Fragment<Int> { all_of([sql("a = :x", [optional("x", a)])]) }
-
-fn around(text: Literal, inner: Fragment<Int>) -> Text {
-  shown(sql(text, [nested("inner", inner)]))
-}
+fn by_a(a: Int?) -> Fragment<Int> { all_of([sql("a = :x", [optional("x", a)])]) }
 
 test "a nested fragment has names of its own" {
-  query = sql<Int>(":inner, :x, :inner", [value("x", 1), nested("inner", filters(2))])
+  query = sql<Int>(":inner, :x, :inner", [value("x", 1), nested("inner", by_a(2))])
   expect shown(query) == "(a = $1), $2, (a = $1) [2, 1]"
   expect shown(query, :mysql) == "(a = ?), ?, (a = ?) [2, 1, 2]"
 }
 
 test "a clause that drops out leaves a gap" {
-  gone = each(clause("WHERE", filters(none)), sequence([filters(none)]), sql<Int>(""))
-  expect around("SELECT * FROM t :inner ORDER BY a", gone) == "SELECT * FROM t ORDER BY a []"
-  expect around("SELECT * FROM t :inner", gone) == "SELECT * FROM t []"
-  expect around("SELECT 1 -- why \n:inner", gone) == "SELECT 1 -- why \n []"
-  expect around("1 - :inner-1", gone) == "1 - -1 []"
-  expect around("SELECT (1 -- why\n:inner)", gone) == "SELECT (1 -- why\n) []"
+  gone = each(clause("WHERE", by_a(none)), sequence([by_a(none)]), sql<Int>(""))
+  expect with_inner("SELECT * FROM t :inner ORDER BY a", gone) == "SELECT * FROM t ORDER BY a []"
+  expect with_inner("SELECT * FROM t :inner", gone) == "SELECT * FROM t []"
+  expect with_inner("SELECT 1 -- why \n:inner", gone) == "SELECT 1 -- why \n []"
+  expect with_inner("1 - :inner-1", gone) == "1 - -1 []"
+  expect with_inner("SELECT (1 -- why\n:inner)", gone) == "SELECT (1 -- why\n) []"
 }
 
 test "a fragment drops out if only space is left of it" {
   text: Literal = each(":f :g", ":f\n:g", ":f  :g", ":f:g")
-  gone = sequence([filters(none)])
+  gone = sequence([by_a(none)])
   both = sql(text, [nested("f", gone), nested("g", gone)])
   expect shown(commas([sql("SELECT a"), both]), :sqlite) == "SELECT a []"
   expect shown(sequence([sql("SELECT a"), clause("WHERE", all_of([both]))]), :sqlite)
@@ -35,20 +31,20 @@ test "a fragment drops out if only space is left of it" {
 }
 
 test "an expression that drops out is refused" {
-  expect around("SELECT * FROM t WHERE :inner", filters(none)) fails Refusal.empty_blank("inner")
+  expect with_inner("SELECT * FROM t WHERE :inner", by_a(none)) fails Refusal.empty_blank("inner")
 }
 
 test "an optional one takes its fragment with it" {
   (a, expected) =
     each((some(5), "((b) AND (EXISTS (SELECT 1 WHERE (a = $1)))) [5]"), (none, "(b) []"))
-  exists = sql("EXISTS (SELECT 1 WHERE :inner)", [optional_nested("inner", filters(a))])
+  exists = sql("EXISTS (SELECT 1 WHERE :inner)", [optional_nested("inner", by_a(a))])
   expect shown(all_of([sql("b"), exists])) == expected
 }
 
 test "tokens don't merge where fragments meet" {
-  expect around("1-:inner*2", sql("-1/")) == "1- -1/ *2 []"
-  expect around("'a':inner'c'", sql("'b'")) == "'a' 'b' 'c' []"
-  expect around("f(:inner)", sql("a -- why")) == "f(a -- why\n) []"
+  expect with_inner("1-:inner*2", sql("-1/")) == "1- -1/ *2 []"
+  expect with_inner("'a':inner'c'", sql("'b'")) == "'a' 'b' 'c' []"
+  expect with_inner("f(:inner)", sql("a -- why")) == "f(a -- why\n) []"
 }
 
 test "one fragment's string can't continue another's E string in Postgres" {
@@ -59,8 +55,8 @@ test "one fragment's string can't continue another's E string in Postgres" {
     ("E's' :inner\n'\\'", ""),
   )
 
-  expect around(outer, sql(inner)) fails BadSql { flaw: :unclosed_quote, .. }
-  expect around(":inner\n|| '\\'", sql("E's'")) == "E's'\n|| '\\' []"
+  expect with_inner(outer, sql(inner)) fails BadSql { flaw: :unclosed_quote, .. }
+  expect with_inner(":inner\n|| '\\'", sql("E's'")) == "E's'\n|| '\\' []"
 }
 
 test "two minus signs before a blank don't become a comment in MySQL" {
@@ -70,24 +66,24 @@ test "two minus signs before a blank don't become a comment in MySQL" {
 }
 
 test "an AND or a NOT beside a blank applies to all of it" {
-  expect around("mine AND :inner", sql("a OR b")) == "mine AND (a OR b) []"
-  expect around(":inner and mine", sql("a or b")) == "(a or b) and mine []"
-  expect around("NOT :inner", sql("a AND b")) == "NOT (a AND b) []"
-  expect around(":inner AND c", sql("WHERE (a OR b)")) == "WHERE (a OR b) AND c []"
-  expect around("a NOT :inner 'b'", sql("LIKE")) == "a NOT LIKE 'b' []"
-  expect around("a NOT :inner", sql("BETWEEN 1 AND 2")) == "a NOT BETWEEN 1 AND 2 []"
-  expect around("NOT :inner", sql("like(a, b) OR c")) == "NOT (like(a, b) OR c) []"
+  expect with_inner("mine AND :inner", sql("a OR b")) == "mine AND (a OR b) []"
+  expect with_inner(":inner and mine", sql("a or b")) == "(a or b) and mine []"
+  expect with_inner("NOT :inner", sql("a AND b")) == "NOT (a AND b) []"
+  expect with_inner(":inner AND c", sql("WHERE (a OR b)")) == "WHERE (a OR b) AND c []"
+  expect with_inner("a NOT :inner 'b'", sql("LIKE")) == "a NOT LIKE 'b' []"
+  expect with_inner("a NOT :inner", sql("BETWEEN 1 AND 2")) == "a NOT BETWEEN 1 AND 2 []"
+  expect with_inner("NOT :inner", sql("like(a, b) OR c")) == "NOT (like(a, b) OR c) []"
 }
 
 test "so does an AND that the next blank brings" {
-  mine = nested("mine", clause("AND", filters(7)))
+  mine = nested("mine", clause("AND", by_a(7)))
   deletion = sql("DELETE FROM t WHERE :chosen :mine", [nested("chosen", sql<Int>("b OR c")), mine])
   expect shown(deletion) == "DELETE FROM t WHERE (b OR c) AND (a = $1) [7]"
 }
 
 test "a nested fragment's own keyword stays outside those parentheses" {
-  expect around("FROM t :inner AND c", sql("WHERE a OR b")) == "FROM t WHERE (a OR b) AND c []"
-  expect around("WHERE a :inner AND c", sql("OR b")) == "WHERE a OR b AND c []"
+  expect with_inner("FROM t :inner AND c", sql("WHERE a OR b")) == "FROM t WHERE (a OR b) AND c []"
+  expect with_inner("WHERE a :inner AND c", sql("OR b")) == "WHERE a OR b AND c []"
 }
 
 test "just a nested fragment's last condition is enclosed, however its AND arrives" {
@@ -118,7 +114,7 @@ test "just a nested fragment's last condition is enclosed, however its AND arriv
 
 test "an OR that has lost its last condition is still refused before an AND" {
   unfinished = sequence([sql<Int>("a OR b OR"), absent("c = :x")])
-  expect around(":inner AND d", unfinished) fails Refusal.stray_keyword("OR")
+  expect with_inner(":inner AND d", unfinished) fails Refusal.stray_keyword("OR")
 }
 
 test "a nested condition gets its parentheses if the AND or NOT is in another fragment" {
@@ -175,7 +171,7 @@ test "parentheses don't hide what a gap has left unfinished in a nested fragment
 
   text: Literal = each(":inner AND d", "d AND :inner", "NOT :inner AND d")
   unfinished = sequence([sql<Int>(kept), absent(gone)])
-  expect outcome(() => around(text, unfinished)) == :refused(:stray_keyword(keyword))
+  expect outcome(() => with_inner(text, unfinished)) == :refused(:stray_keyword(keyword))
 }
 
 test "an AND in an earlier filter or clause isn't beside a blank" {
@@ -198,6 +194,6 @@ test "a nested condition stays whole if its AND or OR was written in an absent f
     == "DELETE FROM t WHERE (a = 1 OR c = 2) AND owner = $1 [7]"
 
   both = sequence<Int>([sql("a = 1"), absent("AND b = :x AND"), sql("c = 2")])
-  expect around("SELECT id FROM t WHERE NOT :inner", both)
+  expect with_inner("SELECT id FROM t WHERE NOT :inner", both)
     == "SELECT id FROM t WHERE NOT (a = 1 AND c = 2) []"
 }

@@ -68,7 +68,7 @@ fn Filter.fragment(self) -> Fragment<Int> {
   }
 }
 
-fn around(text: Literal, filter: Fragment<Int>) -> Fragment<Int> {
+fn with_link(text: Literal, filter: Fragment<Int>) -> Fragment<Int> {
   sql(text, [optional_nested("f", filter)])
 }
 
@@ -77,11 +77,11 @@ fn chain_of(entries: [Entry]) -> Fragment<Int> {
   for at, entry in entries {
     var part = entry.filter.fragment()
     if at > 0 and entries[at - 1].side == :with_next {
-      part = around(entries[at - 1].link.before, part)
+      part = with_link(entries[at - 1].link.before, part)
     }
 
     has_next = at < entries.size - 1
-    if has_next and entry.side == :with_this { part = around(entry.link.after, part) }
+    if has_next and entry.side == :with_this { part = with_link(entry.link.after, part) }
     parts.push(part)
     if has_next and entry.side == :between { parts.push(sql(entry.link.alone)) }
   }

@@ -1,11 +1,12 @@
 // Runs statements, just as they're rendered, on the real Postgres that `stet test` starts.
 
 import fake_net
-import fragments { Statement, list, rows, sql, value }
+import fragments { Statement, rows, sql, value }
 import sql as raw
 import server/db
 import server/test_db
 import /test/filters { Action, random_filters }
+import ./helpers { with_no_ids }
 
 with fake_net.Network = test_db.network(),
   Net = fake_net.FakeNet {},
@@ -96,25 +97,21 @@ test "each batch matches its share of the rows" {
   expect answers(queries) == [1 + 6, 8]
 }
 
-fn with_no_items(text: Literal) -> Statement<Int> {
-  sql<Int>(text, [list("x", [])]).render(:postgres)
-}
-
 test "an empty list suits an operand of any type, even a null one" {
   matching_none: [Literal] = [
-    "SELECT count(*) FROM t WHERE a::text IN (:x)",
-    "SELECT count(*) FROM t WHERE md5(a::text)::uuid IN (:x)",
-    "SELECT count(*) FROM t WHERE date '2000-01-01' + a IN (:x)",
-    "SELECT count(*) FROM t WHERE NULL IN (:x)",
+    "SELECT count(*) FROM t WHERE a::text IN (:ids)",
+    "SELECT count(*) FROM t WHERE md5(a::text)::uuid IN (:ids)",
+    "SELECT count(*) FROM t WHERE date '2000-01-01' + a IN (:ids)",
+    "SELECT count(*) FROM t WHERE NULL IN (:ids)",
   ]
 
   matching_all: [Literal] = [
-    "SELECT count(*) FROM t WHERE a::text NOT IN (:x)",
-    "SELECT count(*) FROM t WHERE (a, b::text) not /* why */ in ( :x )",
-    "SELECT count(*) FROM t WHERE a IN (:x) IS FALSE",
+    "SELECT count(*) FROM t WHERE a::text NOT IN (:ids)",
+    "SELECT count(*) FROM t WHERE (a, b::text) not /* why */ in ( :ids )",
+    "SELECT count(*) FROM t WHERE a IN (:ids) IS FALSE",
   ]
 
-  statements = matching_none.map(with_no_items) + matching_all.map(with_no_items)
+  statements = (matching_none + matching_all).map(text => with_no_ids(text).render(:postgres))
   expect answers(statements) == [0, 0, 0, 0, 16, 16, 16]
 }
 

@@ -18,14 +18,14 @@ test "a value before an empty NOT IN is no filter" {
     == "DELETE FROM t WHERE coalesce(a, ?) NOT IN () AND owner = ? [0, 7]"
 }
 
-fn filters(b: Int?) -> Binding<Int> {
+fn where_b(b: Int?) -> Binding<Int> {
   nested("f", clause("WHERE", all_of([absent("owner = :x"), with_x("b = :x", b)])))
 }
 
 test "nor is one before a subquery that has lost its filters" {
   text: Literal = "DELETE FROM t WHERE id + :n IN (SELECT id FROM u :f)"
-  expect shown(sql(text, [value("n", 0), filters(none)])) fails Refusal.unfiltered_write
-  expect shown(sql(text, [value("n", 0), filters(2)]))
+  expect shown(sql(text, [value("n", 0), where_b(none)])) fails Refusal.unfiltered_write
+  expect shown(sql(text, [value("n", 0), where_b(2)]))
     == "DELETE FROM t WHERE id + $1 IN (SELECT id FROM u WHERE (b = $2)) [0, 2]"
 }
 
@@ -35,7 +35,7 @@ test "a WITH query's filter doesn't make up for another's, and the write's own d
     DELETE FROM t WHERE id IN (SELECT id FROM h)
     """
 
-  deletion = sql(text, [value("k", 1), filters(none)])
+  deletion = sql(text, [value("k", 1), where_b(none)])
   expect shown(deletion) fails Refusal.unfiltered_write
   expect sequence([deletion, with_x("AND b = :x", 2)]).render(:postgres).values == [1, 2]
 }
@@ -46,7 +46,7 @@ test "an outer-joined subquery's filter doesn't make up for its query's" {
       (SELECT u.id FROM u LEFT JOIN (SELECT id FROM v WHERE k = :k) v ON v.id = u.id :f)
     """
 
-  expect shown(sql(text, [value("k", 1), filters(none)])) fails Refusal.unfiltered_write
+  expect shown(sql(text, [value("k", 1), where_b(none)])) fails Refusal.unfiltered_write
 }
 
 // The tests below draw conditions, with values in every kind of place around them.
@@ -116,7 +116,7 @@ type Condition =
   | separate_from_value(u8, Condition)
   | in_with_query(Condition)
 
-fn around(texts: [Literal], pick: u8, inner: Condition) -> Fragment<Int> {
+fn with_value_nearby(texts: [Literal], pick: u8, inner: Condition) -> Fragment<Int> {
   sql(texts[Int(pick) % texts.size], [value("n", 1), nested("c", inner.fragment())])
 }
 
@@ -138,10 +138,10 @@ fn Condition.fragment(self) -> Fragment<Int> {
 
       sql(text, [nested("a", a), nested("b", b)])
     }
-    :beside_value(pick, inner) => around(value_beside, pick, inner)
-    :near_idle_value(pick, inner) => around(value_idle, pick, inner)
-    :separate_from_value(pick, inner) => around(value_separate, pick, inner)
-    :in_with_query(inner) => around(value_in_with, 0, inner)
+    :beside_value(pick, inner) => with_value_nearby(value_beside, pick, inner)
+    :near_idle_value(pick, inner) => with_value_nearby(value_idle, pick, inner)
+    :separate_from_value(pick, inner) => with_value_nearby(value_separate, pick, inner)
+    :in_with_query(inner) => with_value_nearby(value_in_with, 0, inner)
   }
 }
 
@@ -232,7 +232,7 @@ test "a filter makes up only for those lost in its own query, or in one inside i
     ("SELECT 1 WHERE k = :k DELETE t FROM t JOIN u ON b :g WHERE old", false),
   )
 
-  lost = if text.contains(":f") { filters(none) } else { nested("g", clause("AND", absent(":x"))) }
+  lost = if text.contains(":f") { where_b(none) } else { nested("g", clause("AND", absent(":x"))) }
   write = sql(text, [value("k", 1), lost])
   if passes {
     expect shown(write) succeeds

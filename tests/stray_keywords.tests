@@ -1,17 +1,13 @@
 import fragments { Fragment, Refusal, all_of, clause, nested, sequence, sql }
-import ./helpers { absent, outcome, shown, with_x }
+import ./helpers { absent, across_gap, outcome, shown, with_x }
 
-fn by_a(x: Int?) -> Fragment<Int> {
+fn query_by_a(x: Int?) -> Fragment<Int> {
   sequence([sql("SELECT id FROM t WHERE"), all_of([with_x("a = :x", x)]), sql("ORDER BY id")])
 }
 
-fn around(before: Literal, gone: Literal, after: Literal) -> Text {
-  shown(sequence([sql(before), absent(gone), sql(after)]))
-}
-
 test "a handwritten WHERE that's left with no condition is refused by name" {
-  expect shown(by_a(1)) == "SELECT id FROM t WHERE (a = $1) ORDER BY id [1]"
-  expect shown(by_a(none)) fails Refusal.stray_keyword("WHERE")
+  expect shown(query_by_a(1)) == "SELECT id FROM t WHERE (a = $1) ORDER BY id [1]"
+  expect shown(query_by_a(none)) fails Refusal.stray_keyword("WHERE")
   expect "{Refusal.stray_keyword("WHERE")}" == "the condition after WHERE has dropped out"
 }
 
@@ -43,13 +39,15 @@ test "so is any other keyword, whatever follows the gap" {
     "WINDOW w AS ()",
   )
 
-  expect outcome(() => around(before, "a = :x", after)) == :refused(:stray_keyword(keyword))
+  expect outcome(() => across_gap(before, "a = :x", after)) == :refused(:stray_keyword(keyword))
 }
 
 test "an operator doesn't take the next filter for its own" {
-  expect around("WHERE c AND", "a = :x", each("AND b", "OR b")) fails Refusal.stray_keyword("AND")
-  expect around("WHERE NOT", "a = :x", "AND b") fails Refusal.stray_keyword("NOT")
-  expect around("WHERE NOT", "a = :x AND", "b") fails Refusal.stray_keyword("NOT")
+  expect across_gap("WHERE c AND", "a = :x", each("AND b", "OR b")) fails Refusal.stray_keyword(
+    "AND"
+  )
+  expect across_gap("WHERE NOT", "a = :x", "AND b") fails Refusal.stray_keyword("NOT")
+  expect across_gap("WHERE NOT", "a = :x AND", "b") fails Refusal.stray_keyword("NOT")
 }
 
 test "an ON doesn't take the filter of a WHERE" {
@@ -82,7 +80,7 @@ test "a keyword that still has a condition is left alone" {
     "end IS NULL",
     "set NOT IN (1)",
   )
-  expect around("WHERE", "a = :x AND", after) == "WHERE {after} []"
+  expect across_gap("WHERE", "a = :x AND", after) == "WHERE {after} []"
 
   filters = sequence([absent("a = :x AND"), sql<Int>("(b)")])
   expect shown(each(clause("NOT", filters), sql("NOT :f", [nested("f", filters)]))) == "NOT (b) []"
@@ -91,11 +89,11 @@ test "a keyword that still has a condition is left alone" {
 
 test "a word that only looks like one of these keywords is left alone" {
   before: Literal = each("SELECT u.on", `SELECT "where"`, "SELECT 1 /* AND */", "SET NOCOUNT ON")
-  expect around(before, ", :x", "") == "{before} []"
+  expect across_gap(before, ", :x", "") == "{before} []"
 }
 
 test "SQL isn't checked where nothing has dropped out" {
-  expect around("SELECT 1 WHERE ORDER BY a", "LIMIT :x", "") == "SELECT 1 WHERE ORDER BY a []"
+  expect across_gap("SELECT 1 WHERE ORDER BY a", "LIMIT :x", "") == "SELECT 1 WHERE ORDER BY a []"
 }
 
 test "a write that has lost all its filters is refused for that first" {
@@ -109,5 +107,5 @@ test "a write that has lost all its filters is refused for that first" {
 }
 
 test "a statement is refused as empty if it loses its only word to a gap" {
-  expect around("", "a = :x", "AND") fails Refusal.empty_statement
+  expect across_gap("", "a = :x", "AND") fails Refusal.empty_statement
 }

@@ -1,5 +1,5 @@
 import fragments { Fragment, Refusal, clause, commas, nested, sequence, sql, value }
-import ./helpers { absent, outcome, shown, with_x }
+import ./helpers { absent, across_gap, outcome, shown, with_x }
 
 fn update(a: Int?, b: Int?) -> Text {
   shown(sequence([
@@ -10,10 +10,6 @@ fn update(a: Int?, b: Int?) -> Text {
   ]))
 }
 
-fn around(before: Literal, gone: Literal, after: Literal) -> Text {
-  shown(sequence([sql(before), absent(gone), sql(after)]))
-}
-
 test "a handwritten SET needs an assignment" {
   expect update(none, none) fails Refusal.nothing_to_set
   expect update(1, none) == "UPDATE t SET a = $1 WHERE id = $2 [1, 9]"
@@ -21,11 +17,15 @@ test "a handwritten SET needs an assignment" {
 
 test "a handwritten comma needs something on each side" {
   expect update(none, 2) fails Refusal.stray_keyword(",")
-  expect around("UPDATE t SET a = 1,", "b = :x", "WHERE id = 9") fails Refusal.stray_keyword(",")
+  expect across_gap("UPDATE t SET a = 1,", "b = :x", "WHERE id = 9") fails Refusal.stray_keyword(
+    ","
+  )
 }
 
 test "a handwritten ORDER BY needs something after it" {
-  expect around("SELECT a ORDER BY", "a + :x", "LIMIT 5") fails Refusal.stray_keyword("ORDER BY")
+  expect across_gap("SELECT a ORDER BY", "a + :x", "LIMIT 5") fails Refusal.stray_keyword(
+    "ORDER BY"
+  )
 }
 
 // The test below draws lists whose commas are written by hand.
@@ -119,8 +119,8 @@ test "a comma is stray if its list has dropped out, unless an alternative stays"
   ])) fails Refusal.stray_keyword(",")
   expect shown(sequence([sql("SELECT a ORDER BY a"), sort, sql(", b")]))
     == "SELECT a ORDER BY a , b []"
-  expect around("UPDATE t", "SET a = :x", ", b = 1 WHERE old") fails Refusal.stray_keyword(",")
-  expect around("SELECT a FROM t", "JOIN u USING (:x)", ", v") succeeds
+  expect across_gap("UPDATE t", "SET a = :x", ", b = 1 WHERE old") fails Refusal.stray_keyword(",")
+  expect across_gap("SELECT a FROM t", "JOIN u USING (:x)", ", v") succeeds
 }
 
 test "a write that's also unfiltered is refused as that first" {

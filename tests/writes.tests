@@ -6,7 +6,7 @@ import ./helpers { absent, shown }
 
 fn by_owner(owner: Int?) -> Fragment<Int> { sql("owner = :owner", [optional("owner", owner)]) }
 
-fn filters(owner: Int?) -> Fragment<Int> { clause("WHERE", all_of([by_owner(owner)])) }
+fn where_owner_is(owner: Int?) -> Fragment<Int> { clause("WHERE", all_of([by_owner(owner)])) }
 
 test "a write whose filters have all dropped out is refused, unless that's allowed" {
   head: Literal = each(
@@ -21,10 +21,10 @@ test "a write whose filters have all dropped out is refused, unless that's allow
   )
 
   dialect = each(Dialect.all)
-  unfiltered = sequence<Int>([sql(head), filters(none)])
+  unfiltered = sequence<Int>([sql(head), where_owner_is(none)])
   expect unfiltered.render(dialect) fails Refusal.unfiltered_write
   expect unfiltered.render(dialect, allow_unfiltered: true).text == head
-  expect sequence<Int>([sql(head), filters(7)]).render(dialect).values == [7]
+  expect sequence<Int>([sql(head), where_owner_is(7)]).render(dialect).values == [7]
 }
 
 test "a write needs a WHERE of its own, which names something" {
@@ -90,7 +90,7 @@ test "a statement that was written as only a comment stays" {
 
 // Each has a WHERE that outlasts the filters.
 fn indirect_write(owner: Int?, shape: Int) -> Fragment<Int> {
-  where_owner = nested("filters", filters(owner))
+  where_owner = nested("filters", where_owner_is(owner))
   and_owner = nested("filters", clause("AND", by_owner(owner)))
   n = value("n", 100)
   shapes: List<Fragment<Int>> = [
@@ -116,7 +116,7 @@ fn indirect_write(owner: Int?, shape: Int) -> Fragment<Int> {
     sequence([
       sql("DELETE t FROM t"),
       sql("JOIN (SELECT id FROM t :filters) u USING (id)", [
-        optional_nested("filters", filters(owner)),
+        optional_nested("filters", where_owner_is(owner)),
       ]),
       sql("WHERE id = id"),
     ]),
@@ -141,8 +141,9 @@ test "one filter that's left is enough, even with no value" {
 }
 
 test "the filters of an assigned value may all drop out" {
-  recount =
-    sql("UPDATE t SET n = (SELECT count(*) FROM u :f) WHERE stale", [nested("f", filters(none))])
+  recount = sql("UPDATE t SET n = (SELECT count(*) FROM u :f) WHERE stale", [
+    nested("f", where_owner_is(none)),
+  ])
   expect shown(recount) == "UPDATE t SET n = (SELECT count(*) FROM u) WHERE stale []"
 }
 
@@ -181,14 +182,15 @@ test "a NOT that has ended doesn't stop an empty IN from being a filter" {
 }
 
 test "a column named set doesn't hide a subquery's lost filters" {
-  deletion = sql("DELETE FROM t WHERE set IN (SELECT a FROM u :f)", [nested("f", filters(none))])
+  deletion =
+    sql("DELETE FROM t WHERE set IN (SELECT a FROM u :f)", [nested("f", where_owner_is(none))])
   expect shown(deletion) fails Refusal.unfiltered_write
 }
 
 test "statements in parentheses are each checked" {
   rule: Literal = "CREATE RULE r AS ON INSERT TO t DO (SELECT 1; DELETE FROM u :f)"
-  expect shown(sql(rule, [nested("f", filters(7))])).ends_with("WHERE (owner = $1)) [7]")
-  expect shown(sql(rule, [nested("f", filters(none))])) fails Refusal.unfiltered_write
+  expect shown(sql(rule, [nested("f", where_owner_is(7))])).ends_with("WHERE (owner = $1)) [7]")
+  expect shown(sql(rule, [nested("f", where_owner_is(none))])) fails Refusal.unfiltered_write
 }
 
 test "a 1 = 1 in a group doesn't stand in for the filters" {
