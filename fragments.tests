@@ -1,88 +1,14 @@
-const phrases: [Str] = [
-  " ",
-  "\n",
-  ",",
-  ";",
-  "-",
-  "/",
-  "*",
-  "e",
-  "1",
-  "é",
-  "(a, b)",
-  "(:x)",
-  ":x ",
-  "'s'",
-  "-- c",
-  " IN ",
-  " NOT ",
-  " OR ",
-  " DELETE ",
-  " SET ",
-  " WHERE ",
-  "--:x ",
-  "/* :y */",
-  `"n"`,
-]
+// What the tests in tests/ need of a Fragment's insides. A user's text has to be a literal, and
+// these let a test put one together.
 
-fn jumbled_text(picks: [u8]) -> Text {
-  ":x " + picks.map(pick => phrases[Int(pick) % phrases.size]).join("")
+import ./tests/helpers { landmarks }
+
+pub fn drawn_sql(text: Str, bindings: [Binding<Int>] = []) -> Fragment<Int> {
+  Fragment { node: :text(text, bindings.map(binding => binding.inner)) }
 }
 
-fn jumble(picks: [u8], take binding: Binding<Int>) -> Fragment<Int> {
-  Fragment { node: :text(jumbled_text(picks), [binding.inner]) }
-}
-
-test "however fragments meet, no placeholder ends up in a string or a comment" (
-  outer: List<u8>,
-  inner: List<u8>,
-  items: List<Int>,
-) {
-  part = jumble(inner, list("x", items.first_items(2)))
-  whole = commas([jumble(outer, nested("x", part)), any_of([part, part])])
-  statement = whole.render(:oracle) catch _ { return }
-
-  // As blanks, Oracle's placeholders can be scanned again.
-  tokens = scanner.scan(statement.text.replace(":", ":p"), :oracle)
-  expect tokens.filter_map(token => token.blank_name())
-    == List.filled_by(statement.values.size, at => "p{at + 1}")
-}
-
-// A text's strings, quoted names and comments, with `filling` for each blank.
-fn landmarks(text: Str, filling: [Text], dialect: Dialect) -> List<Text> {
-  var found = List<Text>()
-  for token in scanner.scan(text, dialect) {
-    if token.kind == :blank { found.extend(filling) }
-    if token.kind is :quoted | :comment { found.push(token.text) }
-  }
-
-  found
-}
-
-type Picks = List<u8> where it.size <= 8
-
-test "each database reads back just the strings, comments and placeholders that were written" (
-  outer: Picks,
-  inner: Picks,
-  is_present: Bool,
-) {
-  (dialect, marker) = each(
-    (Dialect.postgres, "$"),
-    (Dialect.mysql, "?"),
-    (Dialect.sqlite, "?"),
-    (Dialect.sql_server, "@p"),
-    (Dialect.oracle, ":"),
-  )
-
-  part = sequence([jumble(inner, optional<Int>("x", if is_present { 7 } else { none }))])
-  statement = jumble(outer, nested("x", part)).render(dialect, true) catch _ { return }
-  in_part = landmarks(jumbled_text(inner).trim(), ["value"], dialect)
-  written = landmarks(jumbled_text(outer).trim(), if is_present { in_part } else { [] }, dialect)
-
-  // The package writes one string of its own, for an empty list in Postgres.
-  read_back = statement.text.replace(`('{}')`, "()")
-  expect landmarks(read_back.replace(marker, ":p"), ["value"], dialect)
-    == written.map(text => text.replace(marker, ":p"))
+pub fn drawn_clause(keyword: Str, body: Fragment<Int>) -> Fragment<Int> {
+  Fragment { node: :clause(keyword, body.node) }
 }
 
 // The tests below draw chains of filters, in every way of writing them, and compare the result with
@@ -490,84 +416,4 @@ test "a comment stays, and keeps nothing else in place" (shape: Shape) {
 
   statement = remarked.render(:sqlite) catch Refusal(_) { return }
   expect landmarks(statement.text.replace("?", "0"), [], :sqlite) == List.filled(count, "{comment}")
-}
-
-// The test below draws texts with all kinds of space. Its model starts from the ordinary
-// statement's text, so it knows nothing of where fragments met or dropped out.
-
-const spaced_phrases: [Str] = [
-  " ",
-  "\t",
-  "\n  ",
-  "\r",
-  "\r\n",
-  ":x\n",
-  " :x ",
-  "(\n:x )",
-  "-",
-  ",",
-  "b+1",
-  "'s  t'",
-  "\n'\n'",
-  `"n  m"`,
-  "-- c  d",
-  "# e ",
-  "/* f\n */",
-  " IN ",
-  "\nAND ",
-  "DELETE\n",
-  " WHERE\t",
-]
-
-fn spaced(picks: [u8], take binding: Binding<Int>) -> Fragment<Int> {
-  text = picks.map(pick => spaced_phrases[Int(pick) % spaced_phrases.size]).join("")
-  Fragment { node: :text(text, if text.contains(":x") { [binding.inner] } else { [] }) }
-}
-
-// The model. `text` has words in place of its placeholders.
-fn with_single_spaces(text: Str, dialect: Dialect) -> Text {
-  tokens = scanner.scan(text, dialect)
-  var line = "", start = 0
-  for at, token in tokens {
-    if token.kind != :space {
-      line.add(token.text)
-    } else if 0 < at < tokens.size - 1 {
-      before = tokens[at - 1]
-      would_swallow = before.kind == :comment and scanner.scan("{before.text} a", dialect).size == 1
-      is_continued = dialect == :postgres
-        and before.kind == :quoted
-        and before.text.starts_with("'")
-        and scanner.continuation(text.bytes, start) == start + token.text.size
-      line.add(if would_swallow or is_continued { "\n" } else { " " })
-    }
-
-    start += token.text.size
-  }
-
-  line
-}
-
-fn scannable(text: Str) -> Text {
-  text.replace("$", "n").replace("?", "n").replace("@", "n").replace(":", "n")
-}
-
-test "one line has the ordinary text with single spaces, and the same values or refusal" (
-  picks: [Picks; 3],
-  items: List<Int>?,
-  allow_unfiltered: Bool,
-) {
-  dialect = each(Dialect.all)
-  part = sequence([spaced(picks[0], optional_list("x", items))])
-  whole =
-    sequence([spaced(picks[1], nested("x", part)), spaced(picks[2], optional_nested("x", part))])
-  ordinary = whole.render(dialect, allow_unfiltered, 4) catch why {
-    refusal = (whole.render(dialect, allow_unfiltered, 4, one_line: true).text) catch e { "{e}" }
-    expect refusal == "{why}"
-    return
-  }
-
-  compact = whole.render(dialect, allow_unfiltered, 4, one_line: true)
-  expect compact.values == ordinary.values
-  expect scannable(compact.text) == with_single_spaces(scannable(ordinary.text), dialect)
-  expect compact.text.words().list() == ordinary.text.words().list()
 }

@@ -3,6 +3,7 @@
 import fragments {
   BadSql, Dialect, Fragment, Refusal, list, nested, optional, optional_list, sequence, sql,
 }
+import /core/scanner { scan }
 
 // A statement's text, and then its values.
 pub fn shown(
@@ -53,4 +54,18 @@ pub fn with_no_ids(text: Literal) -> Fragment<Int> { sql(text, [list("ids", [])]
 // The same with some, which can be split into batches.
 pub fn with_ids(text: Literal, ids: List<Int>? = [1]) -> Fragment<Int> {
   sql(text, [optional_list("ids", ids, splittable: true)])
+}
+
+// These choose the phrases of a drawn text.
+pub type Picks = List<u8> where it.size <= 8
+
+// A text's strings, quoted names and comments, with `filling` for each blank.
+pub fn landmarks(text: Str, filling: [Text], dialect: Dialect) -> List<Text> {
+  var found = List<Text>()
+  for token in scan(text, dialect) {
+    if token.kind == :blank { found.extend(filling) }
+    if token.kind is :quoted | :comment { found.push(token.text) }
+  }
+
+  found
 }

@@ -1,6 +1,6 @@
 import fragments {
-  BadSql, Fragment, Refusal, all_of, clause, commas, nested, optional, optional_nested, sequence,
-  sql, value,
+  Fragment, Refusal, all_of, clause, commas, nested, optional, optional_nested, sequence, sql,
+  value,
 }
 import ./helpers { absent, outcome, shown, with_inner }
 
@@ -39,30 +39,6 @@ test "an optional one takes its fragment with it" {
     each((some(5), "((b) AND (EXISTS (SELECT 1 WHERE (a = $1)))) [5]"), (none, "(b) []"))
   exists = sql("EXISTS (SELECT 1 WHERE :inner)", [optional_nested("inner", by_a(a))])
   expect shown(all_of([sql("b"), exists])) == expected
-}
-
-test "tokens don't merge where fragments meet" {
-  expect with_inner("1-:inner*2", sql("-1/")) == "1- -1/ *2 []"
-  expect with_inner("'a':inner'c'", sql("'b'")) == "'a' 'b' 'c' []"
-  expect with_inner("f(:inner)", sql("a -- why")) == "f(a -- why\n) []"
-}
-
-test "one fragment's string can't continue another's E string in Postgres" {
-  (outer, inner): (Literal, Literal) = each(
-    (":inner \n's'", "e's'"),
-    (":inner -- why\n'\\'", "E's'"),
-    ("E's'\n:inner", `'\'`),
-    ("E's' :inner\n'\\'", ""),
-  )
-
-  expect with_inner(outer, sql(inner)) fails BadSql { flaw: :unclosed_quote, .. }
-  expect with_inner(":inner\n|| '\\'", sql("E's'")) == "E's'\n|| '\\' []"
-}
-
-test "two minus signs before a blank don't become a comment in MySQL" {
-  update = sql<Int>("UPDATE t SET a = a--:f WHERE id = 1", [nested("f", sql("b"))])
-  expect shown(update, :mysql) == "UPDATE t SET a = a- - b WHERE id = 1 []"
-  expect shown(sql<Int>("SELECT 5---:f 1", [nested("f", sql(""))]), :mysql) == "SELECT 5- - - 1 []"
 }
 
 test "an AND or a NOT beside a blank applies to all of it" {

@@ -60,10 +60,10 @@ fn shown_with(number: Literal, head: Literal, picks: [u8], dialect: Dialect) -> 
   shown(sequence([with_number(head, number), sequence(rest)]), dialect).replace(number, "N")
 }
 
-type Picks = List<u8> where it.size <= 4
+type FewPicks = List<u8> where it.size <= 4
 
 test "how a number is spelled changes no other text, and no refusal" (
-  picks: Picks,
+  picks: FewPicks,
   dialect: Dialect,
 ) {
   head = each(heads)
