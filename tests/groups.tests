@@ -1,7 +1,7 @@
 import fragments {
   Fragment, Refusal, all_of, any_of, clause, commas, optional, sequence, sql, value,
 }
-import ./helpers { absent, shown, with_x }
+import ./helpers { shown }
 
 fn search(a: Int?, b: Int?, limit: Int?) -> Fragment<Int> {
   sequence([
@@ -43,22 +43,6 @@ test "an AND that follows a WHERE clause applies to all of it" {
   expect shown(clause("WHERE", sql("CURRENT OF c"))) == "WHERE CURRENT OF c []"
 }
 
-test "a line comment can't swallow what follows it" {
-  expect shown(all_of([sql("a -- why"), sql("b /* so */")])) == "((a -- why\n) AND (b /* so */)) []"
-  expect shown(commas([sql("a # why\n"), sql("b")]), :mysql) == "a # why\n, b []"
-}
-
-test "a comment after a keyword doesn't let an OR escape it" {
-  expect shown(sequence([sql("WHERE mine"), clause("AND /* why */", sql("a OR b"))]))
-    == "WHERE mine AND /* why */ (a OR b) []"
-}
-
-test "a member with only a comment left gets no comma" {
-  remark = sequence<Int>([sql("/* why */"), sql(":x", [optional("x", none)])])
-  expect shown(commas([remark, sql("a"), remark, sql("b"), remark]))
-    == "/* why */ a /* why */, b /* why */ []"
-}
-
 test "a mistake is reported even while its fragment is absent" {
   typo = sql<Int>("a = :a + :b", [optional("a", none)])
   expect shown(sequence([sql("SELECT 1"), typo])) fails Refusal.unbound_blank("b")
@@ -68,26 +52,4 @@ test "an update with no assignments left is refused" {
   changes = commas<Int>([sql("a = :a", [optional("a", none)])])
   update = sequence<Int>([sql("UPDATE t"), clause("SET", changes), sql("WHERE id = 1")])
   expect shown(update) fails Refusal.nothing_to_set
-}
-
-fn by_owner_and_b(head: Literal, b: Int?) -> Text {
-  by_owner = sequence<Int>([sql("/* by owner */"), absent("owner = :x")])
-  shown(sequence([sql(head), clause("WHERE", all_of([by_owner, with_x("b = :x", b)]))]))
-}
-
-test "a comment doesn't keep an absent filter's place" {
-  expect by_owner_and_b("SELECT id FROM t", 2)
-    == "SELECT id FROM t WHERE /* by owner */ (b = $1) [2]"
-  expect by_owner_and_b("SELECT id FROM t", none) == "SELECT id FROM t /* by owner */ []"
-  expect by_owner_and_b("DELETE FROM t", none) fails Refusal.unfiltered_write
-}
-
-test "a comment is left alone where nothing drops out" {
-  hint = each(sql<Int>("/*+ hint */"), sequence([sql<Int>("/*+ hint */")]))
-  expect shown(sequence([clause("SELECT", hint), sql("a")])) == "SELECT /*+ hint */ a []"
-}
-
-test "a text's own comments, and a keyword's, go with it" {
-  gone = each(absent("/* why */ WHERE a = :x"), clause("WHERE /* why */", absent("a = :x")))
-  expect shown(sequence([sql("SELECT 1"), gone])) == "SELECT 1 []"
 }

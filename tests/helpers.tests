@@ -69,3 +69,11 @@ pub fn landmarks(text: Str, filling: [Text], dialect: Dialect) -> List<Text> {
 
   found
 }
+
+// The statement's tokens without its spaces and comments, or else its refusal.
+pub fn code_of(fragment: Fragment<Int>) -> Outcome<List<Text>> {
+  outcome(() => {
+    tokens = scan(fragment.render(:sqlite).text.replace("?", "0"), :sqlite)
+    tokens.filter(token => token.is_code()).map(token => token.text)
+  })
+}

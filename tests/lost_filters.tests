@@ -1,4 +1,8 @@
-import fragments { Dialect, Fragment, Refusal, all_of, clause, list, nested, sequence, sql, value }
+import fragments {
+  Dialect, Fragment, Refusal, all_of, clause, drawn_sql, list, nested, optional, sequence, sql,
+  value,
+}
+import ./chain_model { Chain }
 import ./helpers { absent, shown, with_x }
 
 fn delete_by_owner(owner: Int?) -> Text {
@@ -232,4 +236,66 @@ test "a filter may drop out with no WHERE or ON of its own" {
     gone,
     "UPDATE t SET a = :k WHERE id IN (SELECT id FROM u :f)",
   ) fails Refusal.unfiltered_write
+}
+
+test "a write is refused as unfiltered just if its filters have all dropped out" (chain: Chain) {
+  (text, keyword): (Literal, Str) = each(
+    ("DELETE FROM t USING u :f", "WHERE"),
+    ("UPDATE t SET a = 1 FROM u :f", "WHERE"),
+    ("DELETE t FROM t JOIN u :f WHERE t.id = u.id", "ON"),
+    ("UPDATE t LEFT JOIN u :f SET a = 1 WHERE t.id = u.id", "ON"),
+    ("UPDATE t SET a = 1 FROM (u JOIN v :f) WHERE t.id = u.id", "ON"),
+    ("MERGE INTO t USING u :f WHEN MATCHED THEN DELETE", "ON"),
+    ("DELETE FROM t WHERE id IN (SELECT id FROM u JOIN v :f)", "ON"),
+    ("DELETE FROM t WHERE id IN (SELECT id FROM u GROUP BY id :f)", "HAVING"),
+    ("UPDATE t SET a = 1 FROM (SELECT id FROM u :f) u WHERE t.id = u.id", "WHERE"),
+    ("WITH u AS (SELECT id FROM v :f) DELETE FROM t USING u WHERE t.id = u.id", "WHERE"),
+  )
+
+  var parts = List<Fragment<Int>>()
+  chain.add_to(edit parts, keyword)
+  write = sql(text, [nested("f", sequence(parts))])
+
+  has_lost_all = chain.filters.any(filter => not filter.is_present)
+    and not chain.filters.any(filter => filter.is_present and filter.has_value)
+  if has_lost_all { expect write.render(:sqlite) fails Refusal.unfiltered_write }
+  if chain.stray_keyword(keyword) is none {
+    expect write.render(:sqlite, allow_unfiltered: has_lost_all) succeeds
+  } else {
+    expect write.render(:sqlite, allow_unfiltered: has_lost_all) fails Refusal.stray_keyword(_)
+  }
+}
+
+// Each follows `SELECT id FROM u`, and has one filter.
+const subquery_parts: [Str] = [
+  "JOIN v|USING (id)|WHERE|owner = :x|GROUP BY id|ORDER BY id|LIMIT 9|FOR UPDATE",
+  ", v|GROUP BY id|HAVING|count(*) > :x|UNION SELECT 1",
+  "CROSS JOIN w|JOIN v|ON|owner = :x|UNION SELECT 1",
+  "CROSS JOIN w|JOIN (SELECT id FROM v WHERE owner = :x) v USING (id)|GROUP BY id",
+  "CROSS JOIN w|NATURAL JOIN (SELECT id FROM v WHERE owner = :x) v|GROUP BY id",
+  "CROSS JOIN w|CROSS APPLY (SELECT 1 n FROM v WHERE v.id = u.id AND owner = :x) v|GROUP BY id",
+  "CROSS JOIN w|CROSS JOIN|LATERAL owned(u.id, :x) v|GROUP BY id|UNION SELECT 1",
+  ", v|START WITH id = :x|CONNECT BY PRIOR id = parent|GROUP BY id",
+  "GROUP BY id|INTERSECT SELECT id FROM v|WHERE owner = :x|LIMIT 9",
+  "GROUP BY id|EXCEPT SELECT id FROM v|WHERE owner = :x",
+  "GROUP BY id|MINUS SELECT id FROM v|WHERE owner = :x",
+]
+
+test "a write's lost filter counts whichever of its neighbors drop out with it" {
+  parts = each(subquery_parts).split('|').list()
+  filter_at = parts.find_where(part => part.contains(":x")) else panic("each has a filter")
+  (start, end) = (each(0..=filter_at), each(filter_at + 1..=parts.size))
+  x: Int? = each(some(7), none)
+  subquery = sequence<Int>([
+    drawn_sql("SELECT id FROM u {parts[..start].join(" ")}"),
+    drawn_sql(parts[start..end].join(" "), [optional("x", x)]),
+    drawn_sql(parts[end..].join(" ")),
+  ])
+
+  deletion = sql("DELETE FROM t WHERE id IN (:q)", [nested("q", subquery)])
+  if x is none {
+    expect deletion.render(:sqlite) fails Refusal.unfiltered_write
+  } else {
+    expect deletion.render(:sqlite).values == [7]
+  }
 }

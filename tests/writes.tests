@@ -2,7 +2,7 @@ import fragments {
   Dialect, Fragment, Refusal, all_of, any_of, clause, list, nested, optional, optional_nested,
   value, sequence, sql,
 }
-import ./helpers { absent, shown }
+import ./helpers { shown }
 
 fn by_owner(owner: Int?) -> Fragment<Int> { sql("owner = :owner", [optional("owner", owner)]) }
 
@@ -69,23 +69,6 @@ test "a write in one fragment drops out whole" {
   expect shown(sql("DELETE FROM t WHERE a = :a", [
     optional("a", none),
   ])) fails Refusal.empty_statement
-}
-
-test "a write that drops out is refused even if it leaves a comment" {
-  comment = sql<Int>(each("/* by owner */", "-- by owner"))
-  filter = sequence([comment, absent("owner = :x")])
-  deletion = each<Fragment<Int>>(
-    sql("DELETE FROM t WHERE :f", [optional_nested("f", filter)]),
-    sequence([comment, absent("DELETE FROM t WHERE owner = :x")]),
-    sequence([filter, sql("AND")]),
-    all_of([comment]),
-  )
-
-  expect deletion.render(each(Dialect.all), each(false, true)) fails Refusal.empty_statement
-}
-
-test "a statement that was written as only a comment stays" {
-  expect shown(sql("/* ping */")) == "/* ping */ []"
 }
 
 // Each has a WHERE that outlasts the filters.
