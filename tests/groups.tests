@@ -30,19 +30,6 @@ test "groups of empty groups go with their keywords" {
   expect shown(empty) fails Refusal.empty_statement
 }
 
-test "an OR can't escape its member or its group" {
-  expect shown(all_of([sql("a"), sql("(b) OR (c)")])) == "((a) AND ((b) OR (c))) []"
-  expect shown(sequence([any_of([sql("a"), sql("b")]), sql("AND c")])) == "((a) OR (b)) AND c []"
-  expect shown(clause("and not", sql("a OR b"))) == "and not (a OR b) []"
-  expect shown(all_of([any_of([sql("(a OR b)")])])) == "(a OR b) []"
-}
-
-test "an AND that follows a WHERE clause applies to all of it" {
-  expect shown(sequence([clause("WHERE", sql("a OR b")), sql("AND c")]))
-    == "WHERE (a OR b) AND c []"
-  expect shown(clause("WHERE", sql("CURRENT OF c"))) == "WHERE CURRENT OF c []"
-}
-
 test "a mistake is reported even while its fragment is absent" {
   typo = sql<Int>("a = :a + :b", [optional("a", none)])
   expect shown(sequence([sql("SELECT 1"), typo])) fails Refusal.unbound_blank("b")

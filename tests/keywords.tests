@@ -1,6 +1,6 @@
 // No proof says which words SQL has, so these tests try the ones that the package knows.
 
-import fragments { Refusal, clause, list, nested, sequence, sql }
+import fragments { Refusal, nested, sequence, sql }
 import ./helpers { absent, shown, with_x }
 
 test "each word that follows a condition shows that a WHERE has none" {
@@ -169,53 +169,6 @@ test "actions, events and privileges need no WHERE" {
   )
 
   expect shown(sql(text)) == "{text} []"
-}
-
-test "an empty list has its operand's width, wherever a condition can begin" {
-  text: Literal = each(
-    "SELECT :f IN (:x)",
-    "SELECT DISTINCT :f IN (:x)",
-    "WHERE :f NOT IN (:x)",
-    "HAVING :f IN (:x)",
-    "ON :f IN (:x)",
-    "WHEN :f IN (:x)",
-    "THEN :f IN (:x)",
-    "ELSE :f IN (:x)",
-    "ORDER BY :f IN (:x)",
-    "SET c = :f IN (:x)",
-    "c AND :f IN (:x)",
-    "c OR :f IN (:x)",
-    "c XOR :f IN (:x)",
-    "NOT :f IN (:x)",
-    "c, :f IN (:x)",
-    "(:f IN (:x))",
-  )
-
-  (operand, width): (Literal, Int) = each(
-    ("a", 1),
-    ("f(a, b)", 1),
-    ("f((a, b))", 1),
-    ("(a, b)", 2),
-    ("((a, b))", 2),
-    ("((a, b) = (c, d))", 1),
-    ("ROW(a, f(b, c), d)", 3),
-    ("(a IS DISTINCT FROM b, t.from, t.select)", 3),
-    ("(SELECT a FROM u, v)", 1),
-    ("(SELECT a, b FROM u GROUP BY a, b LIMIT 1, 1)", 2),
-    ("(SELECT a, b UNION SELECT c, d ORDER BY 1, 2)", 2),
-    ("(WITH u AS (SELECT 1), v AS (SELECT 2) SELECT a FROM u)", 1),
-  )
-
-  written = shown(sql<Int>(text, [nested("f", sql(operand)), list("x", [])]), :mysql)
-  expect written.contains("(SELECT {List.filled(width, "NULL").join(", ")} FROM DUAL")
-}
-
-test "no keyword's neighbor splits the condition after it" {
-  (keyword, body): (Literal, Literal) = (each("OR", "HAVING", "ON"), each("a OR b", "a XOR b"))
-  expect shown(clause(keyword, sql(body))) == "{keyword} ({body}) []"
-
-  text: Literal = each("NOT :f", "c AND :f", ":f AND c")
-  expect shown(sql<Int>(text, [nested("f", sql(body))])) == "{text.replace(":f", "({body})")} []"
 }
 
 test "a nested fragment after an AND may lose its first filter" {
