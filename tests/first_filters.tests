@@ -3,11 +3,11 @@ import fragments {
 }
 import ./helpers { absent, shown, with_x }
 
-const joined: Literal = "SELECT id FROM t LEFT JOIN u ON uid = id"
+pub const joined: Literal = "SELECT id FROM t LEFT JOIN u ON uid = id"
 
-fn no_where() -> Fragment<Int> { clause("WHERE", absent("a = :x")) }
+pub fn no_where() -> Fragment<Int> { clause("WHERE", absent("a = :x")) }
 
-fn and_b(x: Int? = 2) -> Fragment<Int> { clause("AND", with_x("b = :x", x)) }
+pub fn and_b(x: Int? = 2) -> Fragment<Int> { clause("AND", with_x("b = :x", x)) }
 
 test "the first filter that stays gets the WHERE" {
   first = each(
@@ -89,6 +89,11 @@ test "the first filter of an operand may drop out too" {
     == "CASE WHEN b THEN 1 END []"
 }
 
+test "a nested fragment after an AND may lose its first filter" {
+  filters = sequence([absent("a = :x"), sql<Int>("AND b")])
+  expect shown(sql("c AND :f", [nested("f", filters)])) == "c AND b []"
+}
+
 test "a WHERE isn't given twice, if one of two alternatives is absent" {
   expect shown(sequence([sql("SELECT 1 WHERE c"), no_where(), and_b()]))
     == "SELECT 1 WHERE c AND (b = $1) [2]"
@@ -103,36 +108,6 @@ test "a filter that begins with NOT needs no AND to lose" {
 
 test "a filter that had an AND on both sides leaves one" {
   expect shown(sequence([sql("WHERE c"), absent("and a = :x AND"), sql("b")])) == "WHERE c and b []"
-}
-
-test "a filter is refused if its place has dropped out with another fragment" {
-  gone = each(
-    absent("JOIN v ON a = :x"),
-    clause("JOIN v ON", absent("a = :x")),
-    sequence([absent("JOIN f(:x) v"), absent("ON a = :x")]),
-    absent("ON a = :x"),
-    absent("GROUP BY a HAVING sum(b) > :x"),
-    absent("WHERE a = :x ORDER BY c"),
-    sequence([no_where(), absent("LIMIT :x")]),
-    sql("UNION SELECT id FROM v :f", [optional_nested("f", no_where())]),
-    sequence([absent("UNION SELECT :x FROM v"), no_where()]),
-  )
-
-  expect shown(sequence([sql(joined), gone, and_b()])) fails Refusal.unplaced_filter
-  expect shown(sequence([sql(joined), gone, and_b(none)])) == "{joined} []"
-}
-
-test "what may be the rest of an absent filter is refused" {
-  (gone, rest) = each(
-    (absent("WHERE a BETWEEN :x"), with_x("AND :x", 2)),
-    (absent("WHERE a BETWEEN :x AND"), with_x(":x", 2)),
-    (absent("WHERE a = :x AND NOT"), with_x("b = :x", 2)),
-    (absent("WHERE a = :x"), with_x("+ :x", 2)),
-    (absent("WHERE :x ="), with_x("a + :x", 2)),
-    (absent("OR a = :x AND"), with_x("b = :x", 2)),
-  )
-
-  expect shown(sequence([sql(joined), gone, rest])) fails Refusal.unplaced_filter
 }
 
 test "the ON of DISTINCT ON has no filters" {

@@ -34,9 +34,3 @@ test "a mistake is reported even while its fragment is absent" {
   typo = sql<Int>("a = :a + :b", [optional("a", none)])
   expect shown(sequence([sql("SELECT 1"), typo])) fails Refusal.unbound_blank("b")
 }
-
-test "an update with no assignments left is refused" {
-  changes = commas<Int>([sql("a = :a", [optional("a", none)])])
-  update = sequence<Int>([sql("UPDATE t"), clause("SET", changes), sql("WHERE id = 1")])
-  expect shown(update) fails Refusal.nothing_to_set
-}

@@ -5,6 +5,18 @@ import fragments {
 }
 import ./helpers { absent, shown, shown_batches, with_no_ids, with_x }
 
+test "these writes have a separate filter with a value, and can still change every row" {
+  either =
+    sql<Int>("DELETE FROM t WHERE a = :a OR id NOT IN (:keep)", [value("a", 1), list("keep", [])])
+  expect shown(either, :sqlite) == "DELETE FROM t WHERE a = ? OR id NOT IN () [1]"
+
+  text: Literal =
+    "WITH h AS (SELECT id FROM t :f) DELETE FROM t WHERE id + :n IN (SELECT id FROM h)"
+  named = sql(text, [value("n", 0), nested("f", clause("WHERE", absent("owner = :x")))])
+  expect shown(named)
+    == "WITH h AS (SELECT id FROM t) DELETE FROM t WHERE id + $1 IN (SELECT id FROM h) [0]"
+}
+
 test "these empty lists let a write change every row, unless they're written as NOT IN" {
   text: Literal = each(
     "DELETE FROM t WHERE (id IN (:ids)) IS NOT TRUE",

@@ -110,11 +110,6 @@ test "a value in a clause after the WHERE is no filter" {
   expect shown(deletion) fails Refusal.unfiltered_write
 }
 
-test "a column named offset can be a filter" {
-  expect shown(sql("DELETE FROM t WHERE 5 < offset")) succeeds
-  expect without("AND a = :x", "DELETE FROM t WHERE offset = :k :f") succeeds
-}
-
 // A filter that's lost at one spot is made up for by one that weighs at least as much. Nothing
 // outside the write's own WHERE makes up for one that's lost there. The HAVING is in a subquery,
 // so it makes up for none in the joins around it.
@@ -298,4 +293,39 @@ test "a write's lost filter counts whichever of its neighbors drop out with it" 
   } else {
     expect deletion.render(:sqlite).values == [7]
   }
+}
+
+fn after_lost_join_filter(rest: Literal) -> Text {
+  shown(
+    sequence([
+      sql("DELETE t FROM t JOIN u ON uid = id"),
+      absent("AND a = :x"),
+      with_x(rest, 1),
+      sql("WHERE old"),
+    ]),
+    :mysql,
+  )
+}
+
+test "no outer join or table's argument makes up for an inner join's filter" {
+  rest: Literal = each(
+    "RIGHT JOIN v ON k = :x",
+    "FULL JOIN v ON k = :x",
+    "LEFT OUTER JOIN v ON k = :x",
+    "STRAIGHT_JOIN f(:x) v",
+    "CROSS APPLY f(:x) v",
+  )
+
+  expect after_lost_join_filter(rest) fails Refusal.unfiltered_write
+  expect after_lost_join_filter(
+    ", (SELECT DISTINCT ON (k + :x) k FROM v) v"
+  ) fails Refusal.unfiltered_write
+  expect after_lost_join_filter("INNER JOIN v ON k = :x") succeeds
+}
+
+test "a MERGE's conditions are filters, and the values that it inserts aren't" {
+  head = sequence<Int>([sql("MERGE INTO t USING u ON uid = id WHEN MATCHED"), absent("AND a = :x")])
+  insertion = with_x("THEN DELETE WHEN NOT MATCHED THEN INSERT VALUES (:x)", 1)
+  expect shown(sequence([head, with_x("AND b = :x THEN DELETE", 1)]), :mysql) succeeds
+  expect shown(sequence([head, insertion]), :mysql) fails Refusal.unfiltered_write
 }

@@ -57,6 +57,13 @@ test "nor is one in a call, after a keyword that's stray or a column that's name
   expect delete_with_offset(start, "coalesce(:x, 0)") fails Refusal.unfiltered_write
 }
 
+test "a column named offset can be a filter" {
+  expect shown(sql("DELETE FROM t WHERE 5 < offset")) succeeds
+
+  lost = nested("f", sequence([absent("AND a = :x")]))
+  expect shown(sql("DELETE FROM t WHERE offset = :k :f", [value("k", 3), lost])) succeeds
+}
+
 test "a column or a table named offset is treated like any other" {
   text: Literal = each(
     "DELETE FROM t WHERE :c GLOB :k :f",

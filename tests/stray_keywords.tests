@@ -109,3 +109,40 @@ test "a write that has lost all its filters is refused for that first" {
 test "a statement is refused as empty if it loses its only word to a gap" {
   expect across_gap("", "a = :x", "AND") fails Refusal.empty_statement
 }
+
+test "each word that follows a condition shows that a WHERE has none" {
+  rest: [Literal] = [
+    "FETCH FIRST 1 ROW ONLY",
+    "QUALIFY b",
+    "OPTION (RECOMPILE)",
+    "WITH CHECK OPTION",
+    "INTO v",
+    "OUTPUT b",
+    "INTERSECT SELECT 2",
+    "EXCEPT SELECT 2",
+    "MINUS SELECT 2",
+    "JOIN v",
+    "STRAIGHT_JOIN v",
+    "INNER JOIN v",
+    "OUTER APPLY v",
+    "CROSS JOIN v",
+    "NATURAL JOIN v",
+    "RIGHT JOIN v",
+    "FULL OUTER JOIN v",
+    "INSERT INTO v",
+    "UPDATE v SET a = 1 WHERE b",
+    "DELETE FROM v WHERE b",
+    "DO NOTHING",
+    "END",
+    "ELSE 1",
+    "ON CONFLICT DO NOTHING",
+    "SELECT 2",
+    "FROM v",
+    "CONNECT BY b",
+    "START WITH b",
+    "LOCK IN SHARE MODE",
+  ]
+
+  query = sequence<Int>([sql("SELECT 1 WHERE"), absent("a = :x"), sql(each(rest))])
+  expect query.render(:postgres, allow_unfiltered: true) fails Refusal.stray_keyword("WHERE")
+}

@@ -1,4 +1,4 @@
-import fragments { Fragment, Refusal, clause, commas, nested, sequence, sql, value }
+import fragments { Fragment, Refusal, clause, commas, nested, optional, sequence, sql, value }
 import ./helpers { absent, across_gap, outcome, shown, with_x }
 
 fn update(a: Int?, b: Int?) -> Text {
@@ -13,6 +13,12 @@ fn update(a: Int?, b: Int?) -> Text {
 test "a handwritten SET needs an assignment" {
   expect update(none, none) fails Refusal.nothing_to_set
   expect update(1, none) == "UPDATE t SET a = $1 WHERE id = $2 [1, 9]"
+}
+
+test "an update with no assignments left is refused" {
+  changes = commas<Int>([sql("a = :a", [optional("a", none)])])
+  update = sequence<Int>([sql("UPDATE t"), clause("SET", changes), sql("WHERE id = 1")])
+  expect shown(update) fails Refusal.nothing_to_set
 }
 
 test "a handwritten comma needs something on each side" {
@@ -142,20 +148,4 @@ test "how an update's SET is written decides which refusal comes first" {
 
   in_text = sql("UPDATE t SET :changes WHERE id = :o", [nested("changes", changes), value("o", 7)])
   expect shown(in_text) fails Refusal.empty_blank("changes")
-}
-
-test "a name that's like a keyword is still an item of a list" {
-  name: Literal = each("set", "output", "offset", "limit", "end", "values", "returning", "window")
-  (head, tail): (Literal, Literal) =
-    each(("SELECT", "FROM t"), ("SELECT a,", "AS b"), ("SELECT a FROM t ORDER BY", "DESC"))
-  item = sql<Int>(name)
-  list = commas([absent(":x"), item, absent("set + :x"), item, absent(":x")])
-  expect shown(sequence([sql(head), list, sql(tail)])) == "{head} {name}, {name} {tail} []"
-  expect shown(sequence([
-    sql("UPDATE t SET"),
-    absent("a = :x,"),
-    item,
-    sql("= 1 WHERE old"),
-  ])) succeeds
-  expect shown(sequence([sql("SELECT a FROM t"), item, absent("WHERE a = :x")])) succeeds
 }

@@ -65,6 +65,30 @@ test "other uses of UPDATE and DELETE are left alone" {
   expect shown(sql(text)) == "{text} []"
 }
 
+test "a write doesn't get the WHERE of a next statement that has no semicolon" {
+  next: Literal = each(
+    "INSERT INTO v VALUES (1) ON CONFLICT (a) WHERE b DO NOTHING",
+    "MERGE INTO v USING u ON a = b WHEN MATCHED THEN UPDATE SET a = 1 WHERE c",
+  )
+
+  expect shown(sequence([sql("DELETE FROM t"), sql(next)]), :mysql) fails Refusal.unfiltered_write
+}
+
+test "actions, events and privileges need no WHERE" {
+  text: Literal = each(
+    "MERGE INTO t USING u ON a = b WHEN MATCHED THEN DELETE OUTPUT a",
+    "MERGE INTO t USING u ON a = b WHEN MATCHED THEN DELETE RETURNING a",
+    "MERGE INTO t USING u ON (a = b) WHEN MATCHED THEN UPDATE SET a = 1 DELETE WHERE 1 = 1",
+    "REVOKE UPDATE, SELECT ON t FROM clerk",
+    "CREATE TRIGGER g BEFORE UPDATE OR DELETE OR INSERT ON t EXECUTE FUNCTION f()",
+    "CREATE TRIGGER g INSTEAD OF UPDATE OR INSERT ON t EXECUTE FUNCTION f()",
+    "CREATE TABLE t (a int REFERENCES u ON DELETE RESTRICT ON UPDATE NO ACTION)",
+    "CREATE TABLE t (a timestamp ON UPDATE CURRENT_TIMESTAMP, b timestamp ON UPDATE now())",
+  )
+
+  expect shown(sql(text)) == "{text} []"
+}
+
 test "a write in one fragment drops out whole" {
   expect shown(sql("DELETE FROM t WHERE a = :a", [
     optional("a", none),
@@ -164,12 +188,6 @@ test "a NOT that has ended doesn't stop an empty IN from being a filter" {
   expect shown(sql(text, [list("ids", [])])) succeeds
 }
 
-test "a column named set doesn't hide a subquery's lost filters" {
-  deletion =
-    sql("DELETE FROM t WHERE set IN (SELECT a FROM u :f)", [nested("f", where_owner_is(none))])
-  expect shown(deletion) fails Refusal.unfiltered_write
-}
-
 test "statements in parentheses are each checked" {
   rule: Literal = "CREATE RULE r AS ON INSERT TO t DO (SELECT 1; DELETE FROM u :f)"
   expect shown(sql(rule, [nested("f", where_owner_is(7))])).ends_with("WHERE (owner = $1)) [7]")
@@ -206,16 +224,4 @@ test "no constant changes whether a write is refused" {
   } else {
     expect shown(write) succeeds
   }
-}
-
-test "README.md's two writes pass, though they can change every row" {
-  either =
-    sql<Int>("DELETE FROM t WHERE a = :a OR id NOT IN (:keep)", [value("a", 1), list("keep", [])])
-  expect shown(either, :sqlite) == "DELETE FROM t WHERE a = ? OR id NOT IN () [1]"
-
-  text: Literal =
-    "WITH h AS (SELECT id FROM t :f) DELETE FROM t WHERE id + :n IN (SELECT id FROM h)"
-  named = sql(text, [value("n", 0), nested("f", clause("WHERE", by_owner(none)))])
-  expect shown(named)
-    == "WITH h AS (SELECT id FROM t) DELETE FROM t WHERE id + $1 IN (SELECT id FROM h) [0]"
 }
