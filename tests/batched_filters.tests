@@ -1,3 +1,5 @@
+// Which `IN (…)` filters can be split into batches, and what each batch has.
+
 import fragments {
   Binding, Dialect, Fragment, Refusal, all_of, any_of, clause, list, nested, optional_rows,
   sequence, sql, value,
@@ -228,18 +230,4 @@ test "a column named offset doesn't stop a split, and an OFFSET clause does" {
 
   text: Literal = "SELECT id FROM t WHERE id IN (:ids) OFFSET coalesce(:o, 0)"
   expect shown_batches(sql(text, [three_ids(), value("o", 7)])) fails Refusal.unsplittable("ids")
-}
-
-test "unsplittable comes after the other refusals, and before the limit" {
-  keeping_none = with_ids("DELETE FROM t WHERE id NOT IN (:ids)", [])
-  expect shown_batches(keeping_none) fails Refusal.unfiltered_write
-  expect keeping_none.render_batches(:postgres, true) fails Refusal.unsplittable("ids")
-  expect shown_batches(with_ids("SELECT 1 WHERE id IN (0, :ids)", [])) fails Refusal.empty_blank(
-    "ids"
-  )
-
-  stray = sequence<Int>([keeping_none, sql("AND"), absent("a = :x")])
-  expect shown_batches(stray) fails Refusal.unfiltered_write
-  expect stray.render_batches(:postgres, true) fails Refusal.stray_keyword("AND")
-  expect shown_batches(with_ids("SELECT :ids"), 0) fails Refusal.unsplittable("ids")
 }

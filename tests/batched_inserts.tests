@@ -1,3 +1,5 @@
+// How an INSERT's rows are shared among batches.
+
 import fragments {
   Dialect, Fragment, Refusal, clause, list, nested, optional, rows, sequence, sql, value,
 }

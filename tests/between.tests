@@ -1,3 +1,5 @@
+// A BETWEEN that has lost a bound is refused, and doesn't take the next filter for it.
+
 import fragments { Fragment, Refusal, all_of, clause, nested, sequence, sql }
 import ./helpers { absent, across_gap, outcome, shown, with_x }
 

@@ -1,3 +1,5 @@
+// When the first filters of a WHERE, HAVING or ON drop out, the first that stays takes their place.
+
 import fragments {
   Fragment, Refusal, all_of, clause, nested, optional, optional_nested, sequence, sql,
 }

@@ -1,3 +1,5 @@
+// A group leaves out its absent members, and drops out with its keyword if none is left.
+
 import fragments {
   Fragment, Refusal, all_of, any_of, clause, commas, optional, sequence, sql, value,
 }

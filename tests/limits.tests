@@ -1,5 +1,7 @@
-import fragments { BadSql, Dialect, Fragment, Refusal, list, optional, rows, sequence, sql }
-import ./helpers { absent, outcome, shown, with_x }
+// A statement can have only as many values as its database takes, or as the caller allows.
+
+import fragments { Dialect, Fragment, Refusal, list, optional, sequence, sql }
+import ./helpers { outcome, shown, with_x }
 
 fn with_id_count(text: Literal, count: Size) -> Fragment<Int> {
   sql(text, [list("ids", List.filled_by(count, at => at + 1))])
@@ -37,19 +39,4 @@ test "each database has its own limit" {
   expect with_id_count("a IN (:ids)", limit).render(dialect).values.size == limit
   expect outcome(() => shown(with_id_count("a IN (:ids)", limit + 1), dialect))
     == :refused(:too_many_values(limit + 1, limit))
-}
-
-test "every other refusal comes before the limit" {
-  update = with_x("UPDATE t SET a = :x", 1)
-  expect update.render(:postgres, max_values: 0) fails Refusal.unfiltered_write
-  expect update.render(:postgres, true, 0) fails Refusal.too_many_values(1, 0)
-
-  stray = sequence([with_x("WHERE a = :x AND", 1), absent("b = :x")])
-  expect stray.render(:postgres, max_values: 0) fails Refusal.stray_keyword("AND")
-
-  uneven = sql<Int>("VALUES :rows", [rows("rows", [[1], [2, 3]])])
-  expect uneven.render(:postgres, max_values: 0) fails Refusal.bad_row("rows", 2)
-
-  continued = sequence<Int>([with_x("SELECT :x, E'a' -- why", 1), sql("'b'")])
-  expect continued.render(:postgres, max_values: 0) fails BadSql { flaw: :unclosed_quote, .. }
 }

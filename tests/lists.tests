@@ -1,3 +1,5 @@
+// A list gets a placeholder for each item. empty_lists.tests has the lists with none.
+
 import fragments { commas, list, nested, optional_list, sequence, sql, value }
 import ./helpers { shown }
 

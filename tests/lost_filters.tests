@@ -1,3 +1,5 @@
+// What counts as a filter that a write has lost, and how much one that's left has to weigh.
+
 import fragments {
   Dialect, Fragment, Refusal, all_of, clause, drawn_sql, list, nested, optional, sequence, sql,
   value,

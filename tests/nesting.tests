@@ -1,3 +1,5 @@
+// A fragment can fill another's blank, and can drop out of it.
+
 import fragments {
   Fragment, Refusal, all_of, clause, commas, nested, optional, optional_nested, sequence, sql,
   value,

@@ -1,3 +1,5 @@
+// With `one_line`, each run of space becomes one space, and nothing else changes.
+
 import fragments {
   Dialect, Fragment, Refusal, clause, list, nested, optional, rows, sequence, sql, value,
 }

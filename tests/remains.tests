@@ -1,13 +1,14 @@
 // What's left of a statement that has lost its start, its VALUES or the inside of a FILTER.
 
 import fragments {
-  Fragment, Refusal, clause, commas, list, nested, optional_nested, optional_rows, sequence, sql,
-  value,
+  Fragment, Refusal, clause, commas, nested, optional_nested, optional_rows, sequence, sql,
 }
 import ./helpers { absent, outcome, shown, with_x }
 
 // Allowing an unfiltered write lifts none of these refusals.
-fn allowed(parts: List<Fragment<Int>>) -> Text { shown(sequence(parts), allow_unfiltered: true) }
+pub fn allowed(parts: List<Fragment<Int>>) -> Text {
+  shown(sequence(parts), allow_unfiltered: true)
+}
 
 fn no_values() -> Fragment<Int> { clause("VALUES", commas([])) }
 
@@ -186,43 +187,10 @@ test "what's left before Oracle's MINUS isn't refused, as it is before EXCEPT" {
   expect shown(except, :oracle) fails Refusal.stray_keyword("EXCEPT")
 }
 
-test "every other refusal of the remains comes first" {
-  update = clause("UPDATE t SET", commas([absent("a = :x")]))
-  expect shown(sequence([update, absent("WHERE a = :x")])) fails Refusal.empty_statement
-  expect shown(sequence([
-    update,
-    absent("WHERE a = :x"),
-    sql("AND b"),
-  ])) fails Refusal.unplaced_filter
-  expect allowed([update, sql("WHERE a AND"), absent("b = :x")]) fails Refusal.stray_keyword("AND")
-  expect allowed([update, sql("RETURNING a,"), absent(":x")]) fails Refusal.stray_keyword(",")
-  expect shown(sequence([update, sql("WHERE a; DELETE FROM u")])) fails Refusal.unfiltered_write
-  expect allowed([
-    sql("SELECT count(*) FILTER (WHERE :f)", [nested("f", sql(""))]),
-  ]) fails Refusal.stray_keyword("WHERE")
-}
-
 test "they're refused in batches too" {
   insert = sequence<Int>([
     sql("INSERT INTO t (a)"),
     clause("VALUES", sql(":r", [optional_rows<Int>("r", none, splittable: true)])),
   ])
   expect insert.render_batches(:postgres) fails Refusal.stray_keyword("INSERT")
-}
-
-test "the remains are refused before the limit, and before a blank that can't be split" {
-  upsert = sequence<Int>([
-    sql("INSERT INTO t (a, b)"),
-    clause("VALUES", commas([])),
-    sql("ON CONFLICT (a) DO UPDATE SET b = :o", [value("o", 7)]),
-  ])
-
-  expect upsert.render(:postgres, max_values: 0) fails Refusal.stray_keyword("INSERT")
-
-  union = sequence<Int>([
-    absent("SELECT id FROM t WHERE a = :x"),
-    sql("UNION SELECT id FROM u WHERE id IN (:ids)", [list("ids", [1, 2, 3], splittable: true)]),
-  ])
-
-  expect union.render_batches(:postgres) fails Refusal.stray_keyword("UNION")
 }

@@ -1,3 +1,5 @@
+// Rows of values get parentheses, and have to be of one width.
+
 import fragments { Dialect, Fragment, Refusal, list, optional, optional_rows, rows, sequence, sql }
 import ./helpers { outcome, shown }
 

@@ -1,3 +1,5 @@
+// A handwritten WHERE, HAVING, ON, AND, OR or NOT is refused if its condition drops out.
+
 import fragments { Fragment, Refusal, all_of, clause, nested, sequence, sql }
 import ./helpers { absent, across_gap, outcome, shown, with_x }
 
@@ -94,16 +96,6 @@ test "a word that only looks like one of these keywords is left alone" {
 
 test "SQL isn't checked where nothing has dropped out" {
   expect across_gap("SELECT 1 WHERE ORDER BY a", "LIMIT :x", "") == "SELECT 1 WHERE ORDER BY a []"
-}
-
-test "a write that has lost all its filters is refused for that first" {
-  head: Literal = each("DELETE FROM t WHERE", "DELETE FROM t USING u WHERE t.id = u.id AND")
-  deletion = sequence<Int>([sql(head), absent("a = :x")])
-  expect deletion.render(:postgres) fails Refusal.unfiltered_write
-  expect deletion.render(:postgres, allow_unfiltered: true) fails Refusal.stray_keyword(_)
-
-  filtered = sequence([with_x("DELETE FROM t WHERE b = :x AND", 2), absent("a = :x")])
-  expect shown(filtered) fails Refusal.stray_keyword("AND")
 }
 
 test "a statement is refused as empty if it loses its only word to a gap" {

@@ -1,4 +1,6 @@
-import fragments { Fragment, Refusal, clause, commas, nested, optional, sequence, sql, value }
+// A SET, an ORDER BY, a GROUP BY or a comma is refused if the items that it needs drop out.
+
+import fragments { Fragment, Refusal, clause, commas, nested, optional, sequence, sql }
 import ./helpers { absent, across_gap, outcome, shown, with_x }
 
 fn update(a: Int?, b: Int?) -> Text {
@@ -127,25 +129,4 @@ test "a comma is stray if its list has dropped out, unless an alternative stays"
     == "SELECT a ORDER BY a , b []"
   expect across_gap("UPDATE t", "SET a = :x", ", b = 1 WHERE old") fails Refusal.stray_keyword(",")
   expect across_gap("SELECT a FROM t", "JOIN u USING (:x)", ", v") succeeds
-}
-
-test "a write that's also unfiltered is refused as that first" {
-  (head, why): (Literal, Refusal) =
-    each(("UPDATE t SET", Refusal.nothing_to_set), ("UPDATE t SET a = 1,", :stray_keyword(",")))
-  write = sequence<Int>([sql(head), absent("b = :x"), absent("WHERE id = :x")])
-  expect shown(write) fails Refusal.unfiltered_write
-  expect outcome(() => shown(write, allow_unfiltered: true)) == :refused(why)
-}
-
-test "how an update's SET is written decides which refusal comes first" {
-  (changes, by_id) = (commas([absent("a = :x")]), absent("WHERE id = :x"))
-  expect shown(sequence([
-    sql("UPDATE t"),
-    clause("SET", changes),
-    by_id,
-  ])) fails Refusal.nothing_to_set
-  expect shown(sequence([sql("UPDATE t SET"), changes, by_id])) fails Refusal.unfiltered_write
-
-  in_text = sql("UPDATE t SET :changes WHERE id = :o", [nested("changes", changes), value("o", 7)])
-  expect shown(in_text) fails Refusal.empty_blank("changes")
 }

@@ -1,3 +1,5 @@
+// Each blank gets its database's placeholder, which leads to the value that was bound to it.
+
 import fragments { BadSql, Refusal, sql, value }
 import ./helpers { shown }
 

@@ -1,3 +1,5 @@
+// An UPDATE or a DELETE with no filter left is refused, unless that's allowed.
+
 import fragments {
   Dialect, Fragment, Refusal, all_of, any_of, clause, list, nested, optional, optional_nested,
   value, sequence, sql,

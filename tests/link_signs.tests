@@ -1,4 +1,4 @@
-// MySQL has `&&` for AND, and `||` for OR.
+// MySQL has `&&` for AND, and `||` for OR. A write's filter counts as lost beside them too.
 
 import fragments {
   Dialect, Fragment, Refusal, all_of, nested, optional_nested, sequence, sql, value,
