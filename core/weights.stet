@@ -1,5 +1,5 @@
-// How much each of a write's filters weighs, as NOTES.md has it. Only claims use this. It leaves
-// out that one also has to be in a separate condition to make up for another.
+// How much each of a write's filters weighs, as README.md ranks them. Only claims use this. It
+// leaves out that one also has to be in a separate condition to make up for another.
 //
 // It looks back from each mark for the clause that it's in, and shares none of the check's code.
 
