@@ -113,7 +113,6 @@ const other_query_starts: [Str] = verbs + ["INSERT", "MERGE"] + widening_set_ope
 fn own_size(lost: [Piece]) -> Int {
   if starts_with(lost, ["WHEN"]) { return 0 }
   end = lost.find_where(piece => piece.spells_any(other_query_starts)) else return lost.size
-
   if starts_with(lost, ["WITH", "(", ";"]) { 0 } else { end }
 }
 

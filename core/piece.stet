@@ -14,8 +14,7 @@ pub type Piece =
   | kept_filter  // This and the next record what became of each filter, for the check on writes.
   | dropped_filter  // losses.stet says which stage records each kind of loss.
   | gap(List<Piece>)  // A fragment has dropped out here, and this was its outermost code.
-  // Only inside a gap. The parentheses before it held a filter, which may not count.
-  | inner_filter
+  | inner_filter  // Only in a gap, after parentheses that held a filter. It may not count as lost.
   | operand_start  // The gaps that follow are inside one operand with the code after them.
   | blank_start  // A nested fragment lies between this and the next, and may yet need parentheses.
   | blank_end

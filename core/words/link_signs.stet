@@ -2,7 +2,8 @@
 // here applies to another database.
 //
 // A rule that only asks whether conditions are joined uses `links`, which has these too. They
-// differ from AND and OR in that close_gaps never repairs them, and in the two rules below.
+// differ from AND and OR in the two rules below, and in that they're never removed, put back or
+// given parentheses. conjuncts.stet says what they mean for batches.
 
 import ../piece { Piece, begins_or_ends_with, ends_with, has_code, starts_with }
 import ../stretches { Stretch }
