@@ -82,7 +82,7 @@ test "a value in an unknown clause is a filter, but not after a semicolon" {
 }
 
 test "a constant WHERE passes if its semicolon drops out with the next statement" {
-  next = absent("; SELECT id FROM u WHERE k = :x")
+  next = absent(each("; SELECT id FROM u WHERE k = :x", "; SELECT id FROM u LIMIT :x"))
   expect shown(sequence([sql("DELETE FROM t WHERE 1 = 1"), next])) == "DELETE FROM t WHERE 1 = 1 []"
 
   ended =
